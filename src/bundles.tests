@@ -1,0 +1,35 @@
+fn at(hour: Int) -> Moment { Moment.epoch() + 1h * hour }
+
+fn terms(name: Name, size: ByteCount, expiry_hour: Int) -> Terms {
+  Terms { name, size, expires: at(expiry_hour) }
+}
+
+fn wallet_of(bought: [Terms]) -> Wallet {
+  var wallet = Wallet()
+  for one in bought { wallet.add(one, at(0)) }
+  wallet
+}
+
+fn Wallet.summary(self) -> Text {
+  @bundles.map(bundle => "{bundle.terms.name}={bundle.left}").join(" ")
+}
+
+test "bundles are kept in the order that they expire" {
+  wallet = wallet_of([terms("month", 30, 720), terms("day", 10, 24), terms("week", 20, 168)])
+  expect wallet.summary() == "day=10 week=20 month=30"
+}
+
+test "a name can be used again only once its bundle has expired" {
+  var wallet = wallet_of([terms("day", 10, 24)])
+  expect wallet.add(terms("day", 99, 48), at(23)) fails :exists
+  expect wallet.add(terms("day", 10, 24), at(24)) fails :expired
+  wallet.add(terms("day", 99, 48), at(24))
+  expect wallet.summary() == "day=99"
+}
+
+test "a full wallet has room again when its bundles expire" {
+  var wallet = wallet_of(List.filled_by(max_bundles, i => terms("b{i}", 1, 24)))
+  expect wallet.add(terms("more", 1, 48), at(0)) fails :full
+  wallet.add(terms("more", 1, 48), at(24))
+  expect wallet.summary() == "more=1"
+}
