@@ -2,6 +2,7 @@
 import server/store
 import ./names { Name }
 import ./rejection { Rejection }
+import ./wire
 
 pub const max_bundles = 100
 
@@ -11,6 +12,10 @@ pub type ByteCount = Int where 0 <= it <= 1_000_000_000_000
 pub data Terms { name: Name, size: ByteCount, expires: Moment }
 
 pub data Bundle { terms: Terms, left: ByteCount }
+
+// Whether the bundle can pay for bytes that are sent now. They may travel at any time until their
+// delivery time is up, so it has to be valid throughout.
+pub fn Terms.is_valid(self, now: Moment) -> Bool { now + wire.delivery_time <= @expires }
 
 // An empty bundle is kept until it expires, so that a repeated request can't fill it again.
 pub type Wallet { pub readonly bundles: List<Bundle> = [] } where bundles.size <= max_bundles
@@ -36,4 +41,82 @@ pub fn Wallet.add(edit self, terms: Terms, now: Moment) {
   kept.push(Bundle { terms, left: terms.size })
   kept.sort_by(bundle => bundle.terms.expires)
   @bundles = kept
+}
+
+// How much can be spent now.
+pub fn Wallet.available(self, now: Moment) -> Size { @bundles.sum(bundle => bundle.available(now)) }
+
+fn Bundle.available(self, now: Moment) -> ByteCount {
+  if @terms.is_valid(now) { @left } else { 0 }
+}
+
+// Returns false, and takes nothing, if the valid bundles don't cover the whole cost.
+pub fn Wallet.spend(edit self, cost: Size, now: Moment) -> Bool {
+  // **Allowance.** A cost is paid in full, exactly when the bundles that are valid now cover it.
+  claim result == (cost <= old @available(now))
+  claim if result { @available(now) == old @available(now) - cost } else { self == old self }
+
+  // No bundle gains anything, and one that isn't valid loses nothing.
+  claim @bundles.size == old @bundles.size
+  claim every i, before in old @bundles {
+    @bundles[i].terms == before.terms
+      and @bundles[i].left <= before.left
+      and (before.terms.is_valid(now) or @bundles[i].left == before.left)
+  }
+
+  // **Soonest first.** A bundle is only touched once every valid one that expires sooner is empty.
+  claim every i, later in @bundles {
+    every sooner in @bundles {
+      if later.left < (old @bundles)[i].left and sooner.terms.expires < later.terms.expires {
+        sooner.left == 0 or not sooner.terms.is_valid(now)
+      }
+    }
+  }
+
+  if cost > @available(now) { return false }
+  var owed = cost
+  for at in 0..@bundles.size {
+    invariant @available(now) - owed == old @available(now) - cost
+    invariant 0 <= owed <= @bundles[at..].sum(bundle => bundle.available(now))
+    invariant every i in 0..at { owed == 0 or @bundles[i].available(now) == 0 }
+    invariant every i in 0..@bundles.size {
+      @bundles[i].left == (old @bundles)[i].left
+        or (i < at and every j in 0..i { @bundles[j].available(now) == 0 })
+    }
+
+    share = min(owed, @bundles[at].available(now))
+    @bundles[at].left -= share
+    owed -= share
+  }
+
+  true
+}
+
+// Pays for bytes that have already arrived. It's too late to refuse them, so if they cost more than
+// there is, they take it all.
+pub fn Wallet.absorb(edit self, cost: Size, now: Moment) {
+  claim @available(now) == max(old @available(now) - cost, 0)
+
+  _ = @spend(min(cost, @available(now)), now)
+}
+
+// A reply that has been paid for. Only `Wallet.pay` makes one, and the server sends nothing else.
+pub type Paid { pub readonly bytes: List<u8>, pub readonly deadline: Moment }
+
+pub fn Wallet.pay(edit self, reply: [u8], now: Moment) -> Paid? {
+  spec cost = wire.cost(reply.size)
+  claim (result is not none) == (cost <= old @available(now))
+  claim if result is some(paid) {
+    paid.bytes == reply and @available(now) == old @available(now) - cost
+  }
+
+  // Nothing is charged to a bundle that could expire while the reply is on its way.
+  claim if result is some(paid) {
+    every i, before in old @bundles {
+      if @bundles[i].left != before.left { paid.deadline <= before.terms.expires }
+    }
+  }
+
+  if not @spend(wire.cost(reply.size), now) { return none }
+  Paid { bytes: reply, deadline: now + wire.delivery_time }
 }

@@ -33,3 +33,25 @@ test "a full wallet has room again when its bundles expire" {
   wallet.add(terms("more", 1, 48), at(24))
   expect wallet.summary() == "more=1"
 }
+
+test "a cost runs over from the bundle that expires soonest into the next" {
+  var wallet = wallet_of([terms("month", 30, 720), terms("day", 10, 24), terms("week", 20, 168)])
+  expect wallet.spend(15, at(1))
+  expect wallet.summary() == "day=0 week=15 month=30"
+  expect not wallet.spend(46, at(1))
+  expect wallet.spend(45, at(1))
+}
+
+test "a bundle isn't used in its last minute" {
+  wallet = wallet_of([terms("day", 10, 24), terms("week", 20, 168)])
+  expect wallet.available(at(24) - 60s) == 30
+  expect wallet.available(at(24) - 59s) == 20
+  expect wallet.available(at(168)) == 0
+}
+
+test "adding a bundle again doesn't refill it" {
+  var wallet = wallet_of([terms("day", 10, 24)])
+  wallet.absorb(99, at(1))
+  wallet.add(terms("day", 10, 24), at(2))
+  expect wallet.summary() == "day=0"
+}

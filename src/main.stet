@@ -12,6 +12,9 @@ import server/saved_state
 import ./state { database }
 import ./talk
 
+// Nothing else can send to a laptop, and so get around the charge.
+claim never uses listener.Connection.send except [talk.answer_requests]
+
 data Options is cli.Cli {
   listen: net.Address,  // where laptops connect
   data: cli.File?,      // the folder for what the server saves (data by default)

@@ -1,6 +1,9 @@
 // These tests run the real main on a simulated network, disk and clock.
+import tasks
 import time
-import server/scenarios { checkpoint, power_loss, send_sigterm, start, write_bytes }
+import server/scenarios {
+  checkpoint, power_loss, send_sigterm, set_disk_fault, start, wait, write_bytes,
+}
 
 with scenarios
 
@@ -20,7 +23,7 @@ fn send(connection: Str, request: Str) -> Text {
 }
 
 // The server's time, after that much longer.
-fn time_in(wait: Duration) -> Text { time.format(Moment.from_ms(checkpoint().at) + wait) }
+fn time_in(delay: Duration) -> Text { time.format(Moment.from_ms(checkpoint().at) + delay) }
 
 test "a bundle survives a power failure, and belongs to one school" {
   with_server(() => {
@@ -55,5 +58,54 @@ test "a shutdown doesn't wait for an idle laptop" {
     send_sigterm()
     expect since.exit_codes() == [0]
     expect checkpoint().at - since.at < 1000
+  })
+}
+
+test "a school with no valid bundle is sent nothing, not even an error" {
+  with_server(() => {
+    call("laptop")
+    reply = write_bytes("laptop", "BUNDLE\n", 1s)
+    expect reply.bytes().is_empty() and reply.is_closed()
+  })
+}
+
+// Opening the call costs 576, HELLO 177, BUNDLE 186 and its reply 147. Then each "BUNDLE" costs
+// 152, and each "ERR bad" 152 too.
+test "requests, replies and their headers are all charged" {
+  with_server(() => {
+    size = each(1_389, 1_390)
+    call("laptop")
+    expect send("laptop", "BUNDLE day {size} {time_in(24h)}") == "OK"
+    expect send("laptop", "BUNDLE") == if size == 1_390 { "ERR bad" } else { "" }
+  })
+}
+
+test "a line that isn't a command ends the call, and the lines after it aren't run" {
+  with_server(() => {
+    call("first")
+    expect send("first", "BUNDLE day 50000 {time_in(24h)}") == "OK"
+    reply = write_bytes("first", "EAT\nBUNDLE week 100 {time_in(48h)}\n", 1s)
+    expect reply.bytes() == "ERR command\n" and reply.is_closed()
+    call("second")
+    expect send("second", "BUNDLE week 200 {time_in(48h)}") == "OK"
+  })
+}
+
+test "a reply isn't sent if its cost can't be saved, or is saved too late" {
+  with_server(() => {
+    call("laptop")
+    set_disk_fault(each(:full, :slow(45s)))
+    reply = write_bytes("laptop", "BUNDLE day 50000 {time_in(24h)}\n", 5m)
+    expect reply.bytes().is_empty() and reply.is_closed()
+    set_disk_fault(:ok)
+  })
+}
+
+test "a laptop that goes silent is cut off when its reply's time is up" {
+  with_server(() => {
+    call("laptop")
+    expect send("laptop", "BUNDLE day 50000 {time_in(24h)}") == "OK"
+    expect not write_bytes("laptop", "", 58s).is_closed()
+    expect write_bytes("laptop", "", 3s).is_closed()
   })
 }

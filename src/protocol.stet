@@ -4,12 +4,16 @@ import ./bundles { ByteCount, Terms }
 import ./names { Name }
 import ./rejection { Rejection }
 
-pub type Request = bundle(Terms)
+pub type Request = bundle(Terms) | invalid(Rejection)
 
 // Returns the token in a call's first line.
 pub fn parse_hello(line: [u8]) -> Text? { try (try line.utf8()).strip_prefix("HELLO ") }
 
 pub fn parse(line: [u8]) -> Request {
+  parse_command(line) catch reason { :invalid(reason) }
+}
+
+fn parse_command(line: [u8]) -> Request {
   text = line.utf8() else fail Rejection.command
   match text.words().list()[..] {
     ["BUNDLE", name, size, expires] => :bundle(parse_terms(name, size, expires))
@@ -35,6 +39,8 @@ fn parse_number(word: Str) -> Int { word.parse_digits(10) else fail Rejection.ba
 expect parse("BUNDLE week 500 1970-01-01T00:00:00-05:00")
   == :bundle(Terms { name: "week", size: 500, expires: Moment.epoch() + 5h })
 
-expect parse("BUNDLE week {each("-1", "1000000000001", "5MB")} 2027-01-10T00:00:00Z") fails :bad
-expect parse(each("BUNDLE", "BUNDLE week 500 2027-01-10")) fails :bad
-expect parse(each("", "bundle", "GET / HTTP/1.1")) fails :command
+expect parse("BUNDLE week {each("-1", "1000000000001", "5MB")} 2027-01-10T00:00:00Z")
+  == :invalid(:bad)
+
+expect parse(each("BUNDLE", "BUNDLE week 500 2027-01-10")) == :invalid(:bad)
+expect parse(each("", "bundle", "GET / HTTP/1.1")) == :invalid(:command)

@@ -1,43 +1,114 @@
-// Handles one call from a laptop.
+// Handles one call from a laptop. A reply is sent only once its cost is safely on disk, so a crash
+// can lose a reply that was paid for, but can't send one that wasn't.
 import net
+import tasks
 import server/auth_throttle
 import server/config
 import server/listener
 import server/rules
+import ./bundles { Paid }
+import ./exchange { Arrival }
 import ./protocol
-import ./state { database, State }
+import ./state { database }
+import ./wire
 
 const max_line_size = 4_096
+
+// A reply that has less time than this left, as after a slow save, isn't sent.
+const min_delivery_time = wire.delivery_time / 2
 
 pub const options: listener.Options = listener.Options {
   request_read_timeout: 60s,
   shutdown_timeout: 4s,
 }
 
+type Call {
+  school: Text,
+  unpaid: Size,      // the cost of what has arrived and hasn't been charged yet
+  deadline: Moment,  // when the time is up for the last reply to arrive
+}
+
 pub fn handle_connection(edit connection: listener.Connection, tokens: config.Tokens) {
-  token = protocol.parse_hello(connection.read_line(max_line_size)) else return
+  hello = connection.read_line(max_line_size)
+  token = protocol.parse_hello(hello) else return
   :valid(school) = auth_throttle.verify_token_text(connection.socket, token, tokens) else return
+
+  Net.reset_on_close(connection.socket)  // so that the system stops sending if the server dies
+  var call = Call {
+    school,
+    unpaid: wire.call_cost + line_cost(hello),
+    deadline: Clock.now() + wire.delivery_time,
+  }
+
+  answer_requests(edit connection, edit call) catch e {
+    match e {
+      listener.EndReason(:aborted) => Net.close(connection.socket)
+      listener.EndReason(_) => call.unpaid += wire.cost(connection.buffered_size())
+      else => Log.line("a call from {school} has failed: {e}")
+    }
+  }
+
+  finish_delivery(connection.socket, call.deadline)
+  if call.unpaid > 0 { charge_for_unanswered(call) }
+}
+
+fn answer_requests(edit connection: listener.Connection, edit call: Call) {
+  // What's sent is the reply whose payment has just been saved, and each payment is used once.
+  claim before listener.Connection.send(_, bytes) {
+    last save_answer(_) returned some(paid) and paid.bytes == bytes
+  }
+
+  claim before listener.Connection.send(_, _) {
+    listener.Connection.send.calls.size < save_answer.calls.size
+  }
+
   loop {
     connection.mark_idle()  // A shutdown doesn't wait for a connection that is between requests.
-    line = connection.read_line(max_line_size)
-    reply = database.change(
-      rules.no_caller(),
-      (state, tx) => answer(edit state, school, line, tx.now),
-    ) catch e {
-      return Log.line("can't save a change: {e}")
-    }
+    line = tasks.limit_waits(call.deadline - Clock.now(), () => connection.read_line(max_line_size))
+    request = protocol.parse(line)
+    arrival = Arrival { school: call.school, request, cost: call.unpaid + line_cost(line) }
+    call.unpaid = 0
+    paid = save_answer(arrival) else return
+    call.deadline = paid.deadline
+    deliver(edit connection, paid)
 
-    connection.send(reply)
+    // The caller may be speaking another protocol, so its later lines mustn't run as commands.
+    if request is :invalid(:command) { return }
   }
 }
 
-fn answer(edit state: State, school: Str, line: [u8], now: Moment) -> Text {
-  {
-    :bundle(terms) = protocol.parse(line)
-    state.wallet_to_edit(school).add(terms, now)
-    "OK\n"
-  } catch reason {
-    "ERR {reason.name}\n"
+fn line_cost(line: [u8]) -> Size { wire.cost(line.size + "\r\n".size) }
+
+fn save_answer(arrival: Arrival) -> Paid? {
+  database.change(rules.no_caller(), (state, tx) => exchange.answer(edit state, arrival, tx.now))
+}
+
+fn deliver(edit connection: listener.Connection, paid: Paid) {
+  time_left = paid.deadline - Clock.now()
+  if time_left < min_delivery_time { fail listener.EndReason.aborted }
+  tasks.limit_waits(time_left, () => {
+    connection.send(paid.bytes)
+    connection.flush()
+  })
+}
+
+// After a normal close, the system would go on trying to send the last reply, perhaps when its
+// bundle is no longer valid. So a reply that hasn't arrived by its deadline is dropped, by a reset.
+fn finish_delivery(socket: net.ConnId, deadline: Moment) {
+  while Net.unacked_bytes(socket) > 0 {
+    if Clock.now() >= deadline or tasks.sleep(50ms) is not :woke { return Net.close(socket) }
+  }
+}
+
+fn charge_for_unanswered(call: Call) {
+  tasks.uncanceled(
+    5s,
+    () => database.change(
+      rules.no_caller(),
+      (state, tx) => state.wallet_to_edit(call.school).absorb(call.unpaid, tx.now),
+    ),
+  ) catch e {
+    Log.line("can't charge {call.school} for a broken call: {e}")
   }
 }
 

@@ -1,0 +1,34 @@
+// Carries out one request, and pays for it and its reply. Nothing here waits.
+import ./bundles { Paid }
+import ./protocol { Request }
+import ./rejection { Rejection }
+import ./state { State }
+
+// A request as it arrived. Its `cost` includes anything before it that hasn't been paid for.
+pub data Arrival { school: Text, request: Request, cost: Size }
+
+// Returns none if the school can't pay for the reply. The request has still been carried out.
+pub fn answer(edit state: State, arrival: Arrival, now: Moment) -> Paid? {
+  Arrival { school, request, cost } = arrival
+
+  // This comes first, so that a new bundle can pay for the request that adds it.
+  rejection = apply(edit state, school, request, now)
+  edit wallet = state.wallet_to_edit(school)
+  wallet.absorb(cost, now)
+  reply = if rejection is some(reason) { "ERR {reason.name}\n" } else { "OK\n" }
+  wallet.pay(reply, now)
+}
+
+// A request that's rejected changes nothing.
+fn apply(edit state: State, school: Str, request: Request, now: Moment) -> Rejection? {
+  {
+    match request {
+      :bundle(terms) => state.wallet_to_edit(school).add(terms, now)
+      :invalid(reason) => fail reason
+    }
+
+    none
+  } catch reason {
+    reason
+  }
+}
