@@ -1,5 +1,6 @@
 // A school's prepaid bundles. Other modules can't change what's left in one.
 import server/store
+import ./hours { Hours }
 import ./names { Name }
 import ./rejection { Rejection }
 import ./wire
@@ -8,14 +9,29 @@ pub const max_bundles = 100
 
 pub type ByteCount = Int where 0 <= it <= 1_000_000_000_000
 
-// A bundle as it was sold.
-pub data Terms { name: Name, size: ByteCount, expires: Moment }
+// A bundle as it was sold. One with no `hours` is valid all day.
+pub data Terms { name: Name, size: ByteCount, expires: Moment, hours: Hours? = none }
 
 pub data Bundle { terms: Terms, left: ByteCount }
 
 // Whether the bundle can pay for bytes that are sent now. They may travel at any time until their
 // delivery time is up, so it has to be valid throughout.
-pub fn Terms.is_valid(self, now: Moment) -> Bool { now + wire.delivery_time <= @expires }
+pub fn Terms.is_valid(self, now: Moment) -> Bool {
+  now + wire.delivery_time <= @expires and (@hours?.last_for(wire.delivery_time, now) else true)
+}
+
+// Whether it's valid now, or will be before it expires.
+pub fn Terms.has_time_left(self, now: Moment) -> Bool {
+  @is_valid(now) or (@hours is some(daily) and @is_valid(daily.next_opening(now)))
+}
+
+// **Validity.** No byte travels outside the hours of the bundle that paid for it, or after that has
+// expired.
+pub proof fn valid_until_delivered(terms: Terms, paid_at: Moment, moment: Moment) {
+  require terms.is_valid(paid_at), paid_at <= moment < paid_at + wire.delivery_time
+  claim moment < terms.expires
+  claim if terms.hours is some(daily) { daily.include(moment) }
+}
 
 // An empty bundle is kept until it expires, so that a repeated request can't fill it again.
 pub type Wallet { pub readonly bundles: List<Bundle> = [] } where bundles.size <= max_bundles
@@ -39,12 +55,26 @@ pub fn Wallet.add(edit self, terms: Terms, now: Moment) {
 
   if kept.size >= max_bundles { fail Rejection.full }
   kept.push(Bundle { terms, left: terms.size })
-  kept.sort_by(bundle => bundle.terms.expires)
+
+  // If two expire together, the one with limited hours goes first, since it's harder to use up.
+  kept.sort_by(bundle => (bundle.terms.expires, bundle.terms.hours is none))
   @bundles = kept
+}
+
+// Lowers a bundle to the carrier's figure. It's never raised, so a request that's repeated late
+// can't give back what has been spent since.
+pub fn Wallet.lower(edit self, name: Name, left: ByteCount) {
+  at = @bundles.find_where(bundle => bundle.terms.name == name) else fail Rejection.missing
+  @bundles[at].left = min(@bundles[at].left, left)
 }
 
 // How much can be spent now.
 pub fn Wallet.available(self, now: Moment) -> Size { @bundles.sum(bundle => bundle.available(now)) }
+
+// How much can be spent now or later, as by waiting for the night.
+pub fn Wallet.outlook(self, now: Moment) -> Size {
+  @bundles.sum(bundle => if bundle.terms.has_time_left(now) { bundle.left } else { 0 })
+}
 
 fn Bundle.available(self, now: Moment) -> ByteCount {
   if @terms.is_valid(now) { @left } else { 0 }

@@ -55,3 +55,32 @@ test "adding a bundle again doesn't refill it" {
   wallet.add(terms("day", 10, 24), at(2))
   expect wallet.summary() == "day=0"
 }
+
+fn night_terms(name: Name, size: ByteCount, expiry_hour: Int) -> Terms {
+  Terms { ..terms(name, size, expiry_hour), hours: Hours { opens: 23 * 60, closes: 6 * 60 } }
+}
+
+test "a night bundle is valid from its opening until a minute before it closes" {
+  night = night_terms("night", 10, 168)
+  expect night.is_valid(each(at(23), at(24), at(30) - 60s))
+  expect not night.is_valid(each(at(23) - 1us, at(30) - 59s, at(30), at(36)))
+}
+
+test "a night bundle is passed over by day, and wins a tie at night" {
+  var wallet = wallet_of([terms("any", 10, 168), night_terms("night", 10, 168)])
+  expect wallet.spend(3, at(12)) and wallet.spend(4, at(23))
+  expect wallet.summary() == "night=6 any=7"
+}
+
+test "the outlook leaves out a night bundle that expires before its next night" {
+  wallet = wallet_of([night_terms("short", 1, 20), night_terms("long", 10, 24)])
+  expect wallet.outlook(at(2)) == 11
+  expect wallet.outlook(at(12)) == 10 and wallet.available(at(12)) == 0
+}
+
+test "the carrier's figure can lower a bundle, but not raise it" {
+  var wallet = wallet_of([terms("day", 10, 24)])
+  wallet.lower("day", 6)
+  wallet.lower("day", 8)
+  expect wallet.summary() == "day=6"
+}

@@ -24,6 +24,7 @@ fn apply(edit state: State, school: Str, request: Request, now: Moment) -> Rejec
   {
     match request {
       :bundle(terms) => state.wallet_to_edit(school).add(terms, now)
+      :left(name, bytes) => state.wallet_to_edit(school).lower(name, bytes)
       :invalid(reason) => fail reason
     }
 

@@ -2,7 +2,7 @@
 import tasks
 import time
 import server/scenarios {
-  checkpoint, power_loss, send_sigterm, set_disk_fault, start, wait, write_bytes,
+  checkpoint, move_clock, power_loss, send_sigterm, set_disk_fault, start, wait, write_bytes,
 }
 
 with scenarios
@@ -24,6 +24,11 @@ fn send(connection: Str, request: Str) -> Text {
 
 // The server's time, after that much longer.
 fn time_in(delay: Duration) -> Text { time.format(Moment.from_ms(checkpoint().at) + delay) }
+
+// Moves the clock forward to that hour in Peru, which is five hours behind UTC.
+fn move_to_hour(hour: Int) {
+  move_clock(1ms * ((hour + 5) * 3_600_000 - checkpoint().at).floor_mod(86_400_000))
+}
 
 test "a bundle survives a power failure, and belongs to one school" {
   with_server(() => {
@@ -107,5 +112,19 @@ test "a laptop that goes silent is cut off when its reply's time is up" {
     expect send("laptop", "BUNDLE day 50000 {time_in(24h)}") == "OK"
     expect not write_bytes("laptop", "", 58s).is_closed()
     expect write_bytes("laptop", "", 3s).is_closed()
+  })
+}
+
+test "a night bundle can be added by day, but only pays at night" {
+  with_server(() => {
+    move_to_hour(12)
+    call("noon")
+    expect send("noon", "BUNDLE night 50000 {time_in(72h)} 23:00-06:00 -05:00") == ""
+
+    move_to_hour(2)
+    call("night")
+    expect send("night", "LEFT night 40000") == "OK"
+    expect send("night", "LEFT day 40000") == "ERR missing"
+    expect send("night", "LEFT night 0") == ""
   })
 }

@@ -1,10 +1,11 @@
 // Parses the laptop's lines. README.md lists the commands.
 import time
 import ./bundles { ByteCount, Terms }
+import ./hours { Hours }
 import ./names { Name }
 import ./rejection { Rejection }
 
-pub type Request = bundle(Terms) | invalid(Rejection)
+pub type Request = bundle(Terms) | left(name: Name, bytes: ByteCount) | invalid(Rejection)
 
 // Returns the token in a call's first line.
 pub fn parse_hello(line: [u8]) -> Text? { try (try line.utf8()).strip_prefix("HELLO ") }
@@ -16,17 +17,23 @@ pub fn parse(line: [u8]) -> Request {
 fn parse_command(line: [u8]) -> Request {
   text = line.utf8() else fail Rejection.command
   match text.words().list()[..] {
-    ["BUNDLE", name, size, expires] => :bundle(parse_terms(name, size, expires))
-    ["BUNDLE", ..] => fail Rejection.bad
+    ["BUNDLE", name, size, expires] => :bundle(parse_terms(name, size, expires, none))
+    ["BUNDLE", name, size, expires, range, zone] => {
+      daily = hours.parse(range, zone) else fail Rejection.bad
+      :bundle(parse_terms(name, size, expires, daily))
+    }
+    ["LEFT", name, bytes] => :left(parse_name(name), parse_bytes(bytes))
+    ["BUNDLE" | "LEFT", ..] => fail Rejection.bad
     else => fail Rejection.command
   }
 }
 
-fn parse_terms(name: Str, size: Str, expires: Str) -> Terms {
+fn parse_terms(name: Str, size: Str, expires: Str, daily: Hours?) -> Terms {
   Terms {
     name: parse_name(name),
     size: parse_bytes(size),
     expires: time.parse(expires) else fail Rejection.bad,
+    hours: daily,
   }
 }
 
