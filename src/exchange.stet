@@ -1,5 +1,6 @@
 // Carries out one request, and pays for it and its reply. Nothing here waits.
 import ./bundles { Paid }
+import ./library { Library }
 import ./protocol { Request }
 import ./rejection { Rejection }
 import ./state { State }
@@ -8,11 +9,11 @@ import ./state { State }
 pub data Arrival { school: Text, request: Request, cost: Size }
 
 // Returns none if the school can't pay for the reply. The request has still been carried out.
-pub fn answer(edit state: State, arrival: Arrival, now: Moment) -> Paid? {
+pub fn answer(edit state: State, library: Library, arrival: Arrival, now: Moment) -> Paid? {
   Arrival { school, request, cost } = arrival
 
   // This comes first, so that a new bundle can pay for the request that adds it.
-  rejection = apply(edit state, school, request, now)
+  rejection = apply(edit state, library, school, request, now)
   edit wallet = state.wallet_to_edit(school)
   wallet.absorb(cost, now)
   reply = if rejection is some(reason) { "ERR {reason.name}\n" } else { "OK\n" }
@@ -20,11 +21,21 @@ pub fn answer(edit state: State, arrival: Arrival, now: Moment) -> Paid? {
 }
 
 // A request that's rejected changes nothing.
-fn apply(edit state: State, school: Str, request: Request, now: Moment) -> Rejection? {
+fn apply(
+  edit state: State,
+  library: Library,
+  school: Str,
+  request: Request,
+  now: Moment,
+) -> Rejection? {
   {
     match request {
       :bundle(terms) => state.wallet_to_edit(school).add(terms, now)
       :left(name, bytes) => state.wallet_to_edit(school).lower(name, bytes)
+      :rank(grade, lessons) => {
+        if not lessons.all(lesson => library.lessons.has(lesson)) { fail Rejection.missing }
+        state.rank(school, grade, lessons)
+      }
       :invalid(reason) => fail reason
     }
 

@@ -1,4 +1,4 @@
-// lessons --listen HOST:PORT [--data DIR]
+// lessons --listen HOST:PORT --library DIR [--data DIR]
 //
 // Sends a remote school the lesson files that fit in its prepaid data bundles. TOKENS holds a
 // `school:token` pair for each school. README.md describes the protocol.
@@ -9,6 +9,7 @@ import tasks
 import server/config
 import server/listener
 import server/saved_state
+import ./library
 import ./state { database }
 import ./talk
 
@@ -17,16 +18,17 @@ claim never uses listener.Connection.send except [talk.answer_requests]
 
 data Options is cli.Cli {
   listen: net.Address,  // where laptops connect
+  library: cli.File,    // the folder of lessons
   data: cli.File?,      // the folder for what the server saves (data by default)
 }
 
-fn run_listener(address: net.Address, tokens: config.Tokens) {
+fn run_listener(address: net.Address, service: talk.Service) {
   has_listened = listener.serve(
     address.host,
     address.port,
     talk.options,
     port => Console.line("listening on {address.line_with_port(port)}"),
-    connection => talk.handle_connection(edit connection, tokens),
+    connection => talk.handle_connection(edit connection, service),
     talk.send_goodbye,
   )
   if not has_listened { tasks.quit(1) }
@@ -35,9 +37,13 @@ fn run_listener(address: net.Address, tokens: config.Tokens) {
 fn main() {
   system.private_file_modes()  // so that this machine's other users can't read what it saves
   options = cli.read<Options>("lessons")
-  tokens = config.tokens_from_env("TOKENS")
+  service = talk.Service {
+    tokens: config.tokens_from_env("TOKENS"),
+    library: Frozen.of(library.load(options.library.path())),
+  }
+
   data: Path = options.data?.path() else "data"
   with saved_state.Store = database.open_in(data, saved_state.Options {}) {
-    database.upkeep().run(() => run_listener(options.listen, tokens))
+    database.upkeep().run(() => run_listener(options.listen, service))
   }
 }

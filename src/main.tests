@@ -7,9 +7,21 @@ import server/scenarios {
 
 with scenarios
 
+// Bytes that differ from piece to piece.
+fn contents(size: Size) -> List<u8> { List.filled_by(size, at => u8(at % 251)) }
+
 fn with_server(scenario: fn()) {
   tokens = "TOKENS=pampa:token-of-the-pampa-school,lago:token-of-the-lago-school"
-  scenarios.run(main, settings: ["--listen", "127.0.0.1:8090", tokens], scenario)
+  scenarios.run(
+    main,
+    settings: ["--listen", "127.0.0.1:8090", "--library", "library", tokens],
+    files: [
+      ("library/sums/essential/sheet.pdf", contents(20_000)),
+      ("library/sums/extra/song.ogg", contents(5_000)),
+      ("library/maps/essential/andes.png", contents(3_000)),
+    ],
+    scenario,
+  )
 }
 
 // Opens a connection with that name, and signs in.
@@ -126,5 +138,14 @@ test "a night bundle can be added by day, but only pays at night" {
     expect send("night", "LEFT night 40000") == "OK"
     expect send("night", "LEFT day 40000") == "ERR missing"
     expect send("night", "LEFT night 0") == ""
+  })
+}
+
+test "only the library's lessons can be ranked" {
+  with_server(() => {
+    call("laptop")
+    expect send("laptop", "BUNDLE day 50000 {time_in(24h)}") == "OK"
+    expect send("laptop", "RANK third sums maps") == "OK"
+    expect send("laptop", "RANK third sums moon") == "ERR missing"
   })
 }

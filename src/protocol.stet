@@ -5,7 +5,13 @@ import ./hours { Hours }
 import ./names { Name }
 import ./rejection { Rejection }
 
-pub type Request = bundle(Terms) | left(name: Name, bytes: ByteCount) | invalid(Rejection)
+pub const max_lessons_per_grade = 50
+
+pub type Request =
+  | bundle(Terms)
+  | left(name: Name, bytes: ByteCount)
+  | rank(grade: Name, lessons: List<Name>)
+  | invalid(Rejection)
 
 // Returns the token in a call's first line.
 pub fn parse_hello(line: [u8]) -> Text? { try (try line.utf8()).strip_prefix("HELLO ") }
@@ -16,14 +22,16 @@ pub fn parse(line: [u8]) -> Request {
 
 fn parse_command(line: [u8]) -> Request {
   text = line.utf8() else fail Rejection.command
-  match text.words().list()[..] {
+  words = text.words().list()
+  match words[..] {
     ["BUNDLE", name, size, expires] => :bundle(parse_terms(name, size, expires, none))
     ["BUNDLE", name, size, expires, range, zone] => {
       daily = hours.parse(range, zone) else fail Rejection.bad
       :bundle(parse_terms(name, size, expires, daily))
     }
     ["LEFT", name, bytes] => :left(parse_name(name), parse_bytes(bytes))
-    ["BUNDLE" | "LEFT", ..] => fail Rejection.bad
+    ["RANK", grade, ..] => :rank(parse_name(grade), parse_ranking(words[2..]))
+    ["BUNDLE" | "LEFT" | "RANK", ..] => fail Rejection.bad
     else => fail Rejection.command
   }
 }
@@ -35,6 +43,13 @@ fn parse_terms(name: Str, size: Str, expires: Str, daily: Hours?) -> Terms {
     expires: time.parse(expires) else fail Rejection.bad,
     hours: daily,
   }
+}
+
+fn parse_ranking(words: [Str]) -> List<Name> {
+  if words.size > max_lessons_per_grade { fail Rejection.bad }
+  lessons = words.map(word => parse_name(word))
+  if Set.of(lessons).size < lessons.size { fail Rejection.bad }
+  lessons
 }
 
 fn parse_name(word: Str) -> Name { Name.of(word) else fail Rejection.bad }
@@ -51,3 +66,5 @@ expect parse("BUNDLE week {each("-1", "1000000000001", "5MB")} 2027-01-10T00:00:
 
 expect parse(each("BUNDLE", "BUNDLE week 500 2027-01-10")) == :invalid(:bad)
 expect parse(each("", "bundle", "GET / HTTP/1.1")) == :invalid(:command)
+expect parse("RANK 3 sums maps") == :rank("3", ["sums", "maps"])
+expect parse(each("RANK", "RANK 3 sums sums", "RANK 3 ../sums")) == :invalid(:bad)

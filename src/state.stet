@@ -2,8 +2,18 @@
 import server/saved_state
 import server/store
 import ./bundles { Wallet }
+import ./names { Name }
+import ./rejection { Rejection }
 
-pub type State { wallets: store.Table<Text, Wallet> = store.Table() }
+pub const max_grades = 20
+
+// A grade's coming lessons, with the most wanted first.
+pub data Ranking { lessons: List<Name> }
+
+pub type State {
+  wallets: store.Table<Text, Wallet> = store.Table(),
+  rankings: store.Table<(Text, Text), Ranking> = store.Table(),  // by school and grade
+}
 
 pub State is store.Tables
 
@@ -19,4 +29,28 @@ pub fn State.wallet_to_edit(edit self, school: Str) -> edit Wallet {
   if not @wallets.has(school) { @wallets.insert(school, Wallet()) }
   edit wallet = @wallets.get_to_edit(school) else panic("the school has a wallet by now")
   wallet
+}
+
+// Returns each grade and its ranking, in the order of their names.
+pub fn State.rankings_of(self, school: Str) -> List<(Text, Ranking)> {
+  @rankings.all().under(school).to_list().map(((key, ranking)) => (key.1, ranking))
+}
+
+// Replaces a grade's ranking. With no lessons, it removes the grade.
+pub fn State.rank(edit self, school: Str, grade: Name, lessons: [Name]) {
+  if lessons.is_empty() { return @rankings.remove((school, grade)) }
+  is_new = not @rankings.has((school, grade))
+  if is_new and @rankings.count_under(school) >= max_grades { fail Rejection.full }
+  @rankings.put((school, grade), Ranking { lessons })
+}
+
+test "a ranking replaces the grade's last one, and a school has room for so many grades" {
+  var state = State {}
+  for grade in 0..max_grades { state.rank("pampa", "g{grade}", ["sums"]) }
+  expect state.rank("pampa", "more", ["sums"]) fails :full
+  state.rank("lago", "more", ["sums"])
+  state.rank("pampa", "g0", [])
+  state.rank("pampa", "g1", ["maps"])
+  state.rank("pampa", "more", ["sums"])
+  expect state.rankings_of("pampa")[0] == ("g1", Ranking { lessons: ["maps"] })
 }

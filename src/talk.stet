@@ -8,6 +8,7 @@ import server/listener
 import server/rules
 import ./bundles { Paid }
 import ./exchange { Arrival }
+import ./library { Library }
 import ./protocol
 import ./state { database }
 import ./wire
@@ -22,16 +23,20 @@ pub const options: listener.Options = listener.Options {
   shutdown_timeout: 4s,
 }
 
+// What every call shares.
+pub data Service { tokens: config.Tokens, library: Frozen<Library> }
+
 type Call {
   school: Text,
   unpaid: Size,      // the cost of what has arrived and hasn't been charged yet
   deadline: Moment,  // when the time is up for the last reply to arrive
 }
 
-pub fn handle_connection(edit connection: listener.Connection, tokens: config.Tokens) {
+pub fn handle_connection(edit connection: listener.Connection, service: Service) {
   hello = connection.read_line(max_line_size)
   token = protocol.parse_hello(hello) else return
-  :valid(school) = auth_throttle.verify_token_text(connection.socket, token, tokens) else return
+  :valid(school) =
+    auth_throttle.verify_token_text(connection.socket, token, service.tokens) else return
 
   Net.reset_on_close(connection.socket)  // so that the system stops sending if the server dies
   var call = Call {
@@ -40,7 +45,7 @@ pub fn handle_connection(edit connection: listener.Connection, tokens: config.To
     deadline: Clock.now() + wire.delivery_time,
   }
 
-  answer_requests(edit connection, edit call) catch e {
+  answer_requests(edit connection, service, edit call) catch e {
     match e {
       listener.EndReason(:aborted) => Net.close(connection.socket)
       listener.EndReason(_) => call.unpaid += wire.cost(connection.buffered_size())
@@ -52,10 +57,10 @@ pub fn handle_connection(edit connection: listener.Connection, tokens: config.To
   if call.unpaid > 0 { charge_for_unanswered(call) }
 }
 
-fn answer_requests(edit connection: listener.Connection, edit call: Call) {
+fn answer_requests(edit connection: listener.Connection, service: Service, edit call: Call) {
   // What's sent is the reply whose payment has just been saved, and each payment is used once.
   claim before listener.Connection.send(_, bytes) {
-    last save_answer(_) returned some(paid) and paid.bytes == bytes
+    last save_answer(_, _) returned some(paid) and paid.bytes == bytes
   }
 
   claim before listener.Connection.send(_, _) {
@@ -68,7 +73,7 @@ fn answer_requests(edit connection: listener.Connection, edit call: Call) {
     request = protocol.parse(line)
     arrival = Arrival { school: call.school, request, cost: call.unpaid + line_cost(line) }
     call.unpaid = 0
-    paid = save_answer(arrival) else return
+    paid = save_answer(service.library, arrival) else return
     call.deadline = paid.deadline
     deliver(edit connection, paid)
 
@@ -79,8 +84,11 @@ fn answer_requests(edit connection: listener.Connection, edit call: Call) {
 
 fn line_cost(line: [u8]) -> Size { wire.cost(line.size + "\r\n".size) }
 
-fn save_answer(arrival: Arrival) -> Paid? {
-  database.change(rules.no_caller(), (state, tx) => exchange.answer(edit state, arrival, tx.now))
+fn save_answer(library: Frozen<Library>, arrival: Arrival) -> Paid? {
+  database.change(
+    rules.no_caller(),
+    (state, tx) => exchange.answer(edit state, library, arrival, tx.now),
+  )
 }
 
 fn deliver(edit connection: listener.Connection, paid: Paid) {

@@ -1,0 +1,86 @@
+// The lessons on the server's disk, in LESSON/essential/FILE and LESSON/extra/FILE. They're listed
+// and checksummed once, at startup.
+import codec
+import crc
+import io
+import sha256 { Sha256 }
+import ./names { Name }
+
+// A broken call loses one piece at most. Every piece but a file's last has this size.
+pub const piece_size = 16_384
+
+// `id` changes with the path or the contents, so pieces of two versions are never joined. There's
+// a checksum for each piece, and an empty file has one empty piece.
+pub data File { id: Text, path: Text, size: Size, checksums: List<u32> }
+
+pub data Lesson { essentials: List<File>, extras: List<File> }
+
+pub data Library { lessons: Map<Name, Lesson> = Map() }
+
+// Something in the library's folder that doesn't belong there. Skipping it could leave a lesson
+// without a file that it needs, so the server doesn't start.
+pub data Misplaced { path: Text, problem: Text }
+
+pub Misplaced is Shown {
+  fn text(self) -> LogLine { "in the library, {@path}: {@problem}" }
+}
+
+pub fn File.piece_count(self) -> Size { @checksums.size }
+
+pub fn load(folder: Path) -> Library {
+  var library = Library {}
+  for name in list_names(folder, "") { library.lessons[name] = load_lesson(folder, name) }
+
+  library
+}
+
+fn load_lesson(folder: Path, name: Name) -> Lesson {
+  var lesson = Lesson { essentials: [], extras: [] }
+  for kind in list_names(folder, name) {
+    path = "{name}/{kind}"
+    match kind[..] {
+      "essential" => lesson.essentials = load_files(folder, path)
+      "extra" => lesson.extras = load_files(folder, path)
+      else => fail Misplaced { path, problem: "a lesson holds only essential/ and extra/" }
+    }
+  }
+
+  if lesson.essentials.is_empty() {
+    fail Misplaced { path: name, problem: "a lesson needs an essential file" }
+  }
+
+  lesson
+}
+
+fn load_files(folder: Path, parent: Str) -> List<File> {
+  list_names(folder, parent).map(name => load_file(folder, "{parent}/{name}"))
+}
+
+fn load_file(folder: Path, path: Str) -> File {
+  source = io.open(locate(folder, path))
+  size = source.size()
+  var hash = Sha256(), checksums = List<u32>()
+  hash.add("{path}\n")
+  for at in 0..max(size, 1) by piece_size {
+    piece = source.read_exact(at, min(piece_size, size - at)) else fail source.error(:changed)
+    hash.add(piece)
+    checksums.push(crc.crc32(0, piece))
+  }
+
+  File { id: codec.hex(hash.digest()[..8]), path, size, checksums }
+}
+
+// Leaves out hidden files, such as .DS_Store.
+fn list_names(folder: Path, parent: Str) -> List<Name> {
+  listed = io.list_names(if parent.is_empty() { folder } else { locate(folder, parent) })
+  listed.filter(name => not name.starts_with(".")).map(name => {
+    Name.of(name) else fail Misplaced {
+      path: "{parent}/{name}",
+      problem: "a name has up to 64 bytes of letters, digits, dots, dashes and underscores",
+    }
+  })
+}
+
+fn locate(folder: Path, path: Str) -> Path {
+  folder.inside(path) else panic("a path that's made of names stays in its folder")
+}

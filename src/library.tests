@@ -1,0 +1,42 @@
+import system { FakeDisk }
+
+with Fs, Disk, FileInfo, FileControl = FakeDisk.new()
+
+fn put(path: Str, size: Size, byte: u8 = 'x') {
+  Fs.files["library/{path}"] = List.filled(size, byte)
+}
+
+fn first_file(lesson: Name) -> File {
+  (load("library").lessons.get(lesson) else panic("no such lesson")).essentials[0]
+}
+
+test "a lesson's files are listed by name, and cut into pieces" {
+  for (name, size) in [("c", 16_385), ("a", 0), ("b", 16_384), (".hidden", 1)] {
+    put("sums/essential/{name}", size)
+  }
+
+  put("sums/extra/song", 5)
+  lesson = load("library").lessons.get("sums") else panic("no such lesson")
+  expect lesson.essentials.map(file => file.piece_count()) == [1, 1, 2]
+  expect lesson.extras.map(file => file.path) == ["sums/extra/song"]
+}
+
+test "a file's id depends on its path and its contents" {
+  put("sums/essential/a", 9)
+  put("maps/essential/a", 9)
+  id = first_file("sums").id
+  expect id == first_file("sums").id and id != first_file("maps").id
+  put("sums/essential/a", 9, 'y')
+  expect id != first_file("sums").id
+}
+
+test "a library with a misplaced file is refused" {
+  put("sums/essential/a", 9)
+  put(each("sums/b", "sums/essentials/b", "sums/essential/b c", "maps/extra/b"), 9)
+  expect load("library") fails Misplaced { .. }
+}
+
+test "a folder among a lesson's files is refused" {
+  put("sums/essential/more/a", 9)
+  expect load("library") fails io.Error { .. }
+}
