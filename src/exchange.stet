@@ -1,9 +1,11 @@
 // Carries out one request, and pays for it and its reply. Nothing here waits.
 import ./bundles { Paid }
 import ./library { Library }
-import ./protocol { Request }
+import ./protocol { Holding, Request }
 import ./rejection { Rejection }
+import ./report
 import ./state { State }
+import ./survey
 
 // A request as it arrived. Its `cost` includes anything before it that hasn't been paid for.
 pub data Arrival { school: Text, request: Request, cost: Size }
@@ -14,13 +16,17 @@ pub fn answer(edit state: State, library: Library, arrival: Arrival, now: Moment
 
   // This comes first, so that a new bundle can pay for the request that adds it.
   rejection = apply(edit state, library, school, request, now)
-  edit wallet = state.wallet_to_edit(school)
-  wallet.absorb(cost, now)
-  reply = if rejection is some(reason) { "ERR {reason.name}\n" } else { "OK\n" }
-  wallet.pay(reply, now)
+  state.wallet_to_edit(school).absorb(cost, now)
+  if rejection is some(reason) {
+    return state.wallet_to_edit(school).pay("ERR {reason.name}\n", now)
+  }
+
+  if request is not :report { return state.wallet_to_edit(school).pay("OK\n", now) }
+  lessons = survey.of(state, library, school)
+  report.pay_for(edit state.wallet_to_edit(school), "REPORT", lessons, now)
 }
 
-// A request that's rejected changes nothing.
+// Saves what the request says. One that's rejected changes nothing.
 fn apply(
   edit state: State,
   library: Library,
@@ -36,6 +42,8 @@ fn apply(
         if not lessons.all(lesson => library.lessons.has(lesson)) { fail Rejection.missing }
         state.rank(school, grade, lessons)
       }
+      :have(holding) => confirm(edit state, library, school, holding)
+      :report => {}
       :invalid(reason) => fail reason
     }
 
@@ -43,4 +51,9 @@ fn apply(
   } catch reason {
     reason
   }
+}
+
+fn confirm(edit state: State, library: Library, school: Str, holding: Holding) {
+  file = library.files.get(holding.file) else fail Rejection.missing
+  state.confirm(school, file, holding.pieces)
 }

@@ -13,9 +13,12 @@ pub const piece_size = 16_384
 // a checksum for each piece, and an empty file has one empty piece.
 pub data File { id: Text, path: Text, size: Size, checksums: List<u32> }
 
-pub data Lesson { essentials: List<File>, extras: List<File> }
+pub data Lesson { essentials: List<Frozen<File>>, extras: List<Frozen<File>> }
 
-pub data Library { lessons: Map<Name, Lesson> = Map() }
+pub data Library {
+  lessons: Map<Name, Lesson> = Map(),
+  files: Map<Text, Frozen<File>> = Map(),  // by id
+}
 
 // Something in the library's folder that doesn't belong there. Skipping it could leave a lesson
 // without a file that it needs, so the server doesn't start.
@@ -27,9 +30,20 @@ pub Misplaced is Shown {
 
 pub fn File.piece_count(self) -> Size { @checksums.size }
 
+pub fn File.piece_length(self, index: Size) -> Size {
+  require index < @piece_count()
+
+  min(piece_size, @size - index * piece_size)
+}
+
+pub fn Library.add(edit self, name: Name, take lesson: Lesson) {
+  for file in lesson.essentials + lesson.extras { @files[file.id] = file }
+  @lessons[name] = lesson
+}
+
 pub fn load(folder: Path) -> Library {
   var library = Library {}
-  for name in list_names(folder, "") { library.lessons[name] = load_lesson(folder, name) }
+  for name in list_names(folder, "") { library.add(name, load_lesson(folder, name)) }
 
   library
 }
@@ -52,8 +66,8 @@ fn load_lesson(folder: Path, name: Name) -> Lesson {
   lesson
 }
 
-fn load_files(folder: Path, parent: Str) -> List<File> {
-  list_names(folder, parent).map(name => load_file(folder, "{parent}/{name}"))
+fn load_files(folder: Path, parent: Str) -> List<Frozen<File>> {
+  list_names(folder, parent).map(name => Frozen.of(load_file(folder, "{parent}/{name}")))
 }
 
 fn load_file(folder: Path, path: Str) -> File {

@@ -6,7 +6,7 @@ fn put(path: Str, size: Size, byte: u8 = 'x') {
   Fs.files["library/{path}"] = List.filled(size, byte)
 }
 
-fn first_file(lesson: Name) -> File {
+fn first_file(lesson: Name) -> Frozen<File> {
   (load("library").lessons.get(lesson) else panic("no such lesson")).essentials[0]
 }
 

@@ -7,10 +7,15 @@ import ./rejection { Rejection }
 
 pub const max_lessons_per_grade = 50
 
+// The laptop has the first `pieces` pieces of the file with this id.
+pub data Holding { file: Text, pieces: Size }
+
 pub type Request =
   | bundle(Terms)
   | left(name: Name, bytes: ByteCount)
   | rank(grade: Name, lessons: List<Name>)
+  | have(Holding)
+  | report
   | invalid(Rejection)
 
 // Returns the token in a call's first line.
@@ -31,7 +36,9 @@ fn parse_command(line: [u8]) -> Request {
     }
     ["LEFT", name, bytes] => :left(parse_name(name), parse_bytes(bytes))
     ["RANK", grade, ..] => :rank(parse_name(grade), parse_ranking(words[2..]))
-    ["BUNDLE" | "LEFT" | "RANK", ..] => fail Rejection.bad
+    ["HAVE", file, pieces] => :have(parse_holding(file, pieces))
+    ["REPORT"] => :report
+    ["BUNDLE" | "LEFT" | "RANK" | "HAVE" | "REPORT", ..] => fail Rejection.bad
     else => fail Rejection.command
   }
 }
@@ -50,6 +57,10 @@ fn parse_ranking(words: [Str]) -> List<Name> {
   lessons = words.map(word => parse_name(word))
   if Set.of(lessons).size < lessons.size { fail Rejection.bad }
   lessons
+}
+
+fn parse_holding(file: Str, pieces: Str) -> Holding {
+  Holding { file, pieces: Size.of(parse_number(pieces)) else fail Rejection.bad }
 }
 
 fn parse_name(word: Str) -> Name { Name.of(word) else fail Rejection.bad }

@@ -2,6 +2,7 @@
 import server/saved_state
 import server/store
 import ./bundles { Wallet }
+import ./library { File }
 import ./names { Name }
 import ./rejection { Rejection }
 
@@ -10,9 +11,15 @@ pub const max_grades = 20
 // A grade's coming lessons, with the most wanted first.
 pub data Ranking { lessons: List<Name> }
 
+// How far a school has got with one file. Pieces arrive in order.
+pub data Progress {
+  held: Size = 0,  // the number of pieces that the laptop says it has
+}
+
 pub type State {
   wallets: store.Table<Text, Wallet> = store.Table(),
-  rankings: store.Table<(Text, Text), Ranking> = store.Table(),  // by school and grade
+  rankings: store.Table<(Text, Text), Ranking> = store.Table(),   // by school and grade
+  progress: store.Table<(Text, Text), Progress> = store.Table(),  // by school and file id
 }
 
 pub State is store.Tables
@@ -22,6 +29,8 @@ pub State is saved_state.Stored {
 }
 
 pub const database = saved_state.Database<State>.new()
+
+pub fn State.new() -> State { State {} }
 
 pub fn State.wallet(self, school: Str) -> Wallet { @wallets.get(school) else Wallet() }
 
@@ -42,6 +51,16 @@ pub fn State.rank(edit self, school: Str, grade: Name, lessons: [Name]) {
   is_new = not @rankings.has((school, grade))
   if is_new and @rankings.count_under(school) >= max_grades { fail Rejection.full }
   @rankings.put((school, grade), Ranking { lessons })
+}
+
+pub fn State.progress_of(self, school: Str, file: Str) -> Progress {
+  @progress.get((school, file)) else Progress {}
+}
+
+// The laptop's word is final. It may have lost a file, or been given one by hand.
+pub fn State.confirm(edit self, school: Str, file: File, held: Size) {
+  if held > file.piece_count() { fail Rejection.bad }
+  @progress.put((school, file.id), Progress { ..@progress_of(school, file.id), held })
 }
 
 test "a ranking replaces the grade's last one, and a school has room for so many grades" {

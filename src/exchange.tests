@@ -1,0 +1,114 @@
+// These tests drive a school's requests with no network or disk.
+import ./library { File, Lesson, piece_size }
+import ./names { Name }
+import ./wire
+
+// The server as one school sees it. Its clock starts at midnight, on 1 January 1970.
+type Desk {
+  state: State = State.new(),
+  library: Library = Library {},
+  now: Moment = Moment.epoch(),
+}
+
+const next_week = "1970-01-08T00:00:00Z"
+
+// A file's id here is its lesson's name, then e for an essential or x for an extra, then a number.
+fn Desk.publish(edit self, name: Name, essentials: [Size], extras: [Size] = []) {
+  lesson = Lesson { essentials: files("{name}-e", essentials), extras: files("{name}-x", extras) }
+  @library.add(name, lesson)
+}
+
+fn files(prefix: Str, sizes: [Size]) -> List<Frozen<File>> {
+  List.filled_by(sizes.size, i => Frozen.of(File {
+    id: "{prefix}{i}",
+    path: "{prefix}{i}",
+    size: sizes[i],
+    checksums: List.filled(max(sizes[i].ceil_div(piece_size), 1), u32(0)),
+  }))
+}
+
+// Returns the reply, which is empty if there's none.
+fn Desk.ask(edit self, line: Str) -> Text {
+  arrival = Arrival {
+    school: "pampa",
+    request: protocol.parse(line),
+    cost: wire.cost(line.size + 2),
+  }
+
+  paid = answer(edit @state, @library, arrival, @now) else return ""
+  paid.bytes.utf8_lossy()
+}
+
+fn Desk.tell(edit self, lines: [Str]) {
+  for line in lines { expect @ask(line) == "OK\n" }
+}
+
+fn Desk.available(self) -> Size { @state.wallet("pampa").available(@now) }
+
+// The report's lines about lessons, without their first word or their numbers.
+fn Desk.statuses(edit self) -> List<Text> {
+  lines = @ask("REPORT").lines().map(line => copy line).filter(line => line.starts_with("LESSON"))
+  lines.map(line => line.words().list()[1..4].join(" "))
+}
+
+test "the report lists each grade's lessons, and what's left after its own cost" {
+  var desk = Desk {}
+  desk.publish("sums", [100, 100], [100, 100])
+  desk.publish("maps", [20_000])
+  desk.publish("film", [900_000])
+  desk.tell([
+    "BUNDLE week 10000 {next_week}",
+    "BUNDLE night 50000 1970-01-03T11:00:00Z 23:00-06:00 -05:00",
+    "RANK first sums",
+    "RANK third film maps sums",
+    "HAVE sums-e0 1",
+    "HAVE sums-e1 1",
+    "HAVE sums-x1 1",
+  ])
+
+  expect desk.ask("REPORT") == """
+    REPORT
+    LESSON first sums usable extras 1/2
+    LESSON third film deferred needs 1024541
+    LESSON third maps selected needs 23094
+    LESSON third sums usable extras 1/2
+    BUNDLE night 50000 of 50000 later until 1970-01-03T11:00:00Z
+    BUNDLE week  7193 of 10000 now until 1970-01-08T00:00:00Z
+    END
+
+    """
+  expect desk.available() == 7_193
+}
+
+test "every grade's first choice comes before any grade's second" {
+  var desk = Desk {}
+  for name in ["a1", "a2", "b1"] {
+    desk.publish(name, [if name == "b1" { 30_000 } else { 20_000 }])
+  }
+
+  desk.tell(["BUNDLE week 70000 {next_week}", "RANK a a1 a2", "RANK b b1"])
+  expect desk.statuses() == ["a a1 selected", "a a2 deferred", "b b1 selected"]
+}
+
+test "of two first choices the cheaper leads, and a shared lesson is only counted once" {
+  var desk = Desk {}
+  desk.publish("long", [30_000])
+  desk.publish("short", [20_000])
+  desk.tell(["BUNDLE week 40000 {next_week}", "RANK a long", "RANK b short", "RANK c short"])
+  expect desk.statuses() == ["a long deferred", "b short selected", "c short selected"]
+}
+
+test "a lesson is usable only while the laptop has every essential piece" {
+  var desk = Desk {}
+  desk.publish("sums", [20_000, 0])
+  desk.tell(["BUNDLE week 70000 {next_week}", "RANK a sums", "HAVE sums-e0 2"])
+  expect desk.statuses() == ["a sums selected"]
+  desk.tell(["HAVE sums-e1 1"])
+  expect desk.statuses() == ["a sums usable"]
+  desk.tell(["HAVE sums-e0 1"])
+  expect desk.ask("HAVE sums-e0 3") == "ERR bad\n" and desk.ask("HAVE moon 1") == "ERR missing\n"
+  expect desk.statuses() == ["a sums selected"]
+
+  desk.library = Library {}
+  expect desk.statuses() == ["a sums withdrawn"]
+}

@@ -1,0 +1,23 @@
+// What a file's pieces cost. These are upper limits, so a plan that fits them is sure to fit.
+import ./library { File, piece_size }
+import ./wire
+
+// The line in front of a piece, apart from its file's path.
+const max_header_size = 64
+
+// The line that confirms a piece and asks for the next.
+const max_confirmation_size = 36
+
+// The cost of sending one piece once, and of hearing that it arrived.
+pub fn cost(file: File, index: Size) -> Size {
+  wire.cost(max_header_size + file.path.size + file.piece_length(index))
+    + wire.cost(max_confirmation_size)
+}
+
+// The cost of all the pieces after the first `held`.
+pub fn cost_of_rest(file: File, held: Size) -> Size {
+  require held < file.piece_count()
+
+  last = file.piece_count() - 1
+  (last - held) * cost(file, held) + cost(file, last)
+}
