@@ -1,30 +1,88 @@
 // Carries out one request, and pays for it and its reply. Nothing here waits.
 import ./bundles { Paid }
-import ./library { Library }
+import ./library { File, Library }
+import ./pieces
+import ./plan
 import ./protocol { Holding, Request }
 import ./rejection { Rejection }
 import ./report
 import ./state { State }
-import ./survey
+import ./survey { Survey }
+import ./wire
 
 // A request as it arrived. Its `cost` includes anything before it that hasn't been paid for.
 pub data Arrival { school: Text, request: Request, cost: Size }
 
-// Returns none if the school can't pay for the reply. The request has still been carried out.
-pub fn answer(edit state: State, library: Library, arrival: Arrival, now: Moment) -> Paid? {
+// A piece from the library's folder. Its `bytes` are none if it couldn't be read.
+pub data Loaded { file: Text, index: Size, bytes: List<u8>? }
+
+pub type Outcome =
+  | reply(Paid)
+  | silence  // The request was carried out, but the school can't pay for a reply.
+  | load(file: Frozen<File>, index: Size)  // Discard the edits, and ask again with this piece.
+
+pub fn answer(
+  edit state: State,
+  library: Library,
+  arrival: Arrival,
+  loaded: Loaded?,
+  now: Moment,
+) -> Outcome {
   Arrival { school, request, cost } = arrival
 
   // This comes first, so that a new bundle can pay for the request that adds it.
   rejection = apply(edit state, library, school, request, now)
   state.wallet_to_edit(school).absorb(cost, now)
-  if rejection is some(reason) {
-    return state.wallet_to_edit(school).pay("ERR {reason.name}\n", now)
+  if rejection is some(reason) { return reject(edit state, school, reason, now) }
+
+  match request {
+    :next(_) => answer_next(edit state, library, school, loaded, now)
+    :report => answer_report(edit state, school, "REPORT", survey.of(state, library, school), now)
+    else => outcome_of(state.wallet_to_edit(school).pay("OK\n", now))
+  }
+}
+
+fn answer_next(
+  edit state: State,
+  library: Library,
+  school: Str,
+  loaded: Loaded?,
+  now: Moment,
+) -> Outcome {
+  lessons = survey.of(state, library, school)
+  budget = report.budget(lessons, state.wallet(school), now)
+  choice = plan.choose(lessons.needs(), budget.in_all, budget.now)
+    else return answer_report(edit state, school, "DONE", lessons, now)
+  file = library.files.get(choice.file()) else panic("a survey names only the library's files")
+  index = state.progress_of(school, file.id).held
+  if pieces.cost(file, index) > budget.now {
+    return answer_report(edit state, school, "WAIT", lessons, now)
   }
 
-  if request is not :report { return state.wallet_to_edit(school).pay("OK\n", now) }
-  lessons = survey.of(state, library, school)
-  report.pay_for(edit state.wallet_to_edit(school), "REPORT", lessons, now)
+  piece = loaded else return :load(file, index)
+  if piece.file != file.id or piece.index != index { return :load(file, index) }
+  bytes = piece.bytes else return reject(edit state, school, :library, now)
+  paid = state.wallet_to_edit(school).pay(pieces.frame(file, index, bytes), now)
+    else panic("a piece costs no more than `pieces.cost` says")
+  state.record_sent(school, file.id, index, wire.cost(paid.bytes.size))
+  :reply(paid)
 }
+
+fn answer_report(
+  edit state: State,
+  school: Str,
+  heading: Str,
+  lessons: Survey,
+  now: Moment,
+) -> Outcome {
+  outcome_of(report.pay_for(edit state.wallet_to_edit(school), heading, lessons, now))
+}
+
+fn reject(edit state: State, school: Str, reason: Rejection, now: Moment) -> Outcome {
+  outcome_of(state.wallet_to_edit(school).pay("ERR {reason.name}\n", now))
+}
+
+fn outcome_of(paid: Paid?) -> Outcome { :reply(paid else return :silence) }
 
 // Saves what the request says. One that's rejected changes nothing.
 fn apply(
@@ -42,8 +100,8 @@ fn apply(
         if not lessons.all(lesson => library.lessons.has(lesson)) { fail Rejection.missing }
         state.rank(school, grade, lessons)
       }
-      :have(holding) => confirm(edit state, library, school, holding)
-      :report => {}
+      :have(holding) | :next(some(holding)) => confirm(edit state, library, school, holding)
+      :next(none) | :report => {}
       :invalid(reason) => fail reason
     }
 

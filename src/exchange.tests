@@ -35,8 +35,28 @@ fn Desk.ask(edit self, line: Str) -> Text {
     cost: wire.cost(line.size + 2),
   }
 
-  paid = answer(edit @state, @library, arrival, @now) else return ""
-  paid.bytes.utf8_lossy()
+  var draft = copy @state, loaded: Loaded? = none
+  if answer(edit draft, @library, arrival, none, @now) is :load(file, index) {
+    loaded = Loaded { file: file.id, index, bytes: List.filled(file.piece_length(index), u8('x')) }
+  }
+
+  match answer(edit @state, @library, arrival, loaded, @now) {
+    :reply(paid) => paid.bytes.utf8_lossy()
+    :silence => ""
+    :load(_, _) => panic("it asked for a second piece")
+  }
+}
+
+// Confirms each piece until there are no more. Returns the file of each, and the last reply's
+// heading.
+fn Desk.download(edit self) -> Text {
+  var seen = "", request = "NEXT"
+  loop {
+    reply = @ask(request)
+    ["PIECE", file, index, ..] = reply.words().list()[..] else return seen + reply.cut('\n').0
+    seen.add("{file} ")
+    request = "NEXT {file} {(index.to_int() else panic("no index")) + 1}"
+  }
 }
 
 fn Desk.tell(edit self, lines: [Str]) {
@@ -73,11 +93,12 @@ test "the report lists each grade's lessons, and what's left after its own cost"
     LESSON third maps selected needs 23094
     LESSON third sums usable extras 1/2
     BUNDLE night 50000 of 50000 later until 1970-01-03T11:00:00Z
-    BUNDLE week  7193 of 10000 now until 1970-01-08T00:00:00Z
+    BUNDLE week  7183 of 10000 now until 1970-01-08T00:00:00Z
+    RETRIES 0
     END
 
     """
-  expect desk.available() == 7_193
+  expect desk.available() == 7_183
 }
 
 test "every grade's first choice comes before any grade's second" {
@@ -111,4 +132,49 @@ test "a lesson is usable only while the laptop has every essential piece" {
 
   desk.library = Library {}
   expect desk.statuses() == ["a sums withdrawn"]
+}
+
+test "every selected lesson's essentials are sent before any extra" {
+  var desk = Desk {}
+  desk.publish("sums", [20_000, 0], [100])
+  desk.publish("film", [900_000], [100])
+  desk.publish("maps", [100], [900_000, 100])
+  desk.tell(["BUNDLE week 100000 {next_week}", "RANK a sums film maps"])
+  expect desk.download() == "sums-e0 sums-e0 sums-e1 maps-e0 sums-x0 maps-x1 DONE"
+  expect desk.statuses() == ["a sums usable", "a film deferred", "a maps usable"]
+}
+
+test "retries drop the last lesson, and then the first gives way to one that can still be finished" {
+  var desk = Desk {}
+  desk.publish("big", [3 * piece_size])
+  desk.publish("small", [piece_size])
+  desk.tell(["BUNDLE week 85000 {next_week}", "RANK a big small"])
+  expect desk.statuses() == ["a big selected", "a small selected"]
+
+  expect desk.ask("NEXT").starts_with("PIECE big-e0 0 3 ")
+  expect desk.statuses() == ["a big selected", "a small deferred"]
+  expect desk.ask("NEXT").starts_with("PIECE big-e0 0 3 ")
+  expect desk.statuses() == ["a big deferred", "a small selected"]
+  expect desk.download() == "small-e0 DONE"
+
+  // One retry is 16,384 bytes, a header of 39, and 14 pairs of packet headers.
+  expect desk.ask("REPORT").contains("RETRIES 18439\n")
+
+  desk.tell(["BUNDLE more 50000 {next_week}"])
+  expect desk.download() == "big-e0 big-e0 big-e0 DONE"
+}
+
+test "by day it finishes what it can and waits, and at night it goes on" {
+  var desk = Desk {}
+  desk.publish("big", [5 * piece_size])
+  desk.publish("small", [100], [100])
+  desk.tell([
+    "BUNDLE day 30000 {next_week}",
+    "BUNDLE night 80000 {next_week} 23:00-06:00 -05:00",
+    "RANK a big small",
+  ])
+  expect desk.download() == "small-e0 big-e0 WAIT"
+
+  desk.now += 4h
+  expect desk.download() == "big-e0 big-e0 big-e0 big-e0 small-x0 DONE"
 }

@@ -84,6 +84,18 @@ fn load_file(folder: Path, path: Str) -> File {
   File { id: codec.hex(hash.digest()[..8]), path, size, checksums }
 }
 
+// Fails if the piece is no longer what it was at startup, so no data is spent on sending it.
+pub fn read_piece(folder: Path, file: File, index: Size) -> List<u8> {
+  source = io.open(locate(folder, file.path))
+  piece =
+    source.read_exact(index * piece_size, file.piece_length(index)) else fail source.error(:changed)
+  if source.size() != file.size or crc.crc32(0, piece) != file.checksums[index] {
+    fail source.error(:changed)
+  }
+
+  piece
+}
+
 // Leaves out hidden files, such as .DS_Store.
 fn list_names(folder: Path, parent: Str) -> List<Name> {
   listed = io.list_names(if parent.is_empty() { folder } else { locate(folder, parent) })

@@ -37,9 +37,11 @@ fn run_listener(address: net.Address, service: talk.Service) {
 fn main() {
   system.private_file_modes()  // so that this machine's other users can't read what it saves
   options = cli.read<Options>("lessons")
+  folder = options.library.path()
   service = talk.Service {
     tokens: config.tokens_from_env("TOKENS"),
-    library: Frozen.of(library.load(options.library.path())),
+    folder,
+    library: Frozen.of(library.load(folder)),
   }
 
   data: Path = options.data?.path() else "data"

@@ -1,8 +1,10 @@
 // These tests run the real main on a simulated network, disk and clock.
+import crc
 import tasks
 import time
 import server/scenarios {
-  checkpoint, move_clock, power_loss, send_sigterm, set_disk_fault, start, wait, write_bytes,
+  checkpoint, close, remove_file, write_file, move_clock, power_loss, send_sigterm, set_disk_fault,
+  start, wait, write_bytes,
 }
 
 with scenarios
@@ -147,5 +149,69 @@ test "only the library's lessons can be ranked" {
     expect send("laptop", "BUNDLE day 50000 {time_in(24h)}") == "OK"
     expect send("laptop", "RANK third sums maps") == "OK"
     expect send("laptop", "RANK third sums moon") == "ERR missing"
+  })
+}
+
+// ## Downloads
+
+data Piece { file: Text, index: Int, path: Text, bytes: List<u8> }
+
+fn Piece.confirmation(self) -> Text { "NEXT {@file} {@index + 1}" }
+
+// Returns none unless the reply is a whole piece.
+fn parse_piece(reply: [u8]) -> Piece? {
+  (header, rest) = reply.cut('\n')
+  bytes = try rest
+  ["PIECE", file, index, _, length, checksum, path] =
+    (try header.utf8()).words().list()[..] else return none
+  if length.to_int() != bytes.size { return none }
+  expect checksum.parse_digits(16) == Int(crc.crc32(0, bytes))
+  Piece { file, index: try index.to_int(), path, bytes }
+}
+
+fn fetch(connection: Str, request: Str) -> Piece {
+  parse_piece(write_bytes(connection, "{request}\n", 10s).bytes()) else panic("no piece came")
+}
+
+fn order_lessons(connection: Str, allowance: Size, lessons: Str) {
+  call(connection)
+  expect send(connection, "BUNDLE week {allowance} {time_in(168h)}") == "OK"
+  expect send(connection, "RANK third {lessons}") == "OK"
+}
+
+test "a download goes on from where it was, after a broken call and a power failure" {
+  with_server(() => {
+    order_lessons("first", 100_000, "sums")
+    head = fetch("first", "NEXT")
+    lost = fetch("first", head.confirmation())
+    close("first")
+    power_loss()
+    start([])
+
+    call("second")
+    tail = fetch("second", "NEXT")
+    expect tail == lost and head.bytes + tail.bytes == contents(20_000)
+    song = fetch("second", tail.confirmation())
+    expect song.path == "sums/extra/song.ogg" and song.bytes == contents(5_000)
+    expect send("second", song.confirmation())
+      .starts_with("DONE\nLESSON third sums usable extras 1/1\n")
+  })
+}
+
+test "a file that has changed isn't sent, and after a restart it begins again" {
+  with_server(() => {
+    order_lessons("first", 100_000, "sums")
+    head = fetch("first", "NEXT")
+    sheet = "library/sums/essential/sheet.pdf"
+    remove_file(sheet)
+    expect send("first", head.confirmation()) == "ERR library"
+    write_file(sheet, each(contents(20_001), List.filled(20_000, u8(7))))
+    expect send("first", "NEXT") == "ERR library"
+
+    start([])
+    call("second")
+    expect send("second", head.confirmation()) == "ERR missing"
+    fresh = fetch("second", "NEXT")
+    expect fresh.index == 0 and fresh.file != head.file
   })
 }

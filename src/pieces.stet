@@ -1,5 +1,6 @@
-// What a file's pieces cost. These are upper limits, so a plan that fits them is sure to fit.
-import ./library { File, piece_size }
+// How a file's pieces are sent, and what they cost. The costs are upper limits, so a plan that fits
+// them is sure to fit.
+import ./library { File }
 import ./wire
 
 // The line in front of a piece, apart from its file's path.
@@ -7,6 +8,12 @@ const max_header_size = 64
 
 // The line that confirms a piece and asks for the next.
 const max_confirmation_size = 36
+
+pub fn frame(file: File, index: Size, bytes: [u8]) -> List<u8> {
+  checksum = Int(file.checksums[index]).hex(8)
+  header = "PIECE {file.id} {index} {file.piece_count()} {bytes.size} {checksum} {file.path}\n"
+  concat([header, bytes])
+}
 
 // The cost of sending one piece once, and of hearing that it arrived.
 pub fn cost(file: File, index: Size) -> Size {

@@ -11,6 +11,12 @@ pub data Need { essentials: List<Gap>, extras: List<Gap> }
 
 pub type Choice = essential(lesson: Size, gap: Gap) | extra(lesson: Size, gap: Gap)
 
+pub fn Choice.file(self) -> Text {
+  match self {
+    :essential(_, gap) | :extra(_, gap) => gap.file
+  }
+}
+
 pub fn Need.is_usable(self) -> Bool { @essentials.is_empty() }
 
 // What it costs to make the lesson usable.

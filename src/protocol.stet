@@ -15,6 +15,7 @@ pub type Request =
   | left(name: Name, bytes: ByteCount)
   | rank(grade: Name, lessons: List<Name>)
   | have(Holding)
+  | next(confirmed: Holding?)
   | report
   | invalid(Rejection)
 
@@ -37,8 +38,10 @@ fn parse_command(line: [u8]) -> Request {
     ["LEFT", name, bytes] => :left(parse_name(name), parse_bytes(bytes))
     ["RANK", grade, ..] => :rank(parse_name(grade), parse_ranking(words[2..]))
     ["HAVE", file, pieces] => :have(parse_holding(file, pieces))
+    ["NEXT"] => :next(none)
+    ["NEXT", file, pieces] => :next(parse_holding(file, pieces))
     ["REPORT"] => :report
-    ["BUNDLE" | "LEFT" | "RANK" | "HAVE" | "REPORT", ..] => fail Rejection.bad
+    ["BUNDLE" | "LEFT" | "RANK" | "HAVE" | "NEXT" | "REPORT", ..] => fail Rejection.bad
     else => fail Rejection.command
   }
 }

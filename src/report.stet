@@ -60,7 +60,7 @@ fn render(heading: Str, survey: Survey, wallet: Wallet, now: Moment) -> Text {
     if bundle.terms.has_time_left(now) { report.add(bundle_line(bundle, now)) }
   }
 
-  report + "END\n"
+  report + "RETRIES {survey.retry_cost}\nEND\n"
 }
 
 fn status(standing: Standing, is_selected: Bool) -> Text {

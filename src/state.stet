@@ -13,7 +13,9 @@ pub data Ranking { lessons: List<Name> }
 
 // How far a school has got with one file. Pieces arrive in order.
 pub data Progress {
-  held: Size = 0,  // the number of pieces that the laptop says it has
+  held: Size = 0,        // the number of pieces that the laptop says it has
+  sent: Size = 0,        // the number of pieces that have been sent at least once
+  retry_cost: Size = 0,  // what it has cost to send pieces again
 }
 
 pub type State {
@@ -61,6 +63,12 @@ pub fn State.progress_of(self, school: Str, file: Str) -> Progress {
 pub fn State.confirm(edit self, school: Str, file: File, held: Size) {
   if held > file.piece_count() { fail Rejection.bad }
   @progress.put((school, file.id), Progress { ..@progress_of(school, file.id), held })
+}
+
+pub fn State.record_sent(edit self, school: Str, file: Str, index: Size, cost: Size) {
+  var progress = @progress_of(school, file)
+  if index < progress.sent { progress.retry_cost += cost } else { progress.sent = index + 1 }
+  @progress.put((school, file), progress)
 }
 
 test "a ranking replaces the grade's last one, and a school has room for so many grades" {

@@ -9,12 +9,12 @@ import ./state { Ranking, State }
 pub data Standing { name: Name, place: Size, need: Need, extra_count: Size }
 
 // `standings` has each lesson once, even if several grades want it. It leaves out any that has
-// been taken out of the library.
-pub data Survey { rankings: List<(Text, Ranking)>, standings: List<Standing> }
+// been taken out of the library. `retry_cost` is what retries have cost for those lessons.
+pub data Survey { rankings: List<(Text, Ranking)>, standings: List<Standing>, retry_cost: Size }
 
 pub fn of(state: State, library: Library, school: Str) -> Survey {
   rankings = state.rankings_of(school)
-  var standings = List<Standing>()
+  var standings = List<Standing>(), retry_cost = 0
   for name, place in best_places(rankings) {
     lesson = library.lessons.get(name) else continue
     need = Need {
@@ -23,12 +23,15 @@ pub fn of(state: State, library: Library, school: Str) -> Survey {
     }
 
     standings.push(Standing { name, place, need, extra_count: lesson.extras.size })
+    for file in lesson.essentials + lesson.extras {
+      retry_cost += state.progress_of(school, file.id).retry_cost
+    }
   }
 
   // Every grade's first choice comes before any grade's second. Among equals the cheapest to finish
   // leads, so one that has been started keeps its lead.
   standings.sort_by(standing => (standing.place, standing.need.cost(), standing.name[..]))
-  Survey { rankings, standings }
+  Survey { rankings, standings, retry_cost }
 }
 
 pub fn Survey.needs(self) -> List<Need> { @standings.map(standing => standing.need) }

@@ -7,8 +7,8 @@ import server/config
 import server/listener
 import server/rules
 import ./bundles { Paid }
-import ./exchange { Arrival }
-import ./library { Library }
+import ./exchange { Arrival, Loaded, Outcome }
+import ./library { File, Library }
 import ./protocol
 import ./state { database }
 import ./wire
@@ -21,10 +21,11 @@ const min_delivery_time = wire.delivery_time / 2
 pub const options: listener.Options = listener.Options {
   request_read_timeout: 60s,
   shutdown_timeout: 4s,
+  memory_per_connection: 256 << 10,
 }
 
 // What every call shares.
-pub data Service { tokens: config.Tokens, library: Frozen<Library> }
+pub data Service { tokens: config.Tokens, folder: Path, library: Frozen<Library> }
 
 type Call {
   school: Text,
@@ -73,7 +74,7 @@ fn answer_requests(edit connection: listener.Connection, service: Service, edit 
     request = protocol.parse(line)
     arrival = Arrival { school: call.school, request, cost: call.unpaid + line_cost(line) }
     call.unpaid = 0
-    paid = save_answer(service.library, arrival) else return
+    paid = save_answer(service, arrival) else return
     call.deadline = paid.deadline
     deliver(edit connection, paid)
 
@@ -84,11 +85,34 @@ fn answer_requests(edit connection: listener.Connection, service: Service, edit 
 
 fn line_cost(line: [u8]) -> Size { wire.cost(line.size + "\r\n".size) }
 
-fn save_answer(library: Frozen<Library>, arrival: Arrival) -> Paid? {
-  database.change(
-    rules.no_caller(),
-    (state, tx) => exchange.answer(edit state, library, arrival, tx.now),
-  )
+// A change can't read a file. So the first try only finds out which piece is next, and the second
+// chooses again and pays for it. It takes more only if another call changes the choice meanwhile.
+fn save_answer(service: Service, arrival: Arrival) -> Paid? {
+  var loaded: Loaded? = none
+  loop {
+    match try_answer(service.library, arrival, loaded) {
+      :reply(paid) => return paid
+      :silence => return none
+      :load(file, index) => loaded = load(service.folder, file, index)
+    }
+  }
+}
+
+fn try_answer(lessons: Frozen<Library>, arrival: Arrival, loaded: Loaded?) -> Outcome {
+  database.change(rules.no_caller(), (state, tx) => {
+    outcome = exchange.answer(edit state, lessons, arrival, loaded, tx.now)
+    if outcome is :load(_, _) { tx.rollback() }
+    outcome
+  })
+}
+
+fn load(folder: Path, file: File, index: Size) -> Loaded {
+  bytes = library.read_piece(folder, file, index) catch e {
+    Log.line("can't send a lesson until its file is restored, or the server is restarted: {e}")
+    return Loaded { file: file.id, index, bytes: none }
+  }
+
+  Loaded { file: file.id, index, bytes }
 }
 
 fn deliver(edit connection: listener.Connection, paid: Paid) {
