@@ -1,4 +1,5 @@
 // These tests drive a school's requests with no network or disk.
+import time
 import ./library { File, Lesson, piece_size }
 import ./names { Name }
 import ./wire
@@ -177,4 +178,125 @@ test "by day it finishes what it can and waits, and at night it goes on" {
 
   desk.now += 4h
   expect desk.download() == "big-e0 big-e0 big-e0 big-e0 small-x0 DONE"
+}
+
+// ## Generated libraries and calls
+
+type FileSize = Int where 0 <= it <= 40_000
+type Allowance = Int where 0 <= it <= 300_000
+
+data Sample { first: FileSize, second: FileSize, extra: FileSize, is_for_seniors: Bool }
+
+// Publishes the lessons, and returns the requests that rank them.
+fn Desk.publish_all(edit self, samples: [Sample; 4]) -> List<Text> {
+  var juniors = "RANK juniors", seniors = "RANK seniors"
+  for i, sample in samples {
+    @publish("l{i}", [sample.first, sample.second], [sample.extra])
+    if sample.is_for_seniors { seniors.add(" l{i}") } else { juniors.add(" l{i}") }
+  }
+
+  [juniors, seniors]
+}
+
+test "with no losses, all that's started is finished, extras come last, and she gets her report" (
+  samples: [Sample; 4],
+  allowance: Allowance,
+) {
+  var desk = Desk {}
+  rankings = desk.publish_all(samples)
+  desk.tell(["BUNDLE week {4_000 + allowance} {next_week}", rankings[0], rankings[1]])
+  transcript = desk.download()
+  sent = transcript.words().list()
+  expect sent.last() == "DONE"
+
+  statuses = desk.statuses().join("\n")
+  for at, id in sent[..sent.size - 1] {
+    file = desk.library.files.get(id) else panic("no such file")
+    expect sent.count(other => other == id) == file.piece_count()
+    expect statuses.contains("{id.cut('-').0} usable")
+    if id.contains("-e") { expect not sent[..at].any(earlier => earlier.contains("-x")) }
+  }
+}
+
+test "if a download's last piece is lost, there's enough left to call again for the report" {
+  var desk = Desk {}
+  name = "n".repeat(64)
+  desk.publish(name, [100])
+  desk.tell(["BUNDLE {name} 1000000000000 9999-12-31T23:59:59.999999Z", "RANK {name} {name}"])
+
+  // Find the smallest balance that buys the piece.
+  for left in 1_000..5_000 {
+    var trial = copy desk
+    trial.tell(["LEFT {name} {left}"])
+    if not trial.ask("NEXT").starts_with("PIECE") { continue }
+    trial.state.wallet_to_edit("pampa").absorb(wire.call_cost + wire.cost(108), trial.now)
+    expect trial.ask("REPORT").ends_with("END\n")
+    return
+  }
+
+  panic("no balance bought the piece")
+}
+
+// A carrier's own books, written from the spec and sharing nothing with the server's. Its clock
+// counts seconds, and its nights run from 04:00 to 11:00 UTC.
+data Sold { left: Int, expires: Int, is_nightly: Bool }
+
+// Returns false if the valid bundles don't cover a message and its IPv4 headers.
+fn carry(edit sold: List<Sold>, size: Int, second: Int) -> Bool {
+  is_night = 4 * 3_600 <= second % 86_400 < 11 * 3_600
+  var owed = size + (size + 1_399) / 1_400 * 104
+  sold.sort_by(bundle => (bundle.expires, not bundle.is_nightly))
+  for edit bundle in sold {
+    if second >= bundle.expires or (bundle.is_nightly and not is_night) { continue }
+    share = min(owed, bundle.left)
+    bundle.left -= share
+    owed -= share
+  }
+
+  owed == 0
+}
+
+type Hour = Int where 1 <= it <= 30
+type Count = Int where 1 <= it <= 6
+type Seconds = Int where 0 <= it <= 90
+
+type Step =
+  | buy(size: Allowance, lasts: Hour, is_nightly: Bool)
+  | receive(pieces: Count)
+  | lose(pieces: Count)
+  | sleep_until(hours_ahead: Hour, early_by: Seconds)
+
+test "whatever is bought or lost, and whenever she calls, the carrier can always charge the reply" (
+  samples: [Sample; 4],
+  steps: List<Step>,
+) {
+  var desk = Desk {}, sold = List<Sold>(), confirmation = "NEXT"
+  for ranking in desk.publish_all(samples) { expect desk.ask(ranking) == "" }
+  for number, step in steps {
+    second = desk.now.seconds()
+    var requests = 1, line = copy confirmation
+    match step {
+      :buy(size, lasts, is_nightly) => {
+        expires = (second / 3_600 + lasts) * 3_600
+        sold.push(Sold { left: size, expires, is_nightly })
+        line = "BUNDLE b{number} {size} {time.format(Moment.from_seconds(expires))}"
+        if is_nightly { line.add(" 23:00-06:00 -05:00") }
+      }
+      :receive(count) | :lose(count) => requests = count
+      :sleep_until(hours_ahead, early_by) => {
+        desk.now =
+          Moment.from_seconds(max(second, (second / 3_600 + hours_ahead) * 3_600 - early_by))
+      }
+    }
+
+    for _ in 0..requests {
+      reply = desk.ask(line)
+      _ = carry(edit sold, line.size + 1, desk.now.seconds())  // The server can't refuse a request.
+      expect carry(edit sold, reply.size, desk.now.seconds())
+      if step is not :lose(_) and reply.words().list()[..] is ["PIECE", file, index, ..] {
+        confirmation = "NEXT {file} {(index.to_int() else panic("no index")) + 1}"
+        line = copy confirmation
+      }
+    }
+  }
 }

@@ -215,3 +215,63 @@ test "a file that has changed isn't sent, and after a restart it begins again" {
     expect fresh.index == 0 and fresh.file != head.file
   })
 }
+
+// ## Races and failures
+
+// What's left of the school's only bundle.
+fn balance(connection: Str) -> Int {
+  report = send(connection, "REPORT")
+  after_name = report.cut_text("BUNDLE week ").1 else panic("the report has no bundle")
+  after_name.words().first()?.to_int() else panic("the report has no balance")
+}
+
+// Each of these pieces costs about 3,700 bytes, and the report's reserve is about 1,400.
+test "calls at the same time can't spend the same data" {
+  with_server(() => {
+    order_lessons("setup", 12_000, "maps")
+    for i in 0..3 { call("laptop-{i}") }
+    replies = simulate(only: [], () => tasks.map_index(3, i => send("laptop-{i}", "NEXT")))
+    expect replies.count(reply => reply.starts_with("PIECE")) == 2
+    expect replies.count(reply => reply.starts_with("DONE")) == 1
+  })
+}
+
+test "a piece is chosen again if the ranking changes while it's being read" {
+  with_server(() => {
+    order_lessons("laptop", 100_000, "sums")
+    call("teacher")
+    (piece, _) = simulate(
+      only: [],
+      () => tasks.all(() => fetch("laptop", "NEXT"), () => send("teacher", "RANK third maps")),
+    )
+    expect piece.bytes == contents(if piece.path.starts_with("maps") { 3_000 } else { 16_384 })
+  })
+}
+
+test "a call that signs in and breaks is still charged" {
+  with_server(() => {
+    order_lessons("laptop", 100_000, "sums")
+    first = balance("laptop")
+    second = balance("laptop")
+    call("broken")
+    close("broken")
+    wait(1s)
+    expect balance("laptop") == second - (first - second) - 576 - 177
+  })
+}
+
+// This runs many times, with a crash, a power loss, a full disk or a failed sync at each step.
+test "whatever fails, every byte that arrived was charged, and the download can go on" {
+  with_server(() => {
+    order_lessons("first", 100_000, "maps")
+    before = balance("first")
+    received = simulate(() => write_bytes("first", "NEXT\n", 10s).bytes())
+
+    call("second")
+    spent = before - balance("second")
+    expect received.size <= spent <= 5_500
+    piece = fetch("second", "NEXT")
+    expect piece.bytes == contents(3_000)
+    expect send("second", piece.confirmation()).starts_with("DONE\nLESSON third maps usable")
+  })
+}
