@@ -1,0 +1,127 @@
+// Runs the built server for the largest school that it allows: 100 bundles, and 20 grades of 50
+// lessons, with names of 64 bytes. A laptop downloads over real sockets, and its line keeps
+// breaking.
+//
+// This starts in an empty folder, with the program's path in PROGRAM and a free port in PORT.
+import exec
+import io
+import net
+import random
+import settings
+import server/listener
+
+const token = "token-of-the-pampa-school"
+const bundle_size = 120_000
+const film_size = 4_000_000
+
+fn long_name(prefix: Str, number: Int) -> Text { "{prefix}{number}".pad_end(64, '_') }
+
+fn check(holds: Bool, what: Str) {
+  if not holds { panic("it isn't true that {what}") }
+}
+
+fn write_library() {
+  var rng = random.new(1)
+  for number in 0..1_000 {
+    lesson = long_name("lesson", number)
+    essential_size = if number == 0 { film_size } else { 1 + rng.below(40_000) }
+    for (kind, size) in [("essential", essential_size), ("extra", 2_000)] {
+      io.make_folders("library/{lesson}/{kind}", durable: false)
+      contents = List.filled_by(size, _ => u8(rng.below(256)))
+      io.save("library/{lesson}/{kind}/file", contents, durable: false)
+    }
+  }
+}
+
+fn dial(port: net.Port) -> net.Conn {
+  socket = net.connect("127.0.0.1", port)
+  socket.add("HELLO {token}\n".bytes)
+  socket
+}
+
+type Laptop { files: Map<Text, List<u8>> = Map(), received: Int = 0, report: List<Text> = [] }
+
+fn Laptop.read_line(edit self, edit line: listener.Connection) -> Text {
+  bytes = line.read_line(4_096)
+  @received += bytes.size + 1
+  bytes.utf8_lossy()
+}
+
+fn Laptop.place_order(edit self, port: net.Port) {
+  socket = dial(port)
+  var line = listener.wrap_outgoing(socket.id(), 30s)
+  expires = Clock.now() + 24h
+  var requests = List.filled_by(100, i => "BUNDLE {long_name("b", i)} {bundle_size} {expires}")
+  for grade in 0..20 {
+    lessons = List.filled_by(50, i => long_name("lesson", grade * 50 + i))
+    requests.push("RANK {long_name("grade", grade)} {lessons.join(" ")}")
+  }
+
+  for request in requests {
+    line.send("{request}\n")
+    check(@read_line(edit line) == "OK", "the order is accepted")
+  }
+}
+
+// Keeps up to 40 pieces, and then loses one and hangs up. A call that gets the report ends there.
+fn Laptop.download(edit self, port: net.Port) {
+  socket = dial(port)
+  var line = listener.wrap_outgoing(socket.id(), 30s)
+  line.send("NEXT\n")
+  for count in 0..=40 {
+    header = @read_line(edit line)
+    ["PIECE", id, index, _, length, _, path] = header.words().list()[..] else {
+      check(header == "DONE", "a download ends with DONE")
+      while @report.last() != "END" { @report.push(@read_line(edit line)) }
+      return
+    }
+
+    piece = line.read_exact(length.to_int() else panic("no length"))
+    @received += piece.size
+    if count == 40 { return }
+    @files.get_or_insert(path, []).extend(piece)
+    line.send("NEXT {id} {(index.to_int() else panic("no index")) + 1}\n")
+  }
+}
+
+fn Laptop.check_report(self) {
+  var usable = 0, left = 0
+  for line in @report {
+    match line.words().list()[..] {
+      ["LESSON", _, lesson, "usable", ..] => {
+        original = io.read("library/{lesson}/essential/file")
+        check(@files.get("{lesson}/essential/file") == original, "a usable lesson is whole")
+        usable += 1
+      }
+      ["BUNDLE", _, bytes, ..] => left += bytes.to_int() else panic("no balance")
+      ["RETRIES", bytes] => check(bytes != "0", "retries are counted")
+      else => {}
+    }
+  }
+
+  charged = 100 * bundle_size - left
+  Console.print(
+    "{usable} lessons are usable. {@received} bytes arrived, and {charged} were charged."
+  )
+  check(@report.size == 1_000 + 100 + 2, "the report is complete")
+  check(@report[0].contains(" usable ") and usable > 200, "the film and many others arrive")
+  check(@received * 110 <= charged * 100 <= @received * 120, "headers add 10% to 20%")
+  check(left < 50_000, "the allowance is used")
+}
+
+fn main() {
+  program = Env.get("PROGRAM") else panic("PROGRAM isn't set")
+  port = settings.port("PORT") else panic("PORT isn't set")
+  write_library()
+  command = exec.any_program(program, ["--listen", "127.0.0.1:{port}", "--library", "library"])
+  tokens = exec.EnvVar { name: "TOKENS", value: "pampa:token-of-the-pampa-school" }
+  start = exec.Start { output: :pipe, error: :inherit, settings: [tokens] }
+  :started(server) = exec.start(command, start) else panic("the server didn't start")
+  if Exec.stream(server, :output)?.next() is none { panic("the server didn't start") }
+
+  var laptop = Laptop {}
+  laptop.place_order(port)
+  while laptop.report.is_empty() { laptop.download(port) }
+  laptop.check_report()
+  check(exec.stop(server, :term, 10s) is :exited(0), "the server stops cleanly")
+}
