@@ -260,6 +260,20 @@ test "a call that signs in and breaks is still charged" {
   })
 }
 
+test "lines that arrive after a call has been ended are still charged" {
+  with_server(() => {
+    order_lessons("laptop", 100_000, "sums")
+    first = balance("laptop")
+    second = balance("laptop")
+    call("broken")
+    expect send("broken", "EAT\nNEXT") == "ERR command"
+    wait(1s)
+
+    // Beside the call's opening, EAT costs 149, its reply 156 and NEXT 149.
+    expect balance("laptop") == second - (first - second) - 576 - 177 - 149 - 156 - 149
+  })
+}
+
 // This runs many times, with a crash, a power loss, a full disk or a failed sync at each step.
 test "whatever fails, every byte that arrived was charged, and the download can go on" {
   with_server(() => {

@@ -34,6 +34,9 @@ type Call {
 }
 
 pub fn handle_connection(edit connection: listener.Connection, service: Service) {
+  // A read writes only what `send` has held back.
+  claim never uses Net.write except [answer_requests, listener.Connection.read_line]
+
   hello = connection.read_line(max_line_size)
   token = protocol.parse_hello(hello) else return
   :valid(school) =
@@ -49,12 +52,13 @@ pub fn handle_connection(edit connection: listener.Connection, service: Service)
   answer_requests(edit connection, service, edit call) catch e {
     match e {
       listener.EndReason(:aborted) => Net.close(connection.socket)
-      listener.EndReason(_) => call.unpaid += wire.cost(connection.buffered_size())
+      listener.EndReason(_) => {}
       else => Log.line("a call from {school} has failed: {e}")
     }
   }
 
   finish_delivery(connection.socket, call.deadline)
+  call.unpaid += wire.cost(connection.buffered_size())
   if call.unpaid > 0 { charge_for_unanswered(call) }
 }
 
@@ -145,4 +149,4 @@ fn charge_for_unanswered(call: Call) {
 }
 
 // A last message would cost the school data, so there's none.
-pub fn send_goodbye(_socket: net.Conn, _reason: listener.EndReason) {}
+pub fn send_goodbye(_socket: net.Conn, _reason: listener.EndReason) uses nothing {}
