@@ -13,3 +13,16 @@
 5. A broken call costs me one piece at most, and the next call goes on from there.
 6. A lesson is listed as usable only when my laptop has all of its essential files, and a download always leaves enough data to send me that list.
 7. Nobody else can spend my data.
+
+## Other rules
+- A message costs its size, plus 144 bytes for each 1,200 or part of that. A call costs 576 more. A request is charged as if it ended in CR LF.
+- A request that costs more than the valid bundles have left empties them, and no debt is kept. Every call is charged, even one over some other link.
+- A bundle is valid from when it's added. It isn't used in the last minute before it expires or its hours end, so a download that runs into that stops with no report.
+- If two bundles expire together, one with limited hours is spent first.
+- A laptop has a minute from each reply's payment to receive it and send its next request. Then the call ends, and whatever hasn't arrived is dropped. A reply that's paid for and lost isn't refunded.
+- Lessons are selected against all the data that's valid now or will be, less a reserve for one report and one more call. The cost of later calls isn't foreseen, nor are retries, nor is a remainder that expires because it's too small for a piece. Any of them can defer a lesson that was started. Its pieces are kept.
+- Among lessons at the same place in their grades, the cheapest to finish comes first. A lesson that several grades rank takes its best place, and is sent once.
+- A selected lesson that can be finished with the data that's valid now is sent before one that has to wait.
+- Extras go only to usable lessons, in the lessons' order and then by name, and only if the whole file fits. They may use data that's too little for any deferred lesson.
+- The report lists only lessons that are ranked now, and bundles that can still be used.
+- The library is read at startup, so a new or changed lesson needs a restart. Until then, a changed file that's next gets `ERR library`, and nothing is sent in its place. Hidden files are ignored, and any other misplaced file, or a lesson with no essential file, stops the server from starting.

@@ -1,3 +1,69 @@
 # Lessons on a Data Allowance
 
-A TCP server that chooses which lesson files a remote school should download within its prepaid data bundles. SPEC.md describes it.
+A TCP server that chooses which lesson files a remote school should download within its prepaid data bundles. The head teacher tells it her bundles and ranks the lessons for each grade. It sends her laptop the lessons that it can finish, a piece at a time, and chooses again before each piece, as retries eat the allowance. She ends with a list of usable lessons and remaining data.
+
+## Running it
+Each lesson is a folder, with its files in `essential/` and, if it has any extras, `extra/`. `TOKENS` has a `school:token` pair for each school, with commas between them. Make each token from 16 random bytes. Balances, rankings and progress are saved in `data`, or in the folder that `--data` names.
+
+    stet build
+    mkdir -p library/sums/essential library/sums/extra library/film/essential
+    echo '2 + 2 = ?' > library/sums/essential/sheet.txt
+    echo 'Huk, iskay, kimsa' > library/sums/extra/song.txt
+    head -c 900000 /dev/zero > library/film/essential/condor.mp4
+    TOKENS=pampa:token-of-the-pampa-school tmp/main --listen 127.0.0.1:7000 --library library
+
+Then play the laptop, in bash:
+
+    exec 3<>/dev/tcp/127.0.0.1/7000
+    printf '%s\n' 'HELLO token-of-the-pampa-school' 'BUNDLE week 50000 2040-01-01T00:00:00-05:00' \
+      'RANK third film sums' NEXT 'NEXT ca98a4ed7232d997 1' 'NEXT f5c156060266feea 1' >&3
+    sed /^END/q <&3
+
+The film is her first choice, but it can't be finished, so she gets the sums:
+
+    OK
+    OK
+    PIECE ca98a4ed7232d997 0 1 10 6ca8d350 sums/essential/sheet.txt
+    2 + 2 = ?
+    PIECE f5c156060266feea 0 1 18 66cc1c47 sums/extra/song.txt
+    Huk, iskay, kimsa
+    DONE
+    LESSON third film deferred needs 1025531
+    LESSON third sums usable extras 1/1
+    BUNDLE week 47373 of 50000 now until 2040-01-01T05:00:00Z
+    RETRIES 0
+    END
+
+## The protocol
+A request is a line of words, and gets one reply. Every byte is charged, in both directions. **If the bundles that are valid can't pay for a reply, the request still takes effect, but the server hangs up in silence.** So on a first call, begin with a bundle that's valid now.
+
+| Request | Meaning | Reply |
+|-|-|-|
+| `HELLO token` | Begins every call. A wrong token ends it. | none |
+| `BUNDLE name bytes expires` | Adds a bundle. `expires` is in RFC 3339. Repeating it changes nothing. | `OK` |
+| `BUNDLE name bytes expires 23:00-06:00 -05:00` | The same, for one that's valid only in those local hours, at that offset from UTC. | `OK` |
+| `LEFT name bytes` | Lowers a bundle to the carrier's figure. 0 cancels one that was a mistake. | `OK` |
+| `RANK grade lesson…` | Replaces a grade's ranking, best first. With no lessons, removes the grade. | `OK` |
+| `HAVE id n` | The laptop has exactly the first n pieces of that file. | `OK` |
+| `NEXT`, `NEXT id n` | Asks for a piece. The second form does a `HAVE` first. | a piece or a report |
+| `REPORT` | Asks for the report. | a report |
+
+**A piece** is the line `PIECE id index count length crc32 path`, and then `length` bytes, 16,384 at most. The index starts at 0, and the CRC is in hex. The laptop checks the piece, saves it, and sends `NEXT id index+1`. If the piece is damaged, it sends `NEXT`, and pays for the retry. After a broken call, it begins with its last confirmation. If a piece isn't the one that it needs of that file, it sends `NEXT id n` with its own count. A new version of a file has a new id.
+
+**A report** begins with `DONE` if nothing more can be finished, `WAIT` if the rest needs a bundle that isn't valid yet, or `REPORT` if it was asked for. It ends with `END`. Its amounts are in bytes, with headers, and its words may have several spaces between them.
+- `LESSON grade name` is followed by `usable extras held/all`, by `selected needs N`, by `deferred needs N` if it doesn't fit, or by `withdrawn` if it has left the library.
+- `BUNDLE name left of size now|later until expiry` says what's left, and when that's valid.
+- `RETRIES N` is what sending pieces again has cost for the ranked lessons.
+
+**A rejection** is `ERR` and a word, which src/rejection.stet explains. A name has up to 64 bytes of letters, digits, dots, dashes and underscores, and doesn't begin with a dot. A school may have 100 bundles of up to 10^12 bytes, and 20 grades of 50 lessons.
+
+The protocol isn't encrypted, so anyone who can watch the link can read the token.
+
+## What's proved
+- A reply can be paid for exactly when the valid bundles cover it and its estimated headers, and they then lose exactly that much. A bundle that pays is within its hours, and unexpired, for the whole minute that the reply has to arrive.
+- A bundle is only spent once every valid one that expires sooner is empty.
+- The server sends only replies that were paid for, and none twice for one payment. That the payment was taken from the right school, and is on disk first, is only tested.
+- Given the lessons in order, their costs and a budget: the selected lessons fit together, and one is passed over only if it doesn't fit after those ahead of it. No extra is chosen while a selected lesson lacks an essential file, or while any lesson could still be finished. Nothing is chosen only when nothing can be finished. The order, the costs, the budget and sending the file that was chosen are only tested.
+- A lesson's essentials are found complete exactly when the laptop has confirmed all their pieces. Putting that in the report is only tested.
+
+The rest is only tested too: signing in, parsing, the library, resuming, the reserve for the report, calls at the same time, and crashes. One test checks generated calls against a separate model of a carrier's books, and test/run.stet runs the built server for the largest school. Each piece is checked against its checksum as it's read. A real carrier's count can differ from the server's, as NOTES.md explains.
