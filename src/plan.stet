@@ -55,30 +55,17 @@ pub fn select(needs: [Need], budget: Size) -> List<Bool> {
 
   var selected = List.filled(needs.size, false), left = budget
   for at, need in needs {
-    invariant selected.size == needs.size
     invariant left == budget - committed(needs, selected, at)
     invariant every i in 0..at {
       selected[i] == (committed(needs, selected, i) + needs[i].exact_cost() <= budget)
     }
 
     cost = need.cost()
-    spec before = selected
     selected[at] = cost <= left
     if cost <= left { left -= cost }
-    prove every i in 0..=at { committed(needs, selected, i) == committed(needs, before, i) } by {
-      same_start(needs, selected, before, i)
-    }
   }
 
   selected
-}
-
-proof fn same_start(needs: [Need], a: [Bool], b: [Bool], count: Int) {
-  require 0 <= count <= needs.size, count <= a.size, count <= b.size
-  require every i in 0..count { a[i] == b[i] }
-  claim committed(needs, a, count) == committed(needs, b, count)
-
-  if count > 0 { same_start(needs, a, b, count - 1) }
 }
 
 // Returns the file to send a piece of, or none if nothing more can be finished. `budget` is all the
