@@ -63,7 +63,7 @@ The protocol isn't encrypted, so anyone who can watch the link can read the toke
 - A reply can be paid for exactly when the valid bundles cover it and its estimated headers, and they then lose exactly that much. A bundle that pays is within its hours, and unexpired, for the whole minute that the reply has to arrive.
 - A bundle is only spent once every valid one that expires sooner is empty.
 - The server sends only replies that were paid for, and none twice for one payment. That the payment was taken from the right school, and is on disk first, is only tested.
-- Given the lessons in order, their costs and a budget: the selected lessons fit together, and one is passed over only if it doesn't fit after those ahead of it. No extra is chosen while a selected lesson lacks an essential file, or while any lesson could still be finished. Nothing is chosen only when nothing can be finished. The order, the costs, the budget and sending the file that was chosen are only tested.
+- Given the lessons in order, their costs and a budget: the selected lessons fit together, and one is passed over only if it doesn't fit after those ahead of it. No extra is chosen while a selected lesson lacks an essential file, or while any lesson could still be finished. The choice gives up only when no lesson, and no extra of a usable one, can be finished. The order, the costs, the budget and sending the file that was chosen are only tested.
 - A lesson's essentials are found complete exactly when the laptop has confirmed all their pieces. Putting that in the report is only tested.
 
 The rest is only tested too: signing in, parsing, the library, resuming, the reserve for the report, calls at the same time, and crashes. One test checks generated calls against a separate model of a carrier's books, and test/run.stet runs the built server for the largest school. Each piece is checked against its checksum as it's read. A real carrier's count can differ from the server's, as NOTES.md explains.
