@@ -28,17 +28,20 @@ pub fn answer(
   loaded: Loaded?,
   now: Moment,
 ) -> Outcome {
+  // **Separate schools.** A request changes nothing of any other school's.
+  claim state.differs_only_for(old state, arrival.school)
+
   Arrival { school, request, cost } = arrival
 
   // This comes first, so that a new bundle can pay for the request that adds it.
   rejection = apply(edit state, library, school, request, now)
-  state.wallet_to_edit(school).absorb(cost, now)
+  state.edit_wallet(school, wallet => wallet.absorb(cost, now))
   if rejection is some(reason) { return reject(edit state, school, reason, now) }
 
   match request {
     :next(_) => answer_next(edit state, library, school, loaded, now)
     :report => answer_report(edit state, school, "REPORT", survey.of(state, library, school), now)
-    else => outcome_of(state.wallet_to_edit(school).pay("OK\n", now))
+    else => outcome_of(state.edit_wallet(school, wallet => wallet.pay("OK\n", now)))
   }
 }
 
@@ -62,7 +65,7 @@ fn answer_next(
   piece = loaded else return :load(file, index)
   if piece.file != file.id or piece.index != index { return :load(file, index) }
   bytes = piece.bytes else return reject(edit state, school, :library, now)
-  paid = state.wallet_to_edit(school).pay(pieces.frame(file, index, bytes), now)
+  paid = state.edit_wallet(school, wallet => wallet.pay(pieces.frame(file, index, bytes), now))
     else panic("a piece costs no more than `pieces.cost` says")
   state.record_sent(school, file.id, index, wire.cost(paid.bytes.size))
   :reply(paid)
@@ -75,11 +78,13 @@ fn answer_report(
   lessons: Survey,
   now: Moment,
 ) -> Outcome {
-  outcome_of(report.pay_for(edit state.wallet_to_edit(school), heading, lessons, now))
+  outcome_of(
+    state.edit_wallet(school, wallet => report.pay_for(edit wallet, heading, lessons, now))
+  )
 }
 
 fn reject(edit state: State, school: Str, reason: Rejection, now: Moment) -> Outcome {
-  outcome_of(state.wallet_to_edit(school).pay("ERR {reason.name}\n", now))
+  outcome_of(state.edit_wallet(school, wallet => wallet.pay("ERR {reason.name}\n", now)))
 }
 
 fn outcome_of(paid: Paid?) -> Outcome { :reply(paid else return :silence) }
@@ -94,8 +99,8 @@ fn apply(
 ) -> Rejection? {
   {
     match request {
-      :bundle(terms) => state.wallet_to_edit(school).add(terms, now)
-      :left(name, bytes) => state.wallet_to_edit(school).lower(name, bytes)
+      :bundle(terms) => state.edit_wallet(school, wallet => wallet.add(terms, now))
+      :left(name, bytes) => state.edit_wallet(school, wallet => wallet.lower(name, bytes))
       :rank(grade, lessons) => {
         if not lessons.all(lesson => library.lessons.has(lesson)) { fail Rejection.missing }
         state.rank(school, grade, lessons)

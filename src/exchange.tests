@@ -9,6 +9,7 @@ type Desk {
   state: State = State.new(),
   library: Library = Library {},
   now: Moment = Moment.epoch(),
+  school: Text = "pampa",
 }
 
 const next_week = "1970-01-08T00:00:00Z"
@@ -31,7 +32,7 @@ fn files(prefix: Str, sizes: [Size]) -> List<Frozen<File>> {
 // Returns the reply, which is empty if there's none.
 fn Desk.ask(edit self, line: Str) -> Text {
   arrival = Arrival {
-    school: "pampa",
+    school: @school,
     request: protocol.parse(line),
     cost: wire.cost(line.size + 2),
   }
@@ -64,7 +65,7 @@ fn Desk.tell(edit self, lines: [Str]) {
   for line in lines { expect @ask(line) == "OK\n" }
 }
 
-fn Desk.available(self) -> Size { @state.wallet("pampa").available(@now) }
+fn Desk.available(self) -> Size { @state.wallet(@school).available(@now) }
 
 // The report's lines about lessons, without their first word or their numbers.
 fn Desk.statuses(edit self) -> List<Text> {
@@ -218,6 +219,41 @@ test "with no losses, all that's started is finished, extras come last, and she 
   }
 }
 
+// Each of these is sent by two schools, so their bundles, grades and files have the same names.
+const overlapping_requests: List<Text> = [
+  "BUNDLE week 90000 {next_week}",
+  "BUNDLE week 30000 {next_week}",
+  "LEFT week 25000",
+  "RANK third sums maps",
+  "RANK third maps",
+  "RANK third",
+  "HAVE sums-e0 2",
+  "HAVE maps-e0 1",
+  "HAVE sums-e0 0",
+  "NEXT",
+  "NEXT sums-e0 1",
+  "REPORT",
+]
+
+data Turn { is_other_school: Bool, request: Int where 0 <= it < 12 }
+
+test "a school gets the same replies, whatever another school does" (turns: List<Turn>) {
+  var alone = Desk {}
+  alone.publish("sums", [20_000], [100])
+  alone.publish("maps", [3_000])
+  alone.tell(overlapping_requests[..1] + ["RANK first sums"])
+  var beside = copy alone
+  for turn in turns {
+    request = overlapping_requests[turn.request]
+    beside.school = if turn.is_other_school { "pampa-alta" } else { "pampa" }
+    reply = beside.ask(request)
+    if not turn.is_other_school { expect reply == alone.ask(request) }
+  }
+
+  beside.school = "pampa"
+  expect beside.ask("REPORT") == alone.ask("REPORT")
+}
+
 test "if a download's last piece is lost, there's enough left to call again for the report" {
   var desk = Desk {}
   name = "n".repeat(64)
@@ -229,7 +265,10 @@ test "if a download's last piece is lost, there's enough left to call again for 
     var trial = copy desk
     trial.tell(["LEFT {name} {left}"])
     if not trial.ask("NEXT").starts_with("PIECE") { continue }
-    trial.state.wallet_to_edit("pampa").absorb(wire.call_cost + wire.cost(108), trial.now)
+    trial.state.edit_wallet(
+      "pampa",
+      wallet => wallet.absorb(wire.call_cost + wire.cost(108), trial.now),
+    )
     expect trial.ask("REPORT").ends_with("END\n")
     return
   }

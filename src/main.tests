@@ -173,8 +173,8 @@ fn fetch(connection: Str, request: Str) -> Piece {
   parse_piece(write_bytes(connection, "{request}\n", 10s).bytes()) else panic("no piece came")
 }
 
-fn order_lessons(connection: Str, allowance: Size, lessons: Str) {
-  call(connection)
+fn order_lessons(connection: Str, allowance: Size, lessons: Str, school: Str = "pampa") {
+  call(connection, school)
   expect send(connection, "BUNDLE week {allowance} {time_in(168h)}") == "OK"
   expect send(connection, "RANK third {lessons}") == "OK"
 }
@@ -195,6 +195,19 @@ test "a download goes on from where it was, after a broken call and a power fail
     expect song.path == "sums/extra/song.ogg" and song.bytes == contents(5_000)
     expect send("second", song.confirmation())
       .starts_with("DONE\nLESSON third sums usable extras 1/1\n")
+  })
+}
+
+test "a lesson that one school has downloaded still has to be sent to another" {
+  with_server(() => {
+    order_lessons("pampa", 100_000, "maps")
+    order_lessons("lago", 100_000, "maps", school: "lago")
+    piece = fetch("pampa", "NEXT")
+    expect send("pampa", piece.confirmation()).starts_with("DONE\nLESSON third maps usable")
+
+    expect send("lago", "REPORT").starts_with("REPORT\nLESSON third maps selected")
+    expect fetch("lago", "NEXT") == piece
+    expect send("lago", "REPORT").contains("RETRIES 0\n")
   })
 }
 

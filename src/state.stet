@@ -36,10 +36,27 @@ pub fn State.new() -> State { State {} }
 
 pub fn State.wallet(self, school: Str) -> Wallet { @wallets.get(school) else Wallet() }
 
-pub fn State.wallet_to_edit(edit self, school: Str) -> edit Wallet {
-  if not @wallets.has(school) { @wallets.insert(school, Wallet()) }
-  edit wallet = @wallets.get_to_edit(school) else panic("the school has a wallet by now")
-  wallet
+// This saves a copy, since a proof can't follow a row that's edited in place.
+pub inline fn State.edit_wallet<T, E>(
+  edit self,
+  school: Str,
+  change: fn(edit Wallet) -> T fails E,
+) -> T fails E {
+  var wallet = @wallet(school)
+  outcome = change(edit wallet)
+  @wallets.put(school, wallet)
+  outcome
+}
+
+// Whether every school but this one has the bundles, rankings and progress that it had `before`.
+pub spec fn State.differs_only_for(self, before: State, school: Str) -> Bool {
+  every other: Text {
+    other == school
+      or (identical(@wallets.row(other), before.wallets.row(other)) and every name: Text {
+        @rankings.row((other, name)) == before.rankings.row((other, name))
+          and @progress.row((other, name)) == before.progress.row((other, name))
+      })
+  }
 }
 
 // Returns each grade and its ranking, in the order of their names.
@@ -56,6 +73,8 @@ pub fn State.rank(edit self, school: Str, grade: Name, lessons: [Name]) {
 }
 
 pub fn State.progress_of(self, school: Str, file: Str) -> Progress {
+  claim result == (@progress.row((school, file)) else Progress {})
+
   @progress.get((school, file)) else Progress {}
 }
 

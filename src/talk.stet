@@ -33,9 +33,17 @@ type Call {
   deadline: Moment,  // when the time is up for the last reply to arrive
 }
 
+spec fn is_signed_in(school: Str) -> Bool {
+  any auth_throttle.verify_token_text(_, _, _) returned :valid(owner) { owner == school }
+}
+
 pub fn handle_connection(edit connection: listener.Connection, service: Service) {
   // A read writes only what `send` has held back.
   claim never uses Net.write except [answer_requests, listener.Connection.read_line]
+
+  // **Signing in.** A call acts for the school whose token it gave, and charges no other.
+  claim before save_answer(_, arrival) { is_signed_in(arrival.school) }
+  claim before charge_for_unanswered(call) { is_signed_in(call.school) }
 
   hello = connection.read_line(max_line_size)
   token = protocol.parse_hello(hello) else return
@@ -141,7 +149,7 @@ fn charge_for_unanswered(call: Call) {
     5s,
     () => database.change(
       rules.no_caller(),
-      (state, tx) => state.wallet_to_edit(call.school).absorb(call.unpaid, tx.now),
+      (state, tx) => state.edit_wallet(call.school, wallet => wallet.absorb(call.unpaid, tx.now)),
     ),
   ) catch e {
     Log.line("can't charge {call.school} for a broken call: {e}")
