@@ -14,6 +14,11 @@ pub data Terms { name: Name, size: ByteCount, expires: Moment, hours: Hours? = n
 
 pub data Bundle { terms: Terms, left: ByteCount }
 
+// Whether the carrier would charge this bundle for a byte that travels at that moment.
+pub spec fn Terms.covers(self, moment: Moment) -> Bool {
+  moment < @expires and if @hours is some(daily) { daily.include(moment) }
+}
+
 // Whether the bundle can pay for bytes that are sent now. They may travel at any time until their
 // delivery time is up, so it has to be valid throughout.
 pub fn Terms.is_valid(self, now: Moment) -> Bool {
@@ -29,8 +34,13 @@ pub fn Terms.has_time_left(self, now: Moment) -> Bool {
 // expired.
 pub proof fn valid_until_delivered(terms: Terms, paid_at: Moment, moment: Moment) {
   require terms.is_valid(paid_at), paid_at <= moment < paid_at + wire.delivery_time
-  claim moment < terms.expires
-  claim if terms.hours is some(daily) { daily.include(moment) }
+  claim terms.covers(moment)
+}
+
+// A bundle isn't held back for any other reason.
+pub proof fn valid_if_covered(terms: Terms, now: Moment) {
+  require terms.covers(now), terms.covers(now + (60s - 1us))
+  claim terms.is_valid(now)
 }
 
 // An empty bundle is kept until it expires, so that a repeated request can't fill it again.
@@ -40,12 +50,35 @@ pub type Wallet { pub readonly bundles: List<Bundle> = [] } where bundles.size <
     every j in i..@bundles.size { @bundles[i].terms.expires <= @bundles[j].terms.expires }
   }
 
+  // A name picks out one bundle, which never holds more than was bought.
+  claim every i, bundle in @bundles {
+    bundle.left <= bundle.terms.size
+      and every j in 0..i { @bundles[j].terms.name != bundle.terms.name }
+  }
+
+  // **No refills.** Nothing gives a bundle back what it has lost.
+  claim every method {
+    every bundle in @bundles {
+      every before in old @bundles { bundle.terms != before.terms or bundle.left <= before.left }
+    }
+  }
+
 pub Wallet is store.Row
 
 pub fn Wallet.new() -> Wallet { Wallet {} }
 
 // Adding the same bundle again changes nothing, since the laptop may have missed the first reply.
 pub fn Wallet.add(edit self, terms: Terms, now: Moment) {
+  spec unexpired = (old @bundles).filter(bundle => now < bundle.terms.expires)
+  spec is_new = every bundle in unexpired { bundle.terms.name != terms.name }
+
+  // A new bundle is accepted if there's room. It starts full, and the others stay as they were.
+  claim if is_new and now < terms.expires and unexpired.size < max_bundles {
+    succeeds and is_permutation(@bundles, unexpired + [Bundle { terms, left: terms.size }])
+  } else {
+    self == old self
+  }
+
   if terms.expires <= now { fail Rejection.expired }
   var kept = @bundles.filter(bundle => now < bundle.terms.expires)
   if kept.first_where(bundle => bundle.terms.name == terms.name) is some(known) {
@@ -64,6 +97,14 @@ pub fn Wallet.add(edit self, terms: Terms, now: Moment) {
 // Lowers a bundle to the carrier's figure. It's never raised, so a request that's repeated late
 // can't give back what has been spent since.
 pub fn Wallet.lower(edit self, name: Name, left: ByteCount) {
+  claim succeeds == any bundle in old @bundles { bundle.terms.name == name }
+  claim @bundles.size == old @bundles.size
+  claim every i, before in old @bundles {
+    @bundles[i].terms == before.terms
+      and @bundles[i].left
+        == if before.terms.name == name { min(before.left, left) } else { before.left }
+  }
+
   at = @bundles.find_where(bundle => bundle.terms.name == name) else fail Rejection.missing
   @bundles[at].left = min(@bundles[at].left, left)
 }
@@ -80,28 +121,29 @@ fn Bundle.available(self, now: Moment) -> ByteCount {
   if @terms.is_valid(now) { @left } else { 0 }
 }
 
+// **Soonest first.** Whether this is what a payment could have left of the `earlier` wallet. No
+// bundle gains anything, and one only loses if it's valid, and every valid one that expires sooner
+// is empty.
+pub spec fn Wallet.follows_by_spending(self, earlier: Wallet, now: Moment) -> Bool {
+  @bundles.size == earlier.bundles.size and every i, before in earlier.bundles {
+    @bundles[i].terms == before.terms
+      and @bundles[i].left <= before.left
+      and (@bundles[i].left == before.left
+        or (before.terms.is_valid(now) and every sooner in @bundles {
+          if sooner.terms.expires < before.terms.expires {
+            sooner.left == 0 or not sooner.terms.is_valid(now)
+          }
+        }))
+  }
+}
+
 // Returns false, and takes nothing, if the valid bundles don't cover the whole cost.
 pub fn Wallet.spend(edit self, cost: Size, now: Moment) -> Bool {
   // **Allowance.** A cost is paid in full, exactly when the bundles that are valid now cover it.
   claim result == (cost <= old @available(now))
   claim if result { @available(now) == old @available(now) - cost } else { self == old self }
 
-  // No bundle gains anything, and one that isn't valid loses nothing.
-  claim @bundles.size == old @bundles.size
-  claim every i, before in old @bundles {
-    @bundles[i].terms == before.terms
-      and @bundles[i].left <= before.left
-      and (before.terms.is_valid(now) or @bundles[i].left == before.left)
-  }
-
-  // **Soonest first.** A bundle is only touched once every valid one that expires sooner is empty.
-  claim every i, later in @bundles {
-    every sooner in @bundles {
-      if later.left < (old @bundles)[i].left and sooner.terms.expires < later.terms.expires {
-        sooner.left == 0 or not sooner.terms.is_valid(now)
-      }
-    }
-  }
+  claim @follows_by_spending(old self, now)
 
   if cost > @available(now) { return false }
   var owed = cost
@@ -126,6 +168,7 @@ pub fn Wallet.spend(edit self, cost: Size, now: Moment) -> Bool {
 // there is, they take it all.
 pub fn Wallet.absorb(edit self, cost: Size, now: Moment) {
   claim @available(now) == max(old @available(now) - cost, 0)
+  claim @follows_by_spending(old self, now)
 
   _ = @spend(min(cost, @available(now)), now)
 }
@@ -140,10 +183,17 @@ pub fn Wallet.pay(edit self, reply: [u8], now: Moment) -> Paid? {
     paid.bytes == reply and @available(now) == old @available(now) - cost
   }
 
-  // Nothing is charged to a bundle that could expire while the reply is on its way.
+  claim if result is some(paid) { paid.deadline == now + 60s } else { self == old self }
+  claim @follows_by_spending(old self, now)
+
+  // No bundle is charged if it could expire, or its hours could end, before the reply's deadline.
   claim if result is some(paid) {
     every i, before in old @bundles {
-      if @bundles[i].left != before.left { paid.deadline <= before.terms.expires }
+      every moment: Moment {
+        if @bundles[i].left != before.left and now <= moment < paid.deadline {
+          before.terms.covers(moment)
+        }
+      }
     }
   }
 
