@@ -35,7 +35,7 @@ The film is her first choice, but it can't be finished, so she gets the sums:
     END
 
 ## The protocol
-A request is a line of words, and gets one reply. Every byte is charged, in both directions. **If the bundles that are valid can't pay for a reply, the request still takes effect, but the server hangs up in silence.** So on a first call, begin with a bundle that's valid now.
+A request is a line of words, and gets one reply. Once a call has signed in, it's charged for all that the server sends or receives until it closes the connection, even for lines that are never answered. **If the bundles that are valid can't pay for a reply, the request still takes effect, but the server hangs up in silence.** So on a first call, begin with a bundle that's valid now.
 
 | Request | Meaning | Reply |
 |-|-|-|

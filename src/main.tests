@@ -287,6 +287,44 @@ test "lines that arrive after a call has been ended are still charged" {
   })
 }
 
+// What those steps cost the school, apart from the reports that measure it.
+fn cost_of(steps: fn()) -> Int {
+  first = balance("laptop")
+  second = balance("laptop")
+  steps()
+  wait(15s)
+  second - balance("laptop") - (first - second)
+}
+
+// Opening the call and HELLO cost 753, EAT and its reply 305, and 200,000 bytes 224,048. They're
+// charged in up to three parts, and each part is rounded up to whole packets.
+test "all that follows a call's last request is charged, however much it is" {
+  with_server(() => {
+    order_lessons("laptop", 1_000_000, "sums")
+    (first_line, its_cost) = each(("EAT\n", 305), ("", 0))  // With none, the line is too long.
+    charged = cost_of(() => {
+      call("flood")
+      expect write_bytes("flood", first_line + "x".repeat(200_000), 10s).is_closed()
+    })
+
+    expect 0 <= charged - (753 + its_cost + 224_048) <= 2 * 144
+  })
+}
+
+test "a request is still charged if its own save fails, and the disk recovers" {
+  with_server(() => {
+    order_lessons("laptop", 100_000, "sums")
+    charged = cost_of(() => {
+      call("broken")
+      set_disk_fault(:full)
+      expect send("broken", "REPORT") == ""
+      set_disk_fault(:ok)
+    })
+
+    expect charged == 753 + 152
+  })
+}
+
 // This runs many times, with a crash, a power loss, a full disk or a failed sync at each step.
 test "whatever fails, every byte that arrived was charged, and the download can go on" {
   with_server(() => {

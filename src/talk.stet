@@ -7,6 +7,7 @@ import server/config
 import server/listener
 import server/rules
 import ./bundles { Paid }
+import ./ending
 import ./exchange { Arrival, Loaded, Outcome }
 import ./library { File, Library }
 import ./protocol
@@ -17,6 +18,9 @@ const max_line_size = 4_096
 
 // A reply that has less time than this left, as after a slow save, isn't sent.
 const min_delivery_time = wire.delivery_time / 2
+
+// A call's last charge is tried this many times, to outlast a brief failure of the disk.
+const max_charge_tries = 5
 
 pub const options: listener.Options = listener.Options {
   request_read_timeout: 60s,
@@ -57,17 +61,16 @@ pub fn handle_connection(edit connection: listener.Connection, service: Service)
     deadline: Clock.now() + wire.delivery_time,
   }
 
+  var is_aborted = false
   answer_requests(edit connection, service, edit call) catch e {
     match e {
-      listener.EndReason(:aborted) => Net.close(connection.socket)
-      listener.EndReason(_) => {}
+      listener.EndReason(reason) => is_aborted = reason is :aborted
       else => Log.line("a call from {school} has failed: {e}")
     }
   }
 
-  finish_delivery(connection.socket, call.deadline)
   call.unpaid += wire.cost(connection.buffered_size())
-  if call.unpaid > 0 { charge_for_unanswered(call) }
+  hang_up(connection.socket, edit call, is_aborted)
 }
 
 fn answer_requests(edit connection: listener.Connection, service: Service, edit call: Call) {
@@ -84,9 +87,10 @@ fn answer_requests(edit connection: listener.Connection, service: Service, edit 
     connection.mark_idle()  // A shutdown doesn't wait for a connection that is between requests.
     line = tasks.limit_waits(call.deadline - Clock.now(), () => connection.read_line(max_line_size))
     request = protocol.parse(line)
-    arrival = Arrival { school: call.school, request, cost: call.unpaid + line_cost(line) }
-    call.unpaid = 0
-    paid = save_answer(service, arrival) else return
+    call.unpaid += line_cost(line)
+    answer = save_answer(service, Arrival { school: call.school, request, cost: call.unpaid })
+    call.unpaid = 0  // If the save fails, it's still owed.
+    paid = answer else return
     call.deadline = paid.deadline
     deliver(edit connection, paid)
 
@@ -136,15 +140,30 @@ fn deliver(edit connection: listener.Connection, paid: Paid) {
   })
 }
 
-// After a normal close, the system would go on trying to send the last reply, perhaps when its
-// bundle is no longer valid. So a reply that hasn't arrived by its deadline is dropped, by a reset.
-fn finish_delivery(socket: net.ConnId, deadline: Moment) {
-  while Net.unacked_bytes(socket) > 0 {
-    if Clock.now() >= deadline or tasks.sleep(50ms) is not :woke { return Net.close(socket) }
+// Closes the socket, and charges for all that arrived until then. Left to the listener, that would
+// be read and thrown away for free.
+fn hang_up(socket: net.ConnId, edit call: Call, is_aborted: Bool) {
+  if not is_aborted and ending.wait_for_delivery(socket, call.deadline) {
+    Net.shutdown(socket)
+
+    // The laptop may call again at once, so this doesn't wait for the rest.
+    call.unpaid += wire.cost(ending.discard_input(socket))
+    charge_for_unanswered(edit call)
+    call.unpaid += wire.cost(ending.hear_out(socket))
+  } else {
+    call.unpaid += wire.cost(ending.discard_input(socket))
+  }
+
+  // Without a shutdown this is a reset, which drops a reply that's still on its way.
+  Net.close(socket)
+  for _ in 0..max_charge_tries {
+    charge_for_unanswered(edit call)
+    if call.unpaid == 0 or tasks.sleep(2s) is not :woke { break }
   }
 }
 
-fn charge_for_unanswered(call: Call) {
+fn charge_for_unanswered(edit call: Call) {
+  if call.unpaid == 0 { return }
   tasks.uncanceled(
     5s,
     () => database.change(
@@ -153,7 +172,10 @@ fn charge_for_unanswered(call: Call) {
     ),
   ) catch e {
     Log.line("can't charge {call.school} for a broken call: {e}")
+    if e.had_no_effect() { return }
   }
+
+  call.unpaid = 0
 }
 
 // A last message would cost the school data, so there's none.

@@ -1,6 +1,6 @@
 // Runs the built server for the largest school that it allows: 100 bundles, and 20 grades of 50
 // lessons, with names of 64 bytes. A laptop downloads over real sockets, and its line keeps
-// breaking.
+// breaking. Then another school floods the server.
 //
 // This starts in an empty folder, with the program's path in PROGRAM and a free port in PORT.
 import exec
@@ -8,9 +8,12 @@ import io
 import net
 import random
 import settings
+import tasks
 import server/listener
 
 const token = "token-of-the-pampa-school"
+const other_token = "token-of-the-lago-school"
+const flood_size = 5_000_000
 const bundle_size = 120_000
 const film_size = 4_000_000
 
@@ -33,9 +36,9 @@ fn write_library() {
   }
 }
 
-fn dial(port: net.Port) -> net.Conn {
+fn dial(port: net.Port, school_token: Str = token) -> net.Conn {
   socket = net.connect("127.0.0.1", port)
-  socket.add("HELLO {token}\n".bytes)
+  socket.add("HELLO {school_token}\n".bytes)
   socket
 }
 
@@ -109,12 +112,43 @@ fn Laptop.check_report(self) {
   check(left < 50_000, "the allowance is used")
 }
 
+// What's left of the other school's only bundle.
+fn balance(port: net.Port) -> Int {
+  socket = dial(port, other_token)
+  var line = listener.wrap_outgoing(socket.id(), 30s)
+  line.send("BUNDLE week 10000000 9999-01-01T00:00:00Z\nREPORT\n")
+  var left = 0
+  loop {
+    match line.read_line(4_096).utf8_lossy().words().list()[..] {
+      ["BUNDLE", _, bytes, ..] => left += bytes.to_int() else panic("no balance")
+      ["END"] => return left
+      else => {}
+    }
+  }
+}
+
+// Sends more than the system buffers, after a line that ends the call.
+fn check_flood(port: net.Port) {
+  before = balance(port)
+  socket = dial(port, other_token)
+  socket.add("EAT\n{"x".repeat(flood_size)}".bytes)
+  check(socket.next() == "ERR command\n".bytes, "a flood doesn't cost the last reply")
+  Net.shutdown(socket)
+  _ = tasks.sleep(3s)  // The server has hung up by then.
+  charged = before - balance(port)
+  check(flood_size * 112 <= charged * 100 <= flood_size * 113, "a flood is charged, with headers")
+}
+
 fn main() {
   program = Env.get("PROGRAM") else panic("PROGRAM isn't set")
   port = settings.port("PORT") else panic("PORT isn't set")
   write_library()
   command = exec.any_program(program, ["--listen", "127.0.0.1:{port}", "--library", "library"])
-  tokens = exec.EnvVar { name: "TOKENS", value: "pampa:token-of-the-pampa-school" }
+  tokens = exec.EnvVar {
+    name: "TOKENS",
+    value: "pampa:token-of-the-pampa-school,lago:token-of-the-lago-school",
+  }
+
   start = exec.Start { output: :pipe, error: :inherit, settings: [tokens] }
   :started(server) = exec.start(command, start) else panic("the server didn't start")
   if Exec.stream(server, :output)?.next() is none { panic("the server didn't start") }
@@ -123,5 +157,6 @@ fn main() {
   laptop.place_order(port)
   while laptop.report.is_empty() { laptop.download(port) }
   laptop.check_report()
+  check_flood(port)
   check(exec.stop(server, :term, 10s) is :exited(0), "the server stops cleanly")
 }
