@@ -21,6 +21,7 @@
 - A bundle is valid from when it's added. It isn't used in the last minute before it expires or its hours end, so a download that runs into that stops with no report.
 - If two bundles expire together, one with limited hours is spent first.
 - A laptop has a minute from each reply's payment to receive it and send its next request. Then the call ends, and whatever hasn't arrived is dropped. A reply that's paid for and lost isn't refunded.
+- A request that's sent ahead isn't carried out until the reply before it has arrived.
 - Lessons are selected against all the data that's valid now or will be, less a reserve for one report and one more call. The cost of later calls isn't foreseen, nor are retries, nor is a remainder that expires because it's too small for a piece. Any of them can defer a lesson that was started. Its pieces are kept.
 - Among lessons at the same place in their grades, the cheapest to finish comes first. A lesson that several grades rank takes its best place, and is sent once.
 - A selected lesson that can be finished with the data that's valid now is sent before one that has to wait.

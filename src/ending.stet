@@ -1,4 +1,4 @@
-// What's still moving on a socket when a call ends.
+// What's still moving on a socket when a reply or a call ends.
 import net
 import tasks
 import server/listener
@@ -14,8 +14,11 @@ const max_linger = 8s
 
 // Returns whether all that was written has arrived by the deadline.
 pub fn wait_for_delivery(socket: net.ConnId, deadline: Moment) -> Bool {
+  claim result == (last Net.unacked_bytes(socket) returned 0)
+
   while Net.unacked_bytes(socket) > 0 {
-    if Clock.now() >= deadline or tasks.sleep(50ms) is not :woke { return false }
+    now = Clock.now()
+    if now >= deadline or tasks.sleep(min(deadline - now, 10ms)) is not :woke { return false }
   }
 
   true

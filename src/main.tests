@@ -12,10 +12,12 @@ with scenarios
 // Bytes that differ from piece to piece.
 fn contents(size: Size) -> List<u8> { List.filled_by(size, at => u8(at % 251)) }
 
-fn with_server(scenario: fn()) {
+fn with_server(scenario: fn()) { with_program(main, scenario) }
+
+fn with_program(program: concurrent fn() -> u8, scenario: fn()) {
   tokens = "TOKENS=pampa:token-of-the-pampa-school,lago:token-of-the-lago-school"
   scenarios.run(
-    main,
+    program,
     settings: ["--listen", "127.0.0.1:8090", "--library", "library", tokens],
     files: [
       ("library/sums/essential/sheet.pdf", contents(20_000)),
@@ -338,5 +340,111 @@ test "whatever fails, every byte that arrived was charged, and the download can 
     piece = fetch("second", "NEXT")
     expect piece.bytes == contents(3_000)
     expect send("second", piece.confirmation()).starts_with("DONE\nLESSON third maps usable")
+  })
+}
+
+// ## Replies that don't arrive
+
+// The simulated network delivers each write at once. A real one may be trying for minutes, and this
+// says so until the time that a test sets.
+type Delivery { arrives_at: Moment = Moment.epoch() }
+
+fn Delivery.delay(edit self, delay: Duration, now: Moment) { @arrives_at = now + delay }
+
+fn Delivery.is_done(self, now: Moment) -> Bool { now >= @arrives_at }
+
+shared port LastReply = Delivery { delay, is_done }
+
+type SlowLink {}
+
+fn main_on_slow_link() -> u8 {
+  with Net = SlowLink {} { main() }
+}
+
+SlowLink is Net {
+  fn unacked_bytes(self, _c: net.Conn) -> Int {
+    if LastReply.is_done(Clock.now()) { 0 } else { 1 }
+  }
+
+  forward listen,
+    listen_as,
+    accept,
+    connect,
+    connect_public,
+    read,
+    write,
+    write_pieces,
+    write_counted,
+    read_some,
+    peek,
+    write_some,
+    wait_for_any,
+    wait_for_close,
+    bytes_written,
+    peer_key,
+    cancel_on_close,
+    shutdown,
+    cancel_holder,
+    close,
+    reset_on_close,
+    is_open,
+    keep_open,
+    attach_to_task
+}
+
+// Returns how the server has ended the call so far. Only a reset stops it from sending.
+fn ending_of(socket: net.Conn) -> Text {
+  var bytes = List<u8>()
+  match tasks.limit_waits(1ms, () => Net.read(socket, edit bytes, 100_000)) {
+    :ok(_) => "replied"
+    :timed_out => "open"
+    :closed => "closed"
+    :malformed => "reset"
+    else => "canceled"
+  }
+}
+
+// Asks for a piece, which takes that long to arrive.
+fn fetch_slowly(delay: Duration) -> net.Conn {
+  socket = net.connect("127.0.0.1", 8090)
+  socket.add("HELLO token-of-the-pampa-school\nNEXT\n".bytes)
+  expect parse_piece(socket.next() else []) is not none
+  LastReply.delay(delay, Clock.now())
+  socket
+}
+
+test "a reply that's still on its way after a minute is dropped, whatever the laptop sends"
+    with LastReply = Delivery {} {
+  with_program(main_on_slow_link, () => {
+    order_lessons("laptop", 100_000, "maps")
+    socket = fetch_slowly(1h)
+    wait(50s)
+    socket.add(each("", "REPORT\n", "EAT\n", "x".repeat(5_000)).bytes)
+    wait(9_900ms)
+    expect ending_of(socket) == "open"
+    wait(100ms)
+    expect ending_of(socket) == "reset"
+  })
+}
+
+test "a request waits until the reply before it has arrived" with LastReply = Delivery {} {
+  with_program(main_on_slow_link, () => {
+    order_lessons("laptop", 100_000, "maps")
+    socket = fetch_slowly(50s)
+    socket.add("NEXT\n".bytes)
+    wait(49s)
+    expect ending_of(socket) == "open"
+    wait(2s)
+    expect ending_of(socket) == "replied"
+  })
+}
+
+test "a call whose last reply arrives in time is closed cleanly" with LastReply = Delivery {} {
+  with_program(main_on_slow_link, () => {
+    order_lessons("laptop", 100_000, "maps")
+    socket = fetch_slowly(50s)
+    Net.shutdown(socket)
+    wait(51s)
+    expect ending_of(socket) == "closed"
   })
 }

@@ -49,6 +49,16 @@ pub fn handle_connection(edit connection: listener.Connection, service: Service)
   claim before save_answer(_, arrival) { is_signed_in(arrival.school) }
   claim before charge_for_unanswered(call) { is_signed_in(call.school) }
 
+  // **Late replies.** The socket is always closed here, and that's a reset unless all that was sent
+  // has arrived. After a clean close, the system would go on trying to send the last reply, perhaps
+  // when its bundle is no longer valid.
+  claim before listener.Connection.send(_, _) { Net.reset_on_close called }
+  claim Net.reset_on_close never called or Net.close called
+  claim before Net.shutdown(_) { last ending.wait_for_delivery(_, _) returned true }
+  claim before ending.wait_for_delivery(_, deadline) {
+    if last save_answer(_, _) returned some(paid) { deadline == paid.deadline }
+  }
+
   hello = connection.read_line(max_line_size)
   token = protocol.parse_hello(hello) else return
   :valid(school) =
@@ -83,11 +93,21 @@ fn answer_requests(edit connection: listener.Connection, service: Service, edit 
     listener.Connection.send.calls.size < save_answer.calls.size
   }
 
+  // **One at a time.** Nothing more is paid for until the last reply has arrived.
+  claim before save_answer(_, _) {
+    last ending.wait_for_delivery(_, _) returned true
+      and save_answer.calls.size < ending.wait_for_delivery.calls.size
+  }
+
   loop {
     connection.mark_idle()  // A shutdown doesn't wait for a connection that is between requests.
     line = tasks.limit_waits(call.deadline - Clock.now(), () => connection.read_line(max_line_size))
     request = protocol.parse(line)
     call.unpaid += line_cost(line)
+
+    // Only a laptop that sends requests ahead waits here. Otherwise each one would put off the
+    // deadline of a reply that's still on its way.
+    if not ending.wait_for_delivery(connection.socket, call.deadline) { return }
     answer = save_answer(service, Arrival { school: call.school, request, cost: call.unpaid })
     call.unpaid = 0  // If the save fails, it's still owed.
     paid = answer else return
