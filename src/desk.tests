@@ -1,0 +1,94 @@
+// Helpers that drive a school's requests with no network or disk.
+import ./exchange { Arrival, Loaded }
+import ./library { File, Lesson, Library, piece_size }
+import ./names { Name }
+import ./protocol
+import ./state { State }
+import ./wire
+
+// The server as one school sees it. Its clock starts at midnight, on 1 January 1970.
+pub data Desk {
+  state: State = State.new(),
+  library: Library = Library {},
+  now: Moment = Moment.epoch(),
+  school: Text = "pampa",
+}
+
+pub const next_week = "1970-01-08T00:00:00Z"
+
+// A file's id here is its lesson's name, then e for an essential or x for an extra, then a number.
+pub fn Desk.publish(edit self, name: Name, essentials: [Size], extras: [Size] = []) {
+  lesson = Lesson { essentials: files("{name}-e", essentials), extras: files("{name}-x", extras) }
+  @library.add(name, lesson)
+}
+
+fn files(prefix: Str, sizes: [Size]) -> List<Frozen<File>> {
+  List.filled_by(sizes.size, i => Frozen.of(File {
+    id: "{prefix}{i}",
+    path: "{prefix}{i}",
+    size: sizes[i],
+    checksums: List.filled(max(sizes[i].ceil_div(piece_size), 1), u32(0)),
+  }))
+}
+
+// Returns the reply, which is empty if there's none.
+pub fn Desk.ask(edit self, line: Str) -> Text {
+  arrival = Arrival {
+    school: @school,
+    request: protocol.parse(line),
+    cost: wire.cost(line.size + 2),
+  }
+
+  var draft = copy @state, loaded: Loaded? = none
+  if exchange.answer(edit draft, @library, arrival, none, @now) is :load(file, index) {
+    loaded = Loaded { file: file.id, index, bytes: List.filled(file.piece_length(index), u8('x')) }
+  }
+
+  match exchange.answer(edit @state, @library, arrival, loaded, @now) {
+    :reply(paid) => paid.bytes.utf8_lossy()
+    :silence => ""
+    :load(_, _) => panic("it asked for a second piece")
+  }
+}
+
+// Confirms each piece until there are no more. Returns the file of each, and the last reply's
+// heading.
+pub fn Desk.download(edit self) -> Text {
+  var seen = "", request = "NEXT"
+  loop {
+    reply = @ask(request)
+    ["PIECE", file, index, ..] = reply.words().list()[..] else return seen + reply.cut('\n').0
+    seen.add("{file} ")
+    request = "NEXT {file} {(index.to_int() else panic("no index")) + 1}"
+  }
+}
+
+pub fn Desk.tell(edit self, lines: [Str]) {
+  for line in lines { expect @ask(line) == "OK\n" }
+}
+
+pub fn Desk.available(self) -> Size { @state.wallet(@school).available(@now) }
+
+// The report's lines about lessons, without their first word or their numbers.
+pub fn Desk.statuses(edit self) -> List<Text> {
+  lines = @ask("REPORT").lines().map(line => copy line).filter(line => line.starts_with("LESSON"))
+  lines.map(line => line.words().list()[1..4].join(" "))
+}
+
+// ## Generated libraries
+
+pub type FileSize = Int where 0 <= it <= 40_000
+pub type Allowance = Int where 0 <= it <= 300_000
+
+pub data Sample { first: FileSize, second: FileSize, extra: FileSize, is_for_seniors: Bool }
+
+// Publishes the lessons, and returns the requests that rank them.
+pub fn Desk.publish_all(edit self, samples: [Sample; 4]) -> List<Text> {
+  var juniors = "RANK juniors", seniors = "RANK seniors"
+  for i, sample in samples {
+    @publish("l{i}", [sample.first, sample.second], [sample.extra])
+    if sample.is_for_seniors { seniors.add(" l{i}") } else { juniors.add(" l{i}") }
+  }
+
+  [juniors, seniors]
+}
