@@ -19,10 +19,15 @@ pub spec fn Terms.covers(self, moment: Moment) -> Bool {
   moment < @expires and if @hours is some(daily) { daily.include(moment) }
 }
 
-// Whether the bundle can pay for bytes that are sent now. They may travel at any time until their
-// delivery time is up, so it has to be valid throughout.
-pub fn Terms.is_valid(self, now: Moment) -> Bool {
-  now + wire.delivery_time <= @expires and (@hours?.last_for(wire.delivery_time, now) else true)
+// How long bytes may go on traveling once they're charged.
+pub table Direction | transit: Duration {
+  outgoing          | wire.delivery_time
+  incoming          | 1us
+}
+
+// Whether the bundle can pay for bytes now. It has to be valid for as long as they may travel.
+pub fn Terms.is_valid(self, now: Moment, way: Direction = :outgoing) -> Bool {
+  way.transit <= @expires - now and (@hours?.last_for(way.transit, now) else true)
 }
 
 // Whether it's valid now, or will be before it expires.
@@ -41,6 +46,11 @@ pub proof fn valid_until_delivered(terms: Terms, paid_at: Moment, moment: Moment
 pub proof fn valid_if_covered(terms: Terms, now: Moment) {
   require terms.covers(now), terms.covers(now + (60s - 1us))
   claim terms.is_valid(now)
+}
+
+// What has already arrived is charged to a bundle right up to its end.
+pub proof fn valid_on_arrival(terms: Terms, now: Moment) {
+  claim terms.is_valid(now, :incoming) == terms.covers(now)
 }
 
 // An empty bundle is kept until it expires, so that a repeated request can't fill it again.
@@ -110,53 +120,59 @@ pub fn Wallet.lower(edit self, name: Name, left: ByteCount) {
 }
 
 // How much can be spent now.
-pub fn Wallet.available(self, now: Moment) -> Size { @bundles.sum(bundle => bundle.available(now)) }
+pub fn Wallet.available(self, now: Moment, way: Direction = :outgoing) -> Size {
+  @bundles.sum(bundle => bundle.available(now, way))
+}
 
 // How much can be spent now or later, as by waiting for the night.
 pub fn Wallet.outlook(self, now: Moment) -> Size {
   @bundles.sum(bundle => if bundle.terms.has_time_left(now) { bundle.left } else { 0 })
 }
 
-fn Bundle.available(self, now: Moment) -> ByteCount {
-  if @terms.is_valid(now) { @left } else { 0 }
+fn Bundle.available(self, now: Moment, way: Direction) -> ByteCount {
+  if @terms.is_valid(now, way) { @left } else { 0 }
 }
 
 // **Soonest first.** Whether this is what a payment could have left of the `earlier` wallet. No
 // bundle gains anything, and one only loses if it's valid, and every valid one that expires sooner
 // is empty.
-pub spec fn Wallet.follows_by_spending(self, earlier: Wallet, now: Moment) -> Bool {
+pub spec fn Wallet.follows_by_spending(self, earlier: Wallet, now: Moment, way: Direction) -> Bool {
   @bundles.size == earlier.bundles.size and every i, before in earlier.bundles {
     @bundles[i].terms == before.terms
       and @bundles[i].left <= before.left
       and (@bundles[i].left == before.left
-        or (before.terms.is_valid(now) and every sooner in @bundles {
+        or (before.terms.is_valid(now, way) and every sooner in @bundles {
           if sooner.terms.expires < before.terms.expires {
-            sooner.left == 0 or not sooner.terms.is_valid(now)
+            sooner.left == 0 or not sooner.terms.is_valid(now, way)
           }
         }))
   }
 }
 
 // Returns false, and takes nothing, if the valid bundles don't cover the whole cost.
-pub fn Wallet.spend(edit self, cost: Size, now: Moment) -> Bool {
+pub fn Wallet.spend(edit self, cost: Size, now: Moment, way: Direction = :outgoing) -> Bool {
   // **Allowance.** A cost is paid in full, exactly when the bundles that are valid now cover it.
-  claim result == (cost <= old @available(now))
-  claim if result { @available(now) == old @available(now) - cost } else { self == old self }
+  claim result == (cost <= old @available(now, way))
+  claim if result {
+    @available(now, way) == old @available(now, way) - cost
+  } else {
+    self == old self
+  }
 
-  claim @follows_by_spending(old self, now)
+  claim @follows_by_spending(old self, now, way)
 
-  if cost > @available(now) { return false }
+  if cost > @available(now, way) { return false }
   var owed = cost
   for at in 0..@bundles.size {
-    invariant @available(now) - owed == old @available(now) - cost
-    invariant 0 <= owed <= @bundles[at..].sum(bundle => bundle.available(now))
-    invariant every i in 0..at { owed == 0 or @bundles[i].available(now) == 0 }
+    invariant @available(now, way) - owed == old @available(now, way) - cost
+    invariant 0 <= owed <= @bundles[at..].sum(bundle => bundle.available(now, way))
+    invariant every i in 0..at { owed == 0 or @bundles[i].available(now, way) == 0 }
     invariant every i in 0..@bundles.size {
       @bundles[i].left == (old @bundles)[i].left
-        or (i < at and every j in 0..i { @bundles[j].available(now) == 0 })
+        or (i < at and every j in 0..i { @bundles[j].available(now, way) == 0 })
     }
 
-    share = min(owed, @bundles[at].available(now))
+    share = min(owed, @bundles[at].available(now, way))
     @bundles[at].left -= share
     owed -= share
   }
@@ -167,10 +183,10 @@ pub fn Wallet.spend(edit self, cost: Size, now: Moment) -> Bool {
 // Pays for bytes that have already arrived. It's too late to refuse them, so if they cost more than
 // there is, they take it all.
 pub fn Wallet.absorb(edit self, cost: Size, now: Moment) {
-  claim @available(now) == max(old @available(now) - cost, 0)
-  claim @follows_by_spending(old self, now)
+  claim @available(now, :incoming) == max(old @available(now, :incoming) - cost, 0)
+  claim @follows_by_spending(old self, now, :incoming)
 
-  _ = @spend(min(cost, @available(now)), now)
+  _ = @spend(min(cost, @available(now, :incoming)), now, :incoming)
 }
 
 // A reply that has been paid for. Only `Wallet.pay` makes one, and the server sends nothing else.
@@ -184,7 +200,7 @@ pub fn Wallet.pay(edit self, reply: [u8], now: Moment) -> Paid? {
   }
 
   claim if result is some(paid) { paid.deadline == now + 60s } else { self == old self }
-  claim @follows_by_spending(old self, now)
+  claim @follows_by_spending(old self, now, :outgoing)
 
   // No bundle is charged if it could expire, or its hours could end, before the reply's deadline.
   claim if result is some(paid) {
