@@ -24,7 +24,7 @@ pub fn Desk.publish(edit self, name: Name, essentials: [Size], extras: [Size] = 
 
 fn files(prefix: Str, sizes: [Size]) -> List<Frozen<File>> {
   List.filled_by(sizes.size, i => Frozen.of(File {
-    id: "{prefix}{i}",
+    id: "{prefix}{i}".last_bytes(16),
     path: "{prefix}{i}",
     size: sizes[i],
     checksums: List.filled(max(sizes[i].ceil_div(piece_size), 1), u32(0)),

@@ -52,6 +52,16 @@ fn answer_next(
   loaded: Loaded?,
   now: Moment,
 ) -> Outcome {
+  // **The reserve.** A piece leaves enough to confirm it, to call again, and for the dearest
+  // report.
+  claim if pieces.frame called {
+    spec wallet = state.wallet(school)
+    wallet.available(now)
+      >= wire.cost(pieces.max_confirmation_size)
+        + report.redial_cost
+        + report.worst_cost(state.rankings_of(school), wallet)
+  }
+
   lessons = survey.of(state, library, school)
   budget = report.budget(lessons, state.wallet(school), now)
   choice = plan.choose(lessons.needs(), budget.in_all, budget.now)
@@ -74,7 +84,7 @@ fn answer_next(
 fn answer_report(
   edit state: State,
   school: Str,
-  heading: Str,
+  heading: report.Heading,
   lessons: Survey,
   now: Moment,
 ) -> Outcome {

@@ -2,6 +2,7 @@
 import time
 import ./desk { Allowance, Desk, Sample, next_week }
 import ./library { piece_size }
+import ./names { Name }
 import ./wire
 
 test "the report lists each grade's lessons, and what's left after its own cost" {
@@ -189,6 +190,36 @@ test "if a download's last piece is lost, there's enough left to call again for 
   }
 
   panic("no balance bought the piece")
+}
+
+test "the largest school gets its report, after the smallest balance that buys a piece" {
+  var desk = Desk {}
+  names = List.filled_by(100, i => Name.of("{i}".pad_end(64, 'n')) else panic("not a name"))
+  for name in names[..50] {
+    desk.publish(name, [if name == names[0] { 100 } else { 90_000_000 }])
+  }
+
+  for name in names {
+    _ = desk.ask("BUNDLE {name} 1000000000000 9999-12-31T23:59:59.999999Z")
+  }
+
+  for grade in names[..20] { desk.tell(["RANK {grade} {names[..50].join(" ")}"]) }
+  for name in names[..99] { desk.tell(["LEFT {name} 0"]) }
+
+  balances = List.filled_by(300_000, left => left)
+  smallest = balances.partition_point(left => {
+    var trial = copy desk
+    _ = trial.ask("LEFT {names[99]} {left}")
+    not trial.ask("NEXT").starts_with("PIECE")
+  })
+
+  desk.tell(["LEFT {names[99]} {smallest}"])
+  expect desk.ask("NEXT").starts_with("PIECE")
+  desk.state.edit_wallet(
+    "pampa",
+    wallet => wallet.absorb(wire.call_cost + wire.cost(108), desk.now),
+  )
+  expect desk.ask("REPORT").lines().size == 1 + 1_000 + 100 + 2
 }
 
 // A carrier's own books, written from the spec and sharing nothing with the server's. Its clock

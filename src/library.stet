@@ -12,6 +12,7 @@ pub const piece_size = 16_384
 // `id` changes with the path or the contents, so pieces of two versions are never joined. There's
 // a checksum for each piece, and an empty file has one empty piece.
 pub data File { id: Text, path: Text, size: Size, checksums: List<u32> }
+  where id.size <= 16 and checksums.size < 1 << 32
 
 pub data Lesson { essentials: List<Frozen<File>>, extras: List<Frozen<File>> }
 

@@ -7,9 +7,15 @@ import ./wire
 const max_header_size = 64
 
 // The line that confirms a piece and asks for the next.
-const max_confirmation_size = 36
+pub const max_confirmation_size = 36
 
 pub fn frame(file: File, index: Size, bytes: [u8]) -> List<u8> {
+  require index < file.piece_count(), bytes.size == file.piece_length(index)
+  claim wire.cost(result.size) + wire.cost(max_confirmation_size) <= cost(file, index)
+
+  proof wire.has_few_digits(index, 10)
+  proof wire.has_few_digits(file.piece_count(), 10)
+  proof wire.has_few_digits(bytes.size, 5)
   checksum = Int(file.checksums[index]).hex(8)
   header = "PIECE {file.id} {index} {file.piece_count()} {bytes.size} {checksum} {file.path}\n"
   concat([header, bytes])

@@ -1,32 +1,65 @@
 // The teacher's list of usable lessons and remaining data.
 import time
 import ./bundles { Bundle, Paid, Wallet }
+import ./names { Name }
 import ./plan
+import ./state { Ranking }
 import ./survey { Standing, Survey }
 import ./wire
 
 // The longest that each part can be, apart from the names in it.
 const max_lesson_line_size = 48
-const max_bundle_line_size = 80
+const max_bundle_line_size = 82
 const max_other_lines_size = 48
+const max_heading_size = "REPORT".size
+const max_status_size = max_lesson_line_size - "LESSON   \n".size
+
+pub type Heading = Text where it.size <= max_heading_size
 
 // Opening a call, signing in with a token of up to 100 bytes, and asking for the report.
-const redial_cost = wire.call_cost + 2 * wire.cost(108)
+pub const redial_cost = wire.call_cost + 2 * wire.cost(108)
+
+// The most that a report can cost, whatever has been downloaded or spent by then.
+pub spec fn worst_cost(rankings: [(Text, Ranking)], wallet: Wallet) -> Int {
+  size = lesson_lines_limit(rankings) + bundle_lines_limit(wallet.bundles) + max_other_lines_size
+  size + size.ceil_div(1_200) * 144
+}
+
+spec fn lesson_lines_limit(rankings: [(Text, Ranking)]) -> Int {
+  rankings.sum(((grade, ranking)) => grade_lines_limit(grade, ranking.lessons))
+}
+
+spec fn grade_lines_limit(grade: Str, lessons: [Name]) -> Int {
+  lessons.sum(name => max_lesson_line_size + grade.size + name.size)
+}
+
+spec fn bundle_lines_limit(bundles: [Bundle]) -> Int {
+  bundles.sum(bundle => max_bundle_line_size + bundle.terms.name.size)
+}
 
 // What a download leaves untouched, so that she gets her report even if she has to call again.
 fn reserve(survey: Survey, wallet: Wallet) -> Size {
-  lessons = survey.rankings.sum(((grade, ranking)) => {
-    ranking.lessons.sum(name => max_lesson_line_size + grade.size + name.size)
-  })
+  claim result == worst_cost(survey.rankings, wallet) + redial_cost
 
-  bundles = wallet.bundles.sum(bundle => max_bundle_line_size + bundle.terms.name.size)
-  wire.cost(lessons + bundles + max_other_lines_size) + redial_cost
+  var size = max_other_lines_size
+  for at, (grade, ranking) in survey.rankings {
+    invariant size == max_other_lines_size + lesson_lines_limit(survey.rankings[..at])
+
+    size += ranking.lessons.sum(name => max_lesson_line_size + grade.size + name.size)
+  }
+
+  size += wallet.bundles.sum(bundle => max_bundle_line_size + bundle.terms.name.size)
+  wire.cost(size) + redial_cost
 }
 
 // What lessons may spend. `now` is the part of `in_all` that's valid at the moment.
 pub data Budget { in_all: Size, now: Size }
 
 pub fn budget(survey: Survey, wallet: Wallet, now: Moment) -> Budget {
+  spec kept = worst_cost(survey.rankings, wallet) + redial_cost
+  claim result.in_all == max(wallet.outlook(now) - kept, 0)
+  claim result.now == max(wallet.available(now) - kept, 0)
+
   reserved = reserve(survey, wallet)
   Budget {
     in_all: max(wallet.outlook(now) - reserved, 0),
@@ -36,7 +69,12 @@ pub fn budget(survey: Survey, wallet: Wallet, now: Moment) -> Budget {
 
 // The report shows what's left after its own cost. Its size doesn't depend on what's left, so a
 // first draft gives that cost.
-pub fn pay_for(edit wallet: Wallet, heading: Str, survey: Survey, now: Moment) -> Paid? {
+pub fn pay_for(edit wallet: Wallet, heading: Heading, survey: Survey, now: Moment) -> Paid? {
+  // **The report.** It's always sent if the valid bundles have its `worst_cost` left.
+  claim if (old wallet).available(now) >= worst_cost(survey.rankings, old wallet) {
+    result is not none
+  }
+
   var afterward = copy wallet
   draft = try afterward.pay(render(heading, survey, wallet, now), now)
   report = render(heading, survey, afterward, now)
@@ -44,19 +82,41 @@ pub fn pay_for(edit wallet: Wallet, heading: Str, survey: Survey, now: Moment) -
   wallet.pay(report, now)
 }
 
-fn render(heading: Str, survey: Survey, wallet: Wallet, now: Moment) -> Text {
+fn render(heading: Heading, survey: Survey, wallet: Wallet, now: Moment) -> Text {
+  claim result.size
+    <= lesson_lines_limit(survey.rankings)
+      + bundle_lines_limit(wallet.bundles)
+      + max_other_lines_size
+
   selected = plan.select(survey.needs(), budget(survey, wallet, now).in_all)
   var statuses = Map<Text, Text>()
-  for at, standing in survey.standings { statuses[standing.name] = status(standing, selected[at]) }
+  for at, standing in survey.standings {
+    invariant every _, text in statuses { text.size <= max_status_size }
+
+    statuses[standing.name] = status(standing, selected[at])
+  }
 
   var report = "{heading}\n"
-  for (grade, ranking) in survey.rankings {
-    for name in ranking.lessons {
+  for at, (grade, ranking) in survey.rankings {
+    invariant report.size <= max_heading_size + 1 + lesson_lines_limit(survey.rankings[..at])
+
+    for place, name in ranking.lessons {
+      invariant report.size
+        <= 7
+          + lesson_lines_limit(survey.rankings[..at])
+          + grade_lines_limit(grade, ranking.lessons[..place])
+
       report.add("LESSON {grade} {name} {statuses.get(name) else "withdrawn"}\n")
     }
   }
 
-  for bundle in wallet.bundles {
+  for at, bundle in wallet.bundles {
+    invariant report.size
+      <= max_heading_size
+        + 1
+        + lesson_lines_limit(survey.rankings)
+        + bundle_lines_limit(wallet.bundles[..at])
+
     if bundle.terms.has_time_left(now) { report.add(bundle_line(bundle, now)) }
   }
 
@@ -64,8 +124,12 @@ fn render(heading: Str, survey: Survey, wallet: Wallet, now: Moment) -> Text {
 }
 
 fn status(standing: Standing, is_selected: Bool) -> Text {
+  claim result.size <= max_status_size
+
   Standing { need, extra_count, .. } = standing
   if need.is_usable() {
+    proof wire.has_few_digits(extra_count, 10)
+    proof wire.has_few_digits(extra_count - need.extras.size, 10)
     return "usable extras {extra_count - need.extras.size}/{extra_count}"
   }
 
@@ -74,9 +138,17 @@ fn status(standing: Standing, is_selected: Bool) -> Text {
 }
 
 fn bundle_line(bundle: Bundle, now: Moment) -> Text {
+  claim result.size <= max_bundle_line_size + bundle.terms.name.size
+
   Bundle { terms, left } = bundle
+  proof wire.has_few_digits(left, 13)
+  proof wire.has_few_digits(terms.size, 13)
   size = "{terms.size}"
   padded_left = "{left}".pad_start(size.size)
   when = if terms.is_valid(now) { "now" } else { "later" }
-  "BUNDLE {terms.name} {padded_left} of {size} {when} until {time.Timestamp.of(terms.expires)}\n"
+  expiry = time.Timestamp.of(terms.expires).format_with_offset(0)
+  prove padded_left.size <= 13
+  prove zero_padded(time.Timestamp.of(terms.expires).to_parts().1, 9).size <= 9
+  prove expiry.size <= 30
+  "BUNDLE {terms.name} {padded_left} of {size} {when} until {expiry}\n"
 }

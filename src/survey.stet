@@ -5,14 +5,20 @@ import ./pieces
 import ./plan { Gap, Need }
 import ./state { Ranking, State }
 
+// The library's Map of files can't hold more.
+type FileCount = Int where 0 <= it < 1 << 32
+
 // `place` is the lesson's best position in any grade's ranking.
-pub data Standing { name: Name, place: Size, need: Need, extra_count: Size }
+pub data Standing { name: Name, place: Size, need: Need, extra_count: FileCount }
+  where need.extras.size <= extra_count
 
 // `standings` has each lesson once, even if several grades want it. It leaves out any that has
 // been taken out of the library. `retry_cost` is what retries have cost for those lessons.
 pub data Survey { rankings: List<(Text, Ranking)>, standings: List<Standing>, retry_cost: Size }
 
 pub fn of(state: State, library: Library, school: Str) -> Survey {
+  claim result.rankings == state.rankings_of(school)
+
   rankings = state.rankings_of(school)
   var standings = List<Standing>(), retry_cost = 0
   for name, place in best_places(rankings) {

@@ -19,3 +19,11 @@ pub fn cost(size: Size) -> Int {
 }
 
 expect [0, 1, 1_200, 1_201].map(size => cost(size)) == [0, 145, 1_344, 1_489]
+
+// Limits how much room a number takes in a message.
+pub proof fn has_few_digits(number: Int, digits: Int) {
+  require 0 <= number < pow10(digits), digits >= 1
+  claim signed_decimal(number).size <= digits
+
+  if number >= 10 { has_few_digits(number / 10, digits - 1) }
+}
