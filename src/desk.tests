@@ -9,7 +9,7 @@ import ./wire
 // The server as one school sees it. Its clock starts at midnight, on 1 January 1970.
 pub data Desk {
   state: State = State.new(),
-  library: Library = Library {},
+  library: Library = Library(),
   now: Moment = Moment.epoch(),
   school: Text = "pampa",
 }

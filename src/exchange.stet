@@ -3,6 +3,7 @@ import ./bundles { Paid }
 import ./library { File, Library }
 import ./pieces
 import ./plan
+import ./promises
 import ./protocol { Holding, Request }
 import ./rejection { Rejection }
 import ./report
@@ -52,6 +53,29 @@ fn answer_next(
   loaded: Loaded?,
   now: Moment,
 ) -> Outcome {
+  spec funds = (old state).wallet(school)
+  spec in_all = max(
+    funds.outlook(now)
+      - report.worst_cost((old state).rankings_of(school), funds)
+      - report.redial_cost,
+    0,
+  )
+
+  // **The piece that's sent** is the first that the laptop lacks, of a file that's worth sending.
+  claim before pieces.frame(file, index, _) {
+    promises.is_worth_sending(old state, library, school, in_all, file.id)
+      and index == (old state).held(school, file.id)
+  }
+
+  claim if pieces.frame called {
+    result is :reply(paid) and last pieces.frame returned bytes and paid.bytes == bytes
+  }
+
+  // It says DONE only when no more lessons can be finished.
+  claim before answer_report(heading: heading) {
+    heading != "DONE" or promises.is_out_of_lessons(old state, library, school, in_all)
+  }
+
   // **The reserve.** A piece leaves enough to confirm it, to call again, and for the dearest
   // report.
   claim if pieces.frame called {
@@ -64,6 +88,7 @@ fn answer_next(
 
   lessons = survey.of(state, library, school)
   budget = report.budget(lessons, state.wallet(school), now)
+  proof survey.choice_is_worth_sending(lessons, state, library, school, budget.in_all, budget.now)
   choice = plan.choose(lessons.needs(), budget.in_all, budget.now)
     else return answer_report(edit state, school, "DONE", lessons, now)
   file = library.files.get(choice.file()) else panic("a survey names only the library's files")

@@ -64,7 +64,7 @@ test "a lesson is usable only while the laptop has every essential piece" {
   expect desk.ask("HAVE sums-e0 3") == "ERR bad\n" and desk.ask("HAVE moon 1") == "ERR missing\n"
   expect desk.statuses() == ["a sums selected"]
 
-  desk.library = Library {}
+  desk.library = Library()
   expect desk.statuses() == ["a sums withdrawn"]
 }
 

@@ -12,14 +12,17 @@ pub const piece_size = 16_384
 // `id` changes with the path or the contents, so pieces of two versions are never joined. There's
 // a checksum for each piece, and an empty file has one empty piece.
 pub data File { id: Text, path: Text, size: Size, checksums: List<u32> }
-  where id.size <= 16 and checksums.size < 1 << 32
+  where id.size <= 16
+    and checksums.size == max(size.ceil_div(piece_size), 1)
+    and checksums.size < 1 << 32
 
 pub data Lesson { essentials: List<Frozen<File>>, extras: List<Frozen<File>> }
 
-pub data Library {
-  lessons: Map<Name, Lesson> = Map(),
-  files: Map<Text, Frozen<File>> = Map(),  // by id
+pub type Library {
+  pub readonly lessons: Map<Name, Lesson> = Map(),
+  pub readonly files: Map<Text, Frozen<File>> = Map(),
 }
+  claim every id, file in @files { file.id == id }
 
 // Something in the library's folder that doesn't belong there. Skipping it could leave a lesson
 // without a file that it needs, so the server doesn't start.
@@ -36,6 +39,8 @@ pub fn File.piece_length(self, index: Size) -> Size {
 
   min(piece_size, @size - index * piece_size)
 }
+
+pub fn Library.new() -> Library { Library {} }
 
 pub fn Library.add(edit self, name: Name, take lesson: Lesson) {
   for file in lesson.essentials + lesson.extras { @files[file.id] = file }

@@ -9,12 +9,17 @@ import tasks
 import server/config
 import server/listener
 import server/saved_state
+import ./exchange
 import ./library
+import ./pieces
 import ./state { database }
 import ./talk
 
 // Nothing else can send to a laptop, and so get around the charge.
 claim never uses listener.Connection.send except [talk.answer_requests]
+
+// Nothing else makes a piece, and so gets around what's claimed of them.
+claim never uses pieces.frame except [exchange.answer_next]
 
 data Options is cli.Cli {
   listen: net.Address,  // where laptops connect

@@ -1,6 +1,6 @@
 // How a file's pieces are sent, and what they cost. The costs are upper limits, so a plan that fits
 // them is sure to fit.
-import ./library { File }
+import ./library { File, piece_size }
 import ./wire
 
 // The line in front of a piece, apart from its file's path.
@@ -27,9 +27,21 @@ pub fn cost(file: File, index: Size) -> Size {
     + wire.cost(max_confirmation_size)
 }
 
+// What the pieces after the first `held` cost, one by one.
+pub spec fn total_after(file: File, held: Int) -> Int {
+  decreases file.checksums.size - held
+  claim result >= 0
+
+  if not 0 <= held < file.checksums.size { return 0 }
+  length = min(piece_size, file.size - held * piece_size)
+  size = max_header_size + file.path.size + length
+  size + max_confirmation_size + (size.ceil_div(1_200) + 1) * 144 + total_after(file, held + 1)
+}
+
 // The cost of all the pieces after the first `held`.
 pub fn cost_of_rest(file: File, held: Size) -> Size {
   require held < file.piece_count()
+  claim result == total_after(file, held)
 
   last = file.piece_count() - 1
   (last - held) * cost(file, held) + cost(file, last)

@@ -22,7 +22,7 @@ pub fn Need.is_usable(self) -> Bool { @essentials.is_empty() }
 // What it costs to make the lesson usable.
 pub fn Need.cost(self) -> Size { @essentials.sum(gap => gap.cost) }
 
-spec fn Need.exact_cost(self) -> Int {
+pub spec fn Need.exact_cost(self) -> Int {
   claim result >= 0
   claim (result == 0) == @essentials.is_empty()
 
@@ -88,6 +88,7 @@ pub fn choose(needs: [Need], budget: Size, available: Size) -> Choice? {
     i < needs.size and selected[i] and needs[i].essentials.has(gap)
   }
 
+  claim if result is some(:essential(i, _)) { i < needs.size and needs[i].exact_cost() <= budget }
   claim if result is some(:extra(i, gap)) {
     i < needs.size
       and needs[i].essentials.is_empty()

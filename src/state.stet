@@ -61,6 +61,11 @@ pub spec fn State.differs_only_for(self, before: State, school: Str) -> Bool {
 
 // Returns each grade and its ranking, in the order of their names.
 pub fn State.rankings_of(self, school: Str) -> List<(Text, Ranking)> {
+  claim every (grade, ranking) in result { @rankings.row((school, grade)) == ranking }
+  claim every grade: Text {
+    if @rankings.row((school, grade)) is some(ranking) { result.has((grade, ranking)) }
+  }
+
   @rankings.all().under(school).to_list().map(((key, ranking)) => (key.1, ranking))
 }
 
@@ -70,6 +75,15 @@ pub fn State.rank(edit self, school: Str, grade: Name, lessons: [Name]) {
   is_new = not @rankings.has((school, grade))
   if is_new and @rankings.count_under(school) >= max_grades { fail Rejection.full }
   @rankings.put((school, grade), Ranking { lessons })
+}
+
+pub spec fn State.has_ranked(self, school: Str, grade: Str, lesson: Name) -> Bool {
+  @rankings.row((school, grade)) is some(ranking) and ranking.lessons.has(lesson)
+}
+
+// How many pieces of that file the school's laptop has confirmed.
+pub spec fn State.held(self, school: Str, file: Str) -> Int {
+  @progress.row((school, file))?.held else 0
 }
 
 pub fn State.progress_of(self, school: Str, file: Str) -> Progress {

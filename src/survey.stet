@@ -1,8 +1,9 @@
 // Where a school's ranked lessons stand: what each one lacks, and the order that they're served in.
-import ./library { File, Library }
+import ./library { File, Lesson, Library }
 import ./names { Name }
 import ./pieces
 import ./plan { Gap, Need }
+import ./promises
 import ./state { Ranking, State }
 
 // The library's Map of files can't hold more.
@@ -16,12 +17,54 @@ pub data Standing { name: Name, place: Size, need: Need, extra_count: FileCount 
 // been taken out of the library. `retry_cost` is what retries have cost for those lessons.
 pub data Survey { rankings: List<(Text, Ranking)>, standings: List<Standing>, retry_cost: Size }
 
+// Whether that's what the laptop lacks of the lesson.
+spec fn is_need_of(need: Need, lesson: Lesson, state: State, school: Str) -> Bool {
+  are_gaps_of(need.essentials, lesson.essentials, state, school)
+    and are_gaps_of(need.extras, lesson.extras, state, school)
+}
+
+spec fn are_gaps_of(found: [Gap], files: [Frozen<File>], state: State, school: Str) -> Bool {
+  found.is_empty() == promises.has_all(state, school, files)
+    and found.sum(gap => gap.cost) == promises.cost_to_finish(state, school, files)
+    and every gap in found {
+      any file in files {
+        file.id == gap.file and gap.cost == pieces.total_after(file, state.held(school, file.id))
+      }
+    }
+}
+
+// Whether it has just the library's lessons that are ranked, with what each one lacks.
+pub spec fn Survey.describes(self, state: State, library: Library, school: Str) -> Bool {
+  (every standing in @standings {
+    promises.is_ranked(state, school, standing.name)
+      and library.lessons.get(standing.name) is some(lesson)
+      and is_need_of(standing.need, lesson, state, school)
+  })
+    and every name, _ in library.lessons {
+      if promises.is_ranked(state, school, name) {
+        any standing in @standings { standing.name == name }
+      }
+    }
+}
+
 pub fn of(state: State, library: Library, school: Str) -> Survey {
   claim result.rankings == state.rankings_of(school)
+  claim result.describes(state, library, school)
 
   rankings = state.rankings_of(school)
   var standings = List<Standing>(), retry_cost = 0
-  for name, place in best_places(rankings) {
+  places = best_places(rankings)
+  prove every name, _ in library.lessons {
+    not promises.is_ranked(state, school, name) or places.has(name)
+  }
+
+  for name, place in places {
+    invariant every seen, _ in places {
+      _rest.has(seen)
+        or not library.lessons.has(seen)
+        or any standing in standings { standing.name == seen }
+    }
+
     lesson = library.lessons.get(name) else continue
     need = Need {
       essentials: gaps(state, school, lesson.essentials),
@@ -42,7 +85,56 @@ pub fn of(state: State, library: Library, school: Str) -> Survey {
 
 pub fn Survey.needs(self) -> List<Need> { @standings.map(standing => standing.need) }
 
+// Every choice of the planner's keeps the promises, given a survey that's true.
+pub proof fn choice_is_worth_sending(
+  survey: Survey,
+  state: State,
+  library: Library,
+  school: Str,
+  budget: Size,
+  available: Size,
+) {
+  require survey.describes(state, library, school)
+
+  claim if plan.choose(survey.needs(), budget, available) returns choice {
+    if choice is some(chosen) {
+      promises.is_worth_sending(state, library, school, budget, chosen.file())
+    } else {
+      promises.is_out_of_lessons(state, library, school, budget)
+    }
+  }
+
+  if survey.needs() returns needs {
+    prove every at, standing in survey.standings { needs[at] == standing.need }
+    prove if every need in needs { need.essentials.is_empty() or need.exact_cost() > budget } {
+      promises.is_out_of_lessons(state, library, school, budget)
+    }
+  }
+
+  if plan.choose(survey.needs(), budget, available) returns some(:essential(at, gap)) {
+    standing = survey.standings[at]
+    if library.lessons.get(standing.name) is some(lesson) {
+      prove is_need_of(standing.need, lesson, state, school)
+      prove standing.need.exact_cost() <= budget
+      prove gap.cost <= standing.need.exact_cost()
+      prove promises.is_missing(state, school, lesson.essentials, gap.file, budget)
+    }
+  }
+
+  if plan.choose(survey.needs(), budget, available) returns some(:extra(at, gap)) {
+    standing = survey.standings[at]
+    if library.lessons.get(standing.name) is some(lesson) {
+      prove is_need_of(standing.need, lesson, state, school)
+      prove promises.is_missing(state, school, lesson.extras, gap.file, budget)
+    }
+  }
+}
+
 fn best_places(rankings: [(Text, Ranking)]) -> Map<Name, Size> {
+  claim every name: Name {
+    result.has(name) == any (_, ranking) in rankings { ranking.lessons.has(name) }
+  }
+
   var places = Map<Name, Size>()
   for (_, ranking) in rankings {
     for place, name in ranking.lessons { places[name] = min(place, places.get(name) else place) }
@@ -56,6 +148,8 @@ fn gaps(state: State, school: Str, files: [Frozen<File>]) -> List<Gap> {
   claim result.is_empty() == every file in files {
     state.progress_of(school, file.id).held >= file.checksums.size
   }
+
+  claim are_gaps_of(result, files, state, school)
 
   var found = List<Gap>()
   for file in files {
