@@ -19,8 +19,114 @@ fn Sold.has_a_future(self, second: Int) -> Bool {
 
 fn price(size: Int) -> Int { size + (size + 1_199) / 1_200 * 144 }
 
+// A file. Its first `sent` pieces have been sent at least once.
+data Item {
+  id: Text,
+  lesson: Text,
+  is_extra: Bool,
+  size: Int,
+  held: Int = 0,
+  sent: Int = 0,
+  retry_cost: Int = 0,
+}
+
+// What each missing piece costs, with its header of up to 64 bytes and a path, and its
+// confirmation.
+fn Item.prices(self) -> List<Int> {
+  var prices = List<Int>()
+  for at in @held * 16_384..max(@size, 1) by 16_384 {
+    prices.push(price(64 + @id.size + min(16_384, @size - at)) + price(36))
+  }
+
+  prices
+}
+
 // `sold` is in the order of purchase.
-type Model { second: Int = 0, sold: List<Sold> = [] }
+type Model {
+  second: Int = 0,
+  sold: List<Sold> = [],
+  items: List<Item> = [],
+  rankings: Map<Text, List<Text>> = Map(),
+}
+
+fn Model.item(self, id: Str) -> edit Item {
+  @items[@items.find_where(item => item.id == id) else panic("no such file")]
+}
+
+fn Model.missing(self, lesson: Str, is_extra: Bool) -> List<Item> {
+  @items.filter(
+    item => item.lesson == lesson and item.is_extra == is_extra and not item.prices().is_empty()
+  )
+}
+
+fn Model.needs(self, lesson: Str) -> Int {
+  @missing(lesson, false).sum(item => item.prices().sum())
+}
+
+// What those bundles have left, beyond the reserve for a report and one more call.
+fn Model.spare(self, counts: fn(Sold) -> Bool) -> Int {
+  var report_size = 48 + @sold.sum(bundle => 82 + bundle.name.size)
+  for grade, lessons in @rankings {
+    report_size += lessons.sum(name => 48 + grade.size + name.size)
+  }
+
+  @sold.filter(counts).sum(bundle => bundle.left) - price(report_size) - 576 - 2 * price(108)
+}
+
+fn Model.budget(self) -> Int { max(@spare(bundle => bundle.has_a_future(@second)), 0) }
+
+fn Model.spare_now(self) -> Int { @spare(bundle => bundle.can_pay_for_reply(@second)) }
+
+// The selected lessons, in order, with those that are already usable.
+fn Model.selected(self) -> List<Text> {
+  var seen = List<Text>(), selected = List<Text>()
+  for place in 0..4 {
+    equals = @rankings.values().filter_map(lessons => copy lessons.get(place))
+    for lesson in equals.sorted_by(lesson => (@needs(lesson), lesson[..])) {
+      if seen.has(lesson) { continue }
+      seen.push(lesson)
+      if selected.sum(ahead => @needs(ahead)) + @needs(lesson) <= @budget() {
+        selected.push(lesson)
+      }
+    }
+  }
+
+  selected
+}
+
+// How the reply to NEXT has to begin.
+fn Model.next(self) -> Text {
+  selected = @selected()
+  unfinished = selected.filter(lesson => @needs(lesson) > 0)
+  in_turn = unfinished.filter(lesson => @needs(lesson) <= @spare_now()) + unfinished
+  essentials = in_turn.flat_map(lesson => @missing(lesson, false))
+  extras = selected
+    .flat_map(lesson => @missing(lesson, true))
+    .filter(item => item.prices().sum() <= @budget())
+  queue = essentials + extras
+  item = queue.first() else return "DONE\n"
+  if item.prices()[0] > @spare_now() { "WAIT\n" } else { "PIECE {item.id} {item.held} " }
+}
+
+fn Model.check_lessons(self, report: Str) {
+  var expected = List<Text>()
+  for grade in @rankings.keys().sorted() {
+    for lesson in @rankings[grade] {
+      status = if @needs(lesson) == 0 {
+        "usable extras {1 - @missing(lesson, true).size}/1"
+      } else {
+        "{if @selected().has(lesson) { "selected" } else { "deferred" }} needs {@needs(lesson)}"
+      }
+
+      expected.push("LESSON {grade} {lesson} {status}")
+    }
+  }
+
+  expect report.lines().filter(line => line.starts_with("LESSON ")).join("\n")
+    == expected.join("\n")
+  ranked = @items.filter(item => @rankings.any((_, lessons) => lessons.has(item.lesson)))
+  expect report.ends_with("RETRIES {ranked.sum(item => item.retry_cost)}\nEND\n")
+}
 
 // Charges for a message, and returns what's still owed.
 fn Model.charge(edit self, size: Int, can_pay: fn(Sold) -> Bool) -> Int {
@@ -40,19 +146,31 @@ fn Model.charge(edit self, size: Int, can_pay: fn(Sold) -> Bool) -> Int {
 }
 
 // The server and the model, side by side.
-type Trial { desk: Desk = Desk {}, model: Model = Model {}, request_for_next: Text = "NEXT" }
+type Trial { desk: Desk = Desk {}, model: Model = Model {}, last_piece: (Text, Int)? = none }
 
 // Sends a request that the model has already carried out, and charges the model for it.
 fn Trial.send(edit self, line: Str) -> Text {
   second = @model.second
   reply = @desk.ask(line)
   _ = @model.charge(line.size + 2, bundle => bundle.covers(second))
+  if line.starts_with("NEXT") {
+    expected = @model.next()
+
+    // A report may be too dear only once the reserve has been broken into.
+    is_excused = reply.is_empty() and not expected.starts_with("PIECE") and @model.spare_now() < 0
+    if not is_excused { expect reply.first_bytes(expected.size) == expected }
+  }
+
   expect @model.charge(reply.size, bundle => bundle.can_pay_for_reply(second)) == 0
 
   saved = @desk.state.wallet(@desk.school).bundles
   expect saved.map(bundle => "{bundle.terms.name} {bundle.left}").sorted()
     == @model.sold.map(bundle => "{bundle.name} {bundle.left}").sorted()
-  if reply.ends_with("\nEND\n") { @model.check_balances(reply) }
+  if reply.ends_with("\nEND\n") {
+    @model.check_balances(reply)
+    @model.check_lessons(reply)
+  }
+
   reply
 }
 
@@ -81,11 +199,39 @@ fn Trial.buy(edit self, name: Text, size: Int, lasts: Hours, is_nightly: Bool) {
   @send_purchase(bundle)
 }
 
-fn Trial.fetch(edit self, is_lost: Bool) {
-  reply = @send(@request_for_next)
-  if not is_lost and reply.words().list()[..] is ["PIECE", file, index, ..] {
-    @request_for_next = "NEXT {file} {(index.to_int() else panic("no index")) + 1}"
+fn Trial.publish(edit self, samples: [Sample; 4]) {
+  rankings = @desk.publish_all(samples)
+  for i, sample in samples {
+    for (kind, size) in [("e0", sample.first), ("e1", sample.second), ("x0", sample.extra)] {
+      @model.items.push(Item { id: "l{i}-{kind}", lesson: "l{i}", is_extra: kind == "x0", size })
+    }
   }
+
+  for ranking in rankings {
+    words = ranking.words().map(word => copy word)
+    @rank(words[1], words[2..])
+  }
+}
+
+fn Trial.rank(edit self, grade: Str, lessons: [Text]) {
+  @model.rankings[grade] = copy lessons
+  _ = @send("RANK {grade} {lessons.join(" ")}")
+}
+
+// Confirms the last piece that arrived, and asks for the next.
+fn Trial.fetch(edit self, is_lost: Bool) {
+  var request = "NEXT"
+  if @last_piece is some((file, index)) {
+    @model.item(file).held = index + 1
+    request = "NEXT {file} {index + 1}"
+  }
+
+  reply = @send(request)
+  ["PIECE", file, ..] = reply.words().list()[..] else return
+  edit item = @model.item(file)
+  if item.held < item.sent { item.retry_cost += price(reply.size) }
+  item.sent = max(item.sent, item.held + 1)
+  if not is_lost { @last_piece = (copy file, item.held) }
 }
 
 fn Trial.move_to(edit self, second: Int) {
@@ -95,6 +241,7 @@ fn Trial.move_to(edit self, second: Int) {
 
 type Hours = Int where 1 <= it <= 60
 type Count = Int where 1 <= it <= 6
+type LessonNumber = Int where 0 <= it < 4
 type Seconds = Int where 0 <= it <= 90
 
 type Step =
@@ -103,6 +250,8 @@ type Step =
   | lower_newest(to: Allowance)
   | receive(pieces: Count)
   | lose(pieces: Count)
+  | rank(is_for_seniors: Bool, lessons: List<LessonNumber>)
+  | delete_file(lesson: LessonNumber)
   | report
   | sleep(hours: Hours, early_by: Seconds)
   | sleep_until_dusk(early_by: Seconds)
@@ -123,6 +272,13 @@ fn Trial.take_step(edit self, number: Int, step: Step) {
       _ = @send("LEFT {newest.name} {to}")
     }
     :receive(count) | :lose(count) => for _ in 0..count { @fetch(step is :lose(_)) }
+    :rank(is_for_seniors, lessons) => {
+      @rank(if is_for_seniors { "seniors" } else { "juniors" }, Set.of(lessons).map(i => "l{i}"))
+    }
+    :delete_file(lesson) => {
+      @model.item("l{lesson}-e0").held = 0
+      _ = @send("HAVE l{lesson}-e0 0")
+    }
     :report => _ = @send("REPORT")
     :sleep(hours, early_by) => @move_to((second / 3_600 + hours) * 3_600 - early_by)
     :sleep_until_dusk(early_by) => @move_to(next_time_of_day(4, second) - early_by)
@@ -142,10 +298,11 @@ test "after every request, the server agrees with the model" (
   steps: Steps,
 ) {
   var trial = Trial {}
-  for ranking in trial.desk.publish_all(samples) { _ = trial.send(ranking) }
+  trial.publish(samples)
   trial.buy("day", day.0, day.1, false)
   trial.buy("night", night.0, night.1, true)
   for number, step in steps { trial.take_step(number, step) }
+  for _ in 0..10 { trial.fetch(is_lost: false) }
   _ = trial.send("REPORT")
 }
 
