@@ -1,5 +1,5 @@
 // Carries out one request, and pays for it and its reply. Nothing here waits.
-import ./bundles { Paid }
+import ./bundles { Paid, Wallet }
 import ./library { File, Library }
 import ./pieces
 import ./plan
@@ -32,14 +32,52 @@ pub fn answer(
   // **Separate schools.** A request changes nothing of any other school's.
   claim state.differs_only_for(old state, arrival.school)
 
+  // **Allowance.** Unless the request adds a bundle, its reply fits in what was valid before it.
+  claim if arrival.request is not :bundle(_) {
+    spec spent = if result is :reply(paid) { wire.cost(paid.bytes.size) } else { 0 }
+    state.wallet(arrival.school).available(now) + spent
+      <= (old state).wallet(arrival.school).available(now)
+  }
+
   Arrival { school, request, cost } = arrival
 
   // This comes first, so that a new bundle can pay for the request that adds it.
   rejection = apply(edit state, library, school, request, now)
   state.edit_wallet(school, wallet => wallet.absorb(cost, now))
-  if rejection is some(reason) { return reject(edit state, school, reason, now) }
+  respond(
+    edit state,
+    library,
+    school,
+    if rejection is some(reason) { :invalid(reason) } else { request },
+    loaded,
+    now,
+  )
+}
+
+// Whether the wallet has lost the reply's cost, soonest first, or nothing if there's no reply.
+spec fn Outcome.is_charged(self, before: Wallet, after: Wallet, now: Moment) -> Bool {
+  if self is :reply(paid) {
+    after.available(now) == before.available(now) - wire.cost(paid.bytes.size)
+      and after.follows_by_spending(before, now, :outgoing)
+      and paid.deadline == now + wire.delivery_time
+  } else {
+    after == before
+  }
+}
+
+fn respond(
+  edit state: State,
+  library: Library,
+  school: Str,
+  request: Request,
+  loaded: Loaded?,
+  now: Moment,
+) -> Outcome {
+  // **Payment.** A reply is paid for from this school's saved bundles, and not from a copy.
+  claim result.is_charged((old state).wallet(school), state.wallet(school), now)
 
   match request {
+    :invalid(reason) => reject(edit state, school, reason, now)
     :next(_) => answer_next(edit state, library, school, loaded, now)
     :report => answer_report(edit state, school, "REPORT", survey.of(state, library, school), now)
     else => outcome_of(state.edit_wallet(school, wallet => wallet.pay("OK\n", now)))

@@ -9,6 +9,7 @@ import tasks
 import server/config
 import server/listener
 import server/saved_state
+import ./bundles
 import ./exchange
 import ./library
 import ./pieces
@@ -17,6 +18,9 @@ import ./talk
 
 // Nothing else can send to a laptop, and so get around the charge.
 claim never uses listener.Connection.send except [talk.answer_requests]
+
+// Nothing else pays for a reply, and so gets around what's claimed of the payment.
+claim never uses bundles.Wallet.pay except [exchange.respond]
 
 // Nothing else makes a piece, and so gets around what's claimed of them.
 claim never uses pieces.frame except [exchange.answer_next]

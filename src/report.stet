@@ -75,6 +75,14 @@ pub fn pay_for(edit wallet: Wallet, heading: Heading, survey: Survey, now: Momen
     result is not none
   }
 
+  claim if result is some(paid) {
+    wallet.available(now) == (old wallet).available(now) - wire.cost(paid.bytes.size)
+      and wallet.follows_by_spending(old wallet, now, :outgoing)
+      and paid.deadline == now + wire.delivery_time
+  } else {
+    wallet == old wallet
+  }
+
   var afterward = copy wallet
   draft = try afterward.pay(render(heading, survey, wallet, now), now)
   report = render(heading, survey, afterward, now)
