@@ -105,6 +105,15 @@ fn answer_next(
       and index == (old state).held(school, file.id)
   }
 
+  // Its bytes were read for that very piece, even if another call has changed the choice since.
+  claim before pieces.frame(file, index, bytes) {
+    loaded is some(piece)
+      and piece.file == file.id
+      and piece.index == index
+      and piece.bytes is some(contents)
+      and contents == bytes
+  }
+
   claim if pieces.frame called {
     result is :reply(paid) and last pieces.frame returned bytes and paid.bytes == bytes
   }

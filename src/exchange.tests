@@ -192,10 +192,12 @@ test "if a download's last piece is lost, there's enough left to call again for 
   panic("no balance bought the piece")
 }
 
-test "the largest school gets its report, after the smallest balance that buys a piece" {
+// With many lessons, the slack in their lines would hide a shortfall in the bundles'.
+test "a large school gets its report, after the smallest balance that buys a piece" {
+  (grades, lessons) = each((20, 50), (1, 1))
   var desk = Desk {}
   names = List.filled_by(100, i => Name.of("{i}".pad_end(64, 'n')) else panic("not a name"))
-  for name in names[..50] {
+  for name in names[..lessons] {
     desk.publish(name, [if name == names[0] { 100 } else { 90_000_000 }])
   }
 
@@ -203,7 +205,7 @@ test "the largest school gets its report, after the smallest balance that buys a
     _ = desk.ask("BUNDLE {name} 1000000000000 9999-12-31T23:59:59.999999Z")
   }
 
-  for grade in names[..20] { desk.tell(["RANK {grade} {names[..50].join(" ")}"]) }
+  for grade in names[..grades] { desk.tell(["RANK {grade} {names[..lessons].join(" ")}"]) }
   for name in names[..99] { desk.tell(["LEFT {name} 0"]) }
 
   balances = List.filled_by(300_000, left => left)
@@ -219,7 +221,7 @@ test "the largest school gets its report, after the smallest balance that buys a
     "pampa",
     wallet => wallet.absorb(wire.call_cost + wire.cost(108), desk.now),
   )
-  expect desk.ask("REPORT").lines().size == 1 + 1_000 + 100 + 2
+  expect desk.ask("REPORT").lines().size == 1 + grades * lessons + 100 + 2
 }
 
 // A carrier's own books, written from the spec and sharing nothing with the server's. Its clock

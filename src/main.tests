@@ -448,3 +448,34 @@ test "a call whose last reply arrives in time is closed cleanly" with LastReply 
     expect ending_of(socket) == "closed"
   })
 }
+
+test "what arrives while a reply is late is charged, though the call is reset"
+    with LastReply = Delivery {} {
+  with_program(main_on_slow_link, () => {
+    order_lessons("setup", 100_000, "maps")
+    socket = fetch_slowly(70s)
+    socket.add("REPORT\n".bytes)
+    wait(1s)
+    junk = each(0, 12_000)
+    socket.add("x".repeat(junk).bytes)
+    wait(70s)
+
+    // Three calls open for 753 each. The order costs 644, the piece and its request 3,648, and each
+    // REPORT 152 with 267 for the one reply.
+    call("laptop")
+    expect balance("laptop") == 100_000 - 3 * 753 - 644 - 3_648 - 2 * 152 - 267 - junk * 112 / 100
+  })
+}
+
+test "a call that has been ended is charged before its laptop hangs up" {
+  with_server(() => {
+    order_lessons("laptop", 100_000, "sums")
+    first = balance("laptop")
+    second = balance("laptop")
+    socket = net.connect("127.0.0.1", 8090)
+    socket.add("HELLO token-of-the-pampa-school\n{"x".repeat(12_000)}".bytes)
+    wait(100ms)
+    expect 0 <= second - balance("laptop") - (first - second) - (753 + 13_440) <= 144
+    expect ending_of(socket) == "closed"
+  })
+}
