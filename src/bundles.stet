@@ -167,6 +167,8 @@ pub fn Wallet.spend(edit self, cost: Size, now: Moment, way: Direction = :outgoi
     invariant @available(now, way) - owed == old @available(now, way) - cost
     invariant 0 <= owed <= @bundles[at..].sum(bundle => bundle.available(now, way))
     invariant every i in 0..at { owed == 0 or @bundles[i].available(now, way) == 0 }
+
+    // The bundles are in order of expiry, so this is why the soonest is spent first.
     invariant every i in 0..@bundles.size {
       @bundles[i].left == (old @bundles)[i].left
         or (i < at and every j in 0..i { @bundles[j].available(now, way) == 0 })

@@ -56,6 +56,8 @@ pub fn select(needs: [Need], budget: Size) -> List<Bool> {
   var selected = List.filled(needs.size, false), left = budget
   for at, need in needs {
     invariant left == budget - committed(needs, selected, at)
+
+    // Deciding on a later lesson doesn't change what was committed ahead of an earlier one.
     invariant every i in 0..at {
       selected[i] == (committed(needs, selected, i) + needs[i].exact_cost() <= budget)
     }

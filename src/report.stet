@@ -156,7 +156,6 @@ fn bundle_line(bundle: Bundle, now: Moment) -> Text {
   when = if terms.is_valid(now) { "now" } else { "later" }
   expiry = time.Timestamp.of(terms.expires).format_with_offset(0)
   prove padded_left.size <= 13
-  prove zero_padded(time.Timestamp.of(terms.expires).to_parts().1, 9).size <= 9
   prove expiry.size <= 30
   "BUNDLE {terms.name} {padded_left} of {size} {when} until {expiry}\n"
 }

@@ -106,27 +106,6 @@ pub proof fn choice_is_worth_sending(
 
   if survey.needs() returns needs {
     prove every at, standing in survey.standings { needs[at] == standing.need }
-    prove if every need in needs { need.essentials.is_empty() or need.exact_cost() > budget } {
-      promises.is_out_of_lessons(state, library, school, budget)
-    }
-  }
-
-  if plan.choose(survey.needs(), budget, available) returns some(:essential(at, gap)) {
-    standing = survey.standings[at]
-    if library.lessons.get(standing.name) is some(lesson) {
-      prove is_need_of(standing.need, lesson, state, school)
-      prove standing.need.exact_cost() <= budget
-      prove gap.cost <= standing.need.exact_cost()
-      prove promises.is_missing(state, school, lesson.essentials, gap.file, budget)
-    }
-  }
-
-  if plan.choose(survey.needs(), budget, available) returns some(:extra(at, gap)) {
-    standing = survey.standings[at]
-    if library.lessons.get(standing.name) is some(lesson) {
-      prove is_need_of(standing.need, lesson, state, school)
-      prove promises.is_missing(state, school, lesson.extras, gap.file, budget)
-    }
   }
 }
 
