@@ -2,6 +2,7 @@
 
 ## Open questions
 - **What will the carrier really count?** The spec says "headers and retries". The server counts both directions, with an estimate of the TCP and IP headers, and charges again for each piece that it sends again. It can't see packets that TCP itself repeats, or calls that break before they sign in. So the teacher can lower a bundle to the carrier's own figure.
+- **Which bundle does the carrier charge in the minute before one ends, or as one opens?** The server can't tell when a reply's bytes travel, so it charges a bundle that's valid for the whole next minute. The carrier may take them from one that expires sooner. The total is the same, but the teacher's figure for each bundle can be off. If two bundles have different, overlapping hours, the server could then count on data that's gone, until she lowers that bundle.
 - **Should a lesson be started by day if only the night bundle can finish it?** Here it is, since the day's data could otherwise go on extras. If the laptop then doesn't call at night, that lesson stays unfinished.
 - **How do the grades share the data?** The spec ranks lessons only within a grade. Here every grade's first choice comes before any grade's second.
 
@@ -16,7 +17,7 @@
 
 ## Other rules
 - A message costs its size, plus 144 bytes for each 1,200 or part of that. A call costs 576 more. A request is charged as if it ended in CR LF.
-- A request that costs more than the valid bundles have left empties them, and no debt is kept. Every call is charged, even one over some other link.
+- A request that costs more than the valid bundles have left empties them, and no debt is kept. Every call is charged, even one over some other link. What arrives is charged to the bundles that are valid when the charge is saved, which for a call that stalls can be a minute later.
 - When the server ends a call, it goes on reading and charging until the laptop hangs up or is quiet for 2 s, and for about 8 s at most. A charge for what got no reply is lost if the server crashes first, or if its disk fails for more than about 8 s.
 - A bundle is valid from when it's added. It pays for no reply in the last minute before it expires or its hours end, so a download that runs into that stops with no report, unless another bundle is valid. What the laptop sends in that minute is still charged to it.
 - If two bundles expire together, one with limited hours is spent first.

@@ -3,7 +3,7 @@
 A TCP server that chooses which lesson files a remote school should download within its prepaid data bundles. The head teacher tells it her bundles and ranks the lessons for each grade. It sends her laptop the lessons that it can finish, a piece at a time, and chooses again before each piece, as retries eat the allowance. She ends with a list of usable lessons and remaining data.
 
 ## Running it
-Each lesson is a folder, with its files in `essential/` and, if it has any extras, `extra/`. `TOKENS` has a `school:token` pair for each school, with commas between them. Make each token from 16 random bytes. Balances, rankings and progress are saved in `data`, or in the folder that `--data` names.
+Each lesson is a folder, with its files in `essential/` and, if it has any extras, `extra/`. `TOKENS` has a `school:token` pair for each school, with commas between them. Make each token from 16 random bytes. One that's longer than 100 bytes can eat into the reserve for the report. Balances, rankings and progress are saved in `data`, or in the folder that `--data` names.
 
     stet build
     mkdir -p library/sums/essential library/sums/extra library/film/essential
@@ -60,10 +60,29 @@ A request is a line of words, and gets one reply. Once a call has signed in, it'
 The protocol isn't encrypted, so anyone who can watch the link can read the token.
 
 ## What's proved
-- A reply can be paid for exactly when the valid bundles cover it and its estimated headers, and they then lose exactly that much. A bundle that pays is within its hours, and unexpired, for the whole minute that the reply has to arrive.
-- A bundle is only spent once every valid one that expires sooner is empty.
-- The server sends only replies that were paid for, and none twice for one payment. That the payment was taken from the right school, and is on disk first, is only tested.
-- Given the lessons in order, their costs and a budget: the selected lessons fit together, and one is passed over only if it doesn't fit after those ahead of it. No extra is chosen while a selected lesson lacks an essential file, or while any lesson could still be finished. The choice gives up only when no lesson, and no extra of a usable one, can be finished. The order, the costs, the budget and sending the file that was chosen are only tested.
-- A lesson's essentials are found complete exactly when the laptop has confirmed all their pieces. Putting that in the report is only tested.
+The proofs trust Stet's store and listener, and say nothing of a request that panics. Costs are the server's own estimates, and a real carrier's count can differ, as NOTES.md explains.
 
-The rest is only tested too: signing in, parsing, the library, resuming, the reserve for the report, calls at the same time, and crashes. One test checks generated calls against a separate model of a carrier's books, and test/run.stet runs the built server for the largest school. Each piece is checked against its checksum as it's read. A real carrier's count can differ from the server's, as NOTES.md explains.
+**Paying**
+- A reply can be paid for exactly when the valid bundles cover it and its estimated headers. That school's bundles then lose exactly that much. A bundle that pays is within its hours, and unexpired, for the whole minute that the reply has to arrive.
+- For a request or a reply, a bundle is only spent once every one that can pay and expires sooner is empty. A bundle can't pay for a reply in its last minute.
+- Adding, lowering or spending never refills a bundle. A new one is accepted if it's unexpired, its name is free and there's room, and it leaves the other unexpired ones as they were.
+- The server sends only replies that were paid for, and none twice for one payment. That the payment is on disk first is only tested, and so is counting what the laptop sends.
+- A call pays for nothing more until the system says that its last reply has arrived. A call that has signed in always has its socket closed, by a reset unless that reply has arrived. That this happens on time is only tested.
+
+**Choosing**
+- A piece that's sent is the first that the laptop hasn't confirmed, of a ranked lesson's file. If it's an essential, the budget can finish that lesson. If it's an extra, it can be finished, its lesson is usable, and the budget can finish no other ranked lesson. src/promises.stet says this in terms of the library and what's saved.
+- The server says `DONE` only when the budget can finish no more lessons.
+- The budget is what the bundles have for now or later, less the reserve. Which bundles count for later is only tested, and so is when the server says `WAIT`.
+- Given the lessons in order, the selected ones fit together, and one is passed over only if it doesn't fit after those ahead of it. That order is only tested.
+
+**Reporting**
+- A piece leaves enough valid data for the longest report that the school's rankings and bundles could make, and a report is always paid for if that much is left. It also leaves a fixed amount to confirm the piece and call again. That this amount is enough is only tested.
+- A lesson's essentials are found complete exactly when that school's laptop has confirmed all their pieces. The report's words and numbers are only tested.
+
+**Schools**
+- A call's requests are carried out for the school whose token it gave, and change no other school's bundles, rankings or progress. That no reply depends on another school is only tested, and so is which school pays for what got no reply.
+
+## What's tested, or checked as it runs
+The rest is only tested too: tokens, parsing, the library, resuming, calls at the same time, and crashes. src/model.tests plays generated days, with lost pieces, night bundles and new rankings, against a separate model that predicts each piece, each bundle's balance and the report. Another test checks that a carrier with books of its own can charge each reply. Late replies are tested on a simulated link. test/run.stet runs the built server for the largest school, and floods it.
+
+On every call, a piece is checked against its checksum as it's read, and a report is checked to be the size that was paid for.
