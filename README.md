@@ -67,7 +67,7 @@ The proofs trust Stet's store and listener, and say nothing of a request that pa
 - For a request or a reply, a bundle is only spent once every one that can pay and expires sooner is empty. A bundle can't pay for a reply in its last minute.
 - Adding, lowering or spending never refills a bundle. A new one is accepted if it's unexpired, its name is free and there's room, and it leaves the other unexpired ones as they were.
 - The server sends only replies that were paid for, and none twice for one payment. That the payment is on disk first is only tested, and so is counting what the laptop sends.
-- A call pays for nothing more until the system says that its last reply has arrived. A call that has signed in always has its socket closed, by a reset unless that reply has arrived. That this happens on time is only tested.
+- A call's next reply isn't paid for until the system says that its last has arrived. A call that has been sent anything always has its socket closed, by a reset unless that reply has arrived. That this happens on time is only tested.
 
 **Choosing**
 - A piece that's sent is the first that the laptop hasn't confirmed, of a ranked lesson's file. If it's an essential, the budget can finish that lesson. If it's an extra, it can be finished, its lesson is usable, and the budget can finish no other ranked lesson. src/promises.stet says this in terms of the library and what's saved.
