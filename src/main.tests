@@ -289,6 +289,22 @@ test "lines that arrive after a call has been ended are still charged" {
   })
 }
 
+// The order leaves about 4,600 bytes beyond the reserve, and the piece costs about 3,700.
+test "a piece isn't sent on data that stalled calls have used" {
+  with_server(() => {
+    order_lessons("laptop", 7_500, "maps")
+    for i in 0..5 { call("stalled-{i}") }
+    expect send("laptop", "NEXT").first_bytes(5) == "DONE\n"
+  })
+}
+
+test "a piece isn't sent on data that the requests behind it have used" {
+  with_server(() => {
+    order_lessons("laptop", 7_500, "maps")
+    expect send("laptop", "NEXT" + "\nRANK third maps".repeat(200)).first_bytes(5) == "DONE\n"
+  })
+}
+
 // What those steps cost the school, apart from the reports that measure it.
 fn cost_of(steps: fn()) -> Int {
   first = balance("laptop")
