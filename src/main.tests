@@ -483,6 +483,43 @@ test "what arrives while a reply is late is charged, though the call is reset"
   })
 }
 
+// How far a call gets before its link goes dead.
+data Stall {
+  answered: Int where 0 <= it <= 2,        // requests that get their replies
+  queued: Int where 0 <= it <= 3_000,      // requests that wait behind a reply that never arrives
+  unfinished: Int where 0 <= it <= 4_000,  // bytes of a request that's cut off
+}
+
+fn with_headers(size: Int) -> Int { size + size.ceil_div(1_200) * 144 }
+
+// The power failure leaves only what was saved, which is also all that another call would see.
+test "wherever a call stalls, all that it has sent is already charged" (stall: Stall)
+    with LastReply = Delivery {} {
+  with_program(main_on_slow_link, () => {
+    order_lessons("laptop", 100_000, "maps")
+    first = balance("laptop")
+    second = balance("laptop")
+
+    request = "LEFT week 100000\r\n"  // It costs 162, and its reply 147.
+    socket = net.connect("127.0.0.1", 8090)
+    socket.add("HELLO token-of-the-pampa-school\n{request.repeat(stall.answered)}".bytes)
+    wait(100ms)
+    LastReply.delay(10s, Clock.now())
+    socket.add((request.repeat(stall.queued) + "x".repeat(stall.unfinished)).bytes)
+    wait(100ms)
+    power_loss()
+    start([])
+    wait(10s)
+
+    // The request whose turn it is counts as a message, and all that's behind it as another.
+    next = min(stall.queued, 1)
+    behind = (stall.queued - next) * request.size + stall.unfinished
+    cost = 753 + stall.answered * (162 + 147) + next * 162 + with_headers(behind)
+    call("after")
+    expect second - balance("after") - (first - second) - 753 == cost
+  })
+}
+
 test "a call that has been ended is charged before its laptop hangs up" {
   with_server(() => {
     order_lessons("laptop", 100_000, "sums")
