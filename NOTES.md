@@ -17,7 +17,7 @@
 
 ## Other rules
 - A message costs its size, plus 144 bytes for each 1,200 or part of that. A call costs 576 more. A request is charged as if it ended in CR LF.
-- A request that costs more than the valid bundles have left empties them, and no debt is kept. Every call is charged, even one over some other link. What arrives is charged to the bundles that are valid when the charge is saved, which for a call that stalls can be a minute later.
+- A request that costs more than the valid bundles have left empties them, and no debt is kept. Every call is charged, even one over some other link. What arrives is charged at once, even a bare sign-in, part of a line, or up to 96 KB of requests that are sent ahead. But what arrives while the server is waiting for a late reply is charged when that wait ends, to the bundles that are valid then.
 - When the server ends a call, it goes on reading and charging until the laptop hangs up or is quiet for 2 s, and for about 8 s at most. A charge for what got no reply is lost if the server crashes first, or if its disk fails for more than about 8 s.
 - A bundle is valid from when it's added. It pays for no reply in the last minute before it expires or its hours end, so a download that runs into that stops with no report, unless another bundle is valid. What the laptop sends in that minute is still charged to it.
 - If two bundles expire together, one with limited hours is spent first.

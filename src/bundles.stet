@@ -183,12 +183,15 @@ pub fn Wallet.spend(edit self, cost: Size, now: Moment, way: Direction = :outgoi
 }
 
 // Pays for bytes that have already arrived. It's too late to refuse them, so if they cost more than
-// there is, they take it all.
-pub fn Wallet.absorb(edit self, cost: Size, now: Moment) {
+// there is, they take it all. Returns how much they took.
+pub fn Wallet.absorb(edit self, cost: Size, now: Moment) -> Size {
+  claim result == old @available(now, :incoming) - @available(now, :incoming)
   claim @available(now, :incoming) == max(old @available(now, :incoming) - cost, 0)
   claim @follows_by_spending(old self, now, :incoming)
 
-  _ = @spend(min(cost, @available(now, :incoming)), now, :incoming)
+  covered = min(cost, @available(now, :incoming))
+  _ = @spend(covered, now, :incoming)
+  covered
 }
 
 // A reply that has been paid for. Only `Wallet.pay` makes one, and the server sends nothing else.

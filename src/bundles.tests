@@ -51,7 +51,7 @@ test "a bundle isn't used in its last minute" {
 
 test "adding a bundle again doesn't refill it" {
   var wallet = wallet_of([terms("day", 10, 24)])
-  wallet.absorb(99, at(1))
+  _ = wallet.absorb(99, at(1))
   wallet.add(terms("day", 10, 24), at(2))
   expect wallet.summary() == "day=0"
 }

@@ -43,7 +43,7 @@ pub fn answer(
 
   // This comes first, so that a new bundle can pay for the request that adds it.
   rejection = apply(edit state, library, school, request, now)
-  state.edit_wallet(school, wallet => wallet.absorb(cost, now))
+  _ = state.edit_wallet(school, wallet => wallet.absorb(cost, now))
   respond(
     edit state,
     library,

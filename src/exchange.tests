@@ -181,7 +181,7 @@ test "if a download's last piece is lost, there's enough left to call again for 
     var trial = copy desk
     trial.tell(["LEFT {name} {left}"])
     if not trial.ask("NEXT").starts_with("PIECE") { continue }
-    trial.state.edit_wallet(
+    _ = trial.state.edit_wallet(
       "pampa",
       wallet => wallet.absorb(wire.call_cost + wire.cost(108), trial.now),
     )
@@ -217,7 +217,7 @@ test "a large school gets its report, after the smallest balance that buys a pie
 
   desk.tell(["LEFT {names[99]} {smallest}"])
   expect desk.ask("NEXT").starts_with("PIECE")
-  desk.state.edit_wallet(
+  _ = desk.state.edit_wallet(
     "pampa",
     wallet => wallet.absorb(wire.call_cost + wire.cost(108), desk.now),
   )

@@ -112,6 +112,18 @@ test "a line that isn't a command ends the call, and the lines after it aren't r
   })
 }
 
+test "requests that are sent ahead are all answered, though the laptop has stopped sending" {
+  with_server(() => {
+    bundle = "BUNDLE day 50000 {time_in(24h)}\n"
+    socket = net.connect("127.0.0.1", 8090)
+    socket.add("HELLO token-of-the-pampa-school\n{bundle.repeat(3)}".bytes)
+    Net.shutdown(socket)
+    wait(1s)
+    expect socket.next() == "OK\nOK\nOK\n".bytes
+    expect ending_of(socket) == "closed"
+  })
+}
+
 test "a reply isn't sent if its cost can't be saved, or is saved too late" {
   with_server(() => {
     call("laptop")
@@ -240,14 +252,16 @@ fn balance(connection: Str) -> Int {
   after_name.words().first()?.to_int() else panic("the report has no balance")
 }
 
-// Each of these pieces costs about 3,700 bytes, and the report's reserve is about 1,400.
+// The order and the three sign-ins cost about 3,700 bytes, and so does each piece. The report's
+// reserve is about 1,400.
 test "calls at the same time can't spend the same data" {
   with_server(() => {
-    order_lessons("setup", 12_000, "maps")
+    (allowance, pieces) = each((12_000, 1), (13_000, 2))
+    order_lessons("setup", allowance, "maps")
     for i in 0..3 { call("laptop-{i}") }
     replies = simulate(only: [], () => tasks.map_index(3, i => send("laptop-{i}", "NEXT")))
-    expect replies.count(reply => reply.starts_with("PIECE")) == 2
-    expect replies.count(reply => reply.starts_with("DONE")) == 1
+    expect replies.count(reply => reply.starts_with("PIECE")) == pieces
+    expect replies.count(reply => reply.starts_with("DONE")) == 3 - pieces
   })
 }
 

@@ -16,6 +16,9 @@ import ./wire
 
 const max_line_size = 4_096
 
+// Requests that are sent ahead are read up to this size, which holds the largest school's order.
+const max_read_ahead = 96 << 10
+
 // A reply that has less time than this left, as after a slow save, isn't sent.
 const min_delivery_time = wire.delivery_time / 2
 
@@ -33,9 +36,13 @@ pub data Service { tokens: config.Tokens, folder: Path, library: Frozen<Library>
 
 type Call {
   school: Text,
-  unpaid: Size,      // the cost of what has arrived and hasn't been charged yet
+  read_cost: Size,  // the cost of opening the call, and of the input that has been dealt with
+  waiting_cost: Size = 0,  // the cost of the input that's waiting in the buffer
+  charged: Size = 0,  // how much of those two is settled
   deadline: Moment,  // when the time is up for the last reply to arrive
 }
+
+fn Call.unpaid(self) -> Size { @read_cost + @waiting_cost - @charged }
 
 spec fn is_signed_in(school: Str) -> Bool {
   any auth_throttle.verify_token_text(_, _, _) returned :valid(owner) { owner == school }
@@ -47,7 +54,7 @@ pub fn handle_connection(edit connection: listener.Connection, service: Service)
 
   // **Signing in.** A call acts for the school whose token it gave, and charges no other.
   claim before save_answer(_, arrival) { is_signed_in(arrival.school) }
-  claim before charge_for_unanswered(call) { is_signed_in(call.school) }
+  claim before charge_for_input(call) { is_signed_in(call.school) }
 
   // **Late replies.** The socket is always closed here, and that's a reset unless all that was sent
   // has arrived. After a clean close, the system would go on trying to send the last reply, perhaps
@@ -67,7 +74,7 @@ pub fn handle_connection(edit connection: listener.Connection, service: Service)
   Net.reset_on_close(connection.socket)  // so that the system stops sending if the server dies
   var call = Call {
     school,
-    unpaid: wire.call_cost + line_cost(hello),
+    read_cost: wire.call_cost + line_cost(hello),
     deadline: Clock.now() + wire.delivery_time,
   }
 
@@ -79,7 +86,7 @@ pub fn handle_connection(edit connection: listener.Connection, service: Service)
     }
   }
 
-  call.unpaid += wire.cost(connection.buffered_size())
+  call.waiting_cost = wire.cost(connection.buffered_size())
   hang_up(connection.socket, edit call, is_aborted)
 }
 
@@ -101,15 +108,22 @@ fn answer_requests(edit connection: listener.Connection, service: Service, edit 
 
   loop {
     connection.mark_idle()  // A shutdown doesn't wait for a connection that is between requests.
-    line = tasks.limit_waits(call.deadline - Clock.now(), () => connection.read_line(max_line_size))
+    line =
+      tasks.limit_waits(call.deadline - Clock.now(), () => read_request(edit connection, edit call))
     request = protocol.parse(line)
-    call.unpaid += line_cost(line)
+    call.read_cost += line_cost(line)
 
     // Only a laptop that sends requests ahead waits here. Otherwise each one would put off the
     // deadline of a reply that's still on its way.
+    if Net.unacked_bytes(connection.socket) > 0 {
+      read_ahead(edit connection, edit call)
+      charge_for_input(edit call)
+    }
+
     if not ending.wait_for_delivery(connection.socket, call.deadline) { return }
-    answer = save_answer(service, Arrival { school: call.school, request, cost: call.unpaid })
-    call.unpaid = 0  // If the save fails, it's still owed.
+    read_ahead(edit connection, edit call)
+    answer = save_answer(service, Arrival { school: call.school, request, cost: call.unpaid() })
+    call.charged += call.unpaid()  // If the save fails, it's still owed.
     paid = answer else return
     call.deadline = paid.deadline
     deliver(edit connection, paid)
@@ -117,6 +131,27 @@ fn answer_requests(edit connection: listener.Connection, service: Service, edit 
     // The caller may be speaking another protocol, so its later lines mustn't run as commands.
     if request is :invalid(:command) { return }
   }
+}
+
+// The carrier has already counted what has arrived. So that's charged before any wait for more, or
+// another call could spend it again, or a crash could forget it.
+fn read_request(edit connection: listener.Connection, edit call: Call) -> List<u8> {
+  while not connection.buffered().has('\n') and connection.buffered_size() <= max_line_size {
+    call.waiting_cost = wire.cost(connection.buffered_size())
+    charge_for_input(edit call)
+    connection.fill_buffer()
+  }
+
+  connection.read_line(max_line_size)
+}
+
+// Counts what has arrived behind the current request, without waiting.
+fn read_ahead(edit connection: listener.Connection, edit call: Call) {
+  while connection.buffered_size() < max_read_ahead and Net.peek(connection.socket) is :has_input {
+    connection.fill_buffer() catch :closed { break }
+  }
+
+  call.waiting_cost = wire.cost(connection.buffered_size())
 }
 
 fn line_cost(line: [u8]) -> Size { wire.cost(line.size + "\r\n".size) }
@@ -167,35 +202,40 @@ fn hang_up(socket: net.ConnId, edit call: Call, is_aborted: Bool) {
     Net.shutdown(socket)
 
     // The laptop may call again at once, so this doesn't wait for the rest.
-    call.unpaid += wire.cost(ending.discard_input(socket))
+    call.read_cost += wire.cost(ending.discard_input(socket))
     charge_for_unanswered(edit call)
-    call.unpaid += wire.cost(ending.hear_out(socket))
+    call.read_cost += wire.cost(ending.hear_out(socket))
   } else {
-    call.unpaid += wire.cost(ending.discard_input(socket))
+    call.read_cost += wire.cost(ending.discard_input(socket))
   }
 
   // Without a shutdown this is a reset, which drops a reply that's still on its way.
   Net.close(socket)
   for _ in 0..max_charge_tries {
     charge_for_unanswered(edit call)
-    if call.unpaid == 0 or tasks.sleep(2s) is not :woke { break }
+    if call.unpaid() == 0 or tasks.sleep(2s) is not :woke { break }
   }
 }
 
+// What the valid bundles can't cover stays unpaid, since the next request may add a bundle.
+fn charge_for_input(edit call: Call) {
+  cost = call.unpaid()
+  if cost == 0 { return }
+  call.charged += database.change(
+    rules.no_caller(),
+    (state, tx) => state.edit_wallet(call.school, wallet => wallet.absorb(cost, tx.now)),
+  )
+}
+
+// Charges a call that has ended, even in a shutdown. It leaves nothing unpaid unless the save
+// fails.
 fn charge_for_unanswered(edit call: Call) {
-  if call.unpaid == 0 { return }
-  tasks.uncanceled(
-    5s,
-    () => database.change(
-      rules.no_caller(),
-      (state, tx) => state.edit_wallet(call.school, wallet => wallet.absorb(call.unpaid, tx.now)),
-    ),
-  ) catch e {
+  tasks.uncanceled(5s, () => charge_for_input(edit call)) catch e {
     Log.line("can't charge {call.school} for a broken call: {e}")
     if e.had_no_effect() { return }
   }
 
-  call.unpaid = 0
+  call.charged += call.unpaid()
 }
 
 // A last message would cost the school data, so there's none.
