@@ -113,6 +113,26 @@ test "by day it finishes what it can and waits, and at night it goes on" {
   expect desk.download() == "big-e0 big-e0 big-e0 big-e0 small-x0 DONE"
 }
 
+// The carrier takes both downloads from the night bundle, which holds only two pieces. It expires
+// sooner than the morning's, and the next night it's the only one that's valid.
+test "data that the carrier takes in a night's last minute isn't spent again the next night" {
+  var desk = Desk {}
+  desk.publish("sums", [2 * piece_size])
+  desk.publish("maps", [2 * piece_size])
+  desk.now += 4h
+  desk.tell([
+    "BUNDLE night 45000 1970-01-05T00:00:00Z 23:00-06:00 -05:00",
+    "BUNDLE morning 45000 {next_week} 05:00-12:00 -05:00",
+    "RANK a sums",
+  ])
+
+  desk.now += 7h - 30s
+  at_dawn = desk.download()
+  desk.now += 18h
+  desk.tell(["RANK a maps"])
+  expect at_dawn.count("sums-e0") + desk.download().count("maps-e0") == 2
+}
+
 // ## Generated libraries and calls
 
 test "with no losses, all that's started is finished, extras come last, and she gets her report" (
