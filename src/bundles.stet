@@ -149,6 +149,26 @@ pub spec fn Wallet.follows_by_spending(self, earlier: Wallet, now: Moment, way: 
   }
 }
 
+// **The carrier's books.** Whether the carrier would charge the bundles that have lost something
+// since `earlier`, at whichever moment a reply travels. If it took from a sooner one instead, the
+// server would count on data that's gone, unless that one has expired by the deadline.
+pub spec fn Wallet.agrees_with_carrier(
+  self,
+  earlier: Wallet,
+  now: Moment,
+  deadline: Moment,
+) -> Bool {
+  @bundles.size == earlier.bundles.size and every i, payer in earlier.bundles {
+    @bundles[i].left == payer.left or every sooner in @bundles {
+      if sooner.left > 0 and deadline < sooner.terms.expires < payer.terms.expires {
+        every moment: Moment {
+          not (now <= moment < deadline and sooner.terms.covers(moment))
+        }
+      }
+    }
+  }
+}
+
 // Returns false, and takes nothing, if the valid bundles don't cover the whole cost.
 pub fn Wallet.spend(edit self, cost: Size, now: Moment, way: Direction = :outgoing) -> Bool {
   // **Allowance.** A cost is paid in full, exactly when the bundles that are valid now cover it.

@@ -76,6 +76,10 @@ fn respond(
   // **Payment.** A reply is paid for from this school's saved bundles, and not from a copy.
   claim result.is_charged((old state).wallet(school), state.wallet(school), now)
 
+  claim if result is :reply(paid) {
+    state.wallet(school).agrees_with_carrier((old state).wallet(school), now, paid.deadline)
+  }
+
   match request {
     :invalid(reason) => reject(edit state, school, reason, now)
     :next(_) => answer_next(edit state, library, school, loaded, now)
