@@ -2,7 +2,8 @@
 
 ## Open questions
 - **What will the carrier really count?** The spec says "headers and retries". The server counts both directions, with an estimate of the TCP and IP headers, and charges again for each piece that it sends again. It can't see packets that TCP itself repeats, or calls that break before they sign in. So the teacher can lower a bundle to the carrier's own figure.
-- **Which bundle does the carrier charge in the minute before one ends, or as one opens?** The server can't tell when a reply's bytes travel, so it charges a bundle that's valid for the whole next minute. The carrier may take them from one that expires sooner. The total is the same, but the teacher's figure for each bundle can be off. If two bundles have different, overlapping hours, the server could then count on data that's gone, until she lowers that bundle.
+- **Should a download stop in the minute before a bundle's hours begin or end?** The server can't tell when a reply's bytes travel, so it can't tell which bundle the carrier charges. Here it hangs up, and the laptop has to call again. It could instead hold the call open for that minute.
+- **Should it also stop in the minute before a bundle expires?** Here it goes on, and charges the next bundle. The carrier may take those replies from the one that's expiring, so the teacher can have up to a minute's download more than her report says, and can't raise that figure.
 - **Should a lesson be started by day if only the night bundle can finish it?** Here it is, since the day's data could otherwise go on extras. If the laptop then doesn't call at night, that lesson stays unfinished.
 - **How do the grades share the data?** The spec ranks lessons only within a grade. Here every grade's first choice comes before any grade's second.
 
@@ -20,6 +21,7 @@
 - A request that costs more than the valid bundles have left empties them, and no debt is kept. Every call is charged, even one over some other link. What arrives is charged at once, even a bare sign-in, part of a line, or up to 96 KB of requests that are sent ahead. But what arrives while the server is waiting for a late reply is charged when that wait ends, to the bundles that are valid then.
 - When the server ends a call, it goes on reading and charging until the laptop hangs up or is quiet for 2 s, and for about 8 s at most. A charge for what got no reply is lost if the server crashes first, or if its disk fails for more than about 8 s.
 - A bundle is valid from when it's added. It pays for no reply in the last minute before it expires or its hours end, so a download that runs into that stops with no report, unless another bundle is valid. What the laptop sends in that minute is still charged to it.
+- No reply is sent in the minute before a bundle's hours begin or end, if that bundle has data, outlasts the minute, and expires no later than some valid bundle that has data.
 - If two bundles expire together, one with limited hours is spent first.
 - A laptop has a minute from each reply's payment to receive it and send its next request. Then the call ends, and whatever hasn't arrived is dropped. A reply that's paid for and lost isn't refunded.
 - A request that's sent ahead isn't carried out until the reply before it has arrived.

@@ -35,6 +35,13 @@ pub fn Terms.has_time_left(self, now: Moment) -> Bool {
   @is_valid(now) or (@hours is some(daily) and @is_valid(daily.next_opening(now)))
 }
 
+// Whether its hours begin or end while a reply would be traveling, and it outlasts that reply.
+fn Terms.is_changing(self, now: Moment) -> Bool {
+  wire.delivery_time < @expires - now
+    and not @is_valid(now)
+    and (@is_valid(now, :incoming) or @is_valid(now + (wire.delivery_time - 1us), :incoming))
+}
+
 // **Validity.** No byte travels outside the hours of the bundle that paid for it, or after that has
 // expired.
 pub proof fn valid_until_delivered(terms: Terms, paid_at: Moment, moment: Moment) {
@@ -127,6 +134,17 @@ pub fn Wallet.available(self, now: Moment, way: Direction = :outgoing) -> Size {
 // How much can be spent now or later, as by waiting for the night.
 pub fn Wallet.outlook(self, now: Moment) -> Size {
   @bundles.sum(bundle => if bundle.terms.has_time_left(now) { bundle.left } else { 0 })
+}
+
+// Whether the bundle that the carrier would charge for a reply may depend on just when it travels.
+pub fn Wallet.is_changing_over(self, now: Moment) -> Bool {
+  @bundles.any(sooner => {
+    sooner.left > 0
+      and sooner.terms.is_changing(now)
+      and @bundles.any(
+        payer => payer.available(now, :outgoing) > 0 and sooner.terms.expires <= payer.terms.expires
+      )
+  })
 }
 
 fn Bundle.available(self, now: Moment, way: Direction) -> ByteCount {

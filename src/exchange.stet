@@ -80,6 +80,7 @@ fn respond(
     state.wallet(school).agrees_with_carrier((old state).wallet(school), now, paid.deadline)
   }
 
+  if state.wallet(school).is_changing_over(now) { return :silence }
   match request {
     :invalid(reason) => reject(edit state, school, reason, now)
     :next(_) => answer_next(edit state, library, school, loaded, now)

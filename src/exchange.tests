@@ -133,6 +133,20 @@ test "data that the carrier takes in a night's last minute isn't spent again the
   expect at_dawn.count("sums-e0") + desk.download().count("maps-e0") == 2
 }
 
+test "replies pause for just the minute before a night that goes first begins or ends" {
+  var desk = Desk {}
+  (night_expires, goes_first) = each(("05", true), ("08", true), ("09", false))
+  desk.tell([
+    "BUNDLE week 45000 {next_week}",
+    "BUNDLE night 45000 1970-01-{night_expires}T00:00:00Z 23:00-06:00 -05:00",
+  ])
+
+  (early_by, is_turning) = each((60s, false), (60s - 1ms, true), (1ms, true), (0s, false))
+  desk.now += each(4h, 11h) - early_by
+  expect desk.ask("REPORT").is_empty() == (goes_first and is_turning)
+  desk.tell(["LEFT night 0"])
+}
+
 // ## Generated libraries and calls
 
 test "with no losses, all that's started is finished, extras come last, and she gets her report" (

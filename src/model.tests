@@ -63,6 +63,17 @@ fn Model.needs(self, lesson: Str) -> Int {
   @missing(lesson, false).sum(item => item.prices().sum())
 }
 
+// Whether a night that begins or ends within the minute could take a reply from another bundle.
+fn Model.is_paused(self) -> Bool {
+  is_turning = [4, 11].any(hour => 1 <= next_time_of_day(hour, @second) - @second <= 59)
+  funded = @sold.filter(bundle => bundle.left > 0)
+  is_turning and funded.any(night => {
+    night.is_nightly
+      and @second + 60 < night.expires
+      and funded.any(day => not day.is_nightly and night.expires <= day.expires)
+  })
+}
+
 // What those bundles have left, beyond the reserve for a report and one more call.
 fn Model.spare(self, counts: fn(Sold) -> Bool) -> Int {
   var report_size = 48 + @sold.sum(bundle => 82 + bundle.name.size)
@@ -153,7 +164,9 @@ fn Trial.send(edit self, line: Str) -> Text {
   second = @model.second
   reply = @desk.ask(line)
   _ = @model.charge(line.size + 2, bundle => bundle.covers(second))
-  if line.starts_with("NEXT") {
+  if @model.is_paused() {
+    expect reply == ""
+  } else if line.starts_with("NEXT") {
     expected = @model.next()
 
     // A report may be too dear only once the reserve has been broken into.
