@@ -113,6 +113,22 @@ test "by day it finishes what it can and waits, and at night it goes on" {
   expect desk.download() == "big-e0 big-e0 big-e0 big-e0 small-x0 DONE"
 }
 
+// The two bundles cover the big lesson and one report, but not the WAIT and the night's call too.
+test "a lesson isn't started by day if waiting for the night would leave too little to finish it" {
+  var desk = Desk {}
+  desk.publish("big", [5 * piece_size])
+  desk.publish("small", [2 * piece_size])
+  desk.tell([
+    "BUNDLE day 80000 {next_week}",
+    "BUNDLE night 16000 {next_week} 23:00-06:00 -05:00",
+    "RANK a big small",
+  ])
+  _ = desk.download()
+  desk.now += 4h
+  _ = desk.download()
+  expect desk.statuses() == ["a big deferred", "a small usable"]
+}
+
 // The carrier takes both downloads from the night bundle, which holds only two pieces. It expires
 // sooner than the morning's, and the next night it's the only one that's valid.
 test "data that the carrier takes in a night's last minute isn't spent again the next night" {
