@@ -63,6 +63,12 @@ pub fn Desk.download(edit self) -> Text {
   }
 }
 
+// Charges for opening a call, and signing in with a token of 100 bytes.
+pub fn Desk.redial(edit self) {
+  now = @now
+  _ = @state.edit_wallet(@school, wallet => wallet.absorb(wire.call_cost + wire.cost(108), now))
+}
+
 pub fn Desk.tell(edit self, lines: [Str]) {
   for line in lines { expect @ask(line) == "OK\n" }
 }

@@ -3,7 +3,6 @@ import time
 import ./desk { Allowance, Desk, Sample, next_week }
 import ./library { piece_size }
 import ./names { Name }
-import ./wire
 
 test "the report lists each grade's lessons, and what's left after its own cost" {
   var desk = Desk {}
@@ -185,6 +184,32 @@ test "with no losses, all that's started is finished, extras come last, and she 
   }
 }
 
+test "with no losses, a lesson that's started by day is finished that night" (
+  day: Allowance,
+  beyond: Allowance,
+) {
+  day_terms = each(next_week, "1970-01-01T03:00:00Z", "1970-01-08T00:00:00Z 06:00-23:00 -05:00")
+  night_terms = "{next_week} 23:00-06:00 -05:00"
+  var desk = Desk {}
+  desk.publish("big", [25_000 + day + beyond])
+  desk.tell(["BUNDLE day {25_000 + day} {day_terms}", "RANK a big"])
+
+  // The hardest case is the smallest night bundle with which it's started.
+  smallest = List.filled_by(10_000, i => 50 * i).partition_point(night => {
+    var trial = copy desk
+    trial.tell(["BUNDLE night {night} {night_terms}"])
+    not trial.ask("NEXT").starts_with("PIECE")
+  })
+
+  desk.tell(["BUNDLE night {50 * smallest} {night_terms}"])
+  expect desk.download().ends_with("big-e0 WAIT")
+  desk.now += 4h
+  desk.redial()
+  expect desk.download().ends_with("big-e0 DONE")
+  expect desk.state.progress_of("pampa", "big-e0").held
+    == desk.library.files["big-e0"].piece_count()
+}
+
 // Each of these is sent by two schools, so their bundles, grades and files have the same names.
 const overlapping_requests: List<Text> = [
   "BUNDLE week 90000 {next_week}",
@@ -231,10 +256,7 @@ test "if a download's last piece is lost, there's enough left to call again for 
     var trial = copy desk
     trial.tell(["LEFT {name} {left}"])
     if not trial.ask("NEXT").starts_with("PIECE") { continue }
-    _ = trial.state.edit_wallet(
-      "pampa",
-      wallet => wallet.absorb(wire.call_cost + wire.cost(108), trial.now),
-    )
+    trial.redial()
     expect trial.ask("REPORT").ends_with("END\n")
     return
   }
@@ -267,10 +289,7 @@ test "a large school gets its report, after the smallest balance that buys a pie
 
   desk.tell(["LEFT {names[99]} {smallest}"])
   expect desk.ask("NEXT").starts_with("PIECE")
-  _ = desk.state.edit_wallet(
-    "pampa",
-    wallet => wallet.absorb(wire.call_cost + wire.cost(108), desk.now),
-  )
+  desk.redial()
   expect desk.ask("REPORT").lines().size == 1 + grades * lessons + 100 + 2
 }
 
