@@ -25,7 +25,7 @@
 - If two bundles expire together, one with limited hours is spent first.
 - A laptop has a minute from each reply's payment to receive it and send its next request. Then the call ends, and whatever hasn't arrived is dropped. A reply that's paid for and lost isn't refunded.
 - A request that's sent ahead isn't carried out until the reply before it has arrived.
-- Lessons are selected against all the data that's valid now or will be, less a reserve for one report and one more call. The cost of later calls isn't foreseen, nor are retries, nor is a remainder that expires because it's too small for a piece. Any of them can defer a lesson that was started. Its pieces are kept.
+- Lessons are selected against all the data that's valid now or will be, less a reserve for one report and one more call. Waiting for the next bundle to open is reckoned at a second reserve, plus what's valid now but not then, up to one piece and a reserve. So a lesson that would only just have fitted can be deferred. Retries, other calls and a second wait aren't foreseen, and any of them can defer a lesson that was started. Its pieces are kept.
 - Among lessons at the same place in their grades, the cheapest to finish comes first. A lesson that several grades rank takes its best place, and is sent once.
 - A selected lesson that can be finished with the data that's valid now is sent before one that has to wait.
 - Extras go only to usable lessons, in the lessons' order and then by name, and only if the whole file fits. They may use data that's too little for any deferred lesson.

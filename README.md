@@ -73,7 +73,7 @@ The proofs trust Stet's store and listener, and say nothing of a request that pa
 **Choosing**
 - A piece that's sent is the first that the laptop hasn't confirmed, of a ranked lesson's file. If it's an essential, the budget can finish that lesson. If it's an extra, it can be finished, its lesson is usable, and the budget can finish no other ranked lesson. src/promises.stet says this in terms of the library and what's saved.
 - The server says `DONE` only when the budget can finish no more lessons.
-- The budget is what the bundles have for now or later, less the reserve. Which bundles count for later is only tested, and so is when the server says `WAIT`.
+- The budget is what the bundles have for now or later, less the reserve and the cost of waiting. That cost is only tested, and so are which bundles count for later and when the server says `WAIT`.
 - Given the lessons in order, the selected ones fit together, and one is passed over only if it doesn't fit after those ahead of it. That order is only tested.
 
 **Reporting**

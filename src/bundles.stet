@@ -136,6 +136,19 @@ pub fn Wallet.outlook(self, now: Moment) -> Size {
   @bundles.sum(bundle => if bundle.terms.has_time_left(now) { bundle.left } else { 0 })
 }
 
+// When the next bundle that has data will become valid, or none if there's none to wait for.
+pub fn Wallet.next_opening(self, now: Moment) -> Moment? {
+  @bundles
+    .filter(it => it.left > 0 and it.terms.has_time_left(now) and not it.terms.is_valid(now))
+    .filter_map(it => it.terms.hours?.next_opening(now))
+    .min()
+}
+
+// How much can be spent now, but not at that later time.
+pub fn Wallet.lapsing(self, now: Moment, later: Moment) -> Size {
+  @bundles.sum(it => if it.terms.is_valid(later) { 0 } else { it.available(now, :outgoing) })
+}
+
 // Whether the bundle that the carrier would charge for a reply may depend on just when it travels.
 pub fn Wallet.is_changing_over(self, now: Moment) -> Bool {
   @bundles.any(sooner => {

@@ -96,13 +96,7 @@ fn answer_next(
   loaded: Loaded?,
   now: Moment,
 ) -> Outcome {
-  spec funds = (old state).wallet(school)
-  spec in_all = max(
-    funds.outlook(now)
-      - report.worst_cost((old state).rankings_of(school), funds)
-      - report.redial_cost,
-    0,
-  )
+  spec in_all = report.spendable((old state).rankings_of(school), (old state).wallet(school), now)
 
   // **The piece that's sent** is the first that the laptop lacks, of a file that's worth sending.
   claim before pieces.frame(file, index, _) {

@@ -84,7 +84,17 @@ fn Model.spare(self, counts: fn(Sold) -> Bool) -> Int {
   @sold.filter(counts).sum(bundle => bundle.left) - price(report_size) - 576 - 2 * price(108)
 }
 
-fn Model.budget(self) -> Int { max(@spare(bundle => bundle.has_a_future(@second)), 0) }
+// Waiting for the night costs a second reserve, and a remainder of what expires before then.
+fn Model.budget(self) -> Int {
+  reserve = -@spare(_ => false)
+  dusk = next_time_of_day(4, @second)
+  lapsing = @sold
+    .filter(bundle => bundle.can_pay_for_reply(@second) and not bundle.can_pay_for_reply(dusk))
+    .sum(bundle => bundle.left)
+  by_waiting =
+    @spare(bundle => bundle.has_a_future(@second)) - reserve - min(lapsing, reserve + 18_783)
+  max(max(@spare_now(), by_waiting), 0)
+}
 
 fn Model.spare_now(self) -> Int { @spare(bundle => bundle.can_pay_for_reply(@second)) }
 

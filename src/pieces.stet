@@ -9,6 +9,13 @@ const max_header_size = 64
 // The line that confirms a piece and asks for the next.
 pub const max_confirmation_size = 36
 
+// The path of a file whose name, and whose lesson's, are as long as names can be.
+const max_path_size = 64 + "/essential/".size + 64
+
+// The most that any piece costs.
+pub const max_cost =
+  wire.cost(max_header_size + max_path_size + piece_size) + wire.cost(max_confirmation_size)
+
 pub fn frame(file: File, index: Size, bytes: [u8]) -> List<u8> {
   require index < file.piece_count(), bytes.size == file.piece_length(index)
   claim wire.cost(result.size) + wire.cost(max_confirmation_size) <= cost(file, index)

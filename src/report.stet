@@ -2,6 +2,7 @@
 import time
 import ./bundles { Bundle, Paid, Wallet }
 import ./names { Name }
+import ./pieces
 import ./plan
 import ./state { Ranking }
 import ./survey { Standing, Survey }
@@ -52,19 +53,32 @@ fn reserve(survey: Survey, wallet: Wallet) -> Size {
   wire.cost(size) + redial_cost
 }
 
+// The most that's lost by waiting for the next bundle to open. That's the report that says WAIT,
+// the next call, and a remainder that's too small for a piece and won't be valid then.
+fn cost_of_waiting(wallet: Wallet, reserved: Int, now: Moment) -> Int {
+  opening = wallet.next_opening(now) else return 0
+  reserved + min(wallet.lapsing(now, opening), reserved + pieces.max_cost)
+}
+
+// What lessons may spend in all, either at once or by waiting.
+pub spec fn spendable(rankings: [(Text, Ranking)], wallet: Wallet, now: Moment) -> Int {
+  kept = worst_cost(rankings, wallet) + redial_cost
+  by_waiting = wallet.outlook(now) - cost_of_waiting(wallet, kept, now)
+  max(max(wallet.available(now), by_waiting) - kept, 0)
+}
+
 // What lessons may spend. `now` is the part of `in_all` that's valid at the moment.
 pub data Budget { in_all: Size, now: Size }
 
 pub fn budget(survey: Survey, wallet: Wallet, now: Moment) -> Budget {
   spec kept = worst_cost(survey.rankings, wallet) + redial_cost
-  claim result.in_all == max(wallet.outlook(now) - kept, 0)
+  claim result.in_all == spendable(survey.rankings, wallet, now)
   claim result.now == max(wallet.available(now) - kept, 0)
 
   reserved = reserve(survey, wallet)
-  Budget {
-    in_all: max(wallet.outlook(now) - reserved, 0),
-    now: max(wallet.available(now) - reserved, 0),
-  }
+  at_once = max(wallet.available(now) - reserved, 0)
+  by_waiting = wallet.outlook(now) - reserved - cost_of_waiting(wallet, reserved, now)
+  Budget { in_all: max(at_once, by_waiting), now: at_once }
 }
 
 // The report shows what's left after its own cost. Its size doesn't depend on what's left, so a
