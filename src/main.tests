@@ -243,6 +243,25 @@ test "a file that has changed isn't sent, and after a restart it begins again" {
   })
 }
 
+test "a file that the laptop has dropped is sent again, if the library goes back to that version" {
+  with_server(() => {
+    order_lessons("first", 100_000, "maps")
+    original = fetch("first", "NEXT")
+    expect send("first", original.confirmation()).contains("maps usable")
+
+    write_file("library/maps/essential/andes.png", contents(2_000))
+    start([])
+    call("second")
+    expect send("second", "HAVE {original.file} 0") == "ERR missing"
+
+    write_file("library/maps/essential/andes.png", contents(3_000))
+    start([])
+    call("third")
+    expect send("third", "REPORT").contains("maps selected")
+    expect fetch("third", "NEXT") == original
+  })
+}
+
 // ## Races and failures
 
 // What's left of the school's only bundle.
