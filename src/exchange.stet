@@ -178,6 +178,12 @@ fn apply(
   request: Request,
   now: Moment,
 ) -> Rejection? {
+  // **The laptop's word.** The server never goes on believing that it has more than it says.
+  claim if request is :have(holding) | :next(some(holding)) {
+    state.held(school, holding.file) <= holding.pieces
+      or (library.files.get(holding.file) is some(file) and holding.pieces > file.piece_count())
+  }
+
   {
     match request {
       :bundle(terms) => state.edit_wallet(school, wallet => wallet.add(terms, now))
