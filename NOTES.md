@@ -30,4 +30,5 @@
 - A selected lesson that can be finished with the data that's valid now is sent before one that has to wait.
 - Extras go only to usable lessons, in the lessons' order and then by name, and only if the whole file fits. They may use data that's too little for any deferred lesson.
 - The report lists only lessons that are ranked now, and bundles that can still be used.
+- `HAVE` for a file that has left the library gets `ERR missing`, but a lower count is still saved, in case the file comes back.
 - The library is read at startup, so a new or changed lesson needs a restart. Until then, a changed file that's next gets `ERR library`, and nothing is sent in its place. Hidden files are ignored, and any other misplaced file, or a lesson with no essential file, stops the server from starting.

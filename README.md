@@ -48,7 +48,7 @@ A request is a line of words, and gets one reply. Once a call has signed in, it'
 | `NEXT`, `NEXT id n` | Asks for a piece. The second form does a `HAVE` first. | a piece or a report |
 | `REPORT` | Asks for the report. | a report |
 
-**A piece** is the line `PIECE id index count length crc32 path`, and then `length` bytes, 16,384 at most. The index starts at 0, and the CRC is in hex. The laptop checks the piece, saves it, and sends `NEXT id index+1`. If the piece is damaged, it sends `NEXT`, and pays for the retry. After a broken call, it begins with its last confirmation. If a piece isn't the one that it needs of that file, it sends `NEXT id n` with its own count. A new version of a file has a new id.
+**A piece** is the line `PIECE id index count length crc32 path`, and then `length` bytes, 16,384 at most. The index starts at 0, and the CRC is in hex. The laptop checks the piece, saves it, and sends `NEXT id index+1`. If the piece is damaged, it sends `NEXT`, and pays for the retry. After a broken call, it begins with its last confirmation. If a piece isn't the one that it needs of that file, it sends `NEXT id n` with its own count. A new version of a file has a new id. When the laptop deletes or overwrites a file, it sends `HAVE id 0`.
 
 **A report** begins with `DONE` if nothing more can be finished, `WAIT` if the rest needs a bundle that isn't valid yet, or `REPORT` if it was asked for. It ends with `END`. Its amounts are in bytes, with headers, and its words may have several spaces between them.
 - `LESSON grade name` is followed by `usable extras held/all`, by `selected needs N`, by `deferred needs N` if it doesn't fit, or by `withdrawn` if it has left the library.

@@ -170,7 +170,7 @@ fn reject(edit state: State, school: Str, reason: Rejection, now: Moment) -> Out
 
 fn outcome_of(paid: Paid?) -> Outcome { :reply(paid else return :silence) }
 
-// Saves what the request says. One that's rejected changes nothing.
+// Saves what the request says. One that's rejected changes nothing, except as in `confirm`.
 fn apply(
   edit state: State,
   library: Library,
@@ -204,6 +204,10 @@ fn apply(
 }
 
 fn confirm(edit state: State, library: Library, school: Str, holding: Holding) {
-  file = library.files.get(holding.file) else fail Rejection.missing
+  file = library.files.get(holding.file) else {
+    state.lower_held(school, holding.file, holding.pieces)  // The file may come back.
+    fail Rejection.missing
+  }
+
   state.confirm(school, file, holding.pieces)
 }

@@ -98,6 +98,12 @@ pub fn State.confirm(edit self, school: Str, file: File, held: Size) {
   @progress.put((school, file.id), Progress { ..@progress_of(school, file.id), held })
 }
 
+// This never adds a row, so it's safe for an id that isn't in the library.
+pub fn State.lower_held(edit self, school: Str, file: Str, held: Size) {
+  progress = @progress_of(school, file)
+  if held < progress.held { @progress.put((school, file), Progress { ..progress, held }) }
+}
+
 pub fn State.record_sent(edit self, school: Str, file: Str, index: Size, cost: Size) {
   var progress = @progress_of(school, file)
   if index < progress.sent { progress.retry_cost += cost } else { progress.sent = index + 1 }
