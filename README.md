@@ -78,7 +78,7 @@ The proofs trust Stet's store and listener, and say nothing of a request that pa
 
 **Reporting**
 - A piece leaves enough valid data for the longest report that the school's rankings and bundles could make, and a report can always be paid for if that much is left. It also leaves a fixed amount to confirm the piece and call again. That this amount is enough is only tested.
-- A lesson's essentials are found complete exactly when that school's laptop has confirmed all their pieces. The report's words and numbers are only tested.
+- A lesson's essentials are found complete exactly when that school's laptop has confirmed all their pieces. A request changes a file's count only to what the laptop says, and a lower count is always believed. The report's words and numbers are only tested.
 
 **Schools**
 - A call's requests are carried out for the school whose token it gave, and change no other school's bundles, rankings or progress. That no reply depends on another school is only tested, and so is which school pays for what got no reply.

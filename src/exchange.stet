@@ -32,6 +32,14 @@ pub fn answer(
   // **Separate schools.** A request changes nothing of any other school's.
   claim state.differs_only_for(old state, arrival.school)
 
+  // **Confirming.** A piece counts as held only once the laptop says so, and not when it's sent.
+  claim every file: Text {
+    state.held(arrival.school, file) == (old state).held(arrival.school, file)
+      or (arrival.request is :have(holding) | :next(some(holding))
+        and holding.file == file
+        and holding.pieces == state.held(arrival.school, file))
+  }
+
   // **Allowance.** Unless the request adds a bundle, its reply fits in what was valid before it.
   claim if arrival.request is not :bundle(_) {
     spec spent = if result is :reply(paid) { wire.cost(paid.bytes.size) } else { 0 }

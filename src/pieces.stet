@@ -19,6 +19,7 @@ pub const max_cost =
 pub fn frame(file: File, index: Size, bytes: [u8]) -> List<u8> {
   require index < file.piece_count(), bytes.size == file.piece_length(index)
   claim wire.cost(result.size) + wire.cost(max_confirmation_size) <= cost(file, index)
+  claim result.ends_with(bytes)
 
   proof wire.has_few_digits(index, 10)
   proof wire.has_few_digits(file.piece_count(), 10)
