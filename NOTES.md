@@ -1,10 +1,12 @@
 # Notes
 
 ## Open questions
-- **What will the carrier really count?** The spec says "headers and retries". The server counts both directions, with an estimate of the TCP and IP headers, and charges again for each piece that it sends again. It can't see packets that TCP itself repeats, or calls that break before they sign in. So the teacher can lower a bundle to the carrier's own figure.
+- **What will the carrier really count?** The spec says "headers and retries". The server counts both directions, with an estimate of the TCP and IP headers, and charges again for each piece that it sends again. It can't see packets that TCP itself repeats, or calls that break before they sign in. So the teacher can lower a bundle to the carrier's own figure. That's taken as what's left at that moment, so a figure from before the call should leave out what the call has cost, which is about 750 bytes for signing in.
 - **Should a download stop in the minute before a bundle's hours begin or end?** The server can't tell when a reply's bytes travel, so it can't tell which bundle the carrier charges. Here it hangs up, and the laptop has to call again. It could instead hold the call open for that minute.
 - **Should it also stop in the minute before a bundle expires?** Here it goes on, and charges the next bundle. The carrier may take those replies from the one that's expiring, so the teacher can have up to a minute's download more than her report says, and can't raise that figure.
 - **Should a lesson be started by day if only the night bundle can finish it?** Here it is, since the day's data could otherwise go on extras. If the laptop then doesn't call at night, that lesson stays unfinished.
+- **Should one changed file hold up every other lesson?** Here it does, until the file is restored or the server is restarted, even if a bundle expires meanwhile. The server could instead go on to the next lesson, and perhaps leave too little for this one.
+- **Should a token of over 100 bytes be refused?** It can eat into the reserve for the report. Here it's accepted, since refusing it would shut its school out in silence.
 - **How do the grades share the data?** The spec ranks lessons only within a grade. Here every grade's first choice comes before any grade's second.
 
 ## What must always hold
@@ -29,6 +31,7 @@
 - Among lessons at the same place in their grades, the cheapest to finish comes first. A lesson that several grades rank takes its best place, and is sent once.
 - A selected lesson that can be finished with the data that's valid now is sent before one that has to wait.
 - Extras go only to usable lessons, in the lessons' order and then by name, and only if the whole file fits. They may use data that's too little for any deferred lesson.
-- The report lists only lessons that are ranked now, and bundles that can still be used.
+- The report lists only lessons that are ranked now, and bundles that are valid or will be, even empty ones. An empty bundle also keeps its name, and its place among the 100, until it expires.
+- A piece counts as a retry if it or a later piece of its file has been sent before.
 - `HAVE` for a file that has left the library gets `ERR missing`, but a lower count is still saved, in case the file comes back.
 - The library is read at startup, so a new or changed lesson needs a restart. Until then, a changed file that's next gets `ERR library`, and nothing is sent in its place. Hidden files are ignored, and any other misplaced file, or a lesson with no essential file, stops the server from starting.

@@ -36,10 +36,10 @@ pub data Service { tokens: config.Tokens, folder: Path, library: Frozen<Library>
 
 type Call {
   school: Text,
-  read_cost: Size,  // the cost of opening the call, and of the input that has been dealt with
-  waiting_cost: Size = 0,  // the cost of the input that's waiting in the buffer
-  charged: Size = 0,  // how much of those two is settled
-  deadline: Moment,  // when the time is up for the last reply to arrive
+  read_cost: Size,         // for opening the call, and for the input that has been read
+  waiting_cost: Size = 0,  // for the input that's waiting in the buffer
+  charged: Size = 0,       // how much of those two is settled
+  deadline: Moment,        // when the time is up for the last reply to arrive
 }
 
 fn Call.unpaid(self) -> Size { @read_cost + @waiting_cost - @charged }
