@@ -162,6 +162,21 @@ test "replies pause for just the minute before a night that goes first begins or
   desk.tell(["LEFT night 0"])
 }
 
+// The carrier takes whatever travels in those 55 seconds from the day, and not from the month.
+test "the month doesn't pay for a film in a day bundle's last minute" {
+  var desk = Desk {}
+  desk.publish("film", [3_000_000])
+  desk.tell([
+    "BUNDLE month 5000000 1970-01-31T00:00:00Z",
+    "BUNDLE day 5000000 1970-01-01T12:00:00Z",
+    "RANK a film",
+  ])
+
+  desk.now += 12h - 55s
+  _ = desk.download()
+  expect desk.state.wallet("pampa").bundles[1].left == 5_000_000 - 187 - 147  // its own purchase
+}
+
 // ## Generated libraries and calls
 
 test "with no losses, all that's started is finished, extras come last, and she gets her report" (
