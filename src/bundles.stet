@@ -182,7 +182,7 @@ pub spec fn Wallet.follows_by_spending(self, earlier: Wallet, now: Moment, way: 
 
 // **The carrier's books.** Whether the carrier would charge the bundles that have lost something
 // since `earlier`, at whichever moment a reply travels. If it took from a sooner one instead, the
-// server would count on data that's gone, unless that one has expired by the deadline.
+// server would count on data that's gone, and would write off data that the school still has.
 pub spec fn Wallet.agrees_with_carrier(
   self,
   earlier: Wallet,
@@ -191,7 +191,7 @@ pub spec fn Wallet.agrees_with_carrier(
 ) -> Bool {
   @bundles.size == earlier.bundles.size and every i, payer in earlier.bundles {
     @bundles[i].left == payer.left or every sooner in @bundles {
-      if sooner.left > 0 and deadline < sooner.terms.expires < payer.terms.expires {
+      if sooner.left > 0 and sooner.terms.expires < payer.terms.expires {
         every moment: Moment {
           not (now <= moment < deadline and sooner.terms.covers(moment))
         }

@@ -88,6 +88,13 @@ fn respond(
     state.wallet(school).agrees_with_carrier((old state).wallet(school), now, paid.deadline)
   }
 
+  // Nothing is sent in the minute before a bundle with data expires.
+  claim if result is :reply(_) {
+    every bundle in (old state).wallet(school).bundles {
+      bundle.left == 0 or not (now < bundle.terms.expires < now + 60s)
+    }
+  }
+
   if state.wallet(school).is_changing_over(now) { return :silence }
   match request {
     :invalid(reason) => reject(edit state, school, reason, now)
