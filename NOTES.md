@@ -3,7 +3,7 @@
 ## Open questions
 - **What will the carrier really count?** The spec says "headers and retries". The server counts both directions, with an estimate of the TCP and IP headers, and charges again for each piece that it sends again. It can't see packets that TCP itself repeats, or calls that break before they sign in. So the teacher can lower a bundle to the carrier's own figure. That's taken as what's left at that moment, so a figure from before the call should leave out what the call has cost, which is about 750 bytes for signing in.
 - **Should a download stop in the minute before a bundle's hours begin or end?** The server can't tell when a reply's bytes travel, so it can't tell which bundle the carrier charges. Here it hangs up, and the laptop has to call again. It could instead hold the call open for that minute.
-- **Should it also stop in the minute before a bundle expires?** Here it goes on, and charges the next bundle. The carrier may take those replies from the one that's expiring, so the teacher can have up to a minute's download more than her report says, and can't raise that figure.
+- **Should a night bundle that expires by day stop replies for its last minute?** The carrier couldn't charge it then. Here it does, since the owner asked that no later bundle pay in the minute before any bundle with data expires.
 - **Should a lesson be started by day if only the night bundle can finish it?** Here it is, since the day's data could otherwise go on extras. If the laptop then doesn't call at night, that lesson stays unfinished.
 - **Should one changed file hold up every other lesson?** Here it does, until the file is restored or the server is restarted, even if a bundle expires meanwhile. The server could instead go on to the next lesson, and perhaps leave too little for this one.
 - **Should a token of over 100 bytes be refused?** It can eat into the reserve for the report. Here it's accepted, since refusing it would shut its school out in silence.
@@ -11,7 +11,7 @@
 
 ## What must always hold
 1. I'm never sent more than my bundles can pay for at that moment, counting headers and retries, even if the server crashes.
-2. The bundle that expires soonest is spent first.
+2. The bundle that expires soonest is spent first. A reply is never charged to one bundle if, at any moment while it may travel, a valid one that expires sooner still has data.
 3. No extra is sent while a selected lesson still lacks an essential file.
 4. My data only goes to a lesson that it can finish, and a lesson is only passed over if it can't be finished after the ones ahead of it.
 5. A broken call costs me one piece at most, and the next call goes on from there.
@@ -23,7 +23,7 @@
 - A request that costs more than the valid bundles have left empties them, and no debt is kept. Every call is charged, even one over some other link. What arrives is charged at once, even a bare sign-in, part of a line, or up to 96 KB of requests that are sent ahead. But what arrives while the server is waiting for a late reply is charged when that wait ends, to the bundles that are valid then.
 - When the server ends a call, it goes on reading and charging until the laptop hangs up or is quiet for 2 s, and for about 8 s at most. A charge for what got no reply is lost if the server crashes first, or if its disk fails for more than about 8 s.
 - A bundle is valid from when it's added. It pays for no reply in the last minute before it expires or its hours end, so a download that runs into that stops with no report, unless another bundle is valid. What the laptop sends in that minute is still charged to it.
-- No reply is sent in the minute before a bundle's hours begin or end, if that bundle has data, outlasts the minute, and expires no later than some valid bundle that has data.
+- No reply is sent in the minute before a bundle with data expires. Nor is one sent in the minute before a bundle's hours begin or end, if that bundle has data and expires no later than some valid bundle that has data.
 - If two bundles expire together, one with limited hours is spent first.
 - A laptop has a minute from each reply's payment to receive it and send its next request. Then the call ends, and whatever hasn't arrived is dropped. A reply that's paid for and lost isn't refunded.
 - A request that's sent ahead isn't carried out until the reply before it has arrived.

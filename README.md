@@ -35,7 +35,7 @@ The film is her first choice, but it can't be finished, so she gets the sums:
     END
 
 ## The protocol
-A request is a line of words, and gets one reply. Once a call has signed in, it's charged for all that the server sends or receives until it closes the connection, even for lines that are never answered. **If the bundles that are valid can't pay for a reply, the request still takes effect, but the server hangs up in silence.** So on a first call, begin with a bundle that's valid now. It may also hang up in the minute before a bundle's hours begin or end, so after a silence, wait a minute before you call again.
+A request is a line of words, and gets one reply. Once a call has signed in, it's charged for all that the server sends or receives until it closes the connection, even for lines that are never answered. **If the bundles that are valid can't pay for a reply, the request still takes effect, but the server hangs up in silence.** So on a first call, begin with a bundle that's valid now. It may also hang up in the minute before a bundle expires, or its hours begin or end, so after a silence, wait a minute before you call again.
 
 | Request | Meaning | Reply |
 |-|-|-|
@@ -65,7 +65,7 @@ The proofs trust Stet's store and listener, and say nothing of a request that pa
 **Paying**
 - A reply can be paid for exactly when the valid bundles cover it and its estimated headers. That school's bundles then lose exactly that much. A bundle that pays is within its hours, and unexpired, for the whole minute that the reply has to arrive.
 - For a request or a reply, a bundle is only spent once every one that can pay and expires sooner is empty. A bundle can't pay for a reply in its last minute.
-- Whenever in that minute a reply travels, no valid bundle that expires sooner than the one that paid has data left, unless it expires within the minute. The server sends nothing where that would be in doubt. That it otherwise replies is only tested.
+- Whenever in that minute a reply travels, no valid bundle that expires sooner than the one that paid has data left. The server sends nothing where that would be in doubt, and nothing in the minute before a bundle with data expires. That it otherwise replies is only tested.
 - Adding, lowering or spending never refills a bundle. A new one is accepted if it's unexpired, its name is free and there's room, and it leaves the other unexpired ones as they were.
 - The server sends only replies that were paid for, and none twice for one payment. That the payment is on disk first is only tested, and so is counting what the laptop sends.
 - A call's next reply isn't paid for until the system says that its last has arrived. A call that has been sent anything always has its socket closed, by a reset unless that reply has arrived. That this happens on time is only tested.

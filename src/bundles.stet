@@ -35,11 +35,14 @@ pub fn Terms.has_time_left(self, now: Moment) -> Bool {
   @is_valid(now) or (@hours is some(daily) and @is_valid(daily.next_opening(now)))
 }
 
-// Whether its hours begin or end while a reply would be traveling, and it outlasts that reply.
-fn Terms.is_changing(self, now: Moment) -> Bool {
-  wire.delivery_time < @expires - now
-    and not @is_valid(now)
-    and (@is_valid(now, :incoming) or @is_valid(now + (wire.delivery_time - 1us), :incoming))
+// When it will expire, open or close, if that's while a reply would be traveling.
+fn Terms.coming_change(self, now: Moment) -> Moment? {
+  claim if result is none and not @is_valid(now) {
+    every moment: Moment { not (now <= moment < now + 60s and @covers(moment)) }
+  }
+
+  change = min(@expires, @hours?.next_change(now) else @expires)
+  if now < change and change - now < wire.delivery_time { change } else { none }
 }
 
 // **Validity.** No byte travels outside the hours of the bundle that paid for it, or after that has
@@ -149,14 +152,17 @@ pub fn Wallet.lapsing(self, now: Moment, later: Moment) -> Size {
   @bundles.sum(it => if it.terms.is_valid(later) { 0 } else { it.available(now, :outgoing) })
 }
 
-// Whether the bundle that the carrier would charge for a reply may depend on just when it travels.
+// Whether a reply has to wait. It does if a bundle with data is about to expire, or if the one that
+// the carrier would charge may depend on just when the reply travels.
 pub fn Wallet.is_changing_over(self, now: Moment) -> Bool {
   @bundles.any(sooner => {
     sooner.left > 0
-      and sooner.terms.is_changing(now)
-      and @bundles.any(
-        payer => payer.available(now, :outgoing) > 0 and sooner.terms.expires <= payer.terms.expires
-      )
+      and sooner.terms.coming_change(now) is not none
+      and (sooner.terms.expires - now < wire.delivery_time
+        or @bundles.any(
+          payer => payer.available(now, :outgoing) > 0
+            and sooner.terms.expires <= payer.terms.expires
+        ))
   })
 }
 

@@ -177,6 +177,16 @@ test "the month doesn't pay for a film in a day bundle's last minute" {
   expect desk.state.wallet("pampa").bundles[1].left == 5_000_000 - 187 - 147  // its own purchase
 }
 
+test "replies pause for just the minute before a bundle with data expires" {
+  var desk = Desk {}
+  hours = each("", " 06:00-13:00 +00:00", " 12:00-13:00 +00:00", " 23:00-06:00 -05:00")
+  desk.tell(["BUNDLE week 45000 {next_week}", "BUNDLE day 45000 1970-01-01T12:00:30Z{hours}"])
+  (early_by, is_expiring) = each((91s, false), (60s - 1ms, true), (1ms, true), (0s, false))
+  desk.now += 12h + 30s - early_by
+  expect desk.ask("REPORT").is_empty() == is_expiring
+  desk.tell(["LEFT day 0"])
+}
+
 // ## Generated libraries and calls
 
 test "with no losses, all that's started is finished, extras come last, and she gets her report" (

@@ -39,12 +39,22 @@ pub spec fn Hours.include(self, moment: Moment) -> Bool {
 
 // Whether the hours have begun, and have at least that long to run.
 pub fn Hours.last_for(self, duration: Duration, now: Moment) -> Bool {
-  length = (@closes - @opens).floor_mod(minutes_per_day) * micros_per_minute
-  duration.micros() <= length - @micros_since_opening(now)
+  duration.micros() <= @micros_left(now)
+}
+
+// When the hours next begin or end.
+pub fn Hours.next_change(self, now: Moment) -> Moment {
+  left = @micros_left(now)
+  if left > 0 { now + 1us * left } else { @next_opening(now) }
 }
 
 pub fn Hours.next_opening(self, now: Moment) -> Moment {
   now + (24h - 1us * @micros_since_opening(now))
+}
+
+// This is above 0 only within the hours.
+fn Hours.micros_left(self, now: Moment) -> Int {
+  (@closes - @opens).floor_mod(minutes_per_day) * micros_per_minute - @micros_since_opening(now)
 }
 
 fn Hours.micros_since_opening(self, now: Moment) -> Int {

@@ -63,14 +63,14 @@ fn Model.needs(self, lesson: Str) -> Int {
   @missing(lesson, false).sum(item => item.prices().sum())
 }
 
-// Whether a night that begins or ends within the minute could take a reply from another bundle.
+// Whether a bundle expires within the minute, or a night that begins or ends within it could take a
+// reply from another bundle.
 fn Model.is_paused(self) -> Bool {
   is_turning = [4, 11].any(hour => 1 <= next_time_of_day(hour, @second) - @second <= 59)
-  funded = @sold.filter(bundle => bundle.left > 0)
+  funded = @sold.filter(bundle => bundle.left > 0 and @second < bundle.expires)
+  if funded.any(bundle => bundle.expires < @second + 60) { return true }
   is_turning and funded.any(night => {
-    night.is_nightly
-      and @second + 60 < night.expires
-      and funded.any(day => not day.is_nightly and night.expires <= day.expires)
+    night.is_nightly and funded.any(day => not day.is_nightly and night.expires <= day.expires)
   })
 }
 
