@@ -12,13 +12,20 @@ with scenarios
 // Bytes that differ from piece to piece.
 fn contents(size: Size) -> List<u8> { List.filled_by(size, at => u8(at % 251)) }
 
+const server_settings: List<Str> = [
+  "--listen",
+  "127.0.0.1:8090",
+  "--library",
+  "library",
+  "TOKENS=pampa:token-of-the-pampa-school,lago:token-of-the-lago-school",
+]
+
 fn with_server(scenario: fn()) { with_program(main, scenario) }
 
 fn with_program(program: concurrent fn() -> u8, scenario: fn()) {
-  tokens = "TOKENS=pampa:token-of-the-pampa-school,lago:token-of-the-lago-school"
   scenarios.run(
     program,
-    settings: ["--listen", "127.0.0.1:8090", "--library", "library", tokens],
+    settings: server_settings,
     files: [
       ("library/sums/essential/sheet.pdf", contents(20_000)),
       ("library/sums/extra/song.ogg", contents(5_000)),
@@ -563,5 +570,66 @@ test "a call that has been ended is charged before its laptop hangs up" {
     wait(100ms)
     expect 0 <= second - balance("laptop") - (first - second) - (753 + 13_440) <= 144
     expect ending_of(socket) == "closed"
+  })
+}
+
+// ## Calls just before a bundle expires, opens or closes
+
+const big_file = "library/big/essential/b"
+const first_extra = "library/sums/extra/x"
+const night_bundle = "BUNDLE night 500000 2040-01-04T00:00:00Z 23:00-06:00 -05:00"
+
+// That time of day in UTC, on 1 January 2040.
+fn moment(clock: Str) -> Moment { time.parse("2040-01-01T{clock}Z") else panic("not a time") }
+
+fn set_clock(clock: Str) { move_clock(moment(clock) - Moment.from_ms(checkpoint().at)) }
+
+// Begins with a call at 01:00 that buys a month, ranks the lessons, and then sends `setup`.
+fn with_order(setup: [Str], month: Size = 500_000, lessons: Str = "sums", scenario: fn()) {
+  scenarios.run(
+    main,
+    settings: server_settings,
+    files: [
+      (big_file, contents(40_000)),
+      ("library/sums/essential/s", contents(10_000)),
+      (first_extra, contents(1_000)),
+      ("library/sums/extra/y", contents(1_000)),
+    ],
+    () => {
+      set_clock("01:00:00")
+      call("setup")
+      expect send("setup", "BUNDLE month {month} 2040-01-31T00:00:00Z") == "OK"
+      expect send("setup", "RANK g {lessons}") == "OK"
+      for line in setup {
+        expect send("setup", line) == if line == "LEFT month 0" { "" } else { "OK" }
+      }
+
+      close("setup")
+      wait(1s)
+      scenario()
+    },
+  )
+}
+
+// Opens the laptop's call at that time, and sends a request without waiting for its reply.
+fn ask_at(clock: Str, request: Str) {
+  set_clock(clock)
+  expect write_bytes("laptop", "HELLO token-of-the-pampa-school\n{request}\n", 0s)
+    .bytes()
+    .is_empty()
+}
+
+// Returns the laptop's next reply, which has to come within two seconds after that time.
+fn reply_at(clock: Str) -> List<u8> {
+  early = write_bytes("laptop", "", moment(clock) - Moment.from_ms(checkpoint().at) - 1ms)
+  expect early.bytes().is_empty() and not early.is_closed()
+  write_bytes("laptop", "", 2s).bytes()
+}
+
+test "a call just before the night begins or ends is answered when it has" {
+  with_order([night_bundle], scenario: () => {
+    (asked, answered) = each(("03:59:15", "04:00:00"), ("10:59:15", "11:00:00"))
+    ask_at(asked, "REPORT")
+    expect reply_at(answered).starts_with("REPORT\n")
   })
 }
