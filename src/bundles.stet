@@ -166,6 +166,16 @@ pub fn Wallet.is_changing_over(self, now: Moment) -> Bool {
   })
 }
 
+// Whether no bundle with data will expire, open or close within the minute.
+pub spec fn Wallet.is_steady(self, now: Moment) -> Bool {
+  every bundle in @bundles {
+    bundle.left == 0
+      or (not (now < bundle.terms.expires < now + 60s) and every moment: Moment {
+        if now <= moment < now + 60s { bundle.terms.covers(moment) == bundle.terms.covers(now) }
+      })
+  }
+}
+
 fn Bundle.available(self, now: Moment, way: Direction) -> ByteCount {
   if @terms.is_valid(now, way) { @left } else { 0 }
 }

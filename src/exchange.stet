@@ -47,6 +47,9 @@ pub fn answer(
       <= (old state).wallet(arrival.school).available(now)
   }
 
+  // **Silence.** It doesn't give up on a reply while the bundles are about to change.
+  claim if result is :silence { state.wallet(arrival.school).is_steady(now) }
+
   Arrival { school, request, cost } = arrival
 
   // This comes first, so that a new bundle can pay for the request that adds it.

@@ -633,3 +633,29 @@ test "a call just before the night begins or ends is answered when it has" {
     expect reply_at(answered).starts_with("REPORT\n")
   })
 }
+
+// Each request, and how its reply begins.
+const requests_and_replies: List<(Str, Str)> = [
+  ("BUNDLE spare 9000 2040-02-01T00:00:00Z", "OK\n"),
+  ("LEFT month 400000", "OK\n"),
+  ("RANK g big", "OK\n"),
+  ("RANK g moon", "ERR missing\n"),
+  ("EAT", "ERR command\n"),
+  ("NEXT", "PIECE "),
+  ("REPORT", "REPORT\n"),
+]
+
+data CloseCall { request: Int where 0 <= it < 7, seconds_early: Int where 1 <= it <= 59 }
+
+test "any request in the minute before any change is answered once that's over" (late: CloseCall) {
+  (bundle, change) = each(
+    (night_bundle, "04:00:00"),
+    (night_bundle, "11:00:00"),
+    ("BUNDLE day 500000 2040-01-01T12:00:00Z", "12:00:00"),
+  )
+  with_order([bundle], scenario: () => {
+    (request, reply) = requests_and_replies[late.request]
+    ask_at(time.format(moment(change) - 1s * late.seconds_early)[11..19], request)
+    expect reply_at(change).starts_with(reply)
+  })
+}
