@@ -2,7 +2,6 @@
 
 ## Open questions
 - **What will the carrier really count?** The spec says "headers and retries". The server counts both directions, with an estimate of the TCP and IP headers, and charges again for each piece that it sends again. It can't see packets that TCP itself repeats, or calls that break before they sign in. So the teacher can lower a bundle to the carrier's own figure. That's taken as what's left at that moment, so a figure from before the call should leave out what the call has cost, which is about 750 bytes for signing in.
-- **Should a download stop in the minute before a bundle's hours begin or end?** The server can't tell when a reply's bytes travel, so it can't tell which bundle the carrier charges. Here it hangs up, and the laptop has to call again. It could instead hold the call open for that minute.
 - **Should a night bundle that expires by day stop replies for its last minute?** The carrier couldn't charge it then. Here it does, since the owner asked that no later bundle pay in the minute before any bundle with data expires.
 - **Should a lesson be started by day if only the night bundle can finish it?** Here it is, since the day's data could otherwise go on extras. If the laptop then doesn't call at night, that lesson stays unfinished.
 - **Should one changed file hold up every other lesson?** Here it does, until the file is restored or the server is restarted, even if a bundle expires meanwhile. The server could instead go on to the next lesson, and perhaps leave too little for this one.
@@ -22,8 +21,11 @@
 - A message costs its size, plus 144 bytes for each 1,200 or part of that. A call costs 576 more. A request is charged as if it ended in CR LF.
 - A request that costs more than the valid bundles have left empties them, and no debt is kept. Every call is charged, even one over some other link. What arrives is charged at once, even a bare sign-in, part of a line, or up to 96 KB of requests that are sent ahead. But what arrives while the server is waiting for a late reply is charged when that wait ends, to the bundles that are valid then.
 - When the server ends a call, it goes on reading and charging until the laptop hangs up or is quiet for 2 s, and for about 8 s at most. A charge for what got no reply is lost if the server crashes first, or if its disk fails for more than about 8 s.
-- A bundle is valid from when it's added. It pays for no reply in the last minute before it expires or its hours end, so a download that runs into that stops with no report, unless another bundle is valid. What the laptop sends in that minute is still charged to it.
+- A bundle is valid from when it's added. It pays for no reply in the last minute before it expires or its hours end, so a download that runs into that stops with no report, unless another bundle is valid afterward. What the laptop sends in that minute is still charged to it.
 - No reply is sent in the minute before a bundle with data expires. Nor is one sent in the minute before a bundle's hours begin or end, if that bundle has data and expires no later than some valid bundle that has data.
+- A reply that can't go now is held only if a bundle with data will expire, open or close within the minute. A `WAIT` that can go isn't held for a night that's about to open. A hold doesn't use up the laptop's minute, and a shutdown ends it in silence.
+- What arrives during a hold is charged within a quarter of a second, to the bundles that are valid then. Past 96 KB it's charged and dropped, and the call ends after the held reply.
+- A held call that's reset pays for no reply. One that's closed cleanly still does, since the laptop may only have stopped sending.
 - If two bundles expire together, one with limited hours is spent first.
 - A laptop has a minute from each reply's payment to receive it and send its next request. Then the call ends, and whatever hasn't arrived is dropped. A reply that's paid for and lost isn't refunded.
 - A request that's sent ahead isn't carried out until the reply before it has arrived.

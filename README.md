@@ -35,7 +35,9 @@ The film is her first choice, but it can't be finished, so she gets the sums:
     END
 
 ## The protocol
-A request is a line of words, and gets one reply. Once a call has signed in, it's charged for all that the server sends or receives until it closes the connection, even for lines that are never answered. **If the bundles that are valid can't pay for a reply, the request still takes effect, but the server hangs up in silence.** So on a first call, begin with a bundle that's valid now. It may also hang up in the minute before a bundle expires, or its hours begin or end, so after a silence, wait a minute before you call again.
+A request is a line of words, and gets one reply. Once a call has signed in, it's charged for all that the server sends or receives until it closes the connection, even for lines that are never answered. **If the bundles that are valid can't pay for a reply, the request still takes effect, but the server hangs up in silence.** So on a first call, begin with a bundle that's valid now.
+
+**A laptop should wait five minutes for a reply** before it gives up. In the minute before a bundle expires, opens or closes, the server may hold the call open and send nothing. The request takes effect and is charged when it arrives, and the reply is chosen and paid for as soon as it can go. It then has a minute to arrive. If no bundle can pay by then, or the hold has lasted three minutes, the call ends in silence. Don't repeat a request while you wait.
 
 | Request | Meaning | Reply |
 |-|-|-|
@@ -66,6 +68,7 @@ The proofs trust Stet's store and listener, and say nothing of a request that pa
 - A reply can be paid for exactly when the valid bundles cover it and its estimated headers. That school's bundles then lose exactly that much. A bundle that pays is within its hours, and unexpired, for the whole minute that the reply has to arrive.
 - For a request or a reply, a bundle is only spent once every one that can pay and expires sooner is empty. A bundle can't pay for a reply in its last minute.
 - Whenever in that minute a reply travels, no valid bundle that expires sooner than the one that paid has data left. The server sends nothing where that would be in doubt, and nothing in the minute before a bundle with data expires. That it otherwise replies is only tested.
+- While a bundle with data is to expire, open or close within the minute, a reply that can't go is marked to be held, and what's left to ask again has no effect of its own. The hold itself is only tested: how soon the reply goes, the three minutes, and that the request is carried out and charged once.
 - Adding, lowering or spending never refills a bundle. A new one is accepted if it's unexpired, its name is free and there's room, and it leaves the other unexpired ones as they were.
 - The server sends only replies that were paid for, and none twice for one payment. That the payment is on disk first is only tested, and so is counting what the laptop sends.
 - A call's next reply isn't paid for until the system says that its last has arrived. A call that has been sent anything always has its socket closed, by a reset unless that reply has arrived. That this happens on time is only tested.
@@ -84,6 +87,6 @@ The proofs trust Stet's store and listener, and say nothing of a request that pa
 - A call's requests are carried out for the school whose token it gave, and change no other school's bundles, rankings or progress. That no reply depends on another school is only tested, and so is which school pays for what got no reply.
 
 ## What's tested, or checked as it runs
-The rest is only tested too: tokens, parsing, the library, resuming, calls at the same time, and crashes. src/model.tests plays generated days, with lost pieces, night bundles and new rankings, against a separate model that predicts each piece, each bundle's balance and the report. Another test checks that a carrier with books of its own can charge each reply. Late replies and stalled calls are tested on a simulated link. test/run.stet runs the built server for the largest school, and floods it.
+The rest is only tested too: tokens, parsing, the library, resuming, calls at the same time, and crashes. src/model.tests plays generated days, with lost pieces, night bundles and new rankings, against a separate model that predicts each piece, each bundle's balance and the report. Another test checks that a carrier with books of its own can charge each reply. Late replies, stalled calls and holds are tested on a simulated link and clock. test/run.stet runs the built server for the largest school, and floods it.
 
 On every call, a piece is checked against its checksum as it's read, and a report is checked to be the size that was paid for.

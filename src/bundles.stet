@@ -35,14 +35,16 @@ pub fn Terms.has_time_left(self, now: Moment) -> Bool {
   @is_valid(now) or (@hours is some(daily) and @is_valid(daily.next_opening(now)))
 }
 
-// When it will expire, open or close, if that's while a reply would be traveling.
-fn Terms.coming_change(self, now: Moment) -> Moment? {
-  claim if result is none and not @is_valid(now) {
-    every moment: Moment { not (now <= moment < now + 60s and @covers(moment)) }
+// Whether it will expire, open or close while a reply would be traveling.
+fn Terms.is_changing(self, now: Moment) -> Bool {
+  claim if not result {
+    every moment: Moment {
+      if now <= moment < now + 60s { @covers(moment) == @is_valid(now) }
+    }
   }
 
   change = min(@expires, @hours?.next_change(now) else @expires)
-  if now < change and change - now < wire.delivery_time { change } else { none }
+  now < change and change - now < wire.delivery_time
 }
 
 // **Validity.** No byte travels outside the hours of the bundle that paid for it, or after that has
@@ -157,7 +159,7 @@ pub fn Wallet.lapsing(self, now: Moment, later: Moment) -> Size {
 pub fn Wallet.is_changing_over(self, now: Moment) -> Bool {
   @bundles.any(sooner => {
     sooner.left > 0
-      and sooner.terms.coming_change(now) is not none
+      and sooner.terms.is_changing(now)
       and (sooner.terms.expires - now < wire.delivery_time
         or @bundles.any(
           payer => payer.available(now, :outgoing) > 0
@@ -174,6 +176,13 @@ pub spec fn Wallet.is_steady(self, now: Moment) -> Bool {
         if now <= moment < now + 60s { bundle.terms.covers(moment) == bundle.terms.covers(now) }
       })
   }
+}
+
+// Whether a reply that can't go now is worth holding.
+pub fn Wallet.is_about_to_change(self, now: Moment) -> Bool {
+  claim result or @is_steady(now)
+
+  @bundles.any(bundle => bundle.left > 0 and bundle.terms.is_changing(now))
 }
 
 fn Bundle.available(self, now: Moment, way: Direction) -> ByteCount {
@@ -255,6 +264,7 @@ pub fn Wallet.absorb(edit self, cost: Size, now: Moment) -> Size {
   claim result == old @available(now, :incoming) - @available(now, :incoming)
   claim @available(now, :incoming) == max(old @available(now, :incoming) - cost, 0)
   claim @follows_by_spending(old self, now, :incoming)
+  claim @available(now) <= old @available(now)
 
   covered = min(cost, @available(now, :incoming))
   _ = @spend(covered, now, :incoming)

@@ -31,7 +31,7 @@ fn files(prefix: Str, sizes: [Size]) -> List<Frozen<File>> {
   }))
 }
 
-// Returns the reply, which is empty if there's none.
+// Returns the reply, which is empty if there's none or it's held.
 pub fn Desk.ask(edit self, line: Str) -> Text {
   arrival = Arrival {
     school: @school,
@@ -46,7 +46,7 @@ pub fn Desk.ask(edit self, line: Str) -> Text {
 
   match exchange.answer(edit @state, @library, arrival, loaded, @now) {
     :reply(paid) => paid.bytes.utf8_lossy()
-    :silence => ""
+    :silence | :hold(_) => ""
     :load(_, _) => panic("it asked for a second piece")
   }
 }

@@ -20,6 +20,7 @@ pub data Loaded { file: Text, index: Size, bytes: List<u8>? }
 pub type Outcome =
   | reply(Paid)
   | silence  // The request was carried out, but the school can't pay for a reply.
+  | hold(rest: Request)  // It was carried out, but the reply has to wait. Ask again with `rest`.
   | load(file: Frozen<File>, index: Size)  // Discard the edits, and ask again with this piece.
 
 pub fn answer(
@@ -50,19 +51,22 @@ pub fn answer(
   // **Silence.** It doesn't give up on a reply while the bundles are about to change.
   claim if result is :silence { state.wallet(arrival.school).is_steady(now) }
 
+  // **Once.** What's asked again after a hold is a request that `apply` does nothing for.
+  claim if result is :hold(rest) { is_inert(rest) }
+
   Arrival { school, request, cost } = arrival
 
   // This comes first, so that a new bundle can pay for the request that adds it.
   rejection = apply(edit state, library, school, request, now)
   _ = state.edit_wallet(school, wallet => wallet.absorb(cost, now))
-  respond(
-    edit state,
-    library,
-    school,
-    if rejection is some(reason) { :invalid(reason) } else { request },
-    loaded,
-    now,
-  )
+  rest: Request = if rejection is some(reason) { :invalid(reason) } else { request.reply_only() }
+  outcome = respond(edit state, library, school, rest, loaded, now)
+  if outcome is :silence and state.wallet(school).is_about_to_change(now) { return :hold(rest) }
+  outcome
+}
+
+spec fn is_inert(request: Request) -> Bool {
+  request is :acknowledge | :next(none) | :report | :invalid(_)
 }
 
 // Whether the wallet has lost the reply's cost, soonest first, or nothing if there's no reply.
@@ -202,6 +206,11 @@ fn apply(
       or (library.files.get(holding.file) is some(file) and holding.pieces > file.piece_count())
   }
 
+  claim if is_inert(request) { identical(state, old state) }
+  claim if request is not :bundle(_) {
+    state.wallet(school).available(now) <= (old state).wallet(school).available(now)
+  }
+
   {
     match request {
       :bundle(terms) => state.edit_wallet(school, wallet => wallet.add(terms, now))
@@ -211,7 +220,7 @@ fn apply(
         state.rank(school, grade, lessons)
       }
       :have(holding) | :next(some(holding)) => confirm(edit state, library, school, holding)
-      :next(none) | :report => {}
+      :next(none) | :report | :acknowledge => {}
       :invalid(reason) => fail reason
     }
 

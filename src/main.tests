@@ -1,10 +1,11 @@
 // These tests run the real main on a simulated network, disk and clock.
 import crc
+import json
 import tasks
 import time
 import server/scenarios {
   checkpoint, close, remove_file, write_file, move_clock, power_loss, send_sigterm, set_disk_fault,
-  start, wait, write_bytes,
+  start, stored_rows, wait, write_bytes,
 }
 
 with scenarios
@@ -577,6 +578,7 @@ test "a call that has been ended is charged before its laptop hangs up" {
 
 const big_file = "library/big/essential/b"
 const first_extra = "library/sums/extra/x"
+const day_bundle = "BUNDLE day 500000 2040-01-01T12:00:00Z"
 const night_bundle = "BUNDLE night 500000 2040-01-04T00:00:00Z 23:00-06:00 -05:00"
 
 // That time of day in UTC, on 1 January 2040.
@@ -619,12 +621,27 @@ fn ask_at(clock: Str, request: Str) {
     .is_empty()
 }
 
-// Returns the laptop's next reply, which has to come within two seconds after that time.
-fn reply_at(clock: Str) -> List<u8> {
+// Checks that the laptop hears nothing until that time, and listens for two seconds more.
+fn listen_from(clock: Str) -> scenarios.Reply {
   early = write_bytes("laptop", "", moment(clock) - Moment.from_ms(checkpoint().at) - 1ms)
   expect early.bytes().is_empty() and not early.is_closed()
-  write_bytes("laptop", "", 2s).bytes()
+  write_bytes("laptop", "", 2s)
 }
+
+fn reply_at(clock: Str) -> List<u8> { listen_from(clock).bytes() }
+
+// What's saved of that bundle of pampa's, which costs nothing to look at.
+fn saved_left(name: Str) -> Int {
+  row = stored_rows("wallets").first_where(row => row.key.contains("pampa")) else panic("no wallet")
+  bundles = json.decode<SavedWallet>(row.value).bundles
+  bundles.first_where(bundle => bundle.terms.name == name)?.left else panic("no such bundle")
+}
+
+data SavedWallet is json.Json { bundles: List<SavedBundle> }
+data SavedBundle { terms: SavedTerms, left: Int }
+data SavedTerms { name: Text }
+
+fn piece_in(reply: [u8]) -> Piece { parse_piece(reply) else panic("no piece came") }
 
 test "a call just before the night begins or ends is answered when it has" {
   with_order([night_bundle], scenario: () => {
@@ -648,14 +665,200 @@ const requests_and_replies: List<(Str, Str)> = [
 data CloseCall { request: Int where 0 <= it < 7, seconds_early: Int where 1 <= it <= 59 }
 
 test "any request in the minute before any change is answered once that's over" (late: CloseCall) {
-  (bundle, change) = each(
-    (night_bundle, "04:00:00"),
-    (night_bundle, "11:00:00"),
-    ("BUNDLE day 500000 2040-01-01T12:00:00Z", "12:00:00"),
-  )
+  (bundle, change) =
+    each((night_bundle, "04:00:00"), (night_bundle, "11:00:00"), (day_bundle, "12:00:00"))
   with_order([bundle], scenario: () => {
     (request, reply) = requests_and_replies[late.request]
     ask_at(time.format(moment(change) - 1s * late.seconds_early)[11..19], request)
     expect reply_at(change).starts_with(reply)
+  })
+}
+
+test "in a day's last minute, the day pays for the request and the month for the held reply" {
+  with_order([day_bundle], scenario: () => {
+    ask_at("11:59:20", "NEXT")
+    day = saved_left("day")
+    expect piece_in(reply_at("12:00:00")).path == "sums/essential/s"
+    expect saved_left("month") == 487_255
+    expect saved_left("day") == day and day == 487_411 + 11_355
+  })
+}
+
+test "a reply isn't held before that minute, or for a day that's empty" {
+  (setup, clock, day, month) = each(
+    ([day_bundle][..], "11:58:55", 487_411, 498_610),
+    ([day_bundle, "LEFT day 0"][..], "11:59:20", 0, 486_049),
+  )
+  with_order(setup, scenario: () => {
+    ask_at(clock, "NEXT")
+    expect piece_in(write_bytes("laptop", "", 100ms).bytes()).path == "sums/essential/s"
+    expect (saved_left("day"), saved_left("month")) == (day, month)
+  })
+}
+
+test "a held report shows the bundles as they are when it's sent" {
+  with_order([night_bundle], scenario: () => {
+    ask_at("03:59:15", "REPORT")
+    report = reply_at("04:00:00").utf8_lossy()
+    expect report.contains("BUNDLE night 499678 of 500000 now ")
+    expect report.contains("BUNDLE month 497353 of 500000 now ")
+  })
+}
+
+test "a school with only a night bundle is held for the minute before it opens, and no longer" {
+  with_order([night_bundle, "LEFT month 0"], scenario: () => {
+    ask_at("03:58:00", "REPORT")
+    silence = write_bytes("laptop", "", 100ms)
+    expect silence.bytes().is_empty() and silence.is_closed()
+    close("laptop")
+    wait(1s)
+    ask_at("03:59:15", "REPORT")
+    expect reply_at("04:00:00").utf8_lossy().contains("BUNDLE night 499678 of 500000 now ")
+  })
+}
+
+test "a hold doesn't use up the laptop's minute" {
+  with_order([night_bundle], scenario: () => {
+    ask_at("10:59:15", "NEXT")
+    sheet = piece_in(reply_at("11:00:00"))
+    expect (saved_left("night"), saved_left("month")) == (499_097, 486_903)
+    wait(50s)
+    x = fetch("laptop", sheet.confirmation())
+    y = fetch("laptop", x.confirmation())
+    expect x.path == "sums/extra/x" and send("laptop", y.confirmation()).contains("RETRIES 0\n")
+  })
+}
+
+const expiring_bundles: List<Str> = [
+  "BUNDLE d1 500000 2040-01-01T12:00:00Z",
+  "BUNDLE d2 500000 2040-01-01T12:00:50Z",
+  "BUNDLE d3 500000 2040-01-01T12:01:40Z",
+  "BUNDLE d4 500000 2040-01-01T12:02:30Z",
+]
+
+test "a reply is held through one expiry after another" {
+  with_order(expiring_bundles[..3], scenario: () => {
+    ask_at("11:59:20", "NEXT")
+    expect piece_in(reply_at("12:01:40")).path == "sums/essential/s"
+    expect saved_left("month") == 487_255
+  })
+}
+
+test "after three minutes of holding, the call ends in silence" {
+  with_order(expiring_bundles, scenario: () => {
+    ask_at("11:59:20", "NEXT")
+    silence = listen_from("12:02:20")
+    expect silence.bytes().is_empty() and silence.is_closed()
+    expect saved_left("month") == 498_610
+  })
+}
+
+test "a held call ends in silence if no bundle can pay afterward" {
+  with_order([day_bundle, "LEFT month 100"], scenario: () => {
+    ask_at("11:59:20", "NEXT")
+    silence = listen_from("12:00:00")
+    expect silence.bytes().is_empty() and silence.is_closed()
+    expect saved_left("month") == 100
+  })
+}
+
+test "a held request takes effect when it arrives, and isn't carried out again" {
+  with_order([day_bundle], scenario: () => {
+    ask_at("11:59:20", "RANK g big")
+    expect stored_rows("rankings")[0].value.contains("big")
+    expect write_bytes("teacher", "HELLO token-of-the-pampa-school\nRANK g\n", 1s)
+      .bytes()
+      .is_empty()
+    expect reply_at("12:00:00") == "OK\n"
+    expect not send("laptop", "REPORT").contains("LESSON")
+  })
+}
+
+test "a bundle that's added in its own last minute is accepted, though its OK comes too late" {
+  with_order([], scenario: () => {
+    ask_at("11:59:20", day_bundle)
+    expect reply_at("12:00:00") == "OK\n"
+  })
+}
+
+test "a held reply goes as soon as another call empties the bundle, and other schools don't wait" {
+  with_order([day_bundle], scenario: () => {
+    ask_at("11:59:20", "NEXT")
+    call("other", "lago")
+    expect write_bytes("other", "BUNDLE week 5000 {time_in(24h)}\n", 10ms).bytes() == "OK\n"
+    call("teacher")
+    expect send("teacher", "LEFT day 0") == "OK"
+    expect piece_in(write_bytes("laptop", "", 1s).bytes()).path == "sums/essential/s"
+  })
+}
+
+// The month has enough for the reserve and one piece.
+test "calls that are held together can't spend the same data" {
+  with_order([day_bundle], month: 20_000, scenario: () => {
+    set_clock("11:59:58")
+    for i in 0..3 { call("laptop-{i}") }
+    replies = simulate(only: [], () => tasks.map_index(3, i => send("laptop-{i}", "NEXT")))
+    expect replies.count(reply => reply.starts_with("PIECE")) == 1
+    expect replies.count(reply => reply.starts_with("DONE")) == 2
+  })
+}
+
+// A flood is charged in several parts, and each part is rounded up to whole packets.
+test "what the laptop sends during a hold is charged as it arrives, however much it is" {
+  with_order([day_bundle], scenario: () => {
+    (size, rounding) = each((12_000, 0), (300_000, 5 * 144))
+    ask_at("11:59:20", "NEXT")
+    before = saved_left("day")
+    expect write_bytes("laptop", "x".repeat(size), 5s).bytes().is_empty()
+    expect 0 <= before - saved_left("day") - with_headers(size) <= rounding
+    expect piece_in(reply_at("12:00:00")).path == "sums/essential/s"
+    wait(15s)
+    expect saved_left("month") == 487_255
+  })
+}
+
+test "requests that are sent during a hold are answered in turn, unless some had to be dropped" {
+  with_order([day_bundle], scenario: () => {
+    (count, replies) = each((3, 4), (20_000, 1))
+    ask_at("11:59:20", "RANK g sums")
+    expect write_bytes("laptop", "RANK g sums\n".repeat(count), 5s).bytes().is_empty()
+    heard = listen_from("12:00:00")
+    expect heard.bytes() == "OK\n".repeat(replies) and heard.is_closed() == (replies == 1)
+  })
+}
+
+test "a request that's begun during a long hold can be finished after it" {
+  with_order(expiring_bundles[..3], scenario: () => {
+    ask_at("11:59:20", "RANK g sums")
+    for part in ["RE", "P"] { expect write_bytes("laptop", part, 65s).bytes().is_empty() }
+    expect reply_at("12:01:40") == "OK\n"
+    wait(50s)
+    expect send("laptop", "ORT").starts_with("REPORT\n")
+  })
+}
+
+test "a laptop that has stopped sending gets its held reply, but a broken call isn't charged for one" {
+  with_order([day_bundle], scenario: () => {
+    is_broken = each(false, true)
+    set_clock("11:59:20")
+    socket = net.connect("127.0.0.1", 8090)
+    socket.add("HELLO token-of-the-pampa-school\nNEXT\n".bytes)
+    wait(1s)
+    if is_broken { net.reset(socket) } else { Net.shutdown(socket) }
+    wait(41s)
+    expect saved_left("month") == if is_broken { 498_610 } else { 487_255 }
+    if not is_broken { expect parse_piece(socket.next() else []) is not none }
+  })
+}
+
+test "a shutdown doesn't wait for a hold, and what arrived is still charged" {
+  with_order([day_bundle], scenario: () => {
+    ask_at("11:59:20", "NEXT")
+    before = saved_left("day")
+    _ = write_bytes("laptop", "REPORT\r\n", 0s)
+    since = checkpoint()
+    send_sigterm()
+    expect since.exit_codes() == [0] and checkpoint().at - since.at < 1000
+    expect (saved_left("day"), saved_left("month")) == (before - 152, 498_610)
   })
 }

@@ -18,6 +18,17 @@ pub type Request =
   | next(confirmed: Holding?)
   | report
   | invalid(Rejection)
+  | acknowledge  // No line says this. It stands for a request that's done, but is owed its OK.
+
+// A request that gets the same reply, and has no effect of its own.
+pub fn Request.reply_only(self) -> Request {
+  match self {
+    :bundle(_) | :left(_, _) | :rank(_, _) | :have(_) | :acknowledge => :acknowledge
+    :next(_) => :next(none)
+    :report => :report
+    :invalid(reason) => :invalid(reason)
+  }
+}
 
 // Returns the token in a call's first line.
 pub fn parse_hello(line: [u8]) -> Text? { try (try line.utf8()).strip_prefix("HELLO ") }

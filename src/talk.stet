@@ -10,7 +10,7 @@ import ./bundles { Paid }
 import ./ending
 import ./exchange { Arrival, Loaded, Outcome }
 import ./library { File, Library }
-import ./protocol
+import ./protocol { Request }
 import ./state { database }
 import ./wire
 
@@ -21,6 +21,11 @@ const max_read_ahead = 96 << 10
 
 // A reply that has less time than this left, as after a slow save, isn't sent.
 const min_delivery_time = wire.delivery_time / 2
+
+// A reply is held for this long at most. It's tried again at each interval, since another call may
+// change the bundles at any time.
+const max_hold = 3m
+const hold_interval = 250ms
 
 // A call's last charge is tried this many times, to outlast a brief failure of the disk.
 const max_charge_tries = 5
@@ -40,6 +45,7 @@ type Call {
   waiting_cost: Size = 0,  // for the input that's waiting in the buffer
   charged: Size = 0,       // how much of those two is settled
   deadline: Moment,        // when the time is up for the last reply to arrive
+  has_dropped_input: Bool = false,
 }
 
 fn Call.unpaid(self) -> Size { @read_cost + @waiting_cost - @charged }
@@ -53,7 +59,7 @@ pub fn handle_connection(edit connection: listener.Connection, service: Service)
   claim never uses Net.write except [answer_requests, listener.Connection.read_line]
 
   // **Signing in.** A call acts for the school whose token it gave, and charges no other.
-  claim before save_answer(_, arrival) { is_signed_in(arrival.school) }
+  claim before try_answer(_, arrival, _) { is_signed_in(arrival.school) }
   claim before charge_for_input(call) { is_signed_in(call.school) }
 
   // **Late replies.** The socket is always closed here, and that's a reset unless all that was sent
@@ -63,7 +69,7 @@ pub fn handle_connection(edit connection: listener.Connection, service: Service)
   claim Net.reset_on_close never called or Net.close called
   claim before Net.shutdown(_) { last ending.wait_for_delivery(_, _) returned true }
   claim before ending.wait_for_delivery(_, deadline) {
-    if last save_answer(_, _) returned some(paid) { deadline == paid.deadline }
+    if last save_answer(_, _, _, _) returned some(paid) { deadline == paid.deadline }
   }
 
   hello = connection.read_line(max_line_size)
@@ -93,7 +99,7 @@ pub fn handle_connection(edit connection: listener.Connection, service: Service)
 fn answer_requests(edit connection: listener.Connection, service: Service, edit call: Call) {
   // What's sent is the reply whose payment has just been saved, and each payment is used once.
   claim before listener.Connection.send(_, bytes) {
-    last save_answer(_, _) returned some(paid) and paid.bytes == bytes
+    last save_answer(_, _, _, _) returned some(paid) and paid.bytes == bytes
   }
 
   claim before listener.Connection.send(_, _) {
@@ -101,7 +107,7 @@ fn answer_requests(edit connection: listener.Connection, service: Service, edit 
   }
 
   // **One at a time.** Nothing more is paid for until the last reply has arrived.
-  claim before save_answer(_, _) {
+  claim before save_answer(_, _, _, _) {
     last ending.wait_for_delivery(_, _) returned true
       and save_answer.calls.size < ending.wait_for_delivery.calls.size
   }
@@ -122,14 +128,13 @@ fn answer_requests(edit connection: listener.Connection, service: Service, edit 
 
     if not ending.wait_for_delivery(connection.socket, call.deadline) { return }
     read_ahead(edit connection, edit call)
-    answer = save_answer(service, Arrival { school: call.school, request, cost: call.unpaid() })
-    call.charged += call.unpaid()  // If the save fails, it's still owed.
-    paid = answer else return
+    paid = save_answer(edit connection, service, edit call, request) else return
     call.deadline = paid.deadline
     deliver(edit connection, paid)
 
-    // The caller may be speaking another protocol, so its later lines mustn't run as commands.
-    if request is :invalid(:command) { return }
+    // The caller may be speaking another protocol, or its later lines may have a gap. Either way,
+    // they mustn't run as commands.
+    if request is :invalid(:command) or call.has_dropped_input { return }
   }
 }
 
@@ -156,15 +161,33 @@ fn read_ahead(edit connection: listener.Connection, edit call: Call) {
 
 fn line_cost(line: [u8]) -> Size { wire.cost(line.size + "\r\n".size) }
 
+// Carries out the request, and pays for its reply as soon as that can go.
+//
 // A change can't read a file. So the first try only finds out which piece is next, and the second
 // chooses again and pays for it. It takes more only if another call changes the choice meanwhile.
-fn save_answer(service: Service, arrival: Arrival) -> Paid? {
+fn save_answer(
+  edit connection: listener.Connection,
+  service: Service,
+  edit call: Call,
+  request: Request,
+) -> Paid? {
+  give_up_at = Clock.monotonic() + max_hold
+  var arrival = Arrival { school: call.school, request, cost: call.unpaid() }
   var loaded: Loaded? = none
   loop {
-    match try_answer(service.library, arrival, loaded) {
+    outcome = try_answer(service.library, arrival, loaded)
+
+    // If the save fails, this is still owed.
+    if outcome is not :load(_, _) { call.charged += arrival.cost }
+    match outcome {
       :reply(paid) => return paid
       :silence => return none
       :load(file, index) => loaded = load(service.folder, file, index)
+      :hold(rest) => {
+        if not hold(edit connection, edit call) or Clock.monotonic() >= give_up_at { return none }
+        arrival.request = rest
+        arrival.cost = call.unpaid()
+      }
     }
   }
 }
@@ -172,9 +195,25 @@ fn save_answer(service: Service, arrival: Arrival) -> Paid? {
 fn try_answer(lessons: Frozen<Library>, arrival: Arrival, loaded: Loaded?) -> Outcome {
   database.change(rules.no_caller(), (state, tx) => {
     outcome = exchange.answer(edit state, lessons, arrival, loaded, tx.now)
-    if outcome is :load(_, _) { tx.rollback() }
+    has_no_news = arrival.cost == 0 and outcome is :hold(rest) and rest == arrival.request
+    if outcome is :load(_, _) or has_no_news { tx.rollback() }
     outcome
   })
+}
+
+// Waits for one interval, and counts what has arrived. Returns false if the call should end.
+fn hold(edit connection: listener.Connection, edit call: Call) -> Bool {
+  if tasks.sleep(hold_interval) is not :woke or listener.is_draining() { return false }
+  read_ahead(edit connection, edit call)
+
+  // What there's no room for has to be charged before the reply too.
+  if connection.buffered_size() >= max_read_ahead {
+    dropped = ending.discard_input(connection.socket)
+    call.read_cost += wire.cost(dropped)
+    if dropped > 0 { call.has_dropped_input = true }
+  }
+
+  Net.peek(connection.socket) is not :broken
 }
 
 fn load(folder: Path, file: File, index: Size) -> Loaded {
