@@ -862,3 +862,41 @@ test "a shutdown doesn't wait for a hold, and what arrived is still charged" {
     expect (saved_left("day"), saved_left("month")) == (before - 152, 498_610)
   })
 }
+
+// ## Files that change while the server runs
+
+// Confirms each piece on the laptop's call. Returns the name of each one's file, and the last
+// reply.
+fn download() -> (Text, Text) {
+  var names = List<Text>(), request = "NEXT"
+  loop {
+    reply = write_bytes("laptop", "{request}\n", 10s).bytes()
+    piece = parse_piece(reply) else return (names.join(" "), reply.utf8_lossy())
+    names.push(piece.path.split('/').last() else panic("no path"))
+    request = piece.confirmation()
+  }
+}
+
+test "changed files are passed over for one call, and the next call tries them again" {
+  with_order([], lessons: "big sums", scenario: () => {
+    write_file(big_file, List.filled(40_000, u8(7)))
+    remove_file(first_extra)
+    set_clock("02:00:00")
+    since = checkpoint()
+    call("laptop")
+    (files, report) = download()
+    expect files == "s y"
+    expect report.starts_with("DONE\nLESSON g big unavailable\nLESSON g sums usable extras 1/2\n")
+    expect report.contains("BUNDLE month 484531 of ")
+    expect since.log_lines().count(line => line.contains("can't send a lesson until")) == 2
+
+    write_file(big_file, contents(40_000))
+    write_file(first_extra, contents(1_000))
+    close("laptop")
+    call("laptop")
+    (rest, last_report) = download()
+    expect rest == "b b b x"
+    expect last_report.contains("big usable extras 0/0\nLESSON g sums usable extras 2/2\n")
+    expect last_report.contains("BUNDLE month 436254 of ")
+  })
+}
