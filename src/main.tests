@@ -900,3 +900,37 @@ test "changed files are passed over for one call, and the next call tries them a
     expect last_report.contains("BUNDLE month 436254 of ")
   })
 }
+
+type Fate = intact | deleted | overwritten | cut_short
+
+fn Fate.befall(self, path: Str, size: Size) {
+  match self {
+    :intact => {}
+    :deleted => remove_file(path)
+    :overwritten => write_file(path, List.filled(size, u8(7)))
+    :cut_short => write_file(path, contents(size - 1))
+  }
+}
+
+// The smaller month has room for the big lesson or for the sums, but not for both.
+test "whatever befalls the other files, she gets all that can be sent" (fates: [Fate; 4]) {
+  month = each(52_000, 500_000)
+  with_order([], month, "big sums", () => {
+    fates[0].befall(big_file, 40_000)
+    fates[1].befall("library/sums/essential/s", 10_000)
+    fates[2].befall(first_extra, 1_000)
+    fates[3].befall("library/sums/extra/y", 1_000)
+
+    var expected = List<Str>()
+    if fates[0] is :intact { expected.push("b b b") }
+    if fates[1] is :intact and (month == 500_000 or fates[0] is not :intact) {
+      expected.push("s")
+      if fates[2] is :intact { expected.push("x") }
+      if fates[3] is :intact { expected.push("y") }
+    }
+
+    call("laptop")
+    (files, report) = download()
+    expect files == expected.join(" ") and report.starts_with("DONE\n")
+  })
+}
