@@ -4,7 +4,8 @@
 - **What will the carrier really count?** The spec says "headers and retries". The server counts both directions, with an estimate of the TCP and IP headers, and charges again for each piece that it sends again. It can't see packets that TCP itself repeats, or calls that break before they sign in. So the teacher can lower a bundle to the carrier's own figure. That's taken as what's left at that moment, so a figure from before the call should leave out what the call has cost, which is about 750 bytes for signing in.
 - **Should a night bundle that expires by day stop replies for its last minute?** The carrier couldn't charge it then. Here it does, since the owner asked that no later bundle pay in the minute before any bundle with data expires.
 - **Should a lesson be started by day if only the night bundle can finish it?** Here it is, since the day's data could otherwise go on extras. If the laptop then doesn't call at night, that lesson stays unfinished.
-- **Should one changed file hold up every other lesson?** Here it does, until the file is restored or the server is restarted, even if a bundle expires meanwhile. The server could instead go on to the next lesson, and perhaps leave too little for this one.
+- **Should a lesson's files all be checked before its first piece?** Here a change is found only when its piece is next, as the owner described. So data can go on a lesson's earlier files or pieces before a later one turns out to be gone, and that may leave too little for another lesson, against rules 4 and 8. Checking first would mean reading the whole lesson on every call.
+- **Is a lesson still `unavailable` once the laptop says that it has the file that was passed over?** The owner's words say so, until it has every essential. Here rule 8 wins, and the lesson's other essentials are sent.
 - **Should a token of over 100 bytes be refused?** It can eat into the reserve for the report. Here it's accepted, since refusing it would shut its school out in silence.
 - **How do the grades share the data?** The spec ranks lessons only within a grade. Here every grade's first choice comes before any grade's second.
 
@@ -16,6 +17,7 @@
 5. A broken call costs me one piece at most, and the next call goes on from there.
 6. A lesson is listed as usable only when my laptop has all of its essential files, and a download always leaves enough data to send me that list.
 7. Nobody else can spend my data.
+8. A file that the server can't send never keeps me from a lesson that it can.
 
 ## Other rules
 - A message costs its size, plus 144 bytes for each 1,200 or part of that. A call costs 576 more. A request is charged as if it ended in CR LF.
@@ -36,4 +38,5 @@
 - The report lists only lessons that are ranked now, and bundles that are valid or will be, even empty ones. An empty bundle also keeps its name, and its place among the 100, until it expires.
 - A piece counts as a retry if it or a later piece of its file has been sent before.
 - `HAVE` for a file that has left the library gets `ERR missing`, but a lower count is still saved, in case the file comes back.
-- The library is read at startup, so a new or changed lesson needs a restart. Until then, a changed file that's next gets `ERR library`, and nothing is sent in its place. Hidden files are ignored, and any other misplaced file, or a lesson with no essential file, stops the server from starting.
+- A file is passed over if its next piece can't be read for any reason, or the file's size or that piece has changed. That's checked before `WAIT` too, so she never waits for a file that has gone.
+- The library is read at startup, so a new or changed lesson needs a restart. Hidden files are ignored, and any other misplaced file, or a lesson with no essential file, stops the server from starting.

@@ -52,8 +52,10 @@ A request is a line of words, and gets one reply. Once a call has signed in, it'
 
 **A piece** is the line `PIECE id index count length crc32 path`, and then `length` bytes, 16,384 at most. The index starts at 0, and the CRC is in hex. The laptop checks the piece, saves it, and sends `NEXT id index+1`. If the piece is damaged, it sends `NEXT`, and pays for the retry. After a broken call, it begins with its last confirmation. If a piece isn't the one that it needs of that file, it sends `NEXT id n` with its own count. A new version of a file has a new id. When the laptop deletes or overwrites a file, it sends `HAVE id 0`.
 
+**A file that has changed or gone** since the server started is logged and passed over, at no cost, once a call comes to it. If it's an essential, its lesson's share of the data goes to the others. Its confirmed pieces are kept, and each new call tries it again. A new version needs a restart.
+
 **A report** begins with `DONE` if nothing more can be finished, `WAIT` if the rest needs a bundle that isn't valid yet, or `REPORT` if it was asked for. It ends with `END`. Its amounts are in bytes, with headers, and its words may have several spaces between them.
-- `LESSON grade name` is followed by `usable extras held/all`, by `selected needs N`, by `deferred needs N` if it doesn't fit, or by `withdrawn` if it has left the library.
+- `LESSON grade name` is followed by `usable extras held/all`, by `selected needs N`, by `deferred needs N` if it doesn't fit, by `unavailable` if this call has passed over an essential that the laptop lacks, or by `withdrawn` if it has left the library.
 - `BUNDLE name left of size now|later until expiry` says what's left, and when that's valid.
 - `RETRIES N` is what sending pieces again has cost for the ranked lessons.
 
@@ -74,8 +76,8 @@ The proofs trust Stet's store and listener, and say nothing of a request that pa
 - A call's next reply isn't paid for until the system says that its last has arrived. A call that has been sent anything always has its socket closed, by a reset unless that reply has arrived. That this happens on time is only tested.
 
 **Choosing**
-- A piece that's sent is the first that the laptop hasn't confirmed, of a ranked lesson's file. If it's an essential, the budget can finish that lesson. If it's an extra, it can be finished, its lesson is usable, and the budget can finish no other ranked lesson. src/promises.stet says this in terms of the library and what's saved.
-- The server says `DONE` only when the budget can finish no more lessons.
+- A piece that's sent is the first that the laptop hasn't confirmed, of a ranked lesson's file. If it's an essential, the budget can finish that lesson. If it's an extra, it can be finished, its lesson is usable, and the budget can finish no other ranked lesson that's available. It's never from a file that the call has passed over, or from a lesson that lacks such an essential. src/promises.stet says this in terms of the library and what's saved.
+- The server says `DONE` only when the budget can finish no more lessons, apart from those that are unavailable. That a file is passed over just when it can't be read, and just for that call, is only tested.
 - The budget is what the bundles have for now or later, less the reserve and the cost of waiting. That cost is only tested, and so are which bundles count for later and when the server says `WAIT`.
 - Given the lessons in order, the selected ones fit together, and one is passed over only if it doesn't fit after those ahead of it. That order is only tested.
 
@@ -87,6 +89,6 @@ The proofs trust Stet's store and listener, and say nothing of a request that pa
 - A call's requests are carried out for the school whose token it gave, and change no other school's bundles, rankings or progress. That no reply depends on another school is only tested, and so is which school pays for what got no reply.
 
 ## What's tested, or checked as it runs
-The rest is only tested too: tokens, parsing, the library, resuming, calls at the same time, and crashes. src/model.tests plays generated days, with lost pieces, night bundles and new rankings, against a separate model that predicts each piece, each bundle's balance and the report. Another test checks that a carrier with books of its own can charge each reply. Late replies, stalled calls and holds are tested on a simulated link and clock. test/run.stet runs the built server for the largest school, and floods it.
+The rest is only tested too: tokens, parsing, the library, resuming, calls at the same time, and crashes. src/model.tests plays generated days, with lost pieces, broken files, night bundles and new rankings, against a separate model that predicts each piece, each bundle's balance and the report. Another test checks that a carrier with books of its own can charge each reply. Late replies, stalled calls and holds are tested on a simulated link and clock. test/run.stet runs the built server for the largest school, and floods it.
 
 On every call, a piece is checked against its checksum as it's read, and a report is checked to be the size that was paid for.

@@ -1,6 +1,6 @@
 // Helpers that drive a school's requests with no network or disk.
 import ./exchange { Arrival, Loaded }
-import ./library { File, Lesson, Library, piece_size }
+import ./library { File, Lesson, Library, PassedOver, piece_size }
 import ./names { Name }
 import ./protocol
 import ./state { State }
@@ -12,6 +12,8 @@ pub data Desk {
   library: Library = Library(),
   now: Moment = Moment.epoch(),
   school: Text = "pampa",
+  broken: Set<Text> = Set(),  // the files that can't be read
+  passed_over: PassedOver = Set(),
 }
 
 pub const next_week = "1970-01-08T00:00:00Z"
@@ -39,15 +41,26 @@ pub fn Desk.ask(edit self, line: Str) -> Text {
     cost: wire.cost(line.size + 2),
   }
 
-  var draft = copy @state, loaded: Loaded? = none
-  if exchange.answer(edit draft, @library, arrival, none, @now) is :load(file, index) {
-    loaded = Loaded { file: file.id, index, bytes: List.filled(file.piece_length(index), u8('x')) }
-  }
+  var loaded: Loaded? = none
+  loop {
+    var draft = copy @state
+    outcome = exchange.answer(edit draft, @library, @passed_over, arrival, loaded, @now)
+    :load(file, index) = outcome else {
+      @state = draft
+      return if outcome is :reply(paid) { paid.bytes.utf8_lossy() } else { "" }
+    }
 
-  match exchange.answer(edit @state, @library, arrival, loaded, @now) {
-    :reply(paid) => paid.bytes.utf8_lossy()
-    :silence | :hold(_) => ""
-    :load(_, _) => panic("it asked for a second piece")
+    if loaded is not none { panic("it asked for a second piece") }
+    if @passed_over.has(file.id) { panic("it asked for a file that was passed over") }
+    if @broken.has(file.id) {
+      @passed_over.add(file.id)
+    } else {
+      loaded = Loaded {
+        file: file.id,
+        index,
+        bytes: List.filled(file.piece_length(index), u8('x')),
+      }
+    }
   }
 }
 
@@ -66,6 +79,7 @@ pub fn Desk.download(edit self) -> Text {
 // Charges for opening a call, and signing in with a token of 100 bytes.
 pub fn Desk.redial(edit self) {
   now = @now
+  @passed_over = Set()
   _ = @state.edit_wallet(@school, wallet => wallet.absorb(wire.call_cost + wire.cost(108), now))
 }
 

@@ -1,6 +1,6 @@
 // Carries out one request, and pays for it and its reply. Nothing here waits.
 import ./bundles { Paid, Wallet }
-import ./library { File, Library }
+import ./library { File, Library, PassedOver }
 import ./pieces
 import ./plan
 import ./promises
@@ -14,18 +14,22 @@ import ./wire
 // A request as it arrived. Its `cost` includes anything before it that hasn't been paid for.
 pub data Arrival { school: Text, request: Request, cost: Size }
 
-// A piece from the library's folder. Its `bytes` are none if it couldn't be read.
-pub data Loaded { file: Text, index: Size, bytes: List<u8>? }
+// A piece from the library's folder.
+pub data Loaded { file: Text, index: Size, bytes: List<u8> }
 
 pub type Outcome =
   | reply(Paid)
-  | silence  // The request was carried out, but the school can't pay for a reply.
-  | hold(rest: Request)  // It was carried out, but the reply has to wait. Ask again with `rest`.
-  | load(file: Frozen<File>, index: Size)  // Discard the edits, and ask again with this piece.
+  // The request was carried out, but the school can't pay for a reply.
+  | silence
+  // It was carried out, but the reply has to wait. Ask again with `rest`.
+  | hold(rest: Request)
+  // Discard the edits, and ask again with this piece, or with its file passed over.
+  | load(file: Frozen<File>, index: Size)
 
 pub fn answer(
   edit state: State,
   library: Library,
+  passed_over: PassedOver,
   arrival: Arrival,
   loaded: Loaded?,
   now: Moment,
@@ -60,7 +64,7 @@ pub fn answer(
   rejection = apply(edit state, library, school, request, now)
   _ = state.edit_wallet(school, wallet => wallet.absorb(cost, now))
   rest: Request = if rejection is some(reason) { :invalid(reason) } else { request.reply_only() }
-  outcome = respond(edit state, library, school, rest, loaded, now)
+  outcome = respond(edit state, library, passed_over, school, rest, loaded, now)
   if outcome is :silence and state.wallet(school).is_about_to_change(now) { return :hold(rest) }
   outcome
 }
@@ -83,6 +87,7 @@ spec fn Outcome.is_charged(self, before: Wallet, after: Wallet, now: Moment) -> 
 fn respond(
   edit state: State,
   library: Library,
+  passed_over: PassedOver,
   school: Str,
   request: Request,
   loaded: Loaded?,
@@ -105,8 +110,14 @@ fn respond(
   if state.wallet(school).is_changing_over(now) { return :silence }
   match request {
     :invalid(reason) => reject(edit state, school, reason, now)
-    :next(_) => answer_next(edit state, library, school, loaded, now)
-    :report => answer_report(edit state, school, "REPORT", survey.of(state, library, school), now)
+    :next(_) => answer_next(edit state, library, passed_over, school, loaded, now)
+    :report => answer_report(
+      edit state,
+      school,
+      "REPORT",
+      survey.of(state, library, passed_over, school),
+      now,
+    )
     else => outcome_of(state.edit_wallet(school, wallet => wallet.pay("OK\n", now)))
   }
 }
@@ -114,6 +125,7 @@ fn respond(
 fn answer_next(
   edit state: State,
   library: Library,
+  passed_over: PassedOver,
   school: Str,
   loaded: Loaded?,
   now: Moment,
@@ -122,7 +134,7 @@ fn answer_next(
 
   // **The piece that's sent** is the first that the laptop lacks, of a file that's worth sending.
   claim before pieces.frame(file, index, _) {
-    promises.is_worth_sending(old state, library, school, in_all, file.id)
+    promises.is_worth_sending(old state, library, passed_over, school, in_all, file.id)
       and index == (old state).held(school, file.id)
   }
 
@@ -131,8 +143,7 @@ fn answer_next(
     loaded is some(piece)
       and piece.file == file.id
       and piece.index == index
-      and piece.bytes is some(contents)
-      and contents == bytes
+      and piece.bytes == bytes
   }
 
   claim if pieces.frame called {
@@ -141,7 +152,7 @@ fn answer_next(
 
   // It says DONE only when no more lessons can be finished.
   claim before answer_report(heading: heading) {
-    heading != "DONE" or promises.is_out_of_lessons(old state, library, school, in_all)
+    heading != "DONE" or promises.is_out_of_lessons(old state, library, passed_over, school, in_all)
   }
 
   // **The reserve.** A piece leaves enough to confirm it, to call again, and for the dearest
@@ -154,22 +165,27 @@ fn answer_next(
         + report.worst_cost(state.rankings_of(school), wallet)
   }
 
-  lessons = survey.of(state, library, school)
+  lessons = survey.of(state, library, passed_over, school)
   budget = report.budget(lessons, state.wallet(school), now)
-  proof survey.choice_is_worth_sending(lessons, state, library, school, budget.in_all, budget.now)
+  proof survey.choice_is_worth_sending(
+    lessons, state, library, passed_over, school, budget.in_all, budget.now,
+  )
   choice = plan.choose(lessons.needs(), budget.in_all, budget.now)
     else return answer_report(edit state, school, "DONE", lessons, now)
   file = library.files.get(choice.file()) else panic("a survey names only the library's files")
   index = state.progress_of(school, file.id).held
+
+  // The piece is read even if it has to wait, or a file that's gone could keep the others waiting.
+  piece = loaded else return :load(file, index)
+  if piece.file != file.id or piece.index != index { return :load(file, index) }
   if pieces.cost(file, index) > budget.now {
     return answer_report(edit state, school, "WAIT", lessons, now)
   }
 
-  piece = loaded else return :load(file, index)
-  if piece.file != file.id or piece.index != index { return :load(file, index) }
-  bytes = piece.bytes else return reject(edit state, school, :library, now)
-  paid = state.edit_wallet(school, wallet => wallet.pay(pieces.frame(file, index, bytes), now))
-    else panic("a piece costs no more than `pieces.cost` says")
+  paid = state.edit_wallet(
+    school,
+    wallet => wallet.pay(pieces.frame(file, index, piece.bytes), now),
+  ) else panic("a piece costs no more than `pieces.cost` says")
   state.record_sent(school, file.id, index, wire.cost(paid.bytes.size))
   :reply(paid)
 }

@@ -187,6 +187,33 @@ test "replies pause for just the minute before a bundle with data expires" {
   desk.tell(["LEFT day 0"])
 }
 
+test "a lesson is unavailable only while the laptop lacks the file that was passed over" {
+  var desk = Desk { broken: Set.of(["sums-e0", "sums-x0"]) }
+  desk.publish("sums", [100, 100], [100])
+  desk.tell(["BUNDLE week 45000 {next_week}", "RANK a sums"])
+  expect desk.download() == "DONE" and desk.statuses() == ["a sums unavailable"]
+  desk.tell(["HAVE sums-e0 1"])
+  expect desk.download() == "sums-e1 DONE"
+  expect desk.ask("REPORT").contains("sums usable extras 0/1\n")
+  desk.tell(["HAVE sums-x0 1"])
+  expect desk.ask("REPORT").contains("sums usable extras 1/1\n")
+}
+
+// The day has too little for a piece of the big lesson, and the two bundles for both lessons.
+test "she isn't told to wait for a file that has gone, in place of a lesson that she can have now" {
+  var desk = Desk {}
+  desk.publish("big", [40_000])
+  desk.publish("sums", [10_000])
+  desk.tell([
+    "BUNDLE day 16000 {next_week}",
+    "BUNDLE night 40000 {next_week} 23:00-06:00 -05:00",
+    "RANK a big sums",
+  ])
+  expect desk.download() == "WAIT"
+  desk.broken.add("big-e0")
+  expect desk.download() == "sums-e0 DONE"
+}
+
 // ## Generated libraries and calls
 
 test "with no losses, all that's started is finished, extras come last, and she gets her report" (

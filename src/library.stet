@@ -16,6 +16,9 @@ pub data File { id: Text, path: Text, size: Size, checksums: List<u32> }
     and checksums.size == max(size.ceil_div(piece_size), 1)
     and checksums.size < 1 << 32
 
+// The ids of the files that a call has found to be changed or gone.
+pub type PassedOver = Set<Text>
+
 pub data Lesson { essentials: List<Frozen<File>>, extras: List<Frozen<File>> }
 
 pub type Library {

@@ -239,9 +239,10 @@ test "a file that has changed isn't sent, and after a restart it begins again" {
     head = fetch("first", "NEXT")
     sheet = "library/sums/essential/sheet.pdf"
     remove_file(sheet)
-    expect send("first", head.confirmation()) == "ERR library"
+    expect send("first", head.confirmation()).starts_with("DONE\nLESSON third sums unavailable\n")
     write_file(sheet, each(contents(20_001), List.filled(20_000, u8(7))))
-    expect send("first", "NEXT") == "ERR library"
+    call("again")
+    expect send("again", "NEXT").starts_with("DONE\nLESSON third sums unavailable\n")
 
     start([])
     call("second")
@@ -932,5 +933,40 @@ test "whatever befalls the other files, she gets all that can be sent" (fates: [
     call("laptop")
     (files, report) = download()
     expect files == expected.join(" ") and report.starts_with("DONE\n")
+  })
+}
+
+test "the data that was meant for an unavailable lesson goes to the others" {
+  with_order([], 55_000, "big sums", () => {
+    remove_file(big_file)
+    call("laptop")
+    expect send("laptop", "REPORT")
+      .contains("big selected needs 45817\nLESSON g sums deferred needs 11556\n")
+    (files, report) = download()
+    expect files == "s x y"
+    expect report.starts_with("DONE\nLESSON g big unavailable\nLESSON g sums usable extras 2/2\n")
+    expect report.contains("BUNDLE month 37722 of ")
+  })
+}
+
+test "a restored file goes on from its confirmed pieces, but only on a new call" {
+  with_order([], lessons: "big", scenario: () => {
+    call("laptop")
+    head = fetch("laptop", "NEXT")
+    remove_file(big_file)
+    expect send("laptop", head.confirmation()).starts_with("DONE\nLESSON g big unavailable\n")
+    write_file(big_file, contents(40_000))
+    expect send("laptop", "NEXT").starts_with("DONE\nLESSON g big unavailable\n")
+    call("second")
+    expect fetch("second", "NEXT").index == 1
+    expect send("laptop", "REPORT").starts_with("REPORT\nLESSON g big unavailable\n")
+  })
+}
+
+test "a file that goes during a hold is passed over when the reply is chosen" {
+  with_order([day_bundle], lessons: "big sums", scenario: () => {
+    ask_at("11:59:20", "NEXT")
+    remove_file(big_file)
+    expect piece_in(reply_at("12:00:00")).path == "sums/essential/s"
   })
 }

@@ -28,6 +28,8 @@ data Item {
   held: Int = 0,
   sent: Int = 0,
   retry_cost: Int = 0,
+  is_broken: Bool = false,
+  is_passed_over: Bool = false,
 }
 
 // What each missing piece costs, with its header of up to 64 bytes and a path, and its
@@ -61,6 +63,10 @@ fn Model.missing(self, lesson: Str, is_extra: Bool) -> List<Item> {
 
 fn Model.needs(self, lesson: Str) -> Int {
   @missing(lesson, false).sum(item => item.prices().sum())
+}
+
+fn Model.is_unavailable(self, lesson: Str) -> Bool {
+  @missing(lesson, false).any(item => item.is_passed_over)
 }
 
 // Whether a bundle expires within the minute, or a night that begins or ends within it could take a
@@ -104,7 +110,7 @@ fn Model.selected(self) -> List<Text> {
   for place in 0..4 {
     equals = @rankings.values().filter_map(lessons => copy lessons.get(place))
     for lesson in equals.sorted_by(lesson => (@needs(lesson), lesson[..])) {
-      if seen.has(lesson) { continue }
+      if seen.has(lesson) or @is_unavailable(lesson) { continue }
       seen.push(lesson)
       if selected.sum(ahead => @needs(ahead)) + @needs(lesson) <= @budget() {
         selected.push(lesson)
@@ -115,17 +121,22 @@ fn Model.selected(self) -> List<Text> {
   selected
 }
 
-// How the reply to NEXT has to begin.
-fn Model.next(self) -> Text {
+// How the reply to NEXT has to begin. It passes over each broken file that it comes to.
+fn Model.next(edit self) -> Text {
   selected = @selected()
   unfinished = selected.filter(lesson => @needs(lesson) > 0)
   in_turn = unfinished.filter(lesson => @needs(lesson) <= @spare_now()) + unfinished
   essentials = in_turn.flat_map(lesson => @missing(lesson, false))
   extras = selected
     .flat_map(lesson => @missing(lesson, true))
-    .filter(item => item.prices().sum() <= @budget())
+    .filter(item => not item.is_passed_over and item.prices().sum() <= @budget())
   queue = essentials + extras
   item = queue.first() else return "DONE\n"
+  if item.is_broken {
+    @item(item.id).is_passed_over = true
+    return @next()
+  }
+
   if item.prices()[0] > @spare_now() { "WAIT\n" } else { "PIECE {item.id} {item.held} " }
 }
 
@@ -135,6 +146,8 @@ fn Model.check_lessons(self, report: Str) {
     for lesson in @rankings[grade] {
       status = if @needs(lesson) == 0 {
         "usable extras {1 - @missing(lesson, true).size}/1"
+      } else if @is_unavailable(lesson) {
+        "unavailable"
       } else {
         "{if @selected().has(lesson) { "selected" } else { "deferred" }} needs {@needs(lesson)}"
       }
@@ -265,6 +278,7 @@ fn Trial.move_to(edit self, second: Int) {
 type Hours = Int where 1 <= it <= 60
 type Count = Int where 1 <= it <= 6
 type LessonNumber = Int where 0 <= it < 4
+type FileNumber = Int where 0 <= it < 12
 type Seconds = Int where 0 <= it <= 90
 
 type Step =
@@ -275,6 +289,8 @@ type Step =
   | lose(pieces: Count)
   | rank(is_for_seniors: Bool, lessons: List<LessonNumber>)
   | delete_file(lesson: LessonNumber)
+  | break_or_restore(file: FileNumber)
+  | call_again
   | report
   | sleep(hours: Hours, early_by: Seconds)
   | sleep_until_dusk(early_by: Seconds)
@@ -301,6 +317,15 @@ fn Trial.take_step(edit self, number: Int, step: Step) {
     :delete_file(lesson) => {
       @model.item("l{lesson}-e0").held = 0
       _ = @send("HAVE l{lesson}-e0 0")
+    }
+    :break_or_restore(at) => {
+      edit item = @model.items[at]
+      item.is_broken = not item.is_broken
+      @desk.broken = Set.of(@model.items.filter(it => it.is_broken).map(it => it.id))
+    }
+    :call_again => {
+      for edit item in @model.items { item.is_passed_over = false }
+      @desk.passed_over = Set()
     }
     :report => _ = @send("REPORT")
     :sleep(hours, early_by) => @move_to((second / 3_600 + hours) * 3_600 - early_by)

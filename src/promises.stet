@@ -1,6 +1,6 @@
 // What the teacher can rely on, in terms of the library and what's saved. None of it mentions the
 // survey or the planner, so a slip in those can't change what's promised.
-import ./library { File, Lesson, Library }
+import ./library { File, Lesson, Library, PassedOver }
 import ./names { Name }
 import ./pieces
 import ./state { State }
@@ -18,11 +18,30 @@ pub spec fn cost_to_finish(state: State, school: Str, files: [Frozen<File>]) -> 
   files.sum(file => pieces.total_after(file, state.held(school, file.id)))
 }
 
+// Whether the laptop lacks an essential of this lesson that the call has passed over.
+pub spec fn is_unavailable(
+  state: State,
+  school: Str,
+  lesson: Lesson,
+  passed_over: PassedOver,
+) -> Bool {
+  any file in lesson.essentials {
+    passed_over.has(file.id) and state.held(school, file.id) < file.checksums.size
+  }
+}
+
 // Whether no more of the school's lessons can be made usable, not even with the whole budget.
-pub spec fn is_out_of_lessons(state: State, library: Library, school: Str, budget: Int) -> Bool {
+pub spec fn is_out_of_lessons(
+  state: State,
+  library: Library,
+  passed_over: PassedOver,
+  school: Str,
+  budget: Int,
+) -> Bool {
   every name, lesson in library.lessons {
     not is_ranked(state, school, name)
       or has_all(state, school, lesson.essentials)
+      or is_unavailable(state, school, lesson, passed_over)
       or cost_to_finish(state, school, lesson.essentials) > budget
   }
 }
@@ -31,17 +50,19 @@ pub spec fn is_out_of_lessons(state: State, library: Library, school: Str, budge
 pub spec fn is_worth_sending(
   state: State,
   library: Library,
+  passed_over: PassedOver,
   school: Str,
   budget: Int,
   id: Str,
 ) -> Bool {
-  any name, lesson in library.lessons {
+  not passed_over.has(id) and any name, lesson in library.lessons {
     is_ranked(state, school, name)
+      and not is_unavailable(state, school, lesson, passed_over)
       and ((is_missing(state, school, lesson.essentials, id, budget)
           and cost_to_finish(state, school, lesson.essentials) <= budget)
         or (is_missing(state, school, lesson.extras, id, budget)
           and has_all(state, school, lesson.essentials)
-          and is_out_of_lessons(state, library, school, budget)))
+          and is_out_of_lessons(state, library, passed_over, school, budget)))
   }
 }
 

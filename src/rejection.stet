@@ -6,4 +6,3 @@ pub type Rejection =
   | exists   // A different bundle already has that name.
   | expired  // The bundle has already expired.
   | full     // The school has too many bundles or grades.
-  | library  // The next file has changed or gone since the server started.

@@ -112,6 +112,12 @@ fn render(heading: Heading, survey: Survey, wallet: Wallet, now: Moment) -> Text
 
   selected = plan.select(survey.needs(), budget(survey, wallet, now).in_all)
   var statuses = Map<Text, Text>()
+  for name in survey.unavailable {
+    invariant every _, text in statuses { text.size <= max_status_size }
+
+    statuses[name] = "unavailable"
+  }
+
   for at, standing in survey.standings {
     invariant every _, text in statuses { text.size <= max_status_size }
 
@@ -148,11 +154,11 @@ fn render(heading: Heading, survey: Survey, wallet: Wallet, now: Moment) -> Text
 fn status(standing: Standing, is_selected: Bool) -> Text {
   claim result.size <= max_status_size
 
-  Standing { need, extra_count, .. } = standing
+  Standing { need, extras_held, extra_count, .. } = standing
   if need.is_usable() {
     proof wire.has_few_digits(extra_count, 10)
-    proof wire.has_few_digits(extra_count - need.extras.size, 10)
-    return "usable extras {extra_count - need.extras.size}/{extra_count}"
+    proof wire.has_few_digits(extras_held, 10)
+    return "usable extras {extras_held}/{extra_count}"
   }
 
   // These words have the same length, which `pay_for` relies on.

@@ -1,5 +1,5 @@
 // Where a school's ranked lessons stand: what each one lacks, and the order that they're served in.
-import ./library { File, Lesson, Library }
+import ./library { File, Lesson, Library, PassedOver }
 import ./names { Name }
 import ./pieces
 import ./plan { Gap, Need }
@@ -9,18 +9,42 @@ import ./state { Ranking, State }
 // The library's Map of files can't hold more.
 type FileCount = Int where 0 <= it < 1 << 32
 
-// `place` is the lesson's best position in any grade's ranking.
-pub data Standing { name: Name, place: Size, need: Need, extra_count: FileCount }
-  where need.extras.size <= extra_count
+// `place` is the lesson's best position in any grade's ranking. An extra that has been passed over
+// is left out of `need`, but not out of the counts.
+pub data Standing {
+  name: Name,
+  place: Size,
+  need: Need,
+  extras_held: FileCount,
+  extra_count: FileCount,
+}
 
 // `standings` has each lesson once, even if several grades want it. It leaves out any that has
-// been taken out of the library. `retry_cost` is what retries have cost for those lessons.
-pub data Survey { rankings: List<(Text, Ranking)>, standings: List<Standing>, retry_cost: Size }
+// been taken out of the library, and those that are `unavailable`, so they get none of the data.
+// `retry_cost` is what retries have cost for the ranked lessons that are in the library.
+pub data Survey {
+  rankings: List<(Text, Ranking)>,
+  standings: List<Standing>,
+  unavailable: List<Name>,
+  retry_cost: Size,
+}
 
-// Whether that's what the laptop lacks of the lesson.
-spec fn is_need_of(need: Need, lesson: Lesson, state: State, school: Str) -> Bool {
-  are_gaps_of(need.essentials, lesson.essentials, state, school)
-    and are_gaps_of(need.extras, lesson.extras, state, school)
+// Whether that's what the laptop lacks of the lesson, and can be sent.
+spec fn is_need_of(
+  need: Need,
+  lesson: Lesson,
+  passed_over: PassedOver,
+  state: State,
+  school: Str,
+) -> Bool {
+  not promises.is_unavailable(state, school, lesson, passed_over)
+    and are_gaps_of(need.essentials, lesson.essentials, state, school)
+    and are_gaps_of(
+      need.extras,
+      lesson.extras.filter(file => not passed_over.has(file.id)),
+      state,
+      school,
+    )
 }
 
 spec fn are_gaps_of(found: [Gap], files: [Frozen<File>], state: State, school: Str) -> Bool {
@@ -33,54 +57,77 @@ spec fn are_gaps_of(found: [Gap], files: [Frozen<File>], state: State, school: S
     }
 }
 
-// Whether it has just the library's lessons that are ranked, with what each one lacks.
-pub spec fn Survey.describes(self, state: State, library: Library, school: Str) -> Bool {
+// Whether it has just the library's lessons that are ranked and available, with what each one
+// lacks.
+pub spec fn Survey.describes(
+  self,
+  state: State,
+  library: Library,
+  passed_over: PassedOver,
+  school: Str,
+) -> Bool {
   (every standing in @standings {
     promises.is_ranked(state, school, standing.name)
       and library.lessons.get(standing.name) is some(lesson)
-      and is_need_of(standing.need, lesson, state, school)
+      and is_need_of(standing.need, lesson, passed_over, state, school)
   })
-    and every name, _ in library.lessons {
-      if promises.is_ranked(state, school, name) {
+    and every name, lesson in library.lessons {
+      if promises.is_ranked(state, school, name)
+          and not promises.is_unavailable(state, school, lesson, passed_over) {
         any standing in @standings { standing.name == name }
       }
     }
 }
 
-pub fn of(state: State, library: Library, school: Str) -> Survey {
+pub fn of(state: State, library: Library, passed_over: PassedOver, school: Str) -> Survey {
   claim result.rankings == state.rankings_of(school)
-  claim result.describes(state, library, school)
+  claim result.describes(state, library, passed_over, school)
 
   rankings = state.rankings_of(school)
-  var standings = List<Standing>(), retry_cost = 0
+  var standings = List<Standing>(), unavailable = List<Name>(), retry_cost = 0
   places = best_places(rankings)
   prove every name, _ in library.lessons {
     not promises.is_ranked(state, school, name) or places.has(name)
   }
 
   for name, place in places {
+    invariant every standing in standings {
+      promises.is_ranked(state, school, standing.name)
+        and library.lessons.get(standing.name) is some(lesson)
+        and is_need_of(standing.need, lesson, passed_over, state, school)
+    }
+
     invariant every seen, _ in places {
       _rest.has(seen)
-        or not library.lessons.has(seen)
-        or any standing in standings { standing.name == seen }
+        or if library.lessons.get(seen) is some(lesson) {
+          promises.is_unavailable(state, school, lesson, passed_over)
+            or any standing in standings { standing.name == seen }
+        }
     }
 
     lesson = library.lessons.get(name) else continue
-    need = Need {
-      essentials: gaps(state, school, lesson.essentials),
-      extras: gaps(state, school, lesson.extras),
-    }
-
-    standings.push(Standing { name, place, need, extra_count: lesson.extras.size })
     for file in lesson.essentials + lesson.extras {
       retry_cost += state.progress_of(school, file.id).retry_cost
     }
+
+    if is_unavailable(state, school, lesson, passed_over) {
+      unavailable.push(name)
+      continue
+    }
+
+    need = Need {
+      essentials: gaps(state, school, lesson.essentials),
+      extras: gaps(state, school, lesson.extras.filter(file => not passed_over.has(file.id))),
+    }
+
+    extras_held = lesson.extras.count(file => is_held(state, school, file))
+    standings.push(Standing { name, place, need, extras_held, extra_count: lesson.extras.size })
   }
 
   // Every grade's first choice comes before any grade's second. Among equals the cheapest to finish
   // leads, so one that has been started keeps its lead.
   standings.sort_by(standing => (standing.place, standing.need.cost(), standing.name[..]))
-  Survey { rankings, standings, retry_cost }
+  Survey { rankings, standings, unavailable, retry_cost }
 }
 
 pub fn Survey.needs(self) -> List<Need> { @standings.map(standing => standing.need) }
@@ -90,17 +137,18 @@ pub proof fn choice_is_worth_sending(
   survey: Survey,
   state: State,
   library: Library,
+  passed_over: PassedOver,
   school: Str,
   budget: Size,
   available: Size,
 ) {
-  require survey.describes(state, library, school)
+  require survey.describes(state, library, passed_over, school)
 
   claim if plan.choose(survey.needs(), budget, available) returns choice {
     if choice is some(chosen) {
-      promises.is_worth_sending(state, library, school, budget, chosen.file())
+      promises.is_worth_sending(state, library, passed_over, school, budget, chosen.file())
     } else {
-      promises.is_out_of_lessons(state, library, school, budget)
+      promises.is_out_of_lessons(state, library, passed_over, school, budget)
     }
   }
 
@@ -120,6 +168,17 @@ fn best_places(rankings: [(Text, Ranking)]) -> Map<Name, Size> {
   }
 
   places
+}
+
+// A file that the laptop already has needn't be sent, so it doesn't hold its lesson back.
+fn is_unavailable(state: State, school: Str, lesson: Lesson, passed_over: PassedOver) -> Bool {
+  claim result == promises.is_unavailable(state, school, lesson, passed_over)
+
+  lesson.essentials.any(file => passed_over.has(file.id) and not is_held(state, school, file))
+}
+
+fn is_held(state: State, school: Str, file: File) -> Bool {
+  state.progress_of(school, file.id).held >= file.piece_count()
 }
 
 fn gaps(state: State, school: Str, files: [Frozen<File>]) -> List<Gap> {

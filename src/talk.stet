@@ -9,7 +9,7 @@ import server/rules
 import ./bundles { Paid }
 import ./ending
 import ./exchange { Arrival, Loaded, Outcome }
-import ./library { File, Library }
+import ./library { File, Library, PassedOver }
 import ./protocol { Request }
 import ./state { database }
 import ./wire
@@ -46,6 +46,7 @@ type Call {
   charged: Size = 0,       // how much of those two is settled
   deadline: Moment,        // when the time is up for the last reply to arrive
   has_dropped_input: Bool = false,
+  passed_over: PassedOver = Set(),
 }
 
 fn Call.unpaid(self) -> Size { @read_cost + @waiting_cost - @charged }
@@ -59,7 +60,7 @@ pub fn handle_connection(edit connection: listener.Connection, service: Service)
   claim never uses Net.write except [answer_requests, listener.Connection.read_line]
 
   // **Signing in.** A call acts for the school whose token it gave, and charges no other.
-  claim before try_answer(_, arrival, _) { is_signed_in(arrival.school) }
+  claim before try_answer(_, _, arrival, _) { is_signed_in(arrival.school) }
   claim before charge_for_input(call) { is_signed_in(call.school) }
 
   // **Late replies.** The socket is always closed here, and that's a reset unless all that was sent
@@ -164,7 +165,8 @@ fn line_cost(line: [u8]) -> Size { wire.cost(line.size + "\r\n".size) }
 // Carries out the request, and pays for its reply as soon as that can go.
 //
 // A change can't read a file. So the first try only finds out which piece is next, and the second
-// chooses again and pays for it. It takes more only if another call changes the choice meanwhile.
+// chooses again and pays for it. It takes more if a file has to be passed over, or another call
+// changes the choice meanwhile.
 fn save_answer(
   edit connection: listener.Connection,
   service: Service,
@@ -175,14 +177,17 @@ fn save_answer(
   var arrival = Arrival { school: call.school, request, cost: call.unpaid() }
   var loaded: Loaded? = none
   loop {
-    outcome = try_answer(service.library, arrival, loaded)
+    outcome = try_answer(service.library, call.passed_over, arrival, loaded)
 
     // If the save fails, this is still owed.
     if outcome is not :load(_, _) { call.charged += arrival.cost }
     match outcome {
       :reply(paid) => return paid
       :silence => return none
-      :load(file, index) => loaded = load(service.folder, file, index)
+      :load(file, index) => {
+        loaded = load(service.folder, file, index)
+        if loaded is none { call.passed_over.add(file.id) }
+      }
       :hold(rest) => {
         if not hold(edit connection, edit call) or Clock.monotonic() >= give_up_at { return none }
         arrival.request = rest
@@ -192,9 +197,14 @@ fn save_answer(
   }
 }
 
-fn try_answer(lessons: Frozen<Library>, arrival: Arrival, loaded: Loaded?) -> Outcome {
+fn try_answer(
+  lessons: Frozen<Library>,
+  passed_over: PassedOver,
+  arrival: Arrival,
+  loaded: Loaded?,
+) -> Outcome {
   database.change(rules.no_caller(), (state, tx) => {
-    outcome = exchange.answer(edit state, lessons, arrival, loaded, tx.now)
+    outcome = exchange.answer(edit state, lessons, passed_over, arrival, loaded, tx.now)
     has_no_news = arrival.cost == 0 and outcome is :hold(rest) and rest == arrival.request
     if outcome is :load(_, _) or has_no_news { tx.rollback() }
     outcome
@@ -216,10 +226,10 @@ fn hold(edit connection: listener.Connection, edit call: Call) -> Bool {
   Net.peek(connection.socket) is not :broken
 }
 
-fn load(folder: Path, file: File, index: Size) -> Loaded {
+fn load(folder: Path, file: File, index: Size) -> Loaded? {
   bytes = library.read_piece(folder, file, index) catch e {
     Log.line("can't send a lesson until its file is restored, or the server is restarted: {e}")
-    return Loaded { file: file.id, index, bytes: none }
+    return none
   }
 
   Loaded { file: file.id, index, bytes }
