@@ -970,3 +970,21 @@ test "a file that goes during a hold is passed over when the reply is chosen" {
     expect piece_in(reply_at("12:00:00")).path == "sums/essential/s"
   })
 }
+
+// ## Tokens
+
+test "the server serves a token of 100 bytes, and won't start with one of 101" {
+  with_server(() => {
+    (longest, too_long) = ("a".repeat(100), "b".repeat(101))
+    start(["TOKENS=pampa:{longest}"])
+    expect send("laptop", "HELLO {longest}\nBUNDLE week 5000 {time_in(24h)}") == "OK"
+
+    send_sigterm()
+    since = checkpoint()
+    start(["TOKENS=pampa:{longest},puna:{too_long}"])
+    expect since.exit_codes() == [2] and not since.output().contains("listening")
+    message = since.log_lines().join("\n")
+    expect message.contains("puna") and message.contains("100")
+    expect not message.contains("aaaa") and not message.contains("bbbb")
+  })
+}
