@@ -988,3 +988,30 @@ test "the server serves a token of 100 bytes, and won't start with one of 101" {
     expect not message.contains("aaaa") and not message.contains("bbbb")
   })
 }
+
+type TokenSize = Int where 16 <= it <= 2_000
+
+// 5,572 bytes cover the LEFT and its OK, the NEXT, the piece and the reserve, with none to spare.
+test "with any token that it starts with, she gets her report after a broken last piece" (
+  drawn: TokenSize,
+) {
+  with_server(() => {
+    token = "ñ:" + "t".repeat(each(drawn, 100, 101) - "ñ:".size)
+    listed = each("lago:token-of-the-lago-school,pampa:{token}", json.encode(Map.of_pairs([
+      (token, "pampa"),
+    ])))
+    start(["TOKENS={listed}"])
+    if not scenarios.program_is_running() {
+      expect token.size > 100
+      return
+    }
+
+    expect send("first", "HELLO {token}\nBUNDLE week 50000 {time_in(24h)}") == "OK"
+    expect send("first", "RANK third maps") == "OK"
+    expect send("first", "LEFT week 5572") == "OK"
+    _ = fetch("first", "NEXT")
+    close("first")
+    expect send("second", "HELLO {token}\nREPORT").ends_with("END")
+    expect token.size <= 100
+  })
+}
