@@ -6,7 +6,6 @@
 - **Should a lesson be started by day if only the night bundle can finish it?** Here it is, since the day's data could otherwise go on extras. If the laptop then doesn't call at night, that lesson stays unfinished.
 - **Should a lesson's files all be checked before its first piece?** Here a change is found only when its piece is next, as the owner described. So data can go on a lesson's earlier files or pieces before a later one turns out to be gone, and that may leave too little for another lesson, against rules 4 and 8. Checking first would mean reading the whole lesson on every call.
 - **Is a lesson still `unavailable` once the laptop says that it has the file that was passed over?** The owner's words say so, until it has every essential. Here rule 8 wins, and the lesson's other essentials are sent.
-- **Should a token of over 100 bytes be refused?** It can eat into the reserve for the report. Here it's accepted, since refusing it would shut its school out in silence.
 - **How do the grades share the data?** The spec ranks lessons only within a grade. Here every grade's first choice comes before any grade's second.
 
 ## What must always hold

@@ -3,7 +3,7 @@
 A TCP server that chooses which lesson files a remote school should download within its prepaid data bundles. The head teacher tells it her bundles and ranks the lessons for each grade. It sends her laptop the lessons that it can finish, a piece at a time, and chooses again before each piece, as retries eat the allowance. She ends with a list of usable lessons and remaining data.
 
 ## Running it
-Each lesson is a folder, with its files in `essential/` and, if it has any extras, `extra/`. `TOKENS` has a `school:token` pair for each school, with commas between them. Make each token from 16 random bytes. One that's longer than 100 bytes can eat into the reserve for the report. Balances, rankings and progress are saved in `data`, or in the folder that `--data` names. After the first start, set `DATA_THERE=1`, or a server whose folder is missing would take each repeated bundle as full. Run it on Linux or macOS, where the system says whether a reply has arrived.
+Each lesson is a folder, with its files in `essential/` and, if it has any extras, `extra/`. `TOKENS` has a `school:token` pair for each school, with commas between them. Make each token from 16 random bytes. The server refuses to start if one is over 100 bytes. Balances, rankings and progress are saved in `data`, or in the folder that `--data` names. After the first start, set `DATA_THERE=1`, or a server whose folder is missing would take each repeated bundle as full. Run it on Linux or macOS, where the system says whether a reply has arrived.
 
     stet build
     mkdir -p library/sums/essential library/sums/extra library/film/essential
@@ -89,6 +89,6 @@ The proofs trust Stet's store and listener, and say nothing of a request that pa
 - A call's requests are carried out for the school whose token it gave, and change no other school's bundles, rankings or progress. That no reply depends on another school is only tested, and so is which school pays for what got no reply.
 
 ## What's tested, or checked as it runs
-The rest is only tested too: tokens, parsing, the library, resuming, calls at the same time, and crashes. src/model.tests plays generated days, with lost pieces, broken files, night bundles and new rankings, against a separate model that predicts each piece, each bundle's balance and the report. Another test checks that a carrier with books of its own can charge each reply. Late replies, stalled calls and holds are tested on a simulated link and clock. test/run.stet runs the built server for the largest school, and floods it.
+The rest is only tested too: tokens and their limit, parsing, the library, resuming, calls at the same time, and crashes. src/model.tests plays generated days, with lost pieces, broken files, night bundles and new rankings, against a separate model that predicts each piece, each bundle's balance and the report. Another test checks that a carrier with books of its own can charge each reply. Late replies, stalled calls and holds are tested on a simulated link and clock. test/run.stet runs the built server for the largest school, and floods it.
 
 On every call, a piece is checked against its checksum as it's read, and a report is checked to be the size that was paid for.

@@ -6,7 +6,6 @@ import cli
 import net
 import system
 import tasks
-import server/config
 import server/listener
 import server/saved_state
 import ./bundles
@@ -15,6 +14,7 @@ import ./library
 import ./pieces
 import ./state { database }
 import ./talk
+import ./tokens
 
 // Nothing else can send to a laptop, and so get around the charge.
 claim never uses listener.Connection.send except [talk.answer_requests]
@@ -48,7 +48,7 @@ fn main() {
   options = cli.read<Options>("lessons")
   folder = options.library.path()
   service = talk.Service {
-    tokens: config.tokens_from_env("TOKENS"),
+    tokens: tokens.from_env(),
     folder,
     library: Frozen.of(library.load(folder)),
   }

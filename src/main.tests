@@ -1000,8 +1000,10 @@ test "with any token that it starts with, she gets her report after a broken las
     listed = each("lago:token-of-the-lago-school,pampa:{token}", json.encode(Map.of_pairs([
       (token, "pampa"),
     ])))
+    send_sigterm()
+    since = checkpoint()
     start(["TOKENS={listed}"])
-    if not scenarios.program_is_running() {
+    if since.exit_codes() == [2] {
       expect token.size > 100
       return
     }

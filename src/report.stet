@@ -6,6 +6,7 @@ import ./pieces
 import ./plan
 import ./state { Ranking }
 import ./survey { Standing, Survey }
+import ./tokens
 import ./wire
 
 // The longest that each part can be, apart from the names in it.
@@ -17,8 +18,8 @@ const max_status_size = max_lesson_line_size - "LESSON   \n".size
 
 pub type Heading = Text where it.size <= max_heading_size
 
-// Opening a call, signing in with a token of up to 100 bytes, and asking for the report.
-pub const redial_cost = wire.call_cost + 2 * wire.cost(108)
+// Opening a call, signing in with the longest token, and asking for the report.
+pub const redial_cost = wire.call_cost + 2 * wire.cost("HELLO \r\n".size + tokens.max_size)
 
 // The most that a report can cost, whatever has been downloaded or spent by then.
 pub spec fn worst_cost(rankings: [(Text, Ranking)], wallet: Wallet) -> Int {
