@@ -1,6 +1,7 @@
 // Runs the built server for the largest school that it allows: 100 bundles, and 20 grades of 50
 // lessons, with names of 64 bytes. A laptop downloads over real sockets, and its line keeps
-// breaking. Then another school floods the server.
+// breaking. Then another school floods the server and has a call held, and a third, as large as the
+// first, calls after the whole library has gone.
 //
 // This starts in an empty folder, with the program's path in PROGRAM and a free port in PORT.
 import exec
@@ -13,6 +14,7 @@ import server/listener
 
 const token = "token-of-the-pampa-school"
 const other_token = "token-of-the-lago-school"
+const third_token = "token-of-puna-school"
 const flood_size = 5_000_000
 const bundle_size = 120_000
 const film_size = 4_000_000
@@ -50,8 +52,8 @@ fn Laptop.read_line(edit self, edit line: listener.Connection) -> Text {
   bytes.utf8_lossy()
 }
 
-fn Laptop.place_order(edit self, port: net.Port) {
-  socket = dial(port)
+fn Laptop.place_order(edit self, port: net.Port, school_token: Str = token) {
+  socket = dial(port, school_token)
   var line = listener.wrap_outgoing(socket.id(), 30s)
   expires = Clock.now() + 24h
   var requests = List.filled_by(100, i => "BUNDLE {long_name("b", i)} {bundle_size} {expires}")
@@ -67,8 +69,8 @@ fn Laptop.place_order(edit self, port: net.Port) {
 }
 
 // Keeps up to 40 pieces, and then loses one and hangs up. A call that gets the report ends there.
-fn Laptop.download(edit self, port: net.Port) {
-  socket = dial(port)
+fn Laptop.download(edit self, port: net.Port, school_token: Str = token) {
+  socket = dial(port, school_token)
   var line = listener.wrap_outgoing(socket.id(), 30s)
   line.send("NEXT\n")
   for count in 0..=40 {
@@ -139,6 +141,31 @@ fn check_flood(port: net.Port) {
   check(flood_size * 112 <= charged * 100 <= flood_size * 113, "a flood is charged, with headers")
 }
 
+// The flood is more than the server keeps, and it all goes on the bundle that's about to expire.
+fn check_hold(port: net.Port) {
+  first = balance(port)
+  second = balance(port)
+  expires = Clock.now() + 5s
+  socket = dial(port, other_token)
+  socket.add("BUNDLE day {2 * flood_size} {expires}\n".bytes)
+  _ = tasks.sleep(500ms)
+  socket.add("x".repeat(flood_size).bytes)
+  check(socket.next() == "OK\n".bytes, "a held reply is sent")
+  check(Clock.now() >= expires, "a reply waits for the bundle to expire")
+  check(second - balance(port) - (first - second) < 1_000, "a hold's input is charged at once")
+}
+
+fn check_missing_library(port: net.Port) {
+  var laptop = Laptop {}
+  laptop.place_order(port, third_token)
+  io.remove_tree("library")
+  laptop.download(port, third_token)
+  check(
+    laptop.report.count(line => line.ends_with(" unavailable")) == 1_000,
+    "each file is passed over",
+  )
+}
+
 fn main() {
   program = Env.get("PROGRAM") else panic("PROGRAM isn't set")
   port = settings.port("PORT") else panic("PORT isn't set")
@@ -146,7 +173,7 @@ fn main() {
   command = exec.any_program(program, ["--listen", "127.0.0.1:{port}", "--library", "library"])
   tokens = exec.EnvVar {
     name: "TOKENS",
-    value: "pampa:token-of-the-pampa-school,lago:token-of-the-lago-school",
+    value: "pampa:token-of-the-pampa-school,lago:token-of-the-lago-school,puna:token-of-puna-school",
   }
 
   start = exec.Start { output: :pipe, error: :inherit, settings: [tokens] }
@@ -158,5 +185,7 @@ fn main() {
   while laptop.report.is_empty() { laptop.download(port) }
   laptop.check_report()
   check_flood(port)
+  check_hold(port)
+  check_missing_library(port)
   check(exec.stop(server, :term, 10s) is :exited(0), "the server stops cleanly")
 }
