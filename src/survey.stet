@@ -106,8 +106,12 @@ pub fn of(state: State, library: Library, passed_over: PassedOver, school: Str) 
     }
 
     lesson = library.lessons.get(name) else continue
-    for file in lesson.essentials + lesson.extras {
-      retry_cost += state.progress_of(school, file.id).retry_cost
+    for file in lesson.essentials { retry_cost += state.progress_of(school, file.id).retry_cost }
+    var extras_held = 0
+    for file in lesson.extras {
+      progress = state.progress_of(school, file.id)
+      retry_cost += progress.retry_cost
+      if progress.held >= file.piece_count() { extras_held += 1 }
     }
 
     if is_unavailable(state, school, lesson, passed_over) {
@@ -120,7 +124,6 @@ pub fn of(state: State, library: Library, passed_over: PassedOver, school: Str) 
       extras: gaps(state, school, lesson.extras.filter(file => not passed_over.has(file.id))),
     }
 
-    extras_held = lesson.extras.count(file => is_held(state, school, file))
     standings.push(Standing { name, place, need, extras_held, extra_count: lesson.extras.size })
   }
 
@@ -174,11 +177,9 @@ fn best_places(rankings: [(Text, Ranking)]) -> Map<Name, Size> {
 fn is_unavailable(state: State, school: Str, lesson: Lesson, passed_over: PassedOver) -> Bool {
   claim result == promises.is_unavailable(state, school, lesson, passed_over)
 
-  lesson.essentials.any(file => passed_over.has(file.id) and not is_held(state, school, file))
-}
-
-fn is_held(state: State, school: Str, file: File) -> Bool {
-  state.progress_of(school, file.id).held >= file.piece_count()
+  lesson.essentials.any(file => {
+    passed_over.has(file.id) and state.progress_of(school, file.id).held < file.piece_count()
+  })
 }
 
 fn gaps(state: State, school: Str, files: [Frozen<File>]) -> List<Gap> {
