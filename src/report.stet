@@ -113,11 +113,7 @@ fn render(heading: Heading, survey: Survey, wallet: Wallet, now: Moment) -> Text
 
   selected = plan.select(survey.needs(), budget(survey, wallet, now).in_all)
   var statuses = Map<Text, Text>()
-  for name in survey.unavailable {
-    invariant every _, text in statuses { text.size <= max_status_size }
-
-    statuses[name] = "unavailable"
-  }
+  for name in survey.unavailable { statuses[name] = "unavailable" }
 
   for at, standing in survey.standings {
     invariant every _, text in statuses { text.size <= max_status_size }
