@@ -1,24 +1,22 @@
 # Notes
 
 ## Open questions
-- **What will the carrier really count?** The spec says "headers and retries". The server counts both directions, with an estimate of the TCP and IP headers, and charges again for each piece that it sends again. It can't see packets that TCP itself repeats, or calls that break before they sign in. So the teacher can lower a bundle to the carrier's own figure. That's taken as what's left at that moment, so a figure from before the call should leave out what the call has cost, which is about 750 bytes for signing in.
-- **Should a night bundle that expires by day stop replies for its last minute?** The carrier couldn't charge it then. Here it does, since the owner asked that no later bundle pay in the minute before any bundle with data expires.
-- **Should a lesson be started by day if only the night bundle can finish it?** Here it is, since the day's data could otherwise go on extras. If the laptop then doesn't call at night, that lesson stays unfinished.
 - **Should a lesson's files all be checked before its first piece?** Here a change is found only when its piece is next, as the owner described. So data can go on a lesson's earlier files or pieces before a later one turns out to be gone, and that may leave too little for another lesson, against rules 4 and 8. Checking first would mean reading the whole lesson on every call.
 - **Is a lesson still `unavailable` once the laptop says that it has the file that was passed over?** The owner's words say so, until it has every essential. Here rule 8 wins, and the lesson's other essentials are sent.
-- **How do the grades share the data?** The spec ranks lessons only within a grade. Here every grade's first choice comes before any grade's second.
+- **Should a night bundle that expires by day stop replies for its last minute?** The carrier couldn't charge it then. Here it does, since the owner asked that no later bundle pay in the minute before any bundle with data expires.
 
 ## What must always hold
 1. I'm never sent more than my bundles can pay for at that moment, counting headers and retries, even if the server crashes.
 2. The bundle that expires soonest is spent first. A reply is never charged to one bundle if, at any moment while it may travel, a valid one that expires sooner still has data.
 3. No extra is sent while a selected lesson still lacks an essential file.
-4. My data only goes to a lesson that it can finish, and a lesson is only passed over if it can't be finished after the ones ahead of it.
+4. My data only goes to a lesson that it can finish, and a lesson is only deferred if it can't be finished after the ones ahead of it.
 5. A broken call costs me one piece at most, and the next call goes on from there.
 6. A lesson is listed as usable only when my laptop has all of its essential files, and a download always leaves enough data to send me that list.
 7. Nobody else can spend my data.
 8. A file that the server can't send never keeps me from a lesson that it can.
 
 ## Other rules
+- The server goes by its own estimate of what the carrier counts. It can't see packets that TCP repeats, or calls that break before they sign in, and `LEFT` corrects for those. That figure is taken as what's left at that moment, so one from before the call should leave out about 750 bytes for signing in.
 - A message costs its size, plus 144 bytes for each 1,200 or part of that. A call costs 576 more. A request is charged as if it ended in CR LF.
 - A request that costs more than the valid bundles have left empties them, and no debt is kept. Every call is charged, even one over some other link. What arrives is charged at once, even a bare sign-in, part of a line, or up to 96 KB of requests that are sent ahead. But what arrives while the server is waiting for a late reply is charged when that wait ends, to the bundles that are valid then.
 - When the server ends a call, it goes on reading and charging until the laptop hangs up or is quiet for 2 s, and for about 8 s at most. A charge for what got no reply is lost if the server crashes first, or if its disk fails for more than about 8 s.
@@ -31,7 +29,8 @@
 - A laptop has a minute from each reply's payment to receive it and send its next request. Then the call ends, and whatever hasn't arrived is dropped. A reply that's paid for and lost isn't refunded.
 - A request that's sent ahead isn't carried out until the reply before it has arrived.
 - Lessons are selected against all the data that's valid now or will be, less a reserve for one report and one more call. Waiting for the next bundle to open is reckoned at a second reserve, plus what's valid now but not then, up to one piece and a reserve. So a lesson that would only just have fitted can be deferred. Retries, other calls and a second wait aren't foreseen, and any of them can defer a lesson that was started. Its pieces are kept.
-- Among lessons at the same place in their grades, the cheapest to finish comes first. A lesson that several grades rank takes its best place, and is sent once.
+- A lesson may be started by day that only the night can finish.
+- Every grade's first choice comes before any grade's second. Among lessons at the same place in their grades, the cheapest to finish comes first. A lesson that several grades rank takes its best place, and is sent once.
 - A selected lesson that can be finished with the data that's valid now is sent before one that has to wait.
 - Extras go only to usable lessons, in the lessons' order and then by name, and only if the whole file fits. They may use data that's too little for any deferred lesson.
 - The report lists only lessons that are ranked now, and bundles that are valid or will be, even empty ones. An empty bundle also keeps its name, and its place among the 100, until it expires.

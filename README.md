@@ -79,7 +79,7 @@ The proofs trust Stet's store and listener, and say nothing of a request that pa
 - A piece that's sent is the first that the laptop hasn't confirmed, of a ranked lesson's file. If it's an essential, the budget can finish that lesson. If it's an extra, it can be finished, its lesson is usable, and the budget can finish no other ranked lesson that's available. It's never from a file that the call has passed over, or from a lesson that lacks such an essential. src/promises.stet says this in terms of the library and what's saved.
 - The server says `DONE` only when the budget can finish no more lessons, apart from those that are unavailable. That a file is passed over just when it can't be read, and just for that call, is only tested.
 - The budget is what the bundles have for now or later, less the reserve and the cost of waiting. That cost is only tested, and so are which bundles count for later and when the server says `WAIT`.
-- Given the lessons in order, the selected ones fit together, and one is passed over only if it doesn't fit after those ahead of it. That order is only tested.
+- Given the lessons in order, the selected ones fit together, and one is deferred only if it doesn't fit after those ahead of it. That order is only tested.
 
 **Reporting**
 - A piece leaves enough valid data for the longest report that the school's rankings and bundles could make, and a report can always be paid for if that much is left. It also leaves a fixed amount to confirm the piece and call again. That this amount is enough is only tested.
@@ -89,6 +89,6 @@ The proofs trust Stet's store and listener, and say nothing of a request that pa
 - A call's requests are carried out for the school whose token it gave, and change no other school's bundles, rankings or progress. That no reply depends on another school is only tested, and so is which school pays for what got no reply.
 
 ## What's tested, or checked as it runs
-The rest is only tested too: tokens and their limit, parsing, the library, resuming, calls at the same time, and crashes. src/model.tests plays generated days, with lost pieces, broken files, night bundles and new rankings, against a separate model that predicts each piece, each bundle's balance and the report. Another test checks that a carrier with books of its own can charge each reply. Late replies, stalled calls and holds are tested on a simulated link and clock. test/run.stet runs the built server for the largest school, and floods it.
+The rest is only tested too: tokens and their limit, parsing, the library, resuming, calls at the same time, and crashes. src/model.tests plays generated days, with lost pieces, broken files, night bundles and new rankings, against a separate model that predicts each piece, each bundle's balance and the report. Another test checks that a carrier with books of its own can charge each reply. Late replies, stalled calls and holds are tested on a simulated link and clock. test/run.stet runs the built server for the largest school, floods it, has it hold a call, and takes its library away.
 
 On every call, a piece is checked against its checksum as it's read, and a report is checked to be the size that was paid for.
