@@ -17,7 +17,7 @@ pub data Standing {
   need: Need,
   extras_held: FileCount,
   extra_count: FileCount,
-}
+} where extras_held + need.extras.size <= extra_count
 
 // `standings` has each lesson once, even if several grades want it. It leaves out any that has
 // been taken out of the library, and those that are `unavailable`, so they get none of the data.
