@@ -3,7 +3,7 @@
 A TCP server that chooses which lesson files a remote school should download within its prepaid data bundles. The head teacher tells it her bundles and ranks the lessons for each grade. It sends her laptop the lessons that it can finish, a piece at a time, and chooses again before each piece, as retries eat the allowance. She ends with a list of usable lessons and remaining data.
 
 ## Running it
-Each lesson is a folder, with its files in `essential/` and, if it has any extras, `extra/`. `TOKENS` has a `school:token` pair for each school, with commas between them. Make each token from 16 random bytes. The server refuses to start if one is over 100 bytes. Balances, rankings and progress are saved in `data`, or in the folder that `--data` names. After the first start, set `DATA_THERE=1`, or a server whose folder is missing would take each repeated bundle as full. Run it on Linux or macOS, where the system says whether a reply has arrived.
+Each lesson is a folder, with its files in `essential/` and, if it has any extras, `extra/`. `TOKENS` has a `school:token` pair for each school, with commas between them. Make each token from 16 random bytes. The server refuses to start if one is over 100 bytes. Balances, rankings, dates and progress are saved in `data`, or in the folder that `--data` names. After the first start, set `DATA_THERE=1`, or a server whose folder is missing would take each repeated bundle as full. Run it on Linux or macOS, where the system says whether a reply has arrived.
 
     stet build
     mkdir -p library/sums/essential library/sums/extra library/film/essential
@@ -46,6 +46,8 @@ A request is a line of words, and gets one reply. Once a call has signed in, it'
 | `BUNDLE name bytes expires 23:00-06:00 -05:00` | The same, for one that's valid only in those local hours, at that offset from UTC. | `OK` |
 | `LEFT name bytes` | Lowers a bundle to the carrier's figure. 0 cancels one that was a mistake. | `OK` |
 | `RANK grade lesson…` | Replaces a grade's ranking, best first. With no lessons, removes the grade. | `OK` |
+| `DUE time lesson…` | Says when 1 to 50 lessons are needed, in RFC 3339. They needn't be ranked. | `OK` |
+| `DUE none lesson…` | Clears their dates. | `OK` |
 | `HAVE id n` | The laptop has exactly the first n pieces of that file. | `OK` |
 | `NEXT`, `NEXT id n` | Asks for a piece. The second form does a `HAVE` first. | a piece or a report |
 | `REPORT` | Asks for the report. | a report |

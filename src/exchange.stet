@@ -1,6 +1,7 @@
 // Carries out one request, and pays for it and its reply. Nothing here waits.
 import ./bundles { Paid, Wallet }
 import ./library { File, Library, PassedOver }
+import ./names { Name }
 import ./pieces
 import ./plan
 import ./promises
@@ -222,6 +223,20 @@ fn apply(
       or (library.files.get(holding.file) is some(file) and holding.pieces > file.piece_count())
   }
 
+  // **Dates.** Only a DUE that's accepted changes any, and just those of the lessons that it names.
+  claim every lesson: Name {
+    state.due(school, lesson)
+      == if result is none and request is :due(date, lessons) and lessons.has(lesson) {
+        date
+      } else {
+        (old state).due(school, lesson)
+      }
+  }
+
+  claim if request is :due(_, lessons) {
+    (result is none) == every lesson in lessons { library.lessons.has(lesson) }
+  }
+
   claim if is_inert(request) { identical(state, old state) }
   claim if request is not :bundle(_) {
     state.wallet(school).available(now) <= (old state).wallet(school).available(now)
@@ -232,8 +247,12 @@ fn apply(
       :bundle(terms) => state.edit_wallet(school, wallet => wallet.add(terms, now))
       :left(name, bytes) => state.edit_wallet(school, wallet => wallet.lower(name, bytes))
       :rank(grade, lessons) => {
-        if not lessons.all(lesson => library.lessons.has(lesson)) { fail Rejection.missing }
+        check_known(library, lessons)
         state.rank(school, grade, lessons)
+      }
+      :due(date, lessons) => {
+        check_known(library, lessons)
+        state.set_dates(school, lessons, date)
       }
       :have(holding) | :next(some(holding)) => confirm(edit state, library, school, holding)
       :next(none) | :report | :acknowledge => {}
@@ -244,6 +263,10 @@ fn apply(
   } catch reason {
     reason
   }
+}
+
+fn check_known(library: Library, lessons: [Name]) {
+  if not lessons.all(lesson => library.lessons.has(lesson)) { fail Rejection.missing }
 }
 
 fn confirm(edit state: State, library: Library, school: Str, holding: Holding) {

@@ -214,6 +214,32 @@ test "she isn't told to wait for a file that has gone, in place of a lesson that
   expect desk.download() == "sums-e0 DONE"
 }
 
+// ## Dates
+
+test "a date is one school's, and lasts until it's replaced or cleared" {
+  var desk = Desk {}
+  for name in ["sums", "maps"] { desk.publish(name, [100]) }
+  desk.tell(["BUNDLE week 45000 {next_week}", "DUE 1970-01-01T13:00:00Z sums maps"])
+  desk.tell(["RANK a sums", "RANK a", "DUE 1969-12-31T23:00:00Z maps"])
+  expect desk.state.date_of("pampa", "sums") == Moment.epoch() + 13h
+  expect desk.state.date_of("pampa", "maps") == Moment.epoch() - 1h
+  expect desk.state.date_of("lago", "sums") is none
+
+  desk.tell(["DUE none sums", "DUE none sums"])
+  expect desk.state.date_of("pampa", "sums") is none
+  expect desk.state.date_of("pampa", "maps") is not none
+}
+
+test "up to 50 of the library's lessons can be given a date, and a refusal changes none" {
+  var desk = Desk {}
+  for i in 0..=50 { desk.publish("l{i}", [100]) }
+  fifty = List.filled_by(50, i => "l{i}").join(" ")
+  desk.tell(["BUNDLE week 45000 {next_week}", "DUE 1970-01-01T13:00:00Z {fifty}"])
+  (lessons, reason) = each(("{fifty} l50", "bad"), ("l0 l0", "bad"), ("l0 moon", "missing"))
+  expect desk.ask("DUE {each("none", next_week)} {lessons}") == "ERR {reason}\n"
+  expect desk.state.date_of("pampa", "l0") == Moment.epoch() + 13h
+}
+
 // ## Generated libraries and calls
 
 test "with no losses, all that's started is finished, extras come last, and she gets her report" (

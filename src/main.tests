@@ -658,12 +658,13 @@ const requests_and_replies: List<(Str, Str)> = [
   ("LEFT month 400000", "OK\n"),
   ("RANK g big", "OK\n"),
   ("RANK g moon", "ERR missing\n"),
+  ("DUE 2040-01-02T13:00:00Z big", "OK\n"),
   ("EAT", "ERR command\n"),
   ("NEXT", "PIECE "),
   ("REPORT", "REPORT\n"),
 ]
 
-data CloseCall { request: Int where 0 <= it < 7, seconds_early: Int where 1 <= it <= 59 }
+data CloseCall { request: Int where 0 <= it < 8, seconds_early: Int where 1 <= it <= 59 }
 
 test "any request in the minute before any change is answered once that's over" (late: CloseCall) {
   (bundle, change) =

@@ -14,6 +14,7 @@ pub type Request =
   | bundle(Terms)
   | left(name: Name, bytes: ByteCount)
   | rank(grade: Name, lessons: List<Name>)
+  | due(date: Moment?, lessons: List<Name>)
   | have(Holding)
   | next(confirmed: Holding?)
   | report
@@ -23,7 +24,7 @@ pub type Request =
 // A request that gets the same reply, and has no effect of its own.
 pub fn Request.reply_only(self) -> Request {
   match self {
-    :bundle(_) | :left(_, _) | :rank(_, _) | :have(_) | :acknowledge => :acknowledge
+    :bundle(_) | :left(_, _) | :rank(_, _) | :due(_, _) | :have(_) | :acknowledge => :acknowledge
     :next(_) => :next(none)
     :report => :report
     :invalid(reason) => :invalid(reason)
@@ -47,12 +48,14 @@ fn parse_command(line: [u8]) -> Request {
       :bundle(parse_terms(name, size, expires, daily))
     }
     ["LEFT", name, bytes] => :left(parse_name(name), parse_bytes(bytes))
-    ["RANK", grade, ..] => :rank(parse_name(grade), parse_ranking(words[2..]))
+    ["RANK", grade, ..] => :rank(parse_name(grade), parse_lessons(words[2..]))
+    ["DUE", "none", _, ..] => :due(none, parse_lessons(words[2..]))
+    ["DUE", date, _, ..] => :due(parse_time(date), parse_lessons(words[2..]))
     ["HAVE", file, pieces] => :have(parse_holding(file, pieces))
     ["NEXT"] => :next(none)
     ["NEXT", file, pieces] => :next(parse_holding(file, pieces))
     ["REPORT"] => :report
-    ["BUNDLE" | "LEFT" | "RANK" | "HAVE" | "NEXT" | "REPORT", ..] => fail Rejection.bad
+    ["BUNDLE" | "LEFT" | "RANK" | "DUE" | "HAVE" | "NEXT" | "REPORT", ..] => fail Rejection.bad
     else => fail Rejection.command
   }
 }
@@ -61,12 +64,12 @@ fn parse_terms(name: Str, size: Str, expires: Str, daily: Hours?) -> Terms {
   Terms {
     name: parse_name(name),
     size: parse_bytes(size),
-    expires: time.parse(expires) else fail Rejection.bad,
+    expires: parse_time(expires),
     hours: daily,
   }
 }
 
-fn parse_ranking(words: [Str]) -> List<Name> {
+fn parse_lessons(words: [Str]) -> List<Name> {
   if words.size > max_lessons_per_grade { fail Rejection.bad }
   lessons = words.map(word => parse_name(word))
   if Set.of(lessons).size < lessons.size { fail Rejection.bad }
@@ -76,6 +79,8 @@ fn parse_ranking(words: [Str]) -> List<Name> {
 fn parse_holding(file: Str, pieces: Str) -> Holding {
   Holding { file, pieces: Size.of(parse_number(pieces)) else fail Rejection.bad }
 }
+
+fn parse_time(word: Str) -> Moment { time.parse(word) else fail Rejection.bad }
 
 fn parse_name(word: Str) -> Name { Name.of(word) else fail Rejection.bad }
 
@@ -93,3 +98,8 @@ expect parse(each("BUNDLE", "BUNDLE week 500 2027-01-10")) == :invalid(:bad)
 expect parse(each("", "bundle", "GET / HTTP/1.1")) == :invalid(:command)
 expect parse("RANK 3 sums maps") == :rank("3", ["sums", "maps"])
 expect parse(each("RANK", "RANK 3 sums sums", "RANK 3 ../sums")) == :invalid(:bad)
+expect parse("DUE 1970-01-01T08:00:00-05:00 sums") == :due(Moment.epoch() + 13h, ["sums"])
+expect parse("DUE none sums maps") == :due(none, ["sums", "maps"])
+
+expect parse(each("DUE", "DUE sums", "DUE 2040-01-02T13:00:00Z", "DUE none ../sums"))
+  == :invalid(:bad)

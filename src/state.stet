@@ -11,6 +11,9 @@ pub const max_grades = 20
 // A grade's coming lessons, with the most wanted first.
 pub data Ranking { lessons: List<Name> }
 
+// When a school needs a lesson.
+pub data Due { date: Moment }
+
 // How far a school has got with one file. Pieces arrive in order.
 pub data Progress {
   held: Size = 0,        // the number of pieces that the laptop says it has
@@ -22,6 +25,7 @@ pub type State {
   wallets: store.Table<Text, Wallet> = store.Table(),
   rankings: store.Table<(Text, Text), Ranking> = store.Table(),   // by school and grade
   progress: store.Table<(Text, Text), Progress> = store.Table(),  // by school and file id
+  dates: store.Table<(Text, Text), Due> = store.Table(),          // by school and lesson
 }
 
 pub State is store.Tables
@@ -48,13 +52,15 @@ pub inline fn State.edit_wallet<T, E>(
   outcome
 }
 
-// Whether every school but this one has the bundles, rankings and progress that it had `before`.
+// Whether every school but this one has the bundles, rankings, progress and dates that it had
+// `before`.
 pub spec fn State.differs_only_for(self, before: State, school: Str) -> Bool {
   every other: Text {
     other == school
       or (identical(@wallets.row(other), before.wallets.row(other)) and every name: Text {
         @rankings.row((other, name)) == before.rankings.row((other, name))
           and @progress.row((other, name)) == before.progress.row((other, name))
+          and @dates.row((other, name)) == before.dates.row((other, name))
       })
   }
 }
@@ -79,6 +85,26 @@ pub fn State.rank(edit self, school: Str, grade: Name, lessons: [Name]) {
 
 pub spec fn State.has_ranked(self, school: Str, grade: Str, lesson: Name) -> Bool {
   @rankings.row((school, grade)) is some(ranking) and ranking.lessons.has(lesson)
+}
+
+pub spec fn State.due(self, school: Str, lesson: Str) -> Moment? {
+  @dates.row((school, lesson))?.date
+}
+
+pub fn State.date_of(self, school: Str, lesson: Str) -> Moment? {
+  claim result == @due(school, lesson)
+
+  @dates.get((school, lesson))?.date
+}
+
+// With no date, it clears theirs.
+pub fn State.set_dates(edit self, school: Str, lessons: [Name], date: Moment?) {
+  for lesson in lessons {
+    match date {
+      some(moment) => @dates.put((school, lesson), Due { date: moment })
+      none => @dates.remove((school, lesson))
+    }
+  }
 }
 
 // How many pieces of that file the school's laptop has confirmed.

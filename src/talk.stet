@@ -16,7 +16,8 @@ import ./wire
 
 const max_line_size = 4_096
 
-// Requests that are sent ahead are read up to this size, which holds the largest school's order.
+// Requests that are sent ahead are read up to this size, which holds the largest school's bundles
+// and rankings.
 const max_read_ahead = 96 << 10
 
 // A reply that has less time than this left, as after a slow save, isn't sent.
