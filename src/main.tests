@@ -587,8 +587,14 @@ fn moment(clock: Str) -> Moment { time.parse("2040-01-01T{clock}Z") else panic("
 
 fn set_clock(clock: Str) { move_clock(moment(clock) - Moment.from_ms(checkpoint().at)) }
 
-// Begins with a call at 01:00 that buys a month, ranks the lessons, and then sends `setup`.
-fn with_order(setup: [Str], month: Size = 500_000, lessons: Str = "sums", scenario: fn()) {
+// Begins with a call at `clock` that buys a month, ranks the lessons, and then sends `setup`.
+fn with_order(
+  setup: [Str],
+  month: Size = 500_000,
+  lessons: Str = "sums",
+  scenario: fn(),
+  clock: Str = "01:00:00",
+) {
   scenarios.run(
     main,
     settings: server_settings,
@@ -599,7 +605,7 @@ fn with_order(setup: [Str], month: Size = 500_000, lessons: Str = "sums", scenar
       ("library/sums/extra/y", contents(1_000)),
     ],
     () => {
-      set_clock("01:00:00")
+      set_clock(clock)
       call("setup")
       expect send("setup", "BUNDLE month {month} 2040-01-31T00:00:00Z") == "OK"
       expect send("setup", "RANK g {lessons}") == "OK"
@@ -969,6 +975,45 @@ test "a file that goes during a hold is passed over when the reply is chosen" {
     ask_at("11:59:20", "NEXT")
     remove_file(big_file)
     expect piece_in(reply_at("12:00:00")).path == "sums/essential/s"
+  })
+}
+
+// ## Dates
+
+const by_day = "2040-01-01T17:00:00Z"
+
+fn with_dates(setup: [Str], month: Size = 500_000, scenario: fn()) {
+  with_order(setup, month, "big sums", scenario, clock: "16:00:00")
+}
+
+// Downloads on a new call at that time. Returns the file of each piece, and the report without its
+// padding or the bundles' terms.
+fn download_at(when: Str) -> Text {
+  move_clock((time.parse(when) else panic("not a time")) - Moment.from_ms(checkpoint().at))
+  call("laptop")
+  (files, report) = download()
+  close("laptop")
+  wait(1s)
+  var summary = files.words().map(name => copy name)
+  for line in report.lines() {
+    match line.words().list()[..] {
+      ["DONE" | "WAIT"] => summary.push("{line}:")
+      ["LESSON", ..] => summary.push("{line.trim_prefix("LESSON g ")},")
+      ["BUNDLE", name, left, ..] => summary.push("{name}={left}")
+      else => {}
+    }
+  }
+
+  summary.join(" ")
+}
+
+test "the earliest date is sent first, but a date doesn't change what's selected" {
+  (month, expected) = each(
+    (500_000, "s b b b x y DONE: big usable extras 0/0, sums usable extras 2/2, month=436795"),
+    (55_000, "b b b DONE: big usable extras 0/0, sums deferred needs 11556, month=6053"),
+  )
+  with_dates(["DUE 2040-01-03T00:00:00Z big", "DUE 2039-12-31T00:00:00Z sums"], month, () => {
+    expect download_at(by_day) == expected
   })
 }
 

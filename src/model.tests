@@ -49,6 +49,7 @@ type Model {
   sold: List<Sold> = [],
   items: List<Item> = [],
   rankings: Map<Text, List<Text>> = Map(),
+  dates: Map<Text, Int> = Map(),
 }
 
 fn Model.item(self, id: Str) -> edit Item {
@@ -125,7 +126,8 @@ fn Model.selected(self) -> List<Text> {
 fn Model.next(edit self) -> Text {
   selected = @selected()
   unfinished = selected.filter(lesson => @needs(lesson) > 0)
-  in_turn = unfinished.filter(lesson => @needs(lesson) <= @spare_now()) + unfinished
+  by_date = unfinished.sorted_by(lesson => @dates.get(lesson) else Int.max_value())
+  in_turn = by_date.filter(lesson => @needs(lesson) <= @spare_now()) + by_date
   essentials = in_turn.flat_map(lesson => @missing(lesson, false))
   extras = selected
     .flat_map(lesson => @missing(lesson, true))
@@ -254,6 +256,20 @@ fn Trial.rank(edit self, grade: Str, lessons: [Text]) {
   _ = @send("RANK {grade} {lessons.join(" ")}")
 }
 
+fn Trial.set_date(edit self, numbers: [LessonNumber], date: Int?) {
+  lessons = Set.of(numbers).map(i => "l{i}")
+  if lessons.is_empty() { return }
+  for lesson in lessons {
+    match date {
+      some(second) => @model.dates[lesson] = second
+      none => _ = @model.dates.swap_remove(lesson)
+    }
+  }
+
+  word = date.map(second => time.format(Moment.from_seconds(second))) else "none"
+  _ = @send("DUE {word} {lessons.join(" ")}")
+}
+
 // Confirms the last piece that arrived, and asks for the next.
 fn Trial.fetch(edit self, is_lost: Bool) {
   var request = "NEXT"
@@ -281,6 +297,13 @@ type LessonNumber = Int where 0 <= it < 4
 type FileNumber = Int where 0 <= it < 12
 type Seconds = Int where 0 <= it <= 90
 
+// A date on the hour, or a second before it, counted from the hour in which it's given.
+data Date { hours_ahead: Int where -2 <= it <= 32, is_early: Bool }
+
+fn Date.second(self, now: Int) -> Int {
+  (now / 3_600 + @hours_ahead) * 3_600 - if @is_early { 1 } else { 0 }
+}
+
 type Step =
   | buy(size: Allowance, lasts: Hours, is_nightly: Bool)
   | repeat_purchase
@@ -288,6 +311,7 @@ type Step =
   | receive(pieces: Count)
   | lose(pieces: Count)
   | rank(is_for_seniors: Bool, lessons: List<LessonNumber>)
+  | set_date(lessons: List<LessonNumber>, date: Date?)
   | delete_file(lesson: LessonNumber)
   | break_or_restore(file: FileNumber)
   | call_again
@@ -314,6 +338,7 @@ fn Trial.take_step(edit self, number: Int, step: Step) {
     :rank(is_for_seniors, lessons) => {
       @rank(if is_for_seniors { "seniors" } else { "juniors" }, Set.of(lessons).map(i => "l{i}"))
     }
+    :set_date(lessons, date) => @set_date(lessons, date.map(it => it.second(second)))
     :delete_file(lesson) => {
       @model.item("l{lesson}-e0").held = 0
       _ = @send("HAVE l{lesson}-e0 0")
@@ -343,10 +368,15 @@ test "after every request, the server agrees with the model" (
   samples: [Sample; 4],
   day: (Allowance, Hours),
   night: (Allowance, Hours),
+  dates: [Date?; 4],
   steps: Steps,
 ) {
   var trial = Trial {}
   trial.publish(samples)
+  if each(false, true) {
+    for lesson, date in dates { trial.set_date([lesson], date.map(it => it.second(0))) }
+  }
+
   trial.buy("day", day.0, day.1, false)
   trial.buy("night", night.0, night.1, true)
   for number, step in steps { trial.take_step(number, step) }

@@ -6,8 +6,9 @@ pub type Cost = Int where 1 <= it <= 1 << 48
 // A file that the laptop doesn't have all of, and what the rest costs if no piece is lost.
 pub data Gap { file: Text, cost: Cost }
 
-// What one lesson lacks. The functions here take lessons in order, with the most wanted first.
-pub data Need { essentials: List<Gap>, extras: List<Gap> }
+// What one lesson lacks, and when it's needed. The functions here take lessons in order, with the
+// most wanted first.
+pub data Need { essentials: List<Gap>, extras: List<Gap>, due: Moment? = none }
 
 pub type Choice = essential(lesson: Size, gap: Gap) | extra(lesson: Size, gap: Gap)
 
@@ -122,17 +123,23 @@ pub fn choose(needs: [Need], budget: Size, available: Size) -> Choice? {
   none
 }
 
-// A selected lesson that can be finished now goes before one that has to wait for the night.
 fn choose_lesson(needs: [Need], budget: Size, available: Size) -> Size? {
   selected = select(needs, budget)
   var first: Size? = none
   for at, need in needs {
     if not selected[at] or need.is_usable() { continue }
-    if need.cost() <= available { return at }
-    if first is none { first = at }
+    if first is some(leader) and not need.goes_before(needs[leader], available) { continue }
+    first = at
   }
 
   first
+}
+
+// A lesson that can be finished now goes before one that can't, and then the earlier date does.
+fn Need.goes_before(self, other: Need, available: Size) -> Bool {
+  can_finish = @cost() <= available
+  if can_finish != (other.cost() <= available) { return can_finish }
+  @due is some(date) and (other.due.map(later => date < later) else true)
 }
 
 proof fn all_unfinished_are_too_dear(needs: [Need], selected: [Bool], budget: Int, count: Int) {

@@ -34,4 +34,19 @@ test "by day, a lesson that can be finished now goes first, and no data goes on 
   expect choose(needs, 89, 10) is some(:essential(1, _))
 }
 
+fn at(hour: Int) -> Moment { Moment.epoch() + 1h * hour }
+
+fn Need.by(self, hour: Int) -> Need { Need { ..self, due: at(hour) } }
+
+test "the earliest date goes first, among the lessons that can be finished now and then the rest" {
+  needs = [need([10]), need([20]).by(9), need([20]).by(9), need([30]).by(8), need([30]).by(8)]
+  expect choose(needs, 110, 30) is some(:essential(3, _))
+  expect choose(needs, 110, 29) is some(:essential(1, _))
+  expect choose(needs, 110, 19) is some(:essential(0, _))
+  expect choose(needs, 110, 9) is some(:essential(3, _))
+
+  // A date doesn't get a lesson selected.
+  expect choose(needs, 79, 79) is some(:essential(1, _))
+}
+
 expect choose([], 100, 100) is none

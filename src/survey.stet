@@ -58,7 +58,7 @@ spec fn are_gaps_of(found: [Gap], files: [Frozen<File>], state: State, school: S
 }
 
 // Whether it has just the library's lessons that are ranked and available, with what each one
-// lacks.
+// lacks and the school's date for it.
 pub spec fn Survey.describes(
   self,
   state: State,
@@ -68,6 +68,7 @@ pub spec fn Survey.describes(
 ) -> Bool {
   (every standing in @standings {
     promises.is_ranked(state, school, standing.name)
+      and standing.need.due == state.due(school, standing.name)
       and library.lessons.get(standing.name) is some(lesson)
       and is_need_of(standing.need, lesson, passed_over, state, school)
   })
@@ -93,6 +94,7 @@ pub fn of(state: State, library: Library, passed_over: PassedOver, school: Str) 
   for name, place in places {
     invariant every standing in standings {
       promises.is_ranked(state, school, standing.name)
+        and standing.need.due == state.due(school, standing.name)
         and library.lessons.get(standing.name) is some(lesson)
         and is_need_of(standing.need, lesson, passed_over, state, school)
     }
@@ -122,6 +124,7 @@ pub fn of(state: State, library: Library, passed_over: PassedOver, school: Str) 
     need = Need {
       essentials: gaps(state, school, lesson.essentials),
       extras: gaps(state, school, lesson.extras.filter(file => not passed_over.has(file.id))),
+      due: state.date_of(school, name),
     }
 
     standings.push(Standing { name, place, need, extras_held, extra_count: lesson.extras.size })
