@@ -143,10 +143,34 @@ pub fn Wallet.outlook(self, now: Moment) -> Size {
 
 // When the next bundle that has data will become valid, or none if there's none to wait for.
 pub fn Wallet.next_opening(self, now: Moment) -> Moment? {
-  @bundles
-    .filter(it => it.left > 0 and it.terms.has_time_left(now) and not it.terms.is_valid(now))
-    .filter_map(it => it.terms.hours?.next_opening(now))
-    .min()
+  @bundles.filter_map(bundle => bundle.opening(now)).min()
+}
+
+// When it will become valid, if it has data and is listed as `later`.
+fn Bundle.opening(self, now: Moment) -> Moment? {
+  if @left == 0 or not @terms.has_time_left(now) or @terms.is_valid(now) { return none }
+  @terms.hours?.next_opening(now)
+}
+
+// The bundles worth waiting for that open next, and what they have left.
+pub data Night { opens: Moment, left: Size }
+
+pub fn Wallet.night(self, now: Moment) -> Night? {
+  // **The night** is still to come, and its data will be there when it opens.
+  claim if result is some(night) { now < night.opens and night.left <= @available(night.opens) }
+
+  awaited = @bundles.filter(bundle => @is_worth_waiting_for(bundle, now))
+  opens = try awaited.filter_map(bundle => bundle.opening(now)).min()
+  Night { opens, left: awaited.sum(it => if it.opening(now) == opens { it.left } else { 0 }) }
+}
+
+// Waiting only saves data that would outlast the bundle that's waited for.
+fn Wallet.is_worth_waiting_for(self, later: Bundle, now: Moment) -> Bool {
+  later.opening(now) is not none and @bundles.all(valid => {
+    later.terms.expires < valid.terms.expires
+      or (later.terms.expires == valid.terms.expires and valid.terms.hours is none)
+      or valid.available(now, :outgoing) == 0
+  })
 }
 
 // How much can be spent now, but not at that later time.

@@ -84,3 +84,39 @@ test "the carrier's figure can lower a bundle, but not raise it" {
   wallet.lower("day", 8)
   expect wallet.summary() == "day=6"
 }
+
+fn terms_within(opens: Int, closes: Int, name: Name, size: ByteCount, expiry_hour: Int) -> Terms {
+  Terms {
+    ..terms(name, size, expiry_hour),
+    hours: Hours { opens: opens * 60, closes: closes * 60 },
+  }
+}
+
+test "a bundle is worth waiting for if no valid one with data would be spent before it" {
+  (valid, is_worth_it) = each(
+    (terms("later", 5, 169), true),
+    (terms("together", 5, 168), true),
+    (terms("sooner", 5, 167), false),
+    (terms("empty", 0, 167), true),
+    (terms("expired", 5, 11), true),
+    (terms_within(6, 23, "later", 5, 169), true),
+    (terms_within(6, 23, "together", 5, 168), false),
+  )
+  wallet = wallet_of([terms("month", 30, 720), night_terms("night", 10, 168), valid])
+  expect wallet.night(at(12)) == if is_worth_it { Night { opens: at(23), left: 10 } } else { none }
+}
+
+test "the night is all the bundles worth waiting for that open next" {
+  wallet = wallet_of([
+    terms("month", 30, 720),
+    terms_within(20, 6, "empty", 0, 168),
+    terms_within(21, 6, "lasting", 1, 721),
+    terms_within(22, 6, "expiring", 2, 22),
+    terms_within(23, 6, "night", 4, 168),
+    terms_within(23, 2, "short", 8, 48),
+    terms_within(1, 6, "small-hours", 16, 47),
+  ])
+  expect wallet.night(at(12)) == Night { opens: at(23), left: 12 }
+  expect wallet.night(at(23)) == Night { opens: at(25), left: 16 }
+  expect wallet.night(at(25)) is none
+}
