@@ -35,6 +35,7 @@ None.
 - A bundle is worth waiting for if it has data, is `later`, and expires before every `now` bundle with data, or together with one that has no hours. The *night* is those that open next. Its *room* is what they have left, less twice the reserve. An opening is *in time* for a lesson if it's at least an hour before its date, and never if it has none.
 - A selected, unfinished lesson with a date is *too late* if the data that's valid now, less the reserve, can't finish it, and no `later` bundle with data opens in time. It still comes when it can.
 - In the lessons' order, a selected, unfinished one *waits* if it's too late or the night is in time for it, and all that it needs fits in the room left by those that wait ahead of it.
+- A report says `too-late` and `awaiting` as things stand once it's paid for. Waiting doesn't book the night, so a better-ranked lesson that fits by then still comes first in the selection.
 - Of the selected lessons that don't wait, those that can be finished with the data that's valid now are sent first. Within each group the earliest date goes first, and no date last. Ties keep the lessons' order.
 - Extras go only to usable lessons, in the lessons' order and then by name, and only if the whole file fits in the budget left by the extras that wait ahead of it. One waits if the night is in time for its lesson, and it fits in the room that those have left. They may use data that's too little for any deferred lesson.
 - The report lists only lessons that are ranked now, and bundles that are valid or will be, even empty ones. An empty bundle also keeps its name, and its place among the 100, until it expires.

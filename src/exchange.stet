@@ -168,11 +168,13 @@ fn answer_next(
 
   lessons = survey.of(state, library, passed_over, school)
   budget = report.budget(lessons, state.wallet(school), now)
-  proof survey.choice_is_worth_sending(
-    lessons, state, library, passed_over, school, budget.in_all, budget.now,
-  )
-  choice = plan.choose(lessons.needs(), budget.in_all, budget.now)
-    else return answer_report(edit state, school, "DONE", lessons, now)
+  proof survey.choice_is_worth_sending(lessons, state, library, passed_over, school, budget)
+  planned = plan.choose(lessons.needs(), budget)
+  choice = planned.next else {
+    heading = if planned.waiting.is_empty() { "DONE" } else { "WAIT" }
+    return answer_report(edit state, school, heading, lessons, now)
+  }
+
   file = library.files.get(choice.file()) else panic("a survey names only the library's files")
   index = state.progress_of(school, file.id).held
 

@@ -587,7 +587,8 @@ fn moment(clock: Str) -> Moment { time.parse("2040-01-01T{clock}Z") else panic("
 
 fn set_clock(clock: Str) { move_clock(moment(clock) - Moment.from_ms(checkpoint().at)) }
 
-// Begins with a call at `clock` that buys a month, ranks the lessons, and then sends `setup`.
+// Begins with a call at `clock` that buys a month, ranks the lessons, and then sends `setup`. A
+// line that should be refused ends with " -> " and its reply.
 fn with_order(
   setup: [Str],
   month: Size = 500_000,
@@ -610,7 +611,9 @@ fn with_order(
       expect send("setup", "BUNDLE month {month} 2040-01-31T00:00:00Z") == "OK"
       expect send("setup", "RANK g {lessons}") == "OK"
       for line in setup {
-        expect send("setup", line) == if line == "LEFT month 0" { "" } else { "OK" }
+        (request, refusal) = line.cut_text(" -> ")
+        expect send("setup", request)
+          == (refusal else if line == "LEFT month 0" { "" } else { "OK" })
       }
 
       close("setup")
@@ -981,6 +984,10 @@ test "a file that goes during a hold is passed over when the reply is chosen" {
 // ## Dates
 
 const by_day = "2040-01-01T17:00:00Z"
+const by_night = "2040-01-02T04:00:00Z"
+const morning = "DUE 2040-01-02T13:00:00Z big sums"
+const both_awaiting = "WAIT: big awaiting needs 45817, sums awaiting needs 11556,"
+const both_usable = "DONE: big usable extras 0/0, sums usable extras 2/2,"
 
 fn with_dates(setup: [Str], month: Size = 500_000, scenario: fn()) {
   with_order(setup, month, "big sums", scenario, clock: "16:00:00")
@@ -1009,11 +1016,80 @@ fn download_at(when: Str) -> Text {
 
 test "the earliest date is sent first, but a date doesn't change what's selected" {
   (month, expected) = each(
-    (500_000, "s b b b x y DONE: big usable extras 0/0, sums usable extras 2/2, month=436795"),
+    (500_000, "s b b b x y {both_usable} month=436795"),
     (55_000, "b b b DONE: big usable extras 0/0, sums deferred needs 11556, month=6053"),
   )
   with_dates(["DUE 2040-01-03T00:00:00Z big", "DUE 2039-12-31T00:00:00Z sums"], month, () => {
     expect download_at(by_day) == expected
+  })
+}
+
+test "tomorrow's lessons wait for the night, through a restart, and come by day if she misses it" {
+  with_dates([night_bundle, morning], scenario: () => {
+    expect download_at(by_day) == "{both_awaiting} night=500000 month=496669"
+    power_loss()
+    start([])
+    (when, left) = each(
+      (by_night, "night=438771 month=496669"),
+      ("2040-01-02T12:00:00Z", "night=500000 month=435438"),
+    )
+    expect download_at(when) == "b b b s x y {both_usable} {left}"
+  })
+}
+
+test "the night is in time if it opens a whole hour before the date" {
+  dates = ["DUE 2040-01-02T05:00:00Z big", "DUE 2040-01-02T04:59:59Z sums"]
+  with_dates([night_bundle, dates[0], dates[1]], scenario: () => {
+    expect download_at(by_day)
+      == "s WAIT: big awaiting needs 45817, sums usable extras 0/2, night=500000 month=484831"
+  })
+}
+
+test "a lesson that's too large for the night is sent by day until the rest fits" {
+  with_dates([night_bundle.replace("500000", "40000"), "RANK g big", morning], scenario: () => {
+    expect download_at(by_day) == "b WAIT: big awaiting needs 27158, night=40000 month=477777"
+    expect download_at(by_night) == "b b DONE: big usable extras 0/0, night=11690 month=477777"
+  })
+}
+
+test "a night isn't waited for if it outlasts the month" {
+  (expires, expected) = each(
+    ("31T00:00:00", "{both_awaiting} night=500000 month=496669"),
+    ("31T00:00:01", "b b b s x y {both_usable} month=436697 night=500000"),
+  )
+  with_dates([night_bundle.replace("04T00:00:00", expires), morning], scenario: () => {
+    expect download_at(by_day) == expected
+  })
+}
+
+test "a day bundle that expires before the night is used up before anything waits" {
+  with_dates([night_bundle, morning, "BUNDLE day 30000 2040-01-02T00:00:00Z"], scenario: () => {
+    lessons = "big awaiting needs 8499, sums awaiting needs 11556,"
+    expect download_at(by_day) == "b b WAIT: {lessons} day=0 night=500000 month=489029"
+  })
+}
+
+test "a lesson that's too late is listed so, and still comes at night" {
+  with_dates([night_bundle, "DUE 2040-01-01T20:00:00Z big"], 30_000, () => {
+    expect download_at(by_day)
+      == "s WAIT: big too-late needs 45817, sums usable extras 0/2, night=500000 month=15156"
+    expect download_at(by_night) == "b b b x y {both_usable} night=450297 month=15156"
+  })
+}
+
+test "a lesson whose date is cleared doesn't wait, and a refusal clears none" {
+  setup: List<Str> = [
+    night_bundle,
+    morning,
+    "DUE none sums",
+    "DUE none big moon -> ERR missing",
+    "DUE none -> ERR bad",
+    "DUE 2040-01-02 big -> ERR bad",
+    "DUE none big big -> ERR bad",
+  ]
+  with_dates(setup, scenario: () => {
+    expect download_at(by_day)
+      == "s WAIT: big awaiting needs 45817, sums usable extras 0/2, night=500000 month=483587"
   })
 }
 

@@ -122,18 +122,54 @@ fn Model.selected(self) -> List<Text> {
   selected
 }
 
+// Whether the night bundles, which all open together, next do so in time for the lesson.
+fn Model.is_in_time(self, lesson: Str) -> Bool {
+  @dates.get(lesson) is some(date) and next_time_of_day(4, @second + 1) + 3_600 <= date
+}
+
+fn Model.later(self) -> List<Sold> {
+  @sold.filter(it => it.left > 0 and it.has_a_future(@second) and not it.can_pay_for_reply(@second))
+}
+
+// What may wait for the night. It's below 0 if there's no night.
+fn Model.room(self) -> Int {
+  valid = @sold.filter(bundle => bundle.left > 0 and bundle.can_pay_for_reply(@second))
+  night = @later().filter(bundle => {
+    valid.all(it => bundle.expires < it.expires + if it.is_nightly { 0 } else { 1 })
+  })
+
+  night.sum(bundle => bundle.left) + 2 * @spare(_ => false)
+}
+
+fn Model.is_too_late(self, lesson: Str) -> Bool {
+  @dates.has(lesson)
+    and @needs(lesson) > @spare_now()
+    and (@later().is_empty() or not @is_in_time(lesson))
+}
+
+fn Model.waiting(self) -> List<Text> {
+  var waiting = List<Text>()
+  for lesson in @selected().filter(lesson => @needs(lesson) > 0) {
+    fits = waiting.sum(ahead => @needs(ahead)) + @needs(lesson) <= @room()
+    if fits and (@is_too_late(lesson) or @is_in_time(lesson)) { waiting.push(lesson) }
+  }
+
+  waiting
+}
+
 // How the reply to NEXT has to begin. It passes over each broken file that it comes to.
 fn Model.next(edit self) -> Text {
   selected = @selected()
-  unfinished = selected.filter(lesson => @needs(lesson) > 0)
+  waiting = @waiting()
+  unfinished = selected.filter(lesson => @needs(lesson) > 0 and not waiting.has(lesson))
   by_date = unfinished.sorted_by(lesson => @dates.get(lesson) else Int.max_value())
   in_turn = by_date.filter(lesson => @needs(lesson) <= @spare_now()) + by_date
   essentials = in_turn.flat_map(lesson => @missing(lesson, false))
   extras = selected
     .flat_map(lesson => @missing(lesson, true))
     .filter(item => not item.is_passed_over and item.prices().sum() <= @budget())
-  queue = essentials + extras
-  item = queue.first() else return "DONE\n"
+  queue = if waiting.is_empty() { essentials + extras } else { essentials }
+  item = queue.first() else return if waiting.is_empty() { "DONE\n" } else { "WAIT\n" }
   if item.is_broken {
     @item(item.id).is_passed_over = true
     return @next()
@@ -150,8 +186,12 @@ fn Model.check_lessons(self, report: Str) {
         "usable extras {1 - @missing(lesson, true).size}/1"
       } else if @is_unavailable(lesson) {
         "unavailable"
+      } else if not @selected().has(lesson) {
+        "deferred needs {@needs(lesson)}"
+      } else if @is_too_late(lesson) {
+        "too-late needs {@needs(lesson)}"
       } else {
-        "{if @selected().has(lesson) { "selected" } else { "deferred" }} needs {@needs(lesson)}"
+        "{if @waiting().has(lesson) { "awaiting" } else { "selected" }} needs {@needs(lesson)}"
       }
 
       expected.push("LESSON {grade} {lesson} {status}")

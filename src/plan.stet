@@ -10,6 +10,18 @@ pub data Gap { file: Text, cost: Cost }
 // most wanted first.
 pub data Need { essentials: List<Gap>, extras: List<Gap>, due: Moment? = none }
 
+// What lessons may spend. `now` is the part of `in_all` that's valid at the moment.
+pub data Budget {
+  in_all: Size,
+  now: Size,
+  next_opening: Moment? = none,  // of any bundle that has data
+  night: Moment? = none,         // when the bundles that are worth waiting for next open
+  room: Size = 0,                // how much may wait for those
+}
+
+// What a download is given, between a bundle's opening and a lesson's date.
+const lead_time = 1h
+
 pub type Choice = essential(lesson: Size, gap: Gap) | extra(lesson: Size, gap: Gap)
 
 pub fn Choice.file(self) -> Text {
@@ -28,6 +40,15 @@ pub spec fn Need.exact_cost(self) -> Int {
   claim (result == 0) == @essentials.is_empty()
 
   @essentials.sum(gap => gap.cost)
+}
+
+fn Need.is_in_time(self, opening: Moment?) -> Bool {
+  @due is some(date) and opening is some(moment) and date - moment >= lead_time
+}
+
+// Whether it has a date, can't be finished now, and has no bundle that opens in time.
+pub fn Need.is_too_late(self, budget: Budget) -> Bool {
+  @due is not none and @cost() > budget.now and not @is_in_time(budget.next_opening)
 }
 
 // What the selected lessons among the first `count` cost together.
@@ -71,68 +92,135 @@ pub fn select(needs: [Need], budget: Size) -> List<Bool> {
   selected
 }
 
-// Returns the file to send a piece of, or none if nothing more can be finished. `budget` is all the
-// data that can still be used, and `available` is the part of it that's valid now.
-pub fn choose(needs: [Need], budget: Size, available: Size) -> Choice? {
-  spec selected = select(needs, budget)
+// Returns whether each lesson waits for the night.
+pub fn leave_for_night(needs: [Need], selected: [Bool], budget: Budget) -> List<Bool> {
+  require selected.size == needs.size
+  claim result.size == needs.size
 
-  // **Essentials first.** No extra is sent while a selected lesson lacks an essential file.
-  claim if result is some(:extra(_, _)) {
-    every i in 0..needs.size { not selected[i] or needs[i].essentials.is_empty() }
+  // **Room.** The night has room for all the lessons that wait.
+  claim committed(needs, result, needs.size) <= budget.room
+
+  // **Waiting.** One that may wait does, unless it doesn't fit after those that wait ahead of it.
+  claim every i in 0..needs.size {
+    result[i]
+      == (selected[i]
+        and may_wait(needs[i], budget)
+        and committed(needs, result, i) + needs[i].exact_cost() <= budget.room)
+  }
+
+  // The harm: a lesson that she could have now is kept for a night that comes too late.
+  claim every i, need in needs {
+    if result[i] and need.exact_cost() <= budget.now {
+      budget.night is some(opening) and need.due is some(date) and date - opening >= 1h
+    }
+  }
+
+  var waits = List.filled(needs.size, false), room = budget.room
+  for at, need in needs {
+    invariant room == budget.room - committed(needs, waits, at)
+    invariant every i in 0..at {
+      waits[i]
+        == (selected[i]
+          and may_wait(needs[i], budget)
+          and committed(needs, waits, i) + needs[i].exact_cost() <= budget.room)
+    }
+
+    cost = need.cost()
+    waits[at] = selected[at]
+      and 0 < cost <= room
+      and (need.is_too_late(budget) or need.is_in_time(budget.night))
+    if waits[at] { room -= cost }
+  }
+
+  waits
+}
+
+// Whether the lesson is unfinished, and either the night is in time for it or it's too late.
+spec fn may_wait(need: Need, budget: Budget) -> Bool {
+  not need.essentials.is_empty()
+    and need.due is some(date)
+    and ((budget.night is some(night) and date - night >= 1h)
+      or (need.exact_cost() > budget.now
+        and if budget.next_opening is some(opening) { date - opening < 1h }))
+}
+
+// `next` is the file to send a piece of, and `waiting` has the next file of everything that waits
+// for the night, in order. With neither, nothing more can be finished.
+pub data Plan { next: Choice?, waiting: List<Choice> }
+
+pub fn choose(needs: [Need], budget: Budget) -> Plan {
+  spec is_selected = select(needs, budget.in_all)
+  spec is_waiting = leave_for_night(needs, is_selected, budget)
+
+  // **Essentials first.** No extra is sent while a selected lesson lacks an essential file, even if
+  // that lesson waits.
+  claim if result.next is some(:extra(_, _)) {
+    every i in 0..needs.size { not is_selected[i] or needs[i].essentials.is_empty() }
   }
 
   // The harm, whatever is selected: an extra takes data that could have made a lesson usable.
-  claim if result is some(:extra(_, _)) {
-    every need in needs { need.essentials.is_empty() or need.exact_cost() > budget }
+  claim if result.next is some(:extra(_, _)) {
+    every need in needs {
+      need.essentials.is_empty() or need.exact_cost() > budget.in_all
+    }
   }
 
-  // Data goes only to a selected lesson, or to an extra that fits and has a usable lesson.
-  claim if result is some(:essential(i, gap)) {
-    i < needs.size and selected[i] and needs[i].essentials.has(gap)
+  // Data goes only to a selected lesson that doesn't wait, or to an extra that fits and has a
+  // usable lesson.
+  claim if result.next is some(:essential(i, gap)) {
+    i < needs.size and is_selected[i] and not is_waiting[i] and needs[i].essentials.has(gap)
   }
 
-  claim if result is some(:essential(i, _)) { i < needs.size and needs[i].exact_cost() <= budget }
-  claim if result is some(:extra(i, gap)) {
+  claim if result.next is some(:essential(i, _)) {
+    i < needs.size and needs[i].exact_cost() <= budget.in_all
+  }
+
+  claim if result.next is some(:extra(i, gap)) {
     i < needs.size
       and needs[i].essentials.is_empty()
       and needs[i].extras.has(gap)
-      and gap.cost <= budget
+      and gap.cost <= budget.in_all
   }
 
   // It gives up only when no lesson can be finished, and no extra of a usable one.
-  claim if result is none {
+  claim if result.next is none and result.waiting.is_empty() {
     every need in needs {
       if need.essentials.is_empty() {
-        every gap in need.extras { gap.cost > budget }
+        every gap in need.extras { gap.cost > budget.in_all }
       } else {
-        need.exact_cost() > budget
+        need.exact_cost() > budget.in_all
       }
     }
   }
 
-  if choose_lesson(needs, budget, available) is some(at) {
-    return :essential(at, needs[at].essentials[0])
-  }
+  selected = select(needs, budget.in_all)
+  lessons = choose_essential(needs, selected, budget)
+  if lessons.next is not none or not lessons.waiting.is_empty() { return lessons }
 
-  proof all_unfinished_are_too_dear(needs, selected, budget, needs.size)
+  proof all_unfinished_are_too_dear(needs, selected, budget.in_all, needs.size)
   for at, need in needs {
     if not need.is_usable() { continue }
-    if need.extras.first_where(gap => gap.cost <= budget) is some(gap) { return :extra(at, gap) }
+    if need.extras.first_where(gap => gap.cost <= budget.in_all) is some(gap) {
+      return Plan { next: :extra(at, gap), waiting: [] }
+    }
   }
 
-  none
+  Plan { next: none, waiting: [] }
 }
 
-fn choose_lesson(needs: [Need], budget: Size, available: Size) -> Size? {
-  selected = select(needs, budget)
-  var first: Size? = none
+fn choose_essential(needs: [Need], selected: [Bool], budget: Budget) -> Plan {
+  waits = leave_for_night(needs, selected, budget)
+  var first: Size? = none, waiting = List<Choice>()
   for at, need in needs {
     if not selected[at] or need.is_usable() { continue }
-    if first is some(leader) and not need.goes_before(needs[leader], available) { continue }
-    first = at
+    if waits[at] {
+      waiting.push(:essential(at, need.essentials[0]))
+    } else if first.map(leader => need.goes_before(needs[leader], budget.now)) else true {
+      first = at
+    }
   }
 
-  first
+  Plan { next: first.map(at => Choice.essential(at, needs[at].essentials[0])), waiting }
 }
 
 // A lesson that can be finished now goes before one that can't, and then the earlier date does.

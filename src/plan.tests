@@ -5,6 +5,11 @@ fn need(essentials: [Cost], extras: [Cost] = []) -> Need {
   }
 }
 
+// What's sent if there's no night to wait for.
+fn next(needs: [Need], in_all: Size, now: Size) -> Choice? {
+  choose(needs, Budget { in_all, now }).next
+}
+
 test "a lesson that can't be finished gives way to later ones that can" {
   needs = [need([30, 30]), need([25, 25]), need([40]), need([1])]
   expect select(needs, 100) == [true, false, true, false]
@@ -14,24 +19,24 @@ test "a lesson that can't be finished gives way to later ones that can" {
 
 test "the last lesson's essentials come before the first lesson's extras" {
   needs = [need([], [5]), need([40])]
-  expect choose(needs, 40, 40) is some(:essential(1, _))
-  expect choose(needs, 39, 39) is some(:extra(0, _))
-  expect choose(needs, 4, 4) is none
+  expect next(needs, 40, 40) is some(:essential(1, _))
+  expect next(needs, 39, 39) is some(:extra(0, _))
+  expect next(needs, 4, 4) is none
 }
 
 test "an extra has to fit whole, and to belong to a usable lesson" {
   needs = [need([99], [1]), need([], [50, 20])]
-  expect choose(needs, 30, 30) == :extra(1, Gap { file: "extra", cost: 20 })
+  expect next(needs, 30, 30) == :extra(1, Gap { file: "extra", cost: 20 })
 }
 
 test "by day, a lesson that can be finished now goes first, and no data goes on extras" {
   needs = [need([], [5]), need([80]), need([10])]
-  expect choose(needs, 100, 100) is some(:essential(1, _))
-  expect choose(needs, 100, 10) is some(:essential(2, _))
-  expect choose(needs, 100, 9) is some(:essential(1, _))
+  expect next(needs, 100, 100) is some(:essential(1, _))
+  expect next(needs, 100, 10) is some(:essential(2, _))
+  expect next(needs, 100, 9) is some(:essential(1, _))
 
   // It can't take what the lesson ahead of it needs.
-  expect choose(needs, 89, 10) is some(:essential(1, _))
+  expect next(needs, 89, 10) is some(:essential(1, _))
 }
 
 fn at(hour: Int) -> Moment { Moment.epoch() + 1h * hour }
@@ -40,13 +45,44 @@ fn Need.by(self, hour: Int) -> Need { Need { ..self, due: at(hour) } }
 
 test "the earliest date goes first, among the lessons that can be finished now and then the rest" {
   needs = [need([10]), need([20]).by(9), need([20]).by(9), need([30]).by(8), need([30]).by(8)]
-  expect choose(needs, 110, 30) is some(:essential(3, _))
-  expect choose(needs, 110, 29) is some(:essential(1, _))
-  expect choose(needs, 110, 19) is some(:essential(0, _))
-  expect choose(needs, 110, 9) is some(:essential(3, _))
+  expect next(needs, 110, 30) is some(:essential(3, _))
+  expect next(needs, 110, 29) is some(:essential(1, _))
+  expect next(needs, 110, 19) is some(:essential(0, _))
+  expect next(needs, 110, 9) is some(:essential(3, _))
 
   // A date doesn't get a lesson selected.
-  expect choose(needs, 79, 79) is some(:essential(1, _))
+  expect next(needs, 79, 79) is some(:essential(1, _))
 }
 
-expect choose([], 100, 100) is none
+// A budget with a night that opens at hour 4.
+fn with_night(room: Size, now: Size = 500) -> Budget {
+  Budget { in_all: 1_000, now, next_opening: at(4), night: at(4), room }
+}
+
+test "lessons wait in their usual order, for as long as the night has room" {
+  needs = [need([60]).by(9), need([50]).by(5), need([40]).by(5), need([1]).by(4), need([1])]
+  all = List.filled(5, true)
+  expect leave_for_night(needs, all, with_night(999)) == [true, true, true, false, false]
+  expect leave_for_night(needs, all, with_night(100)) == [true, false, true, false, false]
+  expect leave_for_night(needs, all, with_night(99)) == [true, false, false, false, false]
+  expect leave_for_night(needs, [false] + all[1..], with_night(90))
+    == [false, true, true, false, false]
+}
+
+test "a lesson is too late only if it can't be finished now, and no bundle opens in time" {
+  lesson = need([60]).by(4)
+  expect leave_for_night([lesson], [true], with_night(60, now: 59)) == [true]
+  expect leave_for_night([lesson], [true], with_night(60, now: 60)) == [false]
+  expect not lesson.is_too_late(Budget { ..with_night(60, now: 59), next_opening: at(3) })
+  expect not need([60]).is_too_late(with_night(60, now: 59))
+
+  // It's begun by day if the night has no room for it.
+  expect choose([lesson], with_night(59, now: 59)).next is some(:essential(0, _))
+}
+
+test "no extra is sent while a lesson waits" {
+  planned = choose([need([], [5]), need([40]).by(5)], with_night(40))
+  expect planned.next is none and planned.waiting[..] is [:essential(1, _)]
+}
+
+expect next([], 100, 100) is none

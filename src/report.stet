@@ -3,7 +3,7 @@ import time
 import ./bundles { Bundle, Paid, Wallet }
 import ./names { Name }
 import ./pieces
-import ./plan
+import ./plan { Budget, Need }
 import ./state { Ranking }
 import ./survey { Standing, Survey }
 import ./tokens
@@ -68,18 +68,26 @@ pub spec fn spendable(rankings: [(Text, Ranking)], wallet: Wallet, now: Moment) 
   max(max(wallet.available(now), by_waiting) - kept, 0)
 }
 
-// What lessons may spend. `now` is the part of `in_all` that's valid at the moment.
-pub data Budget { in_all: Size, now: Size }
-
 pub fn budget(survey: Survey, wallet: Wallet, now: Moment) -> Budget {
   spec kept = worst_cost(survey.rankings, wallet) + redial_cost
   claim result.in_all == spendable(survey.rankings, wallet, now)
   claim result.now == max(wallet.available(now) - kept, 0)
 
+  // **The night's room** will be valid when it opens, with two reserves to spare.
+  claim result.room == 0
+    or (result.night is some(opening) and result.room + 2 * kept <= wallet.available(opening))
+
   reserved = reserve(survey, wallet)
   at_once = max(wallet.available(now) - reserved, 0)
   by_waiting = wallet.outlook(now) - reserved - cost_of_waiting(wallet, reserved, now)
-  Budget { in_all: max(at_once, by_waiting), now: at_once }
+  night = wallet.night(now)
+  Budget {
+    in_all: max(at_once, by_waiting),
+    now: at_once,
+    next_opening: wallet.next_opening(now),
+    night: night?.opens,
+    room: max((night?.left else 0) - 2 * reserved, 0),
+  }
 }
 
 // The report shows what's left after its own cost. Its size doesn't depend on what's left, so a
@@ -111,14 +119,17 @@ fn render(heading: Heading, survey: Survey, wallet: Wallet, now: Moment) -> Text
       + bundle_lines_limit(wallet.bundles)
       + max_other_lines_size
 
-  selected = plan.select(survey.needs(), budget(survey, wallet, now).in_all)
+  needs = survey.needs()
+  funds = budget(survey, wallet, now)
+  selected = plan.select(needs, funds.in_all)
+  waits = plan.leave_for_night(needs, selected, funds)
   var statuses = Map<Text, Text>()
   for name in survey.unavailable { statuses[name] = "unavailable" }
 
   for at, standing in survey.standings {
     invariant every _, text in statuses { text.size <= max_status_size }
 
-    statuses[standing.name] = status(standing, selected[at])
+    statuses[standing.name] = status(standing, selected[at], waits[at], funds)
   }
 
   var report = "{heading}\n"
@@ -148,7 +159,17 @@ fn render(heading: Heading, survey: Survey, wallet: Wallet, now: Moment) -> Text
   report + "RETRIES {survey.retry_cost}\nEND\n"
 }
 
-fn status(standing: Standing, is_selected: Bool) -> Text {
+// An unfinished lesson's word in the report. They all have the same length, which `pay_for` relies
+// on.
+fn prospect(need: Need, is_selected: Bool, is_waiting: Bool, funds: Budget) -> Str {
+  claim result.size == 8
+
+  if not is_selected { return "deferred" }
+  if need.is_too_late(funds) { return "too-late" }
+  if is_waiting { "awaiting" } else { "selected" }
+}
+
+fn status(standing: Standing, is_selected: Bool, is_waiting: Bool, funds: Budget) -> Text {
   claim result.size <= max_status_size
 
   Standing { need, extras_held, extra_count, .. } = standing
@@ -158,8 +179,7 @@ fn status(standing: Standing, is_selected: Bool) -> Text {
     return "usable extras {extras_held}/{extra_count}"
   }
 
-  // These words have the same length, which `pay_for` relies on.
-  "{if is_selected { "selected" } else { "deferred" }} needs {need.cost()}"
+  "{prospect(need, is_selected, is_waiting, funds)} needs {need.cost()}"
 }
 
 fn bundle_line(bundle: Bundle, now: Moment) -> Text {

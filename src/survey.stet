@@ -2,7 +2,7 @@
 import ./library { File, Lesson, Library, PassedOver }
 import ./names { Name }
 import ./pieces
-import ./plan { Gap, Need }
+import ./plan { Budget, Gap, Need }
 import ./promises
 import ./state { Ranking, State }
 
@@ -145,16 +145,16 @@ pub proof fn choice_is_worth_sending(
   library: Library,
   passed_over: PassedOver,
   school: Str,
-  budget: Size,
-  available: Size,
+  budget: Budget,
 ) {
   require survey.describes(state, library, passed_over, school)
 
-  claim if plan.choose(survey.needs(), budget, available) returns choice {
-    if choice is some(chosen) {
-      promises.is_worth_sending(state, library, passed_over, school, budget, chosen.file())
+  claim if plan.choose(survey.needs(), budget) returns planned {
+    if planned.next is some(chosen) {
+      promises.is_worth_sending(state, library, passed_over, school, budget.in_all, chosen.file())
     } else {
-      promises.is_out_of_lessons(state, library, passed_over, school, budget)
+      not planned.waiting.is_empty()
+        or promises.is_out_of_lessons(state, library, passed_over, school, budget.in_all)
     }
   }
 
