@@ -1,6 +1,8 @@
 // These tests run the real main on a simulated network, disk and clock.
+import codec
 import crc
 import json
+import sha256
 import tasks
 import time
 import server/scenarios {
@@ -1074,6 +1076,14 @@ test "a lesson that's too late is listed so, and still comes at night" {
     expect download_at(by_day)
       == "s WAIT: big too-late needs 45817, sums usable extras 0/2, night=500000 month=15156"
     expect download_at(by_night) == "b b b x y {both_usable} night=450297 month=15156"
+  })
+}
+
+test "a usable lesson's extras wait for the night too" {
+  id = codec.hex(sha256.sha256(concat(["sums/essential/s\n", contents(10_000)]))[..8])
+  with_dates([night_bundle, "RANK g sums", morning, "HAVE {id} 1"], scenario: () => {
+    expect download_at(by_day) == "WAIT: sums usable extras 0/2, night=500000 month=496086"
+    expect download_at(by_night) == "x y DONE: sums usable extras 2/2, night=496046 month=496086"
   })
 }
 

@@ -165,11 +165,20 @@ fn Model.next(edit self) -> Text {
   by_date = unfinished.sorted_by(lesson => @dates.get(lesson) else Int.max_value())
   in_turn = by_date.filter(lesson => @needs(lesson) <= @spare_now()) + by_date
   essentials = in_turn.flat_map(lesson => @missing(lesson, false))
-  extras = selected
-    .flat_map(lesson => @missing(lesson, true))
-    .filter(item => not item.is_passed_over and item.prices().sum() <= @budget())
-  queue = if waiting.is_empty() { essentials + extras } else { essentials }
-  item = queue.first() else return if waiting.is_empty() { "DONE\n" } else { "WAIT\n" }
+  var queue = essentials, left_for_night = waiting.map(lesson => @missing(lesson, false)[0])
+  if unfinished.is_empty() and waiting.is_empty() {
+    for extra in selected.flat_map(lesson => @missing(lesson, true)) {
+      total = left_for_night.sum(ahead => ahead.prices().sum()) + extra.prices().sum()
+      if extra.is_passed_over or total > @budget() or not queue.is_empty() { continue }
+      if @is_in_time(extra.lesson) and total <= @room() {
+        left_for_night.push(extra)
+      } else {
+        queue.push(extra)
+      }
+    }
+  }
+
+  item = queue.first() else return if left_for_night.is_empty() { "DONE\n" } else { "WAIT\n" }
   if item.is_broken {
     @item(item.id).is_passed_over = true
     return @next()

@@ -24,11 +24,13 @@ const lead_time = 1h
 
 pub type Choice = essential(lesson: Size, gap: Gap) | extra(lesson: Size, gap: Gap)
 
-pub fn Choice.file(self) -> Text {
+fn Choice.gap(self) -> read Gap {
   match self {
-    :essential(_, gap) | :extra(_, gap) => gap.file
+    :essential(_, gap) | :extra(_, gap) => gap
   }
 }
+
+pub fn Choice.file(self) -> Text { @gap().file }
 
 pub fn Need.is_usable(self) -> Bool { @essentials.is_empty() }
 
@@ -198,14 +200,25 @@ pub fn choose(needs: [Need], budget: Budget) -> Plan {
   if lessons.next is not none or not lessons.waiting.is_empty() { return lessons }
 
   proof all_unfinished_are_too_dear(needs, selected, budget.in_all, needs.size)
+  choose_extra(needs, budget)
+}
+
+fn choose_extra(needs: [Need], budget: Budget) -> Plan {
+  var waiting = List<Choice>(), set_aside = 0
   for at, need in needs {
     if not need.is_usable() { continue }
-    if need.extras.first_where(gap => gap.cost <= budget.in_all) is some(gap) {
-      return Plan { next: :extra(at, gap), waiting: [] }
+    for gap in need.extras {
+      if gap.cost > budget.in_all - set_aside { continue }
+      if gap.cost > budget.room - set_aside or not need.is_in_time(budget.night) {
+        return Plan { next: :extra(at, gap), waiting }
+      }
+
+      waiting.push(:extra(at, gap))
+      set_aside += gap.cost
     }
   }
 
-  Plan { next: none, waiting: [] }
+  Plan { next: none, waiting }
 }
 
 fn choose_essential(needs: [Need], selected: [Bool], budget: Budget) -> Plan {

@@ -85,4 +85,19 @@ test "no extra is sent while a lesson waits" {
   expect planned.next is none and planned.waiting[..] is [:essential(1, _)]
 }
 
+test "extras wait while the night has room, and the first that doesn't wait is sent" {
+  needs = [need([], [60, 50, 40]).by(5), need([], [10]).by(4)]
+  (room, in_all, waiting, sent) = each(
+    (150, 160, "60 50 40", 10),
+    (150, 159, "60 50 40", 0),
+    (149, 160, "60 50", 40),
+    (100, 160, "60", 50),
+    (100, 109, "60 40", 0),
+    (59, 160, "", 60),
+  )
+  planned = choose(needs, Budget { ..with_night(room), in_all, now: 100 })
+  expect planned.waiting.map(choice => "{choice.gap().cost}").join(" ") == waiting
+  expect (planned.next?.gap().cost else 0) == sent
+}
+
 expect next([], 100, 100) is none
