@@ -1,5 +1,5 @@
 // Helpers that drive a school's requests with no network or disk.
-import ./exchange { Arrival, Loaded }
+import ./exchange { Arrival, Checked, Loaded }
 import ./library { File, Lesson, Library, PassedOver, piece_size }
 import ./names { Name }
 import ./protocol
@@ -41,10 +41,25 @@ pub fn Desk.ask(edit self, line: Str) -> Text {
     cost: wire.cost(line.size + 2),
   }
 
-  var loaded: Loaded? = none
+  var loaded: Loaded? = none, checked: Checked = Set()
   loop {
     var draft = copy @state
-    outcome = exchange.answer(edit draft, @library, @passed_over, arrival, loaded, @now)
+    outcome = exchange.answer(edit draft, @library, @passed_over, arrival, loaded, checked, @now)
+    if outcome is :check(waiting) {
+      for (file, index) in waiting {
+        if @passed_over.has(file.id) { panic("it checked a file that was passed over") }
+        if @broken.has(file.id) {
+          @passed_over.add(file.id)
+          loaded = none  // The choice may change.
+          break
+        }
+
+        if not checked.add((file.id, index)) { panic("it checked a piece twice") }
+      }
+
+      continue
+    }
+
     :load(file, index) = outcome else {
       @state = draft
       return if outcome is :reply(paid) { paid.bytes.utf8_lossy() } else { "" }

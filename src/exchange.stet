@@ -3,7 +3,7 @@ import ./bundles { Paid, Wallet }
 import ./library { File, Library, PassedOver }
 import ./names { Name }
 import ./pieces
-import ./plan
+import ./plan { Choice }
 import ./promises
 import ./protocol { Holding, Request }
 import ./rejection { Rejection }
@@ -18,6 +18,9 @@ pub data Arrival { school: Text, request: Request, cost: Size }
 // A piece from the library's folder.
 pub data Loaded { file: Text, index: Size, bytes: List<u8> }
 
+// The pieces that have been found to be readable for this reply, by file id and index.
+pub type Checked = Set<(Text, Size)>
+
 pub type Outcome =
   | reply(Paid)
   // The request was carried out, but the school can't pay for a reply.
@@ -26,6 +29,9 @@ pub type Outcome =
   | hold(rest: Request)
   // Discard the edits, and ask again with this piece, or with its file passed over.
   | load(file: Frozen<File>, index: Size)
+  // Discard the edits, and read these in order. Ask again once they're all checked, or as soon as
+  // one's file is passed over, since that may change what waits.
+  | check(pieces: List<(Frozen<File>, Size)>)
 
 pub fn answer(
   edit state: State,
@@ -33,6 +39,7 @@ pub fn answer(
   passed_over: PassedOver,
   arrival: Arrival,
   loaded: Loaded?,
+  checked: Checked,
   now: Moment,
 ) -> Outcome {
   // **Separate schools.** A request changes nothing of any other school's.
@@ -65,7 +72,7 @@ pub fn answer(
   rejection = apply(edit state, library, school, request, now)
   _ = state.edit_wallet(school, wallet => wallet.absorb(cost, now))
   rest: Request = if rejection is some(reason) { :invalid(reason) } else { request.reply_only() }
-  outcome = respond(edit state, library, passed_over, school, rest, loaded, now)
+  outcome = respond(edit state, library, passed_over, school, rest, loaded, checked, now)
   if outcome is :silence and state.wallet(school).is_about_to_change(now) { return :hold(rest) }
   outcome
 }
@@ -92,6 +99,7 @@ fn respond(
   school: Str,
   request: Request,
   loaded: Loaded?,
+  checked: Checked,
   now: Moment,
 ) -> Outcome {
   // **Payment.** A reply is paid for from this school's saved bundles, and not from a copy.
@@ -111,7 +119,7 @@ fn respond(
   if state.wallet(school).is_changing_over(now) { return :silence }
   match request {
     :invalid(reason) => reject(edit state, school, reason, now)
-    :next(_) => answer_next(edit state, library, passed_over, school, loaded, now)
+    :next(_) => answer_next(edit state, library, passed_over, school, loaded, checked, now)
     :report => answer_report(
       edit state,
       school,
@@ -129,6 +137,7 @@ fn answer_next(
   passed_over: PassedOver,
   school: Str,
   loaded: Loaded?,
+  checked: Checked,
   now: Moment,
 ) -> Outcome {
   spec in_all = report.spendable((old state).rankings_of(school), (old state).wallet(school), now)
@@ -171,18 +180,20 @@ fn answer_next(
   proof survey.choice_is_worth_sending(lessons, state, library, passed_over, school, budget)
   planned = plan.choose(lessons.needs(), budget)
   choice = planned.next else {
-    heading = if planned.waiting.is_empty() { "DONE" } else { "WAIT" }
-    return answer_report(edit state, school, heading, lessons, now)
+    if planned.waiting.is_empty() {
+      return answer_report(edit state, school, "DONE", lessons, now)
+    }
+
+    return answer_wait(edit state, library, school, lessons, planned.waiting, checked, now)
   }
 
-  file = library.files.get(choice.file()) else panic("a survey names only the library's files")
-  index = state.progress_of(school, file.id).held
+  (file, index) = next_piece(state, library, school, choice)
 
   // The piece is read even if it has to wait, or a file that's gone could keep the others waiting.
   piece = loaded else return :load(file, index)
   if piece.file != file.id or piece.index != index { return :load(file, index) }
   if pieces.cost(file, index) > budget.now {
-    return answer_report(edit state, school, "WAIT", lessons, now)
+    return answer_wait(edit state, library, school, lessons, planned.waiting, checked, now)
   }
 
   paid = state.edit_wallet(
@@ -191,6 +202,30 @@ fn answer_next(
   ) else panic("a piece costs no more than `pieces.cost` says")
   state.record_sent(school, file.id, index, wire.cost(paid.bytes.size))
   :reply(paid)
+}
+
+fn next_piece(state: State, library: Library, school: Str, choice: Choice) -> (Frozen<File>, Size) {
+  file = library.files.get(choice.file()) else panic("a survey names only the library's files")
+  (file, state.progress_of(school, file.id).held)
+}
+
+// She isn't told to wait for a file that has gone.
+fn answer_wait(
+  edit state: State,
+  library: Library,
+  school: Str,
+  lessons: Survey,
+  waiting: [Choice],
+  checked: Checked,
+  now: Moment,
+) -> Outcome {
+  // A call that's held until the night opens would otherwise read every file at each try.
+  if state.wallet(school).available(now) == 0 { return :silence }
+  unchecked = waiting
+    .map(choice => next_piece(state, library, school, choice))
+    .filter(((file, index)) => not checked.has((file.id, index)))
+  if not unchecked.is_empty() { return :check(unchecked) }
+  answer_report(edit state, school, "WAIT", lessons, now)
 }
 
 fn answer_report(

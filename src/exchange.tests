@@ -240,6 +240,38 @@ test "up to 50 of the library's lessons can be given a date, and a refusal chang
   expect desk.state.date_of("pampa", "l0") == Moment.epoch() + 13h
 }
 
+const night_bundle = "BUNDLE night 500000 1970-01-04T00:00:00Z 23:00-06:00 -05:00"
+
+test "she isn't told to wait for extras that have gone" {
+  (broken, expected) = each((["sums-x1"], "WAIT"), (["sums-x0", "sums-x1"], "DONE"))
+  var desk = Desk { broken: Set.of(broken.map(id => copy id)) }
+  desk.publish("sums", [100], [100, 100])
+  desk.tell(["BUNDLE week 45000 {next_week}", night_bundle, "RANK a sums", "HAVE sums-e0 1"])
+  desk.tell(["DUE 1970-01-01T13:00:00Z sums"])
+  expect desk.download() == expected and desk.passed_over == desk.broken
+}
+
+// The day has too little for a piece of the film. Once the first lesson is passed over, the second
+// fits and takes the place of the third, whose turn then never comes.
+test "what waits is checked in order, even if a lesson that doesn't wait is next" {
+  var desk = Desk { broken: Set.of(["first-e0", "third-e0"]) }
+  for (name, size) in [
+    ("film", 200_000),
+    ("first", 100_000),
+    ("second", 200_000),
+    ("third", 90_000),
+  ] {
+    desk.publish(name, [size])
+  }
+
+  desk.tell(["BUNDLE week 9000 {next_week}", night_bundle, "RANK a film first second third"])
+  desk.tell(["DUE 1970-01-01T13:00:00Z first second third"])
+  expect desk.statuses()[2..] == ["a second deferred", "a third awaiting"]
+  expect desk.download() == "WAIT"
+  expect desk.statuses()
+    == ["a film selected", "a first unavailable", "a second awaiting", "a third deferred"]
+}
+
 // ## Generated libraries and calls
 
 test "with no losses, all that's started is finished, extras come last, and she gets her report" (

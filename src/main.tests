@@ -1087,6 +1087,62 @@ test "a usable lesson's extras wait for the night too" {
   })
 }
 
+test "she isn't told to wait for a lesson whose file has gone" {
+  with_dates([night_bundle, "DUE 2040-01-02T13:00:00Z big"], scenario: () => {
+    remove_file(big_file)
+    expect download_at(by_day)
+      == "s x y DONE: big unavailable, sums usable extras 2/2, night=500000 month=482428"
+  })
+}
+
+// The sums are the second to wait. The big lesson's first piece is intact, but the laptop has that.
+test "the next piece of everything that waits is checked" {
+  with_dates([night_bundle, "RANK g big"], scenario: () => {
+    call("early")
+    head = fetch("early", "NEXT")
+    for line in ["HAVE {head.file} 1", "RANK g big sums", morning] {
+      expect send("early", line) == "OK"
+    }
+
+    (path, changed, expected) = each(
+      (big_file, 0, "big awaiting needs 27158, sums awaiting"),
+      (big_file, 16_384, "big unavailable, sums awaiting"),
+      (big_file, 32_768, "big awaiting needs 27158, sums awaiting"),
+      ("library/sums/essential/s", 0, "big awaiting needs 27158, sums unavailable"),
+    )
+    var bytes = contents(if path == big_file { 40_000 } else { 10_000 })
+    bytes[changed] += 1
+    write_file(path, bytes)
+    expect download_at(by_day).starts_with("WAIT: {expected}")
+  })
+}
+
+// The month has a little left after the request, but too little for the report.
+test "a file that goes while WAIT is held is passed over" {
+  evening = "BUNDLE evening 9000 2040-02-01T00:00:00Z 12:00-18:00 -05:00"
+  with_dates([night_bundle, evening, morning, "LEFT month 1300"], scenario: () => {
+    ask_at("16:59:30", "NEXT")
+    wait(10s)
+    expect saved_left("month") > 0
+    remove_file(big_file)
+    expect reply_at("17:00:00")
+      .starts_with("WAIT\nLESSON g big unavailable\nLESSON g sums awaiting ")
+  })
+}
+
+test "a date that's cleared while the waiting files are being read gives a piece or a whole WAIT" {
+  with_dates([night_bundle, morning], scenario: () => {
+    call("laptop")
+    call("teacher")
+    (reply, _) = simulate(
+      only: [],
+      () => tasks.all(() => send("laptop", "NEXT"), () => send("teacher", "DUE none sums")),
+    )
+    expect reply.cut('\n').0.ends_with(" sums/essential/s")
+      or reply.starts_with("WAIT\nLESSON g big awaiting needs 45817\nLESSON g sums awaiting ")
+  })
+}
+
 test "a lesson whose date is cleared doesn't wait, and a refusal clears none" {
   setup: List<Str> = [
     night_bundle,

@@ -178,13 +178,17 @@ fn Model.next(edit self) -> Text {
     }
   }
 
-  item = queue.first() else return if left_for_night.is_empty() { "DONE\n" } else { "WAIT\n" }
-  if item.is_broken {
+  first = queue.first_items(1)
+  can_send = first.any(item => item.prices()[0] <= @spare_now())
+  has_data = @sold.any(bundle => bundle.left > 0 and bundle.can_pay_for_reply(@second))
+  to_read = if can_send or not has_data { copy first } else { first + left_for_night }
+  if to_read.first_where(item => item.is_broken) is some(item) {
     @item(item.id).is_passed_over = true
     return @next()
   }
 
-  if item.prices()[0] > @spare_now() { "WAIT\n" } else { "PIECE {item.id} {item.held} " }
+  if can_send { return "PIECE {first[0].id} {first[0].held} " }
+  if first.is_empty() and left_for_night.is_empty() { "DONE\n" } else { "WAIT\n" }
 }
 
 fn Model.check_lessons(self, report: Str) {

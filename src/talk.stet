@@ -8,7 +8,7 @@ import server/listener
 import server/rules
 import ./bundles { Paid }
 import ./ending
-import ./exchange { Arrival, Loaded, Outcome }
+import ./exchange { Arrival, Checked, Loaded, Outcome }
 import ./library { File, Library, PassedOver }
 import ./protocol { Request }
 import ./state { database }
@@ -61,7 +61,7 @@ pub fn handle_connection(edit connection: listener.Connection, service: Service)
   claim never uses Net.write except [answer_requests, listener.Connection.read_line]
 
   // **Signing in.** A call acts for the school whose token it gave, and charges no other.
-  claim before try_answer(_, _, arrival, _) { is_signed_in(arrival.school) }
+  claim before try_answer(_, _, arrival, _, _) { is_signed_in(arrival.school) }
   claim before charge_for_input(call) { is_signed_in(call.school) }
 
   // **Late replies.** The socket is always closed here, and that's a reset unless all that was sent
@@ -165,9 +165,9 @@ fn line_cost(line: [u8]) -> Size { wire.cost(line.size + "\r\n".size) }
 
 // Carries out the request, and pays for its reply as soon as that can go.
 //
-// A change can't read a file. So the first try only finds out which piece is next, and the second
-// chooses again and pays for it. It takes more if a file has to be passed over, or another call
-// changes the choice meanwhile.
+// A change can't read a file. So the first try only finds out which piece is next, or which ones
+// wait, and the second chooses again and pays. It takes more if a file has to be passed over, or
+// another call changes the choice meanwhile.
 fn save_answer(
   edit connection: listener.Connection,
   service: Service,
@@ -176,12 +176,12 @@ fn save_answer(
 ) -> Paid? {
   give_up_at = Clock.monotonic() + max_hold
   var arrival = Arrival { school: call.school, request, cost: call.unpaid() }
-  var loaded: Loaded? = none
+  var loaded: Loaded? = none, checked: Checked = Set()
   loop {
-    outcome = try_answer(service.library, call.passed_over, arrival, loaded)
+    outcome = try_answer(service.library, call.passed_over, arrival, loaded, checked)
 
     // If the save fails, this is still owed.
-    if outcome is not :load(_, _) { call.charged += arrival.cost }
+    if outcome is not :load(_, _) | :check(_) { call.charged += arrival.cost }
     match outcome {
       :reply(paid) => return paid
       :silence => return none
@@ -189,10 +189,19 @@ fn save_answer(
         loaded = load(service.folder, file, index)
         if loaded is none { call.passed_over.add(file.id) }
       }
+      :check(waiting) => for (file, index) in waiting {
+        if load(service.folder, file, index) is none {
+          call.passed_over.add(file.id)
+          break
+        }
+
+        checked.add((file.id, index))
+      }
       :hold(rest) => {
         if not hold(edit connection, edit call) or Clock.monotonic() >= give_up_at { return none }
         arrival.request = rest
         arrival.cost = call.unpaid()
+        checked.clear()
       }
     }
   }
@@ -203,11 +212,12 @@ fn try_answer(
   passed_over: PassedOver,
   arrival: Arrival,
   loaded: Loaded?,
+  checked: Checked,
 ) -> Outcome {
   database.change(rules.no_caller(), (state, tx) => {
-    outcome = exchange.answer(edit state, lessons, passed_over, arrival, loaded, tx.now)
+    outcome = exchange.answer(edit state, lessons, passed_over, arrival, loaded, checked, tx.now)
     has_no_news = arrival.cost == 0 and outcome is :hold(rest) and rest == arrival.request
-    if outcome is :load(_, _) or has_no_news { tx.rollback() }
+    if outcome is :load(_, _) | :check(_) or has_no_news { tx.rollback() }
     outcome
   })
 }
