@@ -1,7 +1,8 @@
 // Runs the built server for the largest school that it allows: 100 bundles, and 20 grades of 50
 // lessons, with names of 64 bytes. A laptop downloads over real sockets, and its line keeps
-// breaking. Then another school floods the server and has a call held, and a third, as large as the
-// first, calls after the whole library has gone.
+// breaking. Then another school floods the server and has a call held. A third, as large as the
+// first, calls after the whole library has gone, and a fourth leaves all its lessons for the night,
+// both before and after that.
 //
 // This starts in an empty folder, with the program's path in PROGRAM and a free port in PORT.
 import exec
@@ -15,6 +16,7 @@ import server/listener
 const token = "token-of-the-pampa-school"
 const other_token = "token-of-the-lago-school"
 const third_token = "token-of-puna-school"
+const fourth_token = "token-of-selva-school"
 const flood_size = 5_000_000
 const bundle_size = 120_000
 const film_size = 4_000_000
@@ -52,14 +54,30 @@ fn Laptop.read_line(edit self, edit line: listener.Connection) -> Text {
   bytes.utf8_lossy()
 }
 
-fn Laptop.place_order(edit self, port: net.Port, school_token: Str = token) {
+// With `is_for_night`, half the bundles are large, and open in a few hours, well before the date
+// of every lesson.
+fn Laptop.place_order(
+  edit self,
+  port: net.Port,
+  school_token: Str = token,
+  is_for_night: Bool = false,
+) {
   socket = dial(port, school_token)
   var line = listener.wrap_outgoing(socket.id(), 30s)
   expires = Clock.now() + 24h
-  var requests = List.filled_by(100, i => "BUNDLE {long_name("b", i)} {bundle_size} {expires}")
+  hours = "{"{Clock.now() + 3h}"[11..16]}-{"{Clock.now() + 9h}"[11..16]} +00:00"
+  var requests = List.filled_by(100, i => {
+    if is_for_night and i >= 50 {
+      "BUNDLE {long_name("b", i)} {10 * bundle_size} {expires} {hours}"
+    } else {
+      "BUNDLE {long_name("b", i)} {bundle_size} {expires}"
+    }
+  })
+
   for grade in 0..20 {
     lessons = List.filled_by(50, i => long_name("lesson", grade * 50 + i))
     requests.push("RANK {long_name("grade", grade)} {lessons.join(" ")}")
+    if is_for_night { requests.push("DUE {expires} {lessons.join(" ")}") }
   }
 
   for request in requests {
@@ -155,6 +173,19 @@ fn check_hold(port: net.Port) {
   check(second - balance(port) - (first - second) < 1_000, "a hold's input is charged at once")
 }
 
+// Nothing is sent by day, so the first reply is the report.
+fn check_all_lessons(port: net.Port, heading: Str, status: Str) {
+  socket = dial(port, fourth_token)
+  var line = listener.wrap_outgoing(socket.id(), 60s), laptop = Laptop {}
+  line.send("NEXT\n")
+  check(laptop.read_line(edit line) == heading, "the report begins with {heading}")
+  for _ in 0..1_000 {
+    check(laptop.read_line(edit line).words().get(3) == status, "each lesson is {status}")
+  }
+
+  while laptop.read_line(edit line) != "END" {}
+}
+
 fn check_missing_library(port: net.Port) {
   var laptop = Laptop {}
   laptop.place_order(port, third_token)
@@ -173,7 +204,7 @@ fn main() {
   command = exec.any_program(program, ["--listen", "127.0.0.1:{port}", "--library", "library"])
   tokens = exec.EnvVar {
     name: "TOKENS",
-    value: "pampa:token-of-the-pampa-school,lago:token-of-the-lago-school,puna:token-of-puna-school",
+    value: "pampa:token-of-the-pampa-school,lago:token-of-the-lago-school,puna:token-of-puna-school,selva:token-of-selva-school",
   }
 
   start = exec.Start { output: :pipe, error: :inherit, settings: [tokens] }
@@ -186,6 +217,9 @@ fn main() {
   laptop.check_report()
   check_flood(port)
   check_hold(port)
+  laptop.place_order(port, fourth_token, is_for_night: true)
+  check_all_lessons(port, "WAIT", "awaiting")
   check_missing_library(port)
+  check_all_lessons(port, "DONE", "unavailable")
   check(exec.stop(server, :term, 10s) is :exited(0), "the server stops cleanly")
 }
