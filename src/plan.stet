@@ -112,9 +112,7 @@ pub fn leave_for_night(needs: [Need], selected: [Bool], budget: Budget) -> List<
 
   // The harm: a lesson that she could have now is kept for a night that comes too late.
   claim every i, need in needs {
-    if result[i] and need.exact_cost() <= budget.now {
-      budget.night is some(opening) and need.due is some(date) and date - opening >= 1h
-    }
+    if result[i] and need.exact_cost() <= budget.now { is_night_in_time(need, budget) }
   }
 
   var waits = List.filled(needs.size, false), room = budget.room
@@ -137,11 +135,15 @@ pub fn leave_for_night(needs: [Need], selected: [Bool], budget: Budget) -> List<
   waits
 }
 
+spec fn is_night_in_time(need: Need, budget: Budget) -> Bool {
+  budget.night is some(opening) and need.due is some(date) and date - opening >= 1h
+}
+
 // Whether the lesson is unfinished, and either the night is in time for it or it's too late.
 spec fn may_wait(need: Need, budget: Budget) -> Bool {
   not need.essentials.is_empty()
     and need.due is some(date)
-    and ((budget.night is some(night) and date - night >= 1h)
+    and (is_night_in_time(need, budget)
       or (need.exact_cost() > budget.now
         and if budget.next_opening is some(opening) { date - opening < 1h }))
 }
@@ -149,6 +151,14 @@ spec fn may_wait(need: Need, budget: Budget) -> Bool {
 // `next` is the file to send a piece of, and `waiting` has the next file of everything that waits
 // for the night, in order. With neither, nothing more can be finished.
 pub data Plan { next: Choice?, waiting: List<Choice> }
+
+spec fn is_more_urgent(need: Need, other: Need, available: Int) -> Bool {
+  if (need.exact_cost() <= available) == (other.exact_cost() <= available) {
+    need.due is some(date) and if other.due is some(other_date) { date < other_date }
+  } else {
+    need.exact_cost() <= available
+  }
+}
 
 pub fn choose(needs: [Need], budget: Budget) -> Plan {
   spec is_selected = select(needs, budget.in_all)
@@ -184,6 +194,16 @@ pub fn choose(needs: [Need], budget: Budget) -> Plan {
       and gap.cost <= budget.in_all
   }
 
+  // **Dates.** If a selected lesson is unfinished and doesn't wait, the most urgent one is sent.
+  claim every j, other in needs {
+    if is_selected[j] and not is_waiting[j] and not other.essentials.is_empty() {
+      result.next is some(:essential(i, _))
+        and i < needs.size
+        and not is_more_urgent(other, needs[i], budget.now)
+        and (i <= j or is_more_urgent(needs[i], other, budget.now))
+    }
+  }
+
   // It gives up only when no lesson can be finished, and no extra of a usable one.
   claim if result.next is none and result.waiting.is_empty() {
     every need in needs {
@@ -196,18 +216,71 @@ pub fn choose(needs: [Need], budget: Budget) -> Plan {
   }
 
   selected = select(needs, budget.in_all)
-  lessons = choose_essential(needs, selected, budget)
-  if lessons.next is not none or not lessons.waiting.is_empty() { return lessons }
+  waits = leave_for_night(needs, selected, budget)
+  var waiting = List<Choice>()
+  for at, need in needs {
+    invariant if waiting.is_empty() {
+      every i in 0..at { not waits[i] }
+    }
 
+    if waits[at] { waiting.push(:essential(at, need.essentials[0])) }
+  }
+
+  if most_urgent(needs, selected, waits, budget.now) is some(at) {
+    return Plan { next: :essential(at, needs[at].essentials[0]), waiting }
+  }
+
+  if not waiting.is_empty() { return Plan { next: none, waiting } }
   proof all_unfinished_are_too_dear(needs, selected, budget.in_all, needs.size)
   choose_extra(needs, budget)
 }
 
+spec fn total_cost(choices: [Choice]) -> Int { choices.sum(choice => choice.gap().cost) }
+
 fn choose_extra(needs: [Need], budget: Budget) -> Plan {
+  // **Waiting extras** fit in the night and the budget together, and the night is in time for each.
+  claim total_cost(result.waiting) <= min(budget.room, budget.in_all)
+  claim every choice in result.waiting {
+    choice is :extra(i, _) and i < needs.size and is_night_in_time(needs[i], budget)
+  }
+
+  // The one that's sent couldn't have waited with them, and leaves them their share of the budget.
+  claim if result.next is some(choice) {
+    choice is :extra(i, gap)
+      and i < needs.size
+      and needs[i].essentials.is_empty()
+      and needs[i].extras.has(gap)
+      and 0 <= total_cost(result.waiting) <= budget.in_all - gap.cost
+      and (total_cost(result.waiting) + gap.cost > budget.room
+        or not is_night_in_time(needs[i], budget))
+  }
+
+  claim if result.next is none and result.waiting.is_empty() {
+    every need in needs {
+      not need.essentials.is_empty() or every gap in need.extras { gap.cost > budget.in_all }
+    }
+  }
+
   var waiting = List<Choice>(), set_aside = 0
   for at, need in needs {
+    invariant set_aside == total_cost(waiting) and 0 <= set_aside <= min(budget.room, budget.in_all)
+    invariant if waiting.is_empty() {
+      every i in 0..at {
+        not needs[i].essentials.is_empty()
+          or every gap in needs[i].extras { gap.cost > budget.in_all }
+      }
+    }
+
     if not need.is_usable() { continue }
-    for gap in need.extras {
+    spec ahead = waiting.size
+    for done, gap in need.extras {
+      invariant set_aside == total_cost(waiting)
+        and 0 <= set_aside <= min(budget.room, budget.in_all)
+      invariant waiting.size >= ahead
+      invariant if waiting.is_empty() {
+        every j in 0..done { need.extras[j].cost > budget.in_all }
+      }
+
       if gap.cost > budget.in_all - set_aside { continue }
       if gap.cost > budget.room - set_aside or not need.is_in_time(budget.night) {
         return Plan { next: :extra(at, gap), waiting }
@@ -221,23 +294,56 @@ fn choose_extra(needs: [Need], budget: Budget) -> Plan {
   Plan { next: none, waiting }
 }
 
-fn choose_essential(needs: [Need], selected: [Bool], budget: Budget) -> Plan {
-  waits = leave_for_night(needs, selected, budget)
-  var first: Size? = none, waiting = List<Choice>()
+// Picks among the selected, unfinished lessons that don't wait. The first of equals wins.
+fn most_urgent(needs: [Need], selected: [Bool], waits: [Bool], available: Size) -> Size? {
+  require selected.size == needs.size, waits.size == needs.size
+  claim leads(result, needs, selected, waits, available, needs.size)
+
+  var first: Size? = none
   for at, need in needs {
-    if not selected[at] or need.is_usable() { continue }
-    if waits[at] {
-      waiting.push(:essential(at, need.essentials[0]))
-    } else if first.map(leader => need.goes_before(needs[leader], budget.now)) else true {
-      first = at
-    }
+    invariant leads(first, needs, selected, waits, available, at)
+
+    if not selected[at] or waits[at] or need.is_usable() { continue }
+    if first is some(leader) and not need.goes_before(needs[leader], available) { continue }
+    first = at
   }
 
-  Plan { next: first.map(at => Choice.essential(at, needs[at].essentials[0])), waiting }
+  first
+}
+
+// Whether `first` is what `most_urgent` should pick among the first `count` lessons.
+spec fn leads(
+  first: Size?,
+  needs: [Need],
+  selected: [Bool],
+  waits: [Bool],
+  available: Int,
+  count: Int,
+) -> Bool {
+  require count <= needs.size, selected.size == needs.size, waits.size == needs.size
+
+  if first is some(i) {
+    i < count
+      and selected[i]
+      and not waits[i]
+      and not needs[i].essentials.is_empty()
+      and every j in 0..count {
+        if selected[j] and not waits[j] and not needs[j].essentials.is_empty() {
+          not is_more_urgent(needs[j], needs[i], available)
+            and (i <= j or is_more_urgent(needs[i], needs[j], available))
+        }
+      }
+  } else {
+    every j in 0..count {
+      not selected[j] or waits[j] or needs[j].essentials.is_empty()
+    }
+  }
 }
 
 // A lesson that can be finished now goes before one that can't, and then the earlier date does.
 fn Need.goes_before(self, other: Need, available: Size) -> Bool {
+  claim result == is_more_urgent(self, other, available)
+
   can_finish = @cost() <= available
   if can_finish != (other.cost() <= available) { return can_finish }
   @due is some(date) and (other.due.map(later => date < later) else true)

@@ -99,6 +99,9 @@ pub fn State.date_of(self, school: Str, lesson: Str) -> Moment? {
 
 // With no date, it clears theirs.
 pub fn State.set_dates(edit self, school: Str, lessons: [Name], date: Moment?) {
+  claim identical(self, State { ..old self, dates: @dates })
+  claim @differs_only_for(old self, school)
+
   for lesson in lessons {
     match date {
       some(moment) => @dates.put((school, lesson), Due { date: moment })

@@ -160,6 +160,31 @@ pub proof fn choice_is_worth_sending(
 
   if survey.needs() returns needs {
     prove every at, standing in survey.standings { needs[at] == standing.need }
+    if plan.choose(needs, budget) returns planned and planned.next is some(choice) {
+      match choice {
+        :essential(at, gap) | :extra(at, gap) => {
+          prove choice.file() == gap.file
+          prove at < needs.size
+          spec standing = survey.standings[at]
+          prove library.lessons.has(standing.name)
+          spec lesson = library.lessons[standing.name]
+          prove is_need_of(needs[at], lesson, passed_over, state, school)
+          prove if choice is :essential(_, _) {
+            promises.is_missing(state, school, lesson.essentials, gap.file, budget.in_all)
+              and not passed_over.has(gap.file)
+          }
+
+          prove if choice is :extra(_, _) {
+            promises.is_missing(state, school, lesson.extras, gap.file, budget.in_all)
+              and not passed_over.has(gap.file)
+          }
+
+          prove if choice is :extra(_, _) {
+            promises.is_out_of_lessons(state, library, passed_over, school, budget.in_all)
+          }
+        }
+      }
+    }
   }
 }
 
