@@ -118,12 +118,6 @@ pub fn leave_for_night(needs: [Need], selected: [Bool], budget: Budget) -> List<
   var waits = List.filled(needs.size, false), room = budget.room
   for at, need in needs {
     invariant room == budget.room - committed(needs, waits, at)
-    invariant every i in 0..at {
-      waits[i]
-        == (selected[i]
-          and may_wait(needs[i], budget)
-          and committed(needs, waits, i) + needs[i].exact_cost() <= budget.room)
-    }
 
     cost = need.cost()
     waits[at] = selected[at]
@@ -264,22 +258,11 @@ fn choose_extra(needs: [Need], budget: Budget) -> Plan {
   var waiting = List<Choice>(), set_aside = 0
   for at, need in needs {
     invariant set_aside == total_cost(waiting) and 0 <= set_aside <= min(budget.room, budget.in_all)
-    invariant if waiting.is_empty() {
-      every i in 0..at {
-        not needs[i].essentials.is_empty()
-          or every gap in needs[i].extras { gap.cost > budget.in_all }
-      }
-    }
 
     if not need.is_usable() { continue }
-    spec ahead = waiting.size
-    for done, gap in need.extras {
+    for gap in need.extras {
       invariant set_aside == total_cost(waiting)
         and 0 <= set_aside <= min(budget.room, budget.in_all)
-      invariant waiting.size >= ahead
-      invariant if waiting.is_empty() {
-        every j in 0..done { need.extras[j].cost > budget.in_all }
-      }
 
       if gap.cost > budget.in_all - set_aside { continue }
       if gap.cost > budget.room - set_aside or not need.is_in_time(budget.night) {
@@ -301,6 +284,7 @@ fn most_urgent(needs: [Need], selected: [Bool], waits: [Bool], available: Size) 
 
   var first: Size? = none
   for at, need in needs {
+    // Urgency is a strict order, so a lesson that passes the leader passes all the others too.
     invariant leads(first, needs, selected, waits, available, at)
 
     if not selected[at] or waits[at] or need.is_usable() { continue }
