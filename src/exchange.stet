@@ -148,6 +148,11 @@ fn answer_next(
       and index == (old state).held(school, file.id)
   }
 
+  // It's of the planner's choice, which is never something that waits.
+  claim before pieces.frame(file, _, _) {
+    last plan.choose returned chosen and chosen.next is some(first) and first.file() == file.id
+  }
+
   // Its bytes were read for that very piece, even if another call has changed the choice since.
   claim before pieces.frame(file, index, bytes) {
     loaded is some(piece)

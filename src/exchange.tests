@@ -320,6 +320,52 @@ test "with no losses, a lesson that's started by day is finished that night" (
     == desk.library.files["big-e0"].piece_count()
 }
 
+// Together the two bundles hold all the lessons, so none is deferred.
+test "with no losses, the lessons that wait are finished at night, on the night's data alone" (
+  samples: [Sample; 4],
+  night: Allowance,
+) {
+  var desk = Desk {}
+  rankings = desk.publish_all(samples)
+  desk.tell(["BUNDLE week 400000 {next_week}", night_bundle.replace("500000", "{night}")])
+  desk.tell([rankings[0], rankings[1], "DUE 1970-01-01T13:00:00Z l0 l1 l2 l3"])
+  by_day = desk.download()
+  if by_day.ends_with("DONE") {
+    expect desk.statuses().all(status => status.ends_with("usable"))
+    return
+  }
+
+  week_left = desk.available()
+  desk.now += 4h
+  desk.redial()
+  var request = "NEXT"
+  while desk.ask(request).words().list()[..] is ["PIECE", file, index, ..] and file.contains("-e") {
+    expect not by_day.contains("-x") and desk.state.wallet("pampa").bundles[1].left == week_left
+    request = "NEXT {file} {(index.to_int() else panic("no index")) + 1}"
+  }
+
+  expect desk.statuses().all(status => status.ends_with("usable"))
+}
+
+// By day the budget allows a whole reserve for waiting, and the WAIT and the next call cost less.
+test "a better-ranked lesson that only fits once it's night takes the place of one that waited" {
+  var desk = Desk {}
+  desk.publish("big", [50_000])
+  desk.publish("sums", [10_000])
+  desk.tell(["BUNDLE week 30000 {next_week}", "RANK a big sums", "DUE 1970-01-01T13:00:00Z sums"])
+  too_small = List.filled_by(40_000, size => size).partition_point(size => {
+    var trial = copy desk
+    trial.tell([night_bundle.replace("500000", "{size}")])
+    not trial.ask("NEXT").starts_with("PIECE big")
+  }) - 1
+
+  desk.tell([night_bundle.replace("500000", "{too_small}")])
+  expect desk.ask("NEXT").contains("sums awaiting")
+  desk.now += 4h
+  desk.redial()
+  expect desk.download() == "big-e0 big-e0 big-e0 big-e0 DONE"
+}
+
 // Each of these is sent by two schools, so their bundles, grades and files have the same names.
 const overlapping_requests: List<Text> = [
   "BUNDLE week 90000 {next_week}",
@@ -331,12 +377,14 @@ const overlapping_requests: List<Text> = [
   "HAVE sums-e0 2",
   "HAVE maps-e0 1",
   "HAVE sums-e0 0",
+  "DUE 1970-01-01T13:00:00Z maps",
+  "DUE none maps",
   "NEXT",
   "NEXT sums-e0 1",
   "REPORT",
 ]
 
-data Turn { is_other_school: Bool, request: Int where 0 <= it < 12 }
+data Turn { is_other_school: Bool, request: Int where 0 <= it < 14 }
 
 test "a school gets the same replies, whatever another school does" (turns: List<Turn>) {
   var alone = Desk {}
