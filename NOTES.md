@@ -1,7 +1,7 @@
 # Notes
 
 ## Open questions
-None.
+- **Should waiting book the night?** By day the budget allows a little more for the wait than it really costs. So a better-ranked lesson that was only just deferred can fit once it's night, and take the place of one that was `awaiting` and that she could have had by day. Here it does, since dates mustn't change how lessons are selected.
 
 ## What must always hold
 1. I'm never sent more than my bundles can pay for at that moment, counting headers and retries, even if the server crashes.
@@ -35,13 +35,14 @@ None.
 - A bundle is worth waiting for if it has data, is `later`, and expires before every `now` bundle with data, or together with one that has no hours. The *night* is those that open next. Its *room* is what they have left, less twice the reserve. An opening is *in time* for a lesson if it's at least an hour before its date, and never if it has none.
 - A selected, unfinished lesson with a date is *too late* if the data that's valid now, less the reserve, can't finish it, and no `later` bundle with data opens in time. It still comes when it can.
 - In the lessons' order, a selected, unfinished one *waits* if it's too late or the night is in time for it, and all that it needs fits in the room left by those that wait ahead of it.
-- A report says `too-late` and `awaiting` as things stand once it's paid for. Waiting doesn't book the night, so a better-ranked lesson that fits by then still comes first in the selection.
+- A report says `too-late` and `awaiting` as things stand once it's paid for.
+- A night's room doesn't depend on how long it's open, and a lesson's date may fall before the night ends.
 - Of the selected lessons that don't wait, those that can be finished with the data that's valid now are sent first. Within each group the earliest date goes first, and no date last. Ties keep the lessons' order.
-- Extras go only to usable lessons, in the lessons' order and then by name, and only if the whole file fits in the budget left by the extras that wait ahead of it. One waits if the night is in time for its lesson, and it fits in the room that those have left. They may use data that's too little for any deferred lesson.
+- Extras go only to usable lessons, in the lessons' order and then by name, and only if the whole file fits in the budget left by the extras that wait ahead of it. One waits if the night is in time for its lesson, and it fits in the room that those have left, and no extra behind the first that doesn't wait is looked at. They may use data that's too little for any deferred lesson.
 - The report lists only lessons that are ranked now, and bundles that are valid or will be, even empty ones. An empty bundle also keeps its name, and its place among the 100, until it expires.
 - A piece counts as a retry if it or a later piece of its file has been sent before.
 - `HAVE` for a file that has left the library gets `ERR missing`, but a lower count is still saved, in case the file comes back.
-- A file is passed over if its next piece can't be read for any reason, or the file's size or that piece has changed. Before `WAIT`, the piece that would be next is checked, and then the next piece of everything that waits, in order, so she never waits for a file that has gone.
+- A file is passed over if its next piece can't be read for any reason, or the file's size or that piece has changed. Before `WAIT`, the piece that would be next is checked, and then the next piece of everything that waits, in order, so she never waits for a file that has gone. What waits isn't checked while no valid bundle has data, and is checked again after a hold.
 - A change isn't found before its piece's turn, so data can go on a lesson's earlier pieces before a later one turns out to be gone.
 - Once the laptop says that it has a file that was passed over, its lesson is no longer `unavailable`, and its other essentials are sent.
 - The library is read at startup, so a new or changed lesson needs a restart. Hidden files are ignored, and any other misplaced file, or a lesson with no essential file, stops the server from starting.

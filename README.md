@@ -34,6 +34,33 @@ The film is her first choice, but it can't be finished, so she gets the sums:
     RETRIES 0
     END
 
+## Dates and the night
+A lesson with no date comes as soon as it can, even on the month's data. Say when it's needed, and the server leaves it for a night bundle that would otherwise expire first. Start again with an empty `data`, by day in Peru, and ask for the film by 8:00 on 2 January:
+
+    exec 3<>/dev/tcp/127.0.0.1/7000
+    printf '%s\n' 'HELLO token-of-the-pampa-school' 'BUNDLE month 2000000 2040-01-31T00:00:00-05:00' \
+      'BUNDLE night 3000000 2040-01-04T06:00:00-05:00 23:00-06:00 -05:00' \
+      'RANK third film' 'DUE 2040-01-02T08:00:00-05:00 film' NEXT >&3
+    sed /^END/q <&3
+
+After four `OK`s, she gets no piece, and keeps her month:
+
+    WAIT
+    LESSON third film awaiting needs 1025531
+    BUNDLE night 3000000 of 3000000 later until 2040-01-04T11:00:00Z
+    BUNDLE month 1997433 of 2000000 now until 2040-01-31T05:00:00Z
+    RETRIES 0
+    END
+
+**The laptop has to call again at night,** and send `NEXT`. The server never calls it. If she misses the night, and no other is in time, her next call gets the lesson by day.
+
+- A lesson waits if the night opens at least an hour before its date, and has room for it after the lessons that wait ahead of it. One that's too large is sent by day until the rest fits.
+- A lesson is *too late* if it can't be finished now, and no bundle with data opens an hour or more before its date. It still comes when it can, and waits for the night if there's room.
+- Of the lessons that don't wait, those that can be finished now go first, and then the earliest date decides. A date never changes which lessons are selected.
+- No extra is sent while a lesson waits. After that, a dated lesson's extras wait for the night too, if it's in time and they fit.
+
+NOTES.md has the exact rules.
+
 ## The protocol
 A request is a line of words, and gets one reply. Once a call has signed in, it's charged for all that the server sends or receives until it closes the connection, even for lines that are never answered. **If the bundles that are valid can't pay for a reply, the request still takes effect, but the server hangs up in silence.** So on a first call, begin with a bundle that's valid now.
 
@@ -56,8 +83,8 @@ A request is a line of words, and gets one reply. Once a call has signed in, it'
 
 **A file that has changed or gone** since the server started is logged and passed over, at no cost, once a call comes to it. If it's an essential, its lesson's share of the data goes to the others. Its confirmed pieces are kept, and each new call tries it again. A new version needs a restart.
 
-**A report** begins with `DONE` if nothing more can be finished, `WAIT` if the rest needs a bundle that isn't valid yet, or `REPORT` if it was asked for. It ends with `END`. Its amounts are in bytes, with headers, and its words may have several spaces between them.
-- `LESSON grade name` is followed by `usable extras held/all`, by `selected needs N`, by `deferred needs N` if it doesn't fit, by `unavailable` if this call has passed over an essential that the laptop lacks, or by `withdrawn` if it has left the library.
+**A report** begins with `DONE` if nothing more can be finished, `WAIT` if the rest needs a bundle that isn't valid yet or is left for the night, or `REPORT` if it was asked for. It ends with `END`. Its amounts are in bytes, with headers, and its words may have several spaces between them.
+- `LESSON grade name` is followed by `usable extras held/all`, by `selected needs N`, by `too-late needs N` if it's selected but too late for its date, by `awaiting needs N` if it otherwise waits for the night, by `deferred needs N` if it doesn't fit, by `unavailable` if this call has passed over an essential that the laptop lacks, or by `withdrawn` if it has left the library.
 - `BUNDLE name left of size now|later until expiry` says what's left, and when that's valid.
 - `RETRIES N` is what sending pieces again has cost for the ranked lessons.
 
@@ -83,14 +110,21 @@ The proofs trust Stet's store and listener, and say nothing of a request that pa
 - The budget is what the bundles have for now or later, less the reserve and the cost of waiting. That cost is only tested, and so are which bundles count for later and when the server says `WAIT`.
 - Given the lessons in order, the selected ones fit together, and one is deferred only if it doesn't fit after those ahead of it. That order is only tested.
 
+**Dates and the night**
+- A well-formed `DUE` is accepted exactly when its lessons are in the library. It then sets or clears just their dates, and a refused one changes none. The planner is given each lesson's saved date.
+- Given the lessons in order and the night, a selected, unfinished lesson waits exactly when it's too late or the night is in time, and it fits in the room after those that wait ahead of it. So they all fit together, and one that she could have now waits only for a night that opens at least an hour before its date.
+- No piece is sent of a lesson that waits, and no extra while one does. If any selected, unfinished lesson doesn't wait, the most urgent of those is chosen.
+- The extras that wait fit together in the night's room and in the budget, and the night is in time for each. One that's chosen couldn't have waited behind them, and leaves them their share of the budget. The order of extras is only tested.
+- The night is still to come, and bundles that are valid when it opens hold its room and two reserves. Which bundles make up the night is only tested, and so is checking the files that wait.
+
 **Reporting**
 - A piece leaves enough valid data for the longest report that the school's rankings and bundles could make, and a report can always be paid for if that much is left. It also leaves a fixed amount to confirm the piece and call again. That this amount is enough is only tested.
 - A lesson's essentials are found complete exactly when that school's laptop has confirmed all their pieces. A request changes a file's count only to what the laptop says, and a lower count is always believed. The report's words and numbers are only tested.
 
 **Schools**
-- A call's requests are carried out for the school whose token it gave, and change no other school's bundles, rankings or progress. That no reply depends on another school is only tested, and so is which school pays for what got no reply.
+- A call's requests are carried out for the school whose token it gave, and change no other school's bundles, rankings, dates or progress. That no reply depends on another school is only tested, and so is which school pays for what got no reply.
 
 ## What's tested, or checked as it runs
-The rest is only tested too: tokens and their limit, parsing, the library, resuming, calls at the same time, and crashes. src/model.tests plays generated days, with lost pieces, broken files, night bundles and new rankings, against a separate model that predicts each piece, each bundle's balance and the report. Another test checks that a carrier with books of its own can charge each reply. Late replies, stalled calls and holds are tested on a simulated link and clock. test/run.stet runs the built server for the largest school, floods it, has it hold a call, and takes its library away.
+The rest is only tested too: tokens and their limit, parsing, the library, resuming, calls at the same time, and crashes. src/model.tests plays generated days, with lost pieces, broken files, night bundles, dates and new rankings, against a separate model that predicts each piece, each bundle's balance and the report. Another test checks that a carrier with books of its own can charge each reply. Late replies, stalled calls and holds are tested on a simulated link and clock. test/run.stet runs the built server for the largest school, floods it, has it hold a call, leaves all the lessons for the night, and takes its library away.
 
 On every call, a piece is checked against its checksum as it's read, and a report is checked to be the size that was paid for.
