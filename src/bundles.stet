@@ -12,7 +12,8 @@ pub type ByteCount = Int where 0 <= it <= 1_000_000_000_000
 // A bundle as it was sold. One with no `hours` is valid all day.
 pub data Terms { name: Name, size: ByteCount, expires: Moment, hours: Hours? = none }
 
-pub data Bundle { terms: Terms, left: ByteCount }
+// `kept` is how much she sets aside for her phone. It may be more than is left.
+pub data Bundle { terms: Terms, left: ByteCount, kept: ByteCount = 0 }
 
 // Whether the carrier would charge this bundle for a byte that travels at that moment.
 pub spec fn Terms.covers(self, moment: Moment) -> Bool {
@@ -94,7 +95,8 @@ pub fn Wallet.add(edit self, terms: Terms, now: Moment) {
   spec unexpired = (old @bundles).filter(bundle => now < bundle.terms.expires)
   spec is_new = every bundle in unexpired { bundle.terms.name != terms.name }
 
-  // A new bundle is accepted if there's room. It starts full, and the others stay as they were.
+  // A new bundle is accepted if there's room. It starts full, with nothing kept, and the others
+  // stay as they were.
   claim if is_new and now < terms.expires and unexpired.size < max_bundles {
     succeeds and is_permutation(@bundles, unexpired + [Bundle { terms, left: terms.size }])
   } else {
@@ -102,18 +104,18 @@ pub fn Wallet.add(edit self, terms: Terms, now: Moment) {
   }
 
   if terms.expires <= now { fail Rejection.expired }
-  var kept = @bundles.filter(bundle => now < bundle.terms.expires)
-  if kept.first_where(bundle => bundle.terms.name == terms.name) is some(known) {
+  var current = @bundles.filter(bundle => now < bundle.terms.expires)
+  if current.first_where(bundle => bundle.terms.name == terms.name) is some(known) {
     if known.terms != terms { fail Rejection.exists }
     return
   }
 
-  if kept.size >= max_bundles { fail Rejection.full }
-  kept.push(Bundle { terms, left: terms.size })
+  if current.size >= max_bundles { fail Rejection.full }
+  current.push(Bundle { terms, left: terms.size })
 
   // If two expire together, the one with limited hours goes first, since it's harder to use up.
-  kept.sort_by(bundle => (bundle.terms.expires, bundle.terms.hours is none))
-  @bundles = kept
+  current.sort_by(bundle => (bundle.terms.expires, bundle.terms.hours is none))
+  @bundles = current
 }
 
 // Lowers a bundle to the carrier's figure. It's never raised, so a request that's repeated late
@@ -123,12 +125,25 @@ pub fn Wallet.lower(edit self, name: Name, left: ByteCount) {
   claim @bundles.size == old @bundles.size
   claim every i, before in old @bundles {
     @bundles[i].terms == before.terms
+      and @bundles[i].kept == before.kept
       and @bundles[i].left
         == if before.terms.name == name { min(before.left, left) } else { before.left }
   }
 
   at = @bundles.find_where(bundle => bundle.terms.name == name) else fail Rejection.missing
   @bundles[at].left = min(@bundles[at].left, left)
+}
+
+// Replaces the figure that she keeps of a bundle.
+pub fn Wallet.keep(edit self, name: Name, kept: ByteCount) {
+  claim succeeds == any bundle in old @bundles { bundle.terms.name == name }
+  claim @bundles.size == old @bundles.size
+  claim every i, before in old @bundles {
+    @bundles[i] == if before.terms.name == name { Bundle { ..before, kept } } else { before }
+  }
+
+  at = @bundles.find_where(bundle => bundle.terms.name == name) else fail Rejection.missing
+  @bundles[at].kept = kept
 }
 
 // How much can be spent now.
@@ -219,6 +234,7 @@ fn Bundle.available(self, now: Moment, way: Direction) -> ByteCount {
 pub spec fn Wallet.follows_by_spending(self, earlier: Wallet, now: Moment, way: Direction) -> Bool {
   @bundles.size == earlier.bundles.size and every i, before in earlier.bundles {
     @bundles[i].terms == before.terms
+      and @bundles[i].kept == before.kept
       and @bundles[i].left <= before.left
       and (@bundles[i].left == before.left
         or (before.terms.is_valid(now, way) and every sooner in @bundles {

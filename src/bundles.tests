@@ -120,3 +120,20 @@ test "the night is all the bundles worth waiting for that open next" {
   expect wallet.night(at(23)) == Night { opens: at(25), left: 16 }
   expect wallet.night(at(25)) is none
 }
+
+// ## Kept bytes
+
+test "a figure lasts until it's replaced, or a new bundle takes the name" {
+  var wallet = wallet_of([terms("day", 10, 24), terms("week", 20, 168)])
+  wallet.keep("day", 99)
+  wallet.keep("week", 5)
+  wallet.keep("week", 3)
+  expect wallet.keep("moon", 1) fails :missing
+  wallet.lower("day", 6)
+  wallet.add(terms("day", 10, 24), at(1))
+  _ = wallet.absorb(24, at(1))
+  expect wallet.bundles.map(bundle => (bundle.left, bundle.kept)) == [(0, 99), (2, 3)]
+
+  wallet.add(terms("day", 10, 48), at(24))
+  expect wallet.bundles.map(bundle => bundle.kept) == [0, 3]
+}

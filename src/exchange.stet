@@ -288,6 +288,7 @@ fn apply(
     match request {
       :bundle(terms) => state.edit_wallet(school, wallet => wallet.add(terms, now))
       :left(name, bytes) => state.edit_wallet(school, wallet => wallet.lower(name, bytes))
+      :keep(name, bytes) => state.edit_wallet(school, wallet => wallet.keep(name, bytes))
       :rank(grade, lessons) => {
         check_known(library, lessons)
         state.rank(school, grade, lessons)

@@ -371,6 +371,8 @@ const overlapping_requests: List<Text> = [
   "BUNDLE week 90000 {next_week}",
   "BUNDLE week 30000 {next_week}",
   "LEFT week 25000",
+  "KEEP week 70000",
+  "KEEP week 0",
   "RANK third sums maps",
   "RANK third maps",
   "RANK third",
@@ -384,7 +386,7 @@ const overlapping_requests: List<Text> = [
   "REPORT",
 ]
 
-data Turn { is_other_school: Bool, request: Int where 0 <= it < 14 }
+data Turn { is_other_school: Bool, request: Int where 0 <= it < 16 }
 
 test "a school gets the same replies, whatever another school does" (turns: List<Turn>) {
   var alone = Desk {}

@@ -667,6 +667,8 @@ test "a call just before the night begins or ends is answered when it has" {
 const requests_and_replies: List<(Str, Str)> = [
   ("BUNDLE spare 9000 2040-02-01T00:00:00Z", "OK\n"),
   ("LEFT month 400000", "OK\n"),
+  ("KEEP month 400000", "OK\n"),
+  ("KEEP moon 5", "ERR missing\n"),
   ("RANK g big", "OK\n"),
   ("RANK g moon", "ERR missing\n"),
   ("DUE 2040-01-02T13:00:00Z big", "OK\n"),
@@ -675,7 +677,7 @@ const requests_and_replies: List<(Str, Str)> = [
   ("REPORT", "REPORT\n"),
 ]
 
-data CloseCall { request: Int where 0 <= it < 8, seconds_early: Int where 1 <= it <= 59 }
+data CloseCall { request: Int where 0 <= it < 10, seconds_early: Int where 1 <= it <= 59 }
 
 test "any request in the minute before any change is answered once that's over" (late: CloseCall) {
   (bundle, change) =

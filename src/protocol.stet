@@ -13,6 +13,7 @@ pub data Holding { file: Text, pieces: Size }
 pub type Request =
   | bundle(Terms)
   | left(name: Name, bytes: ByteCount)
+  | keep(name: Name, bytes: ByteCount)
   | rank(grade: Name, lessons: List<Name>)
   | due(date: Moment?, lessons: List<Name>)
   | have(Holding)
@@ -24,7 +25,8 @@ pub type Request =
 // A request that gets the same reply, and has no effect of its own.
 pub fn Request.reply_only(self) -> Request {
   match self {
-    :bundle(_) | :left(_, _) | :rank(_, _) | :due(_, _) | :have(_) | :acknowledge => :acknowledge
+    :bundle(_) | :left(_, _) | :keep(_, _) | :rank(_, _) | :due(_, _) | :have(_) => :acknowledge
+    :acknowledge => :acknowledge
     :next(_) => :next(none)
     :report => :report
     :invalid(reason) => :invalid(reason)
@@ -48,6 +50,7 @@ fn parse_command(line: [u8]) -> Request {
       :bundle(parse_terms(name, size, expires, daily))
     }
     ["LEFT", name, bytes] => :left(parse_name(name), parse_bytes(bytes))
+    ["KEEP", name, bytes] => :keep(parse_name(name), parse_bytes(bytes))
     ["RANK", grade, ..] => :rank(parse_name(grade), parse_lessons(words[2..]))
     ["DUE", "none", _, ..] => :due(none, parse_lessons(words[2..]))
     ["DUE", date, _, ..] => :due(parse_time(date), parse_lessons(words[2..]))
@@ -55,7 +58,8 @@ fn parse_command(line: [u8]) -> Request {
     ["NEXT"] => :next(none)
     ["NEXT", file, pieces] => :next(parse_holding(file, pieces))
     ["REPORT"] => :report
-    ["BUNDLE" | "LEFT" | "RANK" | "DUE" | "HAVE" | "NEXT" | "REPORT", ..] => fail Rejection.bad
+    ["BUNDLE" | "LEFT" | "KEEP" | "RANK" | "DUE" | "HAVE" | "NEXT" | "REPORT", ..] =>
+      fail Rejection.bad
     else => fail Rejection.command
   }
 }
@@ -96,6 +100,8 @@ expect parse("BUNDLE week {each("-1", "1000000000001", "5MB")} 2027-01-10T00:00:
 
 expect parse(each("BUNDLE", "BUNDLE week 500 2027-01-10")) == :invalid(:bad)
 expect parse(each("", "bundle", "GET / HTTP/1.1")) == :invalid(:command)
+expect parse("KEEP week 1000000000000") == :keep("week", 1_000_000_000_000)
+expect parse(each("KEEP", "KEEP week -1", "KEEP .week 5", "KEEP week 5 5")) == :invalid(:bad)
 expect parse("RANK 3 sums maps") == :rank("3", ["sums", "maps"])
 expect parse(each("RANK", "RANK 3 sums sums", "RANK 3 ../sums")) == :invalid(:bad)
 expect parse("DUE 1970-01-01T08:00:00-05:00 sums") == :due(Moment.epoch() + 13h, ["sums"])

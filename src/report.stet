@@ -185,7 +185,7 @@ fn status(standing: Standing, is_selected: Bool, is_waiting: Bool, funds: Budget
 fn bundle_line(bundle: Bundle, now: Moment) -> Text {
   claim result.size <= max_bundle_line_size + bundle.terms.name.size
 
-  Bundle { terms, left } = bundle
+  Bundle { terms, left, .. } = bundle
   proof wire.has_few_digits(left, 13)
   proof wire.has_few_digits(terms.size, 13)
   size = "{terms.size}"
