@@ -15,6 +15,9 @@ pub data Terms { name: Name, size: ByteCount, expires: Moment, hours: Hours? = n
 // `kept` is how much she sets aside for her phone. It may be more than is left.
 pub data Bundle { terms: Terms, left: ByteCount, kept: ByteCount = 0 }
 
+// What's left that she doesn't keep.
+fn Bundle.spare(self) -> ByteCount { max(@left - @kept, 0) }
+
 // Whether the carrier would charge this bundle for a byte that travels at that moment.
 pub spec fn Terms.covers(self, moment: Moment) -> Bool {
   moment < @expires and if @hours is some(daily) { daily.include(moment) }
@@ -46,6 +49,14 @@ fn Terms.is_changing(self, now: Moment) -> Bool {
 
   change = min(@expires, @hours?.next_change(now) else @expires)
   now < change and change - now < wire.delivery_time
+}
+
+// If two expire together, the one with limited hours goes first, since it's harder to use up.
+fn Terms.turn(self) -> (Moment, Bool) { (@expires, @hours is none) }
+
+// Whether the carrier might charge a reply to this bundle, before it came to the `other`.
+fn Terms.is_ahead_of(self, other: Terms, now: Moment) -> Bool {
+  @turn() < other.turn() and (@is_valid(now) or @is_changing(now))
 }
 
 // **Validity.** No byte travels outside the hours of the bundle that paid for it, or after that has
@@ -112,9 +123,7 @@ pub fn Wallet.add(edit self, terms: Terms, now: Moment) {
 
   if current.size >= max_bundles { fail Rejection.full }
   current.push(Bundle { terms, left: terms.size })
-
-  // If two expire together, the one with limited hours goes first, since it's harder to use up.
-  current.sort_by(bundle => (bundle.terms.expires, bundle.terms.hours is none))
+  current.sort_by(bundle => bundle.terms.turn())
   @bundles = current
 }
 
@@ -151,46 +160,79 @@ pub fn Wallet.available(self, now: Moment, way: Direction = :outgoing) -> Size {
   @bundles.sum(bundle => bundle.available(now, way))
 }
 
-// How much can be spent now or later, as by waiting for the night.
+// The bundles that have kept bytes left. The carrier knows nothing of those, and would spend them
+// before it went on to the next bundle. So a keeper holds up every bundle that it's ahead of.
+fn Wallet.keepers(self) -> List<Terms> {
+  @bundles.filter(bundle => bundle.left > 0 and bundle.kept > 0).map(bundle => bundle.terms)
+}
+
+// How much can be spent on pieces now.
+pub fn Wallet.for_pieces(self, now: Moment) -> Size {
+  keepers = @keepers()
+  @bundles.sum(bundle => bundle.for_pieces(keepers, now))
+}
+
+fn Bundle.for_pieces(self, keepers: [Terms], now: Moment) -> ByteCount {
+  is_held_up = keepers.any(keeper => keeper.is_ahead_of(@terms, now))
+  if @terms.is_valid(now) and not is_held_up { @spare() } else { 0 }
+}
+
+// How much can be spent on pieces now or later, as by waiting for the night.
 pub fn Wallet.outlook(self, now: Moment) -> Size {
-  @bundles.sum(bundle => if bundle.terms.has_time_left(now) { bundle.left } else { 0 })
+  keepers = @keepers()
+  @bundles.sum(bundle => if bundle.first_chance(keepers, now) is none { 0 } else { bundle.spare() })
 }
 
-// When the next bundle that has data will become valid, or none if there's none to wait for.
+// The first moment from now on at which it can pay for pieces.
+fn Bundle.first_chance(self, keepers: [Terms], now: Moment) -> Moment? {
+  moment = if @terms.is_valid(now) { now } else { try @terms.hours?.next_opening(now) }
+  if @for_pieces(keepers, moment) > 0 { moment } else { none }
+}
+
+// When the next bundle will be able to pay for pieces, or none if there's none to wait for.
 pub fn Wallet.next_opening(self, now: Moment) -> Moment? {
-  @bundles.filter_map(bundle => bundle.opening(now)).min()
+  keepers = @keepers()
+  @bundles.filter_map(bundle => bundle.opening(keepers, now)).min()
 }
 
-// When it will become valid, if it has data and is listed as `later`.
-fn Bundle.opening(self, now: Moment) -> Moment? {
-  if @left == 0 or not @terms.has_time_left(now) or @terms.is_valid(now) { return none }
-  @terms.hours?.next_opening(now)
+// When it will be able to pay for pieces, if it can't now.
+fn Bundle.opening(self, keepers: [Terms], now: Moment) -> Moment? {
+  moment = try @first_chance(keepers, now)
+  if now < moment { moment } else { none }
 }
 
-// The bundles worth waiting for that open next, and what they have left.
+// The bundles worth waiting for that open next, and what they have to spare.
 pub data Night { opens: Moment, left: Size }
 
 pub fn Wallet.night(self, now: Moment) -> Night? {
-  // **The night** is still to come, and its data will be there when it opens.
-  claim if result is some(night) { now < night.opens and night.left <= @available(night.opens) }
+  // **The night** is still to come, and its data will be there for pieces when it opens.
+  claim if result is some(night) { now < night.opens and night.left <= @for_pieces(night.opens) }
 
+  keepers = @keepers()
   awaited = @bundles.filter(bundle => @is_worth_waiting_for(bundle, now))
-  opens = try awaited.filter_map(bundle => bundle.opening(now)).min()
-  Night { opens, left: awaited.sum(it => if it.opening(now) == opens { it.left } else { 0 }) }
+  opens = try awaited.filter_map(bundle => bundle.opening(keepers, now)).min()
+  left = awaited.sum(it => if it.opening(keepers, now) == opens { it.spare() } else { 0 })
+  Night { opens, left }
 }
 
 // Waiting only saves data that would outlast the bundle that's waited for.
 fn Wallet.is_worth_waiting_for(self, later: Bundle, now: Moment) -> Bool {
-  later.opening(now) is not none and @bundles.all(valid => {
+  not later.terms.is_valid(now) and @bundles.all(valid => {
     later.terms.expires < valid.terms.expires
       or (later.terms.expires == valid.terms.expires and valid.terms.hours is none)
-      or valid.available(now, :outgoing) == 0
+      or valid.spare() == 0
+      or not valid.terms.is_valid(now)
   })
 }
 
-// How much can be spent now, but not at that later time.
+// How much can be spent on pieces now, but not at that later time.
 pub fn Wallet.lapsing(self, now: Moment, later: Moment) -> Size {
-  @bundles.sum(it => if it.terms.is_valid(later) { 0 } else { it.available(now, :outgoing) })
+  keepers = @keepers()
+  @bundles.sum(it => if it.for_pieces(keepers, later) > 0 {
+    0
+  } else {
+    it.for_pieces(keepers, now)
+  })
 }
 
 // Whether a reply has to wait. It does if a bundle with data is about to expire, or if the one that
@@ -311,7 +353,7 @@ pub fn Wallet.absorb(edit self, cost: Size, now: Moment) -> Size {
   covered
 }
 
-// A reply that has been paid for. Only `Wallet.pay` makes one, and the server sends nothing else.
+// A reply that has been paid for. Only a wallet makes one, and the server sends nothing else.
 pub type Paid { pub readonly bytes: List<u8>, pub readonly deadline: Moment }
 
 pub fn Wallet.pay(edit self, reply: [u8], now: Moment) -> Paid? {
@@ -337,4 +379,38 @@ pub fn Wallet.pay(edit self, reply: [u8], now: Moment) -> Paid? {
 
   if not @spend(wire.cost(reply.size), now) { return none }
   Paid { bytes: reply, deadline: now + wire.delivery_time }
+}
+
+// Whether every bundle still has all the kept bytes that it had in the `earlier` wallet.
+pub spec fn Wallet.has_kept_bytes_of(self, earlier: Wallet) -> Bool {
+  @bundles.size == earlier.bundles.size
+    and every i, before in earlier.bundles { @bundles[i].left >= min(before.left, before.kept) }
+}
+
+// As `pay`, but with none of the bytes that she keeps.
+pub fn Wallet.pay_for_piece(edit self, piece: [u8], now: Moment) -> Paid? {
+  spec cost = wire.cost(piece.size)
+  claim (result is not none) == (cost <= old @for_pieces(now))
+  claim if result is some(paid) {
+    paid.bytes == piece
+      and paid.deadline == now + 60s
+      and @available(now) == old @available(now) - cost
+      and @for_pieces(now) == old @for_pieces(now) - cost
+  } else {
+    self == old self
+  }
+
+  claim @follows_by_spending(old self, now, :outgoing)
+  claim @has_kept_bytes_of(old self)
+
+  var owed = wire.cost(piece.size)
+  if owed > @for_pieces(now) { return none }
+  keepers = @keepers()
+  for at in 0..@bundles.size {
+    share = min(owed, @bundles[at].for_pieces(keepers, now))
+    @bundles[at].left -= share
+    owed -= share
+  }
+
+  Paid { bytes: piece, deadline: now + wire.delivery_time }
 }

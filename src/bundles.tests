@@ -137,3 +137,36 @@ test "a figure lasts until it's replaced, or a new bundle takes the name" {
   wallet.add(terms("day", 10, 48), at(24))
   expect wallet.bundles.map(bundle => bundle.kept) == [0, 3]
 }
+
+// A piece of 6 bytes costs 150.
+test "a piece gets past kept bytes only to a bundle whose turn is the same" {
+  (first, expected) = each(
+    (terms("first", 200, 167), "first=200 week=200"),
+    (night_terms("first", 200, 168), "first=200 week=200"),
+    (terms("first", 200, 168), "first=60 week=190"),
+    (terms("first", 200, 169), "week=50 first=200"),
+    (terms("first", 0, 167), "first=0 week=50"),
+    (terms_within(12, 13, "first", 200, 167), "first=200 week=50"),
+  )
+  var wallet = wallet_of([first, terms("week", 200, 168)])
+  wallet.keep("first", 60)
+  _ = wallet.pay_for_piece("abcdef", at(1))
+  expect wallet.summary() == expected
+}
+
+test "kept bytes aren't the night's room, and don't keep it from being worth waiting for" {
+  var wallet = wallet_of([terms("day", 5, 20), night_terms("night", 10, 168)])
+  wallet.keep("day", 4)
+  expect wallet.night(at(12)) is none
+  wallet.keep("day", 5)
+  wallet.keep("night", 3)
+  expect wallet.night(at(12)) == Night { opens: at(23), left: 7 }
+  wallet.keep("night", 10)
+  expect wallet.night(at(12)) is none and wallet.next_opening(at(12)) is none
+}
+
+test "a night isn't counted on if kept bytes would be spent in its place" {
+  var wallet = wallet_of([night_terms("first", 5, 35), night_terms("second", 10, 36)])
+  wallet.keep("first", 1)
+  expect wallet.night(at(12)) == Night { opens: at(23), left: 4 } and wallet.outlook(at(12)) == 4
+}

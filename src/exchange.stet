@@ -170,11 +170,16 @@ fn answer_next(
     heading != "DONE" or promises.is_out_of_lessons(old state, library, passed_over, school, in_all)
   }
 
+  // **Kept bytes.** No piece is paid for with any.
+  claim if pieces.frame called {
+    state.wallet(school).has_kept_bytes_of((old state).wallet(school))
+  }
+
   // **The reserve.** A piece leaves enough to confirm it, to call again, and for the dearest
-  // report.
+  // report, on top of what she keeps.
   claim if pieces.frame called {
     spec wallet = state.wallet(school)
-    wallet.available(now)
+    min(wallet.available(now), wallet.for_pieces(now))
       >= wire.cost(pieces.max_confirmation_size)
         + report.redial_cost
         + report.worst_cost(state.rankings_of(school), wallet)
@@ -203,7 +208,7 @@ fn answer_next(
 
   paid = state.edit_wallet(
     school,
-    wallet => wallet.pay(pieces.frame(file, index, piece.bytes), now),
+    wallet => wallet.pay_for_piece(pieces.frame(file, index, piece.bytes), now),
   ) else panic("a piece costs no more than `pieces.cost` says")
   state.record_sent(school, file.id, index, wire.cost(paid.bytes.size))
   :reply(paid)

@@ -21,6 +21,7 @@ claim never uses listener.Connection.send except [talk.answer_requests]
 
 // Nothing else pays for a reply, and so gets around what's claimed of the payment.
 claim never uses bundles.Wallet.pay except [exchange.respond]
+claim never uses bundles.Wallet.pay_for_piece except [exchange.answer_next]
 
 // Nothing else makes a piece, and so gets around what's claimed of them.
 claim never uses pieces.frame except [exchange.answer_next]

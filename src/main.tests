@@ -1161,6 +1161,84 @@ test "a lesson whose date is cleared doesn't wait, and a refusal clears none" {
   })
 }
 
+// ## Kept bytes
+
+const sums_only = "s x y DONE: big deferred needs 45817, sums usable extras 2/2,"
+
+test "kept bytes aren't for lessons, through a restart, until she gives them up" {
+  with_dates(["KEEP month 460000"], scenario: () => {
+    power_loss()
+    start([])
+    expect download_at(by_day) == "{sums_only} month=482845"
+    set_clock("17:30:00")
+    call("teacher")
+    expect send("teacher", "KEEP month 0") == "OK"
+    close("teacher")
+    wait(1s)
+    expect download_at("2040-01-01T18:00:00Z") == "b b b {both_usable} month=434877"
+  })
+}
+
+test "the reserve comes on top of what she keeps, to the byte" {
+  (kept, expected) = each(
+    (450_112, "b b b DONE: big usable extras 0/0, sums deferred needs 11556, month=451383"),
+    (450_113, "{sums_only} month=482845"),
+  )
+  with_dates(["KEEP month {kept}"], scenario: () => { expect download_at(by_day) == expected })
+}
+
+test "she gets her report when she keeps more than there is" {
+  with_dates(["KEEP month 600000"], scenario: () => {
+    expect download_at(by_day)
+      == "DONE: big deferred needs 45817, sums deferred needs 11556, month=497100"
+  })
+}
+
+test "a figure lasts through a repeated BUNDLE and a LEFT" {
+  again = "BUNDLE month 500000 2040-01-31T00:00:00Z"
+  with_dates(["KEEP month 60000", again, "LEFT month 100000"], scenario: () => {
+    expect download_at(by_day) == "{sums_only} month=84239"
+  })
+}
+
+test "with all the month kept, the lessons come at night" {
+  with_dates([night_bundle, "KEEP month 500000"], scenario: () => {
+    expect download_at(by_day)
+      == "WAIT: big selected needs 45817, sums selected needs 11556, night=500000 month=496685"
+    expect download_at(by_night) == "b b b s x y {both_usable} night=438771 month=496685"
+  })
+}
+
+test "a lesson is too late if only kept bytes could finish it in time" {
+  with_dates([night_bundle, "KEEP month 470000", "DUE 2040-01-01T20:00:00Z big"], scenario: () => {
+    expect download_at(by_day)
+      == "s WAIT: big too-late needs 45817, sums usable extras 0/2, night=500000 month=484843"
+    expect download_at(by_night) == "b b b x y {both_usable} night=450295 month=484843"
+  })
+}
+
+test "a KEEP that's refused changes no figure" {
+  setup: List<Str> = [
+    "KEEP month 460000",
+    "KEEP moon 5 -> ERR missing",
+    "KEEP month -> ERR bad",
+    "KEEP month 5MB -> ERR bad",
+    "KEEP month 1000000000001 -> ERR bad",
+  ]
+  with_dates(setup, scenario: () => { expect download_at(by_day) == "{sums_only} month=481590" })
+}
+
+test "a new bundle keeps nothing, though an expired one had its name" {
+  with_dates(["KEEP month 500000"], scenario: () => {
+    move_clock(moment("16:00:00") + 24h * 31 - Moment.from_ms(checkpoint().at))
+    call("teacher")
+    expect send("teacher", "BUNDLE month 500000 2040-02-29T00:00:00Z") == "OK"
+    close("teacher")
+    wait(1s)
+    expect download_at("2040-02-01T17:00:00Z") == "b b b s x y {both_usable} month=437746"
+  })
+}
+
 // ## Tokens
 
 test "the server serves a token of 100 bytes, and won't start with one of 101" {

@@ -10,11 +10,11 @@ pub data Gap { file: Text, cost: Cost }
 // most wanted first.
 pub data Need { essentials: List<Gap>, extras: List<Gap>, due: Moment? = none }
 
-// What lessons may spend. `now` is the part of `in_all` that's valid at the moment.
+// What lessons may spend. `now` is the part of `in_all` that they can use at the moment.
 pub data Budget {
   in_all: Size,
   now: Size,
-  next_opening: Moment? = none,  // of any bundle that has data
+  next_opening: Moment? = none,  // of any bundle that has data to spare
   night: Moment? = none,         // when the bundles that are worth waiting for next open
   room: Size = 0,                // how much may wait for those
 }

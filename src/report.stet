@@ -55,7 +55,7 @@ fn reserve(survey: Survey, wallet: Wallet) -> Size {
 }
 
 // The most that's lost by waiting for the next bundle to open. That's the report that says WAIT,
-// the next call, and a remainder that's too small for a piece and won't be valid then.
+// the next call, and a remainder that's too small for a piece and can't be used then.
 fn cost_of_waiting(wallet: Wallet, reserved: Int, now: Moment) -> Int {
   opening = wallet.next_opening(now) else return 0
   reserved + min(wallet.lapsing(now, opening), reserved + pieces.max_cost)
@@ -63,22 +63,23 @@ fn cost_of_waiting(wallet: Wallet, reserved: Int, now: Moment) -> Int {
 
 // What lessons may spend in all, either at once or by waiting.
 pub spec fn spendable(rankings: [(Text, Ranking)], wallet: Wallet, now: Moment) -> Int {
-  kept = worst_cost(rankings, wallet) + redial_cost
-  by_waiting = wallet.outlook(now) - cost_of_waiting(wallet, kept, now)
-  max(max(wallet.available(now), by_waiting) - kept, 0)
+  reserved = worst_cost(rankings, wallet) + redial_cost
+  by_waiting = wallet.outlook(now) - cost_of_waiting(wallet, reserved, now)
+  max(max(wallet.for_pieces(now), by_waiting) - reserved, 0)
 }
 
 pub fn budget(survey: Survey, wallet: Wallet, now: Moment) -> Budget {
-  spec kept = worst_cost(survey.rankings, wallet) + redial_cost
+  spec one_reserve = worst_cost(survey.rankings, wallet) + redial_cost
   claim result.in_all == spendable(survey.rankings, wallet, now)
-  claim result.now == max(wallet.available(now) - kept, 0)
+  claim result.now == max(wallet.for_pieces(now) - one_reserve, 0)
 
-  // **The night's room** will be valid when it opens, with two reserves to spare.
+  // **The night's room** will be there for pieces when it opens, with two reserves to spare.
   claim result.room == 0
-    or (result.night is some(opening) and result.room + 2 * kept <= wallet.available(opening))
+    or (result.night is some(opening)
+      and result.room + 2 * one_reserve <= wallet.for_pieces(opening))
 
   reserved = reserve(survey, wallet)
-  at_once = max(wallet.available(now) - reserved, 0)
+  at_once = max(wallet.for_pieces(now) - reserved, 0)
   by_waiting = wallet.outlook(now) - reserved - cost_of_waiting(wallet, reserved, now)
   night = wallet.night(now)
   Budget {
