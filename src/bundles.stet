@@ -35,8 +35,12 @@ pub fn Terms.is_valid(self, now: Moment, way: Direction = :outgoing) -> Bool {
 }
 
 // Whether it's valid now, or will be before it expires.
-pub fn Terms.has_time_left(self, now: Moment) -> Bool {
-  @is_valid(now) or (@hours is some(daily) and @is_valid(daily.next_opening(now)))
+pub fn Terms.has_time_left(self, now: Moment) -> Bool { @next_valid(now) is not none }
+
+fn Terms.next_valid(self, now: Moment) -> Moment? {
+  if @is_valid(now) { return now }
+  opening = try @hours?.next_opening(now)
+  if @is_valid(opening) { opening } else { none }
 }
 
 // Whether it will expire, open or close while a reply would be traveling.
@@ -47,8 +51,12 @@ fn Terms.is_changing(self, now: Moment) -> Bool {
     }
   }
 
-  change = min(@expires, @hours?.next_change(now) else @expires)
+  change = @next_change(now)
   now < change and change - now < wire.delivery_time
+}
+
+fn Terms.next_change(self, now: Moment) -> Moment {
+  min(@expires, @hours?.next_change(now) else @expires)
 }
 
 // If two expire together, the one with limited hours goes first, since it's harder to use up.
@@ -185,8 +193,26 @@ pub fn Wallet.outlook(self, now: Moment) -> Size {
 
 // The first moment from now on at which it can pay for pieces.
 fn Bundle.first_chance(self, keepers: [Terms], now: Moment) -> Moment? {
-  moment = if @terms.is_valid(now) { now } else { try @terms.hours?.next_opening(now) }
-  if @for_pieces(keepers, moment) > 0 { moment } else { none }
+  claim if result is some(moment) {
+    now <= moment and @for_pieces(keepers, moment) == @spare() > 0
+  }
+
+  if @spare() == 0 { return none }
+  var moment = now
+
+  // Until the soonest keeper expires, each day is like the last. So one is enough to search.
+  for soonest in keepers {
+    until = min(moment + 24h, soonest.expires)
+    while moment < until {
+      moment = try @terms.next_valid(moment)
+      keeper = keepers.first_where(it => it.is_ahead_of(@terms, moment)) else return moment
+      moment = keeper.next_change(moment)
+    }
+
+    moment = max(moment, soonest.expires)
+  }
+
+  @terms.next_valid(moment)
 }
 
 // When the next bundle will be able to pay for pieces, or none if there's none to wait for.

@@ -170,3 +170,62 @@ test "a night isn't counted on if kept bytes would be spent in its place" {
   wallet.keep("first", 1)
   expect wallet.night(at(12)) == Night { opens: at(23), left: 4 } and wallet.outlook(at(12)) == 4
 }
+
+test "a bundle that's held up opens when the kept bytes expire or close" {
+  (keepers, opens) = each(
+    ([terms("day", 5, 24)][..], 24),
+    ([terms_within(6, 13, "morning", 5, 168)][..], 13),
+    ([terms_within(6, 23, "day", 5, 100), night_terms("night", 5, 168)][..], 102),
+    ([terms("day", 5, 24), night_terms("night", 5, 168)][..], 30),
+  )
+  var wallet = wallet_of([terms("month", 30, 720)] + keepers)
+  for keeper in keepers { wallet.keep(keeper.name, 5) }
+  expect wallet.for_pieces(at(12)) == 0 and wallet.outlook(at(12)) == 30
+  expect wallet.next_opening(at(12)) == at(opens) and wallet.night(at(12)) is none
+}
+
+test "a night that's held up for centuries is found without trying each day" {
+  var wallet = wallet_of([
+    night_terms("first", 5, 24 * 2_000_000 + 12),
+    night_terms("second", 10, 24 * 2_000_002),
+  ])
+  wallet.keep("first", 5)
+  expect wallet.night(at(12)) == Night { opens: at(24 * 2_000_000 + 23), left: 10 }
+}
+
+type HourOfDay = Int where 0 <= it < 24
+
+// It's valid all day if it `opens` when it `closes`.
+data Span { opens: HourOfDay, closes: HourOfDay, expires: Int where 1 <= it <= 120 }
+
+fn Span.has(self, hour: Int) -> Bool {
+  hour < @expires and (hour - @opens).floor_mod(24) <= (@closes - @opens - 1).floor_mod(24)
+}
+
+fn Span.as_terms(self, name: Name) -> Terms {
+  if @opens == @closes { return terms(name, 1, @expires) }
+  terms_within(@opens, @closes, name, 1, @expires)
+}
+
+test "a bundle's first chance is the first hour in which no kept bytes go before it" (
+  kept: [Span; 4],
+  hours: (HourOfDay, HourOfDay),
+  now: HourOfDay,
+) {
+  last = Span { opens: hours.0, closes: hours.1, expires: 100 }
+  var wallet = wallet_of([last.as_terms("last")])
+  for i, span in kept {
+    wallet.add(span.as_terms("k{i}"), at(0))
+    wallet.keep("k{i}", 1)
+  }
+
+  ahead = kept.filter(it => {
+    it.expires < 100 or (it.expires == 100 and it.opens != it.closes and last.opens == last.closes)
+  })
+
+  first = List
+    .filled_by(100, i => now + i)
+    .first_where(hour => { last.has(hour) and not ahead.any(it => it.has(hour)) })
+  expect wallet.outlook(at(now)) == if first is none { 0 } else { 1 }
+  expect wallet.next_opening(at(now)) == if first == now { none } else { first.map(it => at(it)) }
+}

@@ -516,3 +516,64 @@ test "whatever is bought or lost, and whenever she calls, the carrier can always
     }
   }
 }
+
+// ## Kept bytes
+
+fn Desk.left_of(self, name: Str) -> Int {
+  @state.wallet(@school).bundles.first_where(it => it.terms.name == name)?.left else panic("none")
+}
+
+test "a lesson that's behind a day's kept bytes is finished when the day has expired" {
+  var desk = Desk {}
+  desk.publish("big", [3 * piece_size])
+  desk.tell(["BUNDLE day 50000 1970-01-01T12:00:00Z", "BUNDLE week 90000 {next_week}"])
+  desk.tell(["KEEP day 20000", "RANK a big", "DUE 1970-01-01T13:00:00Z big"])
+  expect desk.download() == "big-e0 WAIT" and desk.statuses() == ["a big selected"]
+  expect desk.left_of("day") > 20_000 and desk.left_of("week") == 90_000
+
+  desk.tell(["DUE 1970-01-01T12:59:59Z big"])
+  expect desk.statuses() == ["a big too-late"]
+  desk.now += 12h
+  expect desk.download() == "big-e0 big-e0 DONE"
+}
+
+test "a lesson that she can have now doesn't wait for a night that kept bytes hold up" {
+  var desk = Desk {}
+  desk.publish("sums", [10_000])
+  desk.tell(["BUNDLE week 45000 {next_week}", night_bundle, "RANK a sums"])
+  desk.tell(["BUNDLE phone 9000 1970-01-02T00:00:00Z 23:00-06:00 -05:00", "KEEP phone 9000"])
+  (due, expected) = each(("01T13", "sums-e0 DONE"), ("02T13", "WAIT"))
+  desk.tell(["DUE 1970-01-{due}:00:00Z sums"])
+  expect desk.download() == expected
+}
+
+test "with everything kept, she still isn't told to wait for a file that has gone" {
+  var desk = Desk { broken: Set.of(["sums-e0"]) }
+  desk.publish("sums", [10_000])
+  desk.tell(["BUNDLE week 45000 {next_week}", night_bundle, "KEEP week 45000", "RANK a sums"])
+  desk.tell(["DUE 1970-01-01T13:00:00Z sums"])
+  expect desk.download() == "DONE" and desk.statuses() == ["a sums unavailable"]
+}
+
+test "with no losses, a lesson that's started ahead of kept bytes is finished behind them" (
+  spare: Allowance,
+  beyond: Allowance,
+) {
+  day_terms = each("1970-01-01T04:00:00Z", "1970-01-07T00:00:00Z 06:00-23:00 -05:00")
+  var desk = Desk {}
+  desk.publish("big", [25_000 + spare + beyond])
+  desk.tell(["BUNDLE day {75_000 + spare} {day_terms}", "KEEP day 50000", "RANK a big"])
+
+  // The hardest case is the smallest later bundle with which it's started.
+  smallest = List.filled_by(10_000, i => 50 * i).partition_point(week => {
+    var trial = copy desk
+    trial.tell(["BUNDLE week {week} {next_week}"])
+    not trial.ask("NEXT").starts_with("PIECE")
+  })
+
+  desk.tell(["BUNDLE week {50 * smallest} {next_week}"])
+  expect desk.download().ends_with("big-e0 WAIT") and desk.left_of("day") >= 50_000
+  desk.now += 4h
+  desk.redial()
+  expect desk.download().ends_with("big-e0 DONE") and desk.statuses() == ["a big usable"]
+}
