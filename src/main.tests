@@ -1228,6 +1228,26 @@ test "a KEEP that's refused changes no figure" {
   with_dates(setup, scenario: () => { expect download_at(by_day) == "{sums_only} month=481590" })
 }
 
+// Whichever comes first, the piece is paid for before her figure counts, or isn't sent.
+test "a piece isn't paid for with bytes that are kept while it's being read" {
+  with_dates([], scenario: () => {
+    call("laptop")
+    call("teacher")
+    before = saved_left("month")
+    (reply, once_kept) = simulate(
+      only: [],
+      () => tasks.all(
+        () => send("laptop", "NEXT"),
+        () => {
+          expect send("teacher", "KEEP month 500000") == "OK"
+          saved_left("month")
+        },
+      ),
+    )
+    expect reply.starts_with(if before - once_kept > 16_384 { "PIECE " } else { "DONE\n" })
+  })
+}
+
 test "a new bundle keeps nothing, though an expired one had its name" {
   with_dates(["KEEP month 500000"], scenario: () => {
     move_clock(moment("16:00:00") + 24h * 31 - Moment.from_ms(checkpoint().at))

@@ -4,7 +4,9 @@
 import time
 import ./desk { Allowance, Desk, Sample }
 
-data Sold { name: Text, size: Int, left: Int, expires: Int, is_nightly: Bool }
+data Sold { name: Text, size: Int, left: Int, expires: Int, is_nightly: Bool, kept: Int = 0 }
+
+fn Sold.unkept(self) -> Int { @left - min(@left, @kept) }
 
 fn Sold.covers(self, second: Int) -> Bool {
   second < @expires and (not @is_nightly or 4 * 3_600 <= second % 86_400 < 11 * 3_600)
@@ -81,29 +83,51 @@ fn Model.is_paused(self) -> Bool {
   })
 }
 
-// What those bundles have left, beyond the reserve for a report and one more call.
+// Whether the bundle can pay for a piece at that second, with no kept bytes going before it.
+fn Model.is_open(self, bundle: Sold, second: Int) -> Bool {
+  bundle.unkept() > 0 and bundle.can_pay_for_reply(second) and not @sold.any(other => {
+    other.unkept() < other.left
+      and (other.covers(second) or other.covers(second + 59))
+      and other.expires
+        < bundle.expires + if other.is_nightly and not bundle.is_nightly { 1 } else { 0 }
+  })
+}
+
+// When a bundle that can't pay for a piece now will be able to. Everything changes on the hour.
+fn Model.opening(self, bundle: Sold) -> Int? {
+  if @is_open(bundle, @second) { return none }
+  for hour in @second / 3_600 + 1..bundle.expires / 3_600 {
+    if @is_open(bundle, hour * 3_600) { return hour * 3_600 }
+  }
+
+  none
+}
+
+fn Model.next_opening(self) -> Int? { @sold.filter_map(bundle => @opening(bundle)).min() }
+
+// What those bundles have left, beyond what she keeps and the reserve for a report and one more
+// call.
 fn Model.spare(self, counts: fn(Sold) -> Bool) -> Int {
   var report_size = 48 + @sold.sum(bundle => 82 + bundle.name.size)
   for grade, lessons in @rankings {
     report_size += lessons.sum(name => 48 + grade.size + name.size)
   }
 
-  @sold.filter(counts).sum(bundle => bundle.left) - price(report_size) - 576 - 2 * price(108)
+  @sold.filter(counts).sum(bundle => bundle.unkept()) - price(report_size) - 576 - 2 * price(108)
 }
 
-// Waiting for the night costs a second reserve, and a remainder of what expires before then.
+// Waiting costs a second reserve, and a remainder of what can't be used afterward.
 fn Model.budget(self) -> Int {
   reserve = -@spare(_ => false)
-  dusk = next_time_of_day(4, @second)
+  opening = @next_opening() else return max(@spare_now(), 0)
   lapsing = @sold
-    .filter(bundle => bundle.can_pay_for_reply(@second) and not bundle.can_pay_for_reply(dusk))
-    .sum(bundle => bundle.left)
-  by_waiting =
-    @spare(bundle => bundle.has_a_future(@second)) - reserve - min(lapsing, reserve + 18_783)
-  max(max(@spare_now(), by_waiting), 0)
+    .filter(bundle => @is_open(bundle, @second) and not @is_open(bundle, opening))
+    .sum(bundle => bundle.unkept())
+  in_all = @spare(bundle => @is_open(bundle, @second) or @opening(bundle) is not none)
+  max(max(@spare_now(), in_all - reserve - min(lapsing, reserve + 18_783)), 0)
 }
 
-fn Model.spare_now(self) -> Int { @spare(bundle => bundle.can_pay_for_reply(@second)) }
+fn Model.spare_now(self) -> Int { @spare(bundle => @is_open(bundle, @second)) }
 
 // The selected lessons, in order, with those that are already usable.
 fn Model.selected(self) -> List<Text> {
@@ -122,29 +146,36 @@ fn Model.selected(self) -> List<Text> {
   selected
 }
 
-// Whether the night bundles, which all open together, next do so in time for the lesson.
-fn Model.is_in_time(self, lesson: Str) -> Bool {
-  @dates.get(lesson) is some(date) and next_time_of_day(4, @second + 1) + 3_600 <= date
+fn Model.opens_in_time(self, opening: Int?, lesson: Str) -> Bool {
+  @dates.get(lesson) is some(date) and opening is some(second) and second + 3_600 <= date
 }
 
-fn Model.later(self) -> List<Sold> {
-  @sold.filter(it => it.left > 0 and it.has_a_future(@second) and not it.can_pay_for_reply(@second))
+// The bundles worth waiting for that open next.
+fn Model.night(self) -> List<Sold> {
+  valid = @sold.filter(bundle => bundle.unkept() > 0 and bundle.can_pay_for_reply(@second))
+  worthwhile = @sold.filter(bundle => {
+    not bundle.can_pay_for_reply(@second)
+      and @opening(bundle) is not none
+      and valid.all(it => bundle.expires < it.expires + if it.is_nightly { 0 } else { 1 })
+  })
+
+  worthwhile.filter(it => @opening(it) == worthwhile.filter_map(other => @opening(other)).min())
+}
+
+// Whether the night is in time for the lesson.
+fn Model.is_in_time(self, lesson: Str) -> Bool {
+  @night().any(bundle => @opens_in_time(@opening(bundle), lesson))
 }
 
 // What may wait for the night. It's below 0 if there's no night.
 fn Model.room(self) -> Int {
-  valid = @sold.filter(bundle => bundle.left > 0 and bundle.can_pay_for_reply(@second))
-  night = @later().filter(bundle => {
-    valid.all(it => bundle.expires < it.expires + if it.is_nightly { 0 } else { 1 })
-  })
-
-  night.sum(bundle => bundle.left) + 2 * @spare(_ => false)
+  @night().sum(bundle => bundle.unkept()) + 2 * @spare(_ => false)
 }
 
 fn Model.is_too_late(self, lesson: Str) -> Bool {
   @dates.has(lesson)
     and @needs(lesson) > @spare_now()
-    and (@later().is_empty() or not @is_in_time(lesson))
+    and not @opens_in_time(@next_opening(), lesson)
 }
 
 fn Model.waiting(self) -> List<Text> {
@@ -217,13 +248,13 @@ fn Model.check_lessons(self, report: Str) {
   expect report.ends_with("RETRIES {ranked.sum(item => item.retry_cost)}\nEND\n")
 }
 
-// Charges for a message, and returns what's still owed.
-fn Model.charge(edit self, size: Int, can_pay: fn(Sold) -> Bool) -> Int {
+// Charges for a message, and returns what's still owed. `limit` is how much a bundle may give.
+fn Model.charge(edit self, size: Int, limit: fn(Sold) -> Int) -> Int {
   var owed = price(size)
   while owed > 0 {
-    payers = @sold.filter(bundle => bundle.left > 0 and can_pay(bundle))
+    payers = @sold.filter(bundle => limit(bundle) > 0)
     first = payers.min_by(bundle => (bundle.expires, not bundle.is_nightly)) else break
-    share = min(owed, first.left)
+    share = min(owed, limit(first))
     for edit bundle in @sold {
       if bundle.name == first.name { bundle.left -= share }
     }
@@ -241,18 +272,31 @@ type Trial { desk: Desk = Desk {}, model: Model = Model {}, last_piece: (Text, I
 fn Trial.send(edit self, line: Str) -> Text {
   second = @model.second
   reply = @desk.ask(line)
-  _ = @model.charge(line.size + 2, bundle => bundle.covers(second))
+  _ = @model.charge(line.size + 2, bundle => if bundle.covers(second) { bundle.left } else { 0 })
   if @model.is_paused() {
     expect reply == ""
   } else if line.starts_with("NEXT") {
     expected = @model.next()
 
-    // A report may be too dear only once the reserve has been broken into.
-    is_excused = reply.is_empty() and not expected.starts_with("PIECE") and @model.spare_now() < 0
+    // A report may be too dear only once the reserve has been broken into, even with kept bytes.
+    valid = @model.sold.filter(bundle => bundle.can_pay_for_reply(second)).sum(it => it.left)
+    is_short = valid + @model.spare(_ => false) < 0
+    is_excused = reply.is_empty() and not expected.starts_with("PIECE") and is_short
     if not is_excused { expect reply.first_bytes(expected.size) == expected }
   }
 
-  expect @model.charge(reply.size, bundle => bundle.can_pay_for_reply(second)) == 0
+  is_piece = reply.starts_with("PIECE")
+  before = copy @model.sold
+  expect @model.charge(reply.size, bundle => {
+    if not bundle.can_pay_for_reply(second) { return 0 }
+    if is_piece { bundle.unkept() } else { bundle.left }
+  }) == 0
+
+  // Kept or not, the carrier would have charged a valid bundle that expires sooner.
+  for i, payer in @model.sold {
+    expect payer.left == before[i].left
+      or not @model.sold.any(it => it.left > 0 and it.covers(second) and it.expires < payer.expires)
+  }
 
   saved = @desk.state.wallet(@desk.school).bundles
   expect saved.map(bundle => "{bundle.terms.name} {bundle.left}").sorted()
@@ -323,6 +367,12 @@ fn Trial.set_date(edit self, numbers: [LessonNumber], date: Int?) {
   _ = @send("DUE {word} {lessons.join(" ")}")
 }
 
+fn Trial.keep(edit self, number: Int, bytes: Int) {
+  edit bundle = @model.sold[number % @model.sold.size]
+  bundle.kept = bytes
+  expect ["OK\n", ""].has(@send("KEEP {bundle.name} {bytes}"))
+}
+
 // Confirms the last piece that arrived, and asks for the next.
 fn Trial.fetch(edit self, is_lost: Bool) {
   var request = "NEXT"
@@ -361,6 +411,7 @@ type Step =
   | buy(size: Allowance, lasts: Hours, is_nightly: Bool)
   | repeat_purchase
   | lower_newest(to: Allowance)
+  | keep(bundle: Count, bytes: Allowance?)
   | receive(pieces: Count)
   | lose(pieces: Count)
   | rank(is_for_seniors: Bool, lessons: List<LessonNumber>)
@@ -387,6 +438,7 @@ fn Trial.take_step(edit self, number: Int, step: Step) {
       newest.left = min(newest.left, to)
       _ = @send("LEFT {newest.name} {to}")
     }
+    :keep(bundle, bytes) => @keep(bundle, bytes else 0)
     :receive(count) | :lose(count) => for _ in 0..count { @fetch(step is :lose(_)) }
     :rank(is_for_seniors, lessons) => {
       @rank(if is_for_seniors { "seniors" } else { "juniors" }, Set.of(lessons).map(i => "l{i}"))
@@ -422,6 +474,7 @@ test "after every request, the server agrees with the model" (
   day: (Allowance, Hours),
   night: (Allowance, Hours),
   dates: [Date?; 4],
+  kept: [Allowance?; 2],
   steps: Steps,
 ) {
   var trial = Trial {}
@@ -432,6 +485,10 @@ test "after every request, the server agrees with the model" (
 
   trial.buy("day", day.0, day.1, false)
   trial.buy("night", night.0, night.1, true)
+  if each(false, true) {
+    for number, bytes in kept { trial.keep(number, bytes else 0) }
+  }
+
   for number, step in steps { trial.take_step(number, step) }
   for _ in 0..10 { trial.fetch(is_lost: false) }
   _ = trial.send("REPORT")
