@@ -2,7 +2,7 @@
 // lessons, with names of 64 bytes. A laptop downloads over real sockets, and its line keeps
 // breaking. Then another school floods the server and has a call held. A third, as large as the
 // first, calls after the whole library has gone, and a fourth leaves all its lessons for the night,
-// both before and after that.
+// both before and after that. It also keeps some of every bundle for a while.
 //
 // This starts in an empty folder, with the program's path in PROGRAM and a free port in PORT.
 import exec
@@ -186,6 +186,16 @@ fn check_all_lessons(port: net.Port, heading: Str, status: Str) {
   while laptop.read_line(edit line) != "END" {}
 }
 
+// Keeps that much of each of the fourth school's bundles.
+fn keep_of_each(port: net.Port, bytes: Int) {
+  socket = dial(port, fourth_token)
+  var line = listener.wrap_outgoing(socket.id(), 30s)
+  for i in 0..100 {
+    line.send("KEEP {long_name("b", i)} {bytes}\n")
+    check(line.read_line(4_096) == "OK", "a figure is accepted")
+  }
+}
+
 fn check_missing_library(port: net.Port) {
   var laptop = Laptop {}
   laptop.place_order(port, third_token)
@@ -218,6 +228,10 @@ fn main() {
   check_flood(port)
   check_hold(port)
   laptop.place_order(port, fourth_token, is_for_night: true)
+  check_all_lessons(port, "WAIT", "awaiting")
+  keep_of_each(port, 1_000_000_000_000)
+  check_all_lessons(port, "DONE", "deferred")
+  keep_of_each(port, 1)
   check_all_lessons(port, "WAIT", "awaiting")
   check_missing_library(port)
   check_all_lessons(port, "DONE", "unavailable")
