@@ -171,11 +171,25 @@ pub fn Wallet.available(self, now: Moment, way: Direction = :outgoing) -> Size {
 // The bundles that have kept bytes left. The carrier knows nothing of those, and would spend them
 // before it went on to the next bundle. So a keeper holds up every bundle that it's ahead of.
 fn Wallet.keepers(self) -> List<Terms> {
+  claim every it in @bundles { it.left == 0 or it.kept == 0 or result.has(it.terms) }
+  claim every keeper in result {
+    any it in @bundles { it.terms == keeper and it.left > 0 and it.kept > 0 }
+  }
+
   @bundles.filter(bundle => bundle.left > 0 and bundle.kept > 0).map(bundle => bundle.terms)
+}
+
+spec fn Wallet.keeps_nothing(self) -> Bool {
+  every bundle in @bundles { bundle.kept == 0 }
 }
 
 // How much can be spent on pieces now.
 pub fn Wallet.for_pieces(self, now: Moment) -> Size {
+  claim result
+    <= @bundles.sum(it => if it.terms.is_valid(now) { max(it.left - it.kept, 0) } else { 0 })
+  claim result <= @available(now)
+  claim if @keeps_nothing() { result == @available(now) }
+
   keepers = @keepers()
   @bundles.sum(bundle => bundle.for_pieces(keepers, now))
 }
@@ -187,7 +201,13 @@ fn Bundle.for_pieces(self, keepers: [Terms], now: Moment) -> ByteCount {
 
 // How much can be spent on pieces now or later, as by waiting for the night.
 pub fn Wallet.outlook(self, now: Moment) -> Size {
+  claim result <= @bundles.sum(bundle => max(bundle.left - bundle.kept, 0))
+  claim if @keeps_nothing() {
+    result == @bundles.sum(bundle => if bundle.terms.has_time_left(now) { bundle.left } else { 0 })
+  }
+
   keepers = @keepers()
+  prove if @keeps_nothing() { keepers.is_empty() }
   @bundles.sum(bundle => if bundle.first_chance(keepers, now) is none { 0 } else { bundle.spare() })
 }
 
@@ -197,13 +217,21 @@ fn Bundle.first_chance(self, keepers: [Terms], now: Moment) -> Moment? {
     now <= moment and @for_pieces(keepers, moment) == @spare() > 0
   }
 
+  claim if keepers.is_empty() {
+    (result is not none) == (@spare() > 0 and @terms.has_time_left(now))
+  }
+
   if @spare() == 0 { return none }
   var moment = now
 
   // Until the soonest keeper expires, each day is like the last. So one is enough to search.
-  for soonest in keepers {
+  for at, soonest in keepers {
+    invariant now <= moment and every i in 0..at { keepers[i].expires <= moment }
+
     until = min(moment + 24h, soonest.expires)
     while moment < until {
+      invariant now <= moment and every i in 0..at { keepers[i].expires <= moment }
+
       moment = try @terms.next_valid(moment)
       keeper = keepers.first_where(it => it.is_ahead_of(@terms, moment)) else return moment
       moment = keeper.next_change(moment)
@@ -433,9 +461,31 @@ pub fn Wallet.pay_for_piece(edit self, piece: [u8], now: Moment) -> Paid? {
   if owed > @for_pieces(now) { return none }
   keepers = @keepers()
   for at in 0..@bundles.size {
+    invariant @bundles.size == old @bundles.size
+    invariant @available(now) - owed == old @available(now) - cost
+    invariant @bundles.sum(it => it.for_pieces(keepers, now)) - owed == old @for_pieces(now) - cost
+    invariant 0 <= owed <= @bundles[at..].sum(it => it.for_pieces(keepers, now))
+    invariant every i in 0..at { owed == 0 or @bundles[i].for_pieces(keepers, now) == 0 }
+    invariant every i, before in old @bundles {
+      @bundles[i].terms == before.terms
+        and @bundles[i].kept == before.kept
+        and before.left - before.for_pieces(keepers, now) <= @bundles[i].left <= before.left
+    }
+
+    invariant every i in 0..@bundles.size {
+      @bundles[i].left == (old @bundles)[i].left
+        or (i < at and every j in 0..i { @bundles[j].for_pieces(keepers, now) == 0 })
+    }
+
     share = min(owed, @bundles[at].for_pieces(keepers, now))
     @bundles[at].left -= share
     owed -= share
+  }
+
+  prove every keeper in @keepers() { keepers.has(keeper) }
+  prove every keeper in keepers { @keepers().has(keeper) }
+  prove every it in @bundles {
+    it.for_pieces(@keepers(), now) == it.for_pieces(keepers, now)
   }
 
   Paid { bytes: piece, deadline: now + wire.delivery_time }

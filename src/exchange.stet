@@ -1,5 +1,5 @@
 // Carries out one request, and pays for it and its reply. Nothing here waits.
-import ./bundles { Paid, Wallet }
+import ./bundles { Bundle, Paid, Wallet }
 import ./library { File, Library, PassedOver }
 import ./names { Name }
 import ./pieces
@@ -282,6 +282,17 @@ fn apply(
 
   claim if request is :due(_, lessons) {
     (result is none) == every lesson in lessons { library.lessons.has(lesson) }
+  }
+
+  // **Keeping.** A KEEP that's accepted sets that bundle's figure, and nothing else of the wallet.
+  claim if request is :keep(name, kept) {
+    spec earlier = (old state).wallet(school).bundles
+    spec bundles = state.wallet(school).bundles
+    (result is none) == (any bundle in earlier { bundle.terms.name == name })
+      and bundles.size == earlier.size
+      and every i, before in earlier {
+        bundles[i] == if before.terms.name == name { Bundle { ..before, kept } } else { before }
+      }
   }
 
   claim if is_inert(request) { identical(state, old state) }
