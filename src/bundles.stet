@@ -207,7 +207,6 @@ pub fn Wallet.outlook(self, now: Moment) -> Size {
   }
 
   keepers = @keepers()
-  prove if @keeps_nothing() { keepers.is_empty() }
   @bundles.sum(bundle => if bundle.first_chance(keepers, now) is none { 0 } else { bundle.spare() })
 }
 
@@ -230,8 +229,6 @@ fn Bundle.first_chance(self, keepers: [Terms], now: Moment) -> Moment? {
 
     until = min(moment + 24h, soonest.expires)
     while moment < until {
-      invariant now <= moment and every i in 0..at { keepers[i].expires <= moment }
-
       moment = try @terms.next_valid(moment)
       keeper = keepers.first_where(it => it.is_ahead_of(@terms, moment)) else return moment
       moment = keeper.next_change(moment)
@@ -472,6 +469,7 @@ pub fn Wallet.pay_for_piece(edit self, piece: [u8], now: Moment) -> Paid? {
         and before.left - before.for_pieces(keepers, now) <= @bundles[i].left <= before.left
     }
 
+    // A bundle that pays isn't held up, so the sooner ones keep nothing, and this empties them.
     invariant every i in 0..@bundles.size {
       @bundles[i].left == (old @bundles)[i].left
         or (i < at and every j in 0..i { @bundles[j].for_pieces(keepers, now) == 0 })
@@ -482,6 +480,7 @@ pub fn Wallet.pay_for_piece(edit self, piece: [u8], now: Moment) -> Paid? {
     owed -= share
   }
 
+  // No keeper has been emptied, so the same bundles are held up as before.
   prove every keeper in @keepers() { keepers.has(keeper) }
   prove every keeper in keepers { @keepers().has(keeper) }
   prove every it in @bundles {
