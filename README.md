@@ -3,7 +3,7 @@
 A TCP server that chooses which lesson files a remote school should download within its prepaid data bundles. The head teacher tells it her bundles and ranks the lessons for each grade. It sends her laptop the lessons that it can finish, a piece at a time, and chooses again before each piece, as retries eat the allowance. She ends with a list of usable lessons and remaining data.
 
 ## Running it
-Each lesson is a folder, with its files in `essential/` and, if it has any extras, `extra/`. `TOKENS` has a `school:token` pair for each school, with commas between them. Make each token from 16 random bytes. The server refuses to start if one is over 100 bytes. Balances, rankings, dates and progress are saved in `data`, or in the folder that `--data` names. After the first start, set `DATA_THERE=1`, or a server whose folder is missing would take each repeated bundle as full. Run it on Linux or macOS, where the system says whether a reply has arrived.
+Each lesson is a folder, with its files in `essential/` and, if it has any extras, `extra/`. `TOKENS` has a `school:token` pair for each school, with commas between them. Make each token from 16 random bytes. The server refuses to start if one is over 100 bytes. Balances, what she keeps, rankings, dates and progress are saved in `data`, or in the folder that `--data` names. After the first start, set `DATA_THERE=1`, or a server whose folder is missing would take each repeated bundle as full. Run it on Linux or macOS, where the system says whether a reply has arrived.
 
     stet build
     mkdir -p library/sums/essential library/sums/extra library/film/essential
@@ -55,11 +55,19 @@ After four `OK`s, she gets no piece, and keeps her month:
 **The laptop has to call again at night,** and send `NEXT`. The server never calls it. If she misses the night, and no other is in time, her next call gets the lesson by day.
 
 - A lesson waits if the night opens at least an hour before its date, and has room for it after the lessons that wait ahead of it. One that's too large is sent by day until the rest fits.
-- A lesson is *too late* if it can't be finished now, and no bundle with data opens an hour or more before its date. It still comes when it can, and waits for the night if there's room.
+- Waiting doesn't book the night. An `awaiting` lesson can still be deferred, as when a better-ranked one that didn't quite fit by day does fit at night.
+- A lesson is *too late* if it can't be finished now, and no bundle with more than she keeps opens an hour or more before its date. It still comes when it can, and waits for the night if there's room.
 - Of the lessons that don't wait, those that can be finished now go first, and then the earliest date decides. A date never changes which lessons are selected.
 - No extra is sent while a lesson waits. After that, a dated lesson's extras wait for the night too, if it's in time and they fit.
 
-NOTES.md has the exact rules.
+## Keeping some for the phone
+If the laptop shares the phone's bundles, `KEEP month 1000000` sets a megabyte of the month aside. No piece is paid for with it, and lessons are chosen as if it weren't there. `KEEP month 0` gives it back.
+
+- The figure may be more than is left, and then she keeps all of it. It lasts until she replaces it or the bundle expires.
+- Requests and reports are still charged, even to kept bytes, so she gets her report when she has kept everything. Its `BUNDLE` lines give all that's left, kept or not.
+- **Keep bytes in the bundle that expires last.** The carrier spends the soonest bundle first, kept or not. So while a bundle with kept bytes is valid, those that are spent after it pay for no piece. A lesson that needs them stays `selected`, and the download ends with `WAIT` until the kept bytes have expired or their hours have ended. It's `deferred` if that's too late for those bundles.
+
+NOTES.md has the exact rules for dates, the night and kept bytes.
 
 ## The protocol
 A request is a line of words, and gets one reply. Once a call has signed in, it's charged for all that the server sends or receives until it closes the connection, even for lines that are never answered. **If the bundles that are valid can't pay for a reply, the request still takes effect, but the server hangs up in silence.** So on a first call, begin with a bundle that's valid now.
@@ -72,6 +80,7 @@ A request is a line of words, and gets one reply. Once a call has signed in, it'
 | `BUNDLE name bytes expires` | Adds a bundle. `expires` is in RFC 3339. Repeating it changes nothing. | `OK` |
 | `BUNDLE name bytes expires 23:00-06:00 -05:00` | The same, for one that's valid only in those local hours, at that offset from UTC. | `OK` |
 | `LEFT name bytes` | Lowers a bundle to the carrier's figure. 0 cancels one that was a mistake. | `OK` |
+| `KEEP name bytes` | Says how much of a bundle isn't for lessons or extras, in place of any earlier figure. 0 keeps nothing. | `OK` |
 | `RANK grade lesson…` | Replaces a grade's ranking, best first. With no lessons, removes the grade. | `OK` |
 | `DUE time lesson…` | Says when 1 to 50 lessons are needed, in RFC 3339. They needn't be ranked. | `OK` |
 | `DUE none lesson…` | Clears their dates. | `OK` |
@@ -83,9 +92,9 @@ A request is a line of words, and gets one reply. Once a call has signed in, it'
 
 **A file that has changed or gone** since the server started is logged and passed over, at no cost, once a call comes to it. If it's an essential, its lesson's share of the data goes to the others. Its confirmed pieces are kept, and each new call tries it again. A new version needs a restart.
 
-**A report** begins with `DONE` if nothing more can be finished, `WAIT` if the rest needs a bundle that isn't valid yet or is left for the night, or `REPORT` if it was asked for. It ends with `END`. Its amounts are in bytes, with headers, and its words may have several spaces between them.
+**A report** begins with `DONE` if nothing more can be finished, `WAIT` if the rest needs a bundle that isn't valid yet or is behind kept bytes, or is left for the night, or `REPORT` if it was asked for. It ends with `END`. Its amounts are in bytes, with headers, and its words may have several spaces between them.
 - `LESSON grade name` is followed by `usable extras held/all`, by `selected needs N`, by `too-late needs N` if it's selected but too late for its date, by `awaiting needs N` if it otherwise waits for the night, by `deferred needs N` if it doesn't fit, by `unavailable` if this call has passed over an essential that the laptop lacks, or by `withdrawn` if it has left the library.
-- `BUNDLE name left of size now|later until expiry` says what's left, and when that's valid.
+- `BUNDLE name left of size now|later until expiry` says what's left, kept or not, and when that's valid.
 - `RETRIES N` is what sending pieces again has cost for the ranked lessons.
 
 **A rejection** is `ERR` and a word, which src/rejection.stet explains. A name has up to 64 bytes of letters, digits, dots, dashes and underscores, and doesn't begin with a dot. A school may have 100 bundles of up to 10^12 bytes, and 20 grades of 50 lessons.
@@ -96,7 +105,7 @@ The protocol isn't encrypted, so anyone who can watch the link can read the toke
 The proofs trust Stet's store and listener, and say nothing of a request that panics. Costs are the server's own estimates, and a real carrier's count can differ, as NOTES.md explains.
 
 **Paying**
-- A reply can be paid for exactly when the valid bundles cover it and its estimated headers. That school's bundles then lose exactly that much. A bundle that pays is within its hours, and unexpired, for the whole minute that the reply has to arrive.
+- A reply other than a piece can be paid for exactly when the valid bundles cover it and its estimated headers, and a piece when the data that pieces can use does. That school's bundles then lose exactly that much. A bundle that pays is within its hours, and unexpired, for the whole minute that the reply has to arrive.
 - For a request or a reply, a bundle is only spent once every one that can pay and expires sooner is empty. A bundle can't pay for a reply in its last minute.
 - Whenever in that minute a reply travels, no valid bundle that expires sooner than the one that paid has data left. The server sends nothing where that would be in doubt, and nothing in the minute before a bundle with data expires. That it otherwise replies is only tested.
 - While a bundle with data is to expire, open or close within the minute, a reply that can't go is marked to be held, and what's left to ask again has no effect of its own. The hold itself is only tested: how soon the reply goes, the three minutes, and that the request is carried out and charged once.
@@ -107,7 +116,7 @@ The proofs trust Stet's store and listener, and say nothing of a request that pa
 **Choosing**
 - A piece that's sent is the first that the laptop hasn't confirmed, of a ranked lesson's file. If it's an essential, the budget can finish that lesson. If it's an extra, it can be finished, its lesson is usable, and the budget can finish no other ranked lesson that's available. It's never from a file that the call has passed over, or from a lesson that lacks such an essential. src/promises.stet says this in terms of the library and what's saved.
 - The server says `DONE` only when the budget can finish no more lessons, apart from those that are unavailable. That a file is passed over just when it can't be read, and just for that call, is only tested.
-- The budget is what the bundles have for now or later, less the reserve and the cost of waiting. That cost is only tested, and so are which bundles count for later and when the server says `WAIT`.
+- The budget is what the bundles have for pieces now or later, less the reserve and the cost of waiting. That cost is only tested, and so are which bundles count for later and when the server says `WAIT`.
 - Given the lessons in order, the selected ones fit together, and one is deferred only if it doesn't fit after those ahead of it. That order is only tested.
 
 **Dates and the night**
@@ -115,16 +124,22 @@ The proofs trust Stet's store and listener, and say nothing of a request that pa
 - Given the lessons in order and the night, a selected, unfinished lesson waits exactly when it's too late or the night is in time, and it fits in the room after those that wait ahead of it. So they all fit together, and one that she could have now waits only for a night that opens at least an hour before its date.
 - No piece is sent of a lesson that waits, and no extra while one does. If any selected, unfinished lesson doesn't wait, the most urgent of those is chosen.
 - The extras that wait fit together in the night's room and in the budget, and the night is in time for each. One that's chosen couldn't have waited behind them, and leaves them their share of the budget. The order of extras is only tested.
-- The night is still to come, and bundles that are valid when it opens hold its room and two reserves. Which bundles make up the night is only tested, and so is checking the files that wait.
+- The night is still to come, and the data that pieces can use when it opens holds its room and two reserves. Which bundles make up the night is only tested, and so is checking the files that wait.
+
+**Kept bytes**
+- A piece leaves every bundle all the kept bytes that it had, and is still paid for soonest first.
+- What pieces can use, now or later, is never more than the bundles have beyond what she keeps. With nothing kept, it's all that is valid, or will be. That every other answer is then as it was before `KEEP` is only tested.
+- A well-formed `KEEP` is accepted exactly when the school has that bundle, and sets just that figure. A refused one changes none. `LEFT`, a repeated `BUNDLE` and paying leave the figures alone, and a new bundle keeps nothing. That they last through a restart is only tested.
+- Which bundles are held up by kept bytes is only tested, beyond what "soonest first" needs, and so is finding the first moment at which one no longer is.
 
 **Reporting**
-- A piece leaves enough valid data for the longest report that the school's rankings and bundles could make, and a report can always be paid for if that much is left. It also leaves a fixed amount to confirm the piece and call again. That this amount is enough is only tested.
+- A piece leaves enough valid data, on top of what she keeps, for the longest report that the school's rankings and bundles could make, and a report can always be paid for if that much is left. It also leaves a fixed amount to confirm the piece and call again. That this amount is enough is only tested.
 - A lesson's essentials are found complete exactly when that school's laptop has confirmed all their pieces. A request changes a file's count only to what the laptop says, and a lower count is always believed. The report's words and numbers are only tested.
 
 **Schools**
 - A call's requests are carried out for the school whose token it gave, and change no other school's bundles, rankings, dates or progress. That no reply depends on another school is only tested, and so is which school pays for what got no reply.
 
 ## What's tested, or checked as it runs
-The rest is only tested too: tokens and their limit, parsing, the library, resuming, calls at the same time, and crashes. src/model.tests plays generated days, with lost pieces, broken files, night bundles, dates and new rankings, against a separate model that predicts each piece, each bundle's balance and the report. Another test checks that a carrier with books of its own can charge each reply. Late replies, stalled calls and holds are tested on a simulated link and clock. test/run.stet runs the built server for the largest school, floods it, has it hold a call, leaves all the lessons for the night, and takes its library away.
+The rest is only tested too: tokens and their limit, parsing, the library, resuming, calls at the same time, and crashes. src/model.tests plays generated days, with lost pieces, broken files, night bundles, dates, kept bytes and new rankings, against a separate model that predicts each piece, each bundle's balance and the report. Another test checks that a carrier with books of its own can charge each reply. Late replies, stalled calls and holds are tested on a simulated link and clock. test/run.stet runs the built server for the largest school, floods it, has it hold a call, leaves all the lessons for the night, keeps some of every bundle, and takes its library away.
 
 On every call, a piece is checked against its checksum as it's read, and a report is checked to be the size that was paid for.
