@@ -104,36 +104,42 @@ The protocol isn't encrypted, so anyone who can watch the link can read the toke
 ## What's proved
 The proofs trust Stet's store and listener, and say nothing of a request that panics. Costs are the server's own estimates, and a real carrier's count can differ, as NOTES.md explains.
 
+Three gaps are shared by the rules below:
+- **They're about one reply at a time.** It isn't proved that a lesson which fits the budget is ever finished, or comes by its date. A bundle counts in full even if it will be usable for only an instant. REVIEWS.md has cases that go wrong.
+- **"Soonest first" says nothing of bundles that expire together.** Their order is only tested.
+- What's proved of adding or lowering a bundle is about that step alone. That `BUNDLE` and `LEFT` do just that step, and that `RANK` saves her ranking, is only tested.
+
 **Paying**
-- A reply other than a piece can be paid for exactly when the valid bundles cover it and its estimated headers, and a piece when the data that pieces can use does. That school's bundles then lose exactly that much. A bundle that pays is within its hours, and unexpired, for the whole minute that the reply has to arrive.
+- A reply other than a piece can be paid for exactly when the valid bundles cover it and its estimated headers. For a piece, only the data that pieces can use counts (see Kept bytes). That school's bundles then lose exactly that much. A bundle that pays is within its hours, and unexpired, for the whole minute that the reply has to arrive.
 - For a request or a reply, a bundle is only spent once every one that can pay and expires sooner is empty. A bundle can't pay for a reply in its last minute.
-- Whenever in that minute a reply travels, no valid bundle that expires sooner than the one that paid has data left. The server sends nothing where that would be in doubt, and nothing in the minute before a bundle with data expires. That it otherwise replies is only tested.
-- While a bundle with data is to expire, open or close within the minute, a reply that can't go is marked to be held, and what's left to ask again has no effect of its own. The hold itself is only tested: how soon the reply goes, the three minutes, and that the request is carried out and charged once.
+- Whenever in its minute a reply travels, no valid bundle that expires sooner than the one that paid has data left. The server sends nothing where that would be in doubt, and nothing in the minute before a bundle with data expires. That it otherwise replies is only tested.
+- If a reply can't go, and a bundle with data will expire, open or close within the minute, the server decides to hold the call and not to hang up. The hold itself is only tested: how soon the reply goes, the three minutes, and that the request is carried out and charged once.
 - Adding, lowering or spending never refills a bundle. A new one is accepted if it's unexpired, its name is free and there's room, and it leaves the other unexpired ones as they were.
 - The server sends only replies that were paid for, and none twice for one payment. That the payment is on disk first is only tested, and so is counting what the laptop sends.
-- A call's next reply isn't paid for until the system says that its last has arrived. A call that has been sent anything always has its socket closed, by a reset unless that reply has arrived. That this happens on time is only tested.
+- A call's next reply isn't paid for until the system says that its last has arrived. If a reply is still on its way when the call ends, the connection is reset, which drops it. That this happens on time is only tested.
 
 **Choosing**
-- A piece that's sent is the first that the laptop hasn't confirmed, of a ranked lesson's file. If it's an essential, the budget can finish that lesson. If it's an extra, it can be finished, its lesson is usable, and the budget can finish no other ranked lesson that's available. It's never from a file that the call has passed over, or from a lesson that lacks such an essential. src/promises.stet says this in terms of the library and what's saved.
-- The server says `DONE` only when the budget can finish no more lessons, apart from those that are unavailable. That a file is passed over just when it can't be read, and just for that call, is only tested.
-- The budget is what the bundles have for pieces now or later, less the reserve and the cost of waiting. That cost is only tested, and so are which bundles count for later and when the server says `WAIT`.
-- Given the lessons in order, the selected ones fit together, and one is deferred only if it doesn't fit after those ahead of it. That order is only tested.
+- The *budget* is what the bundles have for pieces now or later, less the cost of waiting, or just what they have now if that's more. A *reserve* for one report and one more call comes off it. The cost of waiting is only tested, and so are which bundles count for later and when the server says `WAIT`.
+- A piece that's sent is the first that the laptop hasn't confirmed, of a ranked lesson's file. If it's an essential, the rest of that lesson fits the budget. If it's an extra, the rest of that file fits, its lesson is usable, and no unfinished ranked lesson that's available fits. It's never from a file that the call has passed over, or from a lesson that lacks such an essential.
+- The server says `DONE` only when no unfinished ranked lesson fits the budget, apart from those that are unavailable. That a file is passed over just when it can't be read, and just for that call, is only tested.
+- The selected lessons fit the budget together, and one is deferred only if it doesn't fit after those ahead of it. That the lessons' order follows her rankings is only tested.
 
 **Dates and the night**
-- A well-formed `DUE` is accepted exactly when its lessons are in the library. It then sets or clears just their dates, and a refused one changes none. The planner is given each lesson's saved date.
-- Given the lessons in order and the night, a selected, unfinished lesson waits exactly when it's too late or the night is in time, and it fits in the room after those that wait ahead of it. So they all fit together, and one that she could have now waits only for a night that opens at least an hour before its date.
-- No piece is sent of a lesson that waits, and no extra while one does. If any selected, unfinished lesson doesn't wait, the most urgent of those is chosen.
-- The extras that wait fit together in the night's room and in the budget, and the night is in time for each. One that's chosen couldn't have waited behind them, and leaves them their share of the budget. The order of extras is only tested.
-- The night is still to come, and the data that pieces can use when it opens holds its room and two reserves. Which bundles make up the night is only tested, and so is checking the files that wait.
+- A well-formed `DUE` is accepted exactly when its lessons are in the library. It then sets or clears just their dates, and a refused one changes none. The rules below go by those saved dates.
+- A selected, unfinished lesson waits exactly when two things hold: it's too late or the night is in time, and it fits in the night's room after those that wait ahead of it. So they all fit together, and one that she could have now waits only for a night that opens at least an hour before its date.
+- No piece is sent of a lesson that waits, and no extra while one does. If any selected, unfinished lesson doesn't wait, one of those is chosen: first those that can be finished now, and then the earliest date.
+- The extras that wait fit together in the night's room and in the budget, and the night is in time for each. One that's sent couldn't have waited behind them, and leaves them their share of the budget. The order of extras is only tested.
+- The night is still to come. As balances stand, the data that pieces can use when it opens covers its room and two reserves, but that counts all-day bundles too. Which bundles make up the night is only tested, and so is how much room they give. So are when the next bundle opens, which decides what's too late, and checking the files that wait.
 
 **Kept bytes**
-- A piece leaves every bundle all the kept bytes that it had, and is still paid for soonest first.
-- What pieces can use, now or later, is never more than the bundles have beyond what she keeps. With nothing kept, it's all that is valid, or will be. That every other answer is then as it was before `KEEP` is only tested.
-- A well-formed `KEEP` is accepted exactly when the school has that bundle, and sets just that figure. A refused one changes none. `LEFT`, a repeated `BUNDLE` and paying leave the figures alone, and a new bundle keeps nothing. That they last through a restart is only tested.
-- Which bundles are held up by kept bytes is only tested, beyond what "soonest first" needs, and so is finding the first moment at which one no longer is.
+- Paying for a piece leaves every bundle all the kept bytes that it had, and is still soonest first. **The request that confirms a piece isn't covered.** If two bundles expire together, those requests can use up all that she keeps (bug 1 in REVIEWS.md).
+- What pieces can use, now or later, is never more than the bundles have beyond what she keeps. That they can use the rest is only tested, and so are which bundles are held up by kept bytes, and until when.
+- With nothing kept, pieces can use every bundle that's valid now. That every answer is then as it was before `KEEP` is only tested.
+- A well-formed `KEEP` is accepted exactly when the school has that bundle, and sets just that figure. A refused one changes none. Lowering a bundle, adding it again and paying leave the figures alone, and a new bundle keeps nothing. That they last through a restart is only tested.
 
 **Reporting**
-- A piece leaves enough valid data, on top of what she keeps, for the longest report that the school's rankings and bundles could make, and a report can always be paid for if that much is left. It also leaves a fixed amount to confirm the piece and call again. That this amount is enough is only tested.
+- A piece leaves enough data, on top of what she keeps, for the longest report that the school's rankings and bundles could make, and a report can always be paid for if that much is valid. That data is valid when the piece is paid for, but may expire or close before she asks for the report.
+- A piece also leaves a fixed amount to confirm it and call again. That this amount is enough is only tested.
 - A lesson's essentials are found complete exactly when that school's laptop has confirmed all their pieces. A request changes a file's count only to what the laptop says, and a lower count is always believed. The report's words and numbers are only tested.
 
 **Schools**
