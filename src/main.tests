@@ -880,16 +880,22 @@ test "a shutdown doesn't wait for a hold, and what arrived is still charged" {
 
 // ## Files that change while the server runs
 
-// Confirms each piece on the laptop's call. Returns the name of each one's file, and the last
+// Confirms each piece on the laptop's call. Returns the path of each one's file, and the last
 // reply.
-fn download() -> (Text, Text) {
-  var names = List<Text>(), request = "NEXT"
+fn download_paths() -> (List<Text>, Text) {
+  var paths = List<Text>(), request = "NEXT"
   loop {
     reply = write_bytes("laptop", "{request}\n", 10s).bytes()
-    piece = parse_piece(reply) else return (names.join(" "), reply.utf8_lossy())
-    names.push(piece.path.split('/').last() else panic("no path"))
+    piece = parse_piece(reply) else return (paths, reply.utf8_lossy())
+    paths.push(piece.path)
     request = piece.confirmation()
   }
+}
+
+// The same, with just the files' names.
+fn download() -> (Text, Text) {
+  (paths, report) = download_paths()
+  (paths.map(path => path.split('/').last() else panic("no path")).join(" "), report)
 }
 
 test "changed files are passed over for one call, and the next call tries them again" {
@@ -997,25 +1003,38 @@ fn with_dates(setup: [Str], month: Size = 500_000, scenario: fn()) {
   with_order(setup, month, "big sums", scenario, clock: "16:00:00")
 }
 
-// Downloads on a new call at that time. Returns the file of each piece, and the report without its
-// padding or the bundles' terms.
-fn download_at(when: Str) -> Text {
+fn call_at(when: Str) {
   move_clock((time.parse(when) else panic("not a time")) - Moment.from_ms(checkpoint().at))
   call("laptop")
-  (files, report) = download()
-  close("laptop")
+}
+
+fn hang_up(connection: Str) {
+  close(connection)
   wait(1s)
-  var summary = files.words().map(name => copy name)
+}
+
+// Downloads on a new call at that time. Returns the file of each piece, and the report in brief.
+fn download_at(when: Str) -> Text {
+  call_at(when)
+  (files, report) = download()
+  hang_up("laptop")
+  (files.words().map(name => copy name) + in_brief(report)).join(" ")
+}
+
+// A report's lines, without their padding or the bundles' terms.
+fn in_brief(report: Str) -> List<Text> {
+  var summary = List<Text>()
   for line in report.lines() {
     match line.words().list()[..] {
       ["DONE" | "WAIT"] => summary.push("{line}:")
       ["LESSON", ..] => summary.push("{line.trim_prefix("LESSON g ")},")
       ["BUNDLE", name, left, ..] => summary.push("{name}={left}")
+      ["RETRIES", cost] if cost != "0" => summary.push("retries={cost}")
       else => {}
     }
   }
 
-  summary.join(" ")
+  summary
 }
 
 test "the earliest date is sent first, but a date doesn't change what's selected" {
@@ -1256,6 +1275,91 @@ test "a new bundle keeps nothing, though an expired one had its name" {
     close("teacher")
     wait(1s)
     expect download_at("2040-02-01T17:00:00Z") == "b b b s x y {both_usable} month=437746"
+  })
+}
+
+// ## Lessons of a real size
+
+fn month_of(size: Size) -> Text { "BUNDLE month {size} 2040-01-31T00:00:00Z" }
+
+fn night_of(size: Size) -> Text { night_bundle.replace("500000", "{size}") }
+
+fn essential_of(lesson: Str) -> Text { "library/{lesson}/essential/f" }
+
+// Starts the server with one essential of that size for each lesson.
+fn with_lessons(sizes: [(Str, Size)], scenario: fn()) {
+  scenarios.run(main, autostart: false, settings: server_settings, scene: () => {
+    for (lesson, size) in sizes { write_file(essential_of(lesson), contents(size)) }
+    start([])
+    scenario()
+  })
+}
+
+// Sends these on a call at 16:00.
+fn set_up(lines: [Str]) {
+  call_at("2040-01-01T16:00:00Z")
+  for line in lines { expect send("laptop", line) == "OK" }
+  hang_up("laptop")
+}
+
+// As `download_at`, but with the number of pieces of each lesson in turn.
+fn lessons_at(when: Str) -> Text {
+  call_at(when)
+  (paths, report) = download_paths()
+  hang_up("laptop")
+  lessons = paths.map(path => copy path.cut('/').0)
+  runs = lessons.chunks_by(lesson => copy lesson).map(run => "{run.size} {run[0]},")
+  (runs + in_brief(report)).join(" ")
+}
+
+// ## Files that had gone before the call
+
+fn with_atlas_gone(dates: [Str], scenario: fn()) {
+  with_lessons([("atlas", 1_300_000), ("film", 4_400_000), ("sums", 1_100_000)], () => {
+    remove_file(essential_of("atlas"))
+    set_up([month_of(3_000_000), night_of(3_000_000), "RANK g atlas film sums"] + dates)
+    scenario()
+  })
+}
+
+const film_only = "DONE: atlas unavailable, film usable extras 0/0, sums deferred needs 1253040,"
+
+test "a file that has gone doesn't make the night abandon the day's film" {
+  with_atlas_gone(["DUE 2040-01-02T13:00:00Z sums"], () => {
+    expect lessons_at(by_day).starts_with("160 film, WAIT: atlas unavailable, film selected ")
+    expect lessons_at(by_night).starts_with("109 film, {film_only} night=975767 ")
+  })
+}
+
+test "a file that has gone doesn't make a broken call cost the film" {
+  with_atlas_gone([], () => {
+    call_at(by_day)
+    var request = "NEXT"
+    for _ in 0..89 { request = fetch("laptop", request).confirmation() }
+    hang_up("laptop")
+    expect lessons_at("2040-01-01T18:00:00Z").starts_with("71 film, WAIT: ")
+    at_night = lessons_at(by_night)
+    expect at_night.starts_with("110 film, {film_only} night=957129 ")
+    expect at_night.ends_with(" retries=18462")
+  })
+}
+
+test "a lesson's first file isn't paid for if its second has gone" {
+  with_lessons([("film", 4_000_000), ("sums", 1_000_000)], () => {
+    second = "library/film/essential/g"
+    write_file(second, contents(100))
+    start([])
+    remove_file(second)
+    set_up([month_of(5_000_000), "RANK g film sums"])
+    call_at("2040-01-01T16:30:00Z")
+    expect send("laptop", "REPORT")
+      .contains("film unavailable\nLESSON g sums selected needs 1139240\n")
+    hang_up("laptop")
+    expect lessons_at(by_day)
+      == "62 sums, DONE: film unavailable, sums usable extras 0/0, month=3858800"
+
+    write_file(second, contents(100))
+    expect lessons_at("2040-01-01T18:00:00Z").starts_with("DONE: film deferred needs 4556396, ")
   })
 }
 
