@@ -366,6 +366,44 @@ test "a better-ranked lesson that only fits once it's night takes the place of o
   expect desk.download() == "big-e0 big-e0 big-e0 big-e0 DONE"
 }
 
+const changes_of_mind: List<Text> = [
+  "REPORT",
+  "NEXT",
+  "RANK juniors l3 l2 l1 l0",
+  "RANK seniors l1 l0",
+  "DUE 1970-01-01T13:00:00Z l2 l3",
+  "DUE 1970-01-01T02:00:00Z l1",
+  "HAVE l0-e0 0",
+  "HAVE l1-e0 1",
+]
+
+type ChangeOfMind = Int where 0 <= it < 8
+
+// The laptop begins with all of l0's first file, and only two lessons are ranked.
+test "whichever essentials have gone, a call goes just as if it had been told of them" (
+  samples: [Sample; 4],
+  is_gone: [Bool; 8],
+  day: Allowance,
+  night: Allowance,
+  changes: List<ChangeOfMind>,
+) {
+  var desk = Desk {}
+  _ = desk.publish_all(samples)
+  desk.tell(["BUNDLE week {4_000 + day} {next_week}", night_bundle.replace("500000", "{night}")])
+  desk.tell(["RANK juniors l0 l1", "HAVE l0-e0 {desk.library.files["l0-e0"].piece_count()}"])
+  for i, has_gone in is_gone {
+    if has_gone { desk.broken.add("l{i / 2}-e{i % 2}") }
+  }
+
+  desk.redial()
+  var told = Desk { ..copy desk, passed_over: desk.broken }
+  for change in changes {
+    expect desk.ask(changes_of_mind[change]) == told.ask(changes_of_mind[change])
+  }
+
+  expect desk.download() == told.download()
+}
+
 // Each of these is sent by two schools, so their bundles, grades and files have the same names.
 const overlapping_requests: List<Text> = [
   "BUNDLE week 90000 {next_week}",
