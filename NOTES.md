@@ -11,7 +11,7 @@
 5. A broken call costs me one piece at most, and the next call goes on from there.
 6. A lesson is listed as usable only when my laptop has all of its essential files, and a download always leaves enough data to send me that list.
 7. Nobody else can spend my data.
-8. A file that the server can't send never keeps me from a lesson that it can, once its turn has come and it's found.
+8. A file that the server can't send never keeps me from a lesson that it can, once it's found. One that had gone before I called never takes data from a lesson that I can have.
 9. No data goes to a lesson or an extra while it waits.
 10. A lesson that I could have now waits only for a night that's in time for it, and has room for everything that waits.
 11. No piece is paid for with bytes that I keep.
@@ -49,6 +49,7 @@
 - A piece counts as a retry if it or a later piece of its file has been sent before.
 - `HAVE` for a file that has left the library gets `ERR missing`, but a lower count is still saved, in case the file comes back.
 - A file is passed over if its next piece can't be read for any reason, or the file's size or that piece has changed. Before `WAIT`, the piece that would be next is checked, and then the next piece of everything that waits, in order, so she never waits for a file that has gone. What waits isn't checked while no valid bundle has data, kept or not, and is checked again after a hold.
-- A change isn't found before its piece's turn, so data can go on a lesson's earlier pieces before a later one turns out to be gone.
+- When a call signs in, the server reads the next piece of each ranked lesson's missing essentials, before it charges or answers anything. If the laptop still needs a piece that couldn't be read, its file is passed over from the call's first choice or report. A piece that's only needed after a `RANK`, or after a count other than the one that confirms this call's last piece of that file, is read just before the next choice or report, and judged as it is then.
+- Any other change isn't found before its piece's turn, so data can go on a lesson's earlier pieces before a later one turns out to be gone.
 - Once the laptop says that it has a file that was passed over, its lesson is no longer `unavailable`, and its other essentials are sent.
 - The library is read at startup, so a new or changed lesson needs a restart. Hidden files are ignored, and any other misplaced file, or a lesson with no essential file, stops the server from starting.

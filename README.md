@@ -90,7 +90,7 @@ A request is a line of words, and gets one reply. Once a call has signed in, it'
 
 **A piece** is the line `PIECE id index count length crc32 path`, and then `length` bytes, 16,384 at most. The index starts at 0, and the CRC is in hex. The laptop checks the piece, saves it, and sends `NEXT id index+1`. If the piece is damaged, it sends `NEXT`, and pays for the retry. After a broken call, it begins with its last confirmation. If a piece isn't the one that it needs of that file, it sends `NEXT id n` with its own count. A new version of a file has a new id. When the laptop deletes or overwrites a file, it sends `HAVE id 0`.
 
-**A file that has changed or gone** since the server started is logged and passed over, at no cost, once a call comes to it. If it's an essential, its lesson's share of the data goes to the others. Its confirmed pieces are kept, and each new call tries it again. A new version needs a restart.
+**A file that has changed or gone** since the server started is logged and passed over, at no cost. If it's an essential, its lesson's share of the data goes to the others. If the piece of it that the laptop needs next had already gone or changed when the call began, that's so in all of the call's choices and reports. Other changes are found when the call comes to them. Its confirmed pieces are kept, and each new call tries it again. A new version needs a restart.
 
 **A report** begins with `DONE` if nothing more can be finished, `WAIT` if the rest needs a bundle that isn't valid yet or is behind kept bytes, or is left for the night, or `REPORT` if it was asked for. It ends with `END`. Its amounts are in bytes, with headers, and its words may have several spaces between them.
 - `LESSON grade name` is followed by `usable extras held/all`, by `selected needs N`, by `too-late needs N` if it's selected but too late for its date, by `awaiting needs N` if it otherwise waits for the night, by `deferred needs N` if it doesn't fit, by `unavailable` if this call has passed over an essential that the laptop lacks, or by `withdrawn` if it has left the library.

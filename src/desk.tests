@@ -1,6 +1,6 @@
 // Helpers that drive a school's requests with no network or disk.
 import ./exchange { Arrival, Checked, Loaded }
-import ./library { File, Lesson, Library, PassedOver, piece_size }
+import ./library { File, Lesson, Library, PassedOver, Vetted, piece_size }
 import ./names { Name }
 import ./protocol
 import ./state { State }
@@ -14,6 +14,7 @@ pub data Desk {
   school: Text = "pampa",
   broken: Set<Text> = Set(),  // the files that can't be read
   passed_over: PassedOver = Set(),
+  vetted: Vetted = Set(),
 }
 
 pub const next_week = "1970-01-08T00:00:00Z"
@@ -44,7 +45,20 @@ pub fn Desk.ask(edit self, line: Str) -> Text {
   var loaded: Loaded? = none, checked: Checked = Set()
   loop {
     var draft = copy @state
-    outcome = exchange.answer(edit draft, @library, @passed_over, arrival, loaded, checked, @now)
+    outcome =
+      exchange.answer(edit draft, @library, @passed_over, @vetted, arrival, loaded, checked, @now)
+    if outcome is :vet(unvetted) {
+      if unvetted.any(((file, index)) => @vetted.has((file.id, index))) {
+        panic("it vetted a piece twice")
+      }
+
+      for (file, index) in unvetted {
+        if @broken.has(file.id) { @passed_over.add(file.id) } else { @vetted.add((file.id, index)) }
+      }
+
+      continue
+    }
+
     if outcome is :check(waiting) {
       for (file, index) in waiting {
         if @passed_over.has(file.id) { panic("it checked a file that was passed over") }
@@ -70,6 +84,7 @@ pub fn Desk.ask(edit self, line: Str) -> Text {
     if @broken.has(file.id) {
       @passed_over.add(file.id)
     } else {
+      @vetted.add((file.id, index + 1))
       loaded = Loaded {
         file: file.id,
         index,
@@ -95,6 +110,7 @@ pub fn Desk.download(edit self) -> Text {
 pub fn Desk.redial(edit self) {
   now = @now
   @passed_over = Set()
+  @vetted = Set()
   _ = @state.edit_wallet(@school, wallet => wallet.absorb(wire.call_cost + wire.cost(108), now))
 }
 

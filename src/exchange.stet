@@ -1,6 +1,6 @@
 // Carries out one request, and pays for it and its reply. Nothing here waits.
 import ./bundles { Bundle, Paid, Wallet }
-import ./library { File, Library, PassedOver }
+import ./library { File, Library, PassedOver, Vetted }
 import ./names { Name }
 import ./pieces
 import ./plan { Choice }
@@ -32,11 +32,14 @@ pub type Outcome =
   // Discard the edits, and read these in order. Ask again once they're all checked, or as soon as
   // one's file is passed over, since that may change what waits.
   | check(pieces: List<(Frozen<File>, Size)>)
+  // Discard the edits, and ask again once each of these is vetted, or its file is passed over.
+  | vet(pieces: List<(Frozen<File>, Size)>)
 
 pub fn answer(
   edit state: State,
   library: Library,
   passed_over: PassedOver,
+  vetted: Vetted,
   arrival: Arrival,
   loaded: Loaded?,
   checked: Checked,
@@ -72,7 +75,7 @@ pub fn answer(
   rejection = apply(edit state, library, school, request, now)
   _ = state.edit_wallet(school, wallet => wallet.absorb(cost, now))
   rest: Request = if rejection is some(reason) { :invalid(reason) } else { request.reply_only() }
-  outcome = respond(edit state, library, passed_over, school, rest, loaded, checked, now)
+  outcome = respond(edit state, library, passed_over, vetted, school, rest, loaded, checked, now)
   if outcome is :silence and state.wallet(school).is_about_to_change(now) { return :hold(rest) }
   outcome
 }
@@ -96,6 +99,7 @@ fn respond(
   edit state: State,
   library: Library,
   passed_over: PassedOver,
+  vetted: Vetted,
   school: Str,
   request: Request,
   loaded: Loaded?,
@@ -119,14 +123,13 @@ fn respond(
   if state.wallet(school).is_changing_over(now) { return :silence }
   match request {
     :invalid(reason) => reject(edit state, school, reason, now)
-    :next(_) => answer_next(edit state, library, passed_over, school, loaded, checked, now)
-    :report => answer_report(
-      edit state,
-      school,
-      "REPORT",
-      survey.of(state, library, passed_over, school),
-      now,
-    )
+    :next(_) => answer_next(edit state, library, passed_over, vetted, school, loaded, checked, now)
+    :report => {
+      lessons = survey.of(state, library, passed_over, school)
+      unvetted = lessons.unvetted(library, vetted)
+      if not unvetted.is_empty() { return :vet(unvetted) }
+      answer_report(edit state, school, "REPORT", lessons, now)
+    }
     else => outcome_of(state.edit_wallet(school, wallet => wallet.pay("OK\n", now)))
   }
 }
@@ -135,6 +138,7 @@ fn answer_next(
   edit state: State,
   library: Library,
   passed_over: PassedOver,
+  vetted: Vetted,
   school: Str,
   loaded: Loaded?,
   checked: Checked,
@@ -186,6 +190,10 @@ fn answer_next(
   }
 
   lessons = survey.of(state, library, passed_over, school)
+
+  // A lesson whose file has gone would otherwise have a share of the data until its turn came.
+  unvetted = lessons.unvetted(library, vetted)
+  if not unvetted.is_empty() { return :vet(unvetted) }
   budget = report.budget(lessons, state.wallet(school), now)
   proof survey.choice_is_worth_sending(lessons, state, library, passed_over, school, budget)
   planned = plan.choose(lessons.needs(), budget)

@@ -254,7 +254,7 @@ test "she isn't told to wait for extras that have gone" {
 // The day has too little for a piece of the film. Once the first lesson is passed over, the second
 // fits and takes the place of the third, whose turn then never comes.
 test "what waits is checked in order, even if a lesson that doesn't wait is next" {
-  var desk = Desk { broken: Set.of(["first-e0", "third-e0"]) }
+  var desk = Desk {}
   for (name, size) in [
     ("film", 200_000),
     ("first", 100_000),
@@ -267,6 +267,7 @@ test "what waits is checked in order, even if a lesson that doesn't wait is next
   desk.tell(["BUNDLE week 9000 {next_week}", night_bundle, "RANK a film first second third"])
   desk.tell(["DUE 1970-01-01T13:00:00Z first second third"])
   expect desk.statuses()[2..] == ["a second deferred", "a third awaiting"]
+  desk.broken = Set.of(["first-e0", "third-e0"])
   expect desk.download() == "WAIT"
   expect desk.statuses()
     == ["a film selected", "a first unavailable", "a second awaiting", "a third deferred"]

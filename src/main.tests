@@ -958,8 +958,8 @@ test "whatever befalls the other files, she gets all that can be sent" (fates: [
 
 test "the data that was meant for an unavailable lesson goes to the others" {
   with_order([], 55_000, "big sums", () => {
-    remove_file(big_file)
     call("laptop")
+    remove_file(big_file)
     expect send("laptop", "REPORT")
       .contains("big selected needs 45817\nLESSON g sums deferred needs 11556\n")
     (files, report) = download()
@@ -1360,6 +1360,56 @@ test "a lesson's first file isn't paid for if its second has gone" {
 
     write_file(second, contents(100))
     expect lessons_at("2040-01-01T18:00:00Z").starts_with("DONE: film deferred needs 4556396, ")
+  })
+}
+
+test "a file that had gone when the call began is unavailable, though it's back before she asks" {
+  with_order([], lessons: "sums big", scenario: () => {
+    remove_file(big_file)
+    call("laptop")
+    write_file(big_file, contents(40_000))
+    expect download().0 == "s x y" and send("laptop", "REPORT").contains("big unavailable")
+  })
+}
+
+// The big lesson's turn is after the sums, so it hasn't come.
+test "it's the piece that the laptop needs next that counts, and not the one that was saved" {
+  with_order([], lessons: "big", scenario: () => {
+    call("early")
+    head = fetch("early", "NEXT")
+    (changed, status) = each((0, "selected"), (16_384, "unavailable"), (32_768, "selected"))
+    var bytes = contents(40_000)
+    bytes[changed] += 1
+    write_file(big_file, bytes)
+
+    call("laptop")
+    expect send("laptop", "RANK g sums big") == "OK"
+    expect fetch("laptop", head.confirmation()).path == "sums/essential/s"
+    expect send("laptop", "REPORT").contains("big {status}")
+  })
+}
+
+test "a file that goes in the middle of a call isn't found before its turn" {
+  with_order([], lessons: "big sums", scenario: () => {
+    call("laptop")
+    head = fetch("laptop", "NEXT")
+    for path in [big_file, "library/sums/essential/s"] { remove_file(path) }
+    expect send("laptop", "HAVE {head.file} 1") == "OK"
+    expect not send("laptop", "REPORT").contains("unavailable")
+    expect send("laptop", "NEXT").contains("big unavailable\nLESSON g sums unavailable\n")
+  })
+}
+
+test "a file that has gone gets no share of the data, even if another call is ranking it" {
+  with_order([], 55_000, "sums", () => {
+    remove_file(big_file)
+    call("laptop")
+    call("teacher")
+    (report, _) = simulate(
+      only: [],
+      () => tasks.all(() => send("laptop", "REPORT"), () => send("teacher", "RANK g big sums")),
+    )
+    expect report.contains("sums selected")
   })
 }
 

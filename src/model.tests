@@ -32,6 +32,7 @@ data Item {
   retry_cost: Int = 0,
   is_broken: Bool = false,
   is_passed_over: Bool = false,
+  trusted: List<Int> = [],  // the pieces that this call won't look at before their turn
 }
 
 // What each missing piece costs, with its header of up to 64 bytes and a path, and its
@@ -188,6 +189,16 @@ fn Model.waiting(self) -> List<Text> {
   waiting
 }
 
+// Before a choice or a report, it looks at the next piece of each available lesson's essentials.
+fn Model.look_ahead(edit self) {
+  available = @rankings.values().flat_map(it => it.filter(lesson => not @is_unavailable(lesson)))
+  for edit item in @items {
+    if item.is_extra or not available.has(item.lesson) or item.prices().is_empty() { continue }
+    if item.trusted.has(item.held) { continue }
+    if item.is_broken { item.is_passed_over = true } else { item.trusted.push(item.held) }
+  }
+}
+
 // How the reply to NEXT has to begin. It passes over each broken file that it comes to.
 fn Model.next(edit self) -> Text {
   selected = @selected()
@@ -213,6 +224,10 @@ fn Model.next(edit self) -> Text {
   can_send = first.any(item => item.prices()[0] <= @spare_now())
   has_data = @sold.any(bundle => bundle.left > 0 and bundle.can_pay_for_reply(@second))
   to_read = if can_send or not has_data { copy first } else { first + left_for_night }
+  for item in first.filter(item => not item.is_broken) {
+    @item(item.id).trusted.push(item.held + 1)
+  }
+
   if to_read.first_where(item => item.is_broken) is some(item) {
     @item(item.id).is_passed_over = true
     return @next()
@@ -273,6 +288,10 @@ fn Trial.send(edit self, line: Str) -> Text {
   second = @model.second
   reply = @desk.ask(line)
   _ = @model.charge(line.size + 2, bundle => if bundle.covers(second) { bundle.left } else { 0 })
+  if not @model.is_paused() and (line.starts_with("NEXT") or line == "REPORT") {
+    @model.look_ahead()
+  }
+
   if @model.is_paused() {
     expect reply == ""
   } else if line.starts_with("NEXT") {
@@ -454,8 +473,13 @@ fn Trial.take_step(edit self, number: Int, step: Step) {
       @desk.broken = Set.of(@model.items.filter(it => it.is_broken).map(it => it.id))
     }
     :call_again => {
-      for edit item in @model.items { item.is_passed_over = false }
+      for edit item in @model.items {
+        item.is_passed_over = false
+        item.trusted = []
+      }
+
       @desk.passed_over = Set()
+      @desk.vetted = Set()
     }
     :report => _ = @send("REPORT")
     :sleep(hours, early_by) => @move_to((second / 3_600 + hours) * 3_600 - early_by)

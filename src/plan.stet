@@ -3,8 +3,9 @@
 
 pub type Cost = Int where 1 <= it <= 1 << 48
 
-// A file that the laptop doesn't have all of, and what the rest costs if no piece is lost.
-pub data Gap { file: Text, cost: Cost }
+// A file that the laptop doesn't have all of, its next piece, and what the rest costs if no piece
+// is lost.
+pub data Gap { file: Text, index: Size = 0, cost: Cost }
 
 // What one lesson lacks, and when it's needed. The functions here take lessons in order, with the
 // most wanted first.

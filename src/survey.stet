@@ -1,5 +1,5 @@
 // Where a school's ranked lessons stand: what each one lacks, and the order that they're served in.
-import ./library { File, Lesson, Library, PassedOver }
+import ./library { File, Lesson, Library, PassedOver, Vetted }
 import ./names { Name }
 import ./pieces
 import ./plan { Budget, Gap, Need }
@@ -138,6 +138,20 @@ pub fn of(state: State, library: Library, passed_over: PassedOver, school: Str) 
 
 pub fn Survey.needs(self) -> List<Need> { @standings.map(standing => standing.need) }
 
+// The next piece of each essential that the lessons lack, unless it's been vetted.
+pub fn Survey.unvetted(self, library: Library, vetted: Vetted) -> List<(Frozen<File>, Size)> {
+  var found = List<(Frozen<File>, Size)>()
+  for standing in @standings {
+    for gap in standing.need.essentials {
+      if vetted.has((gap.file, gap.index)) { continue }
+      file = library.files.get(gap.file) else panic("a survey names only the library's files")
+      found.push((file, gap.index))
+    }
+  }
+
+  found
+}
+
 // Every choice of the planner's keeps the promises, given a survey that's true.
 pub proof fn choice_is_worth_sending(
   survey: Survey,
@@ -222,7 +236,7 @@ fn gaps(state: State, school: Str, files: [Frozen<File>]) -> List<Gap> {
   for file in files {
     held = state.progress_of(school, file.id).held
     if held < file.piece_count() {
-      found.push(Gap { file: file.id, cost: pieces.cost_of_rest(file, held) })
+      found.push(Gap { file: file.id, index: held, cost: pieces.cost_of_rest(file, held) })
     }
   }
 

@@ -9,9 +9,10 @@ import server/rules
 import ./bundles { Paid }
 import ./ending
 import ./exchange { Arrival, Checked, Loaded, Outcome }
-import ./library { File, Library, PassedOver }
+import ./library { File, Library, PassedOver, Vetted }
 import ./protocol { Request }
 import ./state { database }
+import ./survey
 import ./wire
 
 const max_line_size = 4_096
@@ -48,6 +49,8 @@ type Call {
   deadline: Moment,        // when the time is up for the last reply to arrive
   has_dropped_input: Bool = false,
   passed_over: PassedOver = Set(),
+  vetted: Vetted = Set(),
+  unreadable: Set<(Text, Size)> = Set(),  // the pieces that it has tried to vet, and couldn't read
 }
 
 fn Call.unpaid(self) -> Size { @read_cost + @waiting_cost - @charged }
@@ -61,7 +64,7 @@ pub fn handle_connection(edit connection: listener.Connection, service: Service)
   claim never uses Net.write except [answer_requests, listener.Connection.read_line]
 
   // **Signing in.** A call acts for the school whose token it gave, and charges no other.
-  claim before try_answer(_, _, arrival, _, _) { is_signed_in(arrival.school) }
+  claim before try_answer(_, _, _, arrival, _, _) { is_signed_in(arrival.school) }
   claim before charge_for_input(call) { is_signed_in(call.school) }
 
   // **Late replies.** The socket is always closed here, and that's a reset unless all that was sent
@@ -113,6 +116,11 @@ fn answer_requests(edit connection: listener.Connection, service: Service, edit 
     last ending.wait_for_delivery(_, _) returned true
       and save_answer.calls.size < ending.wait_for_delivery.calls.size
   }
+
+  // No file is passed over yet, since the laptop may be about to say that it has that piece.
+  lessons = survey.of(database.state(), service.library, call.passed_over, call.school)
+  vet(service.folder, edit call, lessons.unvetted(service.library, call.vetted))
+  call.deadline = Clock.now() + wire.delivery_time
 
   loop {
     connection.mark_idle()  // A shutdown doesn't wait for a connection that is between requests.
@@ -166,8 +174,8 @@ fn line_cost(line: [u8]) -> Size { wire.cost(line.size + "\r\n".size) }
 // Carries out the request, and pays for its reply as soon as that can go.
 //
 // A change can't read a file. So the first try only finds out which piece is next, or which ones
-// wait, and the second chooses again and pays. It takes more if a file has to be passed over, or
-// another call changes the choice meanwhile.
+// wait, and the second chooses again and pays. It takes more if a file has to be vetted or passed
+// over, or another call changes the choice meanwhile.
 fn save_answer(
   edit connection: listener.Connection,
   service: Service,
@@ -178,16 +186,28 @@ fn save_answer(
   var arrival = Arrival { school: call.school, request, cost: call.unpaid() }
   var loaded: Loaded? = none, checked: Checked = Set()
   loop {
-    outcome = try_answer(service.library, call.passed_over, arrival, loaded, checked)
+    outcome = try_answer(service.library, call.passed_over, call.vetted, arrival, loaded, checked)
 
     // If the save fails, this is still owed.
-    if outcome is not :load(_, _) | :check(_) { call.charged += arrival.cost }
+    if outcome is not :load(_, _) | :check(_) | :vet(_) { call.charged += arrival.cost }
     match outcome {
       :reply(paid) => return paid
       :silence => return none
       :load(file, index) => {
         loaded = load(service.folder, file, index)
-        if loaded is none { call.passed_over.add(file.id) }
+
+        // The piece after it is left for its own turn.
+        if loaded is none {
+          call.passed_over.add(file.id)
+        } else {
+          call.vetted.add((file.id, index + 1))
+        }
+      }
+      :vet(unvetted) => {
+        vet(service.folder, edit call, unvetted)
+        for (file, index) in unvetted {
+          if call.unreadable.has((file.id, index)) { call.passed_over.add(file.id) }
+        }
       }
       :check(waiting) => for (file, index) in waiting {
         if load(service.folder, file, index) is none {
@@ -210,14 +230,16 @@ fn save_answer(
 fn try_answer(
   lessons: Frozen<Library>,
   passed_over: PassedOver,
+  vetted: Vetted,
   arrival: Arrival,
   loaded: Loaded?,
   checked: Checked,
 ) -> Outcome {
   database.change(rules.no_caller(), (state, tx) => {
-    outcome = exchange.answer(edit state, lessons, passed_over, arrival, loaded, checked, tx.now)
+    outcome =
+      exchange.answer(edit state, lessons, passed_over, vetted, arrival, loaded, checked, tx.now)
     has_no_news = arrival.cost == 0 and outcome is :hold(rest) and rest == arrival.request
-    if outcome is :load(_, _) | :check(_) or has_no_news { tx.rollback() }
+    if outcome is :load(_, _) | :check(_) | :vet(_) or has_no_news { tx.rollback() }
     outcome
   })
 }
@@ -235,6 +257,18 @@ fn hold(edit connection: listener.Connection, edit call: Call) -> Bool {
   }
 
   Net.peek(connection.socket) is not :broken
+}
+
+// Reads each of these pieces, unless the call has already found that it can't.
+fn vet(folder: Path, edit call: Call, pieces: [(Frozen<File>, Size)]) {
+  for (file, index) in pieces {
+    if not tasks.yield_now() { fail listener.EndReason.aborted }
+    if call.unreadable.has((file.id, index)) or load(folder, file, index) is none {
+      call.unreadable.add((file.id, index))
+    } else {
+      call.vetted.add((file.id, index))
+    }
+  }
 }
 
 fn load(folder: Path, file: File, index: Size) -> Loaded? {
