@@ -1413,6 +1413,20 @@ test "a file that has gone gets no share of the data, even if another call is ra
   })
 }
 
+// ## Bundles that expire together
+
+test "a download leaves her what she keeps, whichever of two such bundles she added first" {
+  (month, topup) = (month_of(100_000), "BUNDLE topup 11400000 2040-01-31T00:00:00Z")
+  (first, second, left) = each(
+    (month[..], topup[..], "month=98579 topup=26731"),
+    (topup[..], month[..], "topup=25310 month=100000"),
+  )
+  with_lessons([("a", 10_000_000), ("b", 90_000)], () => {
+    set_up([first, second, "KEEP month 100000", "RANK g a b"])
+    expect lessons_at(by_day) == "611 a, DONE: a usable extras 0/0, b deferred needs 102630, {left}"
+  })
+}
+
 // ## Tokens
 
 test "the server serves a token of 100 bytes, and won't start with one of 101" {
