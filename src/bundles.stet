@@ -323,9 +323,9 @@ fn Bundle.available(self, now: Moment, way: Direction) -> ByteCount {
 
 // **Soonest first.** Whether this is what a payment could have left of the `earlier` wallet. No
 // bundle gains anything, and one only loses if it's valid, and every valid one that expires sooner
-// is empty.
+// is empty. Among bundles that tie, kept bytes go last.
 pub spec fn Wallet.follows_by_spending(self, earlier: Wallet, now: Moment, way: Direction) -> Bool {
-  @bundles.size == earlier.bundles.size and every i, before in earlier.bundles {
+  @has_spent_spare_first(earlier, now, way) and every i, before in earlier.bundles {
     @bundles[i].terms == before.terms
       and @bundles[i].kept == before.kept
       and @bundles[i].left <= before.left
@@ -335,6 +335,19 @@ pub spec fn Wallet.follows_by_spending(self, earlier: Wallet, now: Moment, way: 
             sooner.left == 0 or not sooner.terms.is_valid(now, way)
           }
         }))
+  }
+}
+
+// **Ties.** Whether a bundle has only lost kept bytes if no valid one that ties with it has any data
+// to spare.
+spec fn Wallet.has_spent_spare_first(self, earlier: Wallet, now: Moment, way: Direction) -> Bool {
+  @bundles.size == earlier.bundles.size and every i, before in earlier.bundles {
+    @bundles[i].left >= min(before.left, before.kept) or every other in @bundles {
+      if other.terms.expires == before.terms.expires
+          and (other.terms.hours is none) == (before.terms.hours is none) {
+        other.left <= other.kept or not other.terms.is_valid(now, way)
+      }
+    }
   }
 }
 

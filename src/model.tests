@@ -264,12 +264,13 @@ fn Model.check_lessons(self, report: Str) {
 }
 
 // Charges for a message, and returns what's still owed. `limit` is how much a bundle may give.
+// Among bundles that tie, all the spare data goes before any kept bytes.
 fn Model.charge(edit self, size: Int, limit: fn(Sold) -> Int) -> Int {
   var owed = price(size)
   while owed > 0 {
     payers = @sold.filter(bundle => limit(bundle) > 0)
-    first = payers.min_by(bundle => (bundle.expires, not bundle.is_nightly)) else break
-    share = min(owed, limit(first))
+    first = payers.min_by(it => (it.expires, not it.is_nightly, it.unkept() == 0)) else break
+    share = min(owed, if first.unkept() > 0 { first.unkept() } else { limit(first) })
     for edit bundle in @sold {
       if bundle.name == first.name { bundle.left -= share }
     }
@@ -516,6 +517,27 @@ test "after every request, the server agrees with the model" (
   for number, step in steps { trial.take_step(number, step) }
   for _ in 0..10 { trial.fetch(is_lost: false) }
   _ = trial.send("REPORT")
+}
+
+// Little is spare, so that requests and reports come to the kept bytes too.
+type Spare = Int where 0 <= it <= 1_500
+
+test "the server agrees with the model about bundles that expire together" (
+  samples: [Sample; 4],
+  ties: [(Allowance, Spare); 3],
+  steps: Steps,
+) {
+  var trial = Trial {}
+  trial.publish(samples)
+  is_nightly = each(false, true)
+  trial.move_to(5 * 3_600)
+  for number, (kept, spare) in ties {
+    trial.buy("tie{number}", kept + spare, 48, is_nightly)
+    trial.keep(number, kept)
+  }
+
+  for number, step in steps { trial.take_step(number, step) }
+  for _ in 0..10 { trial.fetch(is_lost: false) }
 }
 
 test "requests in a night's last minute get no reply, and are charged to the night bundle" {
