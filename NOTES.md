@@ -14,7 +14,7 @@
 8. A file that the server can't send never keeps me from a lesson that it can, once it's found. One that had gone before I called never takes data from a lesson that I can have.
 9. No data goes to a lesson or an extra while it waits.
 10. A lesson that I could have now waits only for a night that's in time for it, and has room for everything that waits.
-11. No piece is paid for with bytes that I keep.
+11. No piece is paid for with bytes that I keep, and they pay for nothing while a bundle that ties with theirs could pay from its spare data.
 
 ## Other rules
 - The server goes by its own estimate of what the carrier counts. It can't see packets that TCP repeats, or calls that break before they sign in, and `LEFT` corrects for those. That figure is taken as what's left at that moment, so one from before the call should leave out about 750 bytes for signing in.
@@ -26,10 +26,10 @@
 - A reply that can't go now is held only if a bundle with data will expire, open or close within the minute. A `WAIT` that can go isn't held for a night that's about to open. A hold doesn't use up the laptop's minute, and a shutdown ends it in silence.
 - What arrives during a hold is charged within a quarter of a second, to the bundles that are valid then. Past 96 KB it's charged and dropped, and the call ends after the held reply.
 - A held call that's reset pays for no reply. One that's closed cleanly still does, since the laptop may only have stopped sending.
-- If two bundles expire together, one with limited hours is spent first.
+- If two bundles expire together, one with limited hours is spent first. If both or neither have hours, they *tie*. A charge takes the spare data of all the tied bundles that can pay it, and then their kept bytes, each in the order that they were added.
 - A bundle's *spare* data is what it has left beyond the figure that she keeps. Only that pays for pieces, or counts toward what can be finished or the night's room, and the reserve comes out of it. Requests and other replies are charged to all that's left, and the rules for pauses and holds go by that too.
 - The figure lasts through restarts, `LEFT` and a repeated `BUNDLE`, and spending doesn't lower it. A new bundle keeps nothing, whatever its name.
-- While a bundle that has kept bytes left is valid, it *holds up* every bundle that's spent after it, and those pay for no piece. Two that expire together, and both or neither have hours, don't hold each other up, though requests still go on the one that was added first.
+- While a bundle that has kept bytes left is valid, it *holds up* every bundle that's spent after it, and those pay for no piece. Two that tie don't hold each other up.
 - A bundle that's held up *opens* when it's next valid and not held up. Its spare data counts for later, as a night's does, or not at all if that time never comes. The report still lists it as `now` while it's valid.
 - A laptop has a minute from each reply's payment to receive it and send its next request. Then the call ends, and whatever hasn't arrived is dropped. A reply that's paid for and lost isn't refunded.
 - A request that's sent ahead isn't carried out until the reply before it has arrived.

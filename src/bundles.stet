@@ -338,8 +338,8 @@ pub spec fn Wallet.follows_by_spending(self, earlier: Wallet, now: Moment, way: 
   }
 }
 
-// **Ties.** Whether a bundle has only lost kept bytes if no valid one that ties with it has any data
-// to spare.
+// **Ties.** Whether a bundle has only lost kept bytes if no valid one that ties with it has any
+// data to spare.
 spec fn Wallet.has_spent_spare_first(self, earlier: Wallet, now: Moment, way: Direction) -> Bool {
   @bundles.size == earlier.bundles.size and every i, before in earlier.bundles {
     @bundles[i].left >= min(before.left, before.kept) or every other in @bundles {
@@ -391,9 +391,24 @@ pub fn Wallet.spend(edit self, cost: Size, now: Moment, way: Direction = :outgoi
     invariant every i in 0..at { owed == 0 or @bundles[i].available(now, way) == 0 }
 
     // The bundles are in order of expiry, so this is why the soonest is spent first.
-    invariant every i in 0..@bundles.size {
-      @bundles[i].left == (old @bundles)[i].left
-        or (i < at and every j in 0..i { @bundles[j].available(now, way) == 0 })
+    invariant @follows_by_spending(old self, now, way)
+
+    // All the spare data of the bundles that tie goes before this one's kept bytes.
+    for tie in at..@bundles.size {
+      invariant @available(now, way) - owed == old @available(now, way) - cost
+      invariant 0 <= owed <= @bundles[at..].sum(bundle => bundle.available(now, way))
+      invariant every i in 0..at { owed == 0 or @bundles[i].available(now, way) == 0 }
+      invariant @follows_by_spending(old self, now, way)
+      invariant every i in at..tie {
+        owed == 0
+          or @bundles[i].terms.turn() != @bundles[at].terms.turn()
+          or min(@bundles[i].spare(), @bundles[i].available(now, way)) == 0
+      }
+
+      if @bundles[tie].terms.turn() != @bundles[at].terms.turn() { continue }
+      part = min(owed, min(@bundles[tie].spare(), @bundles[tie].available(now, way)))
+      @bundles[tie].left -= part
+      owed -= part
     }
 
     share = min(owed, @bundles[at].available(now, way))

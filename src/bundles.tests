@@ -154,6 +154,24 @@ test "a piece gets past kept bytes only to a bundle whose turn is the same" {
   expect wallet.summary() == expected
 }
 
+test "a charge takes a tie's spare data, then its kept bytes, and only then a later bundle" {
+  var wallet = wallet_of([
+    terms("month", 9, 720),
+    night_terms("a", 10, 168),
+    terms_within(12, 13, "closed", 10, 168),
+    night_terms("b", 10, 168),
+    terms("day", 10, 168),
+  ])
+  for name in ["a", "b"] { wallet.keep(name, 4) }
+  (cost, expected) = each(
+    (7, "a=4 closed=10 b=9 day=10 month=9"),
+    (13, "a=3 closed=10 b=4 day=10 month=9"),
+    (17, "a=0 closed=10 b=3 day=10 month=9"),
+    (31, "a=0 closed=10 b=0 day=0 month=8"),
+  )
+  expect wallet.spend(cost, at(1), each(Direction.all)) and wallet.summary() == expected
+}
+
 test "kept bytes aren't the night's room, and don't keep it from being worth waiting for" {
   var wallet = wallet_of([terms("day", 5, 20), night_terms("night", 10, 168)])
   wallet.keep("day", 4)
