@@ -1427,6 +1427,23 @@ test "a download leaves her what she keeps, whichever of two such bundles she ad
   })
 }
 
+// ## Bundles that wait behind kept bytes
+
+test "her month doesn't go on a film whose top-up would have less than an hour" {
+  maps = "184 maps, DONE: film deferred needs 22778420, maps usable extras 0/0, month=1584642"
+  film = "262 film, WAIT: film selected needs 17889500, maps deferred needs 3417056, month=114538"
+  (expires, expected) = each(("23:59:00", maps), ("23:00:01", maps), ("23:00:00", film))
+  with_lessons([("film", 20_000_000), ("maps", 3_000_000)], () => {
+    set_up([
+      "BUNDLE month 5000000 2040-01-30T{expires}Z",
+      "BUNDLE topup 20000000 2040-01-31T00:00:00Z",
+      "KEEP month 100000",
+      "RANK g film maps",
+    ])
+    expect lessons_at(by_day) == "{expected} topup=20000000"
+  })
+}
+
 // ## Tokens
 
 test "the server serves a token of 100 bytes, and won't start with one of 101" {
