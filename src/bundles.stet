@@ -210,10 +210,23 @@ pub fn Wallet.outlook(self, now: Moment) -> Size {
   @bundles.sum(bundle => if bundle.first_chance(keepers, now) is none { 0 } else { bundle.spare() })
 }
 
+// Whether the carrier would charge it at that moment, and none of these before it.
+spec fn Terms.is_clear(self, keepers: [Terms], moment: Moment) -> Bool {
+  @covers(moment)
+    and every keeper in keepers { not (keeper.turn() < @turn() and keeper.covers(moment)) }
+}
+
 // The first moment from now on at which it can pay for pieces.
 fn Bundle.first_chance(self, keepers: [Terms], now: Moment) -> Moment? {
   claim if result is some(moment) {
     now <= moment and @for_pieces(keepers, moment) == @spare() > 0
+  }
+
+  // **A real chance.** If kept bytes put that off, it's the start of a whole hour.
+  claim if result is some(start) and result != @terms.next_valid(now) {
+    every moment: Moment {
+      if start <= moment < start + 1h { @terms.is_clear(keepers, moment) }
+    }
   }
 
   claim if keepers.is_empty() {

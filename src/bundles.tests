@@ -247,3 +247,48 @@ test "a bundle's first chance is the first hour in which no kept bytes go before
   expect wallet.outlook(at(now)) == if first is none { 0 } else { 1 }
   expect wallet.next_opening(at(now)) == if first == now { none } else { first.map(it => at(it)) }
 }
+
+// A day has 72 ticks, of 20 minutes each.
+type TickOfDay = Int where 0 <= it < 72
+
+// It's valid for `length` ticks of each day.
+data Shift { opens: TickOfDay, length: Int where 1 <= it <= 72, expires: Int where 1 <= it <= 300 }
+
+fn Shift.has(self, tick: Int) -> Bool {
+  tick < @expires and (tick - @opens).floor_mod(72) < @length
+}
+
+fn at_tick(tick: Int) -> Moment { at(0) + 20m * tick }
+
+fn Shift.as_terms(self, name: Name) -> Terms {
+  all_day = Terms { name, size: 1, expires: at_tick(@expires) }
+  if @length == 72 { return all_day }
+  Terms { ..all_day, hours: Hours { opens: 20 * @opens, closes: 20 * ((@opens + @length) % 72) } }
+}
+
+test "a bundle that waits behind kept bytes opens with its first unbroken hour, or doesn't count" (
+  kept: [Shift; 3],
+  own: Shift,
+  now: TickOfDay,
+) {
+  keepers = kept[..each(1..=3)].map(it => Shift { ..it, expires: it.expires.ceil_div(2) })
+  latest = keepers.map(it => it.expires).max() else panic("no keepers")
+  last = Shift { ..own, expires: latest + own.expires.ceil_div(2) }
+  var wallet = wallet_of([last.as_terms("last")])
+  for i, shift in keepers {
+    wallet.add(shift.as_terms("k{i}"), at(0))
+    wallet.keep("k{i}", 1)
+  }
+
+  valid = List.filled_by(300, i => now + i).filter(tick => last.has(tick))
+  clear = valid.filter(tick => not keepers.any(it => it.has(tick)))
+  first = copy if clear.first() == valid.first() {
+    clear.first()
+  } else {
+    clear.first_where(tick => clear.has(tick + 1) and clear.has(tick + 2))
+  }
+
+  expect wallet.outlook(at_tick(now)) == if first is none { 0 } else { 1 }
+  expect wallet.next_opening(at_tick(now))
+    == if first == now { none } else { first.map(it => at_tick(it)) }
+}
