@@ -30,7 +30,7 @@
 - A bundle's *spare* data is what it has left beyond the figure that she keeps. Only that pays for pieces, or counts toward what can be finished or the night's room, and the reserve comes out of it. Requests and other replies are charged to all that's left, and the rules for pauses and holds go by that too.
 - The figure lasts through restarts, `LEFT` and a repeated `BUNDLE`, and spending doesn't lower it. A new bundle keeps nothing, whatever its name.
 - While a bundle that has kept bytes left is valid, it *holds up* every bundle that's spent after it, and those pay for no piece. Two that tie don't hold each other up.
-- A bundle that's held up *opens* when it's next valid and not held up. Its spare data counts for later, as a night's does, or not at all if that time never comes. The report still lists it as `now` while it's valid.
+- A bundle has to wait behind kept bytes if it's held up at the moment when it's next valid, which may be now. It *opens* at the start of its first unbroken hour, within its hours and before it expires, in which nothing holds it up. Its spare data counts for later, as a night's does, or not at all if that hour never comes. A bundle that pieces can use now, or when its hours next begin, counts however short that is. The report still lists it as `now` while it's valid.
 - A laptop has a minute from each reply's payment to receive it and send its next request. Then the call ends, and whatever hasn't arrived is dropped. A reply that's paid for and lost isn't refunded.
 - A request that's sent ahead isn't carried out until the reply before it has arrived.
 - Lessons are selected against all the spare data that pieces can use now or later, less a reserve for one report and one more call. Waiting for the next bundle to open is reckoned at a second reserve, plus what pieces can use now but not then, up to one piece and a reserve. So a lesson that would only just have fitted can be deferred. Retries, other calls and a second wait aren't foreseen, and any of them can defer a lesson that was started. Its pieces are kept.

@@ -66,7 +66,7 @@ If the laptop shares the phone's bundles, `KEEP month 1000000` sets a megabyte o
 - The figure may be more than is left, and then she keeps all of it. It lasts until she replaces it or the bundle expires.
 - Requests and reports are still charged, even to kept bytes, so she gets her report when she has kept everything. Its `BUNDLE` lines give all that's left, kept or not.
 - Bundles *tie* if they expire together, and both or neither have hours. Every charge takes the spare data of all those that can pay it before any of their kept bytes. **A carrier may split the charge between them differently,** and so take kept bytes that the server counts as still there. `LEFT` corrects a bundle that has less than the server thinks.
-- **Keep bytes in the bundle that expires last.** The carrier spends the soonest bundle first, kept or not. So while a bundle with kept bytes is valid, those that are spent after it pay for no piece. A lesson that needs them stays `selected`, and the download ends with `WAIT` until the kept bytes have expired or their hours have ended. It's `deferred` if that's too late for those bundles.
+- **Keep bytes in the bundle that expires last.** The carrier spends the soonest bundle first, kept or not. So while a bundle with kept bytes is valid, those that are spent after it pay for no piece. A lesson that needs them stays `selected`, and the download ends with `WAIT` until the kept bytes have expired or their hours have ended. It's `deferred` unless those bundles will then have an unbroken hour, within their hours and before they expire, with no kept bytes ahead of them. **An hour may still be too short on a slow link,** and the lesson is then left unfinished.
 
 NOTES.md has the exact rules for dates, the night and kept bytes.
 

@@ -7,6 +7,9 @@ import ./wire
 
 pub const max_bundles = 100
 
+// How long a bundle that waits behind kept bytes must be clear of them, to count for later.
+const min_opening = 1h
+
 pub type ByteCount = Int where 0 <= it <= 1_000_000_000_000
 
 // A bundle as it was sold. One with no `hours` is valid all day.
@@ -31,16 +34,21 @@ pub table Direction | transit: Duration {
 
 // Whether the bundle can pay for bytes now. It has to be valid for as long as they may travel.
 pub fn Terms.is_valid(self, now: Moment, way: Direction = :outgoing) -> Bool {
-  way.transit <= @expires - now and (@hours?.last_for(way.transit, now) else true)
+  @lasts_for(way.transit, now)
+}
+
+fn Terms.lasts_for(self, duration: Duration, now: Moment) -> Bool {
+  duration <= @expires - now and (@hours?.last_for(duration, now) else true)
 }
 
 // Whether it's valid now, or will be before it expires.
 pub fn Terms.has_time_left(self, now: Moment) -> Bool { @next_valid(now) is not none }
 
-fn Terms.next_valid(self, now: Moment) -> Moment? {
-  if @is_valid(now) { return now }
+// The first moment from now on at which it stays valid for that long.
+fn Terms.next_valid(self, now: Moment, duration: Duration = wire.delivery_time) -> Moment? {
+  if @lasts_for(duration, now) { return now }
   opening = try @hours?.next_opening(now)
-  if @is_valid(opening) { opening } else { none }
+  if @lasts_for(duration, opening) { opening } else { none }
 }
 
 // Whether it will expire, open or close while a reply would be traveling.
@@ -65,6 +73,12 @@ fn Terms.turn(self) -> (Moment, Bool) { (@expires, @hours is none) }
 // Whether the carrier might charge a reply to this bundle, before it came to the `other`.
 fn Terms.is_ahead_of(self, other: Terms, now: Moment) -> Bool {
   @turn() < other.turn() and (@is_valid(now) or @is_changing(now))
+}
+
+// Whether it's ahead of the `other` now, or will be before `min_opening` is over.
+fn Terms.gets_ahead_of(self, other: Terms, now: Moment) -> Bool {
+  change = @next_change(now)
+  @is_ahead_of(other, now) or (now < change < now + min_opening and @is_ahead_of(other, change))
 }
 
 // **Validity.** No byte travels outside the hours of the bundle that paid for it, or after that has
@@ -216,7 +230,7 @@ spec fn Terms.is_clear(self, keepers: [Terms], moment: Moment) -> Bool {
     and every keeper in keepers { not (keeper.turn() < @turn() and keeper.covers(moment)) }
 }
 
-// The first moment from now on at which it can pay for pieces.
+// The first moment from now on at which it can be counted on to pay for pieces.
 fn Bundle.first_chance(self, keepers: [Terms], now: Moment) -> Moment? {
   claim if result is some(moment) {
     now <= moment and @for_pieces(keepers, moment) == @spare() > 0
@@ -234,23 +248,34 @@ fn Bundle.first_chance(self, keepers: [Terms], now: Moment) -> Moment? {
   }
 
   if @spare() == 0 { return none }
-  var moment = now
+  moment = try @terms.next_valid(now)
+  is_held_up = keepers.any(keeper => keeper.is_ahead_of(@terms, moment))
+  if is_held_up { @terms.next_clear_hour(keepers, moment) } else { moment }
+}
 
-  // Until the soonest keeper expires, each day is like the last. So one is enough to search.
+// When it will next be valid for `min_opening`, with none of the keepers ahead of it.
+fn Terms.next_clear_hour(self, keepers: [Terms], now: Moment) -> Moment? {
+  claim if result is some(start) {
+    now <= start
+      and @lasts_for(1h, start)
+      and every keeper in keepers { not keeper.gets_ahead_of(self, start) }
+  }
+
+  var moment = now
   for at, soonest in keepers {
     invariant now <= moment and every i in 0..at { keepers[i].expires <= moment }
 
-    until = min(moment + 24h, soonest.expires)
-    while moment < until {
-      moment = try @terms.next_valid(moment)
-      keeper = keepers.first_where(it => it.is_ahead_of(@terms, moment)) else return moment
+    // Up to the soonest keeper's last hour, each day is like the last. So one is enough to search.
+    tomorrow = moment + 24h
+    while moment < soonest.expires {
+      moment = try @next_valid(moment, min_opening)
+      keeper = keepers.first_where(it => it.gets_ahead_of(self, moment)) else return moment
       moment = keeper.next_change(moment)
+      if moment >= tomorrow { moment = max(moment, soonest.expires - min_opening) }
     }
-
-    moment = max(moment, soonest.expires)
   }
 
-  @terms.next_valid(moment)
+  @next_valid(moment, min_opening)
 }
 
 // When the next bundle will be able to pay for pieces, or none if there's none to wait for.

@@ -202,6 +202,27 @@ test "a bundle that's held up opens when the kept bytes expire or close" {
   expect wallet.next_opening(at(12)) == at(opens) and wallet.night(at(12)) is none
 }
 
+fn daily(name: Name, range: Str, expires: Moment) -> Terms {
+  Terms { name, size: 5, expires, hours: hours.parse(range, "+00:00") else panic("not hours") }
+}
+
+// Only 12:00 to 12:30 is clear, until the keeper has expired.
+test "a short gap in kept bytes isn't waited for, but it's used once it has come" {
+  (expires, opens) =
+    each((at(252) + 30m, at(252)), (at(252) + 20m, at(252)), (at(252) + 31m, at(252) + 31m))
+  var wallet = wallet_of([terms("month", 30, 720), daily("kept", "12:30-12:00", expires)])
+  wallet.keep("kept", 5)
+  expect wallet.next_opening(at(1)) == opens
+  expect wallet.for_pieces(at(12)) == 30 and wallet.next_opening(at(12)) is none
+}
+
+test "short hours count for later, unless kept bytes put them off" {
+  (kept_until, outlook) = each((12, 5), (13, 0))
+  var wallet = wallet_of([terms("day", 9, kept_until), daily("short", "12:00-12:59", at(168))])
+  wallet.keep("day", 9)
+  expect wallet.outlook(at(1)) == outlook and wallet.outlook(at(13)) == 5
+}
+
 test "a night that's held up for centuries is found without trying each day" {
   var wallet = wallet_of([
     night_terms("first", 5, 24 * 2_000_000 + 12),

@@ -94,7 +94,8 @@ fn Model.is_open(self, bundle: Sold, second: Int) -> Bool {
   })
 }
 
-// When a bundle that can't pay for a piece now will be able to. Everything changes on the hour.
+// When a bundle that can't pay for a piece now will be able to. Everything changes on the hour,
+// so one that waits behind kept bytes always gets the unbroken hour that it needs.
 fn Model.opening(self, bundle: Sold) -> Int? {
   if @is_open(bundle, @second) { return none }
   for hour in @second / 3_600 + 1..bundle.expires / 3_600 {
