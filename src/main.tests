@@ -1444,6 +1444,34 @@ test "her month doesn't go on a film whose top-up would have less than an hour" 
   })
 }
 
+// ## Dates that have passed
+
+test "last month's date doesn't make today's lesson late" {
+  with_lessons([("maps", 1_000_000), ("sums", 1_000_000)], () => {
+    dates = ["DUE 2040-01-01T20:00:00Z maps", "DUE 2039-12-01T13:00:00Z sums"]
+    set_up([month_of(1_500_000), night_of(1_000_000), "RANK g maps sums", dates[0], dates[1]])
+    lessons = "maps usable extras 0/0, sums too-late needs 989960,"
+    expect lessons_at(by_day) == "62 maps, 8 sums, WAIT: {lessons} night=1000000 month=209892"
+    lessons_then = "maps usable extras 0/0, sums usable extras 0/0,"
+    expect lessons_at(by_night) == "54 sums, DONE: {lessons_then} night=10355 month=209892"
+  })
+}
+
+test "dates that are still to come go first, then those that have passed, and then no date" {
+  with_lessons([("a", 10), ("b", 10), ("c", 10), ("d", 10), ("e", 10)], () => {
+    set_up([
+      month_of(500_000),
+      "RANK g a b c d e",
+      "DUE 2040-01-01T17:00:00Z b",
+      "DUE 2039-12-01T13:00:00Z c",
+      "DUE 2040-01-09T13:00:00Z d",
+      "DUE 2040-01-08T13:00:00Z e",
+    ])
+    sent = lessons_at(by_day)
+    expect sent.starts_with("1 e, 1 d, 1 c, 1 b, 1 a, DONE: ") and sent.ends_with(" month=494177")
+  })
+}
+
 // ## Tokens
 
 test "the server serves a token of 100 bytes, and won't start with one of 101" {
