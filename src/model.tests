@@ -205,7 +205,10 @@ fn Model.next(edit self) -> Text {
   selected = @selected()
   waiting = @waiting()
   unfinished = selected.filter(lesson => @needs(lesson) > 0 and not waiting.has(lesson))
-  by_date = unfinished.sorted_by(lesson => @dates.get(lesson) else Int.max_value())
+  dated = unfinished.filter(lesson => @dates.has(lesson)).sorted_by(lesson => @dates[lesson])
+  by_date = dated.filter(lesson => @second < @dates[lesson])
+    + dated.filter(lesson => @dates[lesson] <= @second)
+    + unfinished.filter(lesson => not @dates.has(lesson))
   in_turn = by_date.filter(lesson => @needs(lesson) <= @spare_now()) + by_date
   essentials = in_turn.flat_map(lesson => @missing(lesson, false))
   var queue = essentials, left_for_night = waiting.map(lesson => @missing(lesson, false)[0])

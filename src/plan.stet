@@ -13,6 +13,7 @@ pub data Need { essentials: List<Gap>, extras: List<Gap>, due: Moment? = none }
 
 // What lessons may spend. `now` is the part of `in_all` that they can use at the moment.
 pub data Budget {
+  as_of: Moment,
   in_all: Size,
   now: Size,
   next_opening: Moment? = none,  // of any bundle that has data to spare
@@ -155,6 +156,8 @@ spec fn is_more_urgent(need: Need, other: Need, available: Int) -> Bool {
   }
 }
 
+spec fn is_still_to_come(due: Moment?, now: Moment) -> Bool { due is some(date) and now < date }
+
 pub fn choose(needs: [Need], budget: Budget) -> Plan {
   spec is_selected = select(needs, budget.in_all)
   spec is_waiting = leave_for_night(needs, is_selected, budget)
@@ -196,6 +199,16 @@ pub fn choose(needs: [Need], budget: Budget) -> Plan {
         and i < needs.size
         and not is_more_urgent(other, needs[i], budget.now)
         and (i <= j or is_more_urgent(needs[i], other, budget.now))
+    }
+  }
+
+  // The harm: a date that has passed goes ahead of one that she could still meet now.
+  claim every j, other in needs {
+    if is_selected[j] and not is_waiting[j] and 0 < other.exact_cost() <= budget.now {
+      not is_still_to_come(other.due, budget.as_of)
+        or (result.next is some(:essential(i, _))
+          and i < needs.size
+          and is_still_to_come(needs[i].due, budget.as_of))
     }
   }
 

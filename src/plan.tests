@@ -7,7 +7,7 @@ fn need(essentials: [Cost], extras: [Cost] = []) -> Need {
 
 // What's sent if there's no night to wait for.
 fn next(needs: [Need], in_all: Size, now: Size) -> Choice? {
-  choose(needs, Budget { in_all, now }).next
+  choose(needs, Budget { as_of: at(0), in_all, now }).next
 }
 
 test "a lesson that can't be finished gives way to later ones that can" {
@@ -56,7 +56,7 @@ test "the earliest date goes first, among the lessons that can be finished now a
 
 // A budget with a night that opens at hour 4.
 fn with_night(room: Size, now: Size = 500) -> Budget {
-  Budget { in_all: 1_000, now, next_opening: at(4), night: at(4), room }
+  Budget { as_of: at(0), in_all: 1_000, now, next_opening: at(4), night: at(4), room }
 }
 
 test "lessons wait in their usual order, for as long as the night has room" {

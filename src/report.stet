@@ -70,6 +70,7 @@ pub spec fn spendable(rankings: [(Text, Ranking)], wallet: Wallet, now: Moment) 
 
 pub fn budget(survey: Survey, wallet: Wallet, now: Moment) -> Budget {
   spec one_reserve = worst_cost(survey.rankings, wallet) + redial_cost
+  claim result.as_of == now
   claim result.in_all == spendable(survey.rankings, wallet, now)
   claim result.now == max(wallet.for_pieces(now) - one_reserve, 0)
 
@@ -83,6 +84,7 @@ pub fn budget(survey: Survey, wallet: Wallet, now: Moment) -> Budget {
   by_waiting = wallet.outlook(now) - reserved - cost_of_waiting(wallet, reserved, now)
   night = wallet.night(now)
   Budget {
+    as_of: now,
     in_all: max(at_once, by_waiting),
     now: at_once,
     next_opening: wallet.next_opening(now),
