@@ -15,6 +15,7 @@
 9. No data goes to a lesson or an extra while it waits.
 10. A lesson that I could have now waits only for a night that's in time for it, and has room for everything that waits.
 11. No piece is paid for with bytes that I keep, and they pay for nothing while a bundle that ties with theirs could pay from its spare data.
+12. A lesson whose date has passed never goes ahead of a selected one that I could finish now, that doesn't wait, and whose date is still to come.
 
 ## Other rules
 - The server goes by its own estimate of what the carrier counts. It can't see packets that TCP repeats, or calls that break before they sign in, and `LEFT` corrects for those. That figure is taken as what's left at that moment, so one from before the call should leave out about 750 bytes for signing in.
@@ -43,7 +44,7 @@
 - Waiting doesn't book the night. By day the budget allows a little more for the wait than it really costs, so a better-ranked lesson that was only just deferred can fit once it's night, and take the place of one that was `awaiting`.
 - A report says `too-late` and `awaiting` as things stand once it's paid for.
 - A night's room doesn't depend on how long it's open, and a lesson's date may fall before the night ends.
-- Of the selected lessons that don't wait, those that can be finished with the data that pieces can use now are sent first. Within each group the earliest date goes first, and no date last. Ties keep the lessons' order.
+- Of the selected lessons that don't wait, those that can be finished with the data that pieces can use now are sent first. Within each group, dates that are still to come go first, then dates that have passed, and then no date. A date has passed from its own moment on. Within each of those the earliest goes first. Ties keep the lessons' order.
 - Extras go only to usable lessons, in the lessons' order and then by name, and only if the whole file fits in the budget left by the extras that wait ahead of it. One waits if the night is in time for its lesson, and it fits in the room that those have left, and no extra behind the first that doesn't wait is looked at. They may use data that's too little for any deferred lesson.
 - The report lists only lessons that are ranked now, and bundles that are valid or will be, even empty ones. An empty bundle also keeps its name, and its place among the 100, until it expires.
 - A piece counts as a retry if it or a later piece of its file has been sent before.

@@ -57,7 +57,7 @@ After four `OK`s, she gets no piece, and keeps her month:
 - A lesson waits if the night opens at least an hour before its date, and has room for it after the lessons that wait ahead of it. One that's too large is sent by day until the rest fits.
 - Waiting doesn't book the night. An `awaiting` lesson can still be deferred, as when a better-ranked one that didn't quite fit by day does fit at night.
 - A lesson is *too late* if it can't be finished now, and no bundle with more than she keeps opens an hour or more before its date. It still comes when it can, and waits for the night if there's room.
-- Of the lessons that don't wait, those that can be finished now go first, and then the earliest date decides. A date never changes which lessons are selected.
+- Of the lessons that don't wait, those that can be finished now go first, and then the dates decide: those still to come, then those that have passed, each with the earliest first, and then no date. A date never changes which lessons are selected.
 - No extra is sent while a lesson waits. After that, a dated lesson's extras wait for the night too, if it's in time and they fit.
 
 ## Keeping some for the phone

@@ -1042,7 +1042,8 @@ test "the earliest date is sent first, but a date doesn't change what's selected
     (500_000, "s b b b x y {both_usable} month=436795"),
     (55_000, "b b b DONE: big usable extras 0/0, sums deferred needs 11556, month=6053"),
   )
-  with_dates(["DUE 2040-01-03T00:00:00Z big", "DUE 2039-12-31T00:00:00Z sums"], month, () => {
+  (later, earlier) = each(("2040-01-03", "2040-01-02"), ("2040-01-01", "2039-12-31"))
+  with_dates(["DUE {later}T00:00:00Z big", "DUE {earlier}T00:00:00Z sums"], month, () => {
     expect download_at(by_day) == expected
   })
 }

@@ -148,11 +148,13 @@ spec fn may_wait(need: Need, budget: Budget) -> Bool {
 // for the night, in order. With neither, nothing more can be finished.
 pub data Plan { next: Choice?, waiting: List<Choice> }
 
-spec fn is_more_urgent(need: Need, other: Need, available: Int) -> Bool {
-  if (need.exact_cost() <= available) == (other.exact_cost() <= available) {
-    need.due is some(date) and if other.due is some(other_date) { date < other_date }
+spec fn is_more_urgent(need: Need, other: Need, budget: Budget) -> Bool {
+  if (need.exact_cost() <= budget.now) != (other.exact_cost() <= budget.now) {
+    need.exact_cost() <= budget.now
+  } else if is_still_to_come(need.due, budget.as_of) != is_still_to_come(other.due, budget.as_of) {
+    is_still_to_come(need.due, budget.as_of)
   } else {
-    need.exact_cost() <= available
+    need.due is some(date) and if other.due is some(other_date) { date < other_date }
   }
 }
 
@@ -197,8 +199,8 @@ pub fn choose(needs: [Need], budget: Budget) -> Plan {
     if is_selected[j] and not is_waiting[j] and not other.essentials.is_empty() {
       result.next is some(:essential(i, _))
         and i < needs.size
-        and not is_more_urgent(other, needs[i], budget.now)
-        and (i <= j or is_more_urgent(needs[i], other, budget.now))
+        and not is_more_urgent(other, needs[i], budget)
+        and (i <= j or is_more_urgent(needs[i], other, budget))
     }
   }
 
@@ -234,7 +236,7 @@ pub fn choose(needs: [Need], budget: Budget) -> Plan {
     if waits[at] { waiting.push(:essential(at, need.essentials[0])) }
   }
 
-  if most_urgent(needs, selected, waits, budget.now) is some(at) {
+  if most_urgent(needs, selected, waits, budget) is some(at) {
     return Plan { next: :essential(at, needs[at].essentials[0]), waiting }
   }
 
@@ -292,17 +294,17 @@ fn choose_extra(needs: [Need], budget: Budget) -> Plan {
 }
 
 // Picks among the selected, unfinished lessons that don't wait. The first of equals wins.
-fn most_urgent(needs: [Need], selected: [Bool], waits: [Bool], available: Size) -> Size? {
+fn most_urgent(needs: [Need], selected: [Bool], waits: [Bool], budget: Budget) -> Size? {
   require selected.size == needs.size, waits.size == needs.size
-  claim leads(result, needs, selected, waits, available, needs.size)
+  claim leads(result, needs, selected, waits, budget, needs.size)
 
   var first: Size? = none
   for at, need in needs {
     // Urgency is a strict order, so a lesson that passes the leader passes all the others too.
-    invariant leads(first, needs, selected, waits, available, at)
+    invariant leads(first, needs, selected, waits, budget, at)
 
     if not selected[at] or waits[at] or need.is_usable() { continue }
-    if first is some(leader) and not need.goes_before(needs[leader], available) { continue }
+    if first is some(leader) and not need.goes_before(needs[leader], budget) { continue }
     first = at
   }
 
@@ -315,7 +317,7 @@ spec fn leads(
   needs: [Need],
   selected: [Bool],
   waits: [Bool],
-  available: Int,
+  budget: Budget,
   count: Int,
 ) -> Bool {
   require count <= needs.size, selected.size == needs.size, waits.size == needs.size
@@ -327,8 +329,8 @@ spec fn leads(
       and not needs[i].essentials.is_empty()
       and every j in 0..count {
         if selected[j] and not waits[j] and not needs[j].essentials.is_empty() {
-          not is_more_urgent(needs[j], needs[i], available)
-            and (i <= j or is_more_urgent(needs[i], needs[j], available))
+          not is_more_urgent(needs[j], needs[i], budget)
+            and (i <= j or is_more_urgent(needs[i], needs[j], budget))
         }
       }
   } else {
@@ -338,13 +340,16 @@ spec fn leads(
   }
 }
 
-// A lesson that can be finished now goes before one that can't, and then the earlier date does.
-fn Need.goes_before(self, other: Need, available: Size) -> Bool {
-  claim result == is_more_urgent(self, other, available)
+// A lesson that can be finished now goes before one that can't, then a date that's still to come
+// before one that has passed, and then the earlier date.
+fn Need.goes_before(self, other: Need, budget: Budget) -> Bool {
+  claim result == is_more_urgent(self, other, budget)
 
-  can_finish = @cost() <= available
-  if can_finish != (other.cost() <= available) { return can_finish }
-  @due is some(date) and (other.due.map(later => date < later) else true)
+  can_finish = @cost() <= budget.now
+  if can_finish != (other.cost() <= budget.now) { return can_finish }
+  date = @due else return false
+  other_date = other.due else return true
+  (date <= budget.as_of, date) < (other_date <= budget.as_of, other_date)
 }
 
 proof fn all_unfinished_are_too_dear(needs: [Need], selected: [Bool], budget: Int, count: Int) {

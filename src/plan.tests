@@ -54,6 +54,20 @@ test "the earliest date goes first, among the lessons that can be finished now a
   expect next(needs, 79, 79) is some(:essential(1, _))
 }
 
+test "a date has passed from its own moment on, and then goes behind those that are to come" {
+  needs = [need([10]), need([10]).by(9), need([10]).by(8), need([20]).by(10)]
+  (as_of, now, first) = each(
+    (at(8) - 1us, 20, 2),
+    (at(8), 20, 1),
+    (at(9), 20, 3),
+    (at(9), 19, 2),
+    (at(9), 9, 3),
+    (at(10), 20, 2),
+  )
+  expect choose(needs, Budget { as_of, in_all: 50, now }).next is some(:essential(i, _))
+    and i == first
+}
+
 // A budget with a night that opens at hour 4.
 fn with_night(room: Size, now: Size = 500) -> Budget {
   Budget { as_of: at(0), in_all: 1_000, now, next_opening: at(4), night: at(4), room }
