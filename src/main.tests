@@ -1473,6 +1473,36 @@ test "dates that are still to come go first, then those that have passed, and th
   })
 }
 
+// ## Accents
+
+test "a name whose accents are stored apart is the name with them joined" {
+  scenarios.run(
+    main,
+    settings: server_settings,
+    files: [("library/cancio\u{301}n/essential/an\u{303}o.txt", "hola\n")],
+    () => {
+      set_up([month_of(500_000), "RANK g {each("cancio\u{301}n", "canci\u{f3}n")}"])
+      call_at(by_day)
+      expect send("laptop", "NEXT")
+        == "PIECE fc73d52214e1b440 0 1 5 d1dbad78 canci\u{f3}n/essential/a\u{f1}o.txt\nhola"
+      expect send("laptop", "NEXT fc73d52214e1b440 1")
+        .starts_with("DONE\nLESSON g canci\u{f3}n usable ")
+    },
+  )
+}
+
+test "the server won't start with one name in both forms, or with a space in a name" {
+  (name, problem) = each(("an\u{303}o.txt", "a\u{f1}o.txt"), ("hoja 1.pdf", "hoja 1.pdf"))
+  with_lessons([("sums", 10)], () => {
+    for file in ["a\u{f1}o.txt", name] { write_file("library/sums/essential/{file}", "hola\n") }
+    send_sigterm()
+    since = checkpoint()
+    start([])
+    expect since.exit_codes() == [1] and not since.output().contains("listening")
+    expect since.log_lines().any(line => line.contains(problem))
+  })
+}
+
 // ## Tokens
 
 test "the server serves a token of 100 bytes, and won't start with one of 101" {
