@@ -143,3 +143,28 @@ pub fn Desk.publish_all(edit self, samples: [Sample; 4]) -> List<Text> {
 
   [juniors, seniors]
 }
+
+// ## Generated names
+
+// Each letter as one character, and with its parts stored apart.
+const alphabet: List<(Str, Str)> = [
+  ("o", "o"),
+  ("p", "p"),
+  ("\u{f3}", "o\u{301}"),
+  ("\u{f1}", "n\u{303}"),
+  ("\u{1ec7}", "e\u{302}\u{323}"),
+  ("\u{1d8}", "u\u{308}\u{301}"),
+]
+
+pub data Letter { number: Int where 0 <= it < 6, is_apart: Bool }
+
+// Joined, it has 63 bytes at most.
+pub data Word { letters: List<Letter> } where 1 <= letters.size <= 21
+
+pub fn Word.joined(self) -> Text { @letters.map(it => alphabet[it.number].0).join("") }
+
+pub fn Word.as_typed(self) -> Text {
+  @letters
+    .map(it => if it.is_apart { alphabet[it.number].1 } else { alphabet[it.number].0 })
+    .join("")
+}

@@ -1,8 +1,9 @@
 // These tests drive a school's requests with no network or disk.
 import time
-import ./desk { Allowance, Desk, Sample, next_week }
+import ./desk { Allowance, Desk, Sample, Word, next_week }
 import ./library { piece_size }
 import ./names { Name }
+import ./protocol
 
 test "the report lists each grade's lessons, and what's left after its own cost" {
   var desk = Desk {}
@@ -615,4 +616,20 @@ test "with no losses, a lesson that's started ahead of kept bytes is finished be
   desk.now += 4h
   desk.redial()
   expect desk.download().ends_with("big-e0 DONE") and desk.statuses() == ["a big usable"]
+}
+
+// ## Accents
+
+test "however its accents are typed, a request names the same things" (word: Word) {
+  request = each(
+    "BUNDLE _ 5 {next_week}",
+    "LEFT _ 5",
+    "KEEP _ 5",
+    "RANK _ _ sums",
+    "DUE {next_week} _",
+    "DUE none sums _",
+  )
+  typed = protocol.parse(request.replace("_", word.as_typed()))
+  expect typed == protocol.parse(request.replace("_", word.joined())) and typed is not :invalid(_)
+  expect protocol.parse("RANK g {word.as_typed()} {word.joined()}") == :invalid(:bad)
 }

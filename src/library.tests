@@ -1,4 +1,5 @@
 import system { FakeDisk }
+import ./desk { Word }
 
 with Fs, Disk, FileInfo, FileControl = FakeDisk.new()
 
@@ -39,4 +40,31 @@ test "a library with a misplaced file is refused" {
 test "a folder among a lesson's files is refused" {
   put("sums/essential/more/a", 9)
   expect load("library") fails io.Error { .. }
+}
+
+test "however its accents are stored, a library has the same files, in the same order" (
+  lesson: Word,
+  files: [Word; 3],
+) {
+  for file in files {
+    Fs.files["joined/{lesson.joined()}/essential/{file.joined()}"] = List.filled(9, u8('x'))
+    put("{lesson.as_typed()}/essential/{file.as_typed()}", 9)
+  }
+
+  if Set.of(files.map(it => it.joined())).size < Set.of(files.map(it => it.as_typed())).size {
+    expect load("library") fails Misplaced { .. }
+    return
+  }
+
+  (stored, joined) = (load("library"), load("joined"))
+  expect stored.lessons.keys() == joined.lessons.keys()
+  expect stored.files.map((id, file) => "{id} {file.path}")
+    == joined.files.map((id, file) => "{id} {file.path}")
+  for _, file in stored.files { expect read_piece("library", file, 0) == "xxxxxxxxx" }
+}
+
+// Joining would make both of these U+00C5.
+test "a name that's valid as it's stored isn't changed" {
+  for name in ["\u{212b}", "A\u{30a}"] { put("{name}/essential/a", 9) }
+  expect load("library").lessons.keys() == ["\u{c5}", "\u{212b}"]
 }

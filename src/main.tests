@@ -1503,6 +1503,19 @@ test "the server won't start with one name in both forms, or with a space in a n
   })
 }
 
+// The line has 7,906 bytes as it's sent, and 3,256 once it's joined.
+test "a grade can rank 50 of the longest names, with their accents apart" {
+  names = List.filled_by(50, i => i.zero_pad(2) + "u\u{308}\u{301}".repeat(31))
+  with_lessons(names.map(name => (name[..], 10)), () => {
+    set_up([month_of(500_000)])
+    call("laptop")
+    line = "RANK g {names.join(" ")}\r\n"
+    pause = each(0, 4_097, 7_000, line.size - 1)
+    expect not write_bytes("laptop", line.bytes[..pause], 1s).is_closed()
+    expect write_bytes("laptop", line.bytes[pause..], 1s).bytes() == "OK\n"
+  })
+}
+
 // ## Tokens
 
 test "the server serves a token of 100 bytes, and won't start with one of 101" {
