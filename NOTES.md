@@ -53,4 +53,5 @@
 - When a call signs in, the server reads the next piece of each ranked lesson's missing essentials, before it charges or answers anything. If the laptop still needs a piece that couldn't be read, its file is passed over from the call's first choice or report. A piece that's only needed after a `RANK`, or after a count other than the one that confirms this call's last piece of that file, is read just before the next choice or report, and judged as it is then.
 - Any other change isn't found before its piece's turn, so data can go on a lesson's earlier pieces before a later one turns out to be gone.
 - Once the laptop says that it has a file that was passed over, its lesson is no longer `unavailable`, and its other essentials are sent.
+- A request that's over 4,096 bytes, both as it's sent and with its accents joined, ends the call. It's charged as it was sent.
 - The library is read at startup, so a new or changed lesson needs a restart. Hidden files are ignored, and any other misplaced file, or a lesson with no essential file, stops the server from starting.

@@ -98,7 +98,7 @@ A request is a line of words, and gets one reply. Once a call has signed in, it'
 - `BUNDLE name left of size now|later until expiry` says what's left, kept or not, and when that's valid.
 - `RETRIES N` is what sending pieces again has cost for the ranked lessons.
 
-**A rejection** is `ERR` and a word, which src/rejection.stet explains. A name has up to 64 bytes of letters, digits, dots, dashes and underscores, and doesn't begin with a dot. A school may have 100 bundles of up to 10^12 bytes, and 20 grades of 50 lessons.
+**A rejection** is `ERR` and a word, which src/rejection.stet explains. A name has up to 64 bytes of letters, digits, dots, dashes and underscores, and doesn't begin with a dot. Text that isn't a name, but becomes one when its accents are joined to their letters (Unicode's NFC), is that joined name: in the library, in requests, in replies and for a file's id. If two entries of one folder come to the same name, the server refuses to start, and names it. A school may have 100 bundles of up to 10^12 bytes, and 20 grades of 50 lessons.
 
 The protocol isn't encrypted, so anyone who can watch the link can read the token.
 

@@ -29,6 +29,7 @@ fn files(prefix: Str, sizes: [Size]) -> List<Frozen<File>> {
   List.filled_by(sizes.size, i => Frozen.of(File {
     id: "{prefix}{i}".last_bytes(16),
     path: "{prefix}{i}",
+    stored_at: "{prefix}{i}",
     size: sizes[i],
     checksums: List.filled(max(sizes[i].ceil_div(piece_size), 1), u32(0)),
   }))

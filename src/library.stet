@@ -10,8 +10,9 @@ import ./names { Name }
 pub const piece_size = 16_384
 
 // `id` changes with the path or the contents, so pieces of two versions are never joined. There's
-// a checksum for each piece, and an empty file has one empty piece.
-pub data File { id: Text, path: Text, size: Size, checksums: List<u32> }
+// a checksum for each piece, and an empty file has one empty piece. `stored_at` is the path as the
+// disk spells it.
+pub data File { id: Text, path: Text, stored_at: Text, size: Size, checksums: List<u32> }
   where id.size <= 16
     and checksums.size == max(size.ceil_div(piece_size), 1)
     and checksums.size < 1 << 32
@@ -55,18 +56,20 @@ pub fn Library.add(edit self, name: Name, take lesson: Lesson) {
 
 pub fn load(folder: Path) -> Library {
   var library = Library {}
-  for name in list_names(folder, "") { library.add(name, load_lesson(folder, name)) }
+  for (name, stored_at) in list_entries(folder, "") {
+    library.add(name, load_lesson(folder, name, stored_at))
+  }
 
   library
 }
 
-fn load_lesson(folder: Path, name: Name) -> Lesson {
+fn load_lesson(folder: Path, name: Name, lesson_at: Str) -> Lesson {
   var lesson = Lesson { essentials: [], extras: [] }
-  for kind in list_names(folder, name) {
+  for (kind, stored_at) in list_entries(folder, lesson_at) {
     path = "{name}/{kind}"
     match kind[..] {
-      "essential" => lesson.essentials = load_files(folder, path)
-      "extra" => lesson.extras = load_files(folder, path)
+      "essential" => lesson.essentials = load_files(folder, path, stored_at)
+      "extra" => lesson.extras = load_files(folder, path, stored_at)
       else => fail Misplaced { path, problem: "a lesson holds only essential/ and extra/" }
     }
   }
@@ -78,12 +81,13 @@ fn load_lesson(folder: Path, name: Name) -> Lesson {
   lesson
 }
 
-fn load_files(folder: Path, parent: Str) -> List<Frozen<File>> {
-  list_names(folder, parent).map(name => Frozen.of(load_file(folder, "{parent}/{name}")))
+fn load_files(folder: Path, parent: Str, parent_at: Str) -> List<Frozen<File>> {
+  list_entries(folder, parent_at)
+    .map(((name, stored_at)) => Frozen.of(load_file(folder, "{parent}/{name}", stored_at)))
 }
 
-fn load_file(folder: Path, path: Str) -> File {
-  source = io.open(locate(folder, path))
+fn load_file(folder: Path, path: Str, stored_at: Str) -> File {
+  source = io.open(locate(folder, stored_at))
   size = source.size()
   var hash = Sha256(), checksums = List<u32>()
   hash.add("{path}\n")
@@ -93,12 +97,12 @@ fn load_file(folder: Path, path: Str) -> File {
     checksums.push(crc.crc32(0, piece))
   }
 
-  File { id: codec.hex(hash.digest()[..8]), path, size, checksums }
+  File { id: codec.hex(hash.digest()[..8]), path, stored_at, size, checksums }
 }
 
 // Fails if the piece is no longer what it was at startup, so no data is spent on sending it.
 pub fn read_piece(folder: Path, file: File, index: Size) -> List<u8> {
-  source = io.open(locate(folder, file.path))
+  source = io.open(locate(folder, file.stored_at))
   piece =
     source.read_exact(index * piece_size, file.piece_length(index)) else fail source.error(:changed)
   if source.size() != file.size or crc.crc32(0, piece) != file.checksums[index] {
@@ -108,15 +112,28 @@ pub fn read_piece(folder: Path, file: File, index: Size) -> List<u8> {
   piece
 }
 
-// Leaves out hidden files, such as .DS_Store.
-fn list_names(folder: Path, parent: Str) -> List<Name> {
-  listed = io.list_names(if parent.is_empty() { folder } else { locate(folder, parent) })
-  listed.filter(name => not name.starts_with(".")).map(name => {
-    Name.of(name) else fail Misplaced {
-      path: "{parent}/{name}",
+// Returns each entry's name and where it's stored, in order of name. Leaves out hidden files, such
+// as .DS_Store.
+fn list_entries(folder: Path, parent: Str) -> List<(Name, Text)> {
+  var entries = Map<Name, Text>()
+  for listed in io.list_names(if parent.is_empty() { folder } else { locate(folder, parent) }) {
+    if listed.starts_with(".") { continue }
+    name = names.parse(listed) else fail Misplaced {
+      path: "{parent}/{listed}",
       problem: "a name has up to 64 bytes of letters, digits, dots, dashes and underscores",
     }
-  })
+
+    if entries.has(name) {
+      fail Misplaced {
+        path: "{parent}/{name}",
+        problem: "two entries have this name, with their accents stored in different ways",
+      }
+    }
+
+    entries[name] = if parent.is_empty() { listed } else { "{parent}/{listed}" }
+  }
+
+  entries.map((name, stored_at) => (copy name, copy stored_at)).sorted()
 }
 
 fn locate(folder: Path, path: Str) -> Path {

@@ -1292,6 +1292,7 @@ fn with_lessons(sizes: [(Str, Size)], scenario: fn()) {
   scenarios.run(main, autostart: false, settings: server_settings, scene: () => {
     for (lesson, size) in sizes { write_file(essential_of(lesson), contents(size)) }
     start([])
+    wait(1s)  // for it to read the library
     scenario()
   })
 }

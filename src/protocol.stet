@@ -86,7 +86,7 @@ fn parse_holding(file: Str, pieces: Str) -> Holding {
 
 fn parse_time(word: Str) -> Moment { time.parse(word) else fail Rejection.bad }
 
-fn parse_name(word: Str) -> Name { Name.of(word) else fail Rejection.bad }
+fn parse_name(word: Str) -> Name { names.parse(word) else fail Rejection.bad }
 
 fn parse_bytes(word: Str) -> ByteCount { ByteCount.of(parse_number(word)) else fail Rejection.bad }
 

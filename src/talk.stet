@@ -2,6 +2,7 @@
 // can lose a reply that was paid for, but can't send one that wasn't.
 import net
 import tasks
+import unicode
 import server/auth_throttle
 import server/config
 import server/listener
@@ -151,13 +152,25 @@ fn answer_requests(edit connection: listener.Connection, service: Service, edit 
 // The carrier has already counted what has arrived. So that's charged before any wait for more, or
 // another call could spend it again, or a crash could forget it.
 fn read_request(edit connection: listener.Connection, edit call: Call) -> List<u8> {
-  while not connection.buffered().has('\n') and connection.buffered_size() <= max_line_size {
+  while not connection.buffered().has('\n')
+      and connection.buffered_size() <= line_limit(connection.buffered()) {
     call.waiting_cost = wire.cost(connection.buffered_size())
     charge_for_input(edit call)
     connection.fill_buffer()
   }
 
-  connection.read_line(max_line_size)
+  connection.read_line(line_limit(connection.buffered()))
+}
+
+// How long the first line of this input may be. It's measured with its accents joined, as names
+// are.
+fn line_limit(input: [u8]) -> Size {
+  line = input.cut('\n').0
+  if line.size <= max_line_size or unicode.nfc(line.utf8_lossy()).size > max_line_size {
+    return max_line_size
+  }
+
+  line.size
 }
 
 // Counts what has arrived behind the current request, without waiting.
