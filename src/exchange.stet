@@ -113,6 +113,15 @@ fn respond(
     state.wallet(school).agrees_with_carrier((old state).wallet(school), now, paid.deadline)
   }
 
+  // **Files that have gone.** No piece or report is sent while an essential is still to be vetted.
+  claim if result is :reply(_) and request is :next(_) | :report {
+    promises.is_all_vetted(old state, library, passed_over, vetted, school)
+  }
+
+  // A reply leaves the other schools alone, and confirms nothing.
+  claim state.differs_only_for(old state, school)
+  claim every file: Text { state.held(school, file) == (old state).held(school, file) }
+
   // Nothing is sent in the minute before a bundle with data expires.
   claim if result is :reply(_) {
     every bundle in (old state).wallet(school).bundles {

@@ -1,6 +1,6 @@
 // What the teacher can rely on, in terms of the library and what's saved. None of it mentions the
 // survey or the planner, so a slip in those can't change what's promised.
-import ./library { File, Lesson, Library, PassedOver }
+import ./library { File, Lesson, Library, PassedOver, Vetted }
 import ./names { Name }
 import ./pieces
 import ./state { State }
@@ -27,6 +27,25 @@ pub spec fn is_unavailable(
 ) -> Bool {
   any file in lesson.essentials {
     passed_over.has(file.id) and state.held(school, file.id) < file.checksums.size
+  }
+}
+
+// Whether every ranked lesson is unavailable, or has the next piece of each missing essential
+// vetted.
+pub spec fn is_all_vetted(
+  state: State,
+  library: Library,
+  passed_over: PassedOver,
+  vetted: Vetted,
+  school: Str,
+) -> Bool {
+  every name, lesson in library.lessons {
+    not is_ranked(state, school, name)
+      or is_unavailable(state, school, lesson, passed_over)
+      or every file in lesson.essentials {
+        state.held(school, file.id) >= file.checksums.size
+          or vetted.has((file.id, state.held(school, file.id)))
+      }
   }
 }
 

@@ -50,6 +50,11 @@ spec fn is_need_of(
 spec fn are_gaps_of(found: [Gap], files: [Frozen<File>], state: State, school: Str) -> Bool {
   found.is_empty() == promises.has_all(state, school, files)
     and found.sum(gap => gap.cost) == promises.cost_to_finish(state, school, files)
+    and (every file in files {
+      state.held(school, file.id) >= file.checksums.size or any gap in found {
+        gap.file == file.id and gap.index == state.held(school, file.id)
+      }
+    })
     and every gap in found {
       any file in files {
         file.id == gap.file and gap.cost == pieces.total_after(file, state.held(school, file.id))
@@ -140,6 +145,10 @@ pub fn Survey.needs(self) -> List<Need> { @standings.map(standing => standing.ne
 
 // The next piece of each essential that the lessons lack, unless it's been vetted.
 pub fn Survey.unvetted(self, library: Library, vetted: Vetted) -> List<(Frozen<File>, Size)> {
+  claim result.is_empty() == every standing in @standings {
+    every gap in standing.need.essentials { vetted.has((gap.file, gap.index)) }
+  }
+
   var found = List<(Frozen<File>, Size)>()
   for standing in @standings {
     for gap in standing.need.essentials {
