@@ -51,7 +51,11 @@ test "however its accents are stored, a library has the same files, in the same 
     put("{lesson.as_typed()}/essential/{file.as_typed()}", 9)
   }
 
-  if Set.of(files.map(it => it.joined())).size < Set.of(files.map(it => it.as_typed())).size {
+  // The first file may be there in its joined form too.
+  twins = [files[0].joined()].filter(_ => each(false, true))
+  for twin in twins { put("{lesson.as_typed()}/essential/{twin}", 9) }
+  spellings = Set.of(files.map(it => it.as_typed()) + twins)
+  if Set.of(files.map(it => it.joined())).size < spellings.size {
     expect load("library") fails Misplaced { .. }
     return
   }

@@ -1,8 +1,8 @@
 // Runs the built server for the largest school that it allows: 100 bundles, and 20 grades of 50
 // lessons, with names of 64 bytes. A laptop downloads over real sockets, and its line keeps
 // breaking. Then another school floods the server and has a call held. A third, as large as the
-// first, calls after the whole library has gone, and a fourth leaves all its lessons for the night,
-// both before and after that. It also keeps some of every bundle for a while.
+// first, calls after half the library has gone, and then all of it. A fourth leaves all its lessons
+// for the night, both before and after that. It also keeps some of every bundle for a while.
 //
 // This starts in an empty folder, with the program's path in PROGRAM and a free port in PORT.
 import exec
@@ -199,10 +199,18 @@ fn keep_of_each(port: net.Port, bytes: Int) {
 fn check_missing_library(port: net.Port) {
   var laptop = Laptop {}
   laptop.place_order(port, third_token)
+  for number in 0..500 { io.remove_tree("library/{long_name("lesson", number)}") }
+  asked_at = Clock.monotonic()
+  socket = dial(port, third_token)
+  var line = listener.wrap_outgoing(socket.id(), 30s)
+  line.send("NEXT\n")
+  check(laptop.read_line(edit line).starts_with("PIECE "), "the other lessons are sent")
+  check(Clock.monotonic() - asked_at < 10s, "the first piece comes within seconds")
+
   io.remove_tree("library")
   laptop.download(port, third_token)
   check(
-    laptop.report.count(line => line.ends_with(" unavailable")) == 1_000,
+    laptop.report.count(it => it.ends_with(" unavailable")) == 1_000,
     "each file is passed over",
   )
 }
