@@ -1,7 +1,8 @@
 # Notes
 
 ## Open questions
-- **Should kept bytes hold up the bundles that expire after them?** The carrier charges the soonest bundle first (rule 2), so a piece can't get past kept bytes to a later bundle without spending them (rule 11). Here both rules hold, and the later bundle waits. So if she keeps some of the month, a bundle that outlasts it gives her no lessons until the month expires, unless she moves her figure to that bundle. If her carrier lets her choose which bundle pays, rule 2 could give way instead.
+- **Should a date that has passed also lose its lesson's place in the ranking?** Dates don't change which lessons are selected. So if her data covers only one of two lessons, a better-ranked one with last month's date is sent, and today's is deferred. Rule 12 is taken to be about the selected lessons.
+- **Should a bundle need its hour even if it doesn't wait?** One that's clear when its hours begin counts in full, though kept bytes may get ahead of it a minute later, every night. A lesson that's started on the strength of it may never be finished.
 
 ## What must always hold
 1. I'm never sent more than my bundles can pay for at that moment, counting headers and retries, even if the server crashes.
@@ -30,7 +31,7 @@
 - If two bundles expire together, one with limited hours is spent first. If both or neither have hours, they *tie*. A charge takes the spare data of all the tied bundles that can pay it, and then their kept bytes, each in the order that they were added.
 - A bundle's *spare* data is what it has left beyond the figure that she keeps. Only that pays for pieces, or counts toward what can be finished or the night's room, and the reserve comes out of it. Requests and other replies are charged to all that's left, and the rules for pauses and holds go by that too.
 - The figure lasts through restarts, `LEFT` and a repeated `BUNDLE`, and spending doesn't lower it. A new bundle keeps nothing, whatever its name.
-- While a bundle that has kept bytes left is valid, it *holds up* every bundle that's spent after it, and those pay for no piece. Two that tie don't hold each other up.
+- While a bundle that has kept bytes left is valid, it *holds up* every bundle that's spent after it, and those pay for no piece, since the soonest is spent first. Two that tie don't hold each other up.
 - A bundle has to wait behind kept bytes if it's held up at the moment when it's next valid, which may be now. It *opens* at the start of its first unbroken hour, within its hours and before it expires, in which nothing holds it up. Its spare data counts for later, as a night's does, or not at all if that hour never comes. A bundle that pieces can use now, or when its hours next begin, counts however short that is. The report still lists it as `now` while it's valid.
 - A laptop has a minute from each reply's payment to receive it and send its next request. Then the call ends, and whatever hasn't arrived is dropped. A reply that's paid for and lost isn't refunded.
 - A request that's sent ahead isn't carried out until the reply before it has arrived.

@@ -106,8 +106,8 @@ The protocol isn't encrypted, so anyone who can watch the link can read the toke
 The proofs trust Stet's store and listener, and say nothing of a request that panics. Costs are the server's own estimates, and a real carrier's count can differ, as NOTES.md explains.
 
 Three gaps are shared by the rules below:
-- **They're about one reply at a time.** It isn't proved that a lesson which fits the budget is ever finished, or comes by its date. A bundle counts in full even if it will be usable for only an instant. REVIEWS.md has cases that go wrong.
-- **"Soonest first" says nothing of bundles that expire together.** Their order is only tested.
+- **They're about one reply at a time.** It isn't proved that a lesson which fits the budget is ever finished, or comes by its date. A bundle that doesn't wait behind kept bytes counts in full, even if it will be usable for only an instant. REVIEWS.md has cases that go wrong, of which bugs 3 and 5 are still open.
+- **"Soonest first" says nothing of bundles that expire together.** Their order is only tested, apart from what's said of ties under Kept bytes.
 - What's proved of adding or lowering a bundle is about that step alone. That `BUNDLE` and `LEFT` do just that step, and that `RANK` saves her ranking, is only tested.
 
 **Paying**
@@ -123,18 +123,21 @@ Three gaps are shared by the rules below:
 - The *budget* is what the bundles have for pieces now or later, less the cost of waiting, or just what they have now if that's more. A *reserve* for one report and one more call comes off it. The cost of waiting is only tested, and so are which bundles count for later and when the server says `WAIT`.
 - A piece that's sent is the first that the laptop hasn't confirmed, of a ranked lesson's file. If it's an essential, the rest of that lesson fits the budget. If it's an extra, the rest of that file fits, its lesson is usable, and no unfinished ranked lesson that's available fits. It's never from a file that the call has passed over, or from a lesson that lacks such an essential.
 - The server says `DONE` only when no unfinished ranked lesson fits the budget, apart from those that are unavailable. That a file is passed over just when it can't be read, and just for that call, is only tested.
+- No piece or report is sent until the call has cleared the next piece of every missing essential, of each ranked lesson that isn't unavailable. That a piece is cleared only by reading it, or by reading the one before it in its turn, is only tested, and so is reading them when the call begins.
 - The selected lessons fit the budget together, and one is deferred only if it doesn't fit after those ahead of it. That the lessons' order follows her rankings is only tested.
 
 **Dates and the night**
 - A well-formed `DUE` is accepted exactly when its lessons are in the library. It then sets or clears just their dates, and a refused one changes none. The rules below go by those saved dates.
 - A selected, unfinished lesson waits exactly when two things hold: it's too late or the night is in time, and it fits in the night's room after those that wait ahead of it. So they all fit together, and one that she could have now waits only for a night that opens at least an hour before its date.
-- No piece is sent of a lesson that waits, and no extra while one does. If any selected, unfinished lesson doesn't wait, one of those is chosen: first those that can be finished now, and then the earliest date.
+- No piece is sent of a lesson that waits, and no extra while one does. If any selected, unfinished lesson doesn't wait, one of those is chosen: first those that can be finished now, then a date that's still to come, and then the earliest date. So a date that has passed never goes ahead of a selected lesson that she could finish now, that doesn't wait, and whose date is still to come.
 - The extras that wait fit together in the night's room and in the budget, and the night is in time for each. One that's sent couldn't have waited behind them, and leaves them their share of the budget. The order of extras is only tested.
 - The night is still to come. As balances stand, the data that pieces can use when it opens covers its room and two reserves, but that counts all-day bundles too. Which bundles make up the night is only tested, and so is how much room they give. So are when the next bundle opens, which decides what's too late, and checking the files that wait.
 
 **Kept bytes**
-- Paying for a piece leaves every bundle all the kept bytes that it had, and is still soonest first. **The request that confirms a piece isn't covered.** If two bundles expire together, those requests can use up all that she keeps (bug 1 in REVIEWS.md).
-- What pieces can use, now or later, is never more than the bundles have beyond what she keeps. That they can use the rest is only tested, and so are which bundles are held up by kept bytes, and until when.
+- Paying for a piece leaves every bundle all the kept bytes that it had, and is still soonest first. The request that confirms it is charged like any other.
+- A request or a reply takes a bundle's kept bytes only once every bundle that ties with it, and can pay, has no spare data left.
+- What pieces can use, now or later, is never more than the bundles have beyond what she keeps. That they can use the rest is only tested, and so is which bundles are held up by kept bytes.
+- If kept bytes put off a bundle's opening, it's then valid for a whole hour, in which no bundle with kept bytes that's spent before it is valid. That this is the first such hour, and that one is found if there is one, is only tested.
 - With nothing kept, pieces can use every bundle that's valid now. That every answer is then as it was before `KEEP` is only tested.
 - A well-formed `KEEP` is accepted exactly when the school has that bundle, and sets just that figure. A refused one changes none. Lowering a bundle, adding it again and paying leave the figures alone, and a new bundle keeps nothing. That they last through a restart is only tested.
 
@@ -147,6 +150,6 @@ Three gaps are shared by the rules below:
 - A call's requests are carried out for the school whose token it gave, and change no other school's bundles, rankings, dates or progress. That no reply depends on another school is only tested, and so is which school pays for what got no reply.
 
 ## What's tested, or checked as it runs
-The rest is only tested too: tokens and their limit, parsing, the library, resuming, calls at the same time, and crashes. src/model.tests plays generated days, with lost pieces, broken files, night bundles, dates, kept bytes and new rankings, against a separate model that predicts each piece, each bundle's balance and the report. Another test checks that a carrier with books of its own can charge each reply. Late replies, stalled calls and holds are tested on a simulated link and clock. test/run.stet runs the built server for the largest school, floods it, has it hold a call, leaves all the lessons for the night, keeps some of every bundle, and takes its library away.
+The rest is only tested too: tokens and their limit, parsing, accents, the library, resuming, calls at the same time, and crashes. src/model.tests plays generated days, with lost pieces, broken files, night bundles, dates, kept bytes, ties and new rankings, against a separate model that predicts each piece, each bundle's balance and the report. Another test checks that a carrier with books of its own can charge each reply. Late replies, stalled calls and holds are tested on a simulated link and clock. test/run.stet runs the built server for the largest school, floods it, has it hold a call, leaves all the lessons for the night, keeps some of every bundle, and takes half its library away, and then the rest.
 
 On every call, a piece is checked against its checksum as it's read, and a report is checked to be the size that was paid for.
