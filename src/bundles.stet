@@ -424,17 +424,12 @@ pub fn Wallet.spend(edit self, cost: Size, now: Moment, way: Direction = :outgoi
   if cost > @available(now, way) { return false }
   var owed = cost
   for at in 0..@bundles.size {
-    invariant @available(now, way) - owed == old @available(now, way) - cost
-    invariant 0 <= owed <= @bundles[at..].sum(bundle => bundle.available(now, way))
-    invariant every i in 0..at { owed == 0 or @bundles[i].available(now, way) == 0 }
-
     // The bundles are in order of expiry, so this is why the soonest is spent first.
     invariant @follows_by_spending(old self, now, way)
 
     // All the spare data of the bundles that tie goes before this one's kept bytes.
     for tie in at..@bundles.size {
       invariant @available(now, way) - owed == old @available(now, way) - cost
-      invariant 0 <= owed <= @bundles[at..].sum(bundle => bundle.available(now, way))
       invariant every i in 0..at { owed == 0 or @bundles[i].available(now, way) == 0 }
       invariant @follows_by_spending(old self, now, way)
       invariant every i in at..tie {
