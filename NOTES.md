@@ -1,9 +1,5 @@
 # Notes
 
-## Open questions
-- **Should a date that has passed also lose its lesson's place in the ranking?** Dates don't change which lessons are selected. So if her data covers only one of two lessons, a better-ranked one with last month's date is sent, and today's is deferred. Rule 12 is taken to be about the selected lessons.
-- **Should a bundle need its hour even if it doesn't wait?** One that's clear when its hours begin counts in full, though kept bytes may get ahead of it a minute later, every night. A lesson that's started on the strength of it may never be finished.
-
 ## What must always hold
 1. I'm never sent more than my bundles can pay for at that moment, counting headers and retries, even if the server crashes.
 2. The bundle that expires soonest is spent first. A reply is never charged to one bundle if, at any moment while it may travel, a valid one that expires sooner still has data, kept or not.
@@ -16,7 +12,7 @@
 9. No data goes to a lesson or an extra while it waits.
 10. A lesson that I could have now waits only for a night that's in time for it, and has room for everything that waits.
 11. No piece is paid for with bytes that I keep, and they pay for nothing while a bundle that ties with theirs could pay from its spare data.
-12. A lesson whose date has passed never goes ahead of a selected one that I could finish now, that doesn't wait, and whose date is still to come.
+12. Among the selected lessons, one whose date has passed never goes ahead of one that I could finish now, that doesn't wait, and whose date is still to come.
 
 ## Other rules
 - The server goes by its own estimate of what the carrier counts. It can't see packets that TCP repeats, or calls that break before they sign in, and `LEFT` corrects for those. That figure is taken as what's left at that moment, so one from before the call should leave out about 750 bytes for signing in.
@@ -32,13 +28,13 @@
 - A bundle's *spare* data is what it has left beyond the figure that she keeps. Only that pays for pieces, or counts toward what can be finished or the night's room, and the reserve comes out of it. Requests and other replies are charged to all that's left, and the rules for pauses and holds go by that too.
 - The figure lasts through restarts, `LEFT` and a repeated `BUNDLE`, and spending doesn't lower it. A new bundle keeps nothing, whatever its name.
 - While a bundle that has kept bytes left is valid, it *holds up* every bundle that's spent after it, and those pay for no piece, since the soonest is spent first. Two that tie don't hold each other up.
-- A bundle has to wait behind kept bytes if it's held up at the moment when it's next valid, which may be now. It *opens* at the start of its first unbroken hour, within its hours and before it expires, in which nothing holds it up. Its spare data counts for later, as a night's does, or not at all if that hour never comes. A bundle that pieces can use now, or when its hours next begin, counts however short that is. The report still lists it as `now` while it's valid.
+- A bundle has to wait behind kept bytes if it's held up at the moment when it's next valid, which may be now. It *opens* at the start of its first unbroken hour, within its hours and before it expires, in which nothing holds it up. Its spare data counts for later, as a night's does, or not at all if that hour never comes. A bundle that pieces can use now, or when its hours next begin, counts however short that is, and needs no unbroken hour. The report still lists it as `now` while it's valid.
 - A laptop has a minute from each reply's payment to receive it and send its next request. Then the call ends, and whatever hasn't arrived is dropped. A reply that's paid for and lost isn't refunded.
 - A request that's sent ahead isn't carried out until the reply before it has arrived.
 - Lessons are selected against all the spare data that pieces can use now or later, less a reserve for one report and one more call. Waiting for the next bundle to open is reckoned at a second reserve, plus what pieces can use now but not then, up to one piece and a reserve. So a lesson that would only just have fitted can be deferred. Retries, other calls and a second wait aren't foreseen, and any of them can defer a lesson that was started. Its pieces are kept.
 - A lesson may be started by day that only the night can finish.
 - Every grade's first choice comes before any grade's second. Among lessons at the same place in their grades, the cheapest to finish comes first. A lesson that several grades rank takes its best place, and is sent once.
-- A date belongs to one school, may be in the past, and outlasts restarts and rankings. It changes neither the reserve nor which lessons are selected.
+- A date belongs to one school, may be in the past, and outlasts restarts and rankings. It changes neither the reserve nor which lessons are selected, even once it has passed.
 - A bundle is worth waiting for if it has spare data, is `later`, will open, and expires before every `now` bundle with spare data, or together with one that has no hours. The *night* is those that open next. Its *room* is their spare data, less twice the reserve. An opening is *in time* for a lesson if it's at least an hour before its date, and never if it has none.
 - A selected, unfinished lesson with a date is *too late* if the data that pieces can use now, less the reserve, can't finish it, and no bundle with spare data opens in time. It still comes when it can.
 - In the lessons' order, a selected, unfinished one *waits* if it's too late or the night is in time for it, and all that it needs fits in the room left by those that wait ahead of it.
