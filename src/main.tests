@@ -1,6 +1,7 @@
 // These tests run the real main on a simulated network, disk and clock.
 import codec
 import crc
+import io
 import json
 import sha256
 import tasks
@@ -1561,5 +1562,110 @@ test "with any token that it starts with, she gets her report after a broken las
     close("first")
     expect send("second", "HELLO {token}\nREPORT").ends_with("END")
     expect token.size <= 100
+  })
+}
+
+// ## Restarts, limits and empty files
+
+test "a lesson that's withdrawn goes on from its confirmed piece when it's back" {
+  with_lessons([("a", 20_000), ("b", 10)], () => {
+    set_up([month_of(500_000), "RANK g a b"])
+    call_at(by_day)
+    head = fetch("laptop", "NEXT")
+    expect (head.path, head.index) == ("a/essential/f", 0)
+    expect send("laptop", "HAVE {head.file} 1") == "OK"
+    hang_up("laptop")
+
+    io.rename("library/a", "away")
+    start([])
+    expect lessons_at("2040-01-01T18:00:00Z")
+      == "1 b, DONE: a withdrawn, b usable extras 0/0, month=477383"
+
+    io.rename("away", "library/a")
+    start([])
+    expect lessons_at("2040-01-01T19:00:00Z")
+      == "1 a, DONE: a usable extras 0/0, b usable extras 0/0, month=471782"
+  })
+}
+
+test "an unranked lesson's file is judged when a choice or a report first needs it" {
+  with_lessons([("a", 10), ("b", 10)], () => {
+    set_up([month_of(500_000), "RANK g a"])
+    remove_file(essential_of("b"))
+    call_at(by_day)
+    expect send("laptop", "REPORT").contains("LESSON g a selected needs 411\n")
+    is_back_in_time = each(true, false)
+    if is_back_in_time { write_file(essential_of("b"), contents(10)) }
+    expect send("laptop", "RANK g b a") == "OK"
+    if not is_back_in_time {
+      expect send("laptop", "REPORT").contains("LESSON g b unavailable\n")
+      write_file(essential_of("b"), contents(10))
+    }
+
+    expect fetch("laptop", "NEXT").path == "{if is_back_in_time { "b" } else { "a" }}/essential/f"
+  })
+}
+
+test "an empty file is one piece with no bytes, which costs a retry if it's sent again" {
+  with_lessons([("a", 0)], () => {
+    set_up([month_of(500_000), "RANK g a"])
+    call_at(by_day)
+    piece = "PIECE 0aeed2e88ff1f96d 0 1 0 00000000 a/essential/f\n"
+    confirmation = "NEXT 0aeed2e88ff1f96d 1"
+    expect write_bytes("laptop", "NEXT\n", 1s).bytes() == piece
+    expect in_brief(send("laptop", confirmation)).join(" ")
+      == "DONE: a usable extras 0/0, month=497092"
+
+    expect send("laptop", "HAVE 0aeed2e88ff1f96d 0") == "OK"
+    expect write_bytes("laptop", "NEXT\n", 1s).bytes() == piece
+    expect in_brief(send("laptop", confirmation)).join(" ")
+      == "DONE: a usable extras 0/0, month=496006 retries=196"
+  })
+}
+
+test "a lesson whose date has passed keeps its place among those that are selected" {
+  with_lessons([("old", 1_000_000), ("new", 1_000_000)], () => {
+    dates = ["DUE 2039-12-01T13:00:00Z old", "DUE 2040-01-01T20:00:00Z new"]
+    set_up([month_of(1_500_000), "RANK g old new", dates[0], dates[1]])
+    expect lessons_at(by_day)
+      == "62 old, DONE: old usable extras 0/0, new deferred needs 1139178, month=359409"
+  })
+}
+
+test "a school with 100 bundles and 20 grades can repeat or replace one, but not add one" {
+  with_lessons([("a", 10)], () => {
+    empty = List.filled_by(99, i => "BUNDLE b{i + 1} 0 2040-01-31T00:00:00Z")
+    grades = List.filled_by(20, i => "RANK g{i + 1} a")
+    lines = [month_of(500_000)] + empty + grades
+    set_up(lines.map(line => line[..]))
+    call_at(by_day)
+    expect send("laptop", "BUNDLE more 5 2040-01-31T00:00:00Z") == "ERR full"
+    expect send("laptop", "BUNDLE more 5 2001-01-01T00:00:00Z") == "ERR expired"
+    expect send("laptop", "RANK g21 a") == "ERR full"
+    for line in [month_of(500_000), "RANK g1", "RANK g21 a"] { expect send("laptop", line) == "OK" }
+  })
+}
+
+test "a request may have 4,096 bytes, and a longer one ends the call and isn't carried out" {
+  with_lessons([("a", 10)], () => {
+    set_up([month_of(500_000)])
+    call_at(by_day)
+    line_end = each("\n", "\r\n")
+    expect write_bytes("laptop", "RANK g a".pad_end(4_096) + line_end, 1s).bytes() == "OK\n"
+    refusal = write_bytes("laptop", "RANK g".pad_end(4_097) + line_end, 1s)
+    expect refusal.bytes().is_empty() and refusal.is_closed()
+    call("second")
+    expect send("second", "REPORT").contains("LESSON g a selected needs 411\n")
+  })
+}
+
+test "with DATA_THERE, the server won't start without its folder, or make one" {
+  with_lessons([("a", 10)], () => {
+    send_sigterm()
+    since = checkpoint()
+    start(["--listen", "127.0.0.1:8090", "--library", "library", "--data", "books", "DATA_THERE=1"])
+    expect since.exit_codes() == [2] and not since.output().contains("listening")
+    expect since.log_lines().any(line => line.contains("DATA_THERE"))
+    expect not io.exists("books")
   })
 }
