@@ -1,6 +1,7 @@
 // Helpers that drive a school's requests with no network or disk.
-import ./exchange { Arrival, Checked, Loaded }
-import ./library { File, Lesson, Library, PassedOver, Vetted, piece_size }
+import ./exchange { Arrival }
+import ./findings { Findings, Reading }
+import ./library { File, Lesson, Library, piece_size }
 import ./names { Name }
 import ./protocol
 import ./state { State }
@@ -13,8 +14,7 @@ pub data Desk {
   now: Moment = Moment.epoch(),
   school: Text = "pampa",
   broken: Set<Text> = Set(),  // the files that can't be read
-  passed_over: PassedOver = Set(),
-  vetted: Vetted = Set(),
+  findings: Findings = Findings(),
 }
 
 pub const next_week = "1970-01-08T00:00:00Z"
@@ -43,54 +43,50 @@ pub fn Desk.ask(edit self, line: Str) -> Text {
     cost: wire.cost(line.size + 2),
   }
 
-  var loaded: Loaded? = none, checked: Checked = Set()
+  @findings.begin_request()
+  var readings = List<Reading>()
   loop {
     var draft = copy @state
-    outcome =
-      exchange.answer(edit draft, @library, @passed_over, @vetted, arrival, loaded, checked, @now)
-    if outcome is :vet(unvetted) {
-      if unvetted.any(((file, index)) => @vetted.has((file.id, index))) {
-        panic("it vetted a piece twice")
-      }
-
-      for (file, index) in unvetted {
-        if @broken.has(file.id) { @passed_over.add(file.id) } else { @vetted.add((file.id, index)) }
-      }
-
-      continue
-    }
-
-    if outcome is :check(waiting) {
-      for (file, index) in waiting {
-        if @passed_over.has(file.id) { panic("it checked a file that was passed over") }
-        if @broken.has(file.id) {
-          @passed_over.add(file.id)
-          loaded = none  // The choice may change.
-          break
-        }
-
-        if not checked.add((file.id, index)) { panic("it checked a piece twice") }
-      }
-
-      continue
-    }
-
-    :load(file, index) = outcome else {
+    outcome = exchange.answer(edit draft, @library, @findings, arrival, @now)
+    :must_read(reading) = outcome else {
       @state = draft
       return if outcome is :reply(paid) { paid.bytes.utf8_lossy() } else { "" }
     }
 
-    if loaded is not none { panic("it asked for a second piece") }
-    if @passed_over.has(file.id) { panic("it asked for a file that was passed over") }
-    if @broken.has(file.id) {
-      @passed_over.add(file.id)
-    } else {
-      @vetted.add((file.id, index + 1))
-      loaded = Loaded {
-        file: file.id,
-        index,
-        bytes: List.filled(file.piece_length(index), u8('x')),
+    @check_is_needed(reading, readings)
+    @read_files(reading)
+    readings.push(reading)
+  }
+}
+
+fn Desk.read_files(edit self, reading: Reading) {
+  @findings.carry_out(reading, piece => {
+    if @broken.has(piece.file.id) { return none }
+    List.filled(piece.file.piece_length(piece.index), u8('x'))
+  })
+}
+
+// Nothing is read for nothing. `earlier` has the request's readings so far.
+fn Desk.check_is_needed(self, reading: Reading, earlier: [Reading]) {
+  match reading {
+    :at_sign_in(_) => panic("a request doesn't sign in")
+    :before_choosing(pieces) => for piece in pieces {
+      expect not @findings.is_cleared(piece.file.id, piece.index)
+    }
+    :before_waiting(pieces) => {
+      expect Set.of(pieces.map(it => (copy it.file.id, it.index))).size == pieces.size
+      for piece in pieces {
+        expect not @findings.passed_over.has(piece.file.id) and not @findings.is_rechecked(piece)
       }
+    }
+    :to_send(piece) => {
+      expect not @findings.passed_over.has(piece.file.id)
+
+      // The choice changes only if a file that waits has been passed over since a piece was loaded.
+      expect @findings.loaded is none
+        or (earlier.last_where(it => it is not :before_choosing(_))
+            is some(:before_waiting(waiting))
+          and waiting.any(it => @broken.has(it.file.id)))
     }
   }
 }
@@ -110,8 +106,7 @@ pub fn Desk.download(edit self) -> Text {
 // Charges for opening a call, and signing in with a token of 100 bytes.
 pub fn Desk.redial(edit self) {
   now = @now
-  @passed_over = Set()
-  @vetted = Set()
+  @findings = Findings()
   _ = @state.edit_wallet(@school, wallet => wallet.absorb(wire.call_cost + wire.cost(108), now))
 }
 

@@ -1,6 +1,7 @@
 // Carries out one request, and pays for it and its reply. Nothing here waits.
 import ./bundles { Bundle, Paid, Wallet }
-import ./library { File, Library, PassedOver, Vetted }
+import ./findings { Findings, Piece, Reading }
+import ./library { Library }
 import ./names { Name }
 import ./pieces
 import ./plan { Choice }
@@ -15,34 +16,25 @@ import ./wire
 // A request as it arrived. Its `cost` includes anything before it that hasn't been paid for.
 pub data Arrival { school: Text, request: Request, cost: Size }
 
-// A piece from the library's folder.
-pub data Loaded { file: Text, index: Size, bytes: List<u8> }
-
-// The pieces that have been found to be readable for this reply, by file id and index.
-pub type Checked = Set<(Text, Size)>
-
 pub type Outcome =
   | reply(Paid)
   // The request was carried out, but the school can't pay for a reply.
   | silence
   // It was carried out, but the reply has to wait. Ask again with `rest`.
   | hold(rest: Request)
-  // Discard the edits, and ask again with this piece, or with its file passed over.
-  | load(file: Frozen<File>, index: Size)
-  // Discard the edits, and read these in order. Ask again once they're all checked, or as soon as
-  // one's file is passed over, since that may change what waits.
-  | check(pieces: List<(Frozen<File>, Size)>)
-  // Discard the edits, and ask again once each of these is vetted, or its file is passed over.
-  | vet(pieces: List<(Frozen<File>, Size)>)
+  // Discard the edits, and ask again once this has been carried out.
+  | must_read(Reading)
+
+// What a call reads before it charges or answers anything.
+pub fn first_reading(state: State, library: Library, school: Str) -> Reading {
+  :at_sign_in(survey.of(state, library, Findings(), school).uncleared(library, Findings()))
+}
 
 pub fn answer(
   edit state: State,
   library: Library,
-  passed_over: PassedOver,
-  vetted: Vetted,
+  findings: Findings,
   arrival: Arrival,
-  loaded: Loaded?,
-  checked: Checked,
   now: Moment,
 ) -> Outcome {
   // **Separate schools.** A request changes nothing of any other school's.
@@ -75,7 +67,7 @@ pub fn answer(
   rejection = apply(edit state, library, school, request, now)
   _ = state.edit_wallet(school, wallet => wallet.absorb(cost, now))
   rest: Request = if rejection is some(reason) { :invalid(reason) } else { request.reply_only() }
-  outcome = respond(edit state, library, passed_over, vetted, school, rest, loaded, checked, now)
+  outcome = respond(edit state, library, findings, school, rest, now)
   if outcome is :silence and state.wallet(school).is_about_to_change(now) { return :hold(rest) }
   outcome
 }
@@ -98,12 +90,9 @@ spec fn Outcome.is_charged(self, before: Wallet, after: Wallet, now: Moment) -> 
 fn respond(
   edit state: State,
   library: Library,
-  passed_over: PassedOver,
-  vetted: Vetted,
+  findings: Findings,
   school: Str,
   request: Request,
-  loaded: Loaded?,
-  checked: Checked,
   now: Moment,
 ) -> Outcome {
   // **Payment.** A reply is paid for from this school's saved bundles, and not from a copy.
@@ -113,9 +102,9 @@ fn respond(
     state.wallet(school).agrees_with_carrier((old state).wallet(school), now, paid.deadline)
   }
 
-  // **Files that have gone.** No piece or report is sent while an essential is still to be vetted.
+  // **Files that have gone.** No piece or report is sent while an essential is uncleared.
   claim if result is :reply(_) and request is :next(_) | :report {
-    promises.is_all_vetted(old state, library, passed_over, vetted, school)
+    promises.is_all_cleared(old state, library, findings, school)
   }
 
   // A reply leaves the other schools alone, and confirms nothing.
@@ -132,12 +121,16 @@ fn respond(
   if state.wallet(school).is_changing_over(now) { return :silence }
   match request {
     :invalid(reason) => reject(edit state, school, reason, now)
-    :next(_) => answer_next(edit state, library, passed_over, vetted, school, loaded, checked, now)
-    :report => {
-      lessons = survey.of(state, library, passed_over, school)
-      unvetted = lessons.unvetted(library, vetted)
-      if not unvetted.is_empty() { return :vet(unvetted) }
-      answer_report(edit state, school, "REPORT", lessons, now)
+    :next(_) | :report => {
+      // A lesson whose file has gone would otherwise have a share of the data until its turn came.
+      lessons = survey.of(state, library, findings, school)
+      uncleared = lessons.uncleared(library, findings)
+      if not uncleared.is_empty() { return :must_read(:before_choosing(uncleared)) }
+      if request is :report {
+        return answer_report(edit state, school, "REPORT", lessons, now)
+      }
+
+      answer_next(edit state, library, findings, school, lessons, now)
     }
     else => outcome_of(state.edit_wallet(school, wallet => wallet.pay("OK\n", now)))
   }
@@ -146,18 +139,18 @@ fn respond(
 fn answer_next(
   edit state: State,
   library: Library,
-  passed_over: PassedOver,
-  vetted: Vetted,
+  findings: Findings,
   school: Str,
-  loaded: Loaded?,
-  checked: Checked,
+  lessons: Survey,
   now: Moment,
 ) -> Outcome {
+  proved require lessons.rankings == state.rankings_of(school)
+  proved require lessons.describes(state, library, findings, school)
   spec in_all = report.spendable((old state).rankings_of(school), (old state).wallet(school), now)
 
   // **The piece that's sent** is the first that the laptop lacks, of a file that's worth sending.
   claim before pieces.frame(file, index, _) {
-    promises.is_worth_sending(old state, library, passed_over, school, in_all, file.id)
+    promises.is_worth_sending(old state, library, findings, school, in_all, file.id)
       and index == (old state).held(school, file.id)
   }
 
@@ -168,7 +161,7 @@ fn answer_next(
 
   // Its bytes were read for that very piece, even if another call has changed the choice since.
   claim before pieces.frame(file, index, bytes) {
-    loaded is some(piece)
+    findings.loaded is some(piece)
       and piece.file == file.id
       and piece.index == index
       and piece.bytes == bytes
@@ -180,7 +173,7 @@ fn answer_next(
 
   // It says DONE only when no more lessons can be finished.
   claim before answer_report(heading: heading) {
-    heading != "DONE" or promises.is_out_of_lessons(old state, library, passed_over, school, in_all)
+    heading != "DONE" or promises.is_out_of_lessons(old state, library, findings, school, in_all)
   }
 
   // **Kept bytes.** No piece is paid for with any.
@@ -198,60 +191,56 @@ fn answer_next(
         + report.worst_cost(state.rankings_of(school), wallet)
   }
 
-  lessons = survey.of(state, library, passed_over, school)
-
-  // A lesson whose file has gone would otherwise have a share of the data until its turn came.
-  unvetted = lessons.unvetted(library, vetted)
-  if not unvetted.is_empty() { return :vet(unvetted) }
   budget = report.budget(lessons, state.wallet(school), now)
-  proof survey.choice_is_worth_sending(lessons, state, library, passed_over, school, budget)
+  proof survey.choice_is_worth_sending(lessons, state, library, findings, school, budget)
   planned = plan.choose(lessons.needs(), budget)
   choice = planned.next else {
     if planned.waiting.is_empty() {
       return answer_report(edit state, school, "DONE", lessons, now)
     }
 
-    return answer_wait(edit state, library, school, lessons, planned.waiting, checked, now)
+    return answer_wait(edit state, library, findings, school, lessons, planned.waiting, now)
   }
 
-  (file, index) = next_piece(state, library, school, choice)
+  piece = next_piece(state, library, school, choice)
+  Piece { file, index } = piece
 
   // The piece is read even if it has to wait, or a file that's gone could keep the others waiting.
-  piece = loaded else return :load(file, index)
-  if piece.file != file.id or piece.index != index { return :load(file, index) }
+  loaded = findings.loaded else return :must_read(:to_send(piece))
+  if loaded.file != file.id or loaded.index != index { return :must_read(:to_send(piece)) }
   if pieces.cost(file, index) > budget.now {
-    return answer_wait(edit state, library, school, lessons, planned.waiting, checked, now)
+    return answer_wait(edit state, library, findings, school, lessons, planned.waiting, now)
   }
 
   paid = state.edit_wallet(
     school,
-    wallet => wallet.pay_for_piece(pieces.frame(file, index, piece.bytes), now),
+    wallet => wallet.pay_for_piece(pieces.frame(file, index, loaded.bytes), now),
   ) else panic("a piece costs no more than `pieces.cost` says")
   state.record_sent(school, file.id, index, wire.cost(paid.bytes.size))
   :reply(paid)
 }
 
-fn next_piece(state: State, library: Library, school: Str, choice: Choice) -> (Frozen<File>, Size) {
+fn next_piece(state: State, library: Library, school: Str, choice: Choice) -> Piece {
   file = library.files.get(choice.file()) else panic("a survey names only the library's files")
-  (file, state.progress_of(school, file.id).held)
+  Piece { file, index: state.progress_of(school, file.id).held }
 }
 
 // She isn't told to wait for a file that has gone.
 fn answer_wait(
   edit state: State,
   library: Library,
+  findings: Findings,
   school: Str,
   lessons: Survey,
   waiting: [Choice],
-  checked: Checked,
   now: Moment,
 ) -> Outcome {
   // A call that's held until the night opens would otherwise read every file at each try.
   if state.wallet(school).available(now) == 0 { return :silence }
   unchecked = waiting
     .map(choice => next_piece(state, library, school, choice))
-    .filter(((file, index)) => not checked.has((file.id, index)))
-  if not unchecked.is_empty() { return :check(unchecked) }
+    .filter(piece => not findings.is_rechecked(piece))
+  if not unchecked.is_empty() { return :must_read(:before_waiting(unchecked)) }
   answer_report(edit state, school, "WAIT", lessons, now)
 }
 

@@ -1,6 +1,7 @@
 // These tests drive a school's requests with no network or disk.
 import time
 import ./desk { Allowance, Desk, Sample, Word, next_week }
+import ./findings
 import ./library { piece_size }
 import ./names { Name }
 import ./protocol
@@ -249,7 +250,7 @@ test "she isn't told to wait for extras that have gone" {
   desk.publish("sums", [100], [100, 100])
   desk.tell(["BUNDLE week 45000 {next_week}", night_bundle, "RANK a sums", "HAVE sums-e0 1"])
   desk.tell(["DUE 1970-01-01T13:00:00Z sums"])
-  expect desk.download() == expected and desk.passed_over == desk.broken
+  expect desk.download() == expected and desk.findings.passed_over == desk.broken
 }
 
 // The day has too little for a piece of the film. Once the first lesson is passed over, the second
@@ -398,7 +399,7 @@ test "whichever essentials have gone, a call goes just as if it had been told of
   }
 
   desk.redial()
-  var told = Desk { ..copy desk, passed_over: desk.broken }
+  var told = Desk { ..copy desk, findings: findings.told_of(desk.broken) }
   for change in changes {
     expect desk.ask(changes_of_mind[change]) == told.ask(changes_of_mind[change])
   }

@@ -17,12 +17,6 @@ pub data File { id: Text, path: Text, stored_at: Text, size: Size, checksums: Li
     and checksums.size == max(size.ceil_div(piece_size), 1)
     and checksums.size < 1 << 32
 
-// The ids of the files that a call has found to be changed or gone.
-pub type PassedOver = Set<Text>
-
-// The pieces that a call takes to be readable until their turn comes, by file id and index.
-pub type Vetted = Set<(Text, Size)>
-
 pub data Lesson { essentials: List<Frozen<File>>, extras: List<Frozen<File>> }
 
 pub type Library {

@@ -3,6 +3,7 @@
 // 11:00 UTC.
 import time
 import ./desk { Allowance, Desk, Sample }
+import ./findings { Findings }
 
 data Sold { name: Text, size: Int, left: Int, expires: Int, is_nightly: Bool, kept: Int = 0 }
 
@@ -483,8 +484,7 @@ fn Trial.take_step(edit self, number: Int, step: Step) {
         item.trusted = []
       }
 
-      @desk.passed_over = Set()
-      @desk.vetted = Set()
+      @desk.findings = Findings()
     }
     :report => _ = @send("REPORT")
     :sleep(hours, early_by) => @move_to((second / 3_600 + hours) * 3_600 - early_by)

@@ -1,6 +1,7 @@
 // What the teacher can rely on, in terms of the library and what's saved. None of it mentions the
 // survey or the planner, so a slip in those can't change what's promised.
-import ./library { File, Lesson, Library, PassedOver, Vetted }
+import ./findings { Findings }
+import ./library { File, Lesson, Library }
 import ./names { Name }
 import ./pieces
 import ./state { State }
@@ -19,32 +20,27 @@ pub spec fn cost_to_finish(state: State, school: Str, files: [Frozen<File>]) -> 
 }
 
 // Whether the laptop lacks an essential of this lesson that the call has passed over.
-pub spec fn is_unavailable(
-  state: State,
-  school: Str,
-  lesson: Lesson,
-  passed_over: PassedOver,
-) -> Bool {
+pub spec fn is_unavailable(state: State, school: Str, lesson: Lesson, findings: Findings) -> Bool {
   any file in lesson.essentials {
-    passed_over.has(file.id) and state.held(school, file.id) < file.checksums.size
+    findings.passed_over.has(file.id) and state.held(school, file.id) < file.checksums.size
   }
 }
 
 // Whether every ranked lesson is unavailable, or has the next piece of each missing essential
-// vetted.
-pub spec fn is_all_vetted(
+// cleared.
+pub spec fn is_all_cleared(
   state: State,
   library: Library,
-  passed_over: PassedOver,
-  vetted: Vetted,
+  findings: Findings,
   school: Str,
 ) -> Bool {
   every name, lesson in library.lessons {
     not is_ranked(state, school, name)
-      or is_unavailable(state, school, lesson, passed_over)
+      or is_unavailable(state, school, lesson, findings)
       or every file in lesson.essentials {
         state.held(school, file.id) >= file.checksums.size
-          or vetted.has((file.id, state.held(school, file.id)))
+          or (findings.pieces.get((file.id, state.held(school, file.id))) is some(finding)
+            and finding is not :unreadable)
       }
   }
 }
@@ -53,14 +49,14 @@ pub spec fn is_all_vetted(
 pub spec fn is_out_of_lessons(
   state: State,
   library: Library,
-  passed_over: PassedOver,
+  findings: Findings,
   school: Str,
   budget: Int,
 ) -> Bool {
   every name, lesson in library.lessons {
     not is_ranked(state, school, name)
       or has_all(state, school, lesson.essentials)
-      or is_unavailable(state, school, lesson, passed_over)
+      or is_unavailable(state, school, lesson, findings)
       or cost_to_finish(state, school, lesson.essentials) > budget
   }
 }
@@ -69,19 +65,19 @@ pub spec fn is_out_of_lessons(
 pub spec fn is_worth_sending(
   state: State,
   library: Library,
-  passed_over: PassedOver,
+  findings: Findings,
   school: Str,
   budget: Int,
   id: Str,
 ) -> Bool {
-  not passed_over.has(id) and any name, lesson in library.lessons {
+  not findings.passed_over.has(id) and any name, lesson in library.lessons {
     is_ranked(state, school, name)
-      and not is_unavailable(state, school, lesson, passed_over)
+      and not is_unavailable(state, school, lesson, findings)
       and ((is_missing(state, school, lesson.essentials, id, budget)
           and cost_to_finish(state, school, lesson.essentials) <= budget)
         or (is_missing(state, school, lesson.extras, id, budget)
           and has_all(state, school, lesson.essentials)
-          and is_out_of_lessons(state, library, passed_over, school, budget)))
+          and is_out_of_lessons(state, library, findings, school, budget)))
   }
 }
 

@@ -1,5 +1,6 @@
 // Where a school's ranked lessons stand: what each one lacks, and the order that they're served in.
-import ./library { File, Lesson, Library, PassedOver, Vetted }
+import ./findings { Findings, Piece }
+import ./library { File, Lesson, Library }
 import ./names { Name }
 import ./pieces
 import ./plan { Budget, Gap, Need }
@@ -33,15 +34,15 @@ pub data Survey {
 spec fn is_need_of(
   need: Need,
   lesson: Lesson,
-  passed_over: PassedOver,
+  findings: Findings,
   state: State,
   school: Str,
 ) -> Bool {
-  not promises.is_unavailable(state, school, lesson, passed_over)
+  not promises.is_unavailable(state, school, lesson, findings)
     and are_gaps_of(need.essentials, lesson.essentials, state, school)
     and are_gaps_of(
       need.extras,
-      lesson.extras.filter(file => not passed_over.has(file.id)),
+      lesson.extras.filter(file => not findings.passed_over.has(file.id)),
       state,
       school,
     )
@@ -68,26 +69,26 @@ pub spec fn Survey.describes(
   self,
   state: State,
   library: Library,
-  passed_over: PassedOver,
+  findings: Findings,
   school: Str,
 ) -> Bool {
   (every standing in @standings {
     promises.is_ranked(state, school, standing.name)
       and standing.need.due == state.due(school, standing.name)
       and library.lessons.get(standing.name) is some(lesson)
-      and is_need_of(standing.need, lesson, passed_over, state, school)
+      and is_need_of(standing.need, lesson, findings, state, school)
   })
     and every name, lesson in library.lessons {
       if promises.is_ranked(state, school, name)
-          and not promises.is_unavailable(state, school, lesson, passed_over) {
+          and not promises.is_unavailable(state, school, lesson, findings) {
         any standing in @standings { standing.name == name }
       }
     }
 }
 
-pub fn of(state: State, library: Library, passed_over: PassedOver, school: Str) -> Survey {
+pub fn of(state: State, library: Library, findings: Findings, school: Str) -> Survey {
   claim result.rankings == state.rankings_of(school)
-  claim result.describes(state, library, passed_over, school)
+  claim result.describes(state, library, findings, school)
 
   rankings = state.rankings_of(school)
   var standings = List<Standing>(), unavailable = List<Name>(), retry_cost = 0
@@ -101,13 +102,13 @@ pub fn of(state: State, library: Library, passed_over: PassedOver, school: Str) 
       promises.is_ranked(state, school, standing.name)
         and standing.need.due == state.due(school, standing.name)
         and library.lessons.get(standing.name) is some(lesson)
-        and is_need_of(standing.need, lesson, passed_over, state, school)
+        and is_need_of(standing.need, lesson, findings, state, school)
     }
 
     invariant every seen, _ in places {
       _rest.has(seen)
         or if library.lessons.get(seen) is some(lesson) {
-          promises.is_unavailable(state, school, lesson, passed_over)
+          promises.is_unavailable(state, school, lesson, findings)
             or any standing in standings { standing.name == seen }
         }
     }
@@ -121,14 +122,18 @@ pub fn of(state: State, library: Library, passed_over: PassedOver, school: Str) 
       if progress.held >= file.piece_count() { extras_held += 1 }
     }
 
-    if is_unavailable(state, school, lesson, passed_over) {
+    if is_unavailable(state, school, lesson, findings) {
       unavailable.push(name)
       continue
     }
 
     need = Need {
       essentials: gaps(state, school, lesson.essentials),
-      extras: gaps(state, school, lesson.extras.filter(file => not passed_over.has(file.id))),
+      extras: gaps(
+        state,
+        school,
+        lesson.extras.filter(file => not findings.passed_over.has(file.id)),
+      ),
       due: state.date_of(school, name),
     }
 
@@ -143,18 +148,18 @@ pub fn of(state: State, library: Library, passed_over: PassedOver, school: Str) 
 
 pub fn Survey.needs(self) -> List<Need> { @standings.map(standing => standing.need) }
 
-// The next piece of each essential that the lessons lack, unless it's been vetted.
-pub fn Survey.unvetted(self, library: Library, vetted: Vetted) -> List<(Frozen<File>, Size)> {
+// The next piece of each essential that the lessons lack, unless the call has cleared it.
+pub fn Survey.uncleared(self, library: Library, findings: Findings) -> List<Piece> {
   claim result.is_empty() == every standing in @standings {
-    every gap in standing.need.essentials { vetted.has((gap.file, gap.index)) }
+    every gap in standing.need.essentials { findings.is_cleared(gap.file, gap.index) }
   }
 
-  var found = List<(Frozen<File>, Size)>()
+  var found = List<Piece>()
   for standing in @standings {
     for gap in standing.need.essentials {
-      if vetted.has((gap.file, gap.index)) { continue }
+      if findings.is_cleared(gap.file, gap.index) { continue }
       file = library.files.get(gap.file) else panic("a survey names only the library's files")
-      found.push((file, gap.index))
+      found.push(Piece { file, index: gap.index })
     }
   }
 
@@ -166,18 +171,18 @@ pub proof fn choice_is_worth_sending(
   survey: Survey,
   state: State,
   library: Library,
-  passed_over: PassedOver,
+  findings: Findings,
   school: Str,
   budget: Budget,
 ) {
-  require survey.describes(state, library, passed_over, school)
+  require survey.describes(state, library, findings, school)
 
   claim if plan.choose(survey.needs(), budget) returns planned {
     if planned.next is some(chosen) {
-      promises.is_worth_sending(state, library, passed_over, school, budget.in_all, chosen.file())
+      promises.is_worth_sending(state, library, findings, school, budget.in_all, chosen.file())
     } else {
       not planned.waiting.is_empty()
-        or promises.is_out_of_lessons(state, library, passed_over, school, budget.in_all)
+        or promises.is_out_of_lessons(state, library, findings, school, budget.in_all)
     }
   }
 
@@ -191,19 +196,19 @@ pub proof fn choice_is_worth_sending(
           spec standing = survey.standings[at]
           prove library.lessons.has(standing.name)
           spec lesson = library.lessons[standing.name]
-          prove is_need_of(needs[at], lesson, passed_over, state, school)
+          prove is_need_of(needs[at], lesson, findings, state, school)
           prove if choice is :essential(_, _) {
             promises.is_missing(state, school, lesson.essentials, gap.file, budget.in_all)
-              and not passed_over.has(gap.file)
+              and not findings.passed_over.has(gap.file)
           }
 
           prove if choice is :extra(_, _) {
             promises.is_missing(state, school, lesson.extras, gap.file, budget.in_all)
-              and not passed_over.has(gap.file)
+              and not findings.passed_over.has(gap.file)
           }
 
           prove if choice is :extra(_, _) {
-            promises.is_out_of_lessons(state, library, passed_over, school, budget.in_all)
+            promises.is_out_of_lessons(state, library, findings, school, budget.in_all)
           }
         }
       }
@@ -225,11 +230,12 @@ fn best_places(rankings: [(Text, Ranking)]) -> Map<Name, Size> {
 }
 
 // A file that the laptop already has needn't be sent, so it doesn't hold its lesson back.
-fn is_unavailable(state: State, school: Str, lesson: Lesson, passed_over: PassedOver) -> Bool {
-  claim result == promises.is_unavailable(state, school, lesson, passed_over)
+fn is_unavailable(state: State, school: Str, lesson: Lesson, findings: Findings) -> Bool {
+  claim result == promises.is_unavailable(state, school, lesson, findings)
 
   lesson.essentials.any(file => {
-    passed_over.has(file.id) and state.progress_of(school, file.id).held < file.piece_count()
+    findings.passed_over.has(file.id)
+      and state.progress_of(school, file.id).held < file.piece_count()
   })
 }
 

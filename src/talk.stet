@@ -9,11 +9,11 @@ import server/listener
 import server/rules
 import ./bundles { Paid }
 import ./ending
-import ./exchange { Arrival, Checked, Loaded, Outcome }
-import ./library { File, Library, PassedOver, Vetted }
+import ./exchange { Arrival, Outcome }
+import ./findings { Findings, Reading }
+import ./library { Library }
 import ./protocol { Request }
 import ./state { database }
-import ./survey
 import ./wire
 
 const max_line_size = 4_096
@@ -49,9 +49,7 @@ type Call {
   charged: Size = 0,       // how much of those two is settled
   deadline: Moment,        // when the time is up for the last reply to arrive
   has_dropped_input: Bool = false,
-  passed_over: PassedOver = Set(),
-  vetted: Vetted = Set(),
-  unreadable: Set<(Text, Size)> = Set(),  // the pieces that it has tried to vet, and couldn't read
+  findings: Findings = Findings(),
 }
 
 fn Call.unpaid(self) -> Size { @read_cost + @waiting_cost - @charged }
@@ -65,7 +63,7 @@ pub fn handle_connection(edit connection: listener.Connection, service: Service)
   claim never uses Net.write except [answer_requests, listener.Connection.read_line]
 
   // **Signing in.** A call acts for the school whose token it gave, and charges no other.
-  claim before try_answer(_, _, _, arrival, _, _) { is_signed_in(arrival.school) }
+  claim before try_answer(_, _, arrival) { is_signed_in(arrival.school) }
   claim before charge_for_input(call) { is_signed_in(call.school) }
 
   // **Late replies.** The socket is always closed here, and that's a reset unless all that was sent
@@ -118,9 +116,8 @@ fn answer_requests(edit connection: listener.Connection, service: Service, edit 
       and save_answer.calls.size < ending.wait_for_delivery.calls.size
   }
 
-  // No file is passed over yet, since the laptop may be about to say that it has that piece.
-  lessons = survey.of(database.state(), service.library, call.passed_over, call.school)
-  vet(service.folder, edit call, lessons.unvetted(service.library, call.vetted))
+  reading = exchange.first_reading(database.state(), service.library, call.school)
+  read_files(service.folder, edit call.findings, reading)
   call.deadline = Clock.now() + wire.delivery_time
 
   loop {
@@ -187,7 +184,7 @@ fn line_cost(line: [u8]) -> Size { wire.cost(line.size + "\r\n".size) }
 // Carries out the request, and pays for its reply as soon as that can go.
 //
 // A change can't read a file. So the first try only finds out which piece is next, or which ones
-// wait, and the second chooses again and pays. It takes more if a file has to be vetted or passed
+// wait, and the second chooses again and pays. It takes more if a file has to be cleared or passed
 // over, or another call changes the choice meanwhile.
 fn save_answer(
   edit connection: listener.Connection,
@@ -197,62 +194,31 @@ fn save_answer(
 ) -> Paid? {
   give_up_at = Clock.monotonic() + max_hold
   var arrival = Arrival { school: call.school, request, cost: call.unpaid() }
-  var loaded: Loaded? = none, checked: Checked = Set()
+  call.findings.begin_request()
   loop {
-    outcome = try_answer(service.library, call.passed_over, call.vetted, arrival, loaded, checked)
+    outcome = try_answer(service.library, call.findings, arrival)
 
     // If the save fails, this is still owed.
-    if outcome is not :load(_, _) | :check(_) | :vet(_) { call.charged += arrival.cost }
+    if outcome is not :must_read(_) { call.charged += arrival.cost }
     match outcome {
       :reply(paid) => return paid
       :silence => return none
-      :load(file, index) => {
-        loaded = load(service.folder, file, index)
-
-        // The piece after it is left for its own turn.
-        if loaded is none {
-          call.passed_over.add(file.id)
-        } else {
-          call.vetted.add((file.id, index + 1))
-        }
-      }
-      :vet(unvetted) => {
-        vet(service.folder, edit call, unvetted)
-        for (file, index) in unvetted {
-          if call.unreadable.has((file.id, index)) { call.passed_over.add(file.id) }
-        }
-      }
-      :check(waiting) => for (file, index) in waiting {
-        if load(service.folder, file, index) is none {
-          call.passed_over.add(file.id)
-          break
-        }
-
-        checked.add((file.id, index))
-      }
+      :must_read(reading) => read_files(service.folder, edit call.findings, reading)
       :hold(rest) => {
         if not hold(edit connection, edit call) or Clock.monotonic() >= give_up_at { return none }
         arrival.request = rest
         arrival.cost = call.unpaid()
-        checked.clear()
+        call.findings.forget_rechecks()
       }
     }
   }
 }
 
-fn try_answer(
-  lessons: Frozen<Library>,
-  passed_over: PassedOver,
-  vetted: Vetted,
-  arrival: Arrival,
-  loaded: Loaded?,
-  checked: Checked,
-) -> Outcome {
+fn try_answer(lessons: Frozen<Library>, findings: Findings, arrival: Arrival) -> Outcome {
   database.change(rules.no_caller(), (state, tx) => {
-    outcome =
-      exchange.answer(edit state, lessons, passed_over, vetted, arrival, loaded, checked, tx.now)
+    outcome = exchange.answer(edit state, lessons, findings, arrival, tx.now)
     has_no_news = arrival.cost == 0 and outcome is :hold(rest) and rest == arrival.request
-    if outcome is :load(_, _) | :check(_) | :vet(_) or has_no_news { tx.rollback() }
+    if outcome is :must_read(_) or has_no_news { tx.rollback() }
     outcome
   })
 }
@@ -272,25 +238,16 @@ fn hold(edit connection: listener.Connection, edit call: Call) -> Bool {
   Net.peek(connection.socket) is not :broken
 }
 
-// Reads each of these pieces, unless the call has already found that it can't.
-fn vet(folder: Path, edit call: Call, pieces: [(Frozen<File>, Size)]) {
-  for (file, index) in pieces {
-    if not tasks.yield_now() { fail listener.EndReason.aborted }
-    if call.unreadable.has((file.id, index)) or load(folder, file, index) is none {
-      call.unreadable.add((file.id, index))
-    } else {
-      call.vetted.add((file.id, index))
+fn read_files(folder: Path, edit findings: Findings, reading: Reading) {
+  // These may go through the whole library, so they let other calls run, and stop for a shutdown.
+  is_long = reading is :at_sign_in(_) | :before_choosing(_)
+  findings.carry_out(reading, piece => {
+    if is_long and not tasks.yield_now() { fail listener.EndReason.aborted }
+    library.read_piece(folder, piece.file, piece.index) catch e {
+      Log.line("can't send a lesson until its file is restored, or the server is restarted: {e}")
+      return none
     }
-  }
-}
-
-fn load(folder: Path, file: File, index: Size) -> Loaded? {
-  bytes = library.read_piece(folder, file, index) catch e {
-    Log.line("can't send a lesson until its file is restored, or the server is restarted: {e}")
-    return none
-  }
-
-  Loaded { file: file.id, index, bytes }
+  })
 }
 
 fn deliver(edit connection: listener.Connection, paid: Paid) {
