@@ -103,10 +103,16 @@ pub fn Desk.download(edit self) -> Text {
   }
 }
 
-// Charges for opening a call, and signing in with a token of 100 bytes.
+// Forgets what the last call found, and reads what the server does when a call signs in.
+pub fn Desk.sign_in(edit self) {
+  @findings = Findings()
+  @read_files(exchange.first_reading(@state, @library, @school))
+}
+
+// Begins a new call, and charges for opening it with a token of 100 bytes.
 pub fn Desk.redial(edit self) {
   now = @now
-  @findings = Findings()
+  @sign_in()
   _ = @state.edit_wallet(@school, wallet => wallet.absorb(wire.call_cost + wire.cost(108), now))
 }
 

@@ -3,7 +3,6 @@
 // 11:00 UTC.
 import time
 import ./desk { Allowance, Desk, Sample }
-import ./findings { Findings }
 
 data Sold { name: Text, size: Int, left: Int, expires: Int, is_nightly: Bool, kept: Int = 0 }
 
@@ -34,6 +33,7 @@ data Item {
   is_broken: Bool = false,
   is_passed_over: Bool = false,
   trusted: List<Int> = [],  // the pieces that this call won't look at before their turn
+  lost: Int? = none,        // the piece that couldn't be read when this call began
 }
 
 // What each missing piece costs, with its header of up to 64 bytes and a path, and its
@@ -191,13 +191,26 @@ fn Model.waiting(self) -> List<Text> {
   waiting
 }
 
+// A new call looks at the next piece of each ranked lesson's essentials, but passes nothing over.
+fn Model.sign_in(edit self) {
+  ranked = @rankings.values().flat_map(lessons => copy lessons)
+  for edit item in @items {
+    item.is_passed_over = false
+    item.trusted = []
+    item.lost = none
+    if item.is_extra or not ranked.has(item.lesson) or item.prices().is_empty() { continue }
+    if item.is_broken { item.lost = item.held } else { item.trusted.push(item.held) }
+  }
+}
+
 // Before a choice or a report, it looks at the next piece of each available lesson's essentials.
 fn Model.look_ahead(edit self) {
   available = @rankings.values().flat_map(it => it.filter(lesson => not @is_unavailable(lesson)))
   for edit item in @items {
     if item.is_extra or not available.has(item.lesson) or item.prices().is_empty() { continue }
     if item.trusted.has(item.held) { continue }
-    if item.is_broken { item.is_passed_over = true } else { item.trusted.push(item.held) }
+    is_gone = item.is_broken or item.lost == item.held
+    if is_gone { item.is_passed_over = true } else { item.trusted.push(item.held) }
   }
 }
 
@@ -479,12 +492,8 @@ fn Trial.take_step(edit self, number: Int, step: Step) {
       @desk.broken = Set.of(@model.items.filter(it => it.is_broken).map(it => it.id))
     }
     :call_again => {
-      for edit item in @model.items {
-        item.is_passed_over = false
-        item.trusted = []
-      }
-
-      @desk.findings = Findings()
+      @model.sign_in()
+      @desk.sign_in()
     }
     :report => _ = @send("REPORT")
     :sleep(hours, early_by) => @move_to((second / 3_600 + hours) * 3_600 - early_by)
