@@ -52,7 +52,7 @@ fn Terms.next_valid(self, now: Moment, duration: Duration = wire.delivery_time) 
 }
 
 // Whether it will expire, open or close while a reply would be traveling.
-fn Terms.is_changing(self, now: Moment) -> Bool {
+fn Terms.changes_in_transit(self, now: Moment) -> Bool {
   claim if not result {
     every moment: Moment {
       if now <= moment < now + 60s { @covers(moment) == @is_valid(now) }
@@ -68,11 +68,14 @@ fn Terms.next_change(self, now: Moment) -> Moment {
 }
 
 // If two expire together, the one with limited hours goes first, since it's harder to use up.
-fn Terms.turn(self) -> (Moment, Bool) { (@expires, @hours is none) }
+fn Terms.spending_order(self) -> (Moment, Bool) { (@expires, @hours is none) }
+
+// Whether they expire together, and both or neither have hours.
+fn Terms.ties_with(self, other: Terms) -> Bool { @spending_order() == other.spending_order() }
 
 // Whether the carrier might charge a reply to this bundle, before it came to the `other`.
 fn Terms.is_ahead_of(self, other: Terms, now: Moment) -> Bool {
-  @turn() < other.turn() and (@is_valid(now) or @is_changing(now))
+  @spending_order() < other.spending_order() and (@is_valid(now) or @changes_in_transit(now))
 }
 
 // Whether it's ahead of the `other` now, or will be before `min_opening` is over.
@@ -99,7 +102,7 @@ pub proof fn valid_on_arrival(terms: Terms, now: Moment) {
   claim terms.is_valid(now, :incoming) == terms.covers(now)
 }
 
-// An empty bundle is kept until it expires, so that a repeated request can't fill it again.
+// An empty bundle stays until it expires, so that a repeated request can't fill it again.
 pub type Wallet { pub readonly bundles: List<Bundle> = [] } where bundles.size <= max_bundles
   // allow(slow-guard): A wallet is small.
   claim every i in 0..@bundles.size {
@@ -145,7 +148,7 @@ pub fn Wallet.add(edit self, terms: Terms, now: Moment) {
 
   if current.size >= max_bundles { fail Rejection.full }
   current.push(Bundle { terms, left: terms.size })
-  current.sort_by(bundle => bundle.terms.turn())
+  current.sort_by(bundle => bundle.terms.spending_order())
   @bundles = current
 }
 
@@ -209,8 +212,12 @@ pub fn Wallet.for_pieces(self, now: Moment) -> Size {
 }
 
 fn Bundle.for_pieces(self, keepers: [Terms], now: Moment) -> ByteCount {
-  is_held_up = keepers.any(keeper => keeper.is_ahead_of(@terms, now))
-  if @terms.is_valid(now) and not is_held_up { @spare() } else { 0 }
+  if @terms.is_valid(now) and not @is_held_up(keepers, now) { @spare() } else { 0 }
+}
+
+// Whether the carrier might come to kept bytes before it came to this bundle.
+fn Bundle.is_held_up(self, keepers: [Terms], now: Moment) -> Bool {
+  keepers.any(keeper => keeper.is_ahead_of(@terms, now))
 }
 
 // How much can be spent on pieces now or later, as by waiting for the night.
@@ -221,17 +228,18 @@ pub fn Wallet.outlook(self, now: Moment) -> Size {
   }
 
   keepers = @keepers()
-  @bundles.sum(bundle => if bundle.first_chance(keepers, now) is none { 0 } else { bundle.spare() })
+  @bundles.sum(bundle => if bundle.counted_from(keepers, now) is none { 0 } else { bundle.spare() })
 }
 
 // Whether the carrier would charge it at that moment, and none of these before it.
 spec fn Terms.is_clear(self, keepers: [Terms], moment: Moment) -> Bool {
-  @covers(moment)
-    and every keeper in keepers { not (keeper.turn() < @turn() and keeper.covers(moment)) }
+  @covers(moment) and every keeper in keepers {
+    not (keeper.spending_order() < @spending_order() and keeper.covers(moment))
+  }
 }
 
 // The first moment from now on at which it can be counted on to pay for pieces.
-fn Bundle.first_chance(self, keepers: [Terms], now: Moment) -> Moment? {
+fn Bundle.counted_from(self, keepers: [Terms], now: Moment) -> Moment? {
   claim if result is some(moment) {
     now <= moment and @for_pieces(keepers, moment) == @spare() > 0
   }
@@ -249,8 +257,7 @@ fn Bundle.first_chance(self, keepers: [Terms], now: Moment) -> Moment? {
 
   if @spare() == 0 { return none }
   moment = try @terms.next_valid(now)
-  is_held_up = keepers.any(keeper => keeper.is_ahead_of(@terms, moment))
-  if is_held_up { @terms.next_clear_hour(keepers, moment) } else { moment }
+  if @is_held_up(keepers, moment) { @terms.next_clear_hour(keepers, moment) } else { moment }
 }
 
 // When it will next be valid for `min_opening`, with none of the keepers ahead of it.
@@ -281,12 +288,12 @@ fn Terms.next_clear_hour(self, keepers: [Terms], now: Moment) -> Moment? {
 // When the next bundle will be able to pay for pieces, or none if there's none to wait for.
 pub fn Wallet.next_opening(self, now: Moment) -> Moment? {
   keepers = @keepers()
-  @bundles.filter_map(bundle => bundle.opening(keepers, now)).min()
+  @bundles.filter_map(bundle => bundle.end_of_wait(keepers, now)).min()
 }
 
 // When it will be able to pay for pieces, if it can't now.
-fn Bundle.opening(self, keepers: [Terms], now: Moment) -> Moment? {
-  moment = try @first_chance(keepers, now)
+fn Bundle.end_of_wait(self, keepers: [Terms], now: Moment) -> Moment? {
+  moment = try @counted_from(keepers, now)
   if now < moment { moment } else { none }
 }
 
@@ -299,8 +306,8 @@ pub fn Wallet.night(self, now: Moment) -> Night? {
 
   keepers = @keepers()
   awaited = @bundles.filter(bundle => @is_worth_waiting_for(bundle, now))
-  opens = try awaited.filter_map(bundle => bundle.opening(keepers, now)).min()
-  left = awaited.sum(it => if it.opening(keepers, now) == opens { it.spare() } else { 0 })
+  opens = try awaited.filter_map(bundle => bundle.end_of_wait(keepers, now)).min()
+  left = awaited.sum(it => if it.end_of_wait(keepers, now) == opens { it.spare() } else { 0 })
   Night { opens, left }
 }
 
@@ -326,10 +333,10 @@ pub fn Wallet.lapsing(self, now: Moment, later: Moment) -> Size {
 
 // Whether a reply has to wait. It does if a bundle with data is about to expire, or if the one that
 // the carrier would charge may depend on just when the reply travels.
-pub fn Wallet.is_changing_over(self, now: Moment) -> Bool {
+pub fn Wallet.is_paused(self, now: Moment) -> Bool {
   @bundles.any(sooner => {
     sooner.left > 0
-      and sooner.terms.is_changing(now)
+      and sooner.terms.changes_in_transit(now)
       and (sooner.terms.expires - now < wire.delivery_time
         or @bundles.any(
           payer => payer.available(now, :outgoing) > 0
@@ -349,10 +356,10 @@ pub spec fn Wallet.is_steady(self, now: Moment) -> Bool {
 }
 
 // Whether a reply that can't go now is worth holding.
-pub fn Wallet.is_about_to_change(self, now: Moment) -> Bool {
+pub fn Wallet.is_worth_holding(self, now: Moment) -> Bool {
   claim result or @is_steady(now)
 
-  @bundles.any(bundle => bundle.left > 0 and bundle.terms.is_changing(now))
+  @bundles.any(bundle => bundle.left > 0 and bundle.terms.changes_in_transit(now))
 }
 
 fn Bundle.available(self, now: Moment, way: Direction) -> ByteCount {
@@ -434,11 +441,11 @@ pub fn Wallet.spend(edit self, cost: Size, now: Moment, way: Direction = :outgoi
       invariant @follows_by_spending(old self, now, way)
       invariant every i in at..tie {
         owed == 0
-          or @bundles[i].terms.turn() != @bundles[at].terms.turn()
+          or not @bundles[i].terms.ties_with(@bundles[at].terms)
           or min(@bundles[i].spare(), @bundles[i].available(now, way)) == 0
       }
 
-      if @bundles[tie].terms.turn() != @bundles[at].terms.turn() { continue }
+      if not @bundles[tie].terms.ties_with(@bundles[at].terms) { continue }
       part = min(owed, min(@bundles[tie].spare(), @bundles[tie].available(now, way)))
       @bundles[tie].left -= part
       owed -= part

@@ -14,7 +14,7 @@ fn Wallet.summary(self) -> Text {
   @bundles.map(bundle => "{bundle.terms.name}={bundle.left}").join(" ")
 }
 
-test "bundles are kept in the order that they expire" {
+test "bundles are listed in the order that they expire" {
   wallet = wallet_of([terms("month", 30, 720), terms("day", 10, 24), terms("week", 20, 168)])
   expect wallet.summary() == "day=10 week=20 month=30"
 }
@@ -66,7 +66,7 @@ test "a night bundle is valid from its opening until a minute before it closes" 
   expect not night.is_valid(each(at(23) - 1us, at(30) - 59s, at(30), at(36)))
 }
 
-test "a night bundle is passed over by day, and wins a tie at night" {
+test "a night bundle isn't spent by day, and goes first at night" {
   var wallet = wallet_of([terms("any", 10, 168), night_terms("night", 10, 168)])
   expect wallet.spend(3, at(12)) and wallet.spend(4, at(23))
   expect wallet.summary() == "night=6 any=7"
@@ -139,7 +139,7 @@ test "a figure lasts until it's replaced, or a new bundle takes the name" {
 }
 
 // A piece of 6 bytes costs 150.
-test "a piece gets past kept bytes only to a bundle whose turn is the same" {
+test "a piece gets past kept bytes only to a bundle that ties with theirs" {
   (first, expected) = each(
     (terms("first", 200, 167), "first=200 week=200"),
     (night_terms("first", 200, 168), "first=200 week=200"),

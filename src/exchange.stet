@@ -68,7 +68,7 @@ pub fn answer(
   _ = state.edit_wallet(school, wallet => wallet.absorb(cost, now))
   rest: Request = if rejection is some(reason) { :invalid(reason) } else { request.reply_only() }
   outcome = respond(edit state, library, findings, school, rest, now)
-  if outcome is :silence and state.wallet(school).is_about_to_change(now) { return :hold(rest) }
+  if outcome is :silence and state.wallet(school).is_worth_holding(now) { return :hold(rest) }
   outcome
 }
 
@@ -118,7 +118,7 @@ fn respond(
     }
   }
 
-  if state.wallet(school).is_changing_over(now) { return :silence }
+  if state.wallet(school).is_paused(now) { return :silence }
   match request {
     :invalid(reason) => reject(edit state, school, reason, now)
     :next(_) | :report => {
