@@ -1,106 +1,17 @@
-// A school's prepaid bundles. Other modules can't change what's left in one.
+// A school's prepaid bundles, and paying with them. Other modules can't change what's left in one.
 import server/store
-import ./hours { Hours }
 import ./names { Name }
 import ./rejection { Rejection }
+import ./validity { ByteCount, Direction, Terms }
 import ./wire
 
 pub const max_bundles = 100
-
-// How long a bundle that waits behind kept bytes must be clear of them, to count for later.
-const min_opening = 1h
-
-pub type ByteCount = Int where 0 <= it <= 1_000_000_000_000
-
-// A bundle as it was sold. One with no `hours` is valid all day.
-pub data Terms { name: Name, size: ByteCount, expires: Moment, hours: Hours? = none }
 
 // `kept` is how much she sets aside for her phone. It may be more than is left.
 pub data Bundle { terms: Terms, left: ByteCount, kept: ByteCount = 0 }
 
 // What's left that she doesn't keep.
-fn Bundle.spare(self) -> ByteCount { max(@left - @kept, 0) }
-
-// Whether the carrier would charge this bundle for a byte that travels at that moment.
-pub spec fn Terms.covers(self, moment: Moment) -> Bool {
-  moment < @expires and if @hours is some(daily) { daily.include(moment) }
-}
-
-// How long bytes may go on traveling once they're charged.
-pub table Direction | transit: Duration {
-  outgoing          | wire.delivery_time
-  incoming          | 1us
-}
-
-// Whether the bundle can pay for bytes now. It has to be valid for as long as they may travel.
-pub fn Terms.is_valid(self, now: Moment, way: Direction = :outgoing) -> Bool {
-  @lasts_for(way.transit, now)
-}
-
-fn Terms.lasts_for(self, duration: Duration, now: Moment) -> Bool {
-  duration <= @expires - now and (@hours?.last_for(duration, now) else true)
-}
-
-// Whether it's valid now, or will be before it expires.
-pub fn Terms.has_time_left(self, now: Moment) -> Bool { @next_valid(now) is not none }
-
-// The first moment from now on at which it stays valid for that long.
-fn Terms.next_valid(self, now: Moment, duration: Duration = wire.delivery_time) -> Moment? {
-  if @lasts_for(duration, now) { return now }
-  opening = try @hours?.next_opening(now)
-  if @lasts_for(duration, opening) { opening } else { none }
-}
-
-// Whether it will expire, open or close while a reply would be traveling.
-fn Terms.changes_in_transit(self, now: Moment) -> Bool {
-  claim if not result {
-    every moment: Moment {
-      if now <= moment < now + 60s { @covers(moment) == @is_valid(now) }
-    }
-  }
-
-  change = @next_change(now)
-  now < change and change - now < wire.delivery_time
-}
-
-fn Terms.next_change(self, now: Moment) -> Moment {
-  min(@expires, @hours?.next_change(now) else @expires)
-}
-
-// If two expire together, the one with limited hours goes first, since it's harder to use up.
-fn Terms.spending_order(self) -> (Moment, Bool) { (@expires, @hours is none) }
-
-// Whether they expire together, and both or neither have hours.
-fn Terms.ties_with(self, other: Terms) -> Bool { @spending_order() == other.spending_order() }
-
-// Whether the carrier might charge a reply to this bundle, before it came to the `other`.
-fn Terms.is_ahead_of(self, other: Terms, now: Moment) -> Bool {
-  @spending_order() < other.spending_order() and (@is_valid(now) or @changes_in_transit(now))
-}
-
-// Whether it's ahead of the `other` now, or will be before `min_opening` is over.
-fn Terms.gets_ahead_of(self, other: Terms, now: Moment) -> Bool {
-  change = @next_change(now)
-  @is_ahead_of(other, now) or (now < change < now + min_opening and @is_ahead_of(other, change))
-}
-
-// **Validity.** No byte travels outside the hours of the bundle that paid for it, or after that has
-// expired.
-pub proof fn valid_until_delivered(terms: Terms, paid_at: Moment, moment: Moment) {
-  require terms.is_valid(paid_at), paid_at <= moment < paid_at + wire.delivery_time
-  claim terms.covers(moment)
-}
-
-// A bundle isn't held back for any other reason.
-pub proof fn valid_if_covered(terms: Terms, now: Moment) {
-  require terms.covers(now), terms.covers(now + (60s - 1us))
-  claim terms.is_valid(now)
-}
-
-// What has already arrived is charged to a bundle right up to its end.
-pub proof fn valid_on_arrival(terms: Terms, now: Moment) {
-  claim terms.is_valid(now, :incoming) == terms.covers(now)
-}
+pub fn Bundle.spare(self) -> ByteCount { max(@left - @kept, 0) }
 
 // An empty bundle stays until it expires, so that a repeated request can't fill it again.
 pub type Wallet { pub readonly bundles: List<Bundle> = [] } where bundles.size <= max_bundles
@@ -180,14 +91,20 @@ pub fn Wallet.keep(edit self, name: Name, kept: ByteCount) {
   @bundles[at].kept = kept
 }
 
+// ## What can be spent now
+
 // How much can be spent now.
 pub fn Wallet.available(self, now: Moment, way: Direction = :outgoing) -> Size {
   @bundles.sum(bundle => bundle.available(now, way))
 }
 
+fn Bundle.available(self, now: Moment, way: Direction) -> ByteCount {
+  if @terms.is_valid(now, way) { @left } else { 0 }
+}
+
 // The bundles that have kept bytes left. The carrier knows nothing of those, and would spend them
 // before it went on to the next bundle. So a keeper holds up every bundle that it's ahead of.
-fn Wallet.keepers(self) -> List<Terms> {
+pub fn Wallet.keepers(self) -> List<Terms> {
   claim every it in @bundles { it.left == 0 or it.kept == 0 or result.has(it.terms) }
   claim every keeper in result {
     any it in @bundles { it.terms == keeper and it.left > 0 and it.kept > 0 }
@@ -196,7 +113,7 @@ fn Wallet.keepers(self) -> List<Terms> {
   @bundles.filter(bundle => bundle.left > 0 and bundle.kept > 0).map(bundle => bundle.terms)
 }
 
-spec fn Wallet.keeps_nothing(self) -> Bool {
+pub spec fn Wallet.keeps_nothing(self) -> Bool {
   every bundle in @bundles { bundle.kept == 0 }
 }
 
@@ -211,125 +128,16 @@ pub fn Wallet.for_pieces(self, now: Moment) -> Size {
   @bundles.sum(bundle => bundle.for_pieces(keepers, now))
 }
 
-fn Bundle.for_pieces(self, keepers: [Terms], now: Moment) -> ByteCount {
+pub fn Bundle.for_pieces(self, keepers: [Terms], now: Moment) -> ByteCount {
   if @terms.is_valid(now) and not @is_held_up(keepers, now) { @spare() } else { 0 }
 }
 
 // Whether the carrier might come to kept bytes before it came to this bundle.
-fn Bundle.is_held_up(self, keepers: [Terms], now: Moment) -> Bool {
+pub fn Bundle.is_held_up(self, keepers: [Terms], now: Moment) -> Bool {
   keepers.any(keeper => keeper.is_ahead_of(@terms, now))
 }
 
-// How much can be spent on pieces now or later, as by waiting for the night.
-pub fn Wallet.outlook(self, now: Moment) -> Size {
-  claim result <= @bundles.sum(bundle => max(bundle.left - bundle.kept, 0))
-  claim if @keeps_nothing() {
-    result == @bundles.sum(bundle => if bundle.terms.has_time_left(now) { bundle.left } else { 0 })
-  }
-
-  keepers = @keepers()
-  @bundles.sum(bundle => if bundle.counted_from(keepers, now) is none { 0 } else { bundle.spare() })
-}
-
-// Whether the carrier would charge it at that moment, and none of these before it.
-spec fn Terms.is_clear(self, keepers: [Terms], moment: Moment) -> Bool {
-  @covers(moment) and every keeper in keepers {
-    not (keeper.spending_order() < @spending_order() and keeper.covers(moment))
-  }
-}
-
-// The first moment from now on at which it can be counted on to pay for pieces.
-fn Bundle.counted_from(self, keepers: [Terms], now: Moment) -> Moment? {
-  claim if result is some(moment) {
-    now <= moment and @for_pieces(keepers, moment) == @spare() > 0
-  }
-
-  // **A real chance.** If kept bytes put that off, it's the start of a whole hour.
-  claim if result is some(start) and result != @terms.next_valid(now) {
-    every moment: Moment {
-      if start <= moment < start + 1h { @terms.is_clear(keepers, moment) }
-    }
-  }
-
-  claim if keepers.is_empty() {
-    (result is not none) == (@spare() > 0 and @terms.has_time_left(now))
-  }
-
-  if @spare() == 0 { return none }
-  moment = try @terms.next_valid(now)
-  if @is_held_up(keepers, moment) { @terms.next_clear_hour(keepers, moment) } else { moment }
-}
-
-// When it will next be valid for `min_opening`, with none of the keepers ahead of it.
-fn Terms.next_clear_hour(self, keepers: [Terms], now: Moment) -> Moment? {
-  claim if result is some(start) {
-    now <= start
-      and @lasts_for(1h, start)
-      and every keeper in keepers { not keeper.gets_ahead_of(self, start) }
-  }
-
-  var moment = now
-  for at, soonest in keepers {
-    invariant now <= moment and every i in 0..at { keepers[i].expires <= moment }
-
-    // Up to the soonest keeper's last hour, each day is like the last. So one is enough to search.
-    tomorrow = moment + 24h
-    while moment < soonest.expires {
-      moment = try @next_valid(moment, min_opening)
-      keeper = keepers.first_where(it => it.gets_ahead_of(self, moment)) else return moment
-      moment = keeper.next_change(moment)
-      if moment >= tomorrow { moment = max(moment, soonest.expires - min_opening) }
-    }
-  }
-
-  @next_valid(moment, min_opening)
-}
-
-// When the next bundle will be able to pay for pieces, or none if there's none to wait for.
-pub fn Wallet.next_opening(self, now: Moment) -> Moment? {
-  keepers = @keepers()
-  @bundles.filter_map(bundle => bundle.end_of_wait(keepers, now)).min()
-}
-
-// When it will be able to pay for pieces, if it can't now.
-fn Bundle.end_of_wait(self, keepers: [Terms], now: Moment) -> Moment? {
-  moment = try @counted_from(keepers, now)
-  if now < moment { moment } else { none }
-}
-
-// The bundles worth waiting for that open next, and what they have to spare.
-pub data Night { opens: Moment, left: Size }
-
-pub fn Wallet.night(self, now: Moment) -> Night? {
-  // **The night** is still to come, and its data will be there for pieces when it opens.
-  claim if result is some(night) { now < night.opens and night.left <= @for_pieces(night.opens) }
-
-  keepers = @keepers()
-  awaited = @bundles.filter(bundle => @is_worth_waiting_for(bundle, now))
-  opens = try awaited.filter_map(bundle => bundle.end_of_wait(keepers, now)).min()
-  left = awaited.sum(it => if it.end_of_wait(keepers, now) == opens { it.spare() } else { 0 })
-  Night { opens, left }
-}
-
-// Waiting only saves data that would outlast the bundle that's waited for.
-fn Wallet.is_worth_waiting_for(self, later: Bundle, now: Moment) -> Bool {
-  not later.terms.is_valid(now) and @bundles.all(valid => {
-    later.terms.expires < valid.terms.expires
-      or (later.terms.expires == valid.terms.expires and valid.terms.hours is none)
-      or valid.spare() == 0
-      or not valid.terms.is_valid(now)
-  })
-}
-
-// How much can be spent on pieces now, but not at that later time.
-pub fn Wallet.lapsing(self, now: Moment, later: Moment) -> Size {
-  keepers = @keepers()
-  @bundles.sum(it => if it.for_pieces(keepers, later) > 0 {
-    0
-  } else {
-    it.for_pieces(keepers, now)
-  })
-}
+// ## When a reply can go
 
 // Whether a reply has to wait. It does if a bundle with data is about to expire, or if the one that
 // the carrier would charge may depend on just when the reply travels.
@@ -362,9 +170,7 @@ pub fn Wallet.is_worth_holding(self, now: Moment) -> Bool {
   @bundles.any(bundle => bundle.left > 0 and bundle.terms.changes_in_transit(now))
 }
 
-fn Bundle.available(self, now: Moment, way: Direction) -> ByteCount {
-  if @terms.is_valid(now, way) { @left } else { 0 }
-}
+// ## Paying
 
 // **Soonest first.** Whether this is what a payment could have left of the `earlier` wallet. No
 // bundle gains anything, and one only loses if it's valid, and every valid one that expires sooner
@@ -547,6 +353,9 @@ pub fn Wallet.pay_for_piece(edit self, piece: [u8], now: Moment) -> Paid? {
     @bundles[at].left -= share
     owed -= share
   }
+
+  // The bundles that pieces can use have covered the whole cost.
+  prove owed == 0
 
   // No keeper has been emptied, so the same bundles are held up as before.
   prove every keeper in @keepers() { keepers.has(keeper) }

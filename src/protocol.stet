@@ -1,9 +1,9 @@
 // Parses the laptop's lines. README.md lists the commands.
 import time
-import ./bundles { ByteCount, Terms }
 import ./hours { Hours }
 import ./names { Name }
 import ./rejection { Rejection }
+import ./validity { ByteCount, Terms }
 
 pub const max_lessons_per_grade = 50
 

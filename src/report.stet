@@ -1,6 +1,7 @@
 // The teacher's list of usable lessons and remaining data.
 import time
 import ./bundles { Bundle, Paid, Wallet }
+import ./forecast
 import ./names { Name }
 import ./pieces
 import ./plan { Budget, Need }
@@ -57,14 +58,14 @@ fn reserve(survey: Survey, wallet: Wallet) -> Size {
 // The most that's lost by waiting for the next bundle to open. That's the report that says WAIT,
 // the next call, and a remainder that's too small for a piece and can't be used then.
 fn cost_of_waiting(wallet: Wallet, reserved: Int, now: Moment) -> Int {
-  opening = wallet.next_opening(now) else return 0
-  reserved + min(wallet.lapsing(now, opening), reserved + pieces.max_cost)
+  opening = forecast.next_opening(wallet, now) else return 0
+  reserved + min(forecast.lapsing(wallet, now, opening), reserved + pieces.max_cost)
 }
 
 // What lessons may spend in all, either at once or by waiting.
 pub spec fn spendable(rankings: [(Text, Ranking)], wallet: Wallet, now: Moment) -> Int {
   reserved = worst_cost(rankings, wallet) + redial_cost
-  by_waiting = wallet.outlook(now) - cost_of_waiting(wallet, reserved, now)
+  by_waiting = forecast.outlook(wallet, now) - cost_of_waiting(wallet, reserved, now)
   max(max(wallet.for_pieces(now), by_waiting) - reserved, 0)
 }
 
@@ -81,13 +82,13 @@ pub fn budget(survey: Survey, wallet: Wallet, now: Moment) -> Budget {
 
   reserved = reserve(survey, wallet)
   at_once = max(wallet.for_pieces(now) - reserved, 0)
-  by_waiting = wallet.outlook(now) - reserved - cost_of_waiting(wallet, reserved, now)
-  night = wallet.night(now)
+  by_waiting = forecast.outlook(wallet, now) - reserved - cost_of_waiting(wallet, reserved, now)
+  night = forecast.night(wallet, now)
   Budget {
     as_of: now,
     in_all: max(at_once, by_waiting),
     now: at_once,
-    next_opening: wallet.next_opening(now),
+    next_opening: forecast.next_opening(wallet, now),
     night: night?.opens,
     room: max((night?.left else 0) - 2 * reserved, 0),
   }
