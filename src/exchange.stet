@@ -1,4 +1,5 @@
 // Carries out one request, and pays for it and its reply. Nothing here waits.
+import ./budget
 import ./bundles { Bundle, Paid, Wallet }
 import ./findings { Findings, Piece, Reading }
 import ./library { Library }
@@ -9,6 +10,7 @@ import ./promises
 import ./protocol { Holding, Request }
 import ./rejection { Rejection }
 import ./report
+import ./reserve
 import ./state { State }
 import ./survey { Survey }
 import ./wire
@@ -146,7 +148,7 @@ fn answer_next(
 ) -> Outcome {
   proved require lessons.rankings == state.rankings_of(school)
   proved require lessons.describes(state, library, findings, school)
-  spec in_all = report.spendable((old state).rankings_of(school), (old state).wallet(school), now)
+  spec in_all = budget.spendable((old state).rankings_of(school), (old state).wallet(school), now)
 
   // **The piece that's sent** is the first that the laptop lacks, of a file that's worth sending.
   claim before pieces.frame(file, index, _) {
@@ -187,13 +189,13 @@ fn answer_next(
     spec wallet = state.wallet(school)
     min(wallet.available(now), wallet.for_pieces(now))
       >= wire.cost(pieces.max_confirmation_size)
-        + report.redial_cost
-        + report.worst_cost(state.rankings_of(school), wallet)
+        + reserve.redial_cost
+        + reserve.worst_cost(state.rankings_of(school), wallet)
   }
 
-  budget = report.budget(lessons, state.wallet(school), now)
-  proof survey.choice_is_worth_sending(lessons, state, library, findings, school, budget)
-  planned = plan.choose(lessons.needs(), budget)
+  funds = budget.of(lessons.rankings, state.wallet(school), now)
+  proof survey.choice_is_worth_sending(lessons, state, library, findings, school, funds)
+  planned = plan.choose(lessons.needs(), funds)
   choice = planned.next else {
     if planned.waiting.is_empty() {
       return answer_report(edit state, school, "DONE", lessons, now)
@@ -208,7 +210,7 @@ fn answer_next(
   // The piece is read even if it has to wait, or a file that's gone could keep the others waiting.
   loaded = findings.loaded else return :must_read(:to_send(piece))
   if loaded.file != file.id or loaded.index != index { return :must_read(:to_send(piece)) }
-  if pieces.cost(file, index) > budget.now {
+  if pieces.cost(file, index) > funds.now {
     return answer_wait(edit state, library, findings, school, lessons, planned.waiting, now)
   }
 

@@ -1,98 +1,20 @@
 // The teacher's list of usable lessons and remaining data.
 import time
+import ./budget
 import ./bundles { Bundle, Paid, Wallet }
-import ./forecast
-import ./names { Name }
-import ./pieces
 import ./plan { Budget, Need }
-import ./state { Ranking }
+import ./reserve {
+  bundle_lines_limit, grade_lines_limit, lesson_lines_limit, max_bundle_line_size,
+  max_lesson_line_size, max_other_lines_size, worst_cost,
+}
 import ./survey { Standing, Survey }
-import ./tokens
 import ./wire
 
-// The longest that each part can be, apart from the names in it.
-const max_lesson_line_size = 48
-const max_bundle_line_size = 82
-const max_other_lines_size = 48
 const max_heading_size = "REPORT".size
+const max_heading_line_size = max_heading_size + "\n".size
 const max_status_size = max_lesson_line_size - "LESSON   \n".size
 
 pub type Heading = Text where it.size <= max_heading_size
-
-// Opening a call, signing in with the longest token, and asking for the report.
-pub const redial_cost = wire.call_cost + 2 * wire.cost("HELLO \r\n".size + tokens.max_size)
-
-// The most that a report can cost, whatever has been downloaded or spent by then.
-pub spec fn worst_cost(rankings: [(Text, Ranking)], wallet: Wallet) -> Int {
-  size = lesson_lines_limit(rankings) + bundle_lines_limit(wallet.bundles) + max_other_lines_size
-  size + size.ceil_div(1_200) * 144
-}
-
-spec fn lesson_lines_limit(rankings: [(Text, Ranking)]) -> Int {
-  rankings.sum(((grade, ranking)) => grade_lines_limit(grade, ranking.lessons))
-}
-
-spec fn grade_lines_limit(grade: Str, lessons: [Name]) -> Int {
-  lessons.sum(name => max_lesson_line_size + grade.size + name.size)
-}
-
-spec fn bundle_lines_limit(bundles: [Bundle]) -> Int {
-  bundles.sum(bundle => max_bundle_line_size + bundle.terms.name.size)
-}
-
-// What a download leaves untouched, so that she gets her report even if she has to call again.
-fn reserve(survey: Survey, wallet: Wallet) -> Size {
-  claim result == worst_cost(survey.rankings, wallet) + redial_cost
-
-  var size = max_other_lines_size
-  for at, (grade, ranking) in survey.rankings {
-    invariant size == max_other_lines_size + lesson_lines_limit(survey.rankings[..at])
-
-    size += ranking.lessons.sum(name => max_lesson_line_size + grade.size + name.size)
-  }
-
-  size += wallet.bundles.sum(bundle => max_bundle_line_size + bundle.terms.name.size)
-  wire.cost(size) + redial_cost
-}
-
-// The most that's lost by waiting for the next bundle to open. That's the report that says WAIT,
-// the next call, and a remainder that's too small for a piece and can't be used then.
-fn cost_of_waiting(wallet: Wallet, reserved: Int, now: Moment) -> Int {
-  opening = forecast.next_opening(wallet, now) else return 0
-  reserved + min(forecast.lapsing(wallet, now, opening), reserved + pieces.max_cost)
-}
-
-// What lessons may spend in all, either at once or by waiting.
-pub spec fn spendable(rankings: [(Text, Ranking)], wallet: Wallet, now: Moment) -> Int {
-  reserved = worst_cost(rankings, wallet) + redial_cost
-  by_waiting = forecast.outlook(wallet, now) - cost_of_waiting(wallet, reserved, now)
-  max(max(wallet.for_pieces(now), by_waiting) - reserved, 0)
-}
-
-pub fn budget(survey: Survey, wallet: Wallet, now: Moment) -> Budget {
-  spec one_reserve = worst_cost(survey.rankings, wallet) + redial_cost
-  claim result.as_of == now
-  claim result.in_all == spendable(survey.rankings, wallet, now)
-  claim result.now == max(wallet.for_pieces(now) - one_reserve, 0)
-
-  // **The night's room** will be there for pieces when it opens, with two reserves to spare.
-  claim result.room == 0
-    or (result.night is some(opening)
-      and result.room + 2 * one_reserve <= wallet.for_pieces(opening))
-
-  reserved = reserve(survey, wallet)
-  at_once = max(wallet.for_pieces(now) - reserved, 0)
-  by_waiting = forecast.outlook(wallet, now) - reserved - cost_of_waiting(wallet, reserved, now)
-  night = forecast.night(wallet, now)
-  Budget {
-    as_of: now,
-    in_all: max(at_once, by_waiting),
-    now: at_once,
-    next_opening: forecast.next_opening(wallet, now),
-    night: night?.opens,
-    room: max((night?.left else 0) - 2 * reserved, 0),
-  }
-}
 
 // The report shows what's left after its own cost. Its size doesn't depend on what's left, so a
 // first draft gives that cost.
@@ -124,7 +46,7 @@ fn render(heading: Heading, survey: Survey, wallet: Wallet, now: Moment) -> Text
       + max_other_lines_size
 
   needs = survey.needs()
-  funds = budget(survey, wallet, now)
+  funds = budget.of(survey.rankings, wallet, now)
   selected = plan.select(needs, funds.in_all)
   waits = plan.leave_for_night(needs, selected, funds)
   var statuses = Map<Text, Text>()
@@ -138,11 +60,11 @@ fn render(heading: Heading, survey: Survey, wallet: Wallet, now: Moment) -> Text
 
   var report = "{heading}\n"
   for at, (grade, ranking) in survey.rankings {
-    invariant report.size <= max_heading_size + 1 + lesson_lines_limit(survey.rankings[..at])
+    invariant report.size <= max_heading_line_size + lesson_lines_limit(survey.rankings[..at])
 
     for place, name in ranking.lessons {
       invariant report.size
-        <= 7
+        <= max_heading_line_size
           + lesson_lines_limit(survey.rankings[..at])
           + grade_lines_limit(grade, ranking.lessons[..place])
 
@@ -152,8 +74,7 @@ fn render(heading: Heading, survey: Survey, wallet: Wallet, now: Moment) -> Text
 
   for at, bundle in wallet.bundles {
     invariant report.size
-      <= max_heading_size
-        + 1
+      <= max_heading_line_size
         + lesson_lines_limit(survey.rankings)
         + bundle_lines_limit(wallet.bundles[..at])
 
