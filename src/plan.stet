@@ -73,8 +73,7 @@ pub fn select(needs: [Need], budget: Size) -> List<Bool> {
   // **Finishing.** All the selected lessons can be finished together.
   claim committed(needs, result, needs.size) <= budget
 
-  // **Ranking.** A lesson is passed over only if it doesn't fit after the selected ones ahead of
-  // it.
+  // **Ranking.** A lesson is deferred only if it doesn't fit after the selected ones ahead of it.
   claim every i in 0..needs.size {
     result[i] == (committed(needs, result, i) + needs[i].exact_cost() <= budget)
   }

@@ -5,7 +5,8 @@ import ./names { Name }
 import ./rejection { Rejection }
 import ./validity { ByteCount, Terms }
 
-pub const max_lessons_per_grade = 50
+// A RANK or a DUE names this many at most.
+const max_lessons_per_request = 50
 
 // The laptop has the first `pieces` pieces of the file with this id.
 pub data Holding { file: Text, pieces: Size }
@@ -74,7 +75,7 @@ fn parse_terms(name: Str, size: Str, expires: Str, daily: Hours?) -> Terms {
 }
 
 fn parse_lessons(words: [Str]) -> List<Name> {
-  if words.size > max_lessons_per_grade { fail Rejection.bad }
+  if words.size > max_lessons_per_request { fail Rejection.bad }
   lessons = words.map(word => parse_name(word))
   if Set.of(lessons).size < lessons.size { fail Rejection.bad }
   lessons

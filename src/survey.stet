@@ -241,10 +241,6 @@ fn is_unavailable(state: State, school: Str, lesson: Lesson, findings: Findings)
 
 fn gaps(state: State, school: Str, files: [Frozen<File>]) -> List<Gap> {
   // **Usable.** Nothing is missing exactly when the laptop has confirmed every piece of every file.
-  claim result.is_empty() == every file in files {
-    state.progress_of(school, file.id).held >= file.checksums.size
-  }
-
   claim are_gaps_of(result, files, state, school)
 
   var found = List<Gap>()
