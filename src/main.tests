@@ -24,17 +24,41 @@ const server_settings: List<Str> = [
   "TOKENS=pampa:token-of-the-pampa-school,lago:token-of-the-lago-school",
 ]
 
-fn with_server(scenario: fn()) { with_program(main, scenario) }
+// Each file's path and contents.
+type Files = List<(Text, List<u8>)>
 
-fn with_program(program: concurrent fn() -> u8, scenario: fn()) {
+const sums_and_maps: Files = [
+  ("library/sums/essential/sheet.pdf", contents(20_000)),
+  ("library/sums/extra/song.ogg", contents(5_000)),
+  ("library/maps/essential/andes.png", contents(3_000)),
+]
+
+const big_file = "library/big/essential/b"
+const sums_file = "library/sums/essential/s"
+const first_extra = "library/sums/extra/x"
+const second_extra = "library/sums/extra/y"
+
+const big_and_sums: Files = [
+  (big_file, contents(40_000)),
+  (sums_file, contents(10_000)),
+  (first_extra, contents(1_000)),
+  (second_extra, contents(1_000)),
+]
+
+fn essential_of(lesson: Str) -> Text { "library/{lesson}/essential/f" }
+
+// A library with one essential of that size for each lesson.
+fn lessons_of(sizes: [(Str, Size)]) -> Files {
+  sizes.map(((lesson, size)) => (essential_of(lesson), contents(size)))
+}
+
+fn with_server(files: Files, scenario: fn()) { with_program(main, files, scenario) }
+
+fn with_program(program: concurrent fn() -> u8, files: Files, scenario: fn()) {
   scenarios.run(
     program,
     settings: server_settings,
-    files: [
-      ("library/sums/essential/sheet.pdf", contents(20_000)),
-      ("library/sums/extra/song.ogg", contents(5_000)),
-      ("library/maps/essential/andes.png", contents(3_000)),
-    ],
+    files: files.map(((path, bytes)) => (path[..], bytes[..])),
     scenario,
   )
 }
@@ -49,16 +73,48 @@ fn send(connection: Str, request: Str) -> Text {
   write_bytes(connection, "{request}\n", 10s).bytes().utf8_lossy().trim_end()
 }
 
-// The server's time, after that much longer.
-fn time_in(delay: Duration) -> Text { time.format(Moment.from_ms(checkpoint().at) + delay) }
+fn server_time() -> Moment { Moment.from_ms(checkpoint().at) }
 
-// Moves the clock forward to that hour in Peru, which is five hours behind UTC.
-fn move_to_hour(hour: Int) {
-  move_clock(1ms * ((hour + 5) * 3_600_000 - checkpoint().at).floor_mod(86_400_000))
+// The server's time, after that much longer.
+fn time_in(delay: Duration) -> Text { time.format(server_time() + delay) }
+
+fn set_clock(when: Moment) { move_clock(when - server_time()) }
+
+fn utc(text: Str) -> Moment { time.parse("{text}Z") else panic("not a time") }
+
+// Peru is five hours behind UTC, so these are noon, 23:00, 06:00 and 07:00 there.
+const by_day = utc("2040-01-01T17:00:00")
+const night_opens = utc("2040-01-02T04:00:00")
+const night_closes = utc("2040-01-02T11:00:00")
+const day_expires = utc("2040-01-02T12:00:00")
+
+fn month_of(size: Size) -> Text { "BUNDLE month {size} 2040-01-31T00:00:00Z" }
+
+fn night_of(size: Size, expires: Str = "2040-01-04T00:00:00Z") -> Text {
+  "BUNDLE night {size} {expires} 23:00-06:00 -05:00"
+}
+
+const month_bundle = month_of(500_000)
+const night_bundle = night_of(500_000)
+const day_bundle = "BUNDLE day 500000 2040-01-02T12:00:00Z"
+
+fn hang_up(connection: Str) {
+  close(connection)
+  wait(1s)
+}
+
+// Makes a call an hour before `by_day`, and hangs up. Each of the `lines` has to get OK, and then
+// each of the `others` has to get the reply that goes with it.
+fn place_order(lines: [Text], others: [(Str, Str)] = [], school: Str = "pampa") {
+  set_clock(by_day - 1h)
+  call("setup", school)
+  for line in lines { expect send("setup", line) == "OK" }
+  for (line, reply) in others { expect send("setup", line) == reply }
+  hang_up("setup")
 }
 
 test "a bundle survives a power failure, and belongs to one school" {
-  with_server(() => {
+  with_server(sums_and_maps, () => {
     expires = time_in(24h)
     call("before")
     expect send("before", "BUNDLE day 50000 {expires}") == "OK"
@@ -74,7 +130,7 @@ test "a bundle survives a power failure, and belongs to one school" {
 }
 
 test "a caller without a token is sent nothing, and changes nothing" {
-  with_server(() => {
+  with_server(sums_and_maps, () => {
     bundle = "BUNDLE day 50000 {time_in(24h)}\n"
     reply = write_bytes("stranger", each("HELLO wrong\n", "HELLO \n", "") + bundle, 1s)
     expect reply.bytes().is_empty() and reply.is_closed()
@@ -84,7 +140,7 @@ test "a caller without a token is sent nothing, and changes nothing" {
 }
 
 test "a shutdown doesn't wait for an idle laptop" {
-  with_server(() => {
+  with_server(sums_and_maps, () => {
     call("laptop")
     since = checkpoint()
     send_sigterm()
@@ -94,7 +150,7 @@ test "a shutdown doesn't wait for an idle laptop" {
 }
 
 test "a school with no valid bundle is sent nothing, not even an error" {
-  with_server(() => {
+  with_server(sums_and_maps, () => {
     call("laptop")
     reply = write_bytes("laptop", "BUNDLE\n", 1s)
     expect reply.bytes().is_empty() and reply.is_closed()
@@ -104,7 +160,7 @@ test "a school with no valid bundle is sent nothing, not even an error" {
 // Opening the call costs 576, HELLO 177, BUNDLE 186 and its reply 147. Then each "BUNDLE" costs
 // 152, and each "ERR bad" 152 too.
 test "requests, replies and their headers are all charged" {
-  with_server(() => {
+  with_server(sums_and_maps, () => {
     size = each(1_389, 1_390)
     call("laptop")
     expect send("laptop", "BUNDLE day {size} {time_in(24h)}") == "OK"
@@ -113,7 +169,7 @@ test "requests, replies and their headers are all charged" {
 }
 
 test "a line that isn't a command ends the call, and the lines after it aren't run" {
-  with_server(() => {
+  with_server(sums_and_maps, () => {
     call("first")
     expect send("first", "BUNDLE day 50000 {time_in(24h)}") == "OK"
     reply = write_bytes("first", "EAT\nBUNDLE week 100 {time_in(48h)}\n", 1s)
@@ -124,7 +180,7 @@ test "a line that isn't a command ends the call, and the lines after it aren't r
 }
 
 test "requests that are sent ahead are all answered, though the laptop has stopped sending" {
-  with_server(() => {
+  with_server(sums_and_maps, () => {
     bundle = "BUNDLE day 50000 {time_in(24h)}\n"
     socket = net.connect("127.0.0.1", 8090)
     socket.add("HELLO token-of-the-pampa-school\n{bundle.repeat(3)}".bytes)
@@ -136,7 +192,7 @@ test "requests that are sent ahead are all answered, though the laptop has stopp
 }
 
 test "a reply isn't sent if its cost can't be saved, or is saved too late" {
-  with_server(() => {
+  with_server(sums_and_maps, () => {
     call("laptop")
     set_disk_fault(each(:full, :slow(45s)))
     reply = write_bytes("laptop", "BUNDLE day 50000 {time_in(24h)}\n", 5m)
@@ -146,7 +202,7 @@ test "a reply isn't sent if its cost can't be saved, or is saved too late" {
 }
 
 test "a laptop that goes silent is cut off when its reply's time is up" {
-  with_server(() => {
+  with_server(sums_and_maps, () => {
     call("laptop")
     expect send("laptop", "BUNDLE day 50000 {time_in(24h)}") == "OK"
     expect not write_bytes("laptop", "", 58s).is_closed()
@@ -155,12 +211,12 @@ test "a laptop that goes silent is cut off when its reply's time is up" {
 }
 
 test "a night bundle can be added by day, but only pays at night" {
-  with_server(() => {
-    move_to_hour(12)
+  with_server(sums_and_maps, () => {
+    set_clock(by_day)
     call("noon")
     expect send("noon", "BUNDLE night 50000 {time_in(72h)} 23:00-06:00 -05:00") == ""
 
-    move_to_hour(2)
+    set_clock(night_opens + 3h)
     call("night")
     expect send("night", "LEFT night 40000") == "OK"
     expect send("night", "LEFT day 40000") == "ERR missing"
@@ -169,7 +225,7 @@ test "a night bundle can be added by day, but only pays at night" {
 }
 
 test "only the library's lessons can be ranked" {
-  with_server(() => {
+  with_server(sums_and_maps, () => {
     call("laptop")
     expect send("laptop", "BUNDLE day 50000 {time_in(24h)}") == "OK"
     expect send("laptop", "RANK third sums maps") == "OK"
@@ -198,15 +254,10 @@ fn fetch(connection: Str, request: Str) -> Piece {
   parse_piece(write_bytes(connection, "{request}\n", 10s).bytes()) else panic("no piece came")
 }
 
-fn order_lessons(connection: Str, allowance: Size, lessons: Str, school: Str = "pampa") {
-  call(connection, school)
-  expect send(connection, "BUNDLE week {allowance} {time_in(168h)}") == "OK"
-  expect send(connection, "RANK third {lessons}") == "OK"
-}
-
 test "a download goes on from where it was, after a broken call and a power failure" {
-  with_server(() => {
-    order_lessons("first", 100_000, "sums")
+  with_server(sums_and_maps, () => {
+    place_order([month_of(100_000), "RANK g sums"])
+    call("first")
     head = fetch("first", "NEXT")
     lost = fetch("first", head.confirmation())
     close("first")
@@ -219,33 +270,36 @@ test "a download goes on from where it was, after a broken call and a power fail
     song = fetch("second", tail.confirmation())
     expect song.path == "sums/extra/song.ogg" and song.bytes == contents(5_000)
     expect send("second", song.confirmation())
-      .starts_with("DONE\nLESSON third sums usable extras 1/1\n")
+      .starts_with("DONE\nLESSON g sums usable extras 1/1\n")
   })
 }
 
 test "a lesson that one school has downloaded still has to be sent to another" {
-  with_server(() => {
-    order_lessons("pampa", 100_000, "maps")
-    order_lessons("lago", 100_000, "maps", school: "lago")
+  with_server(sums_and_maps, () => {
+    place_order([month_of(100_000), "RANK g maps"])
+    call("pampa")
+    place_order([month_of(100_000), "RANK g maps"], school: "lago")
+    call("lago", "lago")
     piece = fetch("pampa", "NEXT")
-    expect send("pampa", piece.confirmation()).starts_with("DONE\nLESSON third maps usable")
+    expect send("pampa", piece.confirmation()).starts_with("DONE\nLESSON g maps usable")
 
-    expect send("lago", "REPORT").starts_with("REPORT\nLESSON third maps selected")
+    expect send("lago", "REPORT").starts_with("REPORT\nLESSON g maps selected")
     expect fetch("lago", "NEXT") == piece
     expect send("lago", "REPORT").contains("RETRIES 0\n")
   })
 }
 
 test "a file that has changed isn't sent, and after a restart it begins again" {
-  with_server(() => {
-    order_lessons("first", 100_000, "sums")
+  with_server(sums_and_maps, () => {
+    place_order([month_of(100_000), "RANK g sums"])
+    call("first")
     head = fetch("first", "NEXT")
     sheet = "library/sums/essential/sheet.pdf"
     remove_file(sheet)
-    expect send("first", head.confirmation()).starts_with("DONE\nLESSON third sums unavailable\n")
+    expect send("first", head.confirmation()).starts_with("DONE\nLESSON g sums unavailable\n")
     write_file(sheet, each(contents(20_001), List.filled(20_000, u8(7))))
     call("again")
-    expect send("again", "NEXT").starts_with("DONE\nLESSON third sums unavailable\n")
+    expect send("again", "NEXT").starts_with("DONE\nLESSON g sums unavailable\n")
 
     start([])
     call("second")
@@ -256,8 +310,9 @@ test "a file that has changed isn't sent, and after a restart it begins again" {
 }
 
 test "a file that the laptop has dropped is sent again, if the library goes back to that version" {
-  with_server(() => {
-    order_lessons("first", 100_000, "maps")
+  with_server(sums_and_maps, () => {
+    place_order([month_of(100_000), "RANK g maps"])
+    call("first")
     original = fetch("first", "NEXT")
     expect send("first", original.confirmation()).contains("maps usable")
 
@@ -279,16 +334,16 @@ test "a file that the laptop has dropped is sent again, if the library goes back
 // What's left of the school's only bundle.
 fn balance(connection: Str) -> Int {
   report = send(connection, "REPORT")
-  after_name = report.cut_text("BUNDLE week ").1 else panic("the report has no bundle")
+  after_name = report.cut_text("BUNDLE month ").1 else panic("the report has no bundle")
   after_name.words().first()?.to_int() else panic("the report has no balance")
 }
 
 // The order and the three sign-ins cost about 3,700 bytes, and so does each piece. The report's
 // reserve is about 1,400.
 test "calls at the same time can't spend the same data" {
-  with_server(() => {
+  with_server(sums_and_maps, () => {
     (allowance, pieces) = each((12_000, 1), (13_000, 2))
-    order_lessons("setup", allowance, "maps")
+    place_order([month_of(allowance), "RANK g maps"])
     for i in 0..3 { call("laptop-{i}") }
     replies = simulate(only: [], () => tasks.map_index(3, i => send("laptop-{i}", "NEXT")))
     expect replies.count(reply => reply.starts_with("PIECE")) == pieces
@@ -297,32 +352,34 @@ test "calls at the same time can't spend the same data" {
 }
 
 test "a piece is chosen again if the ranking changes while it's being read" {
-  with_server(() => {
-    order_lessons("laptop", 100_000, "sums")
+  with_server(sums_and_maps, () => {
+    place_order([month_of(100_000), "RANK g sums"])
+    call("laptop")
     call("teacher")
     (piece, _) = simulate(
       only: [],
-      () => tasks.all(() => fetch("laptop", "NEXT"), () => send("teacher", "RANK third maps")),
+      () => tasks.all(() => fetch("laptop", "NEXT"), () => send("teacher", "RANK g maps")),
     )
     expect piece.bytes == contents(if piece.path.starts_with("maps") { 3_000 } else { 16_384 })
   })
 }
 
 test "a call that signs in and breaks is still charged" {
-  with_server(() => {
-    order_lessons("laptop", 100_000, "sums")
+  with_server(sums_and_maps, () => {
+    place_order([month_of(100_000), "RANK g sums"])
+    call("laptop")
     first = balance("laptop")
     second = balance("laptop")
     call("broken")
-    close("broken")
-    wait(1s)
+    hang_up("broken")
     expect balance("laptop") == second - (first - second) - 576 - 177
   })
 }
 
 test "lines that arrive after a call has been ended are still charged" {
-  with_server(() => {
-    order_lessons("laptop", 100_000, "sums")
+  with_server(sums_and_maps, () => {
+    place_order([month_of(100_000), "RANK g sums"])
+    call("laptop")
     first = balance("laptop")
     second = balance("laptop")
     call("broken")
@@ -334,19 +391,22 @@ test "lines that arrive after a call has been ended are still charged" {
   })
 }
 
-// The order leaves about 4,600 bytes beyond the reserve, and the piece costs about 3,700.
+// The order and the laptop's sign-in leave about 4,600 bytes beyond the reserve, and the piece
+// costs about 3,700.
 test "a piece isn't sent on data that stalled calls have used" {
-  with_server(() => {
-    order_lessons("laptop", 7_500, "maps")
+  with_server(sums_and_maps, () => {
+    place_order([month_of(8_250), "RANK g maps"])
+    call("laptop")
     for i in 0..5 { call("stalled-{i}") }
     expect send("laptop", "NEXT").first_bytes(5) == "DONE\n"
   })
 }
 
 test "a piece isn't sent on data that the requests behind it have used" {
-  with_server(() => {
-    order_lessons("laptop", 7_500, "maps")
-    expect send("laptop", "NEXT" + "\nRANK third maps".repeat(200)).first_bytes(5) == "DONE\n"
+  with_server(sums_and_maps, () => {
+    place_order([month_of(8_250), "RANK g maps"])
+    call("laptop")
+    expect send("laptop", "NEXT" + "\nRANK g maps".repeat(200)).first_bytes(5) == "DONE\n"
   })
 }
 
@@ -362,8 +422,9 @@ fn cost_of(steps: fn()) -> Int {
 // Opening the call and HELLO cost 753, EAT and its reply 305, and 200,000 bytes 224,048. They're
 // charged in up to three parts, and each part is rounded up to whole packets.
 test "all that follows a call's last request is charged, however much it is" {
-  with_server(() => {
-    order_lessons("laptop", 1_000_000, "sums")
+  with_server(sums_and_maps, () => {
+    place_order([month_of(1_000_000), "RANK g sums"])
+    call("laptop")
     (first_line, its_cost) = each(("EAT\n", 305), ("", 0))  // With none, the line is too long.
     charged = cost_of(() => {
       call("flood")
@@ -375,8 +436,9 @@ test "all that follows a call's last request is charged, however much it is" {
 }
 
 test "a request is still charged if its own save fails, and the disk recovers" {
-  with_server(() => {
-    order_lessons("laptop", 100_000, "sums")
+  with_server(sums_and_maps, () => {
+    place_order([month_of(100_000), "RANK g sums"])
+    call("laptop")
     charged = cost_of(() => {
       call("broken")
       set_disk_fault(:full)
@@ -390,8 +452,9 @@ test "a request is still charged if its own save fails, and the disk recovers" {
 
 // This runs many times, with a crash, a power loss, a full disk or a failed sync at each step.
 test "whatever fails, every byte that arrived was charged, and the download can go on" {
-  with_server(() => {
-    order_lessons("first", 100_000, "maps")
+  with_server(sums_and_maps, () => {
+    place_order([month_of(100_000), "RANK g maps"])
+    call("first")
     before = balance("first")
     received = simulate(() => write_bytes("first", "NEXT\n", 10s).bytes())
 
@@ -400,7 +463,7 @@ test "whatever fails, every byte that arrived was charged, and the download can 
     expect received.size <= spent <= 5_500
     piece = fetch("second", "NEXT")
     expect piece.bytes == contents(3_000)
-    expect send("second", piece.confirmation()).starts_with("DONE\nLESSON third maps usable")
+    expect send("second", piece.confirmation()).starts_with("DONE\nLESSON g maps usable")
   })
 }
 
@@ -476,8 +539,9 @@ fn fetch_slowly(delay: Duration) -> net.Conn {
 
 test "a reply that's still on its way after a minute is dropped, whatever the laptop sends"
     with LastReply = Delivery {} {
-  with_program(main_on_slow_link, () => {
-    order_lessons("laptop", 100_000, "maps")
+  with_program(main_on_slow_link, sums_and_maps, () => {
+    place_order([month_of(100_000), "RANK g maps"])
+    call("laptop")
     socket = fetch_slowly(1h)
     wait(50s)
     socket.add(each("", "REPORT\n", "EAT\n", "x".repeat(5_000)).bytes)
@@ -489,8 +553,9 @@ test "a reply that's still on its way after a minute is dropped, whatever the la
 }
 
 test "a request waits until the reply before it has arrived" with LastReply = Delivery {} {
-  with_program(main_on_slow_link, () => {
-    order_lessons("laptop", 100_000, "maps")
+  with_program(main_on_slow_link, sums_and_maps, () => {
+    place_order([month_of(100_000), "RANK g maps"])
+    call("laptop")
     socket = fetch_slowly(50s)
     socket.add("NEXT\n".bytes)
     wait(49s)
@@ -501,8 +566,9 @@ test "a request waits until the reply before it has arrived" with LastReply = De
 }
 
 test "a call whose last reply arrives in time is closed cleanly" with LastReply = Delivery {} {
-  with_program(main_on_slow_link, () => {
-    order_lessons("laptop", 100_000, "maps")
+  with_program(main_on_slow_link, sums_and_maps, () => {
+    place_order([month_of(100_000), "RANK g maps"])
+    call("laptop")
     socket = fetch_slowly(50s)
     Net.shutdown(socket)
     wait(51s)
@@ -512,8 +578,8 @@ test "a call whose last reply arrives in time is closed cleanly" with LastReply 
 
 test "what arrives while a reply is late is charged, though the call is reset"
     with LastReply = Delivery {} {
-  with_program(main_on_slow_link, () => {
-    order_lessons("setup", 100_000, "maps")
+  with_program(main_on_slow_link, sums_and_maps, () => {
+    place_order([month_of(100_000), "RANK g maps"])
     socket = fetch_slowly(70s)
     socket.add("REPORT\n".bytes)
     wait(1s)
@@ -521,10 +587,10 @@ test "what arrives while a reply is late is charged, though the call is reset"
     socket.add("x".repeat(junk).bytes)
     wait(70s)
 
-    // Three calls open for 753 each. The order costs 644, the piece and its request 3,648, and each
-    // REPORT 152 with 267 for the one reply.
+    // Three calls open for 753 each. The order costs 637, the piece and its request 3,648, and each
+    // REPORT 152 with 260 for the one reply.
     call("laptop")
-    expect balance("laptop") == 100_000 - 3 * 753 - 644 - 3_648 - 2 * 152 - 267 - junk * 112 / 100
+    expect balance("laptop") == 100_000 - 3 * 753 - 637 - 3_648 - 2 * 152 - 260 - junk * 112 / 100
   })
 }
 
@@ -540,12 +606,13 @@ fn with_headers(size: Int) -> Int { size + size.ceil_div(1_200) * 144 }
 // The power failure leaves only what was saved, which is also all that another call would see.
 test "wherever a call stalls, all that it has sent is already charged" (stall: Stall)
     with LastReply = Delivery {} {
-  with_program(main_on_slow_link, () => {
-    order_lessons("laptop", 100_000, "maps")
+  with_program(main_on_slow_link, sums_and_maps, () => {
+    place_order([month_of(100_000), "RANK g maps"])
+    call("laptop")
     first = balance("laptop")
     second = balance("laptop")
 
-    request = "LEFT week 100000\r\n"  // It costs 162, and its reply 147.
+    request = "LEFT month 100000\r\n"  // It costs 163, and its reply 147.
     socket = net.connect("127.0.0.1", 8090)
     socket.add("HELLO token-of-the-pampa-school\n{request.repeat(stall.answered)}".bytes)
     wait(100ms)
@@ -559,15 +626,16 @@ test "wherever a call stalls, all that it has sent is already charged" (stall: S
     // The request whose turn it is counts as a message, and all that's behind it as another.
     next = min(stall.queued, 1)
     behind = (stall.queued - next) * request.size + stall.unfinished
-    cost = 753 + stall.answered * (162 + 147) + next * 162 + with_headers(behind)
+    cost = 753 + stall.answered * (163 + 147) + next * 163 + with_headers(behind)
     call("after")
     expect second - balance("after") - (first - second) - 753 == cost
   })
 }
 
 test "a call that has been ended is charged before its laptop hangs up" {
-  with_server(() => {
-    order_lessons("laptop", 100_000, "sums")
+  with_server(sums_and_maps, () => {
+    place_order([month_of(100_000), "RANK g sums"])
+    call("laptop")
     first = balance("laptop")
     second = balance("laptop")
     socket = net.connect("127.0.0.1", 8090)
@@ -580,68 +648,22 @@ test "a call that has been ended is charged before its laptop hangs up" {
 
 // ## Calls just before a bundle expires, opens or closes
 
-const big_file = "library/big/essential/b"
-const first_extra = "library/sums/extra/x"
-const day_bundle = "BUNDLE day 500000 2040-01-01T12:00:00Z"
-const night_bundle = "BUNDLE night 500000 2040-01-04T00:00:00Z 23:00-06:00 -05:00"
-
-// That time of day in UTC, on 1 January 2040.
-fn moment(clock: Str) -> Moment { time.parse("2040-01-01T{clock}Z") else panic("not a time") }
-
-fn set_clock(clock: Str) { move_clock(moment(clock) - Moment.from_ms(checkpoint().at)) }
-
-// Begins with a call at `clock` that buys a month, ranks the lessons, and then sends `setup`. A
-// line that should be refused ends with " -> " and its reply.
-fn with_order(
-  setup: [Str],
-  month: Size = 500_000,
-  lessons: Str = "sums",
-  scenario: fn(),
-  clock: Str = "01:00:00",
-) {
-  scenarios.run(
-    main,
-    settings: server_settings,
-    files: [
-      (big_file, contents(40_000)),
-      ("library/sums/essential/s", contents(10_000)),
-      (first_extra, contents(1_000)),
-      ("library/sums/extra/y", contents(1_000)),
-    ],
-    () => {
-      set_clock(clock)
-      call("setup")
-      expect send("setup", "BUNDLE month {month} 2040-01-31T00:00:00Z") == "OK"
-      expect send("setup", "RANK g {lessons}") == "OK"
-      for line in setup {
-        (request, refusal) = line.cut_text(" -> ")
-        expect send("setup", request)
-          == (refusal else if line == "LEFT month 0" { "" } else { "OK" })
-      }
-
-      close("setup")
-      wait(1s)
-      scenario()
-    },
-  )
-}
-
 // Opens the laptop's call at that time, and sends a request without waiting for its reply.
-fn ask_at(clock: Str, request: Str) {
-  set_clock(clock)
+fn ask_at(when: Moment, request: Str) {
+  set_clock(when)
   expect write_bytes("laptop", "HELLO token-of-the-pampa-school\n{request}\n", 0s)
     .bytes()
     .is_empty()
 }
 
 // Checks that the laptop hears nothing until that time, and listens for two seconds more.
-fn listen_from(clock: Str) -> scenarios.Reply {
-  early = write_bytes("laptop", "", moment(clock) - Moment.from_ms(checkpoint().at) - 1ms)
+fn listen_from(when: Moment) -> scenarios.Reply {
+  early = write_bytes("laptop", "", when - server_time() - 1ms)
   expect early.bytes().is_empty() and not early.is_closed()
   write_bytes("laptop", "", 2s)
 }
 
-fn reply_at(clock: Str) -> List<u8> { listen_from(clock).bytes() }
+fn reply_at(when: Moment) -> List<u8> { listen_from(when).bytes() }
 
 // What's saved of that bundle of pampa's, which costs nothing to look at.
 fn saved_left(name: Str) -> Int {
@@ -657,10 +679,11 @@ data SavedTerms { name: Text }
 fn piece_in(reply: [u8]) -> Piece { parse_piece(reply) else panic("no piece came") }
 
 test "a call just before the night begins or ends is answered when it has" {
-  with_order([night_bundle], scenario: () => {
-    (asked, answered) = each(("03:59:15", "04:00:00"), ("10:59:15", "11:00:00"))
-    ask_at(asked, "REPORT")
-    expect reply_at(answered).starts_with("REPORT\n")
+  with_server(big_and_sums, () => {
+    place_order([month_bundle, "RANK g sums", night_bundle])
+    change = each(night_opens, night_closes)
+    ask_at(change - 45s, "REPORT")
+    expect reply_at(change).starts_with("REPORT\n")
   })
 }
 
@@ -682,61 +705,65 @@ data CloseCall { request: Int where 0 <= it < 10, seconds_early: Int where 1 <= 
 
 test "any request in the minute before any change is answered once that's over" (late: CloseCall) {
   (bundle, change) =
-    each((night_bundle, "04:00:00"), (night_bundle, "11:00:00"), (day_bundle, "12:00:00"))
-  with_order([bundle], scenario: () => {
+    each((night_bundle, night_opens), (night_bundle, night_closes), (day_bundle, day_expires))
+  with_server(big_and_sums, () => {
+    place_order([month_bundle, "RANK g sums", bundle])
     (request, reply) = requests_and_replies[late.request]
-    ask_at(time.format(moment(change) - 1s * late.seconds_early)[11..19], request)
+    ask_at(change - 1s * late.seconds_early, request)
     expect reply_at(change).starts_with(reply)
   })
 }
 
 test "in a day's last minute, the day pays for the request and the month for the held reply" {
-  with_order([day_bundle], scenario: () => {
-    ask_at("11:59:20", "NEXT")
+  with_server(big_and_sums, () => {
+    place_order([month_bundle, "RANK g sums", day_bundle])
+    ask_at(day_expires - 40s, "NEXT")
     day = saved_left("day")
-    expect piece_in(reply_at("12:00:00")).path == "sums/essential/s"
+    expect piece_in(reply_at(day_expires)).path == "sums/essential/s"
     expect saved_left("month") == 487_255
     expect saved_left("day") == day and day == 487_411 + 11_355
   })
 }
 
 test "a reply isn't held before that minute, or for a day that's empty" {
-  (setup, clock, day, month) = each(
-    ([day_bundle][..], "11:58:55", 487_411, 498_610),
-    ([day_bundle, "LEFT day 0"][..], "11:59:20", 0, 486_049),
-  )
-  with_order(setup, scenario: () => {
-    ask_at(clock, "NEXT")
+  (is_empty, early_by, day, month) = each((false, 65s, 487_411, 498_610), (true, 40s, 0, 486_049))
+  with_server(big_and_sums, () => {
+    var order: List<Text> = [month_bundle, "RANK g sums", day_bundle]
+    if is_empty { order.push("LEFT day 0") }
+    place_order(order)
+    ask_at(day_expires - early_by, "NEXT")
     expect piece_in(write_bytes("laptop", "", 100ms).bytes()).path == "sums/essential/s"
     expect (saved_left("day"), saved_left("month")) == (day, month)
   })
 }
 
 test "a held report shows the bundles as they are when it's sent" {
-  with_order([night_bundle], scenario: () => {
-    ask_at("03:59:15", "REPORT")
-    report = reply_at("04:00:00").utf8_lossy()
+  with_server(big_and_sums, () => {
+    place_order([month_bundle, "RANK g sums", night_bundle])
+    ask_at(night_opens - 45s, "REPORT")
+    report = reply_at(night_opens).utf8_lossy()
     expect report.contains("BUNDLE night 499678 of 500000 now ")
     expect report.contains("BUNDLE month 497353 of 500000 now ")
   })
 }
 
 test "a school with only a night bundle is held for the minute before it opens, and no longer" {
-  with_order([night_bundle, "LEFT month 0"], scenario: () => {
-    ask_at("03:58:00", "REPORT")
+  with_server(big_and_sums, () => {
+    place_order([month_bundle, "RANK g sums", night_bundle], [("LEFT month 0", "")])
+    ask_at(night_opens - 2m, "REPORT")
     silence = write_bytes("laptop", "", 100ms)
     expect silence.bytes().is_empty() and silence.is_closed()
-    close("laptop")
-    wait(1s)
-    ask_at("03:59:15", "REPORT")
-    expect reply_at("04:00:00").utf8_lossy().contains("BUNDLE night 499678 of 500000 now ")
+    hang_up("laptop")
+    ask_at(night_opens - 45s, "REPORT")
+    expect reply_at(night_opens).utf8_lossy().contains("BUNDLE night 499678 of 500000 now ")
   })
 }
 
 test "a hold doesn't use up the laptop's minute" {
-  with_order([night_bundle], scenario: () => {
-    ask_at("10:59:15", "NEXT")
-    sheet = piece_in(reply_at("11:00:00"))
+  with_server(big_and_sums, () => {
+    place_order([month_bundle, "RANK g sums", night_bundle])
+    ask_at(night_closes - 45s, "NEXT")
+    sheet = piece_in(reply_at(night_closes))
     expect (saved_left("night"), saved_left("month")) == (499_097, 486_903)
     wait(50s)
     x = fetch("laptop", sheet.confirmation())
@@ -745,61 +772,67 @@ test "a hold doesn't use up the laptop's minute" {
   })
 }
 
-const expiring_bundles: List<Str> = [
-  "BUNDLE d1 500000 2040-01-01T12:00:00Z",
-  "BUNDLE d2 500000 2040-01-01T12:00:50Z",
-  "BUNDLE d3 500000 2040-01-01T12:01:40Z",
-  "BUNDLE d4 500000 2040-01-01T12:02:30Z",
+const expiring_bundles: List<Text> = [
+  "BUNDLE d1 500000 2040-01-02T12:00:00Z",
+  "BUNDLE d2 500000 2040-01-02T12:00:50Z",
+  "BUNDLE d3 500000 2040-01-02T12:01:40Z",
+  "BUNDLE d4 500000 2040-01-02T12:02:30Z",
 ]
 
 test "a reply is held through one expiry after another" {
-  with_order(expiring_bundles[..3], scenario: () => {
-    ask_at("11:59:20", "NEXT")
-    expect piece_in(reply_at("12:01:40")).path == "sums/essential/s"
+  with_server(big_and_sums, () => {
+    place_order([month_bundle, "RANK g sums"] + expiring_bundles[..3])
+    ask_at(day_expires - 40s, "NEXT")
+    expect piece_in(reply_at(day_expires + 100s)).path == "sums/essential/s"
     expect saved_left("month") == 487_255
   })
 }
 
 test "after three minutes of holding, the call ends in silence" {
-  with_order(expiring_bundles, scenario: () => {
-    ask_at("11:59:20", "NEXT")
-    silence = listen_from("12:02:20")
+  with_server(big_and_sums, () => {
+    place_order([month_bundle, "RANK g sums"] + expiring_bundles)
+    ask_at(day_expires - 40s, "NEXT")
+    silence = listen_from(day_expires + 140s)
     expect silence.bytes().is_empty() and silence.is_closed()
     expect saved_left("month") == 498_610
   })
 }
 
 test "a held call ends in silence if no bundle can pay afterward" {
-  with_order([day_bundle, "LEFT month 100"], scenario: () => {
-    ask_at("11:59:20", "NEXT")
-    silence = listen_from("12:00:00")
+  with_server(big_and_sums, () => {
+    place_order([month_bundle, "RANK g sums", day_bundle, "LEFT month 100"])
+    ask_at(day_expires - 40s, "NEXT")
+    silence = listen_from(day_expires)
     expect silence.bytes().is_empty() and silence.is_closed()
     expect saved_left("month") == 100
   })
 }
 
 test "a held request takes effect when it arrives, and isn't carried out again" {
-  with_order([day_bundle], scenario: () => {
-    ask_at("11:59:20", "RANK g big")
+  with_server(big_and_sums, () => {
+    place_order([month_bundle, "RANK g sums", day_bundle])
+    ask_at(day_expires - 40s, "RANK g big")
     expect stored_rows("rankings")[0].value.contains("big")
     expect write_bytes("teacher", "HELLO token-of-the-pampa-school\nRANK g\n", 1s)
       .bytes()
       .is_empty()
-    expect reply_at("12:00:00") == "OK\n"
+    expect reply_at(day_expires) == "OK\n"
     expect not send("laptop", "REPORT").contains("LESSON")
   })
 }
 
 test "a bundle that's added in its own last minute is accepted, though its OK comes too late" {
-  with_order([], scenario: () => {
-    ask_at("11:59:20", day_bundle)
-    expect reply_at("12:00:00") == "OK\n"
+  with_server(big_and_sums, () => {
+    place_order([month_bundle, "RANK g sums"])
+    ask_at(day_expires - 40s, day_bundle)
+    expect reply_at(day_expires) == "OK\n"
   })
 }
 
 test "a held reply goes as soon as another call empties the bundle, and other schools don't wait" {
-  with_order([day_bundle], scenario: () => {
-    ask_at("11:59:20", "NEXT")
+  with_server(big_and_sums, () => {
+    place_order([month_bundle, "RANK g sums", day_bundle])
+    ask_at(day_expires - 40s, "NEXT")
     call("other", "lago")
     expect write_bytes("other", "BUNDLE week 5000 {time_in(24h)}\n", 10ms).bytes() == "OK\n"
     call("teacher")
@@ -810,8 +843,9 @@ test "a held reply goes as soon as another call empties the bundle, and other sc
 
 // The month has enough for the reserve and one piece.
 test "calls that are held together can't spend the same data" {
-  with_order([day_bundle], month: 20_000, scenario: () => {
-    set_clock("11:59:58")
+  with_server(big_and_sums, () => {
+    place_order([month_of(20_000), "RANK g sums", day_bundle])
+    set_clock(day_expires - 2s)
     for i in 0..3 { call("laptop-{i}") }
     replies = simulate(only: [], () => tasks.map_index(3, i => send("laptop-{i}", "NEXT")))
     expect replies.count(reply => reply.starts_with("PIECE")) == 1
@@ -821,42 +855,46 @@ test "calls that are held together can't spend the same data" {
 
 // A flood is charged in several parts, and each part is rounded up to whole packets.
 test "what the laptop sends during a hold is charged as it arrives, however much it is" {
-  with_order([day_bundle], scenario: () => {
+  with_server(big_and_sums, () => {
+    place_order([month_bundle, "RANK g sums", day_bundle])
     (size, rounding) = each((12_000, 0), (300_000, 5 * 144))
-    ask_at("11:59:20", "NEXT")
+    ask_at(day_expires - 40s, "NEXT")
     before = saved_left("day")
     expect write_bytes("laptop", "x".repeat(size), 5s).bytes().is_empty()
     expect 0 <= before - saved_left("day") - with_headers(size) <= rounding
-    expect piece_in(reply_at("12:00:00")).path == "sums/essential/s"
+    expect piece_in(reply_at(day_expires)).path == "sums/essential/s"
     wait(15s)
     expect saved_left("month") == 487_255
   })
 }
 
 test "requests that are sent during a hold are answered in turn, unless some had to be dropped" {
-  with_order([day_bundle], scenario: () => {
+  with_server(big_and_sums, () => {
+    place_order([month_bundle, "RANK g sums", day_bundle])
     (count, replies) = each((3, 4), (20_000, 1))
-    ask_at("11:59:20", "RANK g sums")
+    ask_at(day_expires - 40s, "RANK g sums")
     expect write_bytes("laptop", "RANK g sums\n".repeat(count), 5s).bytes().is_empty()
-    heard = listen_from("12:00:00")
+    heard = listen_from(day_expires)
     expect heard.bytes() == "OK\n".repeat(replies) and heard.is_closed() == (replies == 1)
   })
 }
 
 test "a request that's begun during a long hold can be finished after it" {
-  with_order(expiring_bundles[..3], scenario: () => {
-    ask_at("11:59:20", "RANK g sums")
+  with_server(big_and_sums, () => {
+    place_order([month_bundle, "RANK g sums"] + expiring_bundles[..3])
+    ask_at(day_expires - 40s, "RANK g sums")
     for part in ["RE", "P"] { expect write_bytes("laptop", part, 65s).bytes().is_empty() }
-    expect reply_at("12:01:40") == "OK\n"
+    expect reply_at(day_expires + 100s) == "OK\n"
     wait(50s)
     expect send("laptop", "ORT").starts_with("REPORT\n")
   })
 }
 
 test "a laptop that has stopped sending gets its held reply, but a broken call isn't charged for one" {
-  with_order([day_bundle], scenario: () => {
+  with_server(big_and_sums, () => {
+    place_order([month_bundle, "RANK g sums", day_bundle])
     is_broken = each(false, true)
-    set_clock("11:59:20")
+    set_clock(day_expires - 40s)
     socket = net.connect("127.0.0.1", 8090)
     socket.add("HELLO token-of-the-pampa-school\nNEXT\n".bytes)
     wait(1s)
@@ -868,8 +906,9 @@ test "a laptop that has stopped sending gets its held reply, but a broken call i
 }
 
 test "a shutdown doesn't wait for a hold, and what arrived is still charged" {
-  with_order([day_bundle], scenario: () => {
-    ask_at("11:59:20", "NEXT")
+  with_server(big_and_sums, () => {
+    place_order([month_bundle, "RANK g sums", day_bundle])
+    ask_at(day_expires - 40s, "NEXT")
     before = saved_left("day")
     _ = write_bytes("laptop", "REPORT\r\n", 0s)
     since = checkpoint()
@@ -900,10 +939,11 @@ fn download() -> (Text, Text) {
 }
 
 test "changed files are passed over for one call, and the next call tries them again" {
-  with_order([], lessons: "big sums", scenario: () => {
+  with_server(big_and_sums, () => {
+    place_order([month_bundle, "RANK g big sums"])
     write_file(big_file, List.filled(40_000, u8(7)))
     remove_file(first_extra)
-    set_clock("02:00:00")
+    set_clock(by_day)
     since = checkpoint()
     call("laptop")
     (files, report) = download()
@@ -937,11 +977,12 @@ fn Fate.befall(self, path: Str, size: Size) {
 // The smaller month has room for the big lesson or for the sums, but not for both.
 test "whatever befalls the other files, she gets all that can be sent" (fates: [Fate; 4]) {
   month = each(52_000, 500_000)
-  with_order([], month, "big sums", () => {
+  with_server(big_and_sums, () => {
+    place_order([month_of(month), "RANK g big sums"])
     fates[0].befall(big_file, 40_000)
-    fates[1].befall("library/sums/essential/s", 10_000)
+    fates[1].befall(sums_file, 10_000)
     fates[2].befall(first_extra, 1_000)
-    fates[3].befall("library/sums/extra/y", 1_000)
+    fates[3].befall(second_extra, 1_000)
 
     var expected = List<Str>()
     if fates[0] is :intact { expected.push("b b b") }
@@ -958,7 +999,8 @@ test "whatever befalls the other files, she gets all that can be sent" (fates: [
 }
 
 test "the data that was meant for an unavailable lesson goes to the others" {
-  with_order([], 55_000, "big sums", () => {
+  with_server(big_and_sums, () => {
+    place_order([month_of(55_000), "RANK g big sums"])
     call("laptop")
     remove_file(big_file)
     expect send("laptop", "REPORT")
@@ -971,7 +1013,8 @@ test "the data that was meant for an unavailable lesson goes to the others" {
 }
 
 test "a restored file goes on from its confirmed pieces, but only on a new call" {
-  with_order([], lessons: "big", scenario: () => {
+  with_server(big_and_sums, () => {
+    place_order([month_bundle, "RANK g big"])
     call("laptop")
     head = fetch("laptop", "NEXT")
     remove_file(big_file)
@@ -985,38 +1028,24 @@ test "a restored file goes on from its confirmed pieces, but only on a new call"
 }
 
 test "a file that goes during a hold is passed over when the reply is chosen" {
-  with_order([day_bundle], lessons: "big sums", scenario: () => {
-    ask_at("11:59:20", "NEXT")
+  with_server(big_and_sums, () => {
+    place_order([month_bundle, "RANK g big sums", day_bundle])
+    ask_at(day_expires - 40s, "NEXT")
     remove_file(big_file)
-    expect piece_in(reply_at("12:00:00")).path == "sums/essential/s"
+    expect piece_in(reply_at(day_expires)).path == "sums/essential/s"
   })
 }
 
 // ## Dates
 
-const by_day = "2040-01-01T17:00:00Z"
-const by_night = "2040-01-02T04:00:00Z"
 const morning = "DUE 2040-01-02T13:00:00Z big sums"
 const both_awaiting = "WAIT: big awaiting needs 45817, sums awaiting needs 11556,"
 const both_usable = "DONE: big usable extras 0/0, sums usable extras 2/2,"
 
-fn with_dates(setup: [Str], month: Size = 500_000, scenario: fn()) {
-  with_order(setup, month, "big sums", scenario, clock: "16:00:00")
-}
-
-fn call_at(when: Str) {
-  move_clock((time.parse(when) else panic("not a time")) - Moment.from_ms(checkpoint().at))
-  call("laptop")
-}
-
-fn hang_up(connection: Str) {
-  close(connection)
-  wait(1s)
-}
-
 // Downloads on a new call at that time. Returns the file of each piece, and the report in brief.
-fn download_at(when: Str) -> Text {
-  call_at(when)
+fn download_at(when: Moment) -> Text {
+  set_clock(when)
+  call("laptop")
   (files, report) = download()
   hang_up("laptop")
   (files.words().map(name => copy name) + in_brief(report)).join(" ")
@@ -1044,19 +1073,26 @@ test "the earliest date is sent first, but a date doesn't change what's selected
     (55_000, "b b b DONE: big usable extras 0/0, sums deferred needs 11556, month=6053"),
   )
   (later, earlier) = each(("2040-01-03", "2040-01-02"), ("2040-01-01", "2039-12-31"))
-  with_dates(["DUE {later}T00:00:00Z big", "DUE {earlier}T00:00:00Z sums"], month, () => {
+  with_server(big_and_sums, () => {
+    place_order([
+      month_of(month),
+      "RANK g big sums",
+      "DUE {later}T00:00:00Z big",
+      "DUE {earlier}T00:00:00Z sums",
+    ])
     expect download_at(by_day) == expected
   })
 }
 
 test "tomorrow's lessons wait for the night, through a restart, and come by day if she misses it" {
-  with_dates([night_bundle, morning], scenario: () => {
+  with_server(big_and_sums, () => {
+    place_order([month_bundle, "RANK g big sums", night_bundle, morning])
     expect download_at(by_day) == "{both_awaiting} night=500000 month=496669"
     power_loss()
     start([])
     (when, left) = each(
-      (by_night, "night=438771 month=496669"),
-      ("2040-01-02T12:00:00Z", "night=500000 month=435438"),
+      (night_opens, "night=438771 month=496669"),
+      (night_closes + 1h, "night=500000 month=435438"),
     )
     expect download_at(when) == "b b b s x y {both_usable} {left}"
   })
@@ -1064,54 +1100,74 @@ test "tomorrow's lessons wait for the night, through a restart, and come by day 
 
 test "the night is in time if it opens a whole hour before the date" {
   dates = ["DUE 2040-01-02T05:00:00Z big", "DUE 2040-01-02T04:59:59Z sums"]
-  with_dates([night_bundle, dates[0], dates[1]], scenario: () => {
+  with_server(big_and_sums, () => {
+    place_order([month_bundle, "RANK g big sums", night_bundle, dates[0], dates[1]])
     expect download_at(by_day)
       == "s WAIT: big awaiting needs 45817, sums usable extras 0/2, night=500000 month=484831"
   })
 }
 
 test "a lesson that's too large for the night is sent by day until the rest fits" {
-  with_dates([night_bundle.replace("500000", "40000"), "RANK g big", morning], scenario: () => {
+  with_server(big_and_sums, () => {
+    place_order([month_bundle, "RANK g big sums", night_of(40_000), "RANK g big", morning])
     expect download_at(by_day) == "b WAIT: big awaiting needs 27158, night=40000 month=477777"
-    expect download_at(by_night) == "b b DONE: big usable extras 0/0, night=11690 month=477777"
+    expect download_at(night_opens) == "b b DONE: big usable extras 0/0, night=11690 month=477777"
   })
 }
 
 test "a night isn't waited for if it outlasts the month" {
   (expires, expected) = each(
-    ("31T00:00:00", "{both_awaiting} night=500000 month=496669"),
-    ("31T00:00:01", "b b b s x y {both_usable} month=436697 night=500000"),
+    ("2040-01-31T00:00:00Z", "{both_awaiting} night=500000 month=496669"),
+    ("2040-01-31T00:00:01Z", "b b b s x y {both_usable} month=436697 night=500000"),
   )
-  with_dates([night_bundle.replace("04T00:00:00", expires), morning], scenario: () => {
+  with_server(big_and_sums, () => {
+    place_order([month_bundle, "RANK g big sums", night_of(500_000, expires), morning])
     expect download_at(by_day) == expected
   })
 }
 
 test "a day bundle that expires before the night is used up before anything waits" {
-  with_dates([night_bundle, morning, "BUNDLE day 30000 2040-01-02T00:00:00Z"], scenario: () => {
+  with_server(big_and_sums, () => {
+    place_order([
+      month_bundle,
+      "RANK g big sums",
+      night_bundle,
+      morning,
+      "BUNDLE day 30000 2040-01-02T00:00:00Z",
+    ])
     lessons = "big awaiting needs 8499, sums awaiting needs 11556,"
     expect download_at(by_day) == "b b WAIT: {lessons} day=0 night=500000 month=489029"
   })
 }
 
 test "a lesson that's too late is listed so, and still comes at night" {
-  with_dates([night_bundle, "DUE 2040-01-01T20:00:00Z big"], 30_000, () => {
+  with_server(big_and_sums, () => {
+    place_order([month_of(30_000), "RANK g big sums", night_bundle, "DUE 2040-01-01T20:00:00Z big"])
     expect download_at(by_day)
       == "s WAIT: big too-late needs 45817, sums usable extras 0/2, night=500000 month=15156"
-    expect download_at(by_night) == "b b b x y {both_usable} night=450297 month=15156"
+    expect download_at(night_opens) == "b b b x y {both_usable} night=450297 month=15156"
   })
 }
 
 test "a usable lesson's extras wait for the night too" {
   id = codec.hex(sha256.sha256(concat(["sums/essential/s\n", contents(10_000)]))[..8])
-  with_dates([night_bundle, "RANK g sums", morning, "HAVE {id} 1"], scenario: () => {
+  with_server(big_and_sums, () => {
+    place_order([
+      month_bundle,
+      "RANK g big sums",
+      night_bundle,
+      "RANK g sums",
+      morning,
+      "HAVE {id} 1",
+    ])
     expect download_at(by_day) == "WAIT: sums usable extras 0/2, night=500000 month=496086"
-    expect download_at(by_night) == "x y DONE: sums usable extras 2/2, night=496046 month=496086"
+    expect download_at(night_opens) == "x y DONE: sums usable extras 2/2, night=496046 month=496086"
   })
 }
 
 test "she isn't told to wait for a lesson whose file has gone" {
-  with_dates([night_bundle, "DUE 2040-01-02T13:00:00Z big"], scenario: () => {
+  with_server(big_and_sums, () => {
+    place_order([month_bundle, "RANK g big sums", night_bundle, "DUE 2040-01-02T13:00:00Z big"])
     remove_file(big_file)
     expect download_at(by_day)
       == "s x y DONE: big unavailable, sums usable extras 2/2, night=500000 month=482428"
@@ -1120,7 +1176,8 @@ test "she isn't told to wait for a lesson whose file has gone" {
 
 // The sums are the second to wait. The big lesson's first piece is intact, but the laptop has that.
 test "the next piece of everything that waits is checked" {
-  with_dates([night_bundle, "RANK g big"], scenario: () => {
+  with_server(big_and_sums, () => {
+    place_order([month_bundle, "RANK g big sums", night_bundle, "RANK g big"])
     call("early")
     head = fetch("early", "NEXT")
     for line in ["HAVE {head.file} 1", "RANK g big sums", morning] {
@@ -1131,7 +1188,7 @@ test "the next piece of everything that waits is checked" {
       (big_file, 0, "big awaiting needs 27158, sums awaiting"),
       (big_file, 16_384, "big unavailable, sums awaiting"),
       (big_file, 32_768, "big awaiting needs 27158, sums awaiting"),
-      ("library/sums/essential/s", 0, "big awaiting needs 27158, sums unavailable"),
+      (sums_file, 0, "big awaiting needs 27158, sums unavailable"),
     )
     var bytes = contents(if path == big_file { 40_000 } else { 10_000 })
     bytes[changed] += 1
@@ -1143,18 +1200,26 @@ test "the next piece of everything that waits is checked" {
 // The month has a little left after the request, but too little for the report.
 test "a file that goes while WAIT is held is passed over" {
   evening = "BUNDLE evening 9000 2040-02-01T00:00:00Z 12:00-18:00 -05:00"
-  with_dates([night_bundle, evening, morning, "LEFT month 1300"], scenario: () => {
-    ask_at("16:59:30", "NEXT")
+  with_server(big_and_sums, () => {
+    place_order([
+      month_bundle,
+      "RANK g big sums",
+      night_bundle,
+      evening,
+      morning,
+      "LEFT month 1300",
+    ])
+    ask_at(by_day - 30s, "NEXT")
     wait(10s)
     expect saved_left("month") > 0
     remove_file(big_file)
-    expect reply_at("17:00:00")
-      .starts_with("WAIT\nLESSON g big unavailable\nLESSON g sums awaiting ")
+    expect reply_at(by_day).starts_with("WAIT\nLESSON g big unavailable\nLESSON g sums awaiting ")
   })
 }
 
 test "a date that's cleared while the waiting files are being read gives a piece or a whole WAIT" {
-  with_dates([night_bundle, morning], scenario: () => {
+  with_server(big_and_sums, () => {
+    place_order([month_bundle, "RANK g big sums", night_bundle, morning])
     call("laptop")
     call("teacher")
     (reply, _) = simulate(
@@ -1167,16 +1232,14 @@ test "a date that's cleared while the waiting files are being read gives a piece
 }
 
 test "a lesson whose date is cleared doesn't wait, and a refusal clears none" {
-  setup: List<Str> = [
-    night_bundle,
-    morning,
-    "DUE none sums",
-    "DUE none big moon -> ERR missing",
-    "DUE none -> ERR bad",
-    "DUE 2040-01-02 big -> ERR bad",
-    "DUE none big big -> ERR bad",
+  refused = [
+    ("DUE none big moon", "ERR missing"),
+    ("DUE none", "ERR bad"),
+    ("DUE 2040-01-02 big", "ERR bad"),
+    ("DUE none big big", "ERR bad"),
   ]
-  with_dates(setup, scenario: () => {
+  with_server(big_and_sums, () => {
+    place_order([month_bundle, "RANK g big sums", night_bundle, morning, "DUE none sums"], refused)
     expect download_at(by_day)
       == "s WAIT: big awaiting needs 45817, sums usable extras 0/2, night=500000 month=483587"
   })
@@ -1187,16 +1250,16 @@ test "a lesson whose date is cleared doesn't wait, and a refusal clears none" {
 const sums_only = "s x y DONE: big deferred needs 45817, sums usable extras 2/2,"
 
 test "kept bytes aren't for lessons, through a restart, until she gives them up" {
-  with_dates(["KEEP month 460000"], scenario: () => {
+  with_server(big_and_sums, () => {
+    place_order([month_bundle, "RANK g big sums", "KEEP month 460000"])
     power_loss()
     start([])
     expect download_at(by_day) == "{sums_only} month=482845"
-    set_clock("17:30:00")
+    set_clock(by_day + 30m)
     call("teacher")
     expect send("teacher", "KEEP month 0") == "OK"
-    close("teacher")
-    wait(1s)
-    expect download_at("2040-01-01T18:00:00Z") == "b b b {both_usable} month=434877"
+    hang_up("teacher")
+    expect download_at(by_day + 1h) == "b b b {both_usable} month=434877"
   })
 }
 
@@ -1205,53 +1268,74 @@ test "the reserve comes on top of what she keeps, to the byte" {
     (450_112, "b b b DONE: big usable extras 0/0, sums deferred needs 11556, month=451383"),
     (450_113, "{sums_only} month=482845"),
   )
-  with_dates(["KEEP month {kept}"], scenario: () => { expect download_at(by_day) == expected })
+  with_server(big_and_sums, () => {
+    place_order([month_bundle, "RANK g big sums", "KEEP month {kept}"])
+    expect download_at(by_day) == expected
+  })
 }
 
 test "she gets her report when she keeps more than there is" {
-  with_dates(["KEEP month 600000"], scenario: () => {
+  with_server(big_and_sums, () => {
+    place_order([month_bundle, "RANK g big sums", "KEEP month 600000"])
     expect download_at(by_day)
       == "DONE: big deferred needs 45817, sums deferred needs 11556, month=497100"
   })
 }
 
 test "a figure lasts through a repeated BUNDLE and a LEFT" {
-  again = "BUNDLE month 500000 2040-01-31T00:00:00Z"
-  with_dates(["KEEP month 60000", again, "LEFT month 100000"], scenario: () => {
+  with_server(big_and_sums, () => {
+    place_order([
+      month_bundle,
+      "RANK g big sums",
+      "KEEP month 60000",
+      month_bundle,
+      "LEFT month 100000",
+    ])
     expect download_at(by_day) == "{sums_only} month=84239"
   })
 }
 
 test "with all the month kept, the lessons come at night" {
-  with_dates([night_bundle, "KEEP month 500000"], scenario: () => {
+  with_server(big_and_sums, () => {
+    place_order([month_bundle, "RANK g big sums", night_bundle, "KEEP month 500000"])
     expect download_at(by_day)
       == "WAIT: big selected needs 45817, sums selected needs 11556, night=500000 month=496685"
-    expect download_at(by_night) == "b b b s x y {both_usable} night=438771 month=496685"
+    expect download_at(night_opens) == "b b b s x y {both_usable} night=438771 month=496685"
   })
 }
 
 test "a lesson is too late if only kept bytes could finish it in time" {
-  with_dates([night_bundle, "KEEP month 470000", "DUE 2040-01-01T20:00:00Z big"], scenario: () => {
+  with_server(big_and_sums, () => {
+    place_order([
+      month_bundle,
+      "RANK g big sums",
+      night_bundle,
+      "KEEP month 470000",
+      "DUE 2040-01-01T20:00:00Z big",
+    ])
     expect download_at(by_day)
       == "s WAIT: big too-late needs 45817, sums usable extras 0/2, night=500000 month=484843"
-    expect download_at(by_night) == "b b b x y {both_usable} night=450295 month=484843"
+    expect download_at(night_opens) == "b b b x y {both_usable} night=450295 month=484843"
   })
 }
 
 test "a KEEP that's refused changes no figure" {
-  setup: List<Str> = [
-    "KEEP month 460000",
-    "KEEP moon 5 -> ERR missing",
-    "KEEP month -> ERR bad",
-    "KEEP month 5MB -> ERR bad",
-    "KEEP month 1000000000001 -> ERR bad",
+  refused = [
+    ("KEEP moon 5", "ERR missing"),
+    ("KEEP month", "ERR bad"),
+    ("KEEP month 5MB", "ERR bad"),
+    ("KEEP month 1000000000001", "ERR bad"),
   ]
-  with_dates(setup, scenario: () => { expect download_at(by_day) == "{sums_only} month=481590" })
+  with_server(big_and_sums, () => {
+    place_order([month_bundle, "RANK g big sums", "KEEP month 460000"], refused)
+    expect download_at(by_day) == "{sums_only} month=481590"
+  })
 }
 
 // Whichever comes first, the piece is paid for before her figure counts, or isn't sent.
 test "a piece isn't paid for with bytes that are kept while it's being read" {
-  with_dates([], scenario: () => {
+  with_server(big_and_sums, () => {
+    place_order([month_bundle, "RANK g big sums"])
     call("laptop")
     call("teacher")
     before = saved_left("month")
@@ -1270,44 +1354,20 @@ test "a piece isn't paid for with bytes that are kept while it's being read" {
 }
 
 test "a new bundle keeps nothing, though an expired one had its name" {
-  with_dates(["KEEP month 500000"], scenario: () => {
-    move_clock(moment("16:00:00") + 24h * 31 - Moment.from_ms(checkpoint().at))
+  with_server(big_and_sums, () => {
+    place_order([month_bundle, "RANK g big sums", "KEEP month 500000"])
+    set_clock(by_day + 24h * 31 - 1h)
     call("teacher")
     expect send("teacher", "BUNDLE month 500000 2040-02-29T00:00:00Z") == "OK"
-    close("teacher")
-    wait(1s)
-    expect download_at("2040-02-01T17:00:00Z") == "b b b s x y {both_usable} month=437746"
+    hang_up("teacher")
+    expect download_at(by_day + 24h * 31) == "b b b s x y {both_usable} month=437746"
   })
-}
-
-// ## Lessons of a real size
-
-fn month_of(size: Size) -> Text { "BUNDLE month {size} 2040-01-31T00:00:00Z" }
-
-fn night_of(size: Size) -> Text { night_bundle.replace("500000", "{size}") }
-
-fn essential_of(lesson: Str) -> Text { "library/{lesson}/essential/f" }
-
-// Starts the server with one essential of that size for each lesson.
-fn with_lessons(sizes: [(Str, Size)], scenario: fn()) {
-  scenarios.run(main, autostart: false, settings: server_settings, scene: () => {
-    for (lesson, size) in sizes { write_file(essential_of(lesson), contents(size)) }
-    start([])
-    wait(1s)  // for it to read the library
-    scenario()
-  })
-}
-
-// Sends these on a call at 16:00.
-fn set_up(lines: [Str]) {
-  call_at("2040-01-01T16:00:00Z")
-  for line in lines { expect send("laptop", line) == "OK" }
-  hang_up("laptop")
 }
 
 // As `download_at`, but with the number of pieces of each lesson in turn.
-fn lessons_at(when: Str) -> Text {
-  call_at(when)
+fn lessons_at(when: Moment) -> Text {
+  set_clock(when)
+  call("laptop")
   (paths, report) = download_paths()
   hang_up("laptop")
   lessons = paths.map(path => copy path.cut('/').0)
@@ -1317,10 +1377,10 @@ fn lessons_at(when: Str) -> Text {
 
 // ## Files that had gone before the call
 
-fn with_atlas_gone(dates: [Str], scenario: fn()) {
-  with_lessons([("atlas", 1_300_000), ("film", 4_400_000), ("sums", 1_100_000)], () => {
+fn with_atlas_gone(dates: [Text], scenario: fn()) {
+  with_server(lessons_of([("atlas", 1_300_000), ("film", 4_400_000), ("sums", 1_100_000)]), () => {
     remove_file(essential_of("atlas"))
-    set_up([month_of(3_000_000), night_of(3_000_000), "RANK g atlas film sums"] + dates)
+    place_order([month_of(3_000_000), night_of(3_000_000), "RANK g atlas film sums"] + dates)
     scenario()
   })
 }
@@ -1330,31 +1390,33 @@ const film_only = "DONE: atlas unavailable, film usable extras 0/0, sums deferre
 test "a file that has gone doesn't make the night abandon the day's film" {
   with_atlas_gone(["DUE 2040-01-02T13:00:00Z sums"], () => {
     expect lessons_at(by_day).starts_with("160 film, WAIT: atlas unavailable, film selected ")
-    expect lessons_at(by_night).starts_with("109 film, {film_only} night=975767 ")
+    expect lessons_at(night_opens).starts_with("109 film, {film_only} night=975767 ")
   })
 }
 
 test "a file that has gone doesn't make a broken call cost the film" {
   with_atlas_gone([], () => {
-    call_at(by_day)
+    set_clock(by_day)
+    call("laptop")
     var request = "NEXT"
     for _ in 0..89 { request = fetch("laptop", request).confirmation() }
     hang_up("laptop")
-    expect lessons_at("2040-01-01T18:00:00Z").starts_with("71 film, WAIT: ")
-    at_night = lessons_at(by_night)
+    expect lessons_at(by_day + 1h).starts_with("71 film, WAIT: ")
+    at_night = lessons_at(night_opens)
     expect at_night.starts_with("110 film, {film_only} night=957129 ")
     expect at_night.ends_with(" retries=18462")
   })
 }
 
 test "a lesson's first file isn't paid for if its second has gone" {
-  with_lessons([("film", 4_000_000), ("sums", 1_000_000)], () => {
-    second = "library/film/essential/g"
-    write_file(second, contents(100))
-    start([])
+  second = "library/film/essential/g"
+  var files = lessons_of([("film", 4_000_000), ("sums", 1_000_000)])
+  files.push((second, contents(100)))
+  with_server(files, () => {
     remove_file(second)
-    set_up([month_of(5_000_000), "RANK g film sums"])
-    call_at("2040-01-01T16:30:00Z")
+    place_order([month_of(5_000_000), "RANK g film sums"])
+    set_clock(by_day - 30m)
+    call("laptop")
     expect send("laptop", "REPORT")
       .contains("film unavailable\nLESSON g sums selected needs 1139240\n")
     hang_up("laptop")
@@ -1362,12 +1424,13 @@ test "a lesson's first file isn't paid for if its second has gone" {
       == "62 sums, DONE: film unavailable, sums usable extras 0/0, month=3858800"
 
     write_file(second, contents(100))
-    expect lessons_at("2040-01-01T18:00:00Z").starts_with("DONE: film deferred needs 4556396, ")
+    expect lessons_at(by_day + 1h).starts_with("DONE: film deferred needs 4556396, ")
   })
 }
 
 test "a file that had gone when the call began is unavailable, though it's back before she asks" {
-  with_order([], lessons: "sums big", scenario: () => {
+  with_server(big_and_sums, () => {
+    place_order([month_bundle, "RANK g sums big"])
     remove_file(big_file)
     call("laptop")
     write_file(big_file, contents(40_000))
@@ -1377,7 +1440,8 @@ test "a file that had gone when the call began is unavailable, though it's back 
 
 // The big lesson's turn is after the sums, so it hasn't come.
 test "it's the piece that the laptop needs next that counts, and not the one that was saved" {
-  with_order([], lessons: "big", scenario: () => {
+  with_server(big_and_sums, () => {
+    place_order([month_bundle, "RANK g big"])
     call("early")
     head = fetch("early", "NEXT")
     (changed, status) = each((0, "selected"), (16_384, "unavailable"), (32_768, "selected"))
@@ -1393,10 +1457,11 @@ test "it's the piece that the laptop needs next that counts, and not the one tha
 }
 
 test "a file that goes in the middle of a call isn't found before its turn" {
-  with_order([], lessons: "big sums", scenario: () => {
+  with_server(big_and_sums, () => {
+    place_order([month_bundle, "RANK g big sums"])
     call("laptop")
     head = fetch("laptop", "NEXT")
-    for path in [big_file, "library/sums/essential/s"] { remove_file(path) }
+    for path in [big_file, sums_file] { remove_file(path) }
     expect send("laptop", "HAVE {head.file} 1") == "OK"
     expect not send("laptop", "REPORT").contains("unavailable")
     expect send("laptop", "NEXT").contains("big unavailable\nLESSON g sums unavailable\n")
@@ -1404,7 +1469,8 @@ test "a file that goes in the middle of a call isn't found before its turn" {
 }
 
 test "a file that has gone gets no share of the data, even if another call is ranking it" {
-  with_order([], 55_000, "sums", () => {
+  with_server(big_and_sums, () => {
+    place_order([month_of(55_000), "RANK g sums"])
     remove_file(big_file)
     call("laptop")
     call("teacher")
@@ -1424,8 +1490,8 @@ test "a download leaves her what she keeps, whichever of two such bundles she ad
     (month[..], topup[..], "month=98579 topup=26731"),
     (topup[..], month[..], "topup=25310 month=100000"),
   )
-  with_lessons([("a", 10_000_000), ("b", 90_000)], () => {
-    set_up([first, second, "KEEP month 100000", "RANK g a b"])
+  with_server(lessons_of([("a", 10_000_000), ("b", 90_000)]), () => {
+    place_order([first, second, "KEEP month 100000", "RANK g a b"])
     expect lessons_at(by_day) == "611 a, DONE: a usable extras 0/0, b deferred needs 102630, {left}"
   })
 }
@@ -1436,8 +1502,8 @@ test "her month doesn't go on a film whose top-up would have less than an hour" 
   maps = "184 maps, DONE: film deferred needs 22778420, maps usable extras 0/0, month=1584642"
   film = "262 film, WAIT: film selected needs 17889500, maps deferred needs 3417056, month=114538"
   (expires, expected) = each(("23:59:00", maps), ("23:00:01", maps), ("23:00:00", film))
-  with_lessons([("film", 20_000_000), ("maps", 3_000_000)], () => {
-    set_up([
+  with_server(lessons_of([("film", 20_000_000), ("maps", 3_000_000)]), () => {
+    place_order([
       "BUNDLE month 5000000 2040-01-30T{expires}Z",
       "BUNDLE topup 20000000 2040-01-31T00:00:00Z",
       "KEEP month 100000",
@@ -1450,20 +1516,20 @@ test "her month doesn't go on a film whose top-up would have less than an hour" 
 // ## Dates that have passed
 
 test "last month's date doesn't make today's lesson late" {
-  with_lessons([("maps", 1_000_000), ("sums", 1_000_000)], () => {
+  with_server(lessons_of([("maps", 1_000_000), ("sums", 1_000_000)]), () => {
     dates = ["DUE 2040-01-01T20:00:00Z maps", "DUE 2039-12-01T13:00:00Z sums"]
-    set_up([month_of(1_500_000), night_of(1_000_000), "RANK g maps sums", dates[0], dates[1]])
+    place_order([month_of(1_500_000), night_of(1_000_000), "RANK g maps sums", dates[0], dates[1]])
     lessons = "maps usable extras 0/0, sums too-late needs 989960,"
     expect lessons_at(by_day) == "62 maps, 8 sums, WAIT: {lessons} night=1000000 month=209892"
     lessons_then = "maps usable extras 0/0, sums usable extras 0/0,"
-    expect lessons_at(by_night) == "54 sums, DONE: {lessons_then} night=10355 month=209892"
+    expect lessons_at(night_opens) == "54 sums, DONE: {lessons_then} night=10355 month=209892"
   })
 }
 
 test "dates that are still to come go first, then those that have passed, and then no date" {
-  with_lessons([("a", 10), ("b", 10), ("c", 10), ("d", 10), ("e", 10)], () => {
-    set_up([
-      month_of(500_000),
+  with_server(lessons_of([("a", 10), ("b", 10), ("c", 10), ("d", 10), ("e", 10)]), () => {
+    place_order([
+      month_bundle,
       "RANK g a b c d e",
       "DUE 2040-01-01T17:00:00Z b",
       "DUE 2039-12-01T13:00:00Z c",
@@ -1478,24 +1544,19 @@ test "dates that are still to come go first, then those that have passed, and th
 // ## Accents
 
 test "a name whose accents are stored apart is the name with them joined" {
-  scenarios.run(
-    main,
-    settings: server_settings,
-    files: [("library/cancio\u{301}n/essential/an\u{303}o.txt", "hola\n")],
-    () => {
-      set_up([month_of(500_000), "RANK g {each("cancio\u{301}n", "canci\u{f3}n")}"])
-      call_at(by_day)
-      expect send("laptop", "NEXT")
-        == "PIECE fc73d52214e1b440 0 1 5 d1dbad78 canci\u{f3}n/essential/a\u{f1}o.txt\nhola"
-      expect send("laptop", "NEXT fc73d52214e1b440 1")
-        .starts_with("DONE\nLESSON g canci\u{f3}n usable ")
-    },
-  )
+  with_server([("library/cancio\u{301}n/essential/an\u{303}o.txt", copy "hola\n".bytes)], () => {
+    place_order([month_bundle, "RANK g {each("cancio\u{301}n", "canci\u{f3}n")}"])
+    call("laptop")
+    expect send("laptop", "NEXT")
+      == "PIECE fc73d52214e1b440 0 1 5 d1dbad78 canci\u{f3}n/essential/a\u{f1}o.txt\nhola"
+    expect send("laptop", "NEXT fc73d52214e1b440 1")
+      .starts_with("DONE\nLESSON g canci\u{f3}n usable ")
+  })
 }
 
 test "the server won't start with one name in both forms, or with a space in a name" {
   (name, problem) = each(("an\u{303}o.txt", "a\u{f1}o.txt"), ("hoja 1.pdf", "hoja 1.pdf"))
-  with_lessons([("sums", 10)], () => {
+  with_server(lessons_of([("sums", 10)]), () => {
     for file in ["a\u{f1}o.txt", name] { write_file("library/sums/essential/{file}", "hola\n") }
     send_sigterm()
     since = checkpoint()
@@ -1508,8 +1569,8 @@ test "the server won't start with one name in both forms, or with a space in a n
 // The line has 7,906 bytes as it's sent, and 3,256 once it's joined.
 test "a grade can rank 50 of the longest names, with their accents apart" {
   names = List.filled_by(50, i => i.zero_pad(2) + "u\u{308}\u{301}".repeat(31))
-  with_lessons(names.map(name => (name[..], 10)), () => {
-    set_up([month_of(500_000)])
+  with_server(lessons_of(names.map(name => (name[..], 10))), () => {
+    place_order([month_bundle])
     call("laptop")
     line = "RANK g {names.join(" ")}\r\n"
     pause = each(0, 4_097, 7_000, line.size - 1)
@@ -1521,7 +1582,7 @@ test "a grade can rank 50 of the longest names, with their accents apart" {
 // ## Tokens
 
 test "the server serves a token of 100 bytes, and won't start with one of 101" {
-  with_server(() => {
+  with_server(sums_and_maps, () => {
     (longest, too_long) = ("a".repeat(100), "b".repeat(101))
     start(["TOKENS=pampa:{longest}"])
     expect send("laptop", "HELLO {longest}\nBUNDLE week 5000 {time_in(24h)}") == "OK"
@@ -1542,7 +1603,7 @@ type TokenSize = Int where 16 <= it <= 2_000
 test "with any token that it starts with, she gets her report after a broken last piece" (
   drawn: TokenSize,
 ) {
-  with_server(() => {
+  with_server(sums_and_maps, () => {
     token = "ñ:" + "t".repeat(each(drawn, 100, 101) - "ñ:".size)
     listed = each("lago:token-of-the-lago-school,pampa:{token}", json.encode(Map.of_pairs([
       (token, "pampa"),
@@ -1568,9 +1629,10 @@ test "with any token that it starts with, she gets her report after a broken las
 // ## Restarts, limits and empty files
 
 test "a lesson that's withdrawn goes on from its confirmed piece when it's back" {
-  with_lessons([("a", 20_000), ("b", 10)], () => {
-    set_up([month_of(500_000), "RANK g a b"])
-    call_at(by_day)
+  with_server(lessons_of([("a", 20_000), ("b", 10)]), () => {
+    place_order([month_bundle, "RANK g a b"])
+    set_clock(by_day)
+    call("laptop")
     head = fetch("laptop", "NEXT")
     expect (head.path, head.index) == ("a/essential/f", 0)
     expect send("laptop", "HAVE {head.file} 1") == "OK"
@@ -1578,21 +1640,21 @@ test "a lesson that's withdrawn goes on from its confirmed piece when it's back"
 
     io.rename("library/a", "away")
     start([])
-    expect lessons_at("2040-01-01T18:00:00Z")
-      == "1 b, DONE: a withdrawn, b usable extras 0/0, month=477383"
+    expect lessons_at(by_day + 1h) == "1 b, DONE: a withdrawn, b usable extras 0/0, month=477383"
 
     io.rename("away", "library/a")
     start([])
-    expect lessons_at("2040-01-01T19:00:00Z")
+    expect lessons_at(by_day + 2h)
       == "1 a, DONE: a usable extras 0/0, b usable extras 0/0, month=471782"
   })
 }
 
 test "an unranked lesson's file is judged when a choice or a report first needs it" {
-  with_lessons([("a", 10), ("b", 10)], () => {
-    set_up([month_of(500_000), "RANK g a"])
+  with_server(lessons_of([("a", 10), ("b", 10)]), () => {
+    place_order([month_bundle, "RANK g a"])
     remove_file(essential_of("b"))
-    call_at(by_day)
+    set_clock(by_day)
+    call("laptop")
     expect send("laptop", "REPORT").contains("LESSON g a selected needs 411\n")
     is_back_in_time = each(true, false)
     if is_back_in_time { write_file(essential_of("b"), contents(10)) }
@@ -1607,9 +1669,10 @@ test "an unranked lesson's file is judged when a choice or a report first needs 
 }
 
 test "an empty file is one piece with no bytes, which costs a retry if it's sent again" {
-  with_lessons([("a", 0)], () => {
-    set_up([month_of(500_000), "RANK g a"])
-    call_at(by_day)
+  with_server(lessons_of([("a", 0)]), () => {
+    place_order([month_bundle, "RANK g a"])
+    set_clock(by_day)
+    call("laptop")
     piece = "PIECE 0aeed2e88ff1f96d 0 1 0 00000000 a/essential/f\n"
     confirmation = "NEXT 0aeed2e88ff1f96d 1"
     expect write_bytes("laptop", "NEXT\n", 1s).bytes() == piece
@@ -1624,32 +1687,33 @@ test "an empty file is one piece with no bytes, which costs a retry if it's sent
 }
 
 test "a lesson whose date has passed keeps its place among those that are selected" {
-  with_lessons([("old", 1_000_000), ("new", 1_000_000)], () => {
+  with_server(lessons_of([("old", 1_000_000), ("new", 1_000_000)]), () => {
     dates = ["DUE 2039-12-01T13:00:00Z old", "DUE 2040-01-01T20:00:00Z new"]
-    set_up([month_of(1_500_000), "RANK g old new", dates[0], dates[1]])
+    place_order([month_of(1_500_000), "RANK g old new", dates[0], dates[1]])
     expect lessons_at(by_day)
       == "62 old, DONE: old usable extras 0/0, new deferred needs 1139178, month=359409"
   })
 }
 
 test "a school with 100 bundles and 20 grades can repeat or replace one, but not add one" {
-  with_lessons([("a", 10)], () => {
+  with_server(lessons_of([("a", 10)]), () => {
     empty = List.filled_by(99, i => "BUNDLE b{i + 1} 0 2040-01-31T00:00:00Z")
     grades = List.filled_by(20, i => "RANK g{i + 1} a")
-    lines = [month_of(500_000)] + empty + grades
-    set_up(lines.map(line => line[..]))
-    call_at(by_day)
+    place_order([month_bundle] + empty + grades)
+    set_clock(by_day)
+    call("laptop")
     expect send("laptop", "BUNDLE more 5 2040-01-31T00:00:00Z") == "ERR full"
     expect send("laptop", "BUNDLE more 5 2001-01-01T00:00:00Z") == "ERR expired"
     expect send("laptop", "RANK g21 a") == "ERR full"
-    for line in [month_of(500_000), "RANK g1", "RANK g21 a"] { expect send("laptop", line) == "OK" }
+    for line in [month_bundle, "RANK g1", "RANK g21 a"] { expect send("laptop", line) == "OK" }
   })
 }
 
 test "a request may have 4,096 bytes, and a longer one ends the call and isn't carried out" {
-  with_lessons([("a", 10)], () => {
-    set_up([month_of(500_000)])
-    call_at(by_day)
+  with_server(lessons_of([("a", 10)]), () => {
+    place_order([month_bundle])
+    set_clock(by_day)
+    call("laptop")
     line_end = each("\n", "\r\n")
     expect write_bytes("laptop", "RANK g a".pad_end(4_096) + line_end, 1s).bytes() == "OK\n"
     refusal = write_bytes("laptop", "RANK g".pad_end(4_097) + line_end, 1s)
@@ -1660,7 +1724,7 @@ test "a request may have 4,096 bytes, and a longer one ends the call and isn't c
 }
 
 test "with DATA_THERE, the server won't start without its folder, or make one" {
-  with_lessons([("a", 10)], () => {
+  with_server(lessons_of([("a", 10)]), () => {
     send_sigterm()
     since = checkpoint()
     start(["--listen", "127.0.0.1:8090", "--library", "library", "--data", "books", "DATA_THERE=1"])
