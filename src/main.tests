@@ -368,11 +368,12 @@ test "a call that signs in and breaks is still charged" {
   with_server(sums_and_maps, () => {
     place_order([month_of(100_000), "RANK g sums"])
     call("laptop")
-    first = balance("laptop")
-    second = balance("laptop")
-    call("broken")
-    hang_up("broken")
-    expect balance("laptop") == second - (first - second) - 576 - 177
+    charged = cost_of(() => {
+      call("broken")
+      hang_up("broken")
+    })
+
+    expect charged == 576 + 177
   })
 }
 
@@ -380,14 +381,14 @@ test "lines that arrive after a call has been ended are still charged" {
   with_server(sums_and_maps, () => {
     place_order([month_of(100_000), "RANK g sums"])
     call("laptop")
-    first = balance("laptop")
-    second = balance("laptop")
-    call("broken")
-    expect send("broken", "EAT\nNEXT") == "ERR command"
-    wait(1s)
+    charged = cost_of(() => {
+      call("broken")
+      expect send("broken", "EAT\nNEXT") == "ERR command"
+      wait(1s)
+    })
 
     // Beside the call's opening, EAT costs 149, its reply 156 and NEXT 149.
-    expect balance("laptop") == second - (first - second) - 576 - 177 - 149 - 156 - 149
+    expect charged == 576 + 177 + 149 + 156 + 149
   })
 }
 
@@ -410,12 +411,11 @@ test "a piece isn't sent on data that the requests behind it have used" {
   })
 }
 
-// What those steps cost the school, apart from the reports that measure it.
+// What those steps cost the school, apart from the reports that measure it on the laptop's call.
 fn cost_of(steps: fn()) -> Int {
   first = balance("laptop")
   second = balance("laptop")
   steps()
-  wait(15s)
   second - balance("laptop") - (first - second)
 }
 
@@ -429,6 +429,7 @@ test "all that follows a call's last request is charged, however much it is" {
     charged = cost_of(() => {
       call("flood")
       expect write_bytes("flood", first_line + "x".repeat(200_000), 10s).is_closed()
+      wait(15s)
     })
 
     expect 0 <= charged - (753 + its_cost + 224_048) <= 2 * 144
@@ -444,6 +445,7 @@ test "a request is still charged if its own save fails, and the disk recovers" {
       set_disk_fault(:full)
       expect send("broken", "REPORT") == ""
       set_disk_fault(:ok)
+      wait(15s)
     })
 
     expect charged == 753 + 152
@@ -609,26 +611,26 @@ test "wherever a call stalls, all that it has sent is already charged" (stall: S
   with_program(main_on_slow_link, sums_and_maps, () => {
     place_order([month_of(100_000), "RANK g maps"])
     call("laptop")
-    first = balance("laptop")
-    second = balance("laptop")
-
     request = "LEFT month 100000\r\n"  // It costs 163, and its reply 147.
-    socket = net.connect("127.0.0.1", 8090)
-    socket.add("HELLO token-of-the-pampa-school\n{request.repeat(stall.answered)}".bytes)
-    wait(100ms)
-    LastReply.delay(10s, Clock.now())
-    socket.add((request.repeat(stall.queued) + "x".repeat(stall.unfinished)).bytes)
-    wait(100ms)
-    power_loss()
-    start([])
-    wait(10s)
+    charged = cost_of(() => {
+      socket = net.connect("127.0.0.1", 8090)
+      socket.add("HELLO token-of-the-pampa-school\n{request.repeat(stall.answered)}".bytes)
+      wait(100ms)
+      LastReply.delay(10s, Clock.now())
+      socket.add((request.repeat(stall.queued) + "x".repeat(stall.unfinished)).bytes)
+      wait(100ms)
+      power_loss()
+      start([])
+      wait(10s)
+      close("laptop")
+      call("laptop")
+    })
 
     // The request whose turn it is counts as a message, and all that's behind it as another.
     next = min(stall.queued, 1)
     behind = (stall.queued - next) * request.size + stall.unfinished
     cost = 753 + stall.answered * (163 + 147) + next * 163 + with_headers(behind)
-    call("after")
-    expect second - balance("after") - (first - second) - 753 == cost
+    expect charged == cost + 753  // for the laptop's new call
   })
 }
 
@@ -636,12 +638,13 @@ test "a call that has been ended is charged before its laptop hangs up" {
   with_server(sums_and_maps, () => {
     place_order([month_of(100_000), "RANK g sums"])
     call("laptop")
-    first = balance("laptop")
-    second = balance("laptop")
     socket = net.connect("127.0.0.1", 8090)
-    socket.add("HELLO token-of-the-pampa-school\n{"x".repeat(12_000)}".bytes)
-    wait(100ms)
-    expect 0 <= second - balance("laptop") - (first - second) - (753 + 13_440) <= 144
+    charged = cost_of(() => {
+      socket.add("HELLO token-of-the-pampa-school\n{"x".repeat(12_000)}".bytes)
+      wait(100ms)
+    })
+
+    expect 0 <= charged - (753 + 13_440) <= 144
     expect ending_of(socket) == "closed"
   })
 }
@@ -920,22 +923,21 @@ test "a shutdown doesn't wait for a hold, and what arrived is still charged" {
 
 // ## Files that change while the server runs
 
-// Confirms each piece on the laptop's call. Returns the path of each one's file, and the last
-// reply.
-fn download_paths() -> (List<Text>, Text) {
-  var paths = List<Text>(), request = "NEXT"
+// Confirms each piece on the laptop's call, until it gets a report. Returns how many pieces came of
+// each lesson's essentials or of each extra, in turn, and then the report in brief.
+fn download() -> Text {
+  var sources = List<Text>(), request = "NEXT"
   loop {
     reply = write_bytes("laptop", "{request}\n", 10s).bytes()
-    piece = parse_piece(reply) else return (paths, reply.utf8_lossy())
-    paths.push(piece.path)
+    piece = parse_piece(reply) else {
+      runs = sources.chunks_by(source => copy source).map(run => "{run.size} {run[0]}, ")
+      return runs.join("") + in_brief(reply.utf8_lossy())
+    }
+
+    [lesson, kind, file] = piece.path.split('/').list()[..] else panic("not a file's path")
+    sources.push(if kind == "extra" { file } else { lesson })
     request = piece.confirmation()
   }
-}
-
-// The same, with just the files' names.
-fn download() -> (Text, Text) {
-  (paths, report) = download_paths()
-  (paths.map(path => path.split('/').last() else panic("no path")).join(" "), report)
 }
 
 test "changed files are passed over for one call, and the next call tries them again" {
@@ -946,20 +948,14 @@ test "changed files are passed over for one call, and the next call tries them a
     set_clock(by_day)
     since = checkpoint()
     call("laptop")
-    (files, report) = download()
-    expect files == "s y"
-    expect report.starts_with("DONE\nLESSON g big unavailable\nLESSON g sums usable extras 1/2\n")
-    expect report.contains("BUNDLE month 484531 of ")
+    expect download() == "1 sums, 1 y, DONE: big unavailable, sums usable extras 1/2, month=484531"
     expect since.log_lines().count(line => line.contains("can't send a lesson until")) == 2
 
     write_file(big_file, contents(40_000))
     write_file(first_extra, contents(1_000))
     close("laptop")
     call("laptop")
-    (rest, last_report) = download()
-    expect rest == "b b b x"
-    expect last_report.contains("big usable extras 0/0\nLESSON g sums usable extras 2/2\n")
-    expect last_report.contains("BUNDLE month 436254 of ")
+    expect download() == "3 big, 1 x, {both_usable} month=436254"
   })
 }
 
@@ -984,17 +980,16 @@ test "whatever befalls the other files, she gets all that can be sent" (fates: [
     fates[2].befall(first_extra, 1_000)
     fates[3].befall(second_extra, 1_000)
 
-    var expected = List<Str>()
-    if fates[0] is :intact { expected.push("b b b") }
+    var expected = ""
+    if fates[0] is :intact { expected.add("3 big, ") }
     if fates[1] is :intact and (month == 500_000 or fates[0] is not :intact) {
-      expected.push("s")
-      if fates[2] is :intact { expected.push("x") }
-      if fates[3] is :intact { expected.push("y") }
+      expected.add("1 sums, ")
+      if fates[2] is :intact { expected.add("1 x, ") }
+      if fates[3] is :intact { expected.add("1 y, ") }
     }
 
     call("laptop")
-    (files, report) = download()
-    expect files == expected.join(" ") and report.starts_with("DONE\n")
+    expect download().starts_with("{expected}DONE: ")
   })
 }
 
@@ -1005,10 +1000,7 @@ test "the data that was meant for an unavailable lesson goes to the others" {
     remove_file(big_file)
     expect send("laptop", "REPORT")
       .contains("big selected needs 45817\nLESSON g sums deferred needs 11556\n")
-    (files, report) = download()
-    expect files == "s x y"
-    expect report.starts_with("DONE\nLESSON g big unavailable\nLESSON g sums usable extras 2/2\n")
-    expect report.contains("BUNDLE month 37722 of ")
+    expect download() == "{without_big} month=37722"
   })
 }
 
@@ -1040,19 +1032,20 @@ test "a file that goes during a hold is passed over when the reply is chosen" {
 
 const morning = "DUE 2040-01-02T13:00:00Z big sums"
 const both_awaiting = "WAIT: big awaiting needs 45817, sums awaiting needs 11556,"
+const without_big = "1 sums, 1 x, 1 y, DONE: big unavailable, sums usable extras 2/2,"
 const both_usable = "DONE: big usable extras 0/0, sums usable extras 2/2,"
 
-// Downloads on a new call at that time. Returns the file of each piece, and the report in brief.
+// The same, on a new call at that time.
 fn download_at(when: Moment) -> Text {
   set_clock(when)
   call("laptop")
-  (files, report) = download()
+  summary = download()
   hang_up("laptop")
-  (files.words().map(name => copy name) + in_brief(report)).join(" ")
+  summary
 }
 
 // A report's lines, without their padding or the bundles' terms.
-fn in_brief(report: Str) -> List<Text> {
+fn in_brief(report: Str) -> Text {
   var summary = List<Text>()
   for line in report.lines() {
     match line.words().list()[..] {
@@ -1064,13 +1057,13 @@ fn in_brief(report: Str) -> List<Text> {
     }
   }
 
-  summary
+  summary.join(" ")
 }
 
 test "the earliest date is sent first, but a date doesn't change what's selected" {
   (month, expected) = each(
-    (500_000, "s b b b x y {both_usable} month=436795"),
-    (55_000, "b b b DONE: big usable extras 0/0, sums deferred needs 11556, month=6053"),
+    (500_000, "1 sums, 3 big, 1 x, 1 y, {both_usable} month=436795"),
+    (55_000, "3 big, DONE: big usable extras 0/0, sums deferred needs 11556, month=6053"),
   )
   (later, earlier) = each(("2040-01-03", "2040-01-02"), ("2040-01-01", "2039-12-31"))
   with_server(big_and_sums, () => {
@@ -1094,7 +1087,7 @@ test "tomorrow's lessons wait for the night, through a restart, and come by day 
       (night_opens, "night=438771 month=496669"),
       (night_closes + 1h, "night=500000 month=435438"),
     )
-    expect download_at(when) == "b b b s x y {both_usable} {left}"
+    expect download_at(when) == "3 big, 1 sums, 1 x, 1 y, {both_usable} {left}"
   })
 }
 
@@ -1103,22 +1096,23 @@ test "the night is in time if it opens a whole hour before the date" {
   with_server(big_and_sums, () => {
     place_order([month_bundle, "RANK g big sums", night_bundle, dates[0], dates[1]])
     expect download_at(by_day)
-      == "s WAIT: big awaiting needs 45817, sums usable extras 0/2, night=500000 month=484831"
+      == "1 sums, WAIT: big awaiting needs 45817, sums usable extras 0/2, night=500000 month=484831"
   })
 }
 
 test "a lesson that's too large for the night is sent by day until the rest fits" {
   with_server(big_and_sums, () => {
     place_order([month_bundle, "RANK g big sums", night_of(40_000), "RANK g big", morning])
-    expect download_at(by_day) == "b WAIT: big awaiting needs 27158, night=40000 month=477777"
-    expect download_at(night_opens) == "b b DONE: big usable extras 0/0, night=11690 month=477777"
+    expect download_at(by_day) == "1 big, WAIT: big awaiting needs 27158, night=40000 month=477777"
+    expect download_at(night_opens)
+      == "2 big, DONE: big usable extras 0/0, night=11690 month=477777"
   })
 }
 
 test "a night isn't waited for if it outlasts the month" {
   (expires, expected) = each(
     ("2040-01-31T00:00:00Z", "{both_awaiting} night=500000 month=496669"),
-    ("2040-01-31T00:00:01Z", "b b b s x y {both_usable} month=436697 night=500000"),
+    ("2040-01-31T00:00:01Z", "3 big, 1 sums, 1 x, 1 y, {both_usable} month=436697 night=500000"),
   )
   with_server(big_and_sums, () => {
     place_order([month_bundle, "RANK g big sums", night_of(500_000, expires), morning])
@@ -1136,7 +1130,7 @@ test "a day bundle that expires before the night is used up before anything wait
       "BUNDLE day 30000 2040-01-02T00:00:00Z",
     ])
     lessons = "big awaiting needs 8499, sums awaiting needs 11556,"
-    expect download_at(by_day) == "b b WAIT: {lessons} day=0 night=500000 month=489029"
+    expect download_at(by_day) == "2 big, WAIT: {lessons} day=0 night=500000 month=489029"
   })
 }
 
@@ -1144,8 +1138,8 @@ test "a lesson that's too late is listed so, and still comes at night" {
   with_server(big_and_sums, () => {
     place_order([month_of(30_000), "RANK g big sums", night_bundle, "DUE 2040-01-01T20:00:00Z big"])
     expect download_at(by_day)
-      == "s WAIT: big too-late needs 45817, sums usable extras 0/2, night=500000 month=15156"
-    expect download_at(night_opens) == "b b b x y {both_usable} night=450297 month=15156"
+      == "1 sums, WAIT: big too-late needs 45817, sums usable extras 0/2, night=500000 month=15156"
+    expect download_at(night_opens) == "3 big, 1 x, 1 y, {both_usable} night=450297 month=15156"
   })
 }
 
@@ -1161,7 +1155,8 @@ test "a usable lesson's extras wait for the night too" {
       "HAVE {id} 1",
     ])
     expect download_at(by_day) == "WAIT: sums usable extras 0/2, night=500000 month=496086"
-    expect download_at(night_opens) == "x y DONE: sums usable extras 2/2, night=496046 month=496086"
+    expect download_at(night_opens)
+      == "1 x, 1 y, DONE: sums usable extras 2/2, night=496046 month=496086"
   })
 }
 
@@ -1169,8 +1164,7 @@ test "she isn't told to wait for a lesson whose file has gone" {
   with_server(big_and_sums, () => {
     place_order([month_bundle, "RANK g big sums", night_bundle, "DUE 2040-01-02T13:00:00Z big"])
     remove_file(big_file)
-    expect download_at(by_day)
-      == "s x y DONE: big unavailable, sums usable extras 2/2, night=500000 month=482428"
+    expect download_at(by_day) == "{without_big} night=500000 month=482428"
   })
 }
 
@@ -1241,13 +1235,13 @@ test "a lesson whose date is cleared doesn't wait, and a refusal clears none" {
   with_server(big_and_sums, () => {
     place_order([month_bundle, "RANK g big sums", night_bundle, morning, "DUE none sums"], refused)
     expect download_at(by_day)
-      == "s WAIT: big awaiting needs 45817, sums usable extras 0/2, night=500000 month=483587"
+      == "1 sums, WAIT: big awaiting needs 45817, sums usable extras 0/2, night=500000 month=483587"
   })
 }
 
 // ## Kept bytes
 
-const sums_only = "s x y DONE: big deferred needs 45817, sums usable extras 2/2,"
+const sums_only = "1 sums, 1 x, 1 y, DONE: big deferred needs 45817, sums usable extras 2/2,"
 
 test "kept bytes aren't for lessons, through a restart, until she gives them up" {
   with_server(big_and_sums, () => {
@@ -1259,13 +1253,13 @@ test "kept bytes aren't for lessons, through a restart, until she gives them up"
     call("teacher")
     expect send("teacher", "KEEP month 0") == "OK"
     hang_up("teacher")
-    expect download_at(by_day + 1h) == "b b b {both_usable} month=434877"
+    expect download_at(by_day + 1h) == "3 big, {both_usable} month=434877"
   })
 }
 
 test "the reserve comes on top of what she keeps, to the byte" {
   (kept, expected) = each(
-    (450_112, "b b b DONE: big usable extras 0/0, sums deferred needs 11556, month=451383"),
+    (450_112, "3 big, DONE: big usable extras 0/0, sums deferred needs 11556, month=451383"),
     (450_113, "{sums_only} month=482845"),
   )
   with_server(big_and_sums, () => {
@@ -1300,7 +1294,8 @@ test "with all the month kept, the lessons come at night" {
     place_order([month_bundle, "RANK g big sums", night_bundle, "KEEP month 500000"])
     expect download_at(by_day)
       == "WAIT: big selected needs 45817, sums selected needs 11556, night=500000 month=496685"
-    expect download_at(night_opens) == "b b b s x y {both_usable} night=438771 month=496685"
+    expect download_at(night_opens)
+      == "3 big, 1 sums, 1 x, 1 y, {both_usable} night=438771 month=496685"
   })
 }
 
@@ -1314,8 +1309,8 @@ test "a lesson is too late if only kept bytes could finish it in time" {
       "DUE 2040-01-01T20:00:00Z big",
     ])
     expect download_at(by_day)
-      == "s WAIT: big too-late needs 45817, sums usable extras 0/2, night=500000 month=484843"
-    expect download_at(night_opens) == "b b b x y {both_usable} night=450295 month=484843"
+      == "1 sums, WAIT: big too-late needs 45817, sums usable extras 0/2, night=500000 month=484843"
+    expect download_at(night_opens) == "3 big, 1 x, 1 y, {both_usable} night=450295 month=484843"
   })
 }
 
@@ -1360,19 +1355,8 @@ test "a new bundle keeps nothing, though an expired one had its name" {
     call("teacher")
     expect send("teacher", "BUNDLE month 500000 2040-02-29T00:00:00Z") == "OK"
     hang_up("teacher")
-    expect download_at(by_day + 24h * 31) == "b b b s x y {both_usable} month=437746"
+    expect download_at(by_day + 24h * 31) == "3 big, 1 sums, 1 x, 1 y, {both_usable} month=437746"
   })
-}
-
-// As `download_at`, but with the number of pieces of each lesson in turn.
-fn lessons_at(when: Moment) -> Text {
-  set_clock(when)
-  call("laptop")
-  (paths, report) = download_paths()
-  hang_up("laptop")
-  lessons = paths.map(path => copy path.cut('/').0)
-  runs = lessons.chunks_by(lesson => copy lesson).map(run => "{run.size} {run[0]},")
-  (runs + in_brief(report)).join(" ")
 }
 
 // ## Files that had gone before the call
@@ -1389,8 +1373,8 @@ const film_only = "DONE: atlas unavailable, film usable extras 0/0, sums deferre
 
 test "a file that has gone doesn't make the night abandon the day's film" {
   with_atlas_gone(["DUE 2040-01-02T13:00:00Z sums"], () => {
-    expect lessons_at(by_day).starts_with("160 film, WAIT: atlas unavailable, film selected ")
-    expect lessons_at(night_opens).starts_with("109 film, {film_only} night=975767 ")
+    expect download_at(by_day).starts_with("160 film, WAIT: atlas unavailable, film selected ")
+    expect download_at(night_opens).starts_with("109 film, {film_only} night=975767 ")
   })
 }
 
@@ -1401,8 +1385,8 @@ test "a file that has gone doesn't make a broken call cost the film" {
     var request = "NEXT"
     for _ in 0..89 { request = fetch("laptop", request).confirmation() }
     hang_up("laptop")
-    expect lessons_at(by_day + 1h).starts_with("71 film, WAIT: ")
-    at_night = lessons_at(night_opens)
+    expect download_at(by_day + 1h).starts_with("71 film, WAIT: ")
+    at_night = download_at(night_opens)
     expect at_night.starts_with("110 film, {film_only} night=957129 ")
     expect at_night.ends_with(" retries=18462")
   })
@@ -1420,11 +1404,11 @@ test "a lesson's first file isn't paid for if its second has gone" {
     expect send("laptop", "REPORT")
       .contains("film unavailable\nLESSON g sums selected needs 1139240\n")
     hang_up("laptop")
-    expect lessons_at(by_day)
+    expect download_at(by_day)
       == "62 sums, DONE: film unavailable, sums usable extras 0/0, month=3858800"
 
     write_file(second, contents(100))
-    expect lessons_at(by_day + 1h).starts_with("DONE: film deferred needs 4556396, ")
+    expect download_at(by_day + 1h).starts_with("DONE: film deferred needs 4556396, ")
   })
 }
 
@@ -1434,7 +1418,8 @@ test "a file that had gone when the call began is unavailable, though it's back 
     remove_file(big_file)
     call("laptop")
     write_file(big_file, contents(40_000))
-    expect download().0 == "s x y" and send("laptop", "REPORT").contains("big unavailable")
+    expect download().starts_with("1 sums, 1 x, 1 y, DONE: ")
+    expect send("laptop", "REPORT").contains("big unavailable")
   })
 }
 
@@ -1492,7 +1477,8 @@ test "a download leaves her what she keeps, whichever of two such bundles she ad
   )
   with_server(lessons_of([("a", 10_000_000), ("b", 90_000)]), () => {
     place_order([first, second, "KEEP month 100000", "RANK g a b"])
-    expect lessons_at(by_day) == "611 a, DONE: a usable extras 0/0, b deferred needs 102630, {left}"
+    expect download_at(by_day)
+      == "611 a, DONE: a usable extras 0/0, b deferred needs 102630, {left}"
   })
 }
 
@@ -1509,7 +1495,7 @@ test "her month doesn't go on a film whose top-up would have less than an hour" 
       "KEEP month 100000",
       "RANK g film maps",
     ])
-    expect lessons_at(by_day) == "{expected} topup=20000000"
+    expect download_at(by_day) == "{expected} topup=20000000"
   })
 }
 
@@ -1520,9 +1506,9 @@ test "last month's date doesn't make today's lesson late" {
     dates = ["DUE 2040-01-01T20:00:00Z maps", "DUE 2039-12-01T13:00:00Z sums"]
     place_order([month_of(1_500_000), night_of(1_000_000), "RANK g maps sums", dates[0], dates[1]])
     lessons = "maps usable extras 0/0, sums too-late needs 989960,"
-    expect lessons_at(by_day) == "62 maps, 8 sums, WAIT: {lessons} night=1000000 month=209892"
+    expect download_at(by_day) == "62 maps, 8 sums, WAIT: {lessons} night=1000000 month=209892"
     lessons_then = "maps usable extras 0/0, sums usable extras 0/0,"
-    expect lessons_at(night_opens) == "54 sums, DONE: {lessons_then} night=10355 month=209892"
+    expect download_at(night_opens) == "54 sums, DONE: {lessons_then} night=10355 month=209892"
   })
 }
 
@@ -1536,7 +1522,7 @@ test "dates that are still to come go first, then those that have passed, and th
       "DUE 2040-01-09T13:00:00Z d",
       "DUE 2040-01-08T13:00:00Z e",
     ])
-    sent = lessons_at(by_day)
+    sent = download_at(by_day)
     expect sent.starts_with("1 e, 1 d, 1 c, 1 b, 1 a, DONE: ") and sent.ends_with(" month=494177")
   })
 }
@@ -1640,11 +1626,11 @@ test "a lesson that's withdrawn goes on from its confirmed piece when it's back"
 
     io.rename("library/a", "away")
     start([])
-    expect lessons_at(by_day + 1h) == "1 b, DONE: a withdrawn, b usable extras 0/0, month=477383"
+    expect download_at(by_day + 1h) == "1 b, DONE: a withdrawn, b usable extras 0/0, month=477383"
 
     io.rename("away", "library/a")
     start([])
-    expect lessons_at(by_day + 2h)
+    expect download_at(by_day + 2h)
       == "1 a, DONE: a usable extras 0/0, b usable extras 0/0, month=471782"
   })
 }
@@ -1676,12 +1662,11 @@ test "an empty file is one piece with no bytes, which costs a retry if it's sent
     piece = "PIECE 0aeed2e88ff1f96d 0 1 0 00000000 a/essential/f\n"
     confirmation = "NEXT 0aeed2e88ff1f96d 1"
     expect write_bytes("laptop", "NEXT\n", 1s).bytes() == piece
-    expect in_brief(send("laptop", confirmation)).join(" ")
-      == "DONE: a usable extras 0/0, month=497092"
+    expect in_brief(send("laptop", confirmation)) == "DONE: a usable extras 0/0, month=497092"
 
     expect send("laptop", "HAVE 0aeed2e88ff1f96d 0") == "OK"
     expect write_bytes("laptop", "NEXT\n", 1s).bytes() == piece
-    expect in_brief(send("laptop", confirmation)).join(" ")
+    expect in_brief(send("laptop", confirmation))
       == "DONE: a usable extras 0/0, month=496006 retries=196"
   })
 }
@@ -1690,7 +1675,7 @@ test "a lesson whose date has passed keeps its place among those that are select
   with_server(lessons_of([("old", 1_000_000), ("new", 1_000_000)]), () => {
     dates = ["DUE 2039-12-01T13:00:00Z old", "DUE 2040-01-01T20:00:00Z new"]
     place_order([month_of(1_500_000), "RANK g old new", dates[0], dates[1]])
-    expect lessons_at(by_day)
+    expect download_at(by_day)
       == "62 old, DONE: old usable extras 0/0, new deferred needs 1139178, month=359409"
   })
 }
