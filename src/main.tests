@@ -1,20 +1,23 @@
-// These tests run the real main on a simulated network, disk and clock.
+// These tests run the real main on a simulated network, disk and clock. laptop.tests has the
+// helpers that they share.
 import codec
-import crc
 import io
 import json
 import sha256
 import tasks
-import time
 import server/scenarios {
-  checkpoint, close, remove_file, write_file, move_clock, power_loss, send_sigterm, set_disk_fault,
-  start, stored_rows, wait, write_bytes,
+  checkpoint, close, power_loss, remove_file, send_sigterm, set_disk_fault, start, stored_rows,
+  wait, write_bytes, write_file,
+}
+import ./laptop {
+  Files, ask_at, balance, big_and_sums, big_file, by_day, call, contents, cost_of, day_bundle,
+  day_expires, download, download_at, ending_of, essential_of, fetch, first_extra, hang_up,
+  in_brief, lessons_of, listen_from, month_bundle, month_of, night_bundle, night_closes, night_of,
+  night_opens, parse_piece, piece_in, place_order, reply_at, saved_left, second_extra, send,
+  set_clock, sums_and_maps, sums_file, time_in, with_headers,
 }
 
 with scenarios
-
-// Bytes that differ from piece to piece.
-fn contents(size: Size) -> List<u8> { List.filled_by(size, at => u8(at % 251)) }
 
 const server_settings: List<Str> = [
   "--listen",
@@ -23,34 +26,6 @@ const server_settings: List<Str> = [
   "library",
   "TOKENS=pampa:token-of-the-pampa-school,lago:token-of-the-lago-school",
 ]
-
-// Each file's path and contents.
-type Files = List<(Text, List<u8>)>
-
-const sums_and_maps: Files = [
-  ("library/sums/essential/sheet.pdf", contents(20_000)),
-  ("library/sums/extra/song.ogg", contents(5_000)),
-  ("library/maps/essential/andes.png", contents(3_000)),
-]
-
-const big_file = "library/big/essential/b"
-const sums_file = "library/sums/essential/s"
-const first_extra = "library/sums/extra/x"
-const second_extra = "library/sums/extra/y"
-
-const big_and_sums: Files = [
-  (big_file, contents(40_000)),
-  (sums_file, contents(10_000)),
-  (first_extra, contents(1_000)),
-  (second_extra, contents(1_000)),
-]
-
-fn essential_of(lesson: Str) -> Text { "library/{lesson}/essential/f" }
-
-// A library with one essential of that size for each lesson.
-fn lessons_of(sizes: [(Str, Size)]) -> Files {
-  sizes.map(((lesson, size)) => (essential_of(lesson), contents(size)))
-}
 
 fn with_server(files: Files, scenario: fn()) { with_program(main, files, scenario) }
 
@@ -61,56 +36,6 @@ fn with_program(program: concurrent fn() -> u8, files: Files, scenario: fn()) {
     files: files.map(((path, bytes)) => (path[..], bytes[..])),
     scenario,
   )
-}
-
-// Opens a connection with that name, and signs in.
-fn call(connection: Str, school: Str = "pampa") {
-  expect write_bytes(connection, "HELLO token-of-the-{school}-school\n", 100ms).bytes().is_empty()
-}
-
-// Sends a request on the named connection. Returns the reply, which is empty if there wasn't one.
-fn send(connection: Str, request: Str) -> Text {
-  write_bytes(connection, "{request}\n", 10s).bytes().utf8_lossy().trim_end()
-}
-
-fn server_time() -> Moment { Moment.from_ms(checkpoint().at) }
-
-// The server's time, after that much longer.
-fn time_in(delay: Duration) -> Text { time.format(server_time() + delay) }
-
-fn set_clock(when: Moment) { move_clock(when - server_time()) }
-
-fn utc(text: Str) -> Moment { time.parse("{text}Z") else panic("not a time") }
-
-// Peru is five hours behind UTC, so these are noon, 23:00, 06:00 and 07:00 there.
-const by_day = utc("2040-01-01T17:00:00")
-const night_opens = utc("2040-01-02T04:00:00")
-const night_closes = utc("2040-01-02T11:00:00")
-const day_expires = utc("2040-01-02T12:00:00")
-
-fn month_of(size: Size) -> Text { "BUNDLE month {size} 2040-01-31T00:00:00Z" }
-
-fn night_of(size: Size, expires: Str = "2040-01-04T00:00:00Z") -> Text {
-  "BUNDLE night {size} {expires} 23:00-06:00 -05:00"
-}
-
-const month_bundle = month_of(500_000)
-const night_bundle = night_of(500_000)
-const day_bundle = "BUNDLE day 500000 2040-01-02T12:00:00Z"
-
-fn hang_up(connection: Str) {
-  close(connection)
-  wait(1s)
-}
-
-// Makes a call an hour before `by_day`, and hangs up. Each of the `lines` has to get OK, and then
-// each of the `others` has to get the reply that goes with it.
-fn place_order(lines: [Text], others: [(Str, Str)] = [], school: Str = "pampa") {
-  set_clock(by_day - 1h)
-  call("setup", school)
-  for line in lines { expect send("setup", line) == "OK" }
-  for (line, reply) in others { expect send("setup", line) == reply }
-  hang_up("setup")
 }
 
 test "a bundle survives a power failure, and belongs to one school" {
@@ -235,25 +160,6 @@ test "only the library's lessons can be ranked" {
 
 // ## Downloads
 
-data Piece { file: Text, index: Int, path: Text, bytes: List<u8> }
-
-fn Piece.confirmation(self) -> Text { "NEXT {@file} {@index + 1}" }
-
-// Returns none unless the reply is a whole piece.
-fn parse_piece(reply: [u8]) -> Piece? {
-  (header, rest) = reply.cut('\n')
-  bytes = try rest
-  ["PIECE", file, index, _, length, checksum, path] =
-    (try header.utf8()).words().list()[..] else return none
-  if length.to_int() != bytes.size { return none }
-  expect checksum.parse_digits(16) == Int(crc.crc32(0, bytes))
-  Piece { file, index: try index.to_int(), path, bytes }
-}
-
-fn fetch(connection: Str, request: Str) -> Piece {
-  parse_piece(write_bytes(connection, "{request}\n", 10s).bytes()) else panic("no piece came")
-}
-
 test "a download goes on from where it was, after a broken call and a power failure" {
   with_server(sums_and_maps, () => {
     place_order([month_of(100_000), "RANK g sums"])
@@ -331,13 +237,6 @@ test "a file that the laptop has dropped is sent again, if the library goes back
 
 // ## Races and failures
 
-// What's left of the school's only bundle.
-fn balance(connection: Str) -> Int {
-  report = send(connection, "REPORT")
-  after_name = report.cut_text("BUNDLE month ").1 else panic("the report has no bundle")
-  after_name.words().first()?.to_int() else panic("the report has no balance")
-}
-
 // The order and the three sign-ins cost about 3,700 bytes, and so does each piece. The report's
 // reserve is about 1,400.
 test "calls at the same time can't spend the same data" {
@@ -409,14 +308,6 @@ test "a piece isn't sent on data that the requests behind it have used" {
     call("laptop")
     expect send("laptop", "NEXT" + "\nRANK g maps".repeat(200)).first_bytes(5) == "DONE\n"
   })
-}
-
-// What those steps cost the school, apart from the reports that measure it on the laptop's call.
-fn cost_of(steps: fn()) -> Int {
-  first = balance("laptop")
-  second = balance("laptop")
-  steps()
-  second - balance("laptop") - (first - second)
 }
 
 // Opening the call and HELLO cost 753, EAT and its reply 305, and 200,000 bytes 224,048. They're
@@ -518,18 +409,6 @@ SlowLink is Net {
     attach_to_task
 }
 
-// Returns how the server has ended the call so far. Only a reset stops it from sending.
-fn ending_of(socket: net.Conn) -> Text {
-  var bytes = List<u8>()
-  match tasks.limit_waits(1ms, () => Net.read(socket, edit bytes, 100_000)) {
-    :ok(_) => "replied"
-    :timed_out => "open"
-    :closed => "closed"
-    :malformed => "reset"
-    else => "canceled"
-  }
-}
-
 // Asks for a piece, which takes that long to arrive.
 fn fetch_slowly(delay: Duration) -> net.Conn {
   socket = net.connect("127.0.0.1", 8090)
@@ -603,8 +482,6 @@ data Stall {
   unfinished: Int where 0 <= it <= 4_000,  // bytes of a request that's cut off
 }
 
-fn with_headers(size: Int) -> Int { size + size.ceil_div(1_200) * 144 }
-
 // The power failure leaves only what was saved, which is also all that another call would see.
 test "wherever a call stalls, all that it has sent is already charged" (stall: Stall)
     with LastReply = Delivery {} {
@@ -650,36 +527,6 @@ test "a call that has been ended is charged before its laptop hangs up" {
 }
 
 // ## Calls just before a bundle expires, opens or closes
-
-// Opens the laptop's call at that time, and sends a request without waiting for its reply.
-fn ask_at(when: Moment, request: Str) {
-  set_clock(when)
-  expect write_bytes("laptop", "HELLO token-of-the-pampa-school\n{request}\n", 0s)
-    .bytes()
-    .is_empty()
-}
-
-// Checks that the laptop hears nothing until that time, and listens for two seconds more.
-fn listen_from(when: Moment) -> scenarios.Reply {
-  early = write_bytes("laptop", "", when - server_time() - 1ms)
-  expect early.bytes().is_empty() and not early.is_closed()
-  write_bytes("laptop", "", 2s)
-}
-
-fn reply_at(when: Moment) -> List<u8> { listen_from(when).bytes() }
-
-// What's saved of that bundle of pampa's, which costs nothing to look at.
-fn saved_left(name: Str) -> Int {
-  row = stored_rows("wallets").first_where(row => row.key.contains("pampa")) else panic("no wallet")
-  bundles = json.decode<SavedWallet>(row.value).bundles
-  bundles.first_where(bundle => bundle.terms.name == name)?.left else panic("no such bundle")
-}
-
-data SavedWallet is json.Json { bundles: List<SavedBundle> }
-data SavedBundle { terms: SavedTerms, left: Int }
-data SavedTerms { name: Text }
-
-fn piece_in(reply: [u8]) -> Piece { parse_piece(reply) else panic("no piece came") }
 
 test "a call just before the night begins or ends is answered when it has" {
   with_server(big_and_sums, () => {
@@ -923,23 +770,6 @@ test "a shutdown doesn't wait for a hold, and what arrived is still charged" {
 
 // ## Files that change while the server runs
 
-// Confirms each piece on the laptop's call, until it gets a report. Returns how many pieces came of
-// each lesson's essentials or of each extra, in turn, and then the report in brief.
-fn download() -> Text {
-  var sources = List<Text>(), request = "NEXT"
-  loop {
-    reply = write_bytes("laptop", "{request}\n", 10s).bytes()
-    piece = parse_piece(reply) else {
-      runs = sources.chunks_by(source => copy source).map(run => "{run.size} {run[0]}, ")
-      return runs.join("") + in_brief(reply.utf8_lossy())
-    }
-
-    [lesson, kind, file] = piece.path.split('/').list()[..] else panic("not a file's path")
-    sources.push(if kind == "extra" { file } else { lesson })
-    request = piece.confirmation()
-  }
-}
-
 test "changed files are passed over for one call, and the next call tries them again" {
   with_server(big_and_sums, () => {
     place_order([month_bundle, "RANK g big sums"])
@@ -1034,31 +864,6 @@ const morning = "DUE 2040-01-02T13:00:00Z big sums"
 const both_awaiting = "WAIT: big awaiting needs 45817, sums awaiting needs 11556,"
 const without_big = "1 sums, 1 x, 1 y, DONE: big unavailable, sums usable extras 2/2,"
 const both_usable = "DONE: big usable extras 0/0, sums usable extras 2/2,"
-
-// The same, on a new call at that time.
-fn download_at(when: Moment) -> Text {
-  set_clock(when)
-  call("laptop")
-  summary = download()
-  hang_up("laptop")
-  summary
-}
-
-// A report's lines, without their padding or the bundles' terms.
-fn in_brief(report: Str) -> Text {
-  var summary = List<Text>()
-  for line in report.lines() {
-    match line.words().list()[..] {
-      ["DONE" | "WAIT"] => summary.push("{line}:")
-      ["LESSON", ..] => summary.push("{line.trim_prefix("LESSON g ")},")
-      ["BUNDLE", name, left, ..] => summary.push("{name}={left}")
-      ["RETRIES", cost] if cost != "0" => summary.push("retries={cost}")
-      else => {}
-    }
-  }
-
-  summary.join(" ")
-}
 
 test "the earliest date is sent first, but a date doesn't change what's selected" {
   (month, expected) = each(
