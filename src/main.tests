@@ -38,6 +38,16 @@ fn with_program(program: concurrent fn() -> u8, files: Files, scenario: fn()) {
   )
 }
 
+const morning = "DUE 2040-01-02T13:00:00Z big sums"
+
+// How a download from `big_and_sums` often goes.
+const both_awaiting = "WAIT: big awaiting needs 45817, sums awaiting needs 11556,"
+const both_usable = "DONE: big usable extras 0/0, sums usable extras 2/2,"
+const without_big = "1 sums, 1 x, 1 y, DONE: big unavailable, sums usable extras 2/2,"
+const sums_only = "1 sums, 1 x, 1 y, DONE: big deferred needs 45817, sums usable extras 2/2,"
+
+// ## Calls and requests
+
 test "a bundle survives a power failure, and belongs to one school" {
   with_server(sums_and_maps, () => {
     expires = time_in(24h)
@@ -61,16 +71,6 @@ test "a caller without a token is sent nothing, and changes nothing" {
     expect reply.bytes().is_empty() and reply.is_closed()
     call("laptop")
     expect send("laptop", "BUNDLE day 60000 {time_in(24h)}") == "OK"
-  })
-}
-
-test "a shutdown doesn't wait for an idle laptop" {
-  with_server(sums_and_maps, () => {
-    call("laptop")
-    since = checkpoint()
-    send_sigterm()
-    expect since.exit_codes() == [0]
-    expect checkpoint().at - since.at < 1000
   })
 }
 
@@ -158,6 +158,102 @@ test "only the library's lessons can be ranked" {
   })
 }
 
+test "a school with 100 bundles and 20 grades can repeat or replace one, but not add one" {
+  with_server(lessons_of([("a", 10)]), () => {
+    empty = List.filled_by(99, i => "BUNDLE b{i + 1} 0 2040-01-31T00:00:00Z")
+    grades = List.filled_by(20, i => "RANK g{i + 1} a")
+    place_order([month_bundle] + empty + grades)
+    set_clock(by_day)
+    call("laptop")
+    expect send("laptop", "BUNDLE more 5 2040-01-31T00:00:00Z") == "ERR full"
+    expect send("laptop", "BUNDLE more 5 2001-01-01T00:00:00Z") == "ERR expired"
+    expect send("laptop", "RANK g21 a") == "ERR full"
+    for line in [month_bundle, "RANK g1", "RANK g21 a"] { expect send("laptop", line) == "OK" }
+  })
+}
+
+test "a request may have 4,096 bytes, and a longer one ends the call and isn't carried out" {
+  with_server(lessons_of([("a", 10)]), () => {
+    place_order([month_bundle])
+    set_clock(by_day)
+    call("laptop")
+    line_end = each("\n", "\r\n")
+    expect write_bytes("laptop", "RANK g a".pad_end(4_096) + line_end, 1s).bytes() == "OK\n"
+    refusal = write_bytes("laptop", "RANK g".pad_end(4_097) + line_end, 1s)
+    expect refusal.bytes().is_empty() and refusal.is_closed()
+    call("second")
+    expect send("second", "REPORT").contains("LESSON g a selected needs 411\n")
+  })
+}
+
+// ## Starting and stopping
+
+test "with DATA_THERE, the server won't start without its folder, or make one" {
+  with_server(lessons_of([("a", 10)]), () => {
+    send_sigterm()
+    since = checkpoint()
+    start(["--listen", "127.0.0.1:8090", "--library", "library", "--data", "books", "DATA_THERE=1"])
+    expect since.exit_codes() == [2] and not since.output().contains("listening")
+    expect since.log_lines().any(line => line.contains("DATA_THERE"))
+    expect not io.exists("books")
+  })
+}
+
+test "the server serves a token of 100 bytes, and won't start with one of 101" {
+  with_server(sums_and_maps, () => {
+    (longest, too_long) = ("a".repeat(100), "b".repeat(101))
+    start(["TOKENS=pampa:{longest}"])
+    expect send("laptop", "HELLO {longest}\nBUNDLE week 5000 {time_in(24h)}") == "OK"
+
+    send_sigterm()
+    since = checkpoint()
+    start(["TOKENS=pampa:{longest},puna:{too_long}"])
+    expect since.exit_codes() == [2] and not since.output().contains("listening")
+    message = since.log_lines().join("\n")
+    expect message.contains("puna") and message.contains("100")
+    expect not message.contains("aaaa") and not message.contains("bbbb")
+  })
+}
+
+type TokenSize = Int where 16 <= it <= 2_000
+
+// 5,572 bytes cover the LEFT and its OK, the NEXT, the piece and the reserve, with none to spare.
+test "with any token that it starts with, she gets her report after a broken last piece" (
+  drawn: TokenSize,
+) {
+  with_server(sums_and_maps, () => {
+    token = "ñ:" + "t".repeat(each(drawn, 100, 101) - "ñ:".size)
+    listed = each("lago:token-of-the-lago-school,pampa:{token}", json.encode(Map.of_pairs([
+      (token, "pampa"),
+    ])))
+    send_sigterm()
+    since = checkpoint()
+    start(["TOKENS={listed}"])
+    if since.exit_codes() == [2] {
+      expect token.size > 100
+      return
+    }
+
+    expect send("first", "HELLO {token}\nBUNDLE week 50000 {time_in(24h)}") == "OK"
+    expect send("first", "RANK third maps") == "OK"
+    expect send("first", "LEFT week 5572") == "OK"
+    _ = fetch("first", "NEXT")
+    close("first")
+    expect send("second", "HELLO {token}\nREPORT").ends_with("END")
+    expect token.size <= 100
+  })
+}
+
+test "a shutdown doesn't wait for an idle laptop" {
+  with_server(sums_and_maps, () => {
+    call("laptop")
+    since = checkpoint()
+    send_sigterm()
+    expect since.exit_codes() == [0]
+    expect checkpoint().at - since.at < 1000
+  })
+}
+
 // ## Downloads
 
 test "a download goes on from where it was, after a broken call and a power failure" {
@@ -195,43 +291,20 @@ test "a lesson that one school has downloaded still has to be sent to another" {
   })
 }
 
-test "a file that has changed isn't sent, and after a restart it begins again" {
-  with_server(sums_and_maps, () => {
-    place_order([month_of(100_000), "RANK g sums"])
-    call("first")
-    head = fetch("first", "NEXT")
-    sheet = "library/sums/essential/sheet.pdf"
-    remove_file(sheet)
-    expect send("first", head.confirmation()).starts_with("DONE\nLESSON g sums unavailable\n")
-    write_file(sheet, each(contents(20_001), List.filled(20_000, u8(7))))
-    call("again")
-    expect send("again", "NEXT").starts_with("DONE\nLESSON g sums unavailable\n")
+test "an empty file is one piece with no bytes, which costs a retry if it's sent again" {
+  with_server(lessons_of([("a", 0)]), () => {
+    place_order([month_bundle, "RANK g a"])
+    set_clock(by_day)
+    call("laptop")
+    piece = "PIECE 0aeed2e88ff1f96d 0 1 0 00000000 a/essential/f\n"
+    confirmation = "NEXT 0aeed2e88ff1f96d 1"
+    expect write_bytes("laptop", "NEXT\n", 1s).bytes() == piece
+    expect in_brief(send("laptop", confirmation)) == "DONE: a usable extras 0/0, month=497092"
 
-    start([])
-    call("second")
-    expect send("second", head.confirmation()) == "ERR missing"
-    fresh = fetch("second", "NEXT")
-    expect fresh.index == 0 and fresh.file != head.file
-  })
-}
-
-test "a file that the laptop has dropped is sent again, if the library goes back to that version" {
-  with_server(sums_and_maps, () => {
-    place_order([month_of(100_000), "RANK g maps"])
-    call("first")
-    original = fetch("first", "NEXT")
-    expect send("first", original.confirmation()).contains("maps usable")
-
-    write_file("library/maps/essential/andes.png", contents(2_000))
-    start([])
-    call("second")
-    expect send("second", "HAVE {original.file} 0") == "ERR missing"
-
-    write_file("library/maps/essential/andes.png", contents(3_000))
-    start([])
-    call("third")
-    expect send("third", "REPORT").contains("maps selected")
-    expect fetch("third", "NEXT") == original
+    expect send("laptop", "HAVE 0aeed2e88ff1f96d 0") == "OK"
+    expect write_bytes("laptop", "NEXT\n", 1s).bytes() == piece
+    expect in_brief(send("laptop", confirmation))
+      == "DONE: a usable extras 0/0, month=496006 retries=196"
   })
 }
 
@@ -768,102 +841,7 @@ test "a shutdown doesn't wait for a hold, and what arrived is still charged" {
   })
 }
 
-// ## Files that change while the server runs
-
-test "changed files are passed over for one call, and the next call tries them again" {
-  with_server(big_and_sums, () => {
-    place_order([month_bundle, "RANK g big sums"])
-    write_file(big_file, List.filled(40_000, u8(7)))
-    remove_file(first_extra)
-    set_clock(by_day)
-    since = checkpoint()
-    call("laptop")
-    expect download() == "1 sums, 1 y, DONE: big unavailable, sums usable extras 1/2, month=484531"
-    expect since.log_lines().count(line => line.contains("can't send a lesson until")) == 2
-
-    write_file(big_file, contents(40_000))
-    write_file(first_extra, contents(1_000))
-    close("laptop")
-    call("laptop")
-    expect download() == "3 big, 1 x, {both_usable} month=436254"
-  })
-}
-
-type Fate = intact | deleted | overwritten | cut_short
-
-fn Fate.befall(self, path: Str, size: Size) {
-  match self {
-    :intact => {}
-    :deleted => remove_file(path)
-    :overwritten => write_file(path, List.filled(size, u8(7)))
-    :cut_short => write_file(path, contents(size - 1))
-  }
-}
-
-// The smaller month has room for the big lesson or for the sums, but not for both.
-test "whatever befalls the other files, she gets all that can be sent" (fates: [Fate; 4]) {
-  month = each(52_000, 500_000)
-  with_server(big_and_sums, () => {
-    place_order([month_of(month), "RANK g big sums"])
-    fates[0].befall(big_file, 40_000)
-    fates[1].befall(sums_file, 10_000)
-    fates[2].befall(first_extra, 1_000)
-    fates[3].befall(second_extra, 1_000)
-
-    var expected = ""
-    if fates[0] is :intact { expected.add("3 big, ") }
-    if fates[1] is :intact and (month == 500_000 or fates[0] is not :intact) {
-      expected.add("1 sums, ")
-      if fates[2] is :intact { expected.add("1 x, ") }
-      if fates[3] is :intact { expected.add("1 y, ") }
-    }
-
-    call("laptop")
-    expect download().starts_with("{expected}DONE: ")
-  })
-}
-
-test "the data that was meant for an unavailable lesson goes to the others" {
-  with_server(big_and_sums, () => {
-    place_order([month_of(55_000), "RANK g big sums"])
-    call("laptop")
-    remove_file(big_file)
-    expect send("laptop", "REPORT")
-      .contains("big selected needs 45817\nLESSON g sums deferred needs 11556\n")
-    expect download() == "{without_big} month=37722"
-  })
-}
-
-test "a restored file goes on from its confirmed pieces, but only on a new call" {
-  with_server(big_and_sums, () => {
-    place_order([month_bundle, "RANK g big"])
-    call("laptop")
-    head = fetch("laptop", "NEXT")
-    remove_file(big_file)
-    expect send("laptop", head.confirmation()).starts_with("DONE\nLESSON g big unavailable\n")
-    write_file(big_file, contents(40_000))
-    expect send("laptop", "NEXT").starts_with("DONE\nLESSON g big unavailable\n")
-    call("second")
-    expect fetch("second", "NEXT").index == 1
-    expect send("laptop", "REPORT").starts_with("REPORT\nLESSON g big unavailable\n")
-  })
-}
-
-test "a file that goes during a hold is passed over when the reply is chosen" {
-  with_server(big_and_sums, () => {
-    place_order([month_bundle, "RANK g big sums", day_bundle])
-    ask_at(day_expires - 40s, "NEXT")
-    remove_file(big_file)
-    expect piece_in(reply_at(day_expires)).path == "sums/essential/s"
-  })
-}
-
-// ## Dates
-
-const morning = "DUE 2040-01-02T13:00:00Z big sums"
-const both_awaiting = "WAIT: big awaiting needs 45817, sums awaiting needs 11556,"
-const without_big = "1 sums, 1 x, 1 y, DONE: big unavailable, sums usable extras 2/2,"
-const both_usable = "DONE: big usable extras 0/0, sums usable extras 2/2,"
+// ## Dates and the night
 
 test "the earliest date is sent first, but a date doesn't change what's selected" {
   (month, expected) = each(
@@ -879,6 +857,41 @@ test "the earliest date is sent first, but a date doesn't change what's selected
       "DUE {earlier}T00:00:00Z sums",
     ])
     expect download_at(by_day) == expected
+  })
+}
+
+test "dates that are still to come go first, then those that have passed, and then no date" {
+  with_server(lessons_of([("a", 10), ("b", 10), ("c", 10), ("d", 10), ("e", 10)]), () => {
+    place_order([
+      month_bundle,
+      "RANK g a b c d e",
+      "DUE 2040-01-01T17:00:00Z b",
+      "DUE 2039-12-01T13:00:00Z c",
+      "DUE 2040-01-09T13:00:00Z d",
+      "DUE 2040-01-08T13:00:00Z e",
+    ])
+    sent = download_at(by_day)
+    expect sent.starts_with("1 e, 1 d, 1 c, 1 b, 1 a, DONE: ") and sent.ends_with(" month=494177")
+  })
+}
+
+test "last month's date doesn't make today's lesson late" {
+  with_server(lessons_of([("maps", 1_000_000), ("sums", 1_000_000)]), () => {
+    dates = ["DUE 2040-01-01T20:00:00Z maps", "DUE 2039-12-01T13:00:00Z sums"]
+    place_order([month_of(1_500_000), night_of(1_000_000), "RANK g maps sums", dates[0], dates[1]])
+    lessons = "maps usable extras 0/0, sums too-late needs 989960,"
+    expect download_at(by_day) == "62 maps, 8 sums, WAIT: {lessons} night=1000000 month=209892"
+    lessons_then = "maps usable extras 0/0, sums usable extras 0/0,"
+    expect download_at(night_opens) == "54 sums, DONE: {lessons_then} night=10355 month=209892"
+  })
+}
+
+test "a lesson whose date has passed keeps its place among those that are selected" {
+  with_server(lessons_of([("old", 1_000_000), ("new", 1_000_000)]), () => {
+    dates = ["DUE 2039-12-01T13:00:00Z old", "DUE 2040-01-01T20:00:00Z new"]
+    place_order([month_of(1_500_000), "RANK g old new", dates[0], dates[1]])
+    expect download_at(by_day)
+      == "62 old, DONE: old usable extras 0/0, new deferred needs 1139178, month=359409"
   })
 }
 
@@ -965,57 +978,6 @@ test "a usable lesson's extras wait for the night too" {
   })
 }
 
-test "she isn't told to wait for a lesson whose file has gone" {
-  with_server(big_and_sums, () => {
-    place_order([month_bundle, "RANK g big sums", night_bundle, "DUE 2040-01-02T13:00:00Z big"])
-    remove_file(big_file)
-    expect download_at(by_day) == "{without_big} night=500000 month=482428"
-  })
-}
-
-// The sums are the second to wait. The big lesson's first piece is intact, but the laptop has that.
-test "the next piece of everything that waits is checked" {
-  with_server(big_and_sums, () => {
-    place_order([month_bundle, "RANK g big sums", night_bundle, "RANK g big"])
-    call("early")
-    head = fetch("early", "NEXT")
-    for line in ["HAVE {head.file} 1", "RANK g big sums", morning] {
-      expect send("early", line) == "OK"
-    }
-
-    (path, changed, expected) = each(
-      (big_file, 0, "big awaiting needs 27158, sums awaiting"),
-      (big_file, 16_384, "big unavailable, sums awaiting"),
-      (big_file, 32_768, "big awaiting needs 27158, sums awaiting"),
-      (sums_file, 0, "big awaiting needs 27158, sums unavailable"),
-    )
-    var bytes = contents(if path == big_file { 40_000 } else { 10_000 })
-    bytes[changed] += 1
-    write_file(path, bytes)
-    expect download_at(by_day).starts_with("WAIT: {expected}")
-  })
-}
-
-// The month has a little left after the request, but too little for the report.
-test "a file that goes while WAIT is held is passed over" {
-  evening = "BUNDLE evening 9000 2040-02-01T00:00:00Z 12:00-18:00 -05:00"
-  with_server(big_and_sums, () => {
-    place_order([
-      month_bundle,
-      "RANK g big sums",
-      night_bundle,
-      evening,
-      morning,
-      "LEFT month 1300",
-    ])
-    ask_at(by_day - 30s, "NEXT")
-    wait(10s)
-    expect saved_left("month") > 0
-    remove_file(big_file)
-    expect reply_at(by_day).starts_with("WAIT\nLESSON g big unavailable\nLESSON g sums awaiting ")
-  })
-}
-
 test "a date that's cleared while the waiting files are being read gives a piece or a whole WAIT" {
   with_server(big_and_sums, () => {
     place_order([month_bundle, "RANK g big sums", night_bundle, morning])
@@ -1045,8 +1007,6 @@ test "a lesson whose date is cleared doesn't wait, and a refusal clears none" {
 }
 
 // ## Kept bytes
-
-const sums_only = "1 sums, 1 x, 1 y, DONE: big deferred needs 45817, sums usable extras 2/2,"
 
 test "kept bytes aren't for lessons, through a restart, until she gives them up" {
   with_server(big_and_sums, () => {
@@ -1164,7 +1124,175 @@ test "a new bundle keeps nothing, though an expired one had its name" {
   })
 }
 
-// ## Files that had gone before the call
+test "a download leaves her what she keeps, whichever of two bundles that tie she added first" {
+  (month, topup) = (month_of(100_000), "BUNDLE topup 11400000 2040-01-31T00:00:00Z")
+  (first, second, left) = each(
+    (month[..], topup[..], "month=98579 topup=26731"),
+    (topup[..], month[..], "topup=25310 month=100000"),
+  )
+  with_server(lessons_of([("a", 10_000_000), ("b", 90_000)]), () => {
+    place_order([first, second, "KEEP month 100000", "RANK g a b"])
+    expect download_at(by_day)
+      == "611 a, DONE: a usable extras 0/0, b deferred needs 102630, {left}"
+  })
+}
+
+test "her month doesn't go on a film whose top-up would have less than an hour" {
+  maps = "184 maps, DONE: film deferred needs 22778420, maps usable extras 0/0, month=1584642"
+  film = "262 film, WAIT: film selected needs 17889500, maps deferred needs 3417056, month=114538"
+  (expires, expected) = each(("23:59:00", maps), ("23:00:01", maps), ("23:00:00", film))
+  with_server(lessons_of([("film", 20_000_000), ("maps", 3_000_000)]), () => {
+    place_order([
+      "BUNDLE month 5000000 2040-01-30T{expires}Z",
+      "BUNDLE topup 20000000 2040-01-31T00:00:00Z",
+      "KEEP month 100000",
+      "RANK g film maps",
+    ])
+    expect download_at(by_day) == "{expected} topup=20000000"
+  })
+}
+
+// ## Files that have changed or gone
+
+test "a file that has changed isn't sent, and after a restart it begins again" {
+  with_server(sums_and_maps, () => {
+    place_order([month_of(100_000), "RANK g sums"])
+    call("first")
+    head = fetch("first", "NEXT")
+    sheet = "library/sums/essential/sheet.pdf"
+    remove_file(sheet)
+    expect send("first", head.confirmation()).starts_with("DONE\nLESSON g sums unavailable\n")
+    write_file(sheet, each(contents(20_001), List.filled(20_000, u8(7))))
+    call("again")
+    expect send("again", "NEXT").starts_with("DONE\nLESSON g sums unavailable\n")
+
+    start([])
+    call("second")
+    expect send("second", head.confirmation()) == "ERR missing"
+    fresh = fetch("second", "NEXT")
+    expect fresh.index == 0 and fresh.file != head.file
+  })
+}
+
+test "a file that the laptop has dropped is sent again, if the library goes back to that version" {
+  with_server(sums_and_maps, () => {
+    place_order([month_of(100_000), "RANK g maps"])
+    call("first")
+    original = fetch("first", "NEXT")
+    expect send("first", original.confirmation()).contains("maps usable")
+
+    write_file("library/maps/essential/andes.png", contents(2_000))
+    start([])
+    call("second")
+    expect send("second", "HAVE {original.file} 0") == "ERR missing"
+
+    write_file("library/maps/essential/andes.png", contents(3_000))
+    start([])
+    call("third")
+    expect send("third", "REPORT").contains("maps selected")
+    expect fetch("third", "NEXT") == original
+  })
+}
+
+test "a lesson that's withdrawn goes on from its confirmed piece when it's back" {
+  with_server(lessons_of([("a", 20_000), ("b", 10)]), () => {
+    place_order([month_bundle, "RANK g a b"])
+    set_clock(by_day)
+    call("laptop")
+    head = fetch("laptop", "NEXT")
+    expect (head.path, head.index) == ("a/essential/f", 0)
+    expect send("laptop", "HAVE {head.file} 1") == "OK"
+    hang_up("laptop")
+
+    io.rename("library/a", "away")
+    start([])
+    expect download_at(by_day + 1h) == "1 b, DONE: a withdrawn, b usable extras 0/0, month=477383"
+
+    io.rename("away", "library/a")
+    start([])
+    expect download_at(by_day + 2h)
+      == "1 a, DONE: a usable extras 0/0, b usable extras 0/0, month=471782"
+  })
+}
+
+test "changed files are passed over for one call, and the next call tries them again" {
+  with_server(big_and_sums, () => {
+    place_order([month_bundle, "RANK g big sums"])
+    write_file(big_file, List.filled(40_000, u8(7)))
+    remove_file(first_extra)
+    set_clock(by_day)
+    since = checkpoint()
+    call("laptop")
+    expect download() == "1 sums, 1 y, DONE: big unavailable, sums usable extras 1/2, month=484531"
+    expect since.log_lines().count(line => line.contains("can't send a lesson until")) == 2
+
+    write_file(big_file, contents(40_000))
+    write_file(first_extra, contents(1_000))
+    close("laptop")
+    call("laptop")
+    expect download() == "3 big, 1 x, {both_usable} month=436254"
+  })
+}
+
+type Fate = intact | deleted | overwritten | cut_short
+
+fn Fate.befall(self, path: Str, size: Size) {
+  match self {
+    :intact => {}
+    :deleted => remove_file(path)
+    :overwritten => write_file(path, List.filled(size, u8(7)))
+    :cut_short => write_file(path, contents(size - 1))
+  }
+}
+
+// The smaller month has room for the big lesson or for the sums, but not for both.
+test "whatever befalls the other files, she gets all that can be sent" (fates: [Fate; 4]) {
+  month = each(52_000, 500_000)
+  with_server(big_and_sums, () => {
+    place_order([month_of(month), "RANK g big sums"])
+    fates[0].befall(big_file, 40_000)
+    fates[1].befall(sums_file, 10_000)
+    fates[2].befall(first_extra, 1_000)
+    fates[3].befall(second_extra, 1_000)
+
+    var expected = ""
+    if fates[0] is :intact { expected.add("3 big, ") }
+    if fates[1] is :intact and (month == 500_000 or fates[0] is not :intact) {
+      expected.add("1 sums, ")
+      if fates[2] is :intact { expected.add("1 x, ") }
+      if fates[3] is :intact { expected.add("1 y, ") }
+    }
+
+    call("laptop")
+    expect download().starts_with("{expected}DONE: ")
+  })
+}
+
+test "the data that was meant for an unavailable lesson goes to the others" {
+  with_server(big_and_sums, () => {
+    place_order([month_of(55_000), "RANK g big sums"])
+    call("laptop")
+    remove_file(big_file)
+    expect send("laptop", "REPORT")
+      .contains("big selected needs 45817\nLESSON g sums deferred needs 11556\n")
+    expect download() == "{without_big} month=37722"
+  })
+}
+
+test "a restored file goes on from its confirmed pieces, but only on a new call" {
+  with_server(big_and_sums, () => {
+    place_order([month_bundle, "RANK g big"])
+    call("laptop")
+    head = fetch("laptop", "NEXT")
+    remove_file(big_file)
+    expect send("laptop", head.confirmation()).starts_with("DONE\nLESSON g big unavailable\n")
+    write_file(big_file, contents(40_000))
+    expect send("laptop", "NEXT").starts_with("DONE\nLESSON g big unavailable\n")
+    call("second")
+    expect fetch("second", "NEXT").index == 1
+    expect send("laptop", "REPORT").starts_with("REPORT\nLESSON g big unavailable\n")
+  })
+}
 
 fn with_atlas_gone(dates: [Text], scenario: fn()) {
   with_server(lessons_of([("atlas", 1_300_000), ("film", 4_400_000), ("sums", 1_100_000)]), () => {
@@ -1272,63 +1400,82 @@ test "a file that has gone gets no share of the data, even if another call is ra
   })
 }
 
-// ## Bundles that expire together
+test "an unranked lesson's file is judged when a choice or a report first needs it" {
+  with_server(lessons_of([("a", 10), ("b", 10)]), () => {
+    place_order([month_bundle, "RANK g a"])
+    remove_file(essential_of("b"))
+    set_clock(by_day)
+    call("laptop")
+    expect send("laptop", "REPORT").contains("LESSON g a selected needs 411\n")
+    is_back_in_time = each(true, false)
+    if is_back_in_time { write_file(essential_of("b"), contents(10)) }
+    expect send("laptop", "RANK g b a") == "OK"
+    if not is_back_in_time {
+      expect send("laptop", "REPORT").contains("LESSON g b unavailable\n")
+      write_file(essential_of("b"), contents(10))
+    }
 
-test "a download leaves her what she keeps, whichever of two such bundles she added first" {
-  (month, topup) = (month_of(100_000), "BUNDLE topup 11400000 2040-01-31T00:00:00Z")
-  (first, second, left) = each(
-    (month[..], topup[..], "month=98579 topup=26731"),
-    (topup[..], month[..], "topup=25310 month=100000"),
-  )
-  with_server(lessons_of([("a", 10_000_000), ("b", 90_000)]), () => {
-    place_order([first, second, "KEEP month 100000", "RANK g a b"])
-    expect download_at(by_day)
-      == "611 a, DONE: a usable extras 0/0, b deferred needs 102630, {left}"
+    expect fetch("laptop", "NEXT").path == "{if is_back_in_time { "b" } else { "a" }}/essential/f"
   })
 }
 
-// ## Bundles that wait behind kept bytes
-
-test "her month doesn't go on a film whose top-up would have less than an hour" {
-  maps = "184 maps, DONE: film deferred needs 22778420, maps usable extras 0/0, month=1584642"
-  film = "262 film, WAIT: film selected needs 17889500, maps deferred needs 3417056, month=114538"
-  (expires, expected) = each(("23:59:00", maps), ("23:00:01", maps), ("23:00:00", film))
-  with_server(lessons_of([("film", 20_000_000), ("maps", 3_000_000)]), () => {
-    place_order([
-      "BUNDLE month 5000000 2040-01-30T{expires}Z",
-      "BUNDLE topup 20000000 2040-01-31T00:00:00Z",
-      "KEEP month 100000",
-      "RANK g film maps",
-    ])
-    expect download_at(by_day) == "{expected} topup=20000000"
+test "a file that goes during a hold is passed over when the reply is chosen" {
+  with_server(big_and_sums, () => {
+    place_order([month_bundle, "RANK g big sums", day_bundle])
+    ask_at(day_expires - 40s, "NEXT")
+    remove_file(big_file)
+    expect piece_in(reply_at(day_expires)).path == "sums/essential/s"
   })
 }
 
-// ## Dates that have passed
-
-test "last month's date doesn't make today's lesson late" {
-  with_server(lessons_of([("maps", 1_000_000), ("sums", 1_000_000)]), () => {
-    dates = ["DUE 2040-01-01T20:00:00Z maps", "DUE 2039-12-01T13:00:00Z sums"]
-    place_order([month_of(1_500_000), night_of(1_000_000), "RANK g maps sums", dates[0], dates[1]])
-    lessons = "maps usable extras 0/0, sums too-late needs 989960,"
-    expect download_at(by_day) == "62 maps, 8 sums, WAIT: {lessons} night=1000000 month=209892"
-    lessons_then = "maps usable extras 0/0, sums usable extras 0/0,"
-    expect download_at(night_opens) == "54 sums, DONE: {lessons_then} night=10355 month=209892"
+test "she isn't told to wait for a lesson whose file has gone" {
+  with_server(big_and_sums, () => {
+    place_order([month_bundle, "RANK g big sums", night_bundle, "DUE 2040-01-02T13:00:00Z big"])
+    remove_file(big_file)
+    expect download_at(by_day) == "{without_big} night=500000 month=482428"
   })
 }
 
-test "dates that are still to come go first, then those that have passed, and then no date" {
-  with_server(lessons_of([("a", 10), ("b", 10), ("c", 10), ("d", 10), ("e", 10)]), () => {
+// The sums are the second to wait. The big lesson's first piece is intact, but the laptop has that.
+test "the next piece of everything that waits is checked" {
+  with_server(big_and_sums, () => {
+    place_order([month_bundle, "RANK g big sums", night_bundle, "RANK g big"])
+    call("early")
+    head = fetch("early", "NEXT")
+    for line in ["HAVE {head.file} 1", "RANK g big sums", morning] {
+      expect send("early", line) == "OK"
+    }
+
+    (path, changed, expected) = each(
+      (big_file, 0, "big awaiting needs 27158, sums awaiting"),
+      (big_file, 16_384, "big unavailable, sums awaiting"),
+      (big_file, 32_768, "big awaiting needs 27158, sums awaiting"),
+      (sums_file, 0, "big awaiting needs 27158, sums unavailable"),
+    )
+    var bytes = contents(if path == big_file { 40_000 } else { 10_000 })
+    bytes[changed] += 1
+    write_file(path, bytes)
+    expect download_at(by_day).starts_with("WAIT: {expected}")
+  })
+}
+
+// The month has a little left after the request, but too little for the report.
+test "a file that goes while WAIT is held is passed over" {
+  evening = "BUNDLE evening 9000 2040-02-01T00:00:00Z 12:00-18:00 -05:00"
+  with_server(big_and_sums, () => {
     place_order([
       month_bundle,
-      "RANK g a b c d e",
-      "DUE 2040-01-01T17:00:00Z b",
-      "DUE 2039-12-01T13:00:00Z c",
-      "DUE 2040-01-09T13:00:00Z d",
-      "DUE 2040-01-08T13:00:00Z e",
+      "RANK g big sums",
+      night_bundle,
+      evening,
+      morning,
+      "LEFT month 1300",
     ])
-    sent = download_at(by_day)
-    expect sent.starts_with("1 e, 1 d, 1 c, 1 b, 1 a, DONE: ") and sent.ends_with(" month=494177")
+    ask_at(by_day - 30s, "NEXT")
+    wait(10s)
+    expect saved_left("month") > 0
+    remove_file(big_file)
+    expect reply_at(by_day).starts_with("WAIT\nLESSON g big unavailable\nLESSON g sums awaiting ")
   })
 }
 
@@ -1367,159 +1514,5 @@ test "a grade can rank 50 of the longest names, with their accents apart" {
     pause = each(0, 4_097, 7_000, line.size - 1)
     expect not write_bytes("laptop", line.bytes[..pause], 1s).is_closed()
     expect write_bytes("laptop", line.bytes[pause..], 1s).bytes() == "OK\n"
-  })
-}
-
-// ## Tokens
-
-test "the server serves a token of 100 bytes, and won't start with one of 101" {
-  with_server(sums_and_maps, () => {
-    (longest, too_long) = ("a".repeat(100), "b".repeat(101))
-    start(["TOKENS=pampa:{longest}"])
-    expect send("laptop", "HELLO {longest}\nBUNDLE week 5000 {time_in(24h)}") == "OK"
-
-    send_sigterm()
-    since = checkpoint()
-    start(["TOKENS=pampa:{longest},puna:{too_long}"])
-    expect since.exit_codes() == [2] and not since.output().contains("listening")
-    message = since.log_lines().join("\n")
-    expect message.contains("puna") and message.contains("100")
-    expect not message.contains("aaaa") and not message.contains("bbbb")
-  })
-}
-
-type TokenSize = Int where 16 <= it <= 2_000
-
-// 5,572 bytes cover the LEFT and its OK, the NEXT, the piece and the reserve, with none to spare.
-test "with any token that it starts with, she gets her report after a broken last piece" (
-  drawn: TokenSize,
-) {
-  with_server(sums_and_maps, () => {
-    token = "ñ:" + "t".repeat(each(drawn, 100, 101) - "ñ:".size)
-    listed = each("lago:token-of-the-lago-school,pampa:{token}", json.encode(Map.of_pairs([
-      (token, "pampa"),
-    ])))
-    send_sigterm()
-    since = checkpoint()
-    start(["TOKENS={listed}"])
-    if since.exit_codes() == [2] {
-      expect token.size > 100
-      return
-    }
-
-    expect send("first", "HELLO {token}\nBUNDLE week 50000 {time_in(24h)}") == "OK"
-    expect send("first", "RANK third maps") == "OK"
-    expect send("first", "LEFT week 5572") == "OK"
-    _ = fetch("first", "NEXT")
-    close("first")
-    expect send("second", "HELLO {token}\nREPORT").ends_with("END")
-    expect token.size <= 100
-  })
-}
-
-// ## Restarts, limits and empty files
-
-test "a lesson that's withdrawn goes on from its confirmed piece when it's back" {
-  with_server(lessons_of([("a", 20_000), ("b", 10)]), () => {
-    place_order([month_bundle, "RANK g a b"])
-    set_clock(by_day)
-    call("laptop")
-    head = fetch("laptop", "NEXT")
-    expect (head.path, head.index) == ("a/essential/f", 0)
-    expect send("laptop", "HAVE {head.file} 1") == "OK"
-    hang_up("laptop")
-
-    io.rename("library/a", "away")
-    start([])
-    expect download_at(by_day + 1h) == "1 b, DONE: a withdrawn, b usable extras 0/0, month=477383"
-
-    io.rename("away", "library/a")
-    start([])
-    expect download_at(by_day + 2h)
-      == "1 a, DONE: a usable extras 0/0, b usable extras 0/0, month=471782"
-  })
-}
-
-test "an unranked lesson's file is judged when a choice or a report first needs it" {
-  with_server(lessons_of([("a", 10), ("b", 10)]), () => {
-    place_order([month_bundle, "RANK g a"])
-    remove_file(essential_of("b"))
-    set_clock(by_day)
-    call("laptop")
-    expect send("laptop", "REPORT").contains("LESSON g a selected needs 411\n")
-    is_back_in_time = each(true, false)
-    if is_back_in_time { write_file(essential_of("b"), contents(10)) }
-    expect send("laptop", "RANK g b a") == "OK"
-    if not is_back_in_time {
-      expect send("laptop", "REPORT").contains("LESSON g b unavailable\n")
-      write_file(essential_of("b"), contents(10))
-    }
-
-    expect fetch("laptop", "NEXT").path == "{if is_back_in_time { "b" } else { "a" }}/essential/f"
-  })
-}
-
-test "an empty file is one piece with no bytes, which costs a retry if it's sent again" {
-  with_server(lessons_of([("a", 0)]), () => {
-    place_order([month_bundle, "RANK g a"])
-    set_clock(by_day)
-    call("laptop")
-    piece = "PIECE 0aeed2e88ff1f96d 0 1 0 00000000 a/essential/f\n"
-    confirmation = "NEXT 0aeed2e88ff1f96d 1"
-    expect write_bytes("laptop", "NEXT\n", 1s).bytes() == piece
-    expect in_brief(send("laptop", confirmation)) == "DONE: a usable extras 0/0, month=497092"
-
-    expect send("laptop", "HAVE 0aeed2e88ff1f96d 0") == "OK"
-    expect write_bytes("laptop", "NEXT\n", 1s).bytes() == piece
-    expect in_brief(send("laptop", confirmation))
-      == "DONE: a usable extras 0/0, month=496006 retries=196"
-  })
-}
-
-test "a lesson whose date has passed keeps its place among those that are selected" {
-  with_server(lessons_of([("old", 1_000_000), ("new", 1_000_000)]), () => {
-    dates = ["DUE 2039-12-01T13:00:00Z old", "DUE 2040-01-01T20:00:00Z new"]
-    place_order([month_of(1_500_000), "RANK g old new", dates[0], dates[1]])
-    expect download_at(by_day)
-      == "62 old, DONE: old usable extras 0/0, new deferred needs 1139178, month=359409"
-  })
-}
-
-test "a school with 100 bundles and 20 grades can repeat or replace one, but not add one" {
-  with_server(lessons_of([("a", 10)]), () => {
-    empty = List.filled_by(99, i => "BUNDLE b{i + 1} 0 2040-01-31T00:00:00Z")
-    grades = List.filled_by(20, i => "RANK g{i + 1} a")
-    place_order([month_bundle] + empty + grades)
-    set_clock(by_day)
-    call("laptop")
-    expect send("laptop", "BUNDLE more 5 2040-01-31T00:00:00Z") == "ERR full"
-    expect send("laptop", "BUNDLE more 5 2001-01-01T00:00:00Z") == "ERR expired"
-    expect send("laptop", "RANK g21 a") == "ERR full"
-    for line in [month_bundle, "RANK g1", "RANK g21 a"] { expect send("laptop", line) == "OK" }
-  })
-}
-
-test "a request may have 4,096 bytes, and a longer one ends the call and isn't carried out" {
-  with_server(lessons_of([("a", 10)]), () => {
-    place_order([month_bundle])
-    set_clock(by_day)
-    call("laptop")
-    line_end = each("\n", "\r\n")
-    expect write_bytes("laptop", "RANK g a".pad_end(4_096) + line_end, 1s).bytes() == "OK\n"
-    refusal = write_bytes("laptop", "RANK g".pad_end(4_097) + line_end, 1s)
-    expect refusal.bytes().is_empty() and refusal.is_closed()
-    call("second")
-    expect send("second", "REPORT").contains("LESSON g a selected needs 411\n")
-  })
-}
-
-test "with DATA_THERE, the server won't start without its folder, or make one" {
-  with_server(lessons_of([("a", 10)]), () => {
-    send_sigterm()
-    since = checkpoint()
-    start(["--listen", "127.0.0.1:8090", "--library", "library", "--data", "books", "DATA_THERE=1"])
-    expect since.exit_codes() == [2] and not since.output().contains("listening")
-    expect since.log_lines().any(line => line.contains("DATA_THERE"))
-    expect not io.exists("books")
   })
 }
