@@ -91,15 +91,24 @@ fn Desk.check_is_needed(self, reading: Reading, earlier: [Reading]) {
   }
 }
 
+// A piece that has arrived: its file's id, and the request that confirms it.
+pub data Arrived { file: Text, confirmation: Text }
+
+// Returns none unless the reply is a piece.
+pub fn parse_piece(reply: Str) -> Arrived? {
+  ["PIECE", file, index, ..] = reply.words().list()[..] else return none
+  Arrived { file, confirmation: "NEXT {file} {(index.to_int() else panic("no index")) + 1}" }
+}
+
 // Confirms each piece until there are no more. Returns the file of each, and the last reply's
 // heading.
 pub fn Desk.download(edit self) -> Text {
   var seen = "", request = "NEXT"
   loop {
     reply = @ask(request)
-    ["PIECE", file, index, ..] = reply.words().list()[..] else return seen + reply.cut('\n').0
-    seen.add("{file} ")
-    request = "NEXT {file} {(index.to_int() else panic("no index")) + 1}"
+    piece = parse_piece(reply) else return seen + reply.cut('\n').0
+    seen.add("{piece.file} ")
+    request = piece.confirmation
   }
 }
 
@@ -118,6 +127,22 @@ pub fn Desk.redial(edit self) {
 
 pub fn Desk.tell(edit self, lines: [Str]) {
   for line in lines { expect @ask(line) == "OK\n" }
+}
+
+// The smallest figure under the limit for which, after that request, NEXT would get a piece of this
+// lesson. It tries them on copies of the desk.
+pub fn Desk.smallest_that_buys(self, lesson: Name, limit: Size, request: fn(Size) -> Text) -> Size {
+  var low = 0, high = limit
+  while low < high {
+    figure = (low + high) / 2
+    var trial = copy self
+    expect trial.ask(request(figure)) == "OK\n" or trial.available() < wire.cost("OK\n".size)
+    is_bought = trial.ask("NEXT").cut('\n').0.contains(" {lesson}-")
+    if is_bought { high = figure } else { low = figure + 1 }
+  }
+
+  expect low < limit
+  low
 }
 
 pub fn Desk.available(self) -> Size { @state.wallet(@school).available(@now) }

@@ -1,10 +1,16 @@
 // These tests drive a school's requests with no network or disk.
 import time
-import ./desk { Allowance, Desk, Sample, Word, next_week }
+import ./desk { Allowance, Desk, Sample, Word, next_week, parse_piece }
 import ./findings
 import ./library { piece_size }
 import ./names { Name }
 import ./protocol
+
+fn night_of(size: Size, expires: Str = "1970-01-04T00:00:00Z") -> Text {
+  "BUNDLE night {size} {expires} 23:00-06:00 -05:00"
+}
+
+const night_bundle = night_of(500_000)
 
 test "the report lists each grade's lessons, and what's left after its own cost" {
   var desk = Desk {}
@@ -13,7 +19,7 @@ test "the report lists each grade's lessons, and what's left after its own cost"
   desk.publish("film", [900_000])
   desk.tell([
     "BUNDLE week 10000 {next_week}",
-    "BUNDLE night 50000 1970-01-03T11:00:00Z 23:00-06:00 -05:00",
+    night_of(50_000, "1970-01-03T11:00:00Z"),
     "RANK first sums",
     "RANK third film maps sums",
     "HAVE sums-e0 1",
@@ -103,11 +109,7 @@ test "by day it finishes what it can and waits, and at night it goes on" {
   var desk = Desk {}
   desk.publish("big", [5 * piece_size])
   desk.publish("small", [100], [100])
-  desk.tell([
-    "BUNDLE day 30000 {next_week}",
-    "BUNDLE night 80000 {next_week} 23:00-06:00 -05:00",
-    "RANK a big small",
-  ])
+  desk.tell(["BUNDLE day 30000 {next_week}", night_of(80_000, next_week), "RANK a big small"])
   expect desk.download() == "small-e0 big-e0 WAIT"
 
   desk.now += 4h
@@ -119,11 +121,7 @@ test "a lesson isn't started by day if waiting for the night would leave too lit
   var desk = Desk {}
   desk.publish("big", [5 * piece_size])
   desk.publish("small", [2 * piece_size])
-  desk.tell([
-    "BUNDLE day 80000 {next_week}",
-    "BUNDLE night 16000 {next_week} 23:00-06:00 -05:00",
-    "RANK a big small",
-  ])
+  desk.tell(["BUNDLE day 80000 {next_week}", night_of(16_000, next_week), "RANK a big small"])
   _ = desk.download()
   desk.now += 4h
   _ = desk.download()
@@ -138,7 +136,7 @@ test "data that the carrier takes in a night's last minute isn't spent again the
   desk.publish("maps", [2 * piece_size])
   desk.now += 4h
   desk.tell([
-    "BUNDLE night 45000 1970-01-05T00:00:00Z 23:00-06:00 -05:00",
+    night_of(45_000, "1970-01-05T00:00:00Z"),
     "BUNDLE morning 45000 {next_week} 05:00-12:00 -05:00",
     "RANK a sums",
   ])
@@ -155,7 +153,7 @@ test "replies pause for just the minute before a night that goes first begins or
   (night_expires, goes_first) = each(("05", true), ("08", true), ("09", false))
   desk.tell([
     "BUNDLE week 45000 {next_week}",
-    "BUNDLE night 45000 1970-01-{night_expires}T00:00:00Z 23:00-06:00 -05:00",
+    night_of(45_000, "1970-01-{night_expires}T00:00:00Z"),
   ])
 
   (early_by, is_turning) = each((60s, false), (60s - 1ms, true), (1ms, true), (0s, false))
@@ -206,11 +204,7 @@ test "she isn't told to wait for a file that has gone, in place of a lesson that
   var desk = Desk {}
   desk.publish("big", [40_000])
   desk.publish("sums", [10_000])
-  desk.tell([
-    "BUNDLE day 16000 {next_week}",
-    "BUNDLE night 40000 {next_week} 23:00-06:00 -05:00",
-    "RANK a big sums",
-  ])
+  desk.tell(["BUNDLE day 16000 {next_week}", night_of(40_000, next_week), "RANK a big sums"])
   expect desk.download() == "WAIT"
   desk.broken.add("big-e0")
   expect desk.download() == "sums-e0 DONE"
@@ -241,8 +235,6 @@ test "up to 50 of the library's lessons can be given a date, and a refusal chang
   expect desk.ask("DUE {each("none", next_week)} {lessons}") == "ERR {reason}\n"
   expect desk.state.date_of("pampa", "l0") == Moment.epoch() + 13h
 }
-
-const night_bundle = "BUNDLE night 500000 1970-01-04T00:00:00Z 23:00-06:00 -05:00"
 
 test "she isn't told to wait for extras that have gone" {
   (broken, expected) = each((["sums-x1"], "WAIT"), (["sums-x0", "sums-x1"], "DONE"))
@@ -302,19 +294,13 @@ test "with no losses, a lesson that's started by day is finished that night" (
   beyond: Allowance,
 ) {
   day_terms = each(next_week, "1970-01-01T03:00:00Z", "1970-01-08T00:00:00Z 06:00-23:00 -05:00")
-  night_terms = "{next_week} 23:00-06:00 -05:00"
   var desk = Desk {}
   desk.publish("big", [25_000 + day + beyond])
   desk.tell(["BUNDLE day {25_000 + day} {day_terms}", "RANK a big"])
 
   // The hardest case is the smallest night bundle with which it's started.
-  smallest = List.filled_by(10_000, i => 50 * i).partition_point(night => {
-    var trial = copy desk
-    trial.tell(["BUNDLE night {night} {night_terms}"])
-    not trial.ask("NEXT").starts_with("PIECE")
-  })
-
-  desk.tell(["BUNDLE night {50 * smallest} {night_terms}"])
+  smallest = desk.smallest_that_buys("big", 500_000, size => night_of(size, next_week))
+  desk.tell([night_of(smallest, next_week)])
   expect desk.download().ends_with("big-e0 WAIT")
   desk.now += 4h
   desk.redial()
@@ -330,7 +316,7 @@ test "with no losses, the lessons that wait are finished at night, on the night'
 ) {
   var desk = Desk {}
   rankings = desk.publish_all(samples)
-  desk.tell(["BUNDLE week 400000 {next_week}", night_bundle.replace("500000", "{night}")])
+  desk.tell(["BUNDLE week 400000 {next_week}", night_of(night)])
   desk.tell([rankings[0], rankings[1], "DUE 1970-01-01T13:00:00Z l0 l1 l2 l3"])
   by_day = desk.download()
   if by_day.ends_with("DONE") {
@@ -342,9 +328,9 @@ test "with no losses, the lessons that wait are finished at night, on the night'
   desk.now += 4h
   desk.redial()
   var request = "NEXT"
-  while desk.ask(request).words().list()[..] is ["PIECE", file, index, ..] and file.contains("-e") {
+  while parse_piece(desk.ask(request)) is some(piece) and piece.file.contains("-e") {
     expect not by_day.contains("-x") and desk.state.wallet("pampa").bundles[1].left == week_left
-    request = "NEXT {file} {(index.to_int() else panic("no index")) + 1}"
+    request = piece.confirmation
   }
 
   expect desk.statuses().all(status => status.ends_with("usable"))
@@ -356,13 +342,7 @@ test "a better-ranked lesson that only fits once it's night takes the place of o
   desk.publish("big", [50_000])
   desk.publish("sums", [10_000])
   desk.tell(["BUNDLE week 30000 {next_week}", "RANK a big sums", "DUE 1970-01-01T13:00:00Z sums"])
-  too_small = List.filled_by(40_000, size => size).partition_point(size => {
-    var trial = copy desk
-    trial.tell([night_bundle.replace("500000", "{size}")])
-    not trial.ask("NEXT").starts_with("PIECE big")
-  }) - 1
-
-  desk.tell([night_bundle.replace("500000", "{too_small}")])
+  desk.tell([night_of(desk.smallest_that_buys("big", 40_000, size => night_of(size)) - 1)])
   expect desk.ask("NEXT").contains("sums awaiting")
   desk.now += 4h
   desk.redial()
@@ -392,7 +372,7 @@ test "whichever essentials have gone, a call goes just as if it had been told of
 ) {
   var desk = Desk {}
   _ = desk.publish_all(samples)
-  desk.tell(["BUNDLE week {4_000 + day} {next_week}", night_bundle.replace("500000", "{night}")])
+  desk.tell(["BUNDLE week {4_000 + day} {next_week}", night_of(night)])
   desk.tell(["RANK juniors l0 l1", "HAVE l0-e0 {desk.library.files["l0-e0"].piece_count()}"])
   for i, has_gone in is_gone {
     if has_gone { desk.broken.add("l{i / 2}-e{i % 2}") }
@@ -451,25 +431,20 @@ test "if a download's last piece is lost, there's enough left to call again for 
   name = "n".repeat(64)
   desk.publish(name, [100])
   desk.tell(["BUNDLE {name} 1000000000000 9999-12-31T23:59:59.999999Z", "RANK {name} {name}"])
-
-  // Find the smallest balance that buys the piece.
-  for left in 1_000..5_000 {
-    var trial = copy desk
-    trial.tell(["LEFT {name} {left}"])
-    if not trial.ask("NEXT").starts_with("PIECE") { continue }
-    trial.redial()
-    expect trial.ask("REPORT").ends_with("END\n")
-    return
-  }
-
-  panic("no balance bought the piece")
+  smallest = desk.smallest_that_buys(name, 5_000, left => "LEFT {name} {left}")
+  desk.tell(["LEFT {name} {smallest}"])
+  expect desk.ask("NEXT").starts_with("PIECE")
+  desk.redial()
+  expect desk.ask("REPORT").ends_with("END\n")
 }
 
 // With many lessons, the slack in their lines would hide a shortfall in the bundles'.
 test "a large school gets its report, after the smallest balance that buys a piece" {
   (grades, lessons) = each((20, 50), (1, 1))
   var desk = Desk {}
-  names = List.filled_by(100, i => Name.of("{i}".pad_end(64, 'n')) else panic("not a name"))
+
+  // They differ at the end, since that's where a desk's ids come from.
+  names = List.filled_by(100, i => Name.of("{i}".pad_start(64, 'n')) else panic("not a name"))
   for name in names[..lessons] {
     desk.publish(name, [if name == names[0] { 100 } else { 90_000_000 }])
   }
@@ -481,13 +456,7 @@ test "a large school gets its report, after the smallest balance that buys a pie
   for grade in names[..grades] { desk.tell(["RANK {grade} {names[..lessons].join(" ")}"]) }
   for name in names[..99] { desk.tell(["LEFT {name} 0"]) }
 
-  balances = List.filled_by(300_000, left => left)
-  smallest = balances.partition_point(left => {
-    var trial = copy desk
-    _ = trial.ask("LEFT {names[99]} {left}")
-    not trial.ask("NEXT").starts_with("PIECE")
-  })
-
+  smallest = desk.smallest_that_buys(names[0], 300_000, left => "LEFT {names[99]} {left}")
   desk.tell(["LEFT {names[99]} {smallest}"])
   expect desk.ask("NEXT").starts_with("PIECE")
   desk.redial()
@@ -550,8 +519,8 @@ test "whatever is bought or lost, and whenever she calls, the carrier can always
       reply = desk.ask(line)
       _ = carry(edit sold, line.size + 1, desk.now.seconds())  // The server can't refuse a request.
       expect carry(edit sold, reply.size, desk.now.seconds())
-      if step is not :lose(_) and reply.words().list()[..] is ["PIECE", file, index, ..] {
-        confirmation = "NEXT {file} {(index.to_int() else panic("no index")) + 1}"
+      if step is not :lose(_) and parse_piece(reply) is some(piece) {
+        confirmation = piece.confirmation
         line = copy confirmation
       }
     }
@@ -606,13 +575,8 @@ test "with no losses, a lesson that's started ahead of kept bytes is finished be
   desk.tell(["BUNDLE day {75_000 + spare} {day_terms}", "KEEP day 50000", "RANK a big"])
 
   // The hardest case is the smallest later bundle with which it's started.
-  smallest = List.filled_by(10_000, i => 50 * i).partition_point(week => {
-    var trial = copy desk
-    trial.tell(["BUNDLE week {week} {next_week}"])
-    not trial.ask("NEXT").starts_with("PIECE")
-  })
-
-  desk.tell(["BUNDLE week {50 * smallest} {next_week}"])
+  smallest = desk.smallest_that_buys("big", 500_000, size => "BUNDLE week {size} {next_week}")
+  desk.tell(["BUNDLE week {smallest} {next_week}"])
   expect desk.download().ends_with("big-e0 WAIT") and desk.left_of("day") >= 50_000
   desk.now += 4h
   desk.redial()
