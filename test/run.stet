@@ -1,8 +1,5 @@
 // Runs the built server for the largest school that it allows: 100 bundles, and 20 grades of 50
-// lessons, with names of 64 bytes. A laptop downloads over real sockets, and its line keeps
-// breaking. Then another school floods the server and has a call held. A third, as large as the
-// first, calls after half the library has gone, and then all of it. A fourth leaves all its lessons
-// for the night, both before and after that. It also keeps some of every bundle for a while.
+// lessons, with names of 64 bytes. Each `School` tries one thing, over real sockets.
 //
 // This starts in an empty folder, with the program's path in PROGRAM and a free port in PORT.
 import exec
@@ -10,13 +7,18 @@ import io
 import net
 import random
 import settings
+import system
 import tasks
 import server/listener
 
-const token = "token-of-the-pampa-school"
-const other_token = "token-of-the-lago-school"
-const third_token = "token-of-puna-school"
-const fourth_token = "token-of-selva-school"
+type School =
+  | downloading  // downloads on a line that keeps breaking
+  | flooding     // floods the server, and has a call held
+  | waiting      // leaves all its lessons for the night, and keeps some of every bundle for a while
+  | stranded     // calls after half the library has gone, and then all of it
+
+fn School.token(self) -> Text { "token-of-the-{@name}-school" }
+
 const flood_size = 5_000_000
 const bundle_size = 120_000
 const film_size = 4_000_000
@@ -40,13 +42,18 @@ fn write_library() {
   }
 }
 
-fn dial(port: net.Port, school_token: Str = token) -> net.Conn {
+fn dial(port: net.Port, school: School) -> net.Conn {
   socket = net.connect("127.0.0.1", port)
-  socket.add("HELLO {school_token}\n".bytes)
+  socket.add("HELLO {school.token()}\n".bytes)
   socket
 }
 
-type Laptop { files: Map<Text, List<u8>> = Map(), received: Int = 0, report: List<Text> = [] }
+type Laptop {
+  school: School,
+  files: Map<Text, List<u8>> = Map(),
+  received: Int = 0,
+  report: List<Text> = [],
+}
 
 fn Laptop.read_line(edit self, edit line: listener.Connection) -> Text {
   bytes = line.read_line(4_096)
@@ -54,15 +61,11 @@ fn Laptop.read_line(edit self, edit line: listener.Connection) -> Text {
   bytes.utf8_lossy()
 }
 
-// With `is_for_night`, half the bundles are large, and open in a few hours, well before the date
-// of every lesson.
-fn Laptop.place_order(
-  edit self,
-  port: net.Port,
-  school_token: Str = token,
-  is_for_night: Bool = false,
-) {
-  socket = dial(port, school_token)
+// Half of the waiting school's bundles are large, and open in a few hours, well before the date of
+// every lesson.
+fn Laptop.place_order(edit self, port: net.Port) {
+  is_for_night = @school is :waiting
+  socket = dial(port, @school)
   var line = listener.wrap_outgoing(socket.id(), 30s)
   expires = Clock.now() + 24h
   hours = "{"{Clock.now() + 3h}"[11..16]}-{"{Clock.now() + 9h}"[11..16]} +00:00"
@@ -87,8 +90,8 @@ fn Laptop.place_order(
 }
 
 // Keeps up to 40 pieces, and then loses one and hangs up. A call that gets the report ends there.
-fn Laptop.download(edit self, port: net.Port, school_token: Str = token) {
-  socket = dial(port, school_token)
+fn Laptop.download(edit self, port: net.Port) {
+  socket = dial(port, @school)
   var line = listener.wrap_outgoing(socket.id(), 30s)
   line.send("NEXT\n")
   for count in 0..=40 {
@@ -132,9 +135,9 @@ fn Laptop.check_report(self) {
   check(left < 50_000, "the allowance is used")
 }
 
-// What's left of the other school's only bundle.
+// What's left of the flooding school's only bundle.
 fn balance(port: net.Port) -> Int {
-  socket = dial(port, other_token)
+  socket = dial(port, :flooding)
   var line = listener.wrap_outgoing(socket.id(), 30s)
   line.send("BUNDLE week 10000000 9999-01-01T00:00:00Z\nREPORT\n")
   var left = 0
@@ -150,7 +153,7 @@ fn balance(port: net.Port) -> Int {
 // Sends more than the system buffers, after a line that ends the call.
 fn check_flood(port: net.Port) {
   before = balance(port)
-  socket = dial(port, other_token)
+  socket = dial(port, :flooding)
   socket.add("EAT\n{"x".repeat(flood_size)}".bytes)
   check(socket.next() == "ERR command\n".bytes, "a flood doesn't cost the last reply")
   Net.shutdown(socket)
@@ -164,7 +167,7 @@ fn check_hold(port: net.Port) {
   first = balance(port)
   second = balance(port)
   expires = Clock.now() + 5s
-  socket = dial(port, other_token)
+  socket = dial(port, :flooding)
   socket.add("BUNDLE day {2 * flood_size} {expires}\n".bytes)
   _ = tasks.sleep(500ms)
   socket.add("x".repeat(flood_size).bytes)
@@ -175,8 +178,8 @@ fn check_hold(port: net.Port) {
 
 // Nothing is sent by day, so the first reply is the report.
 fn check_all_lessons(port: net.Port, heading: Str, status: Str) {
-  socket = dial(port, fourth_token)
-  var line = listener.wrap_outgoing(socket.id(), 60s), laptop = Laptop {}
+  socket = dial(port, :waiting)
+  var line = listener.wrap_outgoing(socket.id(), 60s), laptop = Laptop { school: :waiting }
   line.send("NEXT\n")
   check(laptop.read_line(edit line) == heading, "the report begins with {heading}")
   for _ in 0..1_000 {
@@ -186,9 +189,9 @@ fn check_all_lessons(port: net.Port, heading: Str, status: Str) {
   while laptop.read_line(edit line) != "END" {}
 }
 
-// Keeps that much of each of the fourth school's bundles.
+// Keeps that much of each of the waiting school's bundles.
 fn keep_of_each(port: net.Port, bytes: Int) {
-  socket = dial(port, fourth_token)
+  socket = dial(port, :waiting)
   var line = listener.wrap_outgoing(socket.id(), 30s)
   for i in 0..100 {
     line.send("KEEP {long_name("b", i)} {bytes}\n")
@@ -197,18 +200,18 @@ fn keep_of_each(port: net.Port, bytes: Int) {
 }
 
 fn check_missing_library(port: net.Port) {
-  var laptop = Laptop {}
-  laptop.place_order(port, third_token)
+  var laptop = Laptop { school: :stranded }
+  laptop.place_order(port)
   for number in 0..500 { io.remove_tree("library/{long_name("lesson", number)}") }
   asked_at = Clock.monotonic()
-  socket = dial(port, third_token)
+  socket = dial(port, :stranded)
   var line = listener.wrap_outgoing(socket.id(), 30s)
   line.send("NEXT\n")
   check(laptop.read_line(edit line).starts_with("PIECE "), "the other lessons are sent")
   check(Clock.monotonic() - asked_at < 10s, "the first piece comes within seconds")
 
   io.remove_tree("library")
-  laptop.download(port, third_token)
+  laptop.download(port)
   check(
     laptop.report.count(it => it.ends_with(" unavailable")) == 1_000,
     "each file is passed over",
@@ -220,22 +223,21 @@ fn main() {
   port = settings.port("PORT") else panic("PORT isn't set")
   write_library()
   command = exec.any_program(program, ["--listen", "127.0.0.1:{port}", "--library", "library"])
-  tokens = exec.EnvVar {
-    name: "TOKENS",
-    value: "pampa:token-of-the-pampa-school,lago:token-of-the-lago-school,puna:token-of-puna-school,selva:token-of-selva-school",
-  }
-
+  pairs = School.all.map(school => "{school.name}:{school.token()}")
+  tokens = exec.EnvVar { name: "TOKENS", value: system.any_setting(pairs.join(",")) }
   start = exec.Start { output: :pipe, error: :inherit, settings: [tokens] }
   :started(server) = exec.start(command, start) else panic("the server didn't start")
   if Exec.stream(server, :output)?.next() is none { panic("the server didn't start") }
 
-  var laptop = Laptop {}
+  var laptop = Laptop { school: :downloading }
   laptop.place_order(port)
   while laptop.report.is_empty() { laptop.download(port) }
   laptop.check_report()
   check_flood(port)
   check_hold(port)
-  laptop.place_order(port, fourth_token, is_for_night: true)
+
+  var waiting = Laptop { school: :waiting }
+  waiting.place_order(port)
   check_all_lessons(port, "WAIT", "awaiting")
   keep_of_each(port, 1_000_000_000_000)
   check_all_lessons(port, "DONE", "deferred")
