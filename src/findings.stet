@@ -37,7 +37,8 @@ pub type Findings {
 
 pub fn Findings.new() -> Findings { Findings {} }
 
-pub fn Findings.is_cleared(self, file: Text, index: Size) -> Bool {
+// It's inline, since each choice asks this of every missing essential.
+pub inline fn Findings.is_cleared(self, file: Text, index: Size) -> Bool {
   @pieces.get((file, index)) is some(finding) and finding is not :unreadable
 }
 
